@@ -1,0 +1,20 @@
+// The tables. To change one, add a step at the end, and never edit a step that has run.
+import server/db
+
+pub type Migrations {}
+
+pub Migrations is db.Schema {
+  steps = [
+    db.app_id("1bd91ed516222d6e"),
+    db.step(
+      "create_account",
+      """
+        create table account (
+          id bigserial primary key,
+          name text not null unique,
+          role text not null check (role in ('manager', 'controller', 'accountant')),
+          token_hash bytea unique)
+        """,
+    ),
+  ]
+}
