@@ -1,4 +1,5 @@
 // These tests run the real server beside an empty database, on a simulated network and clock.
+import json
 import keys { FakeKeys }
 import server/db { Schema }
 import server/scenarios { TestClient, anonymous, as_user }
@@ -20,6 +21,15 @@ fn with_token(name: Str, token: Str) -> TestClient {
 
 fn admin() -> TestClient { with_token("admin", admin_token) }
 
+data Person { id: Int, client: TestClient }
+
+fn hire(name: Str, role: Str) -> Person {
+  body = json.object().put("name", name).put("role", role).finish()
+  id = admin().post("/accounts", body).int_at("id")
+  token = admin().post("/accounts/{id}/token", "").text_at("token")
+  Person { id, client: with_token(name, token) }
+}
+
 // ## Accounts
 
 test "the admin adds each account once" {
@@ -28,5 +38,19 @@ test "the admin adds each account once" {
     expect anonymous().post("/accounts", body).status() == 401
     expect admin().post("/accounts", body).text_at("role") == "accountant"
     expect admin().post("/accounts", body).status() == 409
+  })
+}
+
+test "only the admin hands out tokens, and a replaced or revoked one stops working" {
+  with_server(() => {
+    (asha, meera) = (hire("asha", "accountant"), hire("meera", "manager"))
+    expect admin().get("/accounts").int_at("items.size") == 2
+    expect asha.client.get("/accounts").status() == 403
+    expect asha.client.post("/accounts/{meera.id}/token", "").status() == 403
+
+    expect admin().post("/accounts/{asha.id}/token", "").status() == 201
+    expect asha.client.get("/accounts").status() == 401
+    expect admin().delete("/accounts/{meera.id}/token").status() == 204
+    expect meera.client.get("/accounts").status() == 401
   })
 }
