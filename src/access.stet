@@ -1,11 +1,14 @@
 // Who is calling, and which rows they may reach. A statement takes each table from one of these
 // functions, so a handler can't forget a rule.
+import error
 import json { Json }
 import keys
 import sql { Row }
 import server/auth
-import server/http { Staff }
+import server/db { Tx }
+import server/http { SignedIn, Staff }
 import server/tables
+import server/verbs { NoDatabase }
 
 // ## Callers
 
@@ -35,9 +38,85 @@ pub fn sign_in(request: http.SignInRequest, admin_token: keys.Key) -> auth.SignI
   })
 }
 
+// Anyone with an account.
+pub check Colleague { id: Int, role: Role }
+
+pub Colleague is verbs.Caller<Text> {
+  checks = ["has an account"]
+  may_write = false
+  fn admit(take by: SignedIn<Text>, _given: (), edit _tx: NoDatabase) -> Colleague {
+    colleague(by, Role.all)
+  }
+}
+
+fn colleague(caller: SignedIn<Text>, allowed: [Role]) -> Colleague {
+  role = allowed.first_where(role => Int(role) == caller.role) else fail error.forbidden()
+  id = caller.id.to_int() else panic("sign_in names an account by its number")
+  Colleague { id, role }
+}
+
+pub check Accountant { colleague: Colleague }
+
+pub Accountant is verbs.Caller<Text> {
+  checks = ["accountant"]
+  fn admit(take by: SignedIn<Text>, _given: (), edit _tx: NoDatabase) -> Accountant {
+    Accountant { colleague: colleague(by, [:accountant]) }
+  }
+}
+
+// The rows of the customer in the path. Only a Reader or a Keeper has one.
+pub check Books { pub readonly customer_id: Int }
+
+data InCustomer { customer: Int }
+
+// Someone who may see the customer in the path. Another manager's customer gets 404.
+pub check Reader { pub readonly books: Books }
+
+pub Reader is verbs.Caller<Text> {
+  checks = ["sees the customer"]
+  may_write = false
+  fn admit(take by: SignedIn<Text>, given: InCustomer, edit tx: Tx) -> Reader {
+    customers = colleague(by, Role.all).customers()
+    id = error.found(tx.one<Int>("select id from {customers} where id = {given.customer}"))
+    Reader { books: Books { customer_id: id } }
+  }
+}
+
+// An accountant who has locked the customer in the path. Every change to a customer's books takes
+// one, so those changes take turns, and what a handler has read stays true until it commits.
+pub check Keeper { pub readonly books: Books }
+
+pub Keeper is verbs.Caller<Text> {
+  checks = ["accountant"]
+  fn admit(take by: SignedIn<Text>, given: InCustomer, edit tx: Tx) -> Keeper {
+    _ = colleague(by, [:accountant])
+    locked = tx.one<Int>("select id from {Customers.rows()} where id = {given.customer} for update")
+    Keeper { books: Books { customer_id: error.found(locked) } }
+  }
+}
+
 // ## Tables
+
+pub type Table<T> = sql.Writable<T, sql.Everyone>
 
 pub type Accounts {}
 Accounts is tables.Shared { name = "account" }
 
-pub fn accounts(_: Staff<Text>) -> sql.Writable<Accounts, sql.Everyone> { Accounts.rows() }
+pub fn accounts(_: Staff<Text>) -> Table<Accounts> { Accounts.rows() }
+
+pub fn is_manager(edit tx: Tx, id: Int) -> Bool {
+  tx.one<Role>("select role from {Accounts.rows()} where id = {id}") == :manager
+}
+
+pub type Customers {}
+Customers is tables.Shared { name = "customer" }
+
+pub fn Colleague.customers(self) -> sql.Rows<Customers> {
+  match @role {
+    :manager => Customers.rows().where("manager_id = {@id}").read_only()
+    :controller | :accountant => Customers.rows().read_only()
+  }
+}
+
+pub fn Accountant.customers(self) -> Table<Customers> { Customers.rows() }
+pub fn Books.customer(self) -> Table<Customers> { Customers.rows().where("id = {@customer_id}") }

@@ -16,5 +16,16 @@ pub Migrations is db.Schema {
           token_hash bytea unique)
         """,
     ),
+    db.step(
+      "create_customer",
+      """
+        create table customer (
+          id bigserial primary key,
+          name text not null,
+          tan text not null unique,
+          manager_id bigint references account);
+        create index on customer (manager_id, id)
+        """,
+    ),
   ]
 }

@@ -9,6 +9,7 @@ import server/db { Db }
 import server/http
 import ./access
 import ./accounts
+import ./customers
 import ./database
 
 fn add_routes(edit router: http.Router<Text>) {
@@ -16,6 +17,7 @@ fn add_routes(edit router: http.Router<Text>) {
   router.ignore_idempotency_keys()
 
   accounts.add_routes(edit router)
+  customers.add_routes(edit router)
   router.health("/healthz", () => true)
 }
 

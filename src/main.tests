@@ -30,6 +30,19 @@ fn hire(name: Str, role: Str) -> Person {
   Person { id, client: with_token(name, token) }
 }
 
+// A customer, with the accountant who keeps its books.
+data Customer { id: Int, accountant: TestClient }
+
+fn add_customer(
+  accountant: TestClient,
+  tan: Str = "MUMA12345B",
+  manager_id: Int? = none,
+) -> Customer {
+  var body = json.object().put("name", "Acme {tan}").put("tan", tan)
+  if manager_id is some(id) { body = body.put("manager_id", id) }
+  Customer { id: accountant.post("/customers", body.finish()).int_at("id"), accountant }
+}
+
 // ## Accounts
 
 test "the admin adds each account once" {
@@ -52,5 +65,40 @@ test "only the admin hands out tokens, and a replaced or revoked one stops worki
     expect asha.client.get("/accounts").status() == 401
     expect admin().delete("/accounts/{meera.id}/token").status() == 204
     expect meera.client.get("/accounts").status() == 401
+  })
+}
+
+// ## Customers
+
+test "a customer has a well-formed TAN of their own, and a manager who is one" {
+  with_server(() => {
+    asha = hire("asha", "accountant")
+    _ = add_customer(asha.client, "MUMA12345B")
+    expect asha.client.post("/customers", `{"name":"Twin","tan":"MUMA12345B"}`).status() == 409
+    expect asha.client.post("/customers", `{"name":"Odd","tan":"muma12345b"}`).status() == 400
+
+    other = add_customer(asha.client, "DELB54321C")
+    path = "/customers/{other.id}"
+    expect asha.client.patch(path, `{"tan":"MUMA12345B"}`).status() == 409
+    expect asha.client.patch(path, "\{\"manager_id\":{asha.id}}").status() == 400
+    expect asha.client.patch(path, `{"name":"Bharat"}`).text_at("tan") == "DELB54321C"
+    expect asha.client.get(path).text_at("name") == "Bharat"
+  })
+}
+
+test "a manager sees a customer only while it's theirs" {
+  with_server(() => {
+    asha = hire("asha", "accountant").client
+    (meera, mohan) = (hire("meera", "manager"), hire("mohan", "manager"))
+    path = "/customers/{add_customer(asha, manager_id: meera.id).id}"
+    expect meera.client.get(path).status() == 200 and mohan.client.get(path).status() == 404
+    expect mohan.client.get("/customers").int_at("items.size") == 0
+    expect admin().get(path).status() == 403
+
+    handover = json.object().put("manager_id", mohan.id).finish()
+    expect mohan.client.patch(path, handover).status() == 403
+    expect asha.patch(path, handover).status() == 200
+    expect meera.client.get(path).status() == 404 and mohan.client.get(path).status() == 200
+    expect mohan.client.get("/customers").int_at("items.size") == 1
   })
 }
