@@ -55,6 +55,17 @@ fn colleague(caller: SignedIn<Text>, allowed: [Role]) -> Colleague {
   Colleague { id, role }
 }
 
+// The controller or an accountant, who see every customer.
+pub check Finance { colleague: Colleague }
+
+pub Finance is verbs.Caller<Text> {
+  checks = ["not a manager"]
+  may_write = false
+  fn admit(take by: SignedIn<Text>, _given: (), edit _tx: NoDatabase) -> Finance {
+    Finance { colleague: colleague(by, [:controller, :accountant]) }
+  }
+}
+
 pub check Accountant { colleague: Colleague }
 
 pub Accountant is verbs.Caller<Text> {
@@ -120,3 +131,9 @@ pub fn Colleague.customers(self) -> sql.Rows<Customers> {
 
 pub fn Accountant.customers(self) -> Table<Customers> { Customers.rows() }
 pub fn Books.customer(self) -> Table<Customers> { Customers.rows().where("id = {@customer_id}") }
+
+pub type Rates {}
+Rates is tables.Shared { name = "rate" }
+
+pub fn Finance.rates(self) -> sql.Rows<Rates> { Rates.rows().read_only() }
+pub fn Accountant.rates(self) -> Table<Rates> { Rates.rows() }

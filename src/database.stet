@@ -27,5 +27,19 @@ pub Migrations is db.Schema {
         create index on customer (manager_id, id)
         """,
     ),
+    db.step(
+      "create_rate",
+      """
+        create table rate (
+          id bigserial primary key,
+          section text not null,
+          percent numeric(7, 4) not null check (percent between 0 and 100),
+          starts_on date not null,
+          ends_on date check (ends_on >= starts_on),
+          customer_id bigint references customer);
+        create unique index on rate (coalesce(customer_id, 0), section, starts_on);
+        create index on rate (customer_id)
+        """,
+    ),
   ]
 }

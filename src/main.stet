@@ -11,6 +11,7 @@ import ./access
 import ./accounts
 import ./customers
 import ./database
+import ./rates
 
 fn add_routes(edit router: http.Router<Text>) {
   // Each document has a unique number or reference, so one that's sent twice is refused for good.
@@ -18,6 +19,7 @@ fn add_routes(edit router: http.Router<Text>) {
 
   accounts.add_routes(edit router)
   customers.add_routes(edit router)
+  rates.add_routes(edit router)
   router.health("/healthz", () => true)
 }
 

@@ -1,0 +1,67 @@
+// The accountants' own table of rates. No rate is built in.
+import error
+import format
+import json { Json }
+import sql { Row }
+import time { Date }
+import server/db { Page, Tx }
+import server/http { Created }
+import server/owned
+import server/verbs { Verbs }
+import ./access { Accountant, Finance }
+import ./values { Code, Day, Percent }
+
+pub fn add_routes(edit router: http.Router<Text>) {
+  router.change("POST /rates", add_rate)
+  router.query("GET /rates", list_rates)
+  router.change("DELETE /rates/:id", remove_rate)
+}
+
+// A rate with a `customer_id` is that customer's alone, as under a lower deduction certificate.
+data Terms is Json, Row {
+  section: Code,
+  percent: Percent,
+  starts_on: Day,
+  ends_on: Day? = none,
+  customer_id: Int? = none,
+}
+
+data Entry is Json, Row { id: Int, terms: format.Flat<Terms> }
+
+fn Terms.covers(self, section: Str, day: Date) -> Bool {
+  @section == section and @starts_on <= day and day <= (@ends_on else day)
+}
+
+// Of the rates that cover the day, the customer's own come first, and then the latest to start.
+fn in_force(rates: [Terms], section: Str, day: Date) -> Percent? {
+  covering = rates.filter(rate => rate.covers(section, day))
+  covering.max_by(rate => (rate.customer_id is not none, rate.starts_on))?.percent
+}
+
+fn add_rate(accountant: Accountant, edit tx: Tx, new: Terms) -> Created<Entry> {
+  if new.ends_on is some(end) and end < new.starts_on {
+    fail error.bad_request("A rate can't end before it starts.")
+  }
+
+  if new.customer_id is some(customer_id) {
+    known = tx.one<Int>("select id from {accountant.customers()} where id = {customer_id}")
+    error.check(known is not none, "No customer has that id.", code: "unknown_customer")
+  }
+
+  added = tx.execute_one<Entry>("""
+    insert into {accountant.rates()} (section, percent, starts_on, ends_on, customer_id)
+    values ({new.section}, {new.percent}, {new.starts_on}, {new.ends_on}, {new.customer_id})
+    on conflict do nothing returning *
+    """)
+    else fail error.conflict("That section already has a rate from that day.", code: "duplicate")
+
+  Created(added)
+}
+
+fn list_rates(finance: Finance, edit tx: Tx, paging: owned.Wanted<100>) -> Page<Entry> {
+  tx.page<Entry>(finance.rates(), "id", paging.page())
+}
+
+fn remove_rate(accountant: Accountant, edit tx: Tx, id: Int) {
+  tx.must_change("delete from {accountant.rates()} where id = {id}")
+}
