@@ -1,0 +1,58 @@
+fn day(text: Str) -> Date { Date.parse(text) else panic("a test's date is well formed") }
+
+// A fee of 1,00,000 with 18% GST, from which 10,000 may be withheld.
+const fee = Charge { amount: 100_000, gst: 18_000, percent: 10 }
+
+fn paid(cash: Amount, stated: Amount? = none, on: Str = "2026-05-10") -> Payment {
+  Payment { received_on: day(on), cash, stated }
+}
+
+fn withheld_and_open(bill: Bill) -> (List<Rupees>, Rupees) {
+  settled = settle(bill)
+  (settled.withheld_by_payment, settled.balance.open)
+}
+
+fn after(payments: List<Payment>) -> (List<Rupees>, Rupees) {
+  withheld_and_open(Bill { charges: [fee], payments })
+}
+
+test "tax leaves out GST, and is rounded once to the nearest rupee" {
+  expect tax_on([fee, Charge { amount: 5000, gst: 900, percent: 2 }]) == 10_100
+  expect tax_on([Charge { amount: 14.99, gst: 0, percent: 10 }]) == 1
+  expect tax_on([Charge { amount: 15, gst: 0, percent: 10 }]) == 2
+  expect tax_on(List.filled(3, Charge { amount: 4, gst: 0, percent: 10 })) == 1
+  expect tax_on([Charge { amount: 100_000_000_000, gst: 0, percent: 100 }]) == 100_000_000_000
+}
+
+test "a shortfall is tax up to what the rates allow, and underpayment beyond that" {
+  expect after([]) == ([], 118_000)
+  expect after([paid(108_000)]) == ([10_000], 0)
+  expect after([paid(105_000)]) == ([10_000], 3000)
+  expect after([paid(116_000)]) == ([2000], 0)
+  expect after([paid(118_000)]) == ([0], 0)
+  expect after([paid(118_000.01)]) fails Overpaid {}
+}
+
+test "a remittance advice is believed, but not beyond the rates or the shortfall" {
+  expect after([paid(108_000, stated: 0)]) == ([0], 10_000)
+  expect after([paid(108_000, stated: 2000)]) == ([2000], 8000)
+  expect after([paid(106_200, stated: 11_800)]) == ([10_000], 1800)
+  expect after([paid(115_000, stated: 10_000)]) == ([3000], 0)
+}
+
+test "instalments withhold the tax once between them" {
+  expect after([paid(54_000), paid(54_000)]) == ([10_000, 0], 0)
+  expect after([paid(54_000), paid(54_000, stated: 5000)]) == ([5000, 5000], 0)
+  expect after([paid(50_000, stated: 8000), paid(50_000, stated: 8000)]) == ([8000, 2000], 8000)
+}
+
+test "a shortfall that's later paid in cash wasn't tax" {
+  expect after([paid(108_000), paid(10_000)]) == ([0, 0], 0)
+}
+
+test "tax is still to come only while there's a balance to withhold it from" {
+  for (cash, to_come) in [(Rupees(54_000), Rupees(10_000)), (115_000, 3000), (118_000, 0)] {
+    expect settle(Bill { charges: [fee], payments: [paid(cash, stated: 0)] }).balance.tax_to_come
+      == to_come
+  }
+}
