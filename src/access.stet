@@ -137,3 +137,21 @@ Rates is tables.Shared { name = "rate" }
 
 pub fn Finance.rates(self) -> sql.Rows<Rates> { Rates.rows().read_only() }
 pub fn Accountant.rates(self) -> Table<Rates> { Rates.rows() }
+
+pub fn Books.rates(self) -> sql.Rows<Rates> {
+  Rates.rows().where("customer_id is null or customer_id = {@customer_id}").read_only()
+}
+
+pub type Invoices {}
+Invoices is tables.Shared { name = "invoice" }
+
+pub type InvoiceLines {}
+InvoiceLines is tables.Shared { name = "invoice_line" }
+
+pub fn Books.invoices(self) -> Table<Invoices> {
+  Invoices.rows().restrict_to("customer_id = {@customer_id}")
+}
+
+pub fn Books.invoice_lines(self) -> Table<InvoiceLines> {
+  InvoiceLines.rows().restrict_to("customer_id = {@customer_id}")
+}

@@ -41,5 +41,38 @@ pub Migrations is db.Schema {
         create index on rate (customer_id)
         """,
     ),
+    // Each key between a customer's tables has customer_id, so no row can refer to another's.
+    db.step(
+      "create_invoice",
+      """
+        create table invoice (
+          id bigserial primary key,
+          customer_id bigint not null references customer,
+          number text not null,
+          issued_on date not null,
+          total numeric(14, 2) not null,
+          tax numeric(14, 2) not null,
+          cash numeric(14, 2) not null default 0 check (cash >= 0),
+          withheld numeric(14, 2) not null default 0 check (withheld >= 0),
+          credits numeric(14, 2) not null default 0 check (credits between 0 and total),
+          open numeric(14, 2) not null,
+          tax_to_come numeric(14, 2) not null check (tax_to_come >= 0),
+          constraint invoice_adds_up check (cash + withheld + credits + open = total),
+          unique (customer_id, number),
+          unique (customer_id, id));
+        create table invoice_line (
+          customer_id bigint not null,
+          invoice_id bigint not null,
+          line int not null,
+          description text not null,
+          section text,
+          percent numeric(7, 4) not null,
+          amount numeric(14, 2) not null,
+          gst numeric(14, 2) not null,
+          primary key (customer_id, invoice_id, line),
+          foreign key (customer_id, invoice_id) references invoice (customer_id, id)
+            on delete cascade)
+        """,
+    ),
   ]
 }

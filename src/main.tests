@@ -2,7 +2,7 @@
 import json
 import keys { FakeKeys }
 import server/db { Schema }
-import server/scenarios { TestClient, anonymous, as_user }
+import server/scenarios { Reply, TestClient, anonymous, as_user }
 import server/test_db
 
 with scenarios
@@ -41,6 +41,44 @@ fn add_customer(
   var body = json.object().put("name", "Acme {tan}").put("tan", tan)
   if manager_id is some(id) { body = body.put("manager_id", id) }
   Customer { id: accountant.post("/customers", body.finish()).int_at("id"), accountant }
+}
+
+// Adds an accountant, and the rates of 10% for 194J and 2% for 194C.
+fn open_office() -> TestClient {
+  asha = hire("asha", "accountant").client
+  _ = asha.post("/rates", `{"section":"194J","percent":10,"starts_on":"2020-04-01"}`)
+  _ = asha.post("/rates", `{"section":"194C","percent":2,"starts_on":"2020-04-01"}`)
+  asha
+}
+
+fn with_customer(scene: fn(Customer)) { with_server(() => scene(add_customer(open_office()))) }
+
+// These take a path below the customer's. A body has ' for ", so that it's easy to interpolate.
+fn Customer.get(self, path: Str) -> Reply { @accountant.get("/customers/{@id}{path}") }
+
+fn Customer.post(self, path: Str, body: Str) -> Reply {
+  @accountant.post("/customers/{@id}{path}", body.replace("'", `"`))
+}
+
+// Returns the id of what a request has added.
+fn added(reply: Reply) -> Int {
+  expect reply.status() == 201
+  reply.int_at("id")
+}
+
+// Enters an invoice for a fee under 194J, with 18% GST, and returns its id.
+fn Customer.bill(self, number: Str, on: Str, fee: Int = 100_000) -> Int {
+  line = "\{'description':'Fees','section':'194J','amount':{fee},'gst':{fee * 18 / 100}}"
+  added(@post("/invoices", "\{'number':'{number}','issued_on':'{on}','lines':[{line}]}"))
+}
+
+// Returns some of a reply's amounts in rupees, with spaces between them.
+fn amounts(reply: Reply, names: [Str], under: Str = "") -> Text {
+  names.map(name => Text(reply.json_at("{under}{name}").trim_suffix(".00"))).join(" ")
+}
+
+fn Customer.balance(self, invoice: Int) -> Text {
+  amounts(@get("/invoices/{invoice}"), ["cash", "withheld", "credits", "open"])
 }
 
 // ## Accounts
@@ -120,5 +158,52 @@ test "accountants keep the table of rates, with one rate for a section from each
     expect hire("meera", "manager").client.get("/rates").status() == 403
     expect asha.delete("/rates/{id}").status() == 204
     expect chitra.get("/rates").int_at("items.size") == 0
+  })
+}
+
+// ## Invoices
+
+const mixed_invoice: Str = """
+  \{'number':'A','issued_on':'2026-05-01','lines':[
+    \{'description':'Fees','section':'194J','amount':100000,'gst':18000},
+    \{'description':'Delivery','section':'194C','amount':5000.50,'gst':900},
+    \{'description':'Stamp duty','amount':300}]}
+  """
+
+test "an invoice expects tax on each line at its own rate, and is entered once" {
+  with_customer(acme => {
+    invoice = acme.post("/invoices", mixed_invoice)
+    expect amounts(invoice, ["total", "tax", "tax_to_come"]) == "124200.50 10100 10100"
+    expect acme.balance(added(invoice)) == "0 0 0 124200.50"
+    expect acme.post("/invoices", mixed_invoice).status() == 409
+    expect acme.get("/invoices?number=A&only_open=true").int_at("items.size") == 1
+    expect acme.get("/invoices?number=B").int_at("items.size") == 0
+  })
+}
+
+test "an invoice that can't be priced exactly is refused" {
+  with_customer(acme => {
+    expect acme.post("/invoices", mixed_invoice.replace("194C", "194X")).text_at("code")
+      == "no_rate"
+    expect acme.post("/invoices", mixed_invoice.replace("2026", "2019")).text_at("code")
+      == "no_rate"
+    for bad in ["-1", "0.001", "100000000000"] {
+      expect acme.post("/invoices", mixed_invoice.replace("5000.50", bad)).status() == 400
+    }
+
+    expect acme.get("/invoices").int_at("items.size") == 0
+  })
+}
+
+test "a customer's own rate and invoices are theirs alone" {
+  with_customer(acme => {
+    bharat = add_customer(acme.accountant, "DELB54321C")
+    own = "\{'section':'194J','percent':1.5,'starts_on':'2026-04-01','customer_id':{bharat.id}}"
+    _ = added(acme.accountant.post("/rates", own.replace("'", `"`)))
+
+    (ours, theirs) = (acme.bill("A", "2026-05-01"), bharat.bill("A", "2026-05-01"))
+    expect amounts(acme.get("/invoices/{ours}"), ["tax"]) == "10000"
+    expect amounts(bharat.get("/invoices/{theirs}"), ["tax"]) == "1500"
+    expect acme.get("/invoices/{theirs}").status() == 404
   })
 }

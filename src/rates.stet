@@ -8,7 +8,7 @@ import server/db { Page, Tx }
 import server/http { Created }
 import server/owned
 import server/verbs { Verbs }
-import ./access { Accountant, Finance }
+import ./access { Accountant, Books, Finance }
 import ./values { Code, Day, Percent }
 
 pub fn add_routes(edit router: http.Router<Text>) {
@@ -36,6 +36,20 @@ fn Terms.covers(self, section: Str, day: Date) -> Bool {
 fn in_force(rates: [Terms], section: Str, day: Date) -> Percent? {
   covering = rates.filter(rate => rate.covers(section, day))
   covering.max_by(rate => (rate.customer_id is not none, rate.starts_on))?.percent
+}
+
+// The general rates and one customer's own.
+pub type RateTable { rates: List<Terms> }
+
+pub fn load(edit tx: Tx, books: Books) -> RateTable {
+  RateTable { rates: tx.all<Terms>("select * from {books.rates()}") }
+}
+
+// A section with no rate is refused, since taking it for 0% would turn its tax into underpayment.
+pub fn RateTable.percent(self, section: Str?, day: Date) -> Percent {
+  named = section else return 0
+  in_force(@rates, named, day)
+    else fail error.conflict("A section has no rate on that date.", code: "no_rate")
 }
 
 fn add_rate(accountant: Accountant, edit tx: Tx, new: Terms) -> Created<Entry> {

@@ -1,0 +1,104 @@
+// Invoices and their lines. Each line keeps the rate that was in force on the invoice's date.
+import error
+import format
+import json { Json }
+import sql { Row }
+import time { Date }
+import server/db { Page, Tx }
+import server/http { Created }
+import server/owned
+import server/verbs { Verbs }
+import ./access { Books, Keeper, Reader }
+import ./rates
+import ./settlement { Charge }
+import ./values { Amount, Code, Day, Percent, Rupees }
+
+pub fn add_routes(edit router: http.Router<Text>) {
+  router.change("POST /customers/:customer/invoices", add_invoice)
+  router.query("GET /customers/:customer/invoices", list_invoices)
+  router.query("GET /customers/:customer/invoices/:id", show_invoice)
+}
+
+type Description = Text where 1 <= it.char_count() <= 500
+
+// Nothing is withheld from a line that has no section.
+data NewLine { description: Description, section: Code? = none, amount: Amount, gst: Amount = 0 }
+type NewLines = List<NewLine> where 1 <= it.size <= 1000
+data NewInvoice is Json { number: Code, issued_on: Day, lines: NewLines }
+
+data Line is Json, Row {
+  line: Int,
+  description: Text,
+  section: Text?,
+  percent: Percent,
+  amount: Amount,
+  gst: Amount,
+}
+
+data LineRow is Row { customer_id: Int, invoice_id: Int, line: Line }
+
+data Summary is Json, Row {
+  id: Int,
+  number: Text,
+  issued_on: Date,
+  total: Rupees,
+  tax: Rupees,
+  cash: Rupees,
+  withheld: Rupees,
+  credits: Rupees,
+  open: Rupees,
+  tax_to_come: Rupees,
+}
+
+pub data Invoice is Json { summary: format.Flat<Summary>, lines: List<Line> }
+
+fn add_invoice(keeper: Keeper, edit tx: Tx, new: NewInvoice) -> Created<Invoice> {
+  books = keeper.books
+  table_of_rates = rates.load(edit tx, books)
+  var lines = List<Line>()
+  for at, NewLine { description, section, amount, gst } in new.lines {
+    percent = table_of_rates.percent(section, new.issued_on)
+    lines.push(Line { line: at + 1, description, section, percent, amount, gst })
+  }
+
+  charges = lines.map(line => Charge { amount: line.amount, gst: line.gst, percent: line.percent })
+  total = Amount.of(settlement.total_of(charges))
+    else fail error.bad_request("The invoice's total is too large.")
+  tax = settlement.tax_on(charges)
+
+  id = tx.execute_one<Int>("""
+    insert into {books.invoices()} (customer_id, number, issued_on, total, open, tax, tax_to_come)
+    values ({books.customer_id}, {new.number}, {new.issued_on}, {total}, {total}, {tax}, {min(tax, total)})
+    on conflict (customer_id, number) do nothing returning id
+    """)
+    else fail error.conflict("An invoice already has that number.", code: "duplicate")
+
+  rows = lines.map(line => LineRow { customer_id: books.customer_id, invoice_id: id, line })
+  _ = tx.insert_all(books.invoice_lines(), rows)
+  Created(view(edit tx, books, id))
+}
+
+data Filter is http.Query { number: Code? = none, only_open: Bool = false }
+
+fn list_invoices(
+  reader: Reader,
+  edit tx: Tx,
+  filter: Filter,
+  paging: owned.Wanted<100>,
+) -> Page<Summary> {
+  var rows = reader.books.invoices()
+  if filter.number is some(number) { rows = rows.where("number = {number}") }
+  if filter.only_open { rows = rows.where("open <> 0") }
+  tx.page<Summary>(rows, "id", paging.page())
+}
+
+fn show_invoice(reader: Reader, edit tx: Tx, id: Int) -> Invoice { view(edit tx, reader.books, id) }
+
+pub fn view(edit tx: Tx, books: Books, id: Int) -> Invoice {
+  Invoice {
+    summary: format.Flat(error.found(tx.find<Summary>(books.invoices(), id))),
+    lines: tx.all<Line>(
+      "select * from {books.invoice_lines()} where invoice_id = {id} order by line"
+    ),
+  }
+}
