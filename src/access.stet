@@ -155,3 +155,17 @@ pub fn Books.invoices(self) -> Table<Invoices> {
 pub fn Books.invoice_lines(self) -> Table<InvoiceLines> {
   InvoiceLines.rows().restrict_to("customer_id = {@customer_id}")
 }
+
+pub type Receipts {}
+Receipts is tables.Shared { name = "receipt" }
+
+pub fn Books.receipts(self) -> Table<Receipts> {
+  Receipts.rows().restrict_to("customer_id = {@customer_id}")
+}
+
+pub type Payments {}
+Payments is tables.Shared { name = "payment" }
+
+pub fn Books.payments(self) -> Table<Payments> {
+  Payments.rows().restrict_to("customer_id = {@customer_id}")
+}

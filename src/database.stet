@@ -74,5 +74,34 @@ pub Migrations is db.Schema {
             on delete cascade)
         """,
     ),
+    // A payment is the part of a receipt that goes to one invoice.
+    db.step(
+      "create_receipt",
+      """
+        create table receipt (
+          id bigserial primary key,
+          customer_id bigint not null references customer,
+          reference text not null,
+          received_on date not null,
+          year text not null,
+          quarter int not null,
+          unique (customer_id, reference),
+          unique (customer_id, id));
+        create table payment (
+          id bigserial primary key,
+          customer_id bigint not null,
+          receipt_id bigint not null,
+          invoice_id bigint not null,
+          cash numeric(14, 2) not null check (cash >= 0),
+          stated numeric(14, 2),
+          withheld numeric(14, 2) not null default 0 check (withheld >= 0),
+          foreign key (customer_id, receipt_id) references receipt (customer_id, id)
+            on delete cascade,
+          foreign key (customer_id, invoice_id) references invoice (customer_id, id),
+          unique (receipt_id, invoice_id),
+          unique (customer_id, id));
+        create index on payment (invoice_id)
+        """,
+    ),
   ]
 }

@@ -102,3 +102,11 @@ pub fn view(edit tx: Tx, books: Books, id: Int) -> Invoice {
     ),
   }
 }
+
+pub fn id_of(edit tx: Tx, books: Books, number: Str) -> Int {
+  tx.one<Int>("select id from {books.invoices()} where number = {number}")
+    else fail error.bad_request(
+      "The customer has no invoice of that number.",
+      code: "unknown_invoice",
+    )
+}

@@ -13,6 +13,7 @@ import ./customers
 import ./database
 import ./invoices
 import ./rates
+import ./receipts
 
 fn add_routes(edit router: http.Router<Text>) {
   // Each document has a unique number or reference, so one that's sent twice is refused for good.
@@ -22,6 +23,7 @@ fn add_routes(edit router: http.Router<Text>) {
   customers.add_routes(edit router)
   rates.add_routes(edit router)
   invoices.add_routes(edit router)
+  receipts.add_routes(edit router)
   router.health("/healthz", () => true)
 }
 

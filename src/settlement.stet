@@ -2,11 +2,13 @@
 //
 // An invoice is always settled afresh from all of its documents, so the answer doesn't depend on
 // the order in which they were entered.
+import sql { Row }
 import time { Date }
 import ./values { Amount, Percent, Rupees }
 
 // Tax is withheld on the amount alone, and never on the GST.
 pub data Charge { amount: Amount, gst: Amount, percent: Percent }
+pub Charge is Row
 
 // `stated` is what the customer's remittance advice says was withheld, if it says.
 pub data Payment { received_on: Date, cash: Amount, stated: Amount? }

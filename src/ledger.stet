@@ -1,0 +1,48 @@
+// Keeps each invoice's balance in step with its documents.
+import error
+import sql { Row }
+import time { Date }
+import server/db { Tx }
+import ./access { Books }
+import ./settlement { Bill, Charge, Overpaid, Payment }
+import ./values { Amount }
+
+// Every change to a customer's documents ends with this, and names the invoices that it touched.
+pub fn bring_up_to_date(edit tx: Tx, books: Books, invoice_ids: [Int]) {
+  for id in invoice_ids { settle_invoice(edit tx, books, id) }
+}
+
+data PaymentRow is Row { id: Int, received_on: Date, cash: Amount, stated: Amount? }
+
+fn settle_invoice(edit tx: Tx, books: Books, id: Int) {
+  charges = tx.all<Charge>("""
+    select amount, gst, percent from {books.invoice_lines()} where invoice_id = {id}
+    """)
+  rows = tx.all<PaymentRow>("""
+    select payment.id, received_on, cash, stated
+    from {books.payments()} join {books.receipts()} on receipt.id = payment.receipt_id
+    where invoice_id = {id} order by received_on, reference
+    """)
+  payments =
+    rows.map(row => Payment { received_on: row.received_on, cash: row.cash, stated: row.stated })
+
+  settled = settlement.settle(Bill { charges, payments }) catch Overpaid(_) {
+    fail error.conflict("That would pay more than the invoice's total.", code: "overpaid")
+  }
+
+  balance = settled.balance
+  tx.must_change("""
+    update {books.invoices()}
+    set tax = {settlement.tax_on(charges)}, cash = {balance.cash}, withheld = {balance.withheld},
+      open = {balance.open}, tax_to_come = {balance.tax_to_come}
+    where id = {id}
+    """)
+
+  for at, row in rows {
+    withheld = settled.withheld_by_payment[at]
+    tx.execute("""
+      update {books.payments()} set withheld = {withheld}
+      where id = {row.id} and withheld <> {withheld}
+      """)
+  }
+}

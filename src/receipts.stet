@@ -1,0 +1,95 @@
+// Money that a customer has sent. One receipt may pay several invoices.
+import error
+import format
+import json { Json }
+import sql { Row }
+import time { Date }
+import server/db { Page, Tx }
+import server/http { Created }
+import server/owned
+import server/verbs { Verbs }
+import ./access { Books, Keeper, Reader }
+import ./invoices
+import ./ledger
+import ./quarters { Quarter }
+import ./values { Amount, Code, Day, Rupees }
+
+pub fn add_routes(edit router: http.Router<Text>) {
+  router.change("POST /customers/:customer/receipts", add_receipt)
+  router.query("GET /customers/:customer/receipts", list_receipts)
+  router.query("GET /customers/:customer/receipts/:id", show_receipt)
+}
+
+// `stated` is what the customer's remittance advice says was withheld, if it says.
+data NewPayment { invoice: Code, cash: Amount, stated: Amount? = none }
+type NewPayments = List<NewPayment> where it.size <= 1000
+data NewReceipt is Json { reference: Code, received_on: Day, payments: NewPayments = [] }
+
+data Summary is Json, Row {
+  id: Int,
+  reference: Text,
+  received_on: Date,
+  quarter: format.Flat<Quarter>,
+}
+
+data Payment is Json, Row { invoice: Text, cash: Rupees, stated: Rupees?, withheld: Rupees }
+data Receipt is Json { summary: format.Flat<Summary>, payments: List<Payment> }
+
+fn add_receipt(keeper: Keeper, edit tx: Tx, new: NewReceipt) -> Created<Receipt> {
+  books = keeper.books
+  error.check(not new.payments.is_empty(), "A receipt needs a payment.")
+
+  Quarter { year, quarter } = quarters.containing(new.received_on)
+  id = tx.execute_one<Int>("""
+    insert into {books.receipts()} (customer_id, reference, received_on, year, quarter)
+    values ({books.customer_id}, {new.reference}, {new.received_on}, {year}, {quarter})
+    on conflict (customer_id, reference) do nothing returning id
+    """)
+    else fail error.conflict("A receipt already has that reference.", code: "duplicate")
+
+  var paid = Set<Int>()
+  for payment in new.payments {
+    check_not_empty(payment.cash, payment.stated)
+    invoice_id = invoices.id_of(edit tx, books, payment.invoice)
+    error.check(not paid.has(invoice_id), "A receipt can name an invoice only once.")
+    paid.add(invoice_id)
+    tx.execute("""
+      insert into {books.payments()} (customer_id, receipt_id, invoice_id, cash, stated)
+      values ({books.customer_id}, {id}, {invoice_id}, {payment.cash}, {payment.stated})
+      """)
+  }
+
+  ledger.bring_up_to_date(edit tx, books, paid.keys())
+  Created(view(edit tx, books, id))
+}
+
+// Otherwise a payment of nothing would be taken to have withheld the whole tax.
+fn check_not_empty(cash: Amount, stated: Amount?) {
+  error.check(cash > 0 or (stated is some(tax) and tax > 0), "A payment needs cash or stated tax.")
+}
+
+data Filter is http.Query { reference: Code? = none }
+
+fn list_receipts(
+  reader: Reader,
+  edit tx: Tx,
+  filter: Filter,
+  paging: owned.Wanted<100>,
+) -> Page<Summary> {
+  var rows = reader.books.receipts()
+  if filter.reference is some(reference) { rows = rows.where("reference = {reference}") }
+  tx.page<Summary>(rows, "id", paging.page())
+}
+
+fn show_receipt(reader: Reader, edit tx: Tx, id: Int) -> Receipt { view(edit tx, reader.books, id) }
+
+fn view(edit tx: Tx, books: Books, id: Int) -> Receipt {
+  summary = error.found(tx.find<Summary>(books.receipts(), id))
+  payments = tx.all<Payment>("""
+    select invoice.number as invoice, payment.cash, stated, payment.withheld
+    from {books.payments()} join {books.invoices()} on invoice.id = payment.invoice_id
+    where receipt_id = {id} order by payment.id
+    """)
+
+  Receipt { summary: format.Flat(summary), payments }
+}
