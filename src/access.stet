@@ -169,3 +169,10 @@ Payments is tables.Shared { name = "payment" }
 pub fn Books.payments(self) -> Table<Payments> {
   Payments.rows().restrict_to("customer_id = {@customer_id}")
 }
+
+pub type CreditNotes {}
+CreditNotes is tables.Shared { name = "credit_note" }
+
+pub fn Books.credit_notes(self) -> Table<CreditNotes> {
+  CreditNotes.rows().restrict_to("customer_id = {@customer_id}")
+}

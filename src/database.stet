@@ -103,5 +103,22 @@ pub Migrations is db.Schema {
         create index on payment (invoice_id)
         """,
     ),
+    db.step(
+      "create_credit_note",
+      """
+        create table credit_note (
+          id bigserial primary key,
+          customer_id bigint not null,
+          invoice_id bigint not null,
+          line int not null,
+          number text not null,
+          issued_on date not null,
+          amount numeric(14, 2) not null check (amount >= 0),
+          gst numeric(14, 2) not null check (gst >= 0),
+          foreign key (customer_id, invoice_id, line) references invoice_line,
+          unique (customer_id, number));
+        create index on credit_note (customer_id, invoice_id, line)
+        """,
+    ),
   ]
 }

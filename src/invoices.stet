@@ -26,7 +26,7 @@ data NewLine { description: Description, section: Code? = none, amount: Amount, 
 type NewLines = List<NewLine> where 1 <= it.size <= 1000
 data NewInvoice is Json { number: Code, issued_on: Day, lines: NewLines }
 
-data Line is Json, Row {
+pub data Line is Json, Row {
   line: Int,
   description: Text,
   section: Text?,
@@ -37,7 +37,7 @@ data Line is Json, Row {
 
 data LineRow is Row { customer_id: Int, invoice_id: Int, line: Line }
 
-data Summary is Json, Row {
+pub data Summary is Json, Row {
   id: Int,
   number: Text,
   issued_on: Date,
@@ -50,7 +50,20 @@ data Summary is Json, Row {
   tax_to_come: Rupees,
 }
 
-pub data Invoice is Json { summary: format.Flat<Summary>, lines: List<Line> }
+pub data CreditNote is Json, Row {
+  id: Int,
+  number: Text,
+  issued_on: Date,
+  line: Int,
+  amount: Rupees,
+  gst: Rupees,
+}
+
+pub data Invoice is Json {
+  summary: format.Flat<Summary>,
+  lines: List<Line>,
+  credit_notes: List<CreditNote>,
+}
 
 fn add_invoice(keeper: Keeper, edit tx: Tx, new: NewInvoice) -> Created<Invoice> {
   books = keeper.books
@@ -100,6 +113,9 @@ pub fn view(edit tx: Tx, books: Books, id: Int) -> Invoice {
     lines: tx.all<Line>(
       "select * from {books.invoice_lines()} where invoice_id = {id} order by line"
     ),
+    credit_notes: tx.all<CreditNote>(
+      "select * from {books.credit_notes()} where invoice_id = {id} order by id"
+    ),
   }
 }
 
@@ -109,4 +125,8 @@ pub fn id_of(edit tx: Tx, books: Books, number: Str) -> Int {
       "The customer has no invoice of that number.",
       code: "unknown_invoice",
     )
+}
+
+pub fn check_exists(edit tx: Tx, books: Books, id: Int) {
+  _ = error.found(tx.one<Int>("select id from {books.invoices()} where id = {id}"))
 }

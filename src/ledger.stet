@@ -4,7 +4,7 @@ import sql { Row }
 import time { Date }
 import server/db { Tx }
 import ./access { Books }
-import ./settlement { Bill, Charge, Overpaid, Payment }
+import ./settlement { Bill, Charge, Credit, Overpaid, Payment }
 import ./values { Amount }
 
 // Every change to a customer's documents ends with this, and names the invoices that it touched.
@@ -18,6 +18,11 @@ fn settle_invoice(edit tx: Tx, books: Books, id: Int) {
   charges = tx.all<Charge>("""
     select amount, gst, percent from {books.invoice_lines()} where invoice_id = {id}
     """)
+  credits = tx.all<Credit>("""
+    select issued_on, credit_note.amount, credit_note.gst, percent
+    from {books.credit_notes()} join {books.invoice_lines()} using (invoice_id, line)
+    where invoice_id = {id}
+    """)
   rows = tx.all<PaymentRow>("""
     select payment.id, received_on, cash, stated
     from {books.payments()} join {books.receipts()} on receipt.id = payment.receipt_id
@@ -26,7 +31,7 @@ fn settle_invoice(edit tx: Tx, books: Books, id: Int) {
   payments =
     rows.map(row => Payment { received_on: row.received_on, cash: row.cash, stated: row.stated })
 
-  settled = settlement.settle(Bill { charges, payments }) catch Overpaid(_) {
+  settled = settlement.settle(Bill { charges, credits, payments }) catch Overpaid(_) {
     fail error.conflict("That would pay more than the invoice's total.", code: "overpaid")
   }
 
@@ -34,7 +39,7 @@ fn settle_invoice(edit tx: Tx, books: Books, id: Int) {
   tx.must_change("""
     update {books.invoices()}
     set tax = {settlement.tax_on(charges)}, cash = {balance.cash}, withheld = {balance.withheld},
-      open = {balance.open}, tax_to_come = {balance.tax_to_come}
+      credits = {balance.credits}, open = {balance.open}, tax_to_come = {balance.tax_to_come}
     where id = {id}
     """)
 

@@ -9,6 +9,7 @@ import server/db { Db }
 import server/http
 import ./access
 import ./accounts
+import ./credit_notes
 import ./customers
 import ./database
 import ./invoices
@@ -24,6 +25,7 @@ fn add_routes(edit router: http.Router<Text>) {
   rates.add_routes(edit router)
   invoices.add_routes(edit router)
   receipts.add_routes(edit router)
+  credit_notes.add_routes(edit router)
   router.health("/healthz", () => true)
 }
 

@@ -277,3 +277,25 @@ test "a receipt that's sent again after a lost reply counts once" {
     expect acme.balance(id) == "50000 10000 0 58000"
   })
 }
+
+// ## Credit notes
+
+test "credit notes lower the balance and the tax to come, but never exceed their line" {
+  with_customer(acme => {
+    id = added(acme.post("/invoices", mixed_invoice))
+    path = "/invoices/{id}/credit-notes"
+    note = `{'number':'C1','issued_on':'2026-05-05','line':1,'amount':60000,'gst':10800}`
+    expect amounts(acme.post(path, note), ["credits", "open", "tax_to_come"])
+      == "70800 53400.50 4100"
+
+    expect acme.post(path, note).text_at("code") == "duplicate"
+    second = note.replace("C1", "C2")
+    expect acme.post(path, second).text_at("code") == "over_credited"
+    expect acme.post(path, second.replace("60000", "1")).text_at("code") == "over_credited"
+    expect acme.post(path, second.replace("'line':1", "'line':4")).text_at("code") == "unknown_line"
+    expect acme.post("/invoices/99/credit-notes", second).status() == 404
+
+    acme.pay("R1", "2026-05-10", "A", 49_000)
+    expect acme.balance(id) == "49000 4100 70800 300.50"
+  })
+}

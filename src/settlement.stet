@@ -13,15 +13,21 @@ pub Charge is Row
 // `stated` is what the customer's remittance advice says was withheld, if it says.
 pub data Payment { received_on: Date, cash: Amount, stated: Amount? }
 
+// A credit note takes back part of a charge.
+pub data Credit { issued_on: Date, charge: Charge }
+pub Credit is Row
+
 pub data Bill {
   charges: List<Charge>,
+  credits: List<Credit> = [],
   payments: List<Payment> = [],  // the earliest first
 }
 
 pub data Balance {
   cash: Rupees,
   withheld: Rupees,
-  open: Rupees,
+  credits: Rupees,
+  open: Rupees,         // below zero if a credit note has left the customer owed money
   tax_to_come: Rupees,  // the part of the open balance that the customer is still due to withhold
 }
 
@@ -47,32 +53,51 @@ fn to_nearest_rupee(exact: i128) -> Rupees {
 
 pub fn tax_on(charges: [Charge]) -> Rupees { to_nearest_rupee(exact_tax(charges)) }
 
+// The tax on what's left of the charges after some credits.
+fn Bill.tax_after(self, credited: [Charge]) -> Rupees {
+  to_nearest_rupee(exact_tax(@charges) - exact_tax(credited))
+}
+
+fn Bill.credited_by(self, day: Date) -> List<Charge> {
+  @credits.filter(credit => credit.issued_on <= day).map(credit => credit.charge)
+}
+
 pub fn settle(bill: Bill) -> Settlement {
-  (total, tax) = (total_of(bill.charges), tax_on(bill.charges))
+  total = total_of(bill.charges)
   cash = bill.payments.sum(payment => payment.cash)
   if cash > total { fail Overpaid {} }
 
   shortfall = total - cash
-  withheld_by_payment = share_out(bill.payments, min(tax, shortfall))
+  withheld_by_payment = bill.share_out(shortfall)
   withheld = withheld_by_payment.sum()
-  open = shortfall - withheld
-  tax_to_come = min(tax - withheld, open)
-  Settlement { balance: Balance { cash, withheld, open, tax_to_come }, withheld_by_payment }
+
+  credited = bill.credits.map(credit => credit.charge)
+  credits = total_of(credited)
+  open = shortfall - withheld - credits
+  tax_to_come = max(min(bill.tax_after(credited) - withheld, open), nothing)
+  Settlement {
+    balance: Balance { cash, withheld, credits, open, tax_to_come },
+    withheld_by_payment,
+  }
 }
 
-// Says how much each payment withheld. Those that state it are believed, up to `allowed` in all.
-// The first that doesn't is taken to have withheld the rest.
-fn share_out(payments: [Payment], allowed: Rupees) -> List<Rupees> {
+// Says how much each payment withheld. Those that state it are believed, up to the invoice's whole
+// tax, since a customer may deduct on booking the invoice, before any credit note. The first that
+// doesn't state it is taken to have withheld whatever else is due.
+fn Bill.share_out(self, shortfall: Rupees) -> List<Rupees> {
+  allowed = min(tax_on(@charges), shortfall)
   var shares = List<Rupees>(), believed = nothing
-  for payment in payments {
+  for payment in @payments {
     share = if payment.stated is some(stated) { min(stated, allowed - believed) } else { nothing }
     shares.push(share)
     believed += share
   }
 
-  if payments.find_where(payment => payment.stated is none) is some(first) {
-    shares[first] = allowed - believed
-  }
+  first = @payments.find_where(payment => payment.stated is none) else return shares
 
+  // A credit note can't undo tax that had been withheld before it was issued.
+  due = @tax_after(@credited_by(@payments[first].received_on))
+  kept_back = shortfall - total_of(@credited_by(@payments[@payments.size - 1].received_on))
+  shares[first] = max(min(due, kept_back) - believed, nothing)
   shares
 }

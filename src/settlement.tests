@@ -56,3 +56,27 @@ test "tax is still to come only while there's a balance to withhold it from" {
       == to_come
   }
 }
+
+// A tenth of the fee is credited on 1 June.
+fn after_credit(payments: List<Payment>) -> (List<Rupees>, Rupees) {
+  charge = Charge { amount: 10_000, gst: 1800, percent: 10 }
+  credits: List<Credit> = [Credit { issued_on: day("2026-06-01"), charge }]
+  withheld_and_open(Bill { charges: [fee], credits, payments })
+}
+
+test "a credit note that comes before the payment lowers the tax" {
+  expect after_credit([paid(97_200, on: "2026-06-01")]) == ([9000], 0)
+  expect after_credit([paid(96_200, on: "2026-06-01")]) == ([9000], 1000)
+  expect after_credit([paid(106_200, on: "2026-06-01")]) == ([0], 0)
+  expect after_credit([paid(96_200, stated: 10_000, on: "2026-06-01")]) == ([10_000], 0)
+}
+
+test "a credit note that comes after the payment leaves its tax withheld" {
+  expect after_credit([paid(96_200)]) == ([10_000], 0)
+  expect after_credit([paid(108_000)]) == ([10_000], -11_800)
+}
+
+test "after a credit note between instalments, the last one shows what was kept back" {
+  expect after_credit([paid(50_000), paid(46_200, on: "2026-07-01")]) == ([10_000, 0], 0)
+  expect after_credit([paid(50_000), paid(47_200, on: "2026-07-01")]) == ([9000, 0], 0)
+}
