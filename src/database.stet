@@ -120,5 +120,13 @@ pub Migrations is db.Schema {
         create index on credit_note (customer_id, invoice_id, line)
         """,
     ),
+    // A payment with no invoice is an advance. A receipt has at most one.
+    db.step(
+      "allow_advances",
+      """
+        alter table payment alter column invoice_id drop not null;
+        create unique index one_advance on payment (receipt_id) where invoice_id is null
+        """,
+    ),
   ]
 }

@@ -82,6 +82,12 @@ fn Customer.pay(self, reference: Str, on: Str, invoice: Str, cash: Int) {
   _ = added(@try_to_pay(reference, on, invoice, cash))
 }
 
+// Enters an advance for a fee under 194J, with no GST, from which 10% was withheld.
+fn Customer.pay_ahead(self, reference: Str, on: Str, fee: Int) -> Int {
+  advance = "\{'section':'194J','amount':{fee},'cash':{fee * 9 / 10}}"
+  added(@post("/receipts", "\{'reference':'{reference}','received_on':'{on}','advance':{advance}}"))
+}
+
 // Returns some of a reply's amounts in rupees, with spaces between them.
 fn amounts(reply: Reply, names: [Str], under: Str = "") -> Text {
   names.map(name => Text(reply.json_at("{under}{name}").trim_suffix(".00"))).join(" ")
@@ -297,5 +303,20 @@ test "credit notes lower the balance and the tax to come, but never exceed their
 
     acme.pay("R1", "2026-05-10", "A", 49_000)
     expect acme.balance(id) == "49000 4100 70800 300.50"
+  })
+}
+
+// ## Advances
+
+test "tax is withheld from an advance by the same rules as from an invoice" {
+  with_customer(acme => {
+    id = acme.pay_ahead("ADV", "2026-04-10", 50_000)
+    expect amounts(acme.get("/receipts/{id}"), ["cash", "withheld"], "advance.") == "45000 5000"
+
+    short = `{'reference':'SHORT','received_on':'2026-04-10',`
+      + `'advance':{'section':'194C','amount':1000,'gst':180,'cash':1100}}`
+    expect acme.post("/receipts", short.replace("1100", "1181")).status() == 400
+    expect amounts(acme.post("/receipts", short), ["withheld"], "advance.") == "20"
+    expect acme.post("/receipts", `{'reference':'R','received_on':'2026-04-10'}`).status() == 400
   })
 }

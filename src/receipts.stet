@@ -1,4 +1,4 @@
-// Money that a customer has sent. One receipt may pay several invoices.
+// Money that a customer has sent. One receipt may pay several invoices, and hold an advance.
 import error
 import format
 import json { Json }
@@ -12,6 +12,8 @@ import ./access { Books, Keeper, Reader }
 import ./invoices
 import ./ledger
 import ./quarters { Quarter }
+import ./rates
+import ./settlement { Bill, Charge, Overpaid }
 import ./values { Amount, Code, Day, Rupees }
 
 pub fn add_routes(edit router: http.Router<Text>) {
@@ -23,7 +25,22 @@ pub fn add_routes(edit router: http.Router<Text>) {
 // `stated` is what the customer's remittance advice says was withheld, if it says.
 data NewPayment { invoice: Code, cash: Amount, stated: Amount? = none }
 type NewPayments = List<NewPayment> where it.size <= 1000
-data NewReceipt is Json { reference: Code, received_on: Day, payments: NewPayments = [] }
+
+// `amount` and `gst` are what the advance is for, before any tax is withheld.
+data NewAdvance {
+  section: Code? = none,
+  amount: Amount,
+  gst: Amount = 0,
+  cash: Amount,
+  stated: Amount? = none,
+}
+
+data NewReceipt is Json {
+  reference: Code,
+  received_on: Day,
+  payments: NewPayments = [],
+  advance: NewAdvance? = none,
+}
 
 data Summary is Json, Row {
   id: Int,
@@ -33,11 +50,15 @@ data Summary is Json, Row {
 }
 
 data Payment is Json, Row { invoice: Text, cash: Rupees, stated: Rupees?, withheld: Rupees }
-data Receipt is Json { summary: format.Flat<Summary>, payments: List<Payment> }
+data Advance is Json, Row { cash: Rupees, stated: Rupees?, withheld: Rupees }
+data Receipt is Json { summary: format.Flat<Summary>, payments: List<Payment>, advance: Advance? }
 
 fn add_receipt(keeper: Keeper, edit tx: Tx, new: NewReceipt) -> Created<Receipt> {
   books = keeper.books
-  error.check(not new.payments.is_empty(), "A receipt needs a payment.")
+  error.check(
+    not new.payments.is_empty() or new.advance is not none,
+    "A receipt needs a payment or an advance.",
+  )
 
   Quarter { year, quarter } = quarters.containing(new.received_on)
   id = tx.execute_one<Int>("""
@@ -59,8 +80,32 @@ fn add_receipt(keeper: Keeper, edit tx: Tx, new: NewReceipt) -> Created<Receipt>
       """)
   }
 
+  if new.advance is some(advance) {
+    check_not_empty(advance.cash, advance.stated)
+    withheld = withheld_on(advance, new.received_on, rates.load(edit tx, books))
+    tx.execute("""
+      insert into {books.payments()} (customer_id, receipt_id, cash, stated, withheld)
+      values ({books.customer_id}, {id}, {advance.cash}, {advance.stated}, {withheld})
+      """)
+  }
+
   ledger.bring_up_to_date(edit tx, books, paid.keys())
   Created(view(edit tx, books, id))
+}
+
+// An advance is split as if it paid an invoice of one line, though no underpayment is owed on it.
+fn withheld_on(advance: NewAdvance, received_on: Date, table_of_rates: rates.RateTable) -> Rupees {
+  percent = table_of_rates.percent(advance.section, received_on)
+  bill = Bill {
+    charges: [Charge { amount: advance.amount, gst: advance.gst, percent }],
+    payments: [settlement.Payment { received_on, cash: advance.cash, stated: advance.stated }],
+  }
+
+  settled = settlement.settle(bill) catch Overpaid(_) {
+    fail error.bad_request("An advance's cash can't be more than its amount and GST.")
+  }
+
+  settled.balance.withheld
 }
 
 // Otherwise a payment of nothing would be taken to have withheld the whole tax.
@@ -90,6 +135,10 @@ fn view(edit tx: Tx, books: Books, id: Int) -> Receipt {
     from {books.payments()} join {books.invoices()} on invoice.id = payment.invoice_id
     where receipt_id = {id} order by payment.id
     """)
+  advance = tx.one<Advance>("""
+    select cash, stated, withheld from {books.payments()}
+    where receipt_id = {id} and invoice_id is null
+    """)
 
-  Receipt { summary: format.Flat(summary), payments }
+  Receipt { summary: format.Flat(summary), payments, advance }
 }
