@@ -176,3 +176,10 @@ CreditNotes is tables.Shared { name = "credit_note" }
 pub fn Books.credit_notes(self) -> Table<CreditNotes> {
   CreditNotes.rows().restrict_to("customer_id = {@customer_id}")
 }
+
+pub type AdvanceUses {}
+AdvanceUses is tables.Shared { name = "advance_use" }
+
+pub fn Books.advance_uses(self) -> Table<AdvanceUses> {
+  AdvanceUses.rows().restrict_to("customer_id = {@customer_id}")
+}

@@ -128,5 +128,22 @@ pub Migrations is db.Schema {
         create unique index one_advance on payment (receipt_id) where invoice_id is null
         """,
     ),
+    db.step(
+      "create_advance_use",
+      """
+        create table advance_use (
+          id bigserial primary key,
+          customer_id bigint not null,
+          invoice_id bigint not null,
+          advance_id bigint not null,
+          cash numeric(14, 2) not null check (cash >= 0),
+          withheld numeric(14, 2) not null check (withheld >= 0),
+          foreign key (customer_id, invoice_id) references invoice (customer_id, id),
+          foreign key (customer_id, advance_id) references payment (customer_id, id),
+          unique (invoice_id, advance_id));
+        create index on advance_use (advance_id);
+        create index on advance_use (customer_id)
+        """,
+    ),
   ]
 }

@@ -59,9 +59,20 @@ pub data CreditNote is Json, Row {
   gst: Rupees,
 }
 
+// A payment, or the part of an advance that the invoice uses.
+pub data Paid is Json, Row {
+  id: Int,
+  reference: Text,
+  received_on: Date,
+  cash: Rupees,
+  withheld: Rupees,
+}
+
 pub data Invoice is Json {
   summary: format.Flat<Summary>,
   lines: List<Line>,
+  advances: List<Paid>,
+  payments: List<Paid>,
   credit_notes: List<CreditNote>,
 }
 
@@ -113,6 +124,18 @@ pub fn view(edit tx: Tx, books: Books, id: Int) -> Invoice {
     lines: tx.all<Line>(
       "select * from {books.invoice_lines()} where invoice_id = {id} order by line"
     ),
+    advances: tx.all<Paid>("""
+      select payment.id, reference, received_on, advance_use.cash, advance_use.withheld
+      from {books.advance_uses()}
+        join {books.payments()} on payment.id = advance_use.advance_id
+        join {books.receipts()} on receipt.id = payment.receipt_id
+      where advance_use.invoice_id = {id} order by advance_use.id
+      """),
+    payments: tx.all<Paid>("""
+      select payment.id, reference, received_on, cash, withheld
+      from {books.payments()} join {books.receipts()} on receipt.id = payment.receipt_id
+      where invoice_id = {id} order by received_on, reference
+      """),
     credit_notes: tx.all<CreditNote>(
       "select * from {books.credit_notes()} where invoice_id = {id} order by id"
     ),

@@ -9,6 +9,7 @@ import server/db { Db }
 import server/http
 import ./access
 import ./accounts
+import ./advances
 import ./credit_notes
 import ./customers
 import ./database
@@ -26,6 +27,7 @@ fn add_routes(edit router: http.Router<Text>) {
   invoices.add_routes(edit router)
   receipts.add_routes(edit router)
   credit_notes.add_routes(edit router)
+  advances.add_routes(edit router)
   router.health("/healthz", () => true)
 }
 

@@ -88,6 +88,10 @@ fn Customer.pay_ahead(self, reference: Str, on: Str, fee: Int) -> Int {
   added(@post("/receipts", "\{'reference':'{reference}','received_on':'{on}','advance':{advance}}"))
 }
 
+fn Customer.use_advance(self, reference: Str, invoice: Int, amount: Int) -> Reply {
+  @post("/invoices/{invoice}/advances", "\{'reference':'{reference}','amount':{amount}}")
+}
+
 // Returns some of a reply's amounts in rupees, with spaces between them.
 fn amounts(reply: Reply, names: [Str], under: Str = "") -> Text {
   names.map(name => Text(reply.json_at("{under}{name}").trim_suffix(".00"))).join(" ")
@@ -318,5 +322,44 @@ test "tax is withheld from an advance by the same rules as from an invoice" {
     expect acme.post("/receipts", short.replace("1100", "1181")).status() == 400
     expect amounts(acme.post("/receipts", short), ["withheld"], "advance.") == "20"
     expect acme.post("/receipts", `{'reference':'R','received_on':'2026-04-10'}`).status() == 400
+  })
+}
+
+test "an advance's tax isn't expected again, even if the final payment was entered first" {
+  with_customer(acme => {
+    _ = acme.pay_ahead("ADV", "2026-04-10", 50_000)
+    id = acme.bill("A", "2026-08-01")
+    is_paid_first = each(false, true)
+    if is_paid_first { acme.pay("R1", "2026-08-10", "A", 63_000) }
+    _ = added(acme.use_advance("ADV", id, 50_000))
+    if not is_paid_first { acme.pay("R1", "2026-08-10", "A", 63_000) }
+
+    expect acme.balance(id) == "108000 10000 0 0"
+    expect amounts(acme.get("/invoices/{id}"), ["advances.0.withheld", "payments.0.withheld"])
+      == "5000 5000"
+  })
+}
+
+test "an advance that's spread over two invoices covers the tax of both" {
+  with_customer(acme => {
+    _ = acme.pay_ahead("ADV", "2026-04-10", 100_000)
+    (first, second) = (acme.bill("A", "2026-08-01", 50_000), acme.bill("B", "2026-09-01", 50_000))
+    expect acme.use_advance("ADV", first, 59_001).text_at("code") == "overpaid"
+    expect amounts(acme.use_advance("ADV", first, 59_000), ["tax_to_come", "open"]) == "0 0"
+    expect acme.use_advance("ADV", first, 1).text_at("code") == "duplicate"
+    expect amounts(acme.get("/advances"), ["unused_cash", "unused_withheld"], "items.0.")
+      == "36000 5000"
+
+    expect acme.use_advance("ADV", second, 41_001).text_at("code") == "advance_used_up"
+    expect amounts(acme.use_advance("ADV", second, 41_000), ["tax_to_come", "open"]) == "0 18000"
+  })
+}
+
+test "two invoices can't use the same advance at once" {
+  with_customer(acme => {
+    _ = acme.pay_ahead("ADV", "2026-04-10", 50_000)
+    ids = ["A", "B"].map(number => acme.bill(number, "2026-08-01"))
+    statuses = tasks.map_index(2, i => acme.use_advance("ADV", ids[i], 50_000).status())
+    expect statuses.sorted() == [201, 409]
   })
 }

@@ -11,14 +11,20 @@ pub data Charge { amount: Amount, gst: Amount, percent: Percent }
 pub Charge is Row
 
 // `stated` is what the customer's remittance advice says was withheld, if it says.
-pub data Payment { received_on: Date, cash: Amount, stated: Amount? }
+pub data Payment { id: Int = 0, received_on: Date, cash: Amount, stated: Amount? }
+pub Payment is Row
 
 // A credit note takes back part of a charge.
 pub data Credit { issued_on: Date, charge: Charge }
 pub Credit is Row
 
+// An advance, or a part of one.
+pub data Prepaid { cash: Amount, withheld: Amount }
+pub Prepaid is Row
+
 pub data Bill {
   charges: List<Charge>,
+  advances: List<Prepaid> = [],
   credits: List<Credit> = [],
   payments: List<Payment> = [],  // the earliest first
 }
@@ -53,10 +59,30 @@ fn to_nearest_rupee(exact: i128) -> Rupees {
 
 pub fn tax_on(charges: [Charge]) -> Rupees { to_nearest_rupee(exact_tax(charges)) }
 
-// The tax on what's left of the charges after some credits.
-fn Bill.tax_after(self, credited: [Charge]) -> Rupees {
-  to_nearest_rupee(exact_tax(@charges) - exact_tax(credited))
+// Returns the part of an advance that pays `amount` of an invoice, or none if too little is left.
+// It takes its share of the advance's tax, but no more than the invoice is due while the cash
+// lasts. An excess would be wasted there, and then be expected again on the next invoice.
+pub fn Prepaid.draw(self, amount: Amount, tax_due: Rupees) -> Prepaid? {
+  require amount > 0 and tax_due >= 0
+
+  unused = @cash + @withheld
+  if amount > unused { return none }
+  share = @withheld.mul_div(amount.units, unused.units, :half_up)
+    else panic("a share is no larger than the whole")
+  withheld = max(min(share, tax_due), amount - @cash)
+  Prepaid { cash: amount - withheld, withheld }
 }
+
+fn Bill.withheld_ahead(self) -> Rupees { @advances.sum(advance => advance.withheld) }
+
+// The tax that's left for payments to withhold, after the advances and some credits.
+fn Bill.tax_after(self, credited: [Charge]) -> Rupees {
+  tax = to_nearest_rupee(exact_tax(@charges) - exact_tax(credited))
+  max(tax - @withheld_ahead(), nothing)
+}
+
+// The tax that's left after the advances and all of the credits.
+pub fn Bill.tax_due(self) -> Rupees { @tax_after(@credits.map(credit => credit.charge)) }
 
 fn Bill.credited_by(self, day: Date) -> List<Charge> {
   @credits.filter(credit => credit.issued_on <= day).map(credit => credit.charge)
@@ -64,28 +90,28 @@ fn Bill.credited_by(self, day: Date) -> List<Charge> {
 
 pub fn settle(bill: Bill) -> Settlement {
   total = total_of(bill.charges)
-  cash = bill.payments.sum(payment => payment.cash)
-  if cash > total { fail Overpaid {} }
+  cash = bill.advances.sum(advance => advance.cash) + bill.payments.sum(payment => payment.cash)
+  shortfall = total - cash - bill.withheld_ahead()
+  if shortfall < 0 { fail Overpaid {} }
 
-  shortfall = total - cash
   withheld_by_payment = bill.share_out(shortfall)
-  withheld = withheld_by_payment.sum()
+  withheld_now = withheld_by_payment.sum()
+  withheld = bill.withheld_ahead() + withheld_now
 
-  credited = bill.credits.map(credit => credit.charge)
-  credits = total_of(credited)
-  open = shortfall - withheld - credits
-  tax_to_come = max(min(bill.tax_after(credited) - withheld, open), nothing)
+  credits = total_of(bill.credits.map(credit => credit.charge))
+  open = shortfall - withheld_now - credits
+  tax_to_come = max(min(bill.tax_due() - withheld_now, open), nothing)
   Settlement {
     balance: Balance { cash, withheld, credits, open, tax_to_come },
     withheld_by_payment,
   }
 }
 
-// Says how much each payment withheld. Those that state it are believed, up to the invoice's whole
-// tax, since a customer may deduct on booking the invoice, before any credit note. The first that
-// doesn't state it is taken to have withheld whatever else is due.
+// Says how much each payment withheld. Those that state it are believed, whatever the credit notes,
+// since a customer may deduct on booking the invoice. The first that doesn't state it is taken to
+// have withheld whatever else is due.
 fn Bill.share_out(self, shortfall: Rupees) -> List<Rupees> {
-  allowed = min(tax_on(@charges), shortfall)
+  allowed = min(@tax_after([]), shortfall)
   var shares = List<Rupees>(), believed = nothing
   for payment in @payments {
     share = if payment.stated is some(stated) { min(stated, allowed - believed) } else { nothing }

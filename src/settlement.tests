@@ -80,3 +80,23 @@ test "after a credit note between instalments, the last one shows what was kept 
   expect after_credit([paid(50_000), paid(46_200, on: "2026-07-01")]) == ([10_000, 0], 0)
   expect after_credit([paid(50_000), paid(47_200, on: "2026-07-01")]) == ([9000, 0], 0)
 }
+
+test "tax that was withheld on an advance isn't expected again" {
+  bill = Bill { charges: [fee], advances: [Prepaid { cash: 45_000, withheld: 5000 }] }
+  expect settle(bill).balance.tax_to_come == 5000
+  expect withheld_and_open(Bill { ..copy bill, payments: [paid(63_000)] }) == ([5000], 0)
+
+  // The customer withholds the whole 10,000 again, so they've underpaid.
+  again = paid(58_000, stated: each(none, some(Amount(10_000))))
+  expect withheld_and_open(Bill { ..copy bill, payments: [again] }) == ([5000], 5000)
+  expect settle(Bill { ..bill, payments: [paid(68_001)] }) fails Overpaid {}
+}
+
+test "a part of an advance takes its share of the tax, as far as the invoice can use it" {
+  advance = Prepaid { cash: 90_000, withheld: 10_000 }
+  expect advance.draw(20_000, tax_due: 10_000) == Prepaid { cash: 18_000, withheld: 2000 }
+  expect advance.draw(59_000, tax_due: 5000) == Prepaid { cash: 54_000, withheld: 5000 }
+  expect advance.draw(95_000, tax_due: 0) == Prepaid { cash: 90_000, withheld: 5000 }
+  expect advance.draw(100_000, tax_due: 0) == advance
+  expect advance.draw(100_000.01, tax_due: 0) is none
+}
