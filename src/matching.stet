@@ -1,0 +1,103 @@
+// Decides which of a customer's deductions each line of their statements supports.
+import ./tally { Tally }
+import ./values { Amount }
+
+pub type Source =
+  | payment(invoice: Text)
+  | advance(reference: Text, used_on: List<Text>)
+  // Tax that's still to come on an invoice. A customer may report that before paying, and the
+  // report mustn't then be taken for some other deduction's.
+  | unpaid(invoice: Text)
+
+// Quarters here are positions. A customer deducts on booking an invoice or on paying it, so it's on
+// time in any quarter from `first` to `last`. Unpaid tax has no `last` yet.
+pub data Deduction { source: Source, amount: Amount, first: Int, last: Int? }
+
+pub data Line { quarter: Int, tax: Amount, invoices: List<Text> = [], advances: List<Text> = [] }
+
+fn Line.has_names(self) -> Bool { not @invoices.is_empty() or not @advances.is_empty() }
+
+type Timing = on_time | unpaid | late | too_early
+
+fn Deduction.timing(self, quarter: Int) -> Timing {
+  if quarter < @first { return :too_early }
+  last = @last else return :unpaid
+  if quarter <= last { :on_time } else { :late }
+}
+
+// Where nothing else decides, deductions are supported in the order given, so put the oldest first.
+pub fn match_up(lines: [Line], deductions: [Deduction]) -> Tally {
+  var tally = Tally(lines.map(line => line.tax), deductions.map(deduction => deduction.amount))
+  for named in named_lines(lines, deductions) {
+    for deduction in named.deductions { tally.support(named.line, deduction, :named) }
+  }
+
+  var by_quarter = Map<Int, List<Int>>()
+  for at, line in lines {
+    if not line.has_names() { by_quarter.get_or_insert(line.quarter, []).push(at) }
+  }
+
+  for quarter in by_quarter.keys().sorted() {
+    match_quarter(edit tally, by_quarter[quarter], quarter, deductions)
+  }
+
+  tally
+}
+
+// A line that names nothing goes first to its own quarter's deductions. Only what's left over is
+// taken for a late report, or one quarter's report would hide what the last one left out.
+fn match_quarter(edit tally: Tally, lines: [Int], quarter: Int, deductions: [Deduction]) {
+  var candidates = List<Int>()
+  for timing in [Timing.on_time, :unpaid, :late] {
+    for at, deduction in deductions {
+      if tally.unsupported[at] > 0 and deduction.timing(quarter) == timing { candidates.push(at) }
+    }
+  }
+
+  for line in lines {
+    for deduction in candidates { tally.support(line, deduction, :oldest_first) }
+  }
+}
+
+// ## Lines that name their invoices or advances
+
+data NamedLine { line: Int, deductions: List<Int>, has_choice: Bool }
+
+// Lists what each such line may support, the likeliest first. Lines with less of a choice come
+// first, so that the others don't take the only deductions that they could support.
+fn named_lines(lines: [Line], deductions: [Deduction]) -> List<NamedLine> {
+  var of_invoice = Map<Text, List<Int>>(), of_advance = Map<Text, List<Int>>()
+  for at, deduction in deductions {
+    match deduction.source {
+      :payment(invoice) | :unpaid(invoice) => of_invoice.get_or_insert(invoice, []).push(at)
+      :advance(reference, used_on) => {
+        of_advance.get_or_insert(reference, []).push(at)
+        for invoice in used_on { of_invoice.get_or_insert(invoice, []).push(at) }
+      }
+    }
+  }
+
+  var named = List<NamedLine>()
+  for at, line in lines {
+    if not line.has_names() { continue }
+    var found = Set<Int>()
+    for invoice in line.invoices { found.extend(of_invoice.get(invoice) else continue) }
+    for advance in line.advances { found.extend(of_advance.get(advance) else continue) }
+
+    ranked = found.keys().sorted_by(each => (line.rank(deductions[each]), each))
+    has_choice = line.tax < ranked.sum(each => deductions[each].amount)
+    named.push(NamedLine { line: at, deductions: ranked, has_choice })
+  }
+
+  named.sort_by(each => (each.has_choice, each.deductions.size))
+  named
+}
+
+// An advance that's only reached through an invoice comes last, since it may have its own line.
+fn Line.rank(self, deduction: Deduction) -> Int {
+  match deduction.source {
+    :advance(reference, _) if not @advances.has(reference) => 3
+    :unpaid(_) => 2
+    :payment(_) | :advance(_, _) => if deduction.timing(@quarter) == :on_time { 0 } else { 1 }
+  }
+}
