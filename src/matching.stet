@@ -1,5 +1,6 @@
 // Decides which of a customer's deductions each line of their statements supports.
-import ./tally { Tally }
+import ./lumps
+import ./tally { Basis, Tally }
 import ./values { Amount }
 
 pub type Source =
@@ -29,7 +30,8 @@ fn Deduction.timing(self, quarter: Int) -> Timing {
 pub fn match_up(lines: [Line], deductions: [Deduction]) -> Tally {
   var tally = Tally(lines.map(line => line.tax), deductions.map(deduction => deduction.amount))
   for named in named_lines(lines, deductions) {
-    for deduction in named.deductions { tally.support(named.line, deduction, :named) }
+    support_lump(edit tally, named.line, named.deductions, :named)
+    support_in_order(edit tally, named.line, named.deductions, :named)
   }
 
   var by_quarter = Map<Int, List<Int>>()
@@ -47,15 +49,37 @@ pub fn match_up(lines: [Line], deductions: [Deduction]) -> Tally {
 // A line that names nothing goes first to its own quarter's deductions. Only what's left over is
 // taken for a late report, or one quarter's report would hide what the last one left out.
 fn match_quarter(edit tally: Tally, lines: [Int], quarter: Int, deductions: [Deduction]) {
-  var candidates = List<Int>()
-  for timing in [Timing.on_time, :unpaid, :late] {
-    for at, deduction in deductions {
-      if tally.unsupported[at] > 0 and deduction.timing(quarter) == timing { candidates.push(at) }
-    }
-  }
+  waiting = List.filled_by(deductions.size, at => at).filter(at => tally.unsupported[at] > 0)
+  on_time = waiting.filter(at => deductions[at].timing(quarter) == :on_time)
+  all = on_time
+    + waiting.filter(at => deductions[at].timing(quarter) == :unpaid)
+    + waiting.filter(at => deductions[at].timing(quarter) == :late)
 
-  for line in lines {
-    for deduction in candidates { tally.support(line, deduction, :oldest_first) }
+  // Every line has its turn at better evidence before any falls back on worse.
+  for line in lines { support_equal(edit tally, line, on_time) }
+  for line in lines { support_lump(edit tally, line, on_time, :exact) }
+  for line in lines { support_lump(edit tally, line, all, :exact) }
+  for line in lines { support_in_order(edit tally, line, all, :oldest_first) }
+}
+
+// ## Ways to spend what's left of a line
+
+fn support_equal(edit tally: Tally, line: Int, candidates: [Int]) {
+  found = candidates.find_where(at => tally.unsupported[at] == tally.unmatched[line]) else return
+  tally.support(line, candidates[found], :exact)
+}
+
+fn support_lump(edit tally: Tally, line: Int, candidates: [Int], basis: Basis) {
+  if tally.unmatched[line] == 0 { return }
+  amounts = candidates.map(at => tally.unsupported[at])
+  lump = lumps.find(amounts, tally.unmatched[line]) else return
+  for found in lump { tally.support(line, candidates[found], basis) }
+}
+
+fn support_in_order(edit tally: Tally, line: Int, candidates: [Int], basis: Basis) {
+  for deduction in candidates {
+    if tally.unmatched[line] == 0 { return }
+    tally.support(line, deduction, basis)
   }
 }
 

@@ -61,3 +61,44 @@ test "an advance is supported by its own name, or last of all by its invoice's" 
   expect unsupported([line(2, 50, ["A"])], deductions) == [50, 0]
   expect unsupported([line(2, 100, ["A"])], deductions) == [0, 0]
 }
+
+test "a lump shows which of its invoices was left out" {
+  deductions = [paid("A", 100), paid("B", 200), paid("C", 400)]
+  names: List<Text> = if each(false, true) { ["A", "B", "C"] } else { [] }
+  expect unsupported([line(1, 500, names)], deductions) == [0, 200, 0]
+  expect unsupported([line(1, 200, names)], deductions) == [100, 0, 400]
+}
+
+test "a line that fits nothing doesn't take what another fits exactly" {
+  deductions = [paid("A", 100), paid("B", 200)]
+  expect unsupported([line(1, 150), line(1, 100)], deductions) == [0, 50]
+}
+
+test "a lump may hold a late report, and tax on an invoice that's still unpaid" {
+  (late, own, ahead) =
+    (paid("A", 70), paid("B", 100, first: 2, last: 2), unpaid("C", 400, first: 2))
+  expect unsupported([line(2, 170)], [late, own, ahead]) == [0, 0, 400]
+  expect unsupported([line(2, 400)], [late, own, ahead]) == [70, 100, 0]
+}
+
+type Position = Int where 1 <= it <= 4
+data Drawn { quarter: Position, rupees: u8 }
+
+// Without names, a line can support whatever was deducted by its quarter. So the most that can be
+// supported is found by carrying the unsupported total from each quarter to the next.
+test "as much is supported as could be" (reported: List<Drawn>, withheld: List<Drawn>) {
+  var carried = 0
+  for quarter in 1..=4 {
+    carried += withheld.filter(each => each.quarter == quarter).sum(each => Int(each.rupees))
+    carried -= min(
+      carried,
+      reported.filter(each => each.quarter == quarter).sum(each => Int(each.rupees)),
+    )
+  }
+
+  lines = reported.map(each => line(each.quarter, Rupees(each.rupees)))
+  deductions = withheld.map(each => paid("A", Rupees(each.rupees), each.quarter, each.quarter + 1))
+  tally = match_up(lines, deductions)
+  expect tally.unsupported.sum() == Rupees(carried)
+  expect tally.matches.all(each => lines[each.line].quarter >= deductions[each.deduction].first)
+}
