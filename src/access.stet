@@ -183,3 +183,17 @@ AdvanceUses is tables.Shared { name = "advance_use" }
 pub fn Books.advance_uses(self) -> Table<AdvanceUses> {
   AdvanceUses.rows().restrict_to("customer_id = {@customer_id}")
 }
+
+pub type Statements {}
+Statements is tables.Shared { name = "statement" }
+
+pub fn Books.statements(self) -> Table<Statements> {
+  Statements.rows().restrict_to("customer_id = {@customer_id}")
+}
+
+pub type StatementLines {}
+StatementLines is tables.Shared { name = "statement_line" }
+
+pub fn Books.statement_lines(self) -> Table<StatementLines> {
+  StatementLines.rows().restrict_to("customer_id = {@customer_id}")
+}

@@ -145,5 +145,26 @@ pub Migrations is db.Schema {
         create index on advance_use (customer_id)
         """,
     ),
+    db.step(
+      "create_statement",
+      """
+        create table statement (
+          id bigserial primary key,
+          customer_id bigint not null references customer,
+          year text not null,
+          quarter int not null check (quarter between 1 and 4),
+          constraint one_for_each_quarter unique (customer_id, year, quarter),
+          unique (customer_id, id));
+        create table statement_line (
+          customer_id bigint not null,
+          statement_id bigint not null,
+          line int not null,
+          tax numeric(14, 2) not null check (tax >= 0),
+          invoices text[] not null,
+          advances text[] not null,
+          primary key (customer_id, statement_id, line),
+          foreign key (customer_id, statement_id) references statement (customer_id, id))
+        """,
+    ),
   ]
 }

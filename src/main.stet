@@ -16,6 +16,7 @@ import ./database
 import ./invoices
 import ./rates
 import ./receipts
+import ./statements
 
 fn add_routes(edit router: http.Router<Text>) {
   // Each document has a unique number or reference, so one that's sent twice is refused for good.
@@ -28,6 +29,7 @@ fn add_routes(edit router: http.Router<Text>) {
   receipts.add_routes(edit router)
   credit_notes.add_routes(edit router)
   advances.add_routes(edit router)
+  statements.add_routes(edit router)
   router.health("/healthz", () => true)
 }
 

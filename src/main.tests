@@ -92,6 +92,10 @@ fn Customer.use_advance(self, reference: Str, invoice: Int, amount: Int) -> Repl
   @post("/invoices/{invoice}/advances", "\{'reference':'{reference}','amount':{amount}}")
 }
 
+fn Customer.file(self, quarter: Int, lines: Str, year: Str = "2026-27") -> Reply {
+  @post("/statements", "\{'year':'{year}','quarter':{quarter},'lines':[{lines}]}")
+}
+
 // Returns some of a reply's amounts in rupees, with spaces between them.
 fn amounts(reply: Reply, names: [Str], under: Str = "") -> Text {
   names.map(name => Text(reply.json_at("{under}{name}").trim_suffix(".00"))).join(" ")
@@ -361,5 +365,21 @@ test "two invoices can't use the same advance at once" {
     ids = ["A", "B"].map(number => acme.bill(number, "2026-08-01"))
     statuses = tasks.map_index(2, i => acme.use_advance("ADV", ids[i], 50_000).status())
     expect statuses.sorted() == [201, 409]
+  })
+}
+
+// ## Statements
+
+test "a customer has one statement for each quarter" {
+  with_customer(acme => {
+    id = added(acme.file(1, `{'tax':10000.50},{'tax':2000,'invoices':['A, \'B\'','C']}`))
+    statement = acme.get("/statements/{id}")
+    expect amounts(statement, ["reported"]) == "12000.50"
+    expect statement.text_at("lines.1.invoices.0") == `A, "B"`
+
+    expect acme.file(1, "").status() == 409
+    expect acme.file(5, "").status() == 400 and acme.file(2, "", year: "2026").status() == 400
+    expect acme.file(2, `{'tax':100000000000},{'tax':1}`).status() == 400
+    expect acme.get("/statements").int_at("items.size") == 1
   })
 }
