@@ -197,3 +197,10 @@ StatementLines is tables.Shared { name = "statement_line" }
 pub fn Books.statement_lines(self) -> Table<StatementLines> {
   StatementLines.rows().restrict_to("customer_id = {@customer_id}")
 }
+
+pub type Supports {}
+Supports is tables.Shared { name = "support" }
+
+pub fn Books.supports(self) -> Table<Supports> {
+  Supports.rows().restrict_to("customer_id = {@customer_id}")
+}

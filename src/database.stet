@@ -166,5 +166,23 @@ pub Migrations is db.Schema {
           foreign key (customer_id, statement_id) references statement (customer_id, id))
         """,
     ),
+    db.step(
+      "create_support",
+      """
+        create table support (
+          id bigserial primary key,
+          customer_id bigint not null,
+          statement_id bigint not null,
+          line int not null,
+          payment_id bigint not null,
+          amount numeric(14, 2) not null check (amount > 0),
+          basis text not null,
+          foreign key (customer_id, statement_id, line) references statement_line,
+          foreign key (customer_id, payment_id) references payment (customer_id, id)
+            on delete cascade,
+          unique (customer_id, statement_id, line, payment_id));
+        create index on support (payment_id)
+        """,
+    ),
   ]
 }

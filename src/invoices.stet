@@ -9,6 +9,7 @@ import server/http { Created }
 import server/owned
 import server/verbs { Verbs }
 import ./access { Books, Keeper, Reader }
+import ./ledger
 import ./rates
 import ./settlement { Charge }
 import ./values { Amount, Code, Day, Percent, Rupees }
@@ -88,17 +89,17 @@ fn add_invoice(keeper: Keeper, edit tx: Tx, new: NewInvoice) -> Created<Invoice>
   charges = lines.map(line => Charge { amount: line.amount, gst: line.gst, percent: line.percent })
   total = Amount.of(settlement.total_of(charges))
     else fail error.bad_request("The invoice's total is too large.")
-  tax = settlement.tax_on(charges)
 
   id = tx.execute_one<Int>("""
     insert into {books.invoices()} (customer_id, number, issued_on, total, open, tax, tax_to_come)
-    values ({books.customer_id}, {new.number}, {new.issued_on}, {total}, {total}, {tax}, {min(tax, total)})
+    values ({books.customer_id}, {new.number}, {new.issued_on}, {total}, {total}, 0, 0)
     on conflict (customer_id, number) do nothing returning id
     """)
     else fail error.conflict("An invoice already has that number.", code: "duplicate")
 
   rows = lines.map(line => LineRow { customer_id: books.customer_id, invoice_id: id, line })
   _ = tx.insert_all(books.invoice_lines(), rows)
+  ledger.bring_up_to_date(edit tx, books, [id])
   Created(view(edit tx, books, id))
 }
 

@@ -1,12 +1,14 @@
-// Keeps each invoice's balance in step with its documents.
+// Keeps balances and matches in step with the documents.
 import error
 import server/db { Tx }
 import ./access { Books }
 import ./settlement { Bill, Charge, Credit, Overpaid, Payment, Prepaid }
+import ./support
 
 // Every change to a customer's documents ends with this, and names the invoices that it touched.
 pub fn bring_up_to_date(edit tx: Tx, books: Books, invoice_ids: [Int]) {
   for id in invoice_ids { settle_invoice(edit tx, books, id) }
+  support.rematch(edit tx, books)
 }
 
 // Reads all that an invoice's balance depends on.

@@ -383,3 +383,57 @@ test "a customer has one statement for each quarter" {
     expect acme.get("/statements").int_at("items.size") == 1
   })
 }
+
+// Invoices A, B and C are paid in the first quarter, less tax of 1,000, 2,000 and 4,000.
+fn Customer.pay_three(self) {
+  for (number, fee) in [("A", 10_000), ("B", 20_000), ("C", 40_000)] {
+    _ = @bill(number, "2026-04-05", fee)
+    @pay("R-{number}", "2026-05-10", number, fee * 108 / 100)
+  }
+}
+
+// Lists the receipts that a statement's first line supports.
+fn Customer.supported_by(self, statement: Int) -> List<Text> {
+  reply = @get("/statements/{statement}")
+  List.filled_by(
+    reply.int_at("lines.0.supports.size"),
+    at => reply.text_at("lines.0.supports.{at}.reference"),
+  )
+}
+
+test "a lumped line is matched to its invoices, whichever is entered first" {
+  with_customer(acme => {
+    is_paid_first = each(false, true)
+    if is_paid_first { acme.pay_three() }
+    id = added(acme.file(1, `{'tax':5000}`))
+    if not is_paid_first { acme.pay_three() }
+
+    expect acme.supported_by(id) == ["R-A", "R-C"]
+    expect amounts(acme.get("/statements/{id}"), ["unmatched"]) == "0"
+  })
+}
+
+test "a line that names the final bill also supports its advance, from an earlier year" {
+  with_customer(acme => {
+    _ = acme.pay_ahead("ADV", "2026-03-10", 50_000)
+    _ = added(acme.use_advance("ADV", acme.bill("A", "2026-08-01"), 50_000))
+    acme.pay("R1", "2026-08-10", "A", 63_000)
+    statement = acme.file(2, `{'tax':10500,'invoices':['A']}`)
+    expect acme.supported_by(added(statement)) == ["ADV", "R1"]
+    expect amounts(statement, ["unmatched"]) == "500"
+  })
+}
+
+test "tax that's reported before the invoice is paid waits for that payment" {
+  with_customer(acme => {
+    _ = acme.bill("OLD", "2026-04-05")
+    acme.pay("R-OLD", "2026-05-10", "OLD", 108_000)
+    id = added(acme.file(2, `{'tax':10000}`))
+    expect acme.supported_by(id) == ["R-OLD"]
+
+    _ = acme.bill("NEW", "2026-09-25")
+    expect acme.supported_by(id).is_empty()
+    acme.pay("R-NEW", "2026-10-20", "NEW", 108_000)
+    expect acme.supported_by(id) == ["R-NEW"]
+  })
+}

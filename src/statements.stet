@@ -8,7 +8,9 @@ import server/http { Created }
 import server/owned
 import server/verbs { Verbs }
 import ./access { Books, Keeper, Reader }
+import ./ledger
 import ./quarters { FinancialYear }
+import ./tally { Basis }
 import ./values { Amount, Code, Rupees }
 
 pub fn add_routes(edit router: http.Router<Text>) {
@@ -27,7 +29,18 @@ data LineRow is Row { customer_id: Int, statement_id: Int, line: Int, new: NewLi
 
 data Summary is Json, Row { id: Int, year: FinancialYear, quarter: Int }
 data Line is Json, Row { line: Int, tax: Rupees, invoices: List<Text>, advances: List<Text> }
-data Statement is Json { summary: format.Flat<Summary>, reported: Rupees, lines: List<Line> }
+
+// The deduction that a line supports. An advance has no invoice.
+data Support is Json, Row { reference: Text, invoice: Text?, amount: Rupees, basis: Basis }
+data SupportRow is Row { line: Int, support: Support }
+data MatchedLine is Json { line: format.Flat<Line>, supports: List<Support>, unmatched: Rupees }
+
+data Statement is Json {
+  summary: format.Flat<Summary>,
+  reported: Rupees,
+  unmatched: Rupees,
+  lines: List<MatchedLine>,
+}
 
 fn add_statement(keeper: Keeper, edit tx: Tx, new: NewStatement) -> Created<Statement> {
   books = keeper.books
@@ -50,6 +63,7 @@ fn add_statement(keeper: Keeper, edit tx: Tx, new: NewStatement) -> Created<Stat
   })
 
   _ = tx.insert_all(books.statement_lines(), rows)
+  ledger.bring_up_to_date(edit tx, books, [])
   Created(view(edit tx, books, id))
 }
 
@@ -63,9 +77,29 @@ fn show_statement(reader: Reader, edit tx: Tx, id: Int) -> Statement {
 
 fn view(edit tx: Tx, books: Books, id: Int) -> Statement {
   summary = error.found(tx.find<Summary>(books.statements(), id))
-  lines = tx.all<Line>("""
+  var lines = tx.all<Line>("""
     select * from {books.statement_lines()} where statement_id = {id} order by line
     """)
+    .map(line => MatchedLine { line: format.Flat(line), supports: [], unmatched: line.tax })
 
-  Statement { summary: format.Flat(summary), reported: lines.sum(line => line.tax), lines }
+  rows = tx.all<SupportRow>("""
+    select line, reference, number as invoice, amount, basis
+    from {books.supports()}
+      join {books.payments()} on payment.id = support.payment_id
+      join {books.receipts()} on receipt.id = payment.receipt_id
+      left join {books.invoices()} on invoice.id = payment.invoice_id
+    where statement_id = {id} order by received_on, number, reference
+    """)
+  for row in rows {
+    edit matched = lines[row.line - 1]
+    matched.unmatched -= row.support.amount
+    matched.supports.push(row.support)
+  }
+
+  Statement {
+    summary: format.Flat(summary),
+    reported: lines.sum(matched => matched.line.value.tax),
+    unmatched: lines.sum(matched => matched.unmatched),
+    lines,
+  }
 }
