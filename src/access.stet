@@ -81,15 +81,15 @@ pub check Books { pub readonly customer_id: Int }
 data InCustomer { customer: Int }
 
 // Someone who may see the customer in the path. Another manager's customer gets 404.
-pub check Reader { pub readonly books: Books }
+pub check Reader { pub readonly colleague: Colleague, pub readonly books: Books }
 
 pub Reader is verbs.Caller<Text> {
   checks = ["sees the customer"]
   may_write = false
   fn admit(take by: SignedIn<Text>, given: InCustomer, edit tx: Tx) -> Reader {
-    customers = colleague(by, Role.all).customers()
-    id = error.found(tx.one<Int>("select id from {customers} where id = {given.customer}"))
-    Reader { books: Books { customer_id: id } }
+    caller = colleague(by, Role.all)
+    id = error.found(tx.one<Int>("select id from {caller.customers()} where id = {given.customer}"))
+    Reader { colleague: caller, books: Books { customer_id: id } }
   }
 }
 
@@ -204,3 +204,18 @@ Supports is tables.Shared { name = "support" }
 pub fn Books.supports(self) -> Table<Supports> {
   Supports.rows().restrict_to("customer_id = {@customer_id}")
 }
+
+// ## Reports, which read the books of every customer that the caller sees
+
+fn Colleague.visible<T: sql.Named>(self, take rows: Table<T>) -> sql.Rows<T> {
+  match @role {
+    :manager => rows.where("customer_id in (select customer.id from {@customers()})").read_only()
+    :controller | :accountant => rows.read_only()
+  }
+}
+
+pub fn Colleague.invoices(self) -> sql.Rows<Invoices> { @visible(Invoices.rows()) }
+pub fn Colleague.receipts(self) -> sql.Rows<Receipts> { @visible(Receipts.rows()) }
+pub fn Colleague.payments(self) -> sql.Rows<Payments> { @visible(Payments.rows()) }
+pub fn Colleague.statements(self) -> sql.Rows<Statements> { @visible(Statements.rows()) }
+pub fn Colleague.supports(self) -> sql.Rows<Supports> { @visible(Supports.rows()) }

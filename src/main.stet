@@ -13,6 +13,7 @@ import ./advances
 import ./credit_notes
 import ./customers
 import ./database
+import ./deductions
 import ./invoices
 import ./rates
 import ./receipts
@@ -30,6 +31,7 @@ fn add_routes(edit router: http.Router<Text>) {
   credit_notes.add_routes(edit router)
   advances.add_routes(edit router)
   statements.add_routes(edit router)
+  deductions.add_routes(edit router)
   router.health("/healthz", () => true)
 }
 

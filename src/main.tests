@@ -437,3 +437,47 @@ test "tax that's reported before the invoice is paid waits for that payment" {
     expect acme.supported_by(id) == ["R-NEW"]
   })
 }
+
+// ## Unsupported deductions
+
+// Each is its receipt, the amount that's unsupported, and its status.
+fn Customer.unsupported(self) -> List<Text> {
+  reply = @get("/deductions?only_unsupported=true")
+  List.filled_by(reply.int_at("items.size"), at => {
+    amount = amounts(reply, ["unsupported"], "items.{at}.")
+    "{reply.text_at("items.{at}.reference")} {amount} {reply.text_at("items.{at}.status")}"
+  })
+}
+
+test "a deduction is unsupported until a statement reports it, even a later quarter's" {
+  with_customer(acme => {
+    acme.pay_three()
+    expect acme.unsupported()
+      == ["R-A 1000 no_statement", "R-B 2000 no_statement", "R-C 4000 no_statement"]
+    _ = added(acme.file(1, `{'tax':5000}`))
+    expect acme.unsupported() == ["R-B 2000 unreported"]
+    _ = added(acme.file(2, `{'tax':1500}`))
+    expect acme.unsupported() == ["R-B 500 unreported"]
+
+    expect acme.get("/deductions?year=2026-27").text_at("items.0.status") == "documented"
+    expect acme.get("/deductions?year=2025-26").int_at("items.size") == 0
+  })
+}
+
+test "a manager gets their own customers' unsupported deductions, and nobody else's" {
+  with_server(() => {
+    (asha, meera) = (open_office(), hire("meera", "manager"))
+    (acme, bharat) = (add_customer(asha, manager_id: meera.id), add_customer(asha, "DELB54321C"))
+    acme.pay_three()
+    _ = acme.pay_ahead("ADV", "2026-07-01", 500)
+    _ = added(acme.file(1, `{'tax':5000}`))
+    bharat.pay_three()
+    expect bharat.unsupported().size == 3
+
+    hers = meera.client.get("/unsupported")
+    expect hers.int_at("items.size") == 1 and asha.get("/unsupported").int_at("items.size") == 2
+    expect amounts(hers, ["deductions", "unsupported", "unreported"], "items.0.") == "2 2050 2000"
+    expect meera.client.get("/customers/{acme.id}/deductions").int_at("items.size") == 4
+    expect meera.client.get("/customers/{bharat.id}/deductions").status() == 404
+  })
+}
