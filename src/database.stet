@@ -184,5 +184,17 @@ pub Migrations is db.Schema {
         create index on support (payment_id)
         """,
     ),
+    db.step(
+      "allow_revisions",
+      """
+        alter table statement
+          drop constraint one_for_each_quarter,
+          add column revision int not null default 0,
+          add column is_current boolean not null default true,
+          add unique (customer_id, year, quarter, revision);
+        create unique index one_for_each_quarter on statement (customer_id, year, quarter)
+          where is_current
+        """,
+    ),
   ]
 }

@@ -96,6 +96,13 @@ fn Customer.file(self, quarter: Int, lines: Str, year: Str = "2026-27") -> Reply
   @post("/statements", "\{'year':'{year}','quarter':{quarter},'lines':[{lines}]}")
 }
 
+fn Customer.revise(self, replaces: Int, quarter: Int, lines: Str) -> Reply {
+  @post(
+    "/statements",
+    "\{'year':'2026-27','quarter':{quarter},'replaces':{replaces},'lines':[{lines}]}",
+  )
+}
+
 // Returns some of a reply's amounts in rupees, with spaces between them.
 fn amounts(reply: Reply, names: [Str], under: Str = "") -> Text {
   names.map(name => Text(reply.json_at("{under}{name}").trim_suffix(".00"))).join(" ")
@@ -479,5 +486,51 @@ test "a manager gets their own customers' unsupported deductions, and nobody els
     expect amounts(hers, ["deductions", "unsupported", "unreported"], "items.0.") == "2 2050 2000"
     expect meera.client.get("/customers/{acme.id}/deductions").int_at("items.size") == 4
     expect meera.client.get("/customers/{bharat.id}/deductions").status() == 404
+  })
+}
+
+// ## Revised statements
+
+test "a revision reopens what it no longer supports, and a later one can close it again" {
+  with_customer(acme => {
+    acme.pay_three()
+    original = added(acme.file(1, `{'tax':7000}`))
+    expect acme.unsupported().is_empty()
+
+    revised = acme.revise(original, 1, `{'tax':1000},{'tax':3500,'invoices':['C']}`)
+    expect acme.unsupported() == ["R-B 2000 unreported", "R-C 500 unreported"]
+    expect revised.int_at("revision") == 1 and revised.int_at("reopened.size") == 2
+    expect amounts(revised, ["0.amount", "1.amount"], "reopened.") == "2000 500"
+    expect acme.get("/statements/{original}").json_at("is_current") == "false"
+    expect acme.supported_by(original).is_empty()
+
+    emptied = added(acme.revise(added(revised), 1, ""))
+    expect acme.unsupported().size == 3
+    expect acme.revise(emptied, 1, `{'tax':7000}`).int_at("reopened.size") == 0
+    expect acme.unsupported().is_empty()
+  })
+}
+
+test "a revision replaces only its own quarter's current statement" {
+  with_customer(acme => {
+    (first, second) = (added(acme.file(1, "")), added(acme.file(2, "")))
+    expect acme.revise(second, 1, "").status() == 409 and acme.revise(first, 3, "").status() == 409
+
+    statuses = tasks.map_index(2, _ => acme.revise(first, 1, "").status())
+    expect statuses.sorted() == [201, 409]
+    expect acme.get("/statements").int_at("items.size") == 3
+  })
+}
+
+test "whatever fails, a revision takes effect entirely or not at all" {
+  set_time_limit(5m)
+  with_customer(acme => {
+    acme.pay_three()
+    original = added(acme.file(1, `{'tax':7000}`))
+    reply = simulate(() => acme.revise(original, 1, `{'tax':5000}`))
+
+    is_revised = acme.get("/statements").int_at("items.size") == 2
+    if reply.end is :status(201) { expect is_revised }
+    expect acme.unsupported().join(",") == if is_revised { "R-B 2000 unreported" } else { "" }
   })
 }

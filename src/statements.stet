@@ -6,6 +6,7 @@ import sql { Row }
 import server/db { Page, Tx }
 import server/http { Created }
 import server/owned
+import server/row
 import server/verbs { Verbs }
 import ./access { Books, Keeper, Reader }
 import ./ledger
@@ -23,11 +24,26 @@ pub fn add_routes(edit router: http.Router<Text>) {
 // kept as they're written, since a statement may be entered before the documents that it names.
 data NewLine is Row { tax: Amount, invoices: List<Code> = [], advances: List<Code> = [] }
 type NewLines = List<NewLine> where it.size <= 2000
-data NewStatement is Json { year: FinancialYear, quarter: quarters.Number, lines: NewLines }
+
+// A revision names the statement that it `replaces`, so that one which is sent twice, or by two
+// accountants, can't replace a newer one.
+data NewStatement is Json {
+  year: FinancialYear,
+  quarter: quarters.Number,
+  replaces: Int? = none,
+  lines: NewLines,
+}
 
 data LineRow is Row { customer_id: Int, statement_id: Int, line: Int, new: NewLine }
 
-data Summary is Json, Row { id: Int, year: FinancialYear, quarter: Int }
+data Summary is Json, Row {
+  id: Int,
+  year: FinancialYear,
+  quarter: Int,
+  revision: Int,
+  is_current: Bool,
+}
+
 data Line is Json, Row { line: Int, tax: Rupees, invoices: List<Text>, advances: List<Text> }
 
 // The deduction that a line supports. An advance has no invoice.
@@ -42,18 +58,22 @@ data Statement is Json {
   lines: List<MatchedLine>,
 }
 
-fn add_statement(keeper: Keeper, edit tx: Tx, new: NewStatement) -> Created<Statement> {
+// `reopened` has each deduction that has lost support, with the amount that it lost.
+data Entered is Json { statement: format.Flat<Statement>, reopened: List<Documented> }
+data Documented is Json, Row { id: Int, reference: Text, invoice: Text?, amount: Rupees }
+
+fn add_statement(keeper: Keeper, edit tx: Tx, new: NewStatement) -> Created<Entered> {
   books = keeper.books
   error.check(
     Amount.of(new.lines.sum(line => line.tax)) is not none,
     "The statement's total is too large.",
   )
-  id = tx.execute_one<Int>("""
-    insert into {books.statements()} (customer_id, year, quarter)
-    values ({books.customer_id}, {new.year}, {new.quarter})
-    on conflict do nothing returning id
-    """)
-    else fail error.conflict("That quarter already has a statement.", code: "duplicate")
+
+  revision = retire_predecessor(edit tx, books, new)
+  id = row.required(tx.execute_one<Int>("""
+    insert into {books.statements()} (customer_id, year, quarter, revision)
+    values ({books.customer_id}, {new.year}, {new.quarter}, {revision}) returning id
+    """))
 
   rows = List.filled_by(new.lines.size, at => LineRow {
     customer_id: books.customer_id,
@@ -63,8 +83,47 @@ fn add_statement(keeper: Keeper, edit tx: Tx, new: NewStatement) -> Created<Stat
   })
 
   _ = tx.insert_all(books.statement_lines(), rows)
+
+  before = documented(edit tx, books)
   ledger.bring_up_to_date(edit tx, books, [])
-  Created(view(edit tx, books, id))
+  reopened = losses(before, documented(edit tx, books))
+  Created(Entered { statement: format.Flat(view(edit tx, books, id)), reopened })
+}
+
+// Returns the new statement's revision, which is 0 for a quarter's first.
+fn retire_predecessor(edit tx: Tx, books: Books, new: NewStatement) -> Int {
+  current = tx.one<Summary>("""
+    select * from {books.statements()}
+    where year = {new.year} and quarter = {new.quarter} and is_current
+    """)
+  if current?.id != new.replaces {
+    fail error.conflict(
+      "`replaces` has to be the id of the quarter's current statement, if it has one.",
+      code: "not_current",
+    )
+  }
+
+  predecessor = current else return 0
+  tx.must_change("update {books.statements()} set is_current = false where id = {predecessor.id}")
+  predecessor.revision + 1
+}
+
+fn documented(edit tx: Tx, books: Books) -> List<Documented> {
+  tx.all<Documented>("""
+    select payment.id, reference, number as invoice, sum(amount) as amount
+    from {books.supports()}
+      join {books.payments()} on payment.id = support.payment_id
+      join {books.receipts()} on receipt.id = payment.receipt_id
+      left join {books.invoices()} on invoice.id = payment.invoice_id
+    group by payment.id, reference, number order by payment.id
+    """)
+}
+
+fn losses(before: [Documented], after: [Documented]) -> List<Documented> {
+  kept = Map.of(after, deduction => (deduction.id, deduction.amount))
+  before
+    .map(was => Documented { ..copy was, amount: was.amount - (kept.get(was.id) else 0) })
+    .filter(lost => lost.amount > 0)
 }
 
 fn list_statements(reader: Reader, edit tx: Tx, paging: owned.Wanted<100>) -> Page<Summary> {
@@ -75,6 +134,7 @@ fn show_statement(reader: Reader, edit tx: Tx, id: Int) -> Statement {
   view(edit tx, reader.books, id)
 }
 
+// A statement that has been replaced keeps its lines, but they support nothing.
 fn view(edit tx: Tx, books: Books, id: Int) -> Statement {
   summary = error.found(tx.find<Summary>(books.statements(), id))
   var lines = tx.all<Line>("""
@@ -90,10 +150,10 @@ fn view(edit tx: Tx, books: Books, id: Int) -> Statement {
       left join {books.invoices()} on invoice.id = payment.invoice_id
     where statement_id = {id} order by received_on, number, reference
     """)
-  for row in rows {
-    edit matched = lines[row.line - 1]
-    matched.unmatched -= row.support.amount
-    matched.supports.push(row.support)
+  for SupportRow { line, support } in rows {
+    edit matched = lines[line - 1]
+    matched.unmatched -= support.amount
+    matched.supports.push(support)
   }
 
   Statement {

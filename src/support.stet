@@ -68,7 +68,7 @@ fn load_lines(edit tx: Tx, books: Books) -> List<LineRow> {
   tx.all<LineRow>("""
     select statement_id, line, year, quarter, tax, invoices, advances
     from {books.statement_lines()} join {books.statements()} on statement.id = statement_id
-    order by year, quarter, line
+    where is_current order by year, quarter, line
     """)
 }
 
