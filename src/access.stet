@@ -56,7 +56,7 @@ fn colleague(caller: SignedIn<Text>, allowed: [Role]) -> Colleague {
 }
 
 // The controller or an accountant, who see every customer.
-pub check Finance { colleague: Colleague }
+pub check Finance { pub readonly colleague: Colleague }
 
 pub Finance is verbs.Caller<Text> {
   checks = ["not a manager"]
@@ -219,3 +219,7 @@ pub fn Colleague.receipts(self) -> sql.Rows<Receipts> { @visible(Receipts.rows()
 pub fn Colleague.payments(self) -> sql.Rows<Payments> { @visible(Payments.rows()) }
 pub fn Colleague.statements(self) -> sql.Rows<Statements> { @visible(Statements.rows()) }
 pub fn Colleague.supports(self) -> sql.Rows<Supports> { @visible(Supports.rows()) }
+
+pub fn Colleague.statement_lines(self) -> sql.Rows<StatementLines> {
+  @visible(StatementLines.rows())
+}

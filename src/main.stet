@@ -18,6 +18,7 @@ import ./invoices
 import ./rates
 import ./receipts
 import ./statements
+import ./years
 
 fn add_routes(edit router: http.Router<Text>) {
   // Each document has a unique number or reference, so one that's sent twice is refused for good.
@@ -32,6 +33,7 @@ fn add_routes(edit router: http.Router<Text>) {
   advances.add_routes(edit router)
   statements.add_routes(edit router)
   deductions.add_routes(edit router)
+  years.add_routes(edit router)
   router.health("/healthz", () => true)
 }
 

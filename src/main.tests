@@ -534,3 +534,37 @@ test "whatever fails, a revision takes effect entirely or not at all" {
     expect acme.unsupported().join(",") == if is_revised { "R-B 2000 unreported" } else { "" }
   })
 }
+
+// ## Years
+
+fn totals(reply: Reply, item: Int) -> Text {
+  names = [
+    "withheld", "documented", "documented_in_other_years", "unsupported", "reported", "unmatched",
+  ]
+  amounts(reply, names, "items.{item}.")
+}
+
+test "the controller sees what's documented for each year, and for each customer in it" {
+  with_customer(acme => {
+    chitra = hire("chitra", "controller").client
+    bharat = add_customer(acme.accountant, "DELB54321C")
+    acme.pay_three()
+    _ = added(acme.revise(added(acme.file(1, `{'tax':7000}`)), 1, `{'tax':5000}`))
+
+    // This advance of 2025-26 is reported in 2026-27, along with 100 that matches nothing.
+    _ = bharat.pay_ahead("ADV", "2026-03-31", 5000)
+    _ = added(bharat.file(1, `{'tax':600}`))
+
+    all = chitra.get("/years")
+    expect all.text_at("items.0.year") == "2025-26" and totals(all, 0) == "500 500 500 0 0 0"
+    expect all.text_at("items.1.year") == "2026-27"
+      and totals(all, 1) == "7000 5000 0 2000 5600 100"
+
+    year = chitra.get("/years/2026-27")
+    expect year.int_at("items.0.customer_id") == acme.id
+    expect totals(year, 0) == "7000 5000 0 2000 5000 0" and totals(year, 1) == "0 0 0 0 600 100"
+    expect chitra.get("/years/2030-31").int_at("items.size") == 0
+    expect chitra.get("/years/2026").status() == 404
+    expect hire("meera", "manager").client.get("/years").status() == 403
+  })
+}
