@@ -16,6 +16,7 @@ import ./values { Amount, Code, Rupees }
 pub fn add_routes(edit router: http.Router<Text>) {
   router.query("GET /customers/:customer/advances", list_advances)
   router.change("POST /customers/:customer/invoices/:id/advances", use_advance)
+  router.change("DELETE /customers/:customer/invoices/:id/advances/:advance", release_advance)
 }
 
 data Advance is Json, Row {
@@ -76,4 +77,13 @@ fn use_advance(keeper: Keeper, edit tx: Tx, id: Int, new: NewUse) -> Created<Inv
 
   ledger.bring_up_to_date(edit tx, books, [id])
   Created(invoices.view(edit tx, books, id))
+}
+
+fn release_advance(keeper: Keeper, edit tx: Tx, id: Int, advance: Int) {
+  books = keeper.books
+  invoices.check_exists(edit tx, books, id)
+  tx.must_change(
+    "delete from {books.advance_uses()} where invoice_id = {id} and advance_id = {advance}"
+  )
+  ledger.bring_up_to_date(edit tx, books, [id])
 }

@@ -12,6 +12,7 @@ import ./values { Amount, Code, Day, Rupees }
 
 pub fn add_routes(edit router: http.Router<Text>) {
   router.change("POST /customers/:customer/invoices/:id/credit-notes", add_credit_note)
+  router.change("DELETE /customers/:customer/invoices/:id/credit-notes/:note", remove_credit_note)
 }
 
 data NewCreditNote is Json {
@@ -53,4 +54,11 @@ fn add_credit_note(keeper: Keeper, edit tx: Tx, id: Int, new: NewCreditNote) -> 
 
   ledger.bring_up_to_date(edit tx, books, [id])
   Created(invoices.view(edit tx, books, id))
+}
+
+fn remove_credit_note(keeper: Keeper, edit tx: Tx, id: Int, note: Int) {
+  books = keeper.books
+  invoices.check_exists(edit tx, books, id)
+  tx.must_change("delete from {books.credit_notes()} where invoice_id = {id} and id = {note}")
+  ledger.bring_up_to_date(edit tx, books, [id])
 }

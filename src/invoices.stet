@@ -18,6 +18,8 @@ pub fn add_routes(edit router: http.Router<Text>) {
   router.change("POST /customers/:customer/invoices", add_invoice)
   router.query("GET /customers/:customer/invoices", list_invoices)
   router.query("GET /customers/:customer/invoices/:id", show_invoice)
+  router.change("DELETE /customers/:customer/invoices/:id", remove_invoice)
+  router.change("POST /customers/:customer/invoices/:id/refresh-rates", refresh_rates)
 }
 
 type Description = Text where 1 <= it.char_count() <= 500
@@ -118,6 +120,33 @@ fn list_invoices(
 }
 
 fn show_invoice(reader: Reader, edit tx: Tx, id: Int) -> Invoice { view(edit tx, reader.books, id) }
+
+fn remove_invoice(keeper: Keeper, edit tx: Tx, id: Int) {
+  books = keeper.books
+  invoice = view(edit tx, books, id)
+  if invoice.advances.size + invoice.payments.size + invoice.credit_notes.size > 0 {
+    fail error.conflict("Remove its payments, advances and credit notes first.", code: "in_use")
+  }
+
+  tx.must_change("delete from {books.invoices()} where id = {id}")
+  ledger.bring_up_to_date(edit tx, books, [])
+}
+
+// A change to the table of rates reaches an invoice that's already entered only through this.
+fn refresh_rates(keeper: Keeper, edit tx: Tx, id: Int) -> Invoice {
+  books = keeper.books
+  (invoice, table_of_rates) = (view(edit tx, books, id), rates.load(edit tx, books))
+  for line in invoice.lines {
+    percent = table_of_rates.percent(line.section, invoice.summary.value.issued_on)
+    tx.must_change("""
+      update {books.invoice_lines()} set percent = {percent}
+      where invoice_id = {id} and line = {line.line}
+      """)
+  }
+
+  ledger.bring_up_to_date(edit tx, books, [id])
+  view(edit tx, books, id)
+}
 
 pub fn view(edit tx: Tx, books: Books, id: Int) -> Invoice {
   Invoice {

@@ -57,6 +57,8 @@ fn with_customer(scene: fn(Customer)) { with_server(() => scene(add_customer(ope
 // These take a path below the customer's. A body has ' for ", so that it's easy to interpolate.
 fn Customer.get(self, path: Str) -> Reply { @accountant.get("/customers/{@id}{path}") }
 
+fn Customer.delete(self, path: Str) -> Reply { @accountant.delete("/customers/{@id}{path}") }
+
 fn Customer.post(self, path: Str, body: Str) -> Reply {
   @accountant.post("/customers/{@id}{path}", body.replace("'", `"`))
 }
@@ -566,5 +568,53 @@ test "the controller sees what's documented for each year, and for each customer
     expect chitra.get("/years/2030-31").int_at("items.size") == 0
     expect chitra.get("/years/2026").status() == 404
     expect hire("meera", "manager").client.get("/years").status() == 403
+  })
+}
+
+// ## Corrections
+
+test "each document can be taken back, once nothing rests on it" {
+  with_customer(acme => {
+    (advance_receipt, id) =
+      (acme.pay_ahead("ADV", "2026-04-01", 50_000), acme.bill("A", "2026-04-05"))
+    advance = acme.use_advance("ADV", id, 50_000).int_at("advances.0.id")
+    note = acme.post(
+      "/invoices/{id}/credit-notes",
+      `{'number':'C1','issued_on':'2026-06-01','line':1,'amount':1000}`,
+    ).int_at("credit_notes.0.id")
+    receipt = added(acme.try_to_pay("R1", "2026-05-10", "A", 62_000))
+    statement = added(acme.file(1, `{'tax':10000}`))
+    expect acme.balance(id) == "107000 10000 1000 0"
+    expect acme.delete("/invoices/{id}").text_at("code") == "in_use"
+    expect acme.delete("/receipts/{advance_receipt}").text_at("code") == "in_use"
+
+    for (path, balance) in [
+      ("/receipts/{receipt}", "45000 5000 1000 67000"),
+      ("/invoices/{id}/credit-notes/{note}", "45000 5000 0 68000"),
+      ("/invoices/{id}/advances/{advance}", "0 0 0 118000"),
+    ] {
+      expect acme.delete(path).status() == 204 and acme.balance(id) == balance
+      expect acme.delete(path).status() == 404
+    }
+
+    expect acme.delete("/invoices/{id}").status() == 204
+    expect acme.supported_by(statement) == ["ADV"]
+    expect acme.delete("/receipts/{advance_receipt}").status() == 204
+    expect amounts(acme.get("/statements/{statement}"), ["unmatched"]) == "10000"
+  })
+}
+
+test "a corrected rate reaches an invoice only when it's refreshed" {
+  with_customer(acme => {
+    id = acme.bill("A", "2026-04-05")
+    acme.pay("R1", "2026-05-10", "A", 98_000)
+    _ = added(acme.file(1, `{'tax':20000}`))
+    _ = added(
+      acme.accountant.post("/rates", `{"section":"194J","percent":20,"starts_on":"2026-04-01"}`)
+    )
+    expect acme.balance(id) == "98000 10000 0 10000"
+
+    expect acme.post("/invoices/{id}/refresh-rates", "").status() == 200
+    expect acme.balance(id) == "98000 20000 0 0" and acme.unsupported().is_empty()
   })
 }

@@ -20,6 +20,7 @@ pub fn add_routes(edit router: http.Router<Text>) {
   router.change("POST /customers/:customer/receipts", add_receipt)
   router.query("GET /customers/:customer/receipts", list_receipts)
   router.query("GET /customers/:customer/receipts/:id", show_receipt)
+  router.change("DELETE /customers/:customer/receipts/:id", remove_receipt)
 }
 
 // `stated` is what the customer's remittance advice says was withheld, if it says.
@@ -127,6 +128,24 @@ fn list_receipts(
 }
 
 fn show_receipt(reader: Reader, edit tx: Tx, id: Int) -> Receipt { view(edit tx, reader.books, id) }
+
+fn remove_receipt(keeper: Keeper, edit tx: Tx, id: Int) {
+  books = keeper.books
+  uses = tx.all<Int>("""
+    select advance_use.id
+    from {books.advance_uses()} join {books.payments()} on payment.id = advance_use.advance_id
+    where receipt_id = {id}
+    """)
+  if not uses.is_empty() {
+    fail error.conflict("Take its advance off the invoices that use it first.", code: "in_use")
+  }
+
+  paid = tx.all<Int>("""
+    select invoice_id from {books.payments()} where receipt_id = {id} and invoice_id is not null
+    """)
+  tx.must_change("delete from {books.receipts()} where id = {id}")
+  ledger.bring_up_to_date(edit tx, books, paid)
+}
 
 fn view(edit tx: Tx, books: Books, id: Int) -> Receipt {
   summary = error.found(tx.find<Summary>(books.receipts(), id))
