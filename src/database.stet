@@ -1,5 +1,6 @@
 // The tables. To change one, add a step at the end, and never edit a step that has run.
 import server/db
+import server/db_rules
 
 pub type Migrations {}
 
@@ -194,6 +195,55 @@ pub Migrations is db.Schema {
           add unique (customer_id, year, quarter, revision);
         create unique index one_for_each_quarter on statement (customer_id, year, quarter)
           where is_current
+        """,
+    ),
+
+    // No request should be able to break these. They stop a bug from being saved.
+    db_rules.always(
+      "invoice_agrees_with_documents",
+      "invoice",
+      """
+        total = (select sum(amount + gst) from invoice_line
+          where customer_id = invoice.customer_id and invoice_id = invoice.id)
+        and cash = (select coalesce(sum(cash), 0) from payment where invoice_id = invoice.id)
+          + (select coalesce(sum(cash), 0) from advance_use where invoice_id = invoice.id)
+        and withheld = (select coalesce(sum(withheld), 0) from payment where invoice_id = invoice.id)
+          + (select coalesce(sum(withheld), 0) from advance_use where invoice_id = invoice.id)
+        and credits = (select coalesce(sum(amount + gst), 0) from credit_note
+          where customer_id = invoice.customer_id and invoice_id = invoice.id)
+        """,
+    ),
+    db_rules.always(
+      "advance_is_used_once",
+      "payment",
+      """
+        cash >= (select coalesce(sum(cash), 0) from advance_use where advance_id = payment.id)
+        and withheld
+          >= (select coalesce(sum(withheld), 0) from advance_use where advance_id = payment.id)
+        """,
+    ),
+    db_rules.always(
+      "deduction_is_supported_once",
+      "payment",
+      """
+        withheld >= (select coalesce(sum(amount), 0) from support where payment_id = payment.id)
+        """,
+    ),
+    db_rules.always(
+      "line_counts_once",
+      "statement_line",
+      """
+        tax >= (select coalesce(sum(amount), 0) from support
+          where customer_id = statement_line.customer_id
+            and statement_id = statement_line.statement_id and line = statement_line.line)
+        """,
+    ),
+    db_rules.always(
+      "replaced_statement_supports_nothing",
+      "statement",
+      """
+        is_current or not exists (select from support
+          where customer_id = statement.customer_id and statement_id = statement.id)
         """,
     ),
   ]

@@ -1,6 +1,7 @@
 // These tests run the real server beside an empty database, on a simulated network and clock.
 import json
 import keys { FakeKeys }
+import sql
 import tasks
 import server/db { Schema }
 import server/scenarios { Reply, TestClient, anonymous, as_user }
@@ -616,5 +617,34 @@ test "a corrected rate reaches an invoice only when it's refreshed" {
 
     expect acme.post("/invoices/{id}/refresh-rates", "").status() == 200
     expect acme.balance(id) == "98000 20000 0 0" and acme.unsupported().is_empty()
+  })
+}
+
+// ## The database's own rules
+
+fn is_refused(statement: sql.Statement) -> Bool {
+  with db.Pool = db.new_pool(), db.Db = test_db.of_scene() {
+    db.transaction(tx => tx.execute(statement)) catch _ { return true }
+  }
+
+  false
+}
+
+test "the database refuses a write that would break a rule" {
+  with_customer(acme => {
+    _ = acme.pay_ahead("ADV", "2026-04-01", 50_000)
+    _ = added(acme.use_advance("ADV", acme.bill("A", "2026-04-05"), 50_000))
+    _ = added(acme.file(1, `{'tax':5000,'advances':['ADV']}`))
+
+    expect not is_refused("update statement_line set tax = tax + 1")
+    expect is_refused("update invoice set open = open - 1")
+    expect is_refused("update invoice set open = open - 1, cash = cash + 1")
+    expect is_refused("update invoice set open = open - 1, withheld = withheld + 1")
+    expect is_refused("update invoice set open = open - 1, credits = credits + 1")
+    expect is_refused("update invoice set open = open + 1, total = total + 1")
+    expect is_refused("update payment set cash = cash - 1")
+    expect is_refused("update support set amount = amount + 1")
+    expect is_refused("update statement_line set tax = 4999")
+    expect is_refused("update statement set is_current = false")
   })
 }
