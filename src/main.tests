@@ -1,9 +1,12 @@
 // These tests run the real server beside an empty database, on a simulated network and clock.
 import json
 import keys { FakeKeys }
+import sim
 import sql
 import tasks
+import server/access_test
 import server/db { Schema }
+import server/request_search
 import server/scenarios { Reply, TestClient, anonymous, as_user }
 import server/test_db
 
@@ -647,4 +650,51 @@ test "the database refuses a write that would break a rule" {
     expect is_refused("update statement_line set tax = 4999")
     expect is_refused("update statement set is_current = false")
   })
+}
+
+// ## Every route
+
+fn Customer.fill_books(self, name: Str) {
+  _ = @pay_ahead("ADV-{name}", "2026-04-01", 50_000)
+  id = @bill("INV-{name}", "2026-04-05")
+  _ = @bill("SPARE-{name}", "2026-04-05")
+  _ = added(@use_advance("ADV-{name}", id, 20_000))
+  note = "\{'number':'CN-{name}','issued_on':'2026-06-01','line':1,'amount':1000}"
+  _ = added(@post("/invoices/{id}/credit-notes", note))
+  @pay("REC-{name}", "2026-05-10", "INV-{name}", 50_000)
+  line = "\{'tax':500,'invoices':['INV-{name}']}"
+  _ = added(@revise(added(@file(1, line)), 1, line))
+}
+
+// What's kept apart is each account manager's customers.
+fn set_up_manager(name: Str) -> access_test.Customer {
+  manager = hire(name, "manager")
+  accountant = hire("accountant of {name}", "accountant").client
+  customer = add_customer(accountant, "MUMA{manager.id.zero_pad(5)}B", manager.id)
+  rate = "\{'section':'194J','percent':10,'starts_on':'2020-04-01','customer_id':{customer.id}}"
+  _ = added(accountant.post("/rates", rate.replace("'", `"`)))
+  customer.fill_books(name)
+
+  controller = hire("controller of {name}", "controller").client
+  access_test.Customer {
+    people: [manager.client],
+    staff: [accountant, controller],
+    staff_only: ["/rates/*", "/years/*", "POST PATCH DELETE /customers/*"],
+    refused: [(controller, "POST PATCH DELETE /*")],
+  }
+}
+
+test "each route keeps managers apart, and only accountants write" {
+  set_time_limit(5m)
+  access_test.run(with_server, set_up_manager, [:untested("/accounts/*")])
+}
+
+fn set_up_accountant(name: Str) -> access_test.Customer {
+  access_test.Customer { people: set_up_manager(name).staff }
+}
+
+test "no request breaks a rule or gets a 500" (seed: sim.Seed) {
+  set_time_limit(5m)
+  only_for_admin = ["POST /accounts", "POST /accounts/:id/token", "DELETE /accounts/:id/token"]
+  request_search.run(with_server, seed, set_up_accountant, except: only_for_admin, requests: 400)
 }
