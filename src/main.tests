@@ -698,3 +698,102 @@ test "no request breaks a rule or gets a 500" (seed: sim.Seed) {
   only_for_admin = ["POST /accounts", "POST /accounts/:id/token", "DELETE /accounts/:id/token"]
   request_search.run(with_server, seed, set_up_accountant, except: only_for_admin, requests: 400)
 }
+
+// ## A plain model
+
+type Number = a | b
+type Tenths = Int where 1 <= it <= 12  // of an invoice's fee
+type QuarterNumber = Int where 1 <= it <= 3
+
+type Action =
+  | pay(Number, Tenths, QuarterNumber)
+  | take_back_payment
+  | use_advance(Number, Tenths)
+  | file(QuarterNumber, Tenths)
+
+type Actions = List<Action> where it.size <= 10
+
+data ModelPayment { receipt: Int, number: Number, cash: Int }
+
+// Two invoices for 1,000 and 180 of GST, and an advance of 900 and 100 of tax, all in quarter 1.
+type Model {
+  payments: List<ModelPayment> = [],
+  prepaid: Map<Number, Int> = Map(),
+  statements: Map<Int, (Int, Int)> = Map(),  // each quarter's id and tax
+}
+
+fn Model.paid(self, number: Number) -> Int {
+  (@prepaid.get(number) else 0)
+    + @payments.filter(each => each.number == number).sum(each => each.cash)
+}
+
+fn Model.withheld_by_payments(self, number: Number) -> Int {
+  if not @payments.any(each => each.number == number) { return 0 }
+  min(100 - (@prepaid.get(number) else 0) / 10, 1180 - @paid(number))
+}
+
+fn Model.balance(self, number: Number) -> Text {
+  (ahead, later) = ((@prepaid.get(number) else 0) / 10, @withheld_by_payments(number))
+  "{@paid(number) - ahead} {ahead + later} 0 {1180 - @paid(number) - later}"
+}
+
+fn Model.act(edit self, acme: Customer, invoice_ids: [Int], step: Int, action: Action) {
+  match action {
+    :pay(number, tenths, quarter) => {
+      (cash, on) = (tenths * 100, "2026-{(quarter * 3 + 2).zero_pad(2)}-10")
+      reply = acme.try_to_pay("R{step}", on, number.name, cash)
+      if @paid(number) + cash > 1180 {
+        expect reply.status() == 409
+        return
+      }
+
+      @payments.push(ModelPayment { receipt: added(reply), number, cash })
+    }
+    :take_back_payment => if not @payments.is_empty() {
+      expect acme.delete("/receipts/{@payments.remove(0).receipt}").status() == 204
+    }
+    :use_advance(number, tenths) => {
+      amount = tenths * 100
+      fits = @prepaid.values().sum() + amount <= 1000 and @paid(number) + amount <= 1180
+      is_allowed = fits and not @prepaid.has(number)
+      expect acme.use_advance("ADV", invoice_ids[Int(number)], amount).status()
+        == if is_allowed { 201 } else { 409 }
+      if is_allowed { @prepaid[number] = amount }
+    }
+    :file(quarter, tenths) => {
+      line = "\{'tax':{tenths * 20}}"
+      reply = if @statements.get(quarter) is some((id, _)) {
+        acme.revise(id, quarter, line)
+      } else {
+        acme.file(quarter, line)
+      }
+
+      @statements[quarter] = (added(reply), tenths * 20)
+    }
+  }
+}
+
+test "the server agrees with a plain model of the books" (actions: Actions) {
+  set_time_limit(5m)
+  with_customer(acme => {
+    _ = acme.pay_ahead("ADV", "2026-04-01", 1000)
+    ids = Number.all.map(number => acme.bill(number.name, "2026-04-05", 1000))
+    var model = Model {}
+    for step, action in actions {
+      model.act(acme, ids, step, action)
+      expect ids.map(id => acme.balance(id)) == Number.all.map(number => model.balance(number))
+
+      year = acme.accountant.get("/years")
+      withheld = 100 + Number.all.sum(number => model.withheld_by_payments(number))
+      reported = model.statements.values().sum(statement => statement.1)
+      expect amounts(year, ["withheld", "reported"], "items.0.") == "{withheld} {reported}"
+
+      // Until both invoices have a payment, some of what's reported may be waiting for one.
+      if Number.all.all(number => model.payments.any(each => each.number == number)) {
+        documented = min(withheld, reported)
+        expect totals(year, 0)
+          == "{withheld} {documented} 0 {withheld - documented} {reported} {reported - documented}"
+      }
+    }
+  })
+}
