@@ -18,11 +18,14 @@ pub fn find(amounts: [Rupees], target: Rupees) -> List<Int>? {
 fn search(amounts: [Rupees], target: Rupees) -> List<Int>? {
   if target == 0 { return [] }
 
+  // Among many amounts, several often add up to the target by chance. One is the likelier answer.
+  if amounts.find(target) is some(at) { return [at] }
+
   // Each sum that has been reached, and the position of the amount that completed it.
   var sums = List<Rupees>(), completed_by = Map<Rupees, Int>(), steps = 0
   for at, amount in amounts {
-    if amount <= 0 or amount > target { continue }
-    if amount == target or completed_by.has(target - amount) {
+    if amount <= 0 or amount >= target { continue }
+    if completed_by.has(target - amount) {
       return parts_of(target - amount, amounts, completed_by) + [at]
     }
 

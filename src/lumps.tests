@@ -25,3 +25,7 @@ test "among many amounts, the two that were left out are found" {
   found = find(amounts, amounts.sum() - amounts[0] - amounts[7]) else panic("the lump was missed")
   expect found.size == 298 and not found.has(0) and not found.has(7)
 }
+
+test "one amount is taken to be left out, and not two that come to the same" {
+  expect find([300, 5000, 100, 200], 5300) == [1, 2, 3]
+}
