@@ -27,13 +27,19 @@ fn add_routes(edit router: http.Router<Text>) {
   accounts.add_routes(edit router)
   customers.add_routes(edit router)
   rates.add_routes(edit router)
-  invoices.add_routes(edit router)
-  receipts.add_routes(edit router)
-  credit_notes.add_routes(edit router)
-  advances.add_routes(edit router)
-  statements.add_routes(edit router)
   deductions.add_routes(edit router)
   years.add_routes(edit router)
+
+  // A change matches all of the customer's books again, and that takes a fifth of a second for each
+  // statement of 2,000 lines that fit nothing.
+  router.with(http.Options { cpu: 10s }, books => {
+    invoices.add_routes(edit books)
+    credit_notes.add_routes(edit books)
+    receipts.add_routes(edit books)
+    advances.add_routes(edit books)
+    statements.add_routes(edit books)
+  })
+
   router.health("/healthz", () => true)
 }
 

@@ -1,0 +1,108 @@
+#!/usr/bin/env python3
+"""Sends the largest request of each kind to the built program, and checks the answers."""
+import json
+import os
+import subprocess
+import time
+import urllib.error
+import urllib.request
+
+ADMIN = "an admin token for this script"
+INVOICES = 1000  # the most that one receipt may pay
+
+
+def call(token, method, path, body=None):
+    request = urllib.request.Request(
+        os.environ["URL"] + path,
+        data=None if body is None else json.dumps(body).encode(),
+        method=method,
+        headers={"authorization": f"Bearer {token}", "content-type": "application/json"},
+    )
+    try:
+        with urllib.request.urlopen(request, timeout=60) as reply:
+            return json.loads(reply.read() or "null")
+    except urllib.error.HTTPError as error:
+        raise SystemExit(f"{method} {path}: {error.code} {error.read()}")
+
+
+def timed(what, action):
+    start = time.monotonic()
+    result = action()
+    print(f"{time.monotonic() - start:6.2f} s  {what}", flush=True)
+    return result
+
+
+def wait_until_up():
+    for _ in range(600):
+        try:
+            return urllib.request.urlopen(os.environ["URL"] + "/healthz").close()
+        except OSError:
+            time.sleep(0.1)
+    raise SystemExit("the server didn't start")
+
+
+def run():
+    account = call(ADMIN, "POST", "/accounts", {"name": "asha", "role": "accountant"})
+    token = call(ADMIN, "POST", f"/accounts/{account['id']}/token")["token"]
+    call(token, "POST", "/rates", {"section": "194J", "percent": 10, "starts_on": "2020-04-01"})
+    customer = call(token, "POST", "/customers", {"name": "Acme", "tan": "MUMA12345B"})
+    base = f"/customers/{customer['id']}"
+
+    def post(path, **body):
+        return call(token, "POST", base + path, body)
+
+    def bill(number, fee, lines=1, description="Fees"):
+        line = {"description": description, "section": "194J", "amount": fee}
+        return post("/invoices", number=number, issued_on="2026-04-05", lines=[line] * lines)
+
+    def file(what, replaces, lines):
+        body = {"year": "2026-27", "quarter": 1, "replaces": replaces, "lines": lines}
+        return timed(what, lambda: post("/statements", **body))
+
+    largest = timed("an invoice of 1,000 lines", lambda: bill("MAX", 100_000_000, 1000, "x" * 500))
+    assert (largest["total"], largest["tax"]) == (100_000_000_000, 10_000_000_000)
+    timed("its rates refreshed", lambda: post(f"/invoices/{largest['id']}/refresh-rates"))
+    call(token, "DELETE", f"{base}/invoices/{largest['id']}")
+
+    taxes = {f"INV-{n}": 1000 + n * n for n in range(INVOICES)}
+    withheld = sum(taxes.values())
+    timed("1,000 invoices", lambda: [bill(number, tax * 10) for number, tax in taxes.items()])
+    payments = [{"invoice": number, "cash": tax * 9} for number, tax in taxes.items()]
+    body = {"reference": "R", "received_on": "2026-05-10", "payments": payments}
+    receipt = timed("one receipt for them all", lambda: post("/receipts", **body))
+
+    statement = file("one lump that leaves one out", None, [{"tax": withheld - taxes["INV-500"]}])
+    missing = call(token, "GET", base + "/deductions?only_unsupported=true")["items"]
+    assert [deduction["invoice"] for deduction in missing] == ["INV-500"], missing
+
+    lines = [{"tax": withheld, "invoices": list(taxes)}]
+    statement = file("a line that names them all", statement["id"], lines)
+    assert statement["unmatched"] == 0 and statement["reopened"] == []
+
+    # No lump of whole rupees comes to these, so every search runs to its limit.
+    lines = [{"tax": 100_000.5 + n} for n in range(2000)]
+    statement = file("2,000 lines that fit nothing", statement["id"], lines)
+    post("/statements", year="2026-27", quarter=2, lines=[{"tax": 10_000.5}] * 2000)
+    reported = sum(line["tax"] for line in lines) + 10_000.5 * 2000
+    timed("one more invoice after that", lambda: bill("NEXT", 1000))
+    documented = reported - 100  # The second quarter's lines wait for that invoice's tax first.
+
+    [year] = timed("the years", lambda: call(token, "GET", "/years"))["items"]
+    assert (year["withheld"], year["documented"]) == (withheld, documented), year
+    [chased] = timed("who to chase", lambda: call(token, "GET", "/unsupported"))["items"]
+    assert chased["unsupported"] == withheld - documented, chased
+
+    path = f"{base}/receipts/{receipt['id']}"
+    timed("the receipt taken back", lambda: call(token, "DELETE", path))
+    assert call(token, "GET", "/unsupported")["items"] == []
+
+
+with open("server.log", "w") as log:
+    settings = {**os.environ, "ADMIN_TOKEN": ADMIN}
+    server = subprocess.Popen([os.environ["PROGRAM"]], env=settings, stderr=log)
+    try:
+        wait_until_up()
+        run()
+    finally:
+        server.terminate()
+        server.wait()
