@@ -1,6 +1,6 @@
 // Decides which of a customer's deductions each line of their statements supports.
 import ./lumps
-import ./tally { Basis, Tally }
+import ./tally { Basis, Tally, for_deduction, from_line }
 import ./values { Amount }
 
 pub type Source =
@@ -28,6 +28,10 @@ fn Deduction.timing(self, quarter: Int) -> Timing {
 
 // Where nothing else decides, deductions are supported in the order given, so put the oldest first.
 pub fn match_up(lines: [Line], deductions: [Deduction]) -> Tally {
+  // No line supports more than it reports, and no deduction is supported for more than it is.
+  claim every at, line in lines { from_line(result.matches, at) <= line.tax }
+  claim every at, deduction in deductions { for_deduction(result.matches, at) <= deduction.amount }
+
   var tally = Tally(lines.map(line => line.tax), deductions.map(deduction => deduction.amount))
   for named in named_lines(lines, deductions) {
     support_lump(edit tally, named.line, named.deductions, :named)

@@ -57,13 +57,30 @@ fn to_nearest_rupee(exact: i128) -> Rupees {
   Rupees(Int((exact + exact_units_per_rupee / 2) / exact_units_per_rupee))
 }
 
-pub fn tax_on(charges: [Charge]) -> Rupees { to_nearest_rupee(exact_tax(charges)) }
+pub fn tax_on(charges: [Charge]) -> Rupees {
+  // It's a whole number of rupees, within half a rupee of each amount times its rate.
+  claim result.units % 100 == 0
+  claim -50_000_000
+    < result.units * 1_000_000 - charges.sum(charge => charge.amount.units * charge.percent.units)
+    <= 50_000_000
+
+  to_nearest_rupee(exact_tax(charges))
+}
 
 // Returns the part of an advance that pays `amount` of an invoice, or none if too little is left.
 // It takes its share of the advance's tax, but no more than the invoice is due while the cash
 // lasts. An excess would be wasted there, and then be expected again on the next invoice.
 pub fn Prepaid.draw(self, amount: Amount, tax_due: Rupees) -> Prepaid? {
   require amount > 0 and tax_due >= 0
+
+  // The part comes to exactly the amount, and takes no more cash or tax than is left.
+  claim (result is none) == (amount > @cash + @withheld)
+  claim if result is some(part) {
+    part.cash + part.withheld == amount and part.cash <= @cash and part.withheld <= @withheld
+  }
+
+  // It takes more tax than the invoice is due only once the cash has run out.
+  claim if result is some(part) { part.withheld <= tax_due or part.cash == @cash }
 
   unused = @cash + @withheld
   if amount > unused { return none }
@@ -77,6 +94,9 @@ fn Bill.withheld_ahead(self) -> Rupees { @advances.sum(advance => advance.withhe
 
 // The tax that's left for payments to withhold, after the advances and some credits.
 fn Bill.tax_after(self, credited: [Charge]) -> Rupees {
+  claim 0 <= result <= max(tax_on(@charges) - @withheld_ahead(), nothing)
+  claim if credited.is_empty() { result == max(tax_on(@charges) - @withheld_ahead(), nothing) }
+
   tax = to_nearest_rupee(exact_tax(@charges) - exact_tax(credited))
   max(tax - @withheld_ahead(), nothing)
 }
@@ -89,6 +109,41 @@ fn Bill.credited_by(self, day: Date) -> List<Charge> {
 }
 
 pub fn settle(bill: Bill) -> Settlement {
+  spec invoiced = bill.charges.sum(charge => charge.amount + charge.gst)
+  spec received = bill.payments.sum(each => each.cash) + bill.advances.sum(each => each.cash)
+  spec ahead = bill.advances.sum(advance => advance.withheld)
+  spec credited = bill.credits.sum(credit => credit.charge.amount + credit.charge.gst)
+
+  claim fails == (received + ahead > invoiced)
+
+  // Cash, withholding, credits and the open balance add up exactly to the invoice.
+  claim if succeeds {
+    result.balance.cash == received
+      and result.balance.credits == credited
+      and result.balance.withheld == ahead + result.withheld_by_payment.sum()
+      and received + result.balance.withheld + credited + result.balance.open == invoiced
+  }
+
+  // No payment withholds less than nothing, and together they withhold no more than was kept back.
+  claim if succeeds {
+    result.withheld_by_payment.size == bill.payments.size
+      and result.withheld_by_payment.all(share => share >= 0)
+      and received + result.balance.withheld <= invoiced
+  }
+
+  // What's withheld after an advance, or is still to come, is only the tax that it left over.
+  claim if succeeds {
+    result.balance.tax_to_come >= 0
+      and result.withheld_by_payment.sum() + result.balance.tax_to_come
+        <= max(tax_on(bill.charges) - ahead, nothing)
+  }
+
+  // In the plain case, all of the shortfall that the rates allow is taken for tax.
+  claim if succeeds and bill.credits.is_empty() and bill.payments.any(each => each.stated is none) {
+    result.withheld_by_payment.sum()
+      == min(max(tax_on(bill.charges) - ahead, nothing), invoiced - received - ahead)
+  }
+
   total = total_of(bill.charges)
   cash = bill.advances.sum(advance => advance.cash) + bill.payments.sum(payment => payment.cash)
   shortfall = total - cash - bill.withheld_ahead()
@@ -111,9 +166,22 @@ pub fn settle(bill: Bill) -> Settlement {
 // since a customer may deduct on booking the invoice. The first that doesn't state it is taken to
 // have withheld whatever else is due.
 fn Bill.share_out(self, shortfall: Rupees) -> List<Rupees> {
+  require shortfall >= 0
+  spec most = min(max(tax_on(@charges) - @withheld_ahead(), nothing), shortfall)
+  claim result.size == @payments.size and result.all(share => share >= 0)
+  claim result.sum() <= most
+  claim if @credits.is_empty() and @payments.any(each => each.stated is none) {
+    result.sum() == most
+  }
+
   allowed = min(@tax_after([]), shortfall)
   var shares = List<Rupees>(), believed = nothing
-  for payment in @payments {
+  for at, payment in @payments {
+    invariant shares.size == at and shares.sum() == believed and 0 <= believed <= allowed
+    invariant every i in 0..at {
+      shares[i] >= 0 and (@payments[i].stated is not none or shares[i] == 0)
+    }
+
     share = if payment.stated is some(stated) { min(stated, allowed - believed) } else { nothing }
     shares.push(share)
     believed += share

@@ -13,14 +13,37 @@ pub Basis is Row
 pub data Match { line: Int, deduction: Int, amount: Rupees, basis: Basis }
 
 pub type Tally {
+  pub readonly reported: List<Amount>,     // by each line
   pub readonly unmatched: List<Rupees>,    // of each line
+  pub readonly withheld: List<Amount>,     // by each deduction
   pub readonly unsupported: List<Rupees>,  // of each deduction
   pub readonly matches: List<Match>,
+}
+  claim @unmatched.size == @reported.size and @unsupported.size == @withheld.size
+  claim every each in @matches {
+    each.amount > 0 and 0 <= each.line < @reported.size and 0 <= each.deduction < @withheld.size
+  }
+  claim every line in 0..@reported.size {
+    @unmatched[line] >= 0 and @unmatched[line] + from_line(@matches, line) == @reported[line]
+  }
+  claim every deduction in 0..@withheld.size {
+    @unsupported[deduction] >= 0
+      and @unsupported[deduction] + for_deduction(@matches, deduction) == @withheld[deduction]
+  }
+
+pub spec fn from_line(matches: [Match], line: Int) -> Rupees {
+  matches.sum(each => if each.line == line { each.amount } else { Rupees(0) })
+}
+
+pub spec fn for_deduction(matches: [Match], deduction: Int) -> Rupees {
+  matches.sum(each => if each.deduction == deduction { each.amount } else { Rupees(0) })
 }
 
 pub fn Tally.new(reported: [Amount], withheld: [Amount]) -> Tally {
   Tally {
+    reported,
     unmatched: reported.map(tax => Rupees(tax)),
+    withheld,
     unsupported: withheld.map(tax => Rupees(tax)),
     matches: [],
   }
