@@ -16,3 +16,23 @@ SPEC.md is a brief, so these were decided here. The owner may want other answers
 4. No reported rupee supports two deductions, and no deduction is documented for more than was withheld.
 5. A revised statement replaces its predecessor, reopening any deduction that it no longer supports.
 6. Only accountants change the books, and an account manager sees only their own customers.
+
+## Other rules
+- One deployment serves one supplier.
+- Tax is withheld on a line's amount and never on its GST. A line with no section has none, and a section with no rate in force is refused.
+- An invoice takes the rates of its own date, and an advance those of its receipt's. A customer's own rate comes before a general one, and otherwise the latest to start applies.
+- A shortfall that's smaller than the tax counts as withholding, unless the payment states otherwise. If it's later paid in cash, it stops counting.
+- A credit note lowers the tax if it's dated no later than the first payment that states none. Stated tax is believed up to the invoice's tax before credit notes.
+- Credit notes can't exceed their line's amount or its GST.
+- Cash and advances can't exceed an invoice's total. Enter the excess of an overpayment as an advance.
+- An advance counts toward an invoice only once an accountant has set it against that invoice, which may be before or after the final payment. An invoice uses each advance at most once.
+- A part of an advance takes its share of the advance's tax, but no more than the invoice is due while the advance's cash lasts. That split stays as it was made.
+- An advance is on time only in its receipt's quarter.
+- A line that names nothing never supports a deduction whose invoice and receipt are both from later quarters.
+- The search for a lump tries every choice among 13 deductions. Among more, it's only sure to find one or two, or all but one or two.
+- Every change matches the customer's books again, so a later document can move a line that names nothing to another deduction.
+- A statement may name documents that haven't been entered yet. That line stays unmatched until they are.
+- Statements are never deleted. To withdraw one, revise it with no lines.
+- Invoice numbers, credit note numbers and receipt references are each unique within a customer, and are compared exactly. So a write that's sent twice gets 409, and there are no idempotency keys.
+- An invoice can be deleted once it has no payments, advances or credit notes, and a receipt once no invoice uses its advance. Nothing keeps a deleted document.
+- A request has at most 1 MiB, an invoice 1,000 lines, a receipt 1,000 payments and a statement 2,000 lines. An amount, an invoice or a statement is at most ten thousand crore rupees.
