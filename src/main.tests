@@ -575,6 +575,134 @@ test "the controller sees what's documented for each year, and for each customer
   })
 }
 
+// ## Lines whose names overlap
+
+// Lists what one of a statement's lines supports: each invoice, its amount and the basis.
+fn Customer.shares(self, statement: Int, line: Int = 0) -> List<Text> {
+  reply = @get("/statements/{statement}")
+  List.filled_by(reply.int_at("lines.{line}.supports.size"), at => {
+    under = "lines.{line}.supports.{at}."
+    amount = amounts(reply, ["amount"], under)
+    "{reply.text_at("{under}invoice")} {amount} {reply.text_at("{under}basis")}"
+  })
+}
+
+fn Customer.year(self) -> Text { totals(@accountant.get("/years/2026-27"), 0) }
+
+fn Customer.bill_for_halves(self) {
+  _ = @bill("A", "2026-04-05", 100_000)
+  _ = @bill("B", "2026-04-20", 30_000)
+  _ = @bill("C", "2026-07-05", 40_000)
+}
+
+// A is paid in two halves, a quarter apart, and B and C in full.
+fn Customer.pay_in_halves(self, is_last_first: Bool = false) {
+  var receipts = [
+    ("R-A1", "2026-05-05", "A", 54_000),
+    ("R-B", "2026-05-20", "B", 32_400),
+    ("R-A2", "2026-07-20", "A", 54_000),
+    ("R-C", "2026-08-05", "C", 43_200),
+  ]
+  if is_last_first { receipts.reverse() }
+  for (reference, on, invoice, cash) in receipts { @pay(reference, on, invoice, cash) }
+}
+
+const a_with_b: Str = `{'tax':8000,'invoices':['A','B']}`
+const a_with_c: Str = `{'tax':9000,'invoices':['A','C']}`
+
+fn Customer.expect_halves_documented(self, first: Int, second: Int) {
+  expect @year() == "17000 17000 0 0 17000 0"
+  expect @accountant.get("/unsupported").int_at("items.size") == 0
+  expect @shares(first) == ["A 5000 named", "B 3000 named"]
+  expect @shares(second) == ["A 5000 named", "C 4000 named"]
+  for id in [first, second] {
+    expect amounts(@get("/statements/{id}"), ["unmatched"]) == "0"
+  }
+}
+
+test "overlapping lines share an invoice that was paid in halves" {
+  with_customer(acme => {
+    acme.bill_for_halves()
+    acme.pay_in_halves()
+    acme.expect_halves_documented(added(acme.file(1, a_with_b)), added(acme.file(2, a_with_c)))
+  })
+}
+
+test "overlapping lines are shared the same way when everything is entered backwards" {
+  with_customer(acme => {
+    second = added(acme.file(2, a_with_c))
+    first = added(acme.file(1, a_with_b))
+    acme.bill_for_halves()
+    acme.pay_in_halves(is_last_first: true)
+    acme.expect_halves_documented(first, second)
+  })
+}
+
+test "revising one of two overlapping lines reopens only what's no longer reported" {
+  with_customer(acme => {
+    acme.bill_for_halves()
+    acme.pay_in_halves()
+    (first, second) = (added(acme.file(1, a_with_b)), added(acme.file(2, a_with_c)))
+
+    revised = acme.revise(second, 2, `{'tax':4000,'invoices':['C']}`)
+    expect revised.int_at("reopened.size") == 2
+    expect amounts(revised, ["0.amount", "1.amount"], "reopened.") == "2000 3000"
+    expect acme.unsupported() == ["R-A1 2000 unreported", "R-B 3000 unreported"]
+
+    restored = acme.revise(added(revised), 2, a_with_c)
+    expect restored.int_at("reopened.size") == 0
+    acme.expect_halves_documented(first, added(restored))
+  })
+}
+
+test "what overlapping lines have left over doesn't support an invoice that neither names" {
+  with_customer(acme => {
+    acme.bill_for_halves()
+    acme.pay_in_halves()
+    _ = acme.bill("D", "2026-04-05", 20_000)
+    acme.pay("R-D", "2026-05-01", "D", 21_600)
+    _ = added(acme.file(1, a_with_b))
+    _ = added(acme.file(2, `{'tax':11000,'invoices':['A','C']}`))
+    expect acme.unsupported() == ["R-D 2000 unreported"]
+    expect acme.year() == "19000 17000 0 2000 19000 2000"
+  })
+}
+
+fn charge(section: Str, amount: Int) -> Text {
+  "\{'description':'Work','section':'{section}','amount':{amount}}"
+}
+
+test "overlapping lines share an invoice that's under two sections" {
+  with_customer(acme => {
+    for (number, day, lines, cash) in [
+      ("A", 5, "{charge("194J", 50_000)},{charge("194C", 100_000)}", 143_000),
+      ("B", 6, charge("194J", 30_000), 27_000),
+      ("C", 7, charge("194C", 200_000), 196_000),
+    ] {
+      body = "\{'number':'{number}','issued_on':'2026-04-0{day}','lines':[{lines}]}"
+      _ = added(acme.post("/invoices", body))
+      acme.pay("R-{number}", "2026-05-0{day}", number, cash)
+    }
+
+    _ = added(acme.file(1, `{'tax':8000,'invoices':['A','B']},{'tax':6000,'invoices':['A','C']}`))
+    expect acme.year() == "14000 14000 0 0 14000 0"
+  })
+}
+
+test "a line gives up an exact fit that overlapping lines need" {
+  with_customer(acme => {
+    for number in ["A", "B", "C"] {
+      _ = acme.bill(number, "2026-04-05", 10_000)
+      acme.pay("R-{number}", "2026-05-05", number, 10_800)
+    }
+
+    lines = ["B", "C", "C"].map(other => "\{'tax':1000,'invoices':['A','{other}']}")
+    id = added(acme.file(1, lines.join(",")))
+    expect acme.year() == "3000 3000 0 0 3000 0"
+    expect acme.shares(id) == ["B 1000 named"]
+  })
+}
+
 // ## Corrections
 
 test "each document can be taken back, once nothing rests on it" {
