@@ -1,3 +1,4 @@
+import random
 import ./values { Rupees }
 
 fn paid(invoice: Str, amount: Amount, first: Int = 1, last: Int = 1) -> Deduction {
@@ -101,4 +102,112 @@ test "as much is supported as could be" (reported: List<Drawn>, withheld: List<D
   tally = match_up(lines, deductions)
   expect tally.unsupported.sum() == Rupees(carried)
   expect tally.matches.all(each => lines[each.line].quarter >= deductions[each.deduction].first)
+}
+
+// ## Any lines with names
+
+// There are few names and small amounts, so that lines overlap and often fit exactly.
+const numbers: List<Text> = ["A", "B", "C", "D", "E"]
+const references: List<Text> = ["X", "Y"]
+
+fn some_of(edit rng: random.Rng, names: [Text]) -> List<Text> {
+  names.filter(_ => rng.below(3) == 0)
+}
+
+fn draw_deduction(edit rng: random.Rng) -> Deduction {
+  (number, amount) = (numbers[rng.below(numbers.size)], Rupees(1 + rng.below(6)))
+  first = 1 + rng.below(3)
+  match rng.below(6) {
+    0 => unpaid(number, amount, first)
+    1 => {
+      reference = references[rng.below(references.size)]
+      Deduction {
+        source: :advance(reference, some_of(edit rng, numbers)),
+        amount,
+        first,
+        last: first,
+      }
+    }
+    else => paid(number, amount, first, first + rng.below(2))
+  }
+}
+
+// Now and then one names nothing.
+fn draw_line(edit rng: random.Rng) -> Line {
+  Line {
+    quarter: 1 + rng.below(4),
+    tax: Rupees(rng.below(9)),
+    invoices: some_of(edit rng, numbers),
+    advances: some_of(edit rng, references),
+  }
+}
+
+fn with_drawn_books(seed: Int, check: fn([Line], [Deduction])) {
+  var rng = random.new(seed)
+  for _ in 0..50 {
+    lines = List.filled_by(rng.below(7), _ => draw_line(edit rng))
+    deductions = List.filled_by(rng.below(9), _ => draw_deduction(edit rng))
+    check(lines, deductions)
+  }
+}
+
+fn is_named_by(line: Line, deduction: Deduction) -> Bool {
+  match deduction.source {
+    :payment(invoice) | :unpaid(invoice) => line.invoices.has(invoice)
+    :advance(reference, used_on) =>
+      line.advances.has(reference) or used_on.any(invoice => line.invoices.has(invoice))
+  }
+}
+
+// A group of lines can't account for more than the deductions that it names, nor the other lines
+// for more than they report. The lowest such limit can always be met (max-flow min-cut).
+fn most_that_names_allow(lines: [Line], deductions: [Deduction]) -> Rupees {
+  var most = lines.sum(each => each.tax)
+  for bits in 0..(1 << lines.size) {
+    group = List.filled_by(lines.size, at => at).filter(at => ((bits >> at) & 1) == 1)
+    named = deductions.filter(deduction => group.any(at => is_named_by(lines[at], deduction)))
+    others = lines.sum(each => each.tax) - group.sum(at => lines[at].tax)
+    most = min(most, named.sum(each => each.amount) + others)
+  }
+
+  most
+}
+
+test "lines account for as much as their names allow, and for nothing else" (seed: Int) {
+  with_drawn_books(seed, (lines, deductions) => {
+    matches = match_up(lines, deductions).matches
+    for each in matches {
+      by = lines[each.line]
+      has_names = by.invoices.size + by.advances.size > 0
+      expect has_names == (each.basis == :named)
+      expect has_names == is_named_by(by, deductions[each.deduction])
+    }
+
+    // The database has one row for each pair.
+    expect Set.of(matches.map(each => (each.line, each.deduction))).size == matches.size
+    expect matches.filter(each => each.basis == :named).sum(each => each.amount)
+      == most_that_names_allow(lines, deductions)
+  })
+}
+
+// The customer splits each deduction among some lines, and each line names what went into it.
+test "a customer who reports every rupee by name is never chased" (seed: Int) {
+  var rng = random.new(seed)
+  var lines = List.filled_by(1 + rng.below(30), _ => line(1 + rng.below(4), 0))
+  var deductions = List<Deduction>()
+  for number in 0..rng.below(60) {
+    var withheld = Rupees(0)
+    for _ in 0..=rng.below(3) {
+      part = Rupees.units(1 + rng.below(30_000_000_000))
+      edit reporting = lines[rng.below(lines.size)]
+      reporting.tax += part
+      reporting.invoices.push("{number}")
+      withheld += part
+    }
+
+    deductions.push(paid("{number}", withheld, last: 1 + rng.below(4)))
+  }
+
+  tally = match_up(lines, deductions)
+  expect tally.unsupported.sum() == 0 and tally.unmatched.sum() == 0
 }
