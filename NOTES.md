@@ -16,6 +16,9 @@ SPEC.md is a brief, so these were decided here. The owner may want other answers
 4. No reported rupee supports two deductions, and no deduction is documented for more than was withheld.
 5. A revised statement replaces its predecessor, reopening any deduction that it no longer supports.
 6. Only accountants change the books, and an account manager sees only their own customers.
+7. Lines with names together account for as much tax as their names allow. So if they can be shared out to cover every deduction that they name, none of those is unsupported.
+8. A line with names supports only what they allow.
+9. The answer doesn't depend on the order in which statements and receipts were entered.
 
 ## Other rules
 - One deployment serves one supplier.
@@ -28,6 +31,7 @@ SPEC.md is a brief, so these were decided here. The owner may want other answers
 - An advance counts toward an invoice only once an accountant has set it against that invoice, which may be before or after the final payment. An invoice uses each advance at most once.
 - A part of an advance takes its share of the advance's tax, but no more than the invoice is due while the advance's cash lasts. That split stays as it was made.
 - An advance is on time only in its receipt's quarter.
+- A line with names first takes deductions that add up to it exactly, or else fills them in order, and lines with less of a choice go first. That choice is changed only to account for more, and never so that a deduction loses support. What's gained goes to withheld tax before tax that's still to come.
 - A line that names nothing never supports a deduction whose invoice and receipt are both from later quarters.
 - The search for a lump tries every choice among 13 deductions. Among more, it's only sure to find one or two, or all but one or two.
 - Every change matches the customer's books again, so a later document can move a line that names nothing to another deduction.

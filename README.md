@@ -58,9 +58,9 @@ These are below `/customers/:id`:
 | `GET /deductions` | Each one's `documented` and `unsupported` parts. Its `status` is `documented`, `unreported`, or `no_statement` if its receipt's quarter has none yet. It takes `year` and `only_unsupported` |
 
 ## How statements are matched
-A line that names invoices or advances supports only those, and advances that those invoices use, in any quarter (basis `named`).
+A line that names invoices or advances supports only those, and advances that those invoices use, in any quarter (basis `named`). Such lines are shared out together, across all of the customer's current statements, so that they account for as much tax as their names allow. Tax that waits for a named invoice's payment counts as accounted for, and shows as unmatched until then. Where the lines really fall short, which of their deductions stays unsupported is an inference.
 
-Any other line goes first to deductions that are on time in its quarter, which is any from the invoice's to the receipt's. Next it waits for tax that's still to come on unpaid invoices, and shows that as unmatched. Only then does it count as a late report of an earlier deduction. Deductions that add up to exactly the line are preferred (`exact`), even if some are late, and otherwise they're filled in order (`oldest_first`). Both are inferences, so name the invoices when you know them.
+Any other line takes what they leave. It goes first to deductions that are on time in its quarter, which is any from the invoice's to the receipt's. Next it waits for tax that's still to come on unpaid invoices, and shows that as unmatched. Only then does it count as a late report of an earlier deduction. Deductions that add up to exactly the line are preferred (`exact`), even if some are late, and otherwise they're filled in order (`oldest_first`). Both are inferences, so name the invoices when you know them.
 
 ## What's proved, and what's tested
 Proved of the calculations, for every call that returns:
@@ -73,4 +73,4 @@ Proved of the calculations, for every call that returns:
 
 Checked by the database at each commit: an invoice adds up and agrees with its documents, no advance, line or deduction is used beyond its amount, and a replaced statement supports nothing.
 
-Only tested: finding the rate, how credit notes and stated tax change what's withheld, which deductions a line is matched to, that a revision reopens them, loading and saving, the reports, and who may do what. The tests include simultaneous requests, crashes, a plain model, and the largest requests on the built program.
+Only tested: finding the rate, how credit notes and stated tax change what's withheld, which deductions a line is matched to, that lines with names support only those and as much as they can, that the order of entry doesn't matter, that a revision reopens them, loading and saving, the reports, and who may do what. The tests include simultaneous requests, crashes, a plain model, drawn lines against the most that their names allow, and the largest requests on the built program.

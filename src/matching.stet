@@ -1,7 +1,8 @@
 // Decides which of a customer's deductions each line of their statements supports.
+import ./flow { Network }
 import ./lumps
 import ./tally { Basis, Tally, for_deduction, from_line }
-import ./values { Amount }
+import ./values { Amount, Rupees }
 
 pub type Source =
   | payment(invoice: Text)
@@ -33,9 +34,9 @@ pub fn match_up(lines: [Line], deductions: [Deduction]) -> Tally {
   claim every at, deduction in deductions { for_deduction(result.matches, at) <= deduction.amount }
 
   var tally = Tally(lines.map(line => line.tax), deductions.map(deduction => deduction.amount))
-  for named in named_lines(lines, deductions) {
-    support_lump(edit tally, named.line, named.deductions, :named)
-    support_in_order(edit tally, named.line, named.deductions, :named)
+  named = named_lines(lines, deductions)
+  for share in fullest_shares(named, deductions, first_choice(named, tally)) {
+    tally.support_up_to(share.line, share.deduction, share.amount, :named)
   }
 
   var by_quarter = Map<Int, List<Int>>()
@@ -119,6 +120,51 @@ fn named_lines(lines: [Line], deductions: [Deduction]) -> List<NamedLine> {
 
   named.sort_by(each => (each.has_choice, each.deductions.size))
   named
+}
+
+// Each line in turn takes the likeliest of what's left. It may take what a later line needed.
+fn first_choice(named: [NamedLine], take tally: Tally) -> Tally {
+  for each in named {
+    support_lump(edit tally, each.line, each.deductions, :named)
+    support_in_order(edit tally, each.line, each.deductions, :named)
+  }
+
+  tally
+}
+
+data Share { line: Int, deduction: Int, amount: Rupees }
+
+// Starts from `chosen`, and moves a line to another of its deductions wherever that makes room for
+// tax that's left over, through any number of lines. No deduction loses support by it.
+fn fullest_shares(named: [NamedLine], deductions: [Deduction], chosen: Tally) -> List<Share> {
+  // Tax flows from the source to a line, to a deduction that it names, and to the sink. The nodes
+  // are the deductions, then the named lines, and then those two.
+  source = deductions.size + named.size
+  sink = source + 1
+  var network = Network(sink + 1), links = List<(Int, Int, Int)>()
+  amounts = Map.of(chosen.matches, each => ((each.line, each.deduction), each.amount))
+  for at, each in named {
+    node = deductions.size + at
+    _ = network.connect(source, node, chosen.unmatched[each.line])
+    for deduction in each.deductions {
+      carried = amounts.get((each.line, deduction)) else 0
+      edge = network.connect(node, deduction, chosen.reported[each.line], carried)
+      links.push((each.line, deduction, edge))
+    }
+  }
+
+  // What's left over goes to tax that has been withheld before it waits for tax that's to come.
+  for is_unpaid in [false, true] {
+    for at, deduction in deductions {
+      if (deduction.source is :unpaid(_)) == is_unpaid {
+        _ = network.connect(at, sink, chosen.unsupported[at])
+      }
+    }
+
+    network.maximize(source, sink)
+  }
+
+  links.map(((line, deduction, edge)) => Share { line, deduction, amount: network.carried(edge) })
 }
 
 // An advance that's only reached through an invoice comes last, since it may have its own line.

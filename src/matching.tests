@@ -82,6 +82,39 @@ test "a lump may hold a late report, and tax on an invoice that's still unpaid" 
   expect unsupported([line(2, 400)], [late, own, ahead]) == [70, 100, 0]
 }
 
+test "room is made through any number of lines" {
+  lines = [
+    line(1, 100, ["A", "B"]),
+    line(1, 100, ["B", "C"]),
+    line(1, 100, ["C", "D"]),
+    line(1, 100, ["A", "B"]),
+  ]
+  expect unsupported(lines, ["A", "B", "C", "D"].map(name => paid(name, 100))) == [0, 0, 0, 0]
+}
+
+test "room is made for tax that has been withheld, and then for tax that's to come" {
+  deductions = [paid("A", 100), paid("B", 100), paid("C", 100), unpaid("D", 100, first: 1)]
+  lines = [line(1, 100, ["A", "D"]), line(1, 100, ["B", "C"]), line(1, 100, ["A", "B"])]
+  expect unsupported(lines, deductions) == [0, 0, 0, 100]
+  expect unsupported(lines + [line(1, 100, ["A", "B"])], deductions) == [0, 0, 0, 0]
+}
+
+test "a line that fits a named invoice's tax to come waits for it, if the lines fall short" {
+  deductions = [paid("A", 100), unpaid("B", 400, first: 1)]
+  expect unsupported([line(1, 400, ["A", "B"])], deductions) == [100, 0]
+}
+
+test "a line without names takes what's left once the others have made room" {
+  lines = [
+    line(1, 100),
+    line(1, 100, ["A", "B"]),
+    line(1, 200, ["A", "C", "Z"]),
+    line(1, 100, ["A", "C"]),
+  ]
+  tally = match_up(lines, ["A", "B", "C", "D"].map(name => paid(name, 100)))
+  expect tally.unsupported == [0, 0, 0, 0] and tally.unmatched[0] == 0
+}
+
 type Position = Int where 1 <= it <= 4
 data Drawn { quarter: Position, rupees: u8 }
 
@@ -187,6 +220,21 @@ test "lines account for as much as their names allow, and for nothing else" (see
     expect Set.of(matches.map(each => (each.line, each.deduction))).size == matches.size
     expect matches.filter(each => each.basis == :named).sum(each => each.amount)
       == most_that_names_allow(lines, deductions)
+  })
+}
+
+test "the first choice stands unless more can be accounted for, and no deduction loses" (
+  seed: Int,
+) {
+  with_drawn_books(seed, (drawn, deductions) => {
+    lines = drawn.filter(each => each.has_names())
+    empty = Tally(lines.map(each => each.tax), deductions.map(each => each.amount))
+    (chosen, tally) =
+      (first_choice(named_lines(lines, deductions), empty), match_up(lines, deductions))
+    for at, left in tally.unsupported { expect left <= chosen.unsupported[at] }
+    if tally.unsupported.sum() == chosen.unsupported.sum() {
+      expect Set.of(tally.matches) == Set.of(chosen.matches)
+    }
   })
 }
 

@@ -51,7 +51,11 @@ pub fn Tally.new(reported: [Amount], withheld: [Amount]) -> Tally {
 
 // Has the line support as much of the deduction as it can.
 pub fn Tally.support(edit self, line: Int, deduction: Int, basis: Basis) {
-  amount = min(@unmatched[line], @unsupported[deduction])
+  @support_up_to(line, deduction, @unmatched[line], basis)
+}
+
+pub fn Tally.support_up_to(edit self, line: Int, deduction: Int, most: Rupees, basis: Basis) {
+  amount = min(most, min(@unmatched[line], @unsupported[deduction]))
   if amount <= 0 { return }
   @unmatched[line] -= amount
   @unsupported[deduction] -= amount
