@@ -2,6 +2,7 @@
 """Sends the largest request of each kind to the built program, and checks the answers."""
 import json
 import os
+import random
 import subprocess
 import time
 import urllib.error
@@ -41,10 +42,14 @@ def wait_until_up():
     raise SystemExit("the server didn't start")
 
 
-def run():
+def open_office():
     account = call(ADMIN, "POST", "/accounts", {"name": "asha", "role": "accountant"})
     token = call(ADMIN, "POST", f"/accounts/{account['id']}/token")["token"]
     call(token, "POST", "/rates", {"section": "194J", "percent": 10, "starts_on": "2020-04-01"})
+    return token
+
+
+def run(token):
     customer = call(token, "POST", "/customers", {"name": "Acme", "tan": "MUMA12345B"})
     base = f"/customers/{customer['id']}"
 
@@ -97,12 +102,52 @@ def run():
     assert call(token, "GET", "/unsupported")["items"] == []
 
 
+def run_overlapping_names(token):
+    """Files statements of 2,000 lines that each name 40 of 2,000 invoices, and report every rupee."""
+    customer = call(token, "POST", "/customers", {"name": "Bharat", "tan": "DELB54321C"})
+
+    def post(path, **body):
+        return call(token, "POST", f"/customers/{customer['id']}{path}", body)
+
+    rng = random.Random(1)
+    taxes = {f"{n:04}": rng.randrange(1000, 50_000) for n in range(2000)}
+    numbers = list(taxes)
+    for number, tax in taxes.items():
+        line = {"description": "Fees", "section": "194J", "amount": tax * 10}
+        post("/invoices", number=number, issued_on="2026-04-05", lines=[line])
+    for first in (0, INVOICES):
+        payments = [{"invoice": n, "cash": taxes[n] * 9} for n in numbers[first:first + INVOICES]]
+        post("/receipts", reference=f"R{first}", received_on="2026-05-10", payments=payments)
+
+    scattered = [
+        {"tax": tax, "invoices": [number] + rng.sample(numbers, 39)} for number, tax in taxes.items()
+    ]
+
+    # Each line reaches one invoice further than the last, and has a quarter of a rupee too much
+    # for its own. Room is only at the chain's end, so every line's way there has another length.
+    chain = [
+        {"tax": taxes[number] + 0.25, "invoices": numbers[max(at - 38, 0):at + 2]}
+        for at, number in enumerate(numbers)
+    ]
+    chain[-1]["tax"] -= 500
+
+    replaces = None
+    for what, lines in [("at random", scattered), ("in a chain", chain[::-1])]:
+        body = {"year": "2026-27", "quarter": 1, "replaces": replaces, "lines": lines}
+        statement = timed(f"2,000 lines of 40 names, {what}", lambda: post("/statements", **body))
+        assert statement["unmatched"] == 0 and statement["reopened"] == []
+        assert call(token, "GET", "/unsupported")["items"] == []
+        replaces = statement["id"]
+
+
 with open("server.log", "w") as log:
     settings = {**os.environ, "ADMIN_TOKEN": ADMIN}
     server = subprocess.Popen([os.environ["PROGRAM"]], env=settings, stderr=log)
     try:
         wait_until_up()
-        run()
+        accountant = open_office()
+        run(accountant)
+        run_overlapping_names(accountant)
     finally:
         server.terminate()
         server.wait()
