@@ -35,6 +35,7 @@ SPEC.md is a brief, so these were decided here. The owner may want other answers
 - A line that names nothing never supports a deduction whose invoice and receipt are both from later quarters.
 - The search for a lump tries every choice among 13 deductions. Among more, it's only sure to find one or two, or all but one or two.
 - Every change matches the customer's books again, so a later document can move a line that names nothing to another deduction.
+- When a new build changes the rules of matching, it matches the affected customers' books again before it serves. If that fails for a customer, it's logged, and left for their next change or the next start.
 - A statement may name documents that haven't been entered yet. That line stays unmatched until they are.
 - Statements are never deleted. To withdraw one, revise it with no lines.
 - Invoice numbers, credit note numbers and receipt references are each unique within a customer, and are compared exactly. So a write that's sent twice gets 409, and there are no idempotency keys.

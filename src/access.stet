@@ -75,7 +75,7 @@ pub Accountant is verbs.Caller<Text> {
   }
 }
 
-// The rows of the customer in the path. Only a Reader or a Keeper has one.
+// The rows of the customer in the path. In a request, only a Reader or a Keeper has one.
 pub check Books { pub readonly customer_id: Int }
 
 data InCustomer { customer: Int }
@@ -203,6 +203,25 @@ Supports is tables.Shared { name = "support" }
 
 pub fn Books.supports(self) -> Table<Supports> {
   Supports.rows().restrict_to("customer_id = {@customer_id}")
+}
+
+// ## Books that were matched by earlier rules
+
+pub type ToRematch {}
+ToRematch is tables.Shared { name = "to_rematch" }
+
+pub fn customers_to_rematch(edit tx: Tx) -> List<Int> {
+  tx.all<Int>("select customer_id from {ToRematch.rows()} order by customer_id")
+}
+
+// Locks the customer as a Keeper does, and takes them off the list. Returns none if they aren't on
+// it, as when another replica came first.
+pub fn take_to_rematch(edit tx: Tx, id: Int) -> Books? {
+  _ = try tx.one<Int>("select id from {Customers.rows()} where id = {id} for update")
+  customer_id = try tx.execute_one<Int>("""
+    delete from {ToRematch.rows()} where customer_id = {id} returning customer_id
+    """)
+  Books { customer_id }
 }
 
 // ## Reports, which read the books of every customer that the caller sees

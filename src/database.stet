@@ -246,5 +246,15 @@ pub Migrations is db.Schema {
           where customer_id = statement.customer_id and statement_id = statement.id)
         """,
     ),
+
+    // When the rules of matching change, list here the customers whose supports may be out of date.
+    db.step(
+      "rematch_named_lines",
+      """
+        create table to_rematch (customer_id bigint primary key references customer);
+        insert into to_rematch select distinct customer_id from statement_line
+          where cardinality(invoices) + cardinality(advances) > 0
+        """,
+    ).ignorable(),
   ]
 }

@@ -18,6 +18,7 @@ import ./invoices
 import ./rates
 import ./receipts
 import ./statements
+import ./support
 import ./years
 
 fn add_routes(edit router: http.Router<Text>) {
@@ -60,6 +61,7 @@ fn main() {
 
   var opened = db.open_from_settings(db.all_read_committed())
   opened.migrate<database.Migrations>()
+  with Db = opened { support.rematch_listed() }
 
   cores.each(config.core_count(port), _ => {
     with Db = opened {

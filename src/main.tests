@@ -703,6 +703,35 @@ test "a line gives up an exact fit that overlapping lines need" {
   })
 }
 
+// Invoices A, B and C each withheld 1,000. The line that names A and B took A, which left one of
+// the two that name A and C with nothing.
+const matched_by_earlier_rules: Sql = """
+  do $$ begin
+  insert into customer (name, tan) values ('Acme', 'MUMA12345B');
+  insert into invoice (customer_id, number, issued_on, total, tax, cash, withheld, open, tax_to_come)
+    select 1, number, '2026-04-05', 10000, 1000, 9000, 1000, 0, 0
+    from unnest(array['A', 'B', 'C']) number;
+  insert into invoice_line select 1, id, 1, 'Fees', '194J', 10, 10000, 0 from invoice;
+  insert into receipt (customer_id, reference, received_on, year, quarter)
+    values (1, 'R', '2026-05-05', '2026-27', 1);
+  insert into payment (customer_id, receipt_id, invoice_id, cash, withheld)
+    select 1, 1, id, 9000, 1000 from invoice order by id;
+  insert into statement (customer_id, year, quarter) values (1, '2026-27', 1);
+  insert into statement_line select 1, 1, line, 1000, array['A', other], array[]::text[]
+    from (values (1, 'B'), (2, 'C'), (3, 'C')) lines (line, other);
+  insert into support (customer_id, statement_id, line, payment_id, amount, basis)
+    values (1, 1, 1, 1, 1000, 'named'), (1, 1, 2, 3, 1000, 'named');
+  end $$
+  """
+
+test "overlapping lines that an earlier build saved are shared out at the start" {
+  test_db.run(main, database.Migrations.steps[..17], inserts: [matched_by_earlier_rules], () => {
+    acme = Customer { id: 1, accountant: hire("asha", "accountant").client }
+    expect acme.year() == "3000 3000 0 0 3000 0" and acme.shares(1) == ["B 1000 named"]
+    expect test_db.rows("select * from to_rematch").is_empty()
+  })
+}
+
 // ## Corrections
 
 test "each document can be taken back, once nothing rests on it" {

@@ -36,6 +36,18 @@ pub fn rematch(edit tx: Tx, books: Books) {
   save(edit tx, books, supports)
 }
 
+// Matches the books that a migration has listed, which would otherwise wait for their next change.
+// A customer for whom that fails stays listed for the next start.
+pub fn rematch_listed() {
+  for id in db.snapshot(tx => access.customers_to_rematch(edit tx)) {
+    db.transaction(tx => {
+      if access.take_to_rematch(edit tx, id) is some(books) { rematch(edit tx, books) }
+    }) catch e {
+      Log.line("couldn't match customer {id}'s books again: {e}")
+    }
+  }
+}
+
 data Stored is Row { id: Int, support: Support }
 
 // Writes only what has changed, which is seldom more than the latest quarter's.
