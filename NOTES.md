@@ -1,13 +1,7 @@
 # Notes
 
 ## Open questions
-SPEC.md is a brief, so these were decided here. The owner may want other answers.
-
-- **How much of a part payment is tax?** Unless the receipt says what was withheld, the first payment is taken to withhold the invoice's whole tax, as far as the invoice is short. It isn't spread over instalments.
-- **What if a customer withholds more than the table allows?** The excess is an underpayment and stays open, even if a statement reports it. To accept it, give the customer a rate of their own and refresh the invoice's rates.
-- **Which year does a deduction belong to?** The financial year (April to March) in which the money was received, even if a statement of another year reports it.
-- **What about a credit note on an invoice that's already paid?** The open balance goes below zero, which means that the customer is owed money. Refunds aren't recorded.
-- **Does a deduction have to be reported under the right section?** No. The tax is documented whichever section the customer files it under, so statements are entered without sections.
+- **Should a line with names support withheld tax before it waits for tax that's still to come?** It doesn't always, since both count as accounted for. Say that A withheld 100, unpaid B has 400 to come, and one line of 400 names both. It fits B exactly and waits for it, so A is unsupported. Rule 7 takes that line to fall short of the 500 that it names.
 
 ## Rules that must always hold
 1. Cash, withholding, credits and the open balance add up exactly to each invoice.
@@ -16,7 +10,7 @@ SPEC.md is a brief, so these were decided here. The owner may want other answers
 4. No reported rupee supports two deductions, and no deduction is documented for more than was withheld.
 5. A revised statement replaces its predecessor, reopening any deduction that it no longer supports.
 6. Only accountants change the books, and an account manager sees only their own customers.
-7. Lines with names together account for as much tax as their names allow. So if they can be shared out to cover every deduction that they name, none of those is unsupported.
+7. Lines with names together account for as much tax as their names allow. So if they can be shared out to cover every deduction that they name, counting tax that's still to come, none of those is unsupported.
 8. A line with names supports only what they allow.
 9. The answer doesn't depend on the order in which statements and receipts were entered.
 
@@ -24,12 +18,17 @@ SPEC.md is a brief, so these were decided here. The owner may want other answers
 - One deployment serves one supplier.
 - Tax is withheld on a line's amount and never on its GST. A line with no section has none, and a section with no rate in force is refused.
 - An invoice takes the rates of its own date, and an advance those of its receipt's. A customer's own rate comes before a general one, and otherwise the latest to start applies.
+- Unless the receipt says what was withheld, the first payment is taken to withhold the invoice's whole tax, as far as the invoice is short. It isn't spread over instalments.
+- What a customer withholds beyond the table is an underpayment and stays open, even if a statement reports it. To accept it, give the customer a rate of their own and refresh the invoice's rates.
 - A shortfall that's smaller than the tax counts as withholding, unless the payment states otherwise. If it's later paid in cash, it stops counting.
 - A credit note lowers the tax if it's dated no later than the first payment that states none. Stated tax is believed up to the invoice's tax before credit notes.
 - Credit notes can't exceed their line's amount or its GST.
+- A credit note on an invoice that's already paid takes the open balance below zero, which means that the customer is owed money. Refunds aren't recorded.
 - Cash and advances can't exceed an invoice's total. Enter the excess of an overpayment as an advance.
 - An advance counts toward an invoice only once an accountant has set it against that invoice, which may be before or after the final payment. An invoice uses each advance at most once.
 - A part of an advance takes its share of the advance's tax, but no more than the invoice is due while the advance's cash lasts. That split stays as it was made.
+- A deduction belongs to the financial year (April to March) in which the money was received, even if a statement of another year reports it.
+- Tax is documented whichever section the customer files it under, so statements are entered without sections.
 - An advance is on time only in its receipt's quarter.
 - A line with names first takes deductions that add up to it exactly, or else fills them in order, and lines with less of a choice go first. That choice is changed only to account for more, and never so that a deduction loses support. What's gained goes to withheld tax before tax that's still to come.
 - A line that names nothing never supports a deduction whose invoice and receipt are both from later quarters.
