@@ -7,7 +7,9 @@ import tasks
 import server/access_test
 import server/db { Schema }
 import server/request_search
-import server/scenarios { Reply, TestClient, anonymous, as_user }
+import server/scenarios {
+  Reply, TestClient, anonymous, as_user, becomes_true, checkpoint, kill, start,
+}
 import server/test_db
 
 with scenarios
@@ -732,6 +734,81 @@ test "overlapping lines that an earlier build saved are shared out at the start"
   })
 }
 
+// Three customers each withheld 1,000 and reported it by name, but the support is missing.
+const three_to_rematch: Sql = """
+  do $$ begin
+  insert into customer (name, tan) select 'Acme', 'MUMA1234' || n || 'B' from generate_series(1, 3) n;
+  insert into invoice (customer_id, number, issued_on, total, tax, cash, withheld, open, tax_to_come)
+    select id, 'A', '2026-04-05', 10000, 1000, 9000, 1000, 0, 0 from customer order by id;
+  insert into invoice_line select customer_id, id, 1, 'Fees', '194J', 10, 10000, 0 from invoice;
+  insert into receipt (customer_id, reference, received_on, year, quarter)
+    select id, 'R', '2026-05-05', '2026-27', 1 from customer order by id;
+  insert into payment (customer_id, receipt_id, invoice_id, cash, withheld)
+    select id, id, id, 9000, 1000 from customer order by id;
+  insert into statement (customer_id, year, quarter) select id, '2026-27', 1 from customer order by id;
+  insert into statement_line select id, id, 1, 1000, array['A'], array[]::text[] from customer;
+  insert into to_rematch select id from customer;
+  end $$
+  """
+
+fn execute(statement: sql.Statement) {
+  with db.Pool = db.new_pool(), db.Db = test_db.of_scene() {
+    db.transaction(tx => tx.execute(statement))
+  }
+}
+
+// Each trouble is the second customer's alone.
+type Trouble = refused_write | refused_commit | unreadable_year | oversized_amount
+
+table Trouble.cause(self) -> Sql {
+  :refused_write    => "alter table support add constraint trouble check (customer_id <> 2)"
+  :refused_commit   => """
+    alter table support add constraint trouble foreign key (customer_id) references trouble
+      deferrable initially deferred
+    """
+  :unreadable_year  => "update statement set year = 'last year' where customer_id = 2"
+  :oversized_amount => "update statement_line set tax = 200000000000 where customer_id = 2"
+}
+
+fn end_trouble() {
+  execute("alter table support drop constraint if exists trouble")
+  execute("update statement set year = '2026-27'")
+  execute("update statement_line set tax = 1000")
+}
+
+fn start_serving() {
+  start([])
+  expect becomes_true(10s, () => anonymous().get("/healthz").end is :status(200))
+}
+
+fn still_listed() -> List<Text?> {
+  test_db.rows("select customer_id from to_rematch").map(row => row[0])
+}
+
+test "a customer whose matching fails at the start stays listed, and holds up nobody else" {
+  trouble = each(Trouble.all)
+  inserts: List<Sql> = [
+    three_to_rematch,
+    "create table trouble (id bigint primary key)",
+    "insert into trouble values (1), (3)",
+    trouble.cause(),
+  ]
+  test_db.run(main, database.Migrations.steps, autostart: false, inserts: inserts, () => {
+    since = checkpoint()
+    start_serving()
+    asha = hire("asha", "accountant").client
+    chased = asha.get("/unsupported")
+    expect chased.int_at("items.size") == 1 and chased.int_at("items.0.customer_id") == 2
+    expect still_listed() == ["2"]
+    expect since.was_logged("couldn't match customer 2's books again")
+
+    end_trouble()
+    kill()
+    start_serving()
+    expect asha.get("/unsupported").int_at("items.size") == 0 and still_listed().is_empty()
+  })
+}
+
 // ## Corrections
 
 test "each document can be taken back, once nothing rests on it" {
@@ -783,10 +860,7 @@ test "a corrected rate reaches an invoice only when it's refreshed" {
 // ## The database's own rules
 
 fn is_refused(statement: sql.Statement) -> Bool {
-  with db.Pool = db.new_pool(), db.Db = test_db.of_scene() {
-    db.transaction(tx => tx.execute(statement)) catch _ { return true }
-  }
-
+  execute(statement) catch _ { return true }
   false
 }
 
