@@ -901,12 +901,14 @@ fn Customer.fill_books(self, name: Str) {
 fn set_up_manager(name: Str) -> access_test.Customer {
   manager = hire(name, "manager")
   accountant = hire("accountant of {name}", "accountant").client
+
+  // A request that only works once is only tried as those who were hired before it.
+  controller = hire("controller of {name}", "controller").client
   customer = add_customer(accountant, "MUMA{manager.id.zero_pad(5)}B", manager.id)
   rate = "\{'section':'194J','percent':10,'starts_on':'2020-04-01','customer_id':{customer.id}}"
   _ = added(accountant.post("/rates", rate.replace("'", `"`)))
   customer.fill_books(name)
 
-  controller = hire("controller of {name}", "controller").client
   access_test.Customer {
     people: [manager.client],
     staff: [accountant, controller],
@@ -918,6 +920,35 @@ fn set_up_manager(name: Str) -> access_test.Customer {
 test "each route keeps managers apart, and only accountants write" {
   set_time_limit(5m)
   access_test.run(with_server, set_up_manager, [:untested("/accounts/*")])
+}
+
+test "nobody but an accountant adds a customer or a statement" {
+  with_server(() => {
+    (asha, meera) = (open_office(), hire("meera", "manager"))
+    acme = add_customer(asha, manager_id: meera.id)
+    customer = `{"name":"Bharat","tan":"DELB54321C"}`
+    for other in [hire("chitra", "controller").client, meera.client, admin()] {
+      expect other.post("/customers", customer).status() == 403
+      expect Customer { id: acme.id, accountant: other }.file(1, "").status() == 403
+    }
+
+    // Each of these only works once, so none of the others was saved.
+    expect asha.post("/customers", customer).status() == 201 and acme.file(1, "").status() == 201
+  })
+}
+
+// The access test has no admin, so it leaves these routes out.
+test "no role can use a route for accounts" {
+  with_server(() => {
+    for role in access.Role.all {
+      Person { id, client } = hire(role.name, role.name)
+      expect client.post("/accounts", `{"name":"twin","role":"accountant"}`).status() == 403
+      expect client.get("/accounts").status() == 403
+      expect client.post("/accounts/{id}/token", "").status() == 403
+      expect client.delete("/accounts/{id}/token").status() == 403
+      expect client.get("/customers").status() == 200
+    }
+  })
 }
 
 fn set_up_accountant(name: Str) -> access_test.Customer {
