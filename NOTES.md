@@ -2,6 +2,7 @@
 
 ## Open questions
 - **Should a line with names support withheld tax before it waits for tax that's still to come?** It doesn't always, since both count as accounted for. Say that A withheld 100, unpaid B has 400 to come, and one line of 400 names both. It fits B exactly and waits for it, so A is unsupported. Rule 7 takes that line to fall short of the 500 that it names.
+- **May a manager tell how many documents other managers' customers have?** They can today. All customers' invoices, receipts, deductions, credit notes and statements take their ids from the same counters, so the gaps in a manager's own ids count the rest. They don't show whose those are, or any amount. Hiding that would change the ids that clients are given.
 
 ## Rules that must always hold
 1. Cash, withholding, credits and the open balance add up exactly to each invoice.

@@ -11,6 +11,7 @@ import server/scenarios {
   Reply, TestClient, anonymous, as_user, becomes_true, checkpoint, kill, start,
 }
 import server/test_db
+import server/two_worlds
 
 with scenarios
 
@@ -962,6 +963,62 @@ test "no request breaks a rule or gets a 500" (seed: FewSeeds) {
   set_time_limit(5m)
   only_for_admin = ["POST /accounts", "POST /accounts/:id/token", "DELETE /accounts/:id/token"]
   request_search.run(with_server, seed, set_up_accountant, except: only_for_admin, requests: 400)
+}
+
+// ## Another manager's books
+
+// Both customers use the same numbers and references, and each has an invoice that only the other's
+// statement names. So a query that strayed into the wrong books would find something.
+fn Customer.fill_own_books(self) {
+  _ = @pay_ahead("ADV", "2026-04-01", 50_000)
+  _ = added(@use_advance("ADV", @bill("A", "2026-04-05"), 20_000))
+  _ = @bill("HERS", "2026-04-05")
+  @pay("R", "2026-07-10", "HERS", 108_000)
+  _ = added(@file(1, `{'tax':300},{'tax':500,'invoices':['HIS']}`))
+}
+
+fn Customer.fill_secret_books(self) -> Reply {
+  rate = "\{'section':'194J','percent':20,'starts_on':'2026-04-01','customer_id':{@id}}"
+  _ = added(@accountant.post("/rates", rate.replace("'", `"`)))
+  _ = @pay_ahead("ADV", "2026-04-01", 50_000)
+  (id, _) = (@bill("HIS", "2026-04-05"), @bill("A", "2026-04-05"))
+  _ = added(@use_advance("ADV", id, 20_000))
+  note = `{'number':'C','issued_on':'2026-04-05','line':1,'amount':1000}`
+  _ = added(@post("/invoices/{id}/credit-notes", note))
+  @pay("R", "2026-07-10", "HIS", 50_000)
+  _ = added(@file(1, `{'tax':300}`))
+  @file(2, `{'tax':500,'invoices':['HERS'],'advances':['ADV']}`)
+}
+
+// All customers' documents take their ids from the same counters, so the gaps in a manager's show
+// how many the others have (see NOTES.md). This hides that, and nothing else.
+fn skip_some_ids() {
+  execute("""
+    select setval(name || '_id_seq', 100)
+    from unnest(array['invoice', 'receipt', 'payment', 'credit_note', 'statement']) name
+    """)
+}
+
+test "but for gaps in ids, a manager's replies don't depend on other managers' customers' books" {
+  set_time_limit(5m)
+  two_worlds.run(with_server, worlds => {
+    (asha, meera, mohan) = (open_office(), hire("meera", "manager"), hire("mohan", "manager"))
+    (hers, his) =
+      (add_customer(asha, "MUMA12345B", meera.id), add_customer(asha, "DELB54321C", mohan.id))
+
+    // Some of her documents are entered before his, and some after.
+    hers.fill_own_books()
+    _ = worlds.secretly(
+      owner: mohan.client,
+      outsiders: [meera.client],
+      () => his.fill_secret_books(),
+    )
+    skip_some_ids()
+    id = hers.bill("NEXT", "2026-04-05")
+    note = `{'number':'C','issued_on':'2026-04-05','line':1,'amount':2000}`
+    _ = added(hers.post("/invoices/{id}/credit-notes", note))
+    hers.pay("R-NEXT", "2026-07-10", "A", 50_000)
+  })
 }
 
 // ## A plain model
