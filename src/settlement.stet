@@ -82,6 +82,13 @@ pub fn Prepaid.draw(self, amount: Amount, tax_due: Rupees) -> Prepaid? {
   // It takes more tax than the invoice is due only once the cash has run out.
   claim if result is some(part) { part.withheld <= tax_due or part.cash == @cash }
 
+  // Otherwise it takes its share to the nearest paisa, so that none is left to be expected again.
+  spec whole = (@cash + @withheld).units
+  claim if result is some(part) {
+    spec excess = part.withheld.units * whole - @withheld.units * amount.units
+    2 * excess <= whole and (2 * excess > -whole or part.withheld >= tax_due)
+  }
+
   unused = @cash + @withheld
   if amount > unused { return none }
   share = @withheld.mul_div(amount.units, unused.units, :half_up)
@@ -102,7 +109,11 @@ fn Bill.tax_after(self, credited: [Charge]) -> Rupees {
 }
 
 // The tax that's left after the advances and all of the credits.
-pub fn Bill.tax_due(self) -> Rupees { @tax_after(@credits.map(credit => credit.charge)) }
+pub fn Bill.tax_due(self) -> Rupees {
+  claim result == tax_left(self, @credits)
+
+  @tax_after(@credits.map(credit => credit.charge))
+}
 
 fn Bill.credited_by(self, day: Date) -> List<Charge> {
   @credits.filter(credit => credit.issued_on <= day).map(credit => credit.charge)
@@ -144,6 +155,33 @@ pub fn settle(bill: Bill) -> Settlement {
       == min(max(tax_on(bill.charges) - ahead, nothing), invoiced - received - ahead)
   }
 
+  // Whatever the documents, each payment withholds just what the rules in NOTES.md say.
+  claim if succeeds {
+    every at in 0..bill.payments.size {
+      result.withheld_by_payment[at] == share_of(bill, at, invoiced - received - ahead)
+    }
+  }
+
+  // If every payment states its tax, all that's stated is believed, up to the same limit.
+  claim if succeeds and bill.payments.all(each => each.stated is not none) {
+    result.withheld_by_payment.sum()
+      == min(stated_by(bill.payments), min(tax_left(bill, []), invoiced - received - ahead))
+  }
+
+  // The rest of the tax is still to come, as far as there's a balance to withhold it from.
+  claim if succeeds {
+    spec rest = tax_left(bill, bill.credits) - result.withheld_by_payment.sum()
+    result.balance.tax_to_come == max(min(rest, result.balance.open), nothing)
+  }
+
+  // A customer who takes off their credit notes and the tax on what's left is never chased for
+  // money. One who keeps back more, and states no tax, owes exactly the difference.
+  spec underpaid = invoiced - received - ahead - credited - tax_left(bill, bill.credits)
+  claim if succeeds and bill.payments.any(each => each.stated is none) and is_credited_first(bill) {
+    result.balance.open <= max(underpaid, nothing)
+      and (stated_by(bill.payments) > 0 or result.balance.open >= underpaid)
+  }
+
   total = total_of(bill.charges)
   cash = bill.advances.sum(advance => advance.cash) + bill.payments.sum(payment => payment.cash)
   shortfall = total - cash - bill.withheld_ahead()
@@ -174,10 +212,26 @@ fn Bill.share_out(self, shortfall: Rupees) -> List<Rupees> {
     result.sum() == most
   }
 
+  claim every at in 0..@payments.size { result[at] == share_of(self, at, shortfall) }
+  claim if @payments.all(each => each.stated is not none) {
+    result.sum() == min(stated_by(@payments), most)
+  }
+
+  claim if @payments.any(each => each.stated is none) and is_credited_first(self) {
+    spec credited = @credits.sum(credit => credit.charge.amount + credit.charge.gst)
+    result.sum()
+      == max(min(tax_left(self, @credits), shortfall - credited), min(stated_by(@payments), most))
+  }
+
   allowed = min(@tax_after([]), shortfall)
   var shares = List<Rupees>(), believed = nothing
   for at, payment in @payments {
     invariant shares.size == at and shares.sum() == believed and 0 <= believed <= allowed
+    invariant believed == min(stated_by(@payments[..at]), allowed)
+    invariant every i in 0..at {
+      @payments[i].stated is none or shares[i] == share_of(self, i, shortfall)
+    }
+
     invariant every i in 0..at {
       shares[i] >= 0 and (@payments[i].stated is not none or shares[i] == 0)
     }
@@ -194,4 +248,48 @@ fn Bill.share_out(self, shortfall: Rupees) -> List<Rupees> {
   kept_back = shortfall - total_of(@credited_by(@payments[@payments.size - 1].received_on))
   shares[first] = max(min(due, kept_back) - believed, nothing)
   shares
+}
+
+// ## What the claims mean
+// These use none of the code above, so that a slip there can't change both.
+
+// The tax on the invoice less these credit notes, to the nearest rupee, that its advances left
+// over.
+spec fn tax_left(bill: Bill, credits: [Credit]) -> Rupees {
+  exact = bill.charges.sum(charge => charge.amount.units * charge.percent.units)
+    - credits.sum(credit => credit.charge.amount.units * credit.charge.percent.units)
+  tax = Rupees.units((exact + 50_000_000).floor_div(100_000_000) * 100)
+  max(tax - bill.advances.sum(advance => advance.withheld), Rupees(0))
+}
+
+spec fn stated_by(payments: [Payment]) -> Rupees { payments.sum(each => each.stated else 0) }
+
+spec fn issued_by(bill: Bill, day: Date) -> [Credit] {
+  bill.credits.filter(credit => credit.issued_on <= day)
+}
+
+spec fn is_credited_first(bill: Bill) -> Bool {
+  every payment in bill.payments {
+    every credit in bill.credits { credit.issued_on <= payment.received_on }
+  }
+}
+
+// What one payment withheld, if the invoice's cash and advances leave it short by `shortfall`.
+spec fn share_of(bill: Bill, at: Int, shortfall: Rupees) -> Rupees {
+  require 0 <= at < bill.payments.size
+
+  // Stated tax is believed in turn, up to the tax before credit notes.
+  (payment, earlier) = (bill.payments[at], bill.payments[..at])
+  limit = min(tax_left(bill, []), shortfall)
+  if payment.stated is some(stated) {
+    return min(stated, max(limit - stated_by(earlier), Rupees(0)))
+  }
+
+  // The first payment that states none withheld the rest of the tax that was due on its day, as far
+  // as the last payment left the invoice short.
+  if earlier.any(each => each.stated is none) { return 0 }
+  due = tax_left(bill, issued_by(bill, payment.received_on))
+  credited = issued_by(bill, bill.payments[bill.payments.size - 1].received_on)
+    .sum(credit => credit.charge.amount + credit.charge.gst)
+  max(min(due, shortfall - credited) - stated_by(bill.payments), Rupees(0))
 }
