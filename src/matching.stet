@@ -1,7 +1,9 @@
 // Decides which of a customer's deductions each line of their statements supports.
+part proofs/matching
+
 import ./flow { Network }
 import ./lumps
-import ./tally { Basis, Tally, for_deduction, from_line }
+import ./tally { Basis, Match, Tally, for_deduction, from_line }
 import ./values { Amount, Rupees }
 
 pub type Source =
@@ -27,33 +29,95 @@ fn Deduction.timing(self, quarter: Int) -> Timing {
   if quarter <= last { :on_time } else { :late }
 }
 
+// ## What the claims mean
+
+spec fn is_nameless(line: Line) -> Bool { line.invoices.size + line.advances.size == 0 }
+
+spec fn is_named_in(line: Line, deduction: Deduction) -> Bool {
+  match deduction.source {
+    :payment(invoice) | :unpaid(invoice) => line.invoices.has(invoice)
+    :advance(reference, used_on) => line.advances.has(reference)
+      or any invoice in used_on { line.invoices.has(invoice) }
+  }
+}
+
+pub spec fn may_support(line: Line, deduction: Deduction) -> Bool {
+  if is_nameless(line) { deduction.first <= line.quarter } else { is_named_in(line, deduction) }
+}
+
+// The line has nothing left, or else nothing that it may support is unsupported.
+spec fn is_exhausted(tally: Tally, at: Int, line: Line, deductions: [Deduction]) -> Bool {
+  tally.unmatched.get(at) == some(Rupees(0)) or every position, deduction in deductions {
+    not may_support(line, deduction) or tally.unsupported.get(position) == some(Rupees(0))
+  }
+}
+
+// ## Matching
+
 // Where nothing else decides, deductions are supported in the order given, so put the oldest first.
 pub fn match_up(lines: [Line], deductions: [Deduction]) -> Tally {
   // No line supports more than it reports, and no deduction is supported for more than it is.
   claim every at, line in lines { from_line(result.matches, at) <= line.tax }
   claim every at, deduction in deductions { for_deduction(result.matches, at) <= deduction.amount }
 
-  var tally = Tally(lines.map(line => line.tax), deductions.map(deduction => deduction.amount))
-  named = named_lines(lines, deductions)
-  for share in fullest_shares(named, deductions, first_choice(named, tally)) {
-    tally.support_up_to(share.line, share.deduction, share.amount, :named)
+  // A line with names supports only what they allow, and any other nothing from a later quarter.
+  claim every each in result.matches {
+    may_support(lines[each.line], deductions[each.deduction])
+      and (each.basis == :named) != is_nameless(lines[each.line])
+  }
+
+  // A line that names nothing has tax left over only if there's nothing more that it may support.
+  claim every at, line in lines {
+    not is_nameless(line) or is_exhausted(result, at, line, deductions)
+  }
+
+  var tally = match_named(lines, deductions)
+  match_nameless(edit tally, lines, deductions)
+  tally
+}
+
+fn match_nameless(edit tally: Tally, lines: [Line], deductions: [Deduction]) {
+  proved require is_for(tally, lines, deductions)
+  claim tally.follows(old tally)
+  claim are_inferred(tally.added_since(old tally), lines, deductions)
+  claim every at, line in lines {
+    not is_nameless(line) or is_exhausted(tally, at, line, deductions)
   }
 
   var by_quarter = Map<Int, List<Int>>()
   for at, line in lines {
+    invariant groups_nameless(by_quarter, lines[..at])
+
     if not line.has_names() { by_quarter.get_or_insert(line.quarter, []).push(at) }
   }
 
-  for quarter in by_quarter.keys().sorted() {
+  quarters = by_quarter.keys().sorted()
+  for done, quarter in quarters {
+    invariant every at, line in lines {
+      not is_nameless(line)
+        or not quarters[..done].has(line.quarter)
+        or is_exhausted(tally, at, line, deductions)
+    }
+
     match_quarter(edit tally, by_quarter[quarter], quarter, deductions)
   }
-
-  tally
 }
 
 // A line that names nothing goes first to its own quarter's deductions. Only what's left over is
 // taken for a late report, or one quarter's report would hide what the last one left out.
 fn match_quarter(edit tally: Tally, lines: [Int], quarter: Int, deductions: [Deduction]) {
+  proved require tally.withheld.size == deductions.size
+  claim tally.follows(old tally)
+  claim every each in tally.added_since(old tally) {
+    lines.has(each.line) and deductions[each.deduction].first <= quarter and each.basis != :named
+  }
+
+  claim every line in lines {
+    tally.unmatched.get(line) == some(Rupees(0)) or every at, deduction in deductions {
+      quarter < deduction.first or tally.unsupported[at] == 0
+    }
+  }
+
   waiting = List.filled_by(deductions.size, at => at).filter(at => tally.unsupported[at] > 0)
   on_time = waiting.filter(at => deductions[at].timing(quarter) == :on_time)
   all = on_time
@@ -61,28 +125,62 @@ fn match_quarter(edit tally: Tally, lines: [Int], quarter: Int, deductions: [Ded
     + waiting.filter(at => deductions[at].timing(quarter) == :late)
 
   // Every line has its turn at better evidence before any falls back on worse.
-  for line in lines { support_equal(edit tally, line, on_time) }
-  for line in lines { support_lump(edit tally, line, on_time, :exact) }
-  for line in lines { support_lump(edit tally, line, all, :exact) }
-  for line in lines { support_in_order(edit tally, line, all, :oldest_first) }
+  for line in lines {
+    invariant has_inferred(old tally, tally, lines, all)
+
+    support_equal(edit tally, line, on_time)
+  }
+
+  for line in lines {
+    invariant has_inferred(old tally, tally, lines, all)
+
+    support_lump(edit tally, line, on_time, :exact)
+  }
+
+  for line in lines {
+    invariant has_inferred(old tally, tally, lines, all)
+
+    support_lump(edit tally, line, all, :exact)
+  }
+
+  for done, line in lines {
+    invariant has_inferred(old tally, tally, lines, all)
+    invariant every each in lines[..done] { is_spent(tally, each, all) }
+
+    support_in_order(edit tally, line, all, :oldest_first)
+  }
 }
 
 // ## Ways to spend what's left of a line
 
 fn support_equal(edit tally: Tally, line: Int, candidates: [Int]) {
+  claim has_added(old tally, tally, line, candidates, :exact)
+
   found = candidates.find_where(at => tally.unsupported[at] == tally.unmatched[line]) else return
   tally.support(line, candidates[found], :exact)
 }
 
 fn support_lump(edit tally: Tally, line: Int, candidates: [Int], basis: Basis) {
+  claim has_added(old tally, tally, line, candidates, basis)
+
   if tally.unmatched[line] == 0 { return }
   amounts = candidates.map(at => tally.unsupported[at])
   lump = lumps.find(amounts, tally.unmatched[line]) else return
-  for found in lump { tally.support(line, candidates[found], basis) }
+  for found in lump {
+    invariant has_added(old tally, tally, line, candidates, basis)
+
+    tally.support(line, candidates[found], basis)
+  }
 }
 
 fn support_in_order(edit tally: Tally, line: Int, candidates: [Int], basis: Basis) {
-  for deduction in candidates {
+  claim has_added(old tally, tally, line, candidates, basis)
+  claim is_spent(tally, line, candidates)
+
+  for done, deduction in candidates {
+    invariant has_added(old tally, tally, line, candidates, basis)
+    invariant is_spent(tally, line, candidates[..done])
+
     if tally.unmatched[line] == 0 { return }
     tally.support(line, deduction, basis)
   }
@@ -90,30 +188,78 @@ fn support_in_order(edit tally: Tally, line: Int, candidates: [Int], basis: Basi
 
 // ## Lines that name their invoices or advances
 
+fn match_named(lines: [Line], deductions: [Deduction]) -> Tally {
+  claim is_for(result, lines, deductions) and are_named(result.matches, lines, deductions)
+
+  var tally = Tally(lines.map(line => line.tax), deductions.map(deduction => deduction.amount))
+  named = named_lines(lines, deductions)
+  for share in fullest_shares(named, deductions, first_choice(named, tally)) {
+    invariant is_for(tally, lines, deductions) and are_named(tally.matches, lines, deductions)
+
+    tally.support_up_to(share.line, share.deduction, share.amount, :named)
+  }
+
+  tally
+}
+
 data NamedLine { line: Int, deductions: List<Int>, has_choice: Bool }
 
-// Lists what each such line may support, the likeliest first. Lines with less of a choice come
-// first, so that the others don't take the only deductions that they could support.
-fn named_lines(lines: [Line], deductions: [Deduction]) -> List<NamedLine> {
-  var of_invoice = Map<Text, List<Int>>(), of_advance = Map<Text, List<Int>>()
+// The positions of the deductions that each name allows.
+data Index { of_invoice: Map<Text, List<Int>>, of_advance: Map<Text, List<Int>> }
+
+fn file_under(edit index: Map<Text, List<Int>>, names: [Text], position: Int) {
+  claim every name: Text {
+    every at: Int {
+      is_filed(index, name, at)
+        == (is_filed(old index, name, at) or (at == position and names.has(name)))
+    }
+  }
+
+  for name in names { index.get_or_insert(name, []).push(position) }
+}
+
+fn Index.new(deductions: [Deduction]) -> Index {
+  claim result.covers(deductions)
+
+  var index = Index { of_invoice: Map(), of_advance: Map() }
   for at, deduction in deductions {
     match deduction.source {
-      :payment(invoice) | :unpaid(invoice) => of_invoice.get_or_insert(invoice, []).push(at)
+      :payment(invoice) | :unpaid(invoice) => file_under(edit index.of_invoice, [invoice], at)
       :advance(reference, used_on) => {
-        of_advance.get_or_insert(reference, []).push(at)
-        for invoice in used_on { of_invoice.get_or_insert(invoice, []).push(at) }
+        file_under(edit index.of_advance, [reference], at)
+        file_under(edit index.of_invoice, used_on, at)
       }
     }
   }
 
+  index
+}
+
+fn Index.find(self, line: Line) -> Set<Int> {
+  claim every at: Int {
+    result.has(at)
+      == (any name in line.invoices { is_filed(@of_invoice, name, at) }
+        or any name in line.advances { is_filed(@of_advance, name, at) })
+  }
+
+  var found = Set<Int>()
+  for invoice in line.invoices { found.extend(@of_invoice.get(invoice) else continue) }
+  for advance in line.advances { found.extend(@of_advance.get(advance) else continue) }
+  found
+}
+
+// Lists what each such line may support, the likeliest first. Lines with less of a choice come
+// first, so that the others don't take the only deductions that they could support.
+fn named_lines(lines: [Line], deductions: [Deduction]) -> List<NamedLine> {
+  claim lists_names(result, lines, deductions)
+
+  index = Index(deductions)
   var named = List<NamedLine>()
   for at, line in lines {
-    if not line.has_names() { continue }
-    var found = Set<Int>()
-    for invoice in line.invoices { found.extend(of_invoice.get(invoice) else continue) }
-    for advance in line.advances { found.extend(of_advance.get(advance) else continue) }
+    invariant lists_names(named, lines[..at], deductions)
 
-    ranked = found.keys().sorted_by(each => (line.rank(deductions[each]), each))
+    if not line.has_names() { continue }
+    ranked = index.find(line).keys().sorted_by(each => (line.rank(deductions[each]), each))
     has_choice = line.tax < ranked.sum(each => deductions[each].amount)
     named.push(NamedLine { line: at, deductions: ranked, has_choice })
   }
@@ -137,6 +283,12 @@ data Share { line: Int, deduction: Int, amount: Rupees }
 // Starts from `chosen`, and moves a line to another of its deductions wherever that makes room for
 // tax that's left over, through any number of lines. No deduction loses support by it.
 fn fullest_shares(named: [NamedLine], deductions: [Deduction], chosen: Tally) -> List<Share> {
+  claim every share in result {
+    any each in named {
+      each.line == share.line and each.deductions.has(share.deduction)
+    }
+  }
+
   // Tax flows from the source to a line, to a deduction that it names, and to the sink. The nodes
   // are the deductions, then the named lines, and then those two.
   source = deductions.size + named.size

@@ -39,6 +39,19 @@ pub spec fn for_deduction(matches: [Match], deduction: Int) -> Rupees {
   matches.sum(each => if each.deduction == deduction { each.amount } else { Rupees(0) })
 }
 
+// This came from `earlier` by adding matches.
+pub spec fn Tally.follows(self, earlier: Tally) -> Bool {
+  @reported == earlier.reported
+    and @withheld == earlier.withheld
+    and earlier.matches.is_prefix_of(@matches)
+    and every line, left in @unmatched { left <= earlier.unmatched[line] }
+    and every deduction, left in @unsupported { left <= earlier.unsupported[deduction] }
+}
+
+pub spec fn Tally.added_since(self, earlier: Tally) -> [Match] {
+  @matches[min(earlier.matches.size, @matches.size)..]
+}
+
 pub fn Tally.new(reported: [Amount], withheld: [Amount]) -> Tally {
   Tally {
     reported,

@@ -1,0 +1,109 @@
+// Terms and lemmas that only the proofs of matching use.
+part of matching
+
+// The tally began with these lines and deductions.
+spec fn is_for(tally: Tally, lines: [Line], deductions: [Deduction]) -> Bool {
+  tally.reported == lines.map(line => line.tax)
+    and tally.withheld == deductions.map(deduction => deduction.amount)
+}
+
+spec fn is_allowed(found: Match, lines: [Line], deductions: [Deduction]) -> Bool {
+  0 <= found.line < lines.size
+    and 0 <= found.deduction < deductions.size
+    and may_support(lines[found.line], deductions[found.deduction])
+}
+
+spec fn are_named(matches: [Match], lines: [Line], deductions: [Deduction]) -> Bool {
+  every each in matches {
+    is_allowed(each, lines, deductions)
+      and not is_nameless(lines[each.line])
+      and each.basis == :named
+  }
+}
+
+spec fn are_inferred(matches: [Match], lines: [Line], deductions: [Deduction]) -> Bool {
+  every each in matches {
+    is_allowed(each, lines, deductions) and is_nameless(lines[each.line]) and each.basis != :named
+  }
+}
+
+// Each line that names nothing is listed under its quarter, and no other line is listed.
+spec fn groups_nameless(by_quarter: Map<Int, List<Int>>, lines: [Line]) -> Bool {
+  every quarter, group in by_quarter {
+    every at in group {
+      0 <= at < lines.size and is_nameless(lines[at]) and lines[at].quarter == quarter
+    }
+  }
+    and every at, line in lines {
+      not is_nameless(line) or (by_quarter.get(line.quarter) is some(group) and group.has(at))
+    }
+}
+
+// ## Spending lines
+
+// Each new match is from this line, for one of the candidates.
+spec fn has_added(before: Tally, after: Tally, line: Int, candidates: [Int], basis: Basis) -> Bool {
+  after.follows(before) and every each in after.added_since(before) {
+    each.line == line and candidates.has(each.deduction) and each.basis == basis
+  }
+}
+
+// Each new match is from one of these lines, for one of the candidates, and doesn't rest on a name.
+spec fn has_inferred(before: Tally, after: Tally, lines: [Int], candidates: [Int]) -> Bool {
+  after.follows(before) and every each in after.added_since(before) {
+    lines.has(each.line) and candidates.has(each.deduction) and each.basis != :named
+  }
+}
+
+spec fn is_spent(tally: Tally, line: Int, candidates: [Int]) -> Bool {
+  tally.unmatched.get(line) == some(Rupees(0))
+    or every at in candidates { tally.unsupported.get(at) == some(Rupees(0)) }
+}
+
+// ## Finding what a line names
+
+// Each line with names is here once, with just the deductions that it names.
+spec fn lists_names(named: [NamedLine], lines: [Line], deductions: [Deduction]) -> Bool {
+  every each in named {
+    0 <= each.line < lines.size
+      and not is_nameless(lines[each.line])
+      and every at in each.deductions {
+        0 <= at < deductions.size and is_named_in(lines[each.line], deductions[at])
+      }
+      and every at, deduction in deductions {
+        not is_named_in(lines[each.line], deduction) or each.deductions.has(at)
+      }
+  }
+    and every at, line in lines {
+      is_nameless(line) or any each in named { each.line == at }
+    }
+    and every j in 0..named.size {
+      every i in 0..j { named[i].line != named[j].line }
+    }
+}
+
+spec fn Index.covers(self, deductions: [Deduction]) -> Bool {
+  every name: Text {
+    every at: Int {
+      is_filed(@of_invoice, name, at)
+          == (0 <= at < deductions.size and has_invoice(deductions[at].source, name))
+        and is_filed(@of_advance, name, at)
+          == (0 <= at < deductions.size and has_advance(deductions[at].source, name))
+    }
+  }
+}
+
+spec fn is_filed(index: Map<Text, List<Int>>, name: Text, at: Int) -> Bool {
+  index.get(name) is some(positions) and positions.has(at)
+}
+
+spec fn has_invoice(source: Source, number: Text) -> Bool {
+  match source {
+    :payment(invoice) | :unpaid(invoice) => invoice == number
+    :advance(_, used_on) => used_on.has(number)
+  }
+}
+
+spec fn has_advance(source: Source, name: Text) -> Bool {
+  source is :advance(reference, _) and reference == name
+}
