@@ -1,7 +1,7 @@
 // Decides which of a customer's deductions each line of their statements supports.
 part named_lines, proofs/matching
 
-import ./flow { Network }
+import ./flow { Edge, Network }
 import ./lumps
 import ./tally { Basis, Match, Tally, for_deduction, from_line }
 import ./values { Amount, Rupees }

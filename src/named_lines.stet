@@ -109,12 +109,18 @@ fn fullest_shares(named: [NamedLine], deductions: [Deduction], chosen: Tally) ->
   var network = Network(sink + 1), links = List<(Int, Int, Int)>()
   amounts = Map.of(chosen.matches, each => ((each.line, each.deduction), each.amount))
   for at, each in named {
-    node = deductions.size + at
-    _ = network.connect(source, node, chosen.unmatched[each.line])
+    (node, tax) = (deductions.size + at, chosen.reported[each.line])
+    network.connect(Edge {
+      from: source,
+      to: node,
+      capacity: chosen.unmatched[each.line],
+      carried: 0,
+    })
+
     for deduction in each.deductions {
       carried = amounts.get((each.line, deduction)) else 0
-      edge = network.connect(node, deduction, chosen.reported[each.line], carried)
-      links.push((each.line, deduction, edge))
+      links.push((each.line, deduction, network.edges.size))
+      network.connect(Edge { from: node, to: deduction, capacity: tax, carried })
     }
   }
 
@@ -122,14 +128,18 @@ fn fullest_shares(named: [NamedLine], deductions: [Deduction], chosen: Tally) ->
   for is_unpaid in [false, true] {
     for at, deduction in deductions {
       if (deduction.source is :unpaid(_)) == is_unpaid {
-        _ = network.connect(at, sink, chosen.unsupported[at])
+        network.connect(Edge { from: at, to: sink, capacity: chosen.unsupported[at], carried: 0 })
       }
     }
 
-    network.maximize(source, sink)
+    _ = network.maximize(source, sink)
   }
 
-  links.map(((line, deduction, edge)) => Share { line, deduction, amount: network.carried(edge) })
+  links.map(((line, deduction, edge)) => Share {
+    line,
+    deduction,
+    amount: network.edges[edge].carried,
+  })
 }
 
 // An advance that's only reached through an invoice comes last, since it may have its own line.
