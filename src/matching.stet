@@ -1,7 +1,7 @@
 // Decides which of a customer's deductions each line of their statements supports.
-part named_lines, proofs/matching
+part named_lines, proofs/matching, proofs/named_lines
 
-import ./flow { Edge, Network }
+import ./flow { Edge, Network, inflow, is_cut, is_near, outflow, surplus }
 import ./lumps
 import ./tally { Basis, Match, Tally, for_deduction, from_line }
 import ./values { Amount, Rupees }
@@ -52,6 +52,39 @@ spec fn is_exhausted(tally: Tally, at: Int, line: Line, deductions: [Deduction])
   }
 }
 
+// One of the ways in which the lines with names could be shared out.
+spec fn is_sharing(shares: [Match], lines: [Line], deductions: [Deduction]) -> Bool {
+  every share in shares {
+    share.amount >= 0
+      and 0 <= share.line < lines.size
+      and 0 <= share.deduction < deductions.size
+      and is_named_in(lines[share.line], deductions[share.deduction])
+  }
+    and every at, line in lines { from_line(shares, at) <= line.tax }
+    and every at, deduction in deductions { for_deduction(shares, at) <= deduction.amount }
+}
+
+// No way of sharing them out accounts for more.
+spec fn is_fullest(shares: [Match], lines: [Line], deductions: [Deduction]) -> Bool {
+  every other: AnyShares {
+    not is_sharing(other.shares, lines, deductions)
+      or other.shares.sum(each => each.amount) <= shares.sum(each => each.amount)
+  }
+}
+
+// A list of any size, so that a proof can always add one more.
+spec data AnyShares { shares: List<Match> }
+
+spec fn is_ever_named(lines: [Line], deduction: Deduction) -> Bool {
+  any line in lines { is_named_in(line, deduction) }
+}
+
+spec fn covers_all_named(shares: [Match], lines: [Line], deductions: [Deduction]) -> Bool {
+  is_sharing(shares, lines, deductions) and every at, deduction in deductions {
+    not is_ever_named(lines, deduction) or for_deduction(shares, at) == deduction.amount
+  }
+}
+
 // ## Matching
 
 // Where nothing else decides, deductions are supported in the order given, so put the oldest first.
@@ -66,12 +99,29 @@ pub fn match_up(lines: [Line], deductions: [Deduction]) -> Tally {
       and (each.basis == :named) != is_nameless(lines[each.line])
   }
 
-  // A line that names nothing has tax left over only if there's nothing more that it may support.
-  claim every at, line in lines {
-    not is_nameless(line) or is_exhausted(result, at, line, deductions)
+  // Lines with names together account for as much tax as their names allow.
+  claim is_fullest(result.matches.filter(each => each.basis == :named), lines, deductions)
+
+  // So if they can be shared out to cover all that they name, nobody is chased for any of it.
+  claim if any other: List<Match> { covers_all_named(other, lines, deductions) } {
+    every at, deduction in deductions {
+      not is_ever_named(lines, deduction) or for_deduction(result.matches, at) == deduction.amount
+    }
   }
 
+  // A line has tax left over only if there's nothing more that it may support.
+  claim every at, line in lines { is_exhausted(result, at, line, deductions) }
+
   var tally = match_named(lines, deductions)
+  proof fullest_leaves_no_gap(tally, lines, deductions)
+  prove every other: List<Match> {
+    if covers_all_named(other, lines, deductions) {
+      covers_all_named(tally.matches, lines, deductions)
+    }
+  } by {
+    fullest_covers(tally.matches, other, lines, deductions)
+  }
+
   match_nameless(edit tally, lines, deductions)
   tally
 }

@@ -3,12 +3,15 @@ part of matching
 
 fn match_named(lines: [Line], deductions: [Deduction]) -> Tally {
   claim is_for(result, lines, deductions) and are_named(result.matches, lines, deductions)
+  claim is_fullest(result.matches, lines, deductions)
 
   var tally = Tally(lines.map(line => line.tax), deductions.map(deduction => deduction.amount))
   named = named_lines(lines, deductions)
-  for share in fullest_shares(named, deductions, first_choice(named, tally)) {
-    invariant is_for(tally, lines, deductions) and are_named(tally.matches, lines, deductions)
+  shares = fullest_shares(named, lines, deductions, first_choice(named, tally))
+  for done, share in shares {
+    invariant is_for(tally, lines, deductions) and tally.matches == shares[..done]
 
+    proof next_share_fits(shares, done, lines, deductions)
     tally.support_up_to(share.line, share.deduction, share.amount, :named)
   }
 
@@ -91,54 +94,118 @@ fn first_choice(named: [NamedLine], take tally: Tally) -> Tally {
   tally
 }
 
-data Share { line: Int, deduction: Int, amount: Rupees }
+// ## Making room
+// Tax flows from the source to a line, to a deduction that it names, and to the sink. The nodes are
+// the deductions, then the lines, and then those two.
 
 // Starts from `chosen`, and moves a line to another of its deductions wherever that makes room for
 // tax that's left over, through any number of lines. No deduction loses support by it.
-fn fullest_shares(named: [NamedLine], deductions: [Deduction], chosen: Tally) -> List<Share> {
-  claim every share in result {
-    any each in named {
-      each.line == share.line and each.deductions.has(share.deduction)
-    }
-  }
+fn fullest_shares(
+  named: [NamedLine],
+  lines: [Line],
+  deductions: [Deduction],
+  chosen: Tally,
+) -> List<Match> {
+  proved require lists_names(named, lines, deductions)
+  claim is_sharing(result, lines, deductions) and is_fullest(result, lines, deductions)
+  claim every share in result { share.amount > 0 and share.basis == :named }
 
-  // Tax flows from the source to a line, to a deduction that it names, and to the sink. The nodes
-  // are the deductions, then the named lines, and then those two.
-  source = deductions.size + named.size
+  source = deductions.size + lines.size
   sink = source + 1
-  var network = Network(sink + 1), links = List<(Int, Int, Int)>()
-  amounts = Map.of(chosen.matches, each => ((each.line, each.deduction), each.amount))
-  for at, each in named {
-    (node, tax) = (deductions.size + at, chosen.reported[each.line])
-    network.connect(Edge {
-      from: source,
-      to: node,
-      capacity: chosen.unmatched[each.line],
-      carried: 0,
-    })
-
-    for deduction in each.deductions {
-      carried = amounts.get((each.line, deduction)) else 0
-      links.push((each.line, deduction, network.edges.size))
-      network.connect(Edge { from: node, to: deduction, capacity: tax, carried })
-    }
-  }
+  var network = Network(sink + 1)
+  supported = connect_lines(edit network, named, lines, deductions, chosen)
 
   // What's left over goes to tax that has been withheld before it waits for tax that's to come.
-  for is_unpaid in [false, true] {
-    for at, deduction in deductions {
-      if (deduction.source is :unpaid(_)) == is_unpaid {
-        network.connect(Edge { from: at, to: sink, capacity: chosen.unsupported[at], carried: 0 })
+  connect_deductions(edit network, deductions, supported, sink, is_unpaid: false)
+  prove models(network.edges, lines, deductions)
+  _ = network.maximize(source, sink)
+  prove models(network.edges, lines, deductions)
+  connect_deductions(edit network, deductions, supported, sink, is_unpaid: true)
+  prove models(network.edges, lines, deductions)
+  distances = network.maximize(source, sink)
+
+  proof cut_shows_fullest(network.edges, distances, lines, deductions)
+  shares_in(network.edges, deductions.size, source)
+}
+
+// Returns how much the lines bring to each deduction.
+fn connect_lines(
+  edit network: Network,
+  named: [NamedLine],
+  lines: [Line],
+  deductions: [Deduction],
+  chosen: Tally,
+) -> List<Rupees> {
+  proved require network.edges.is_empty() and lists_names(named, lines, deductions)
+  claim models(network.edges, lines, deductions)
+  claim has_lines(network.edges, named, lines, deductions)
+  claim brings(network.edges, result, deductions) and is_level(network.edges, lines, deductions)
+
+  source = deductions.size + lines.size
+  amounts = Map.of(chosen.matches, each => ((each.line, each.deduction), each.amount))
+  var supported = List.filled(deductions.size, Rupees(0))
+  for done, each in named {
+    invariant has_lines(network.edges, named[..done], lines, deductions)
+    invariant brings(network.edges, supported, deductions)
+      and is_level(network.edges, lines, deductions)
+
+    (node, capacity) = (deductions.size + each.line, lines[each.line].tax)
+    var spent = Rupees(0)
+    spec before = network.edges
+    for linked, deduction in each.deductions {
+      invariant has_linked(before, network.edges, node, each.deductions[..linked], capacity)
+      invariant brings(network.edges, supported, deductions)
+      invariant every at in 0..lines.size {
+        surplus(network.edges, deductions.size + at)
+          == if at == each.line { -spent } else { Rupees(0) }
       }
+
+      carried = amounts.get((each.line, deduction)) else 0
+      network.connect(Edge { from: node, to: deduction, capacity, carried })
+      spent += carried
+      supported[deduction] += carried
     }
 
-    _ = network.maximize(source, sink)
+    network.connect(Edge { from: source, to: node, capacity, carried: spent })
   }
 
-  links.map(((line, deduction, edge)) => Share {
-    line,
-    deduction,
-    amount: network.edges[edge].carried,
+  supported
+}
+
+fn connect_deductions(
+  edit network: Network,
+  deductions: [Deduction],
+  supported: [Rupees],
+  sink: Int,
+  is_unpaid: Bool,
+) {
+  spec before = old network.edges
+  proved require sink >= deductions.size and supported.size == deductions.size
+  claim has_connected(before, network.edges, deductions, supported, sink, is_unpaid)
+
+  for at, deduction in deductions {
+    invariant has_connected(before, network.edges, deductions[..at], supported, sink, is_unpaid)
+
+    if (deduction.source is :unpaid(_)) == is_unpaid {
+      network.connect(Edge {
+        from: at,
+        to: sink,
+        capacity: deduction.amount,
+        carried: supported[at],
+      })
+    }
+  }
+}
+
+// The lines' nodes run from `first_line` up to the source.
+fn shares_in(edges: [Edge], first_line: Size, source: Int) -> List<Match> {
+  claim result == shares_of(edges, first_line, source)
+
+  edges.filter(edge => first_line <= edge.from < source and edge.carried > 0).map(edge => Match {
+    line: edge.from - first_line,
+    deduction: edge.to,
+    amount: edge.carried,
+    basis: :named,
   })
 }
 
