@@ -89,6 +89,9 @@ spec fn covers_all_named(shares: [Match], lines: [Line], deductions: [Deduction]
 
 // Where nothing else decides, deductions are supported in the order given, so put the oldest first.
 pub fn match_up(lines: [Line], deductions: [Deduction]) -> Tally {
+  claim result.reported == lines.map(line => line.tax)
+  claim result.withheld == deductions.map(deduction => deduction.amount)
+
   // No line supports more than it reports, and no deduction is supported for more than it is.
   claim every at, line in lines { from_line(result.matches, at) <= line.tax }
   claim every at, deduction in deductions { for_deduction(result.matches, at) <= deduction.amount }

@@ -117,9 +117,7 @@ fn fullest_shares(
 
   // What's left over goes to tax that has been withheld before it waits for tax that's to come.
   connect_deductions(edit network, deductions, supported, sink, is_unpaid: false)
-  prove models(network.edges, lines, deductions)
   _ = network.maximize(source, sink)
-  prove models(network.edges, lines, deductions)
   connect_deductions(edit network, deductions, supported, sink, is_unpaid: true)
   prove models(network.edges, lines, deductions)
   distances = network.maximize(source, sink)

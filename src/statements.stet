@@ -11,6 +11,7 @@ import server/verbs { Verbs }
 import ./access { Books, Keeper, Reader }
 import ./ledger
 import ./quarters { FinancialYear }
+import ./support
 import ./tally { Basis }
 import ./values { Amount, Code, Rupees }
 
@@ -63,6 +64,25 @@ data Entered is Json { statement: format.Flat<Statement>, reopened: List<Documen
 data Documented is Json, Row { id: Int, reference: Text, invoice: Text?, amount: Rupees }
 
 fn add_statement(keeper: Keeper, edit tx: Tx, new: NewStatement) -> Created<Entered> {
+  // The books are matched again once the predecessor is retired and the new lines are in.
+  claim if succeeds {
+    retire_predecessor returned _
+      and after retire_predecessor returned _ { support.rematch returned _ }
+  }
+
+  // The reply lists what was lost between one reading before that matching and one after it.
+  claim before support.rematch(_, _) { documented.calls.size == 1 }
+  claim before losses(was, now) {
+    documented.calls.size == 2
+      and after support.rematch returned _ { documented returned _ }
+      and last documented returned latest
+      and latest == now
+      and any documented returned found { found == was }
+      and every documented returned found { found == was or found == now }
+  }
+
+  claim if succeeds { last losses returned lost and lost == result.value.reopened }
+
   books = keeper.books
   error.check(
     Amount.of(new.lines.sum(line => line.tax)) is not none,
@@ -120,10 +140,28 @@ fn documented(edit tx: Tx, books: Books) -> List<Documented> {
 }
 
 fn losses(before: [Documented], after: [Documented]) -> List<Documented> {
+  // It lists each deduction that has less support than it had, with the difference, and no other.
+  claim if has_unique_ids(after) {
+    result
+      == before
+        .filter(was => was.amount > documented_in(after, was.id))
+        .map(was => Documented { ..was, amount: was.amount - documented_in(after, was.id) })
+  }
+
   kept = Map.of(after, deduction => (deduction.id, deduction.amount))
   before
     .map(was => Documented { ..copy was, amount: was.amount - (kept.get(was.id) else 0) })
     .filter(lost => lost.amount > 0)
+}
+
+spec fn has_unique_ids(rows: [Documented]) -> Bool {
+  every j, later in rows {
+    every i in 0..j { rows[i].id != later.id }
+  }
+}
+
+spec fn documented_in(rows: [Documented], id: Int) -> Rupees {
+  rows.first_where(row => row.id == id)?.amount else 0
 }
 
 fn list_statements(reader: Reader, edit tx: Tx, paging: owned.Wanted<100>) -> Page<Summary> {

@@ -4,9 +4,9 @@ import sql { Row }
 import time { Date }
 import server/db { Tx }
 import ./access { Books }
-import ./matching { Deduction, Line }
+import ./matching { Deduction, Line, may_support }
 import ./quarters { Quarter }
-import ./tally { Basis }
+import ./tally { Basis, for_deduction, from_line }
 import ./values { Amount, Rupees }
 
 data Support is Row {
@@ -19,13 +19,56 @@ data Support is Row {
 }
 
 pub fn rematch(edit tx: Tx, books: Books) {
+  // What's saved comes from the books as they're loaded now, and never from earlier supports.
+  claim if succeeds { save returned _ }
+  claim before save(_, _, wanted) { last supports_for returned found and found == wanted }
+  claim before supports_for(customer_id, lines, paid, unpaid) {
+    customer_id == books.customer_id
+      and last load_lines returned all_lines
+      and all_lines == lines
+      and last load_paid returned all_paid
+      and all_paid == paid
+      and last load_unpaid returned all_unpaid
+      and all_unpaid == unpaid
+  }
+
   (lines, paid) = (load_lines(edit tx, books), load_paid(edit tx, books))
-  deductions = paid.map(row => row.deduction()) + load_unpaid(edit tx, books)
-  tally = matching.match_up(lines.map(row => row.to_line()), deductions)
+  save(edit tx, books, supports_for(books.customer_id, lines, paid, load_unpaid(edit tx, books)))
+}
+
+// `lines` are those of the current statements.
+fn supports_for(
+  customer_id: Int,
+  lines: [LineRow],
+  paid: [PaidRow],
+  unpaid: [UnpaidRow],
+) -> List<Support> {
+  // So a deduction that no current line may support has no support, whatever it had before.
+  claim every support in result {
+    support.customer_id == customer_id and any line in lines {
+      is_from(support, line)
+        and any row in paid { row.id == support.payment_id and allows(line, row) }
+    }
+  }
+
+  // A deduction isn't left open while a line that may support it has tax to spare, unless that
+  // line may be waiting for tax that's still to come.
+  claim every line in lines {
+    every row in paid {
+      not allows(line, row)
+        or total(result, support => support.payment_id == row.id) >= row.withheld
+        or total(result, support => is_from(support, line)) >= line.tax
+        or any invoice in unpaid { may_wait_for(line, invoice) }
+    }
+  }
+
+  reported = lines.map(row => row.to_line())
+  deductions = paid.map(row => row.deduction()) + unpaid.map(row => row.deduction())
+  tally = matching.match_up(reported, deductions)
 
   // What was set aside for unpaid invoices supports nothing until they're paid.
   supports = tally.matches.filter(found => found.deduction < paid.size).map(found => Support {
-    customer_id: books.customer_id,
+    customer_id,
     statement_id: lines[found.line].statement_id,
     line: lines[found.line].line,
     payment_id: paid[found.deduction].id,
@@ -33,7 +76,29 @@ pub fn rematch(edit tx: Tx, books: Books) {
     basis: found.basis,
   })
 
-  save(edit tx, books, supports)
+  prove every at, line in lines {
+    every position, row in paid {
+      allows(line, row) == may_support(reported[at], deductions[position])
+    }
+  }
+
+  prove every at, row in paid {
+    total(supports, support => support.payment_id == row.id) >= for_deduction(tally.matches, at)
+  }
+
+  prove every at, line in lines {
+    if every row in unpaid { not may_wait_for(line, row) } {
+      every found in tally.matches { found.line != at or found.deduction < paid.size }
+    }
+  }
+
+  prove every at, line in lines {
+    if every found in tally.matches { found.line != at or found.deduction < paid.size } {
+      total(supports, support => is_from(support, line)) >= from_line(tally.matches, at)
+    }
+  }
+
+  supports
 }
 
 // Matches the books that a migration has listed, which would otherwise wait for their next change.
@@ -52,15 +117,26 @@ data Stored is Row { id: Int, support: Support }
 
 // Writes only what has changed, which is seldom more than the latest quarter's.
 fn save(edit tx: Tx, books: Books, wanted: [Support]) {
-  var unwanted =
-    Map.of(tx.all<Stored>("select * from {books.supports()}"), row => (row.support, row.id))
-  var missing = List<Support>()
-  for support in wanted {
-    if unwanted.swap_remove(support) is none { missing.push(support) }
+  (stale, missing) = changes(tx.all<Stored>("select * from {books.supports()}"), wanted)
+  tx.execute("delete from {books.supports()} where id = any({stale})")
+  _ = tx.insert_all(books.supports(), missing)
+}
+
+// Returns the ids of the rows to delete, and the supports to add.
+fn changes(stored: [Stored], wanted: [Support]) -> (List<Int>, List<Support>) {
+  // Afterward, just the wanted supports are stored.
+  claim every id: Int {
+    result.0.has(id) == any row in stored { row.id == id and not wanted.has(row.support) }
   }
 
-  tx.execute("delete from {books.supports()} where id = any({unwanted.values()})")
-  _ = tx.insert_all(books.supports(), missing)
+  claim every support: Support {
+    result.1.has(support)
+      == (wanted.has(support) and every row in stored { row.support != support })
+  }
+
+  (is_wanted, is_stored) = (Set.of(wanted), Set.of(stored.map(row => row.support)))
+  stale = stored.filter(row => not is_wanted.has(row.support)).map(row => row.id)
+  (stale, wanted.filter(support => not is_stored.has(support)))
 }
 
 data LineRow is Row {
@@ -127,16 +203,52 @@ fn load_paid(edit tx: Tx, books: Books) -> List<PaidRow> {
 
 data UnpaidRow is Row { number: Text, issued_on: Date, tax_to_come: Amount }
 
-fn load_unpaid(edit tx: Tx, books: Books) -> List<Deduction> {
-  rows = tx.all<UnpaidRow>("""
+fn UnpaidRow.deduction(self) -> Deduction {
+  Deduction {
+    source: :unpaid(@number),
+    amount: @tax_to_come,
+    first: quarters.containing(@issued_on).position(),
+    last: none,
+  }
+}
+
+fn load_unpaid(edit tx: Tx, books: Books) -> List<UnpaidRow> {
+  tx.all<UnpaidRow>("""
     select number, issued_on, tax_to_come from {books.invoices()}
     where tax_to_come > 0 order by issued_on, number
     """)
+}
 
-  rows.map(row => Deduction {
-    source: :unpaid(row.number),
-    amount: row.tax_to_come,
-    first: quarters.containing(row.issued_on).position(),
-    last: none,
-  })
+// ## What the claims mean
+
+spec fn is_from(support: Support, line: LineRow) -> Bool {
+  support.statement_id == line.statement_id and support.line == line.line
+}
+
+spec fn total(supports: [Support], counts: fn(Support) -> Bool) -> Rupees {
+  supports.sum(support => if counts(support) { support.amount } else { Rupees(0) })
+}
+
+// The first quarter ends with June.
+spec fn is_by_end_of(day: Date, quarter: Quarter) -> Bool {
+  day.year * 12 + day.month <= quarter.year.starts_in * 12 + 3 + quarter.quarter * 3
+}
+
+spec fn allows(line: LineRow, row: PaidRow) -> Bool {
+  if line.invoices.is_empty() and line.advances.is_empty() {
+    is_by_end_of(row.received_on, line.quarter)
+      or (row.issued_on is some(day) and is_by_end_of(day, line.quarter))
+  } else if row.invoice is some(number) {
+    line.invoices.has(number)
+  } else {
+    line.advances.has(row.reference) or any number in row.used_on { line.invoices.has(number) }
+  }
+}
+
+spec fn may_wait_for(line: LineRow, invoice: UnpaidRow) -> Bool {
+  if line.invoices.is_empty() and line.advances.is_empty() {
+    is_by_end_of(invoice.issued_on, line.quarter)
+  } else {
+    line.invoices.has(invoice.number)
+  }
 }

@@ -251,13 +251,10 @@ proof fn line_is_spent_near(
   claim is_spent_near(shares_of(edges, deductions.size, source), at, lines[at], distances)
 
   line_passes_on(edges, at, lines, deductions)
-  prove joins(edges, source, node)
-  prove any edge in edges { edge.from == node and is_near(distances, edge.to) }
   if not is_near(distances, node)
       and edges.find_where(edge => edge.from == node and is_near(distances, edge.to))
         is some(full) {
     prove edges[full].carried == lines[at].tax
-    prove every i, edge in edges { i == full or edge.from != node or edge.carried == 0 }
   }
 }
 
@@ -315,8 +312,6 @@ proof fn no_group_gains(
     )
     prove in_groups(other, 0, groups, distances, first_line)
       == in_groups(other, 0, last, distances, first_line) + theirs
-    prove in_groups(shares, 0, groups, distances, first_line)
-      == in_groups(shares, 0, last, distances, first_line) + ours
     if last < first_line and not is_near(distances, last) {
       // The flow has filled this deduction.
       prove theirs == for_deduction(other, last) and ours == for_deduction(shares, last)
