@@ -62,6 +62,8 @@ pub Finance is verbs.Caller<Text> {
   checks = ["not a manager"]
   may_write = false
   fn admit(take by: SignedIn<Text>, _given: (), edit _tx: NoDatabase) -> Finance {
+    claim succeeds == (by.role == Int(Role.accountant) or by.role == Int(Role.controller))
+
     Finance { colleague: colleague(by, [:controller, :accountant]) }
   }
 }
@@ -71,6 +73,8 @@ pub check Accountant { colleague: Colleague }
 pub Accountant is verbs.Caller<Text> {
   checks = ["accountant"]
   fn admit(take by: SignedIn<Text>, _given: (), edit _tx: NoDatabase) -> Accountant {
+    claim succeeds == (by.role == Int(Role.accountant))
+
     Accountant { colleague: colleague(by, [:accountant]) }
   }
 }
@@ -100,6 +104,8 @@ pub check Keeper { pub readonly books: Books }
 pub Keeper is verbs.Caller<Text> {
   checks = ["accountant"]
   fn admit(take by: SignedIn<Text>, given: InCustomer, edit tx: Tx) -> Keeper {
+    claim if succeeds { by.role == Int(Role.accountant) }
+
     _ = colleague(by, [:accountant])
     locked = tx.one<Int>("select id from {Customers.rows()} where id = {given.customer} for update")
     Keeper { books: Books { customer_id: error.found(locked) } }

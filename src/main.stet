@@ -21,6 +21,15 @@ import ./statements
 import ./support
 import ./years
 
+// Nothing is written but by an accountant, by a route for accounts, or by the matching at the
+// start.
+claim before Db.write inside db.change, support.rematch_listed {
+  access.Keeper.admit returned _
+    or access.Accountant.admit returned _
+    or access.accounts called
+    or access.customers_to_rematch returned _
+}
+
 fn add_routes(edit router: http.Router<Text>) {
   // Each document has a unique number or reference, so one that's sent twice is refused for good.
   router.ignore_idempotency_keys()
