@@ -50,6 +50,8 @@ fn list_advances(reader: Reader, edit tx: Tx, paging: owned.Wanted<100>) -> Page
 data NewUse is Json { reference: Code, amount: Amount }
 
 fn use_advance(keeper: Keeper, edit tx: Tx, id: Int, new: NewUse) -> Created<Invoice> {
+  claim if succeeds { ledger.is_up_to_date() }
+
   books = keeper.books
   invoices.check_exists(edit tx, books, id)
   error.check(new.amount > 0, "The amount can't be nothing.")
@@ -80,6 +82,8 @@ fn use_advance(keeper: Keeper, edit tx: Tx, id: Int, new: NewUse) -> Created<Inv
 }
 
 fn release_advance(keeper: Keeper, edit tx: Tx, id: Int, advance: Int) {
+  claim if succeeds { ledger.is_up_to_date() }
+
   books = keeper.books
   invoices.check_exists(edit tx, books, id)
   tx.must_change(

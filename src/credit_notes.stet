@@ -26,6 +26,8 @@ data NewCreditNote is Json {
 data Uncredited is Row { amount: Rupees, gst: Rupees }
 
 fn add_credit_note(keeper: Keeper, edit tx: Tx, id: Int, new: NewCreditNote) -> Created<Invoice> {
+  claim if succeeds { ledger.is_up_to_date() }
+
   books = keeper.books
   invoices.check_exists(edit tx, books, id)
   error.check(new.amount + new.gst > 0, "A credit note can't be for nothing.")
@@ -57,6 +59,8 @@ fn add_credit_note(keeper: Keeper, edit tx: Tx, id: Int, new: NewCreditNote) -> 
 }
 
 fn remove_credit_note(keeper: Keeper, edit tx: Tx, id: Int, note: Int) {
+  claim if succeeds { ledger.is_up_to_date() }
+
   books = keeper.books
   invoices.check_exists(edit tx, books, id)
   tx.must_change("delete from {books.credit_notes()} where invoice_id = {id} and id = {note}")

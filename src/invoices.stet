@@ -80,6 +80,8 @@ pub data Invoice is Json {
 }
 
 fn add_invoice(keeper: Keeper, edit tx: Tx, new: NewInvoice) -> Created<Invoice> {
+  claim if succeeds { ledger.is_up_to_date() }
+
   books = keeper.books
   table_of_rates = rates.load(edit tx, books)
   var lines = List<Line>()
@@ -122,6 +124,8 @@ fn list_invoices(
 fn show_invoice(reader: Reader, edit tx: Tx, id: Int) -> Invoice { view(edit tx, reader.books, id) }
 
 fn remove_invoice(keeper: Keeper, edit tx: Tx, id: Int) {
+  claim if succeeds { ledger.is_up_to_date() }
+
   books = keeper.books
   invoice = view(edit tx, books, id)
   if invoice.advances.size + invoice.payments.size + invoice.credit_notes.size > 0 {
@@ -134,6 +138,8 @@ fn remove_invoice(keeper: Keeper, edit tx: Tx, id: Int) {
 
 // A change to the table of rates reaches an invoice that's already entered only through this.
 fn refresh_rates(keeper: Keeper, edit tx: Tx, id: Int) -> Invoice {
+  claim if succeeds { ledger.is_up_to_date() }
+
   books = keeper.books
   (invoice, table_of_rates) = (view(edit tx, books, id), rates.load(edit tx, books))
   for line in invoice.lines {

@@ -1,9 +1,14 @@
 // Keeps balances and matches in step with the documents.
 import error
-import server/db { Tx }
+import server/db { Db, Tx }
 import ./access { Books }
 import ./settlement { Bill, Charge, Credit, Overpaid, Payment, Prepaid }
 import ./support
+
+// The books have been matched again, and nothing has been written since.
+pub spec fn is_up_to_date() -> Bool {
+  support.rematch returned _ and after support.rematch returned _ { Db.write never called }
+}
 
 // Every change to a customer's documents ends with this, and names the invoices that it touched.
 pub fn bring_up_to_date(edit tx: Tx, books: Books, invoice_ids: [Int]) {

@@ -55,6 +55,8 @@ data Advance is Json, Row { cash: Rupees, stated: Rupees?, withheld: Rupees }
 data Receipt is Json { summary: format.Flat<Summary>, payments: List<Payment>, advance: Advance? }
 
 fn add_receipt(keeper: Keeper, edit tx: Tx, new: NewReceipt) -> Created<Receipt> {
+  claim if succeeds { ledger.is_up_to_date() }
+
   books = keeper.books
   error.check(
     not new.payments.is_empty() or new.advance is not none,
@@ -130,6 +132,8 @@ fn list_receipts(
 fn show_receipt(reader: Reader, edit tx: Tx, id: Int) -> Receipt { view(edit tx, reader.books, id) }
 
 fn remove_receipt(keeper: Keeper, edit tx: Tx, id: Int) {
+  claim if succeeds { ledger.is_up_to_date() }
+
   books = keeper.books
   uses = tx.all<Int>("""
     select advance_use.id

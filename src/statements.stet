@@ -64,6 +64,8 @@ data Entered is Json { statement: format.Flat<Statement>, reopened: List<Documen
 data Documented is Json, Row { id: Int, reference: Text, invoice: Text?, amount: Rupees }
 
 fn add_statement(keeper: Keeper, edit tx: Tx, new: NewStatement) -> Created<Entered> {
+  claim if succeeds { ledger.is_up_to_date() }
+
   // The books are matched again once the predecessor is retired and the new lines are in.
   claim if succeeds {
     retire_predecessor returned _
