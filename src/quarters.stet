@@ -28,6 +28,9 @@ pub Quarter is Json
 pub Quarter is Row
 
 pub fn containing(day: Date) -> Quarter {
+  // The day's month is one of the quarter's three, and a year's first quarter starts with April.
+  claim 0 <= (day.year - result.year.starts_in) * 12 + day.month - 4 - (result.quarter - 1) * 3 < 3
+
   months_since_april = (Int(day.month) + 8) % 12
   starts_in = if day.month >= 4 { Int(day.year) } else { Int(day.year) - 1 }
   Quarter { year: FinancialYear { starts_in }, quarter: months_since_april / 3 + 1 }

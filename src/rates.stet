@@ -34,8 +34,28 @@ fn Terms.covers(self, section: Str, day: Date) -> Bool {
 
 // Of the rates that cover the day, the customer's own come first, and then the latest to start.
 fn in_force(rates: [Terms], section: Str, day: Date) -> Percent? {
+  claim (result is none) == every rate in rates { not applies(rate, section, day) }
+  claim if result is some(percent) {
+    any rate in rates {
+      rate.percent == percent and applies(rate, section, day) and every other in rates {
+        not applies(other, section, day) or not outranks(other, rate)
+      }
+    }
+  }
+
   covering = rates.filter(rate => rate.covers(section, day))
   covering.max_by(rate => (rate.customer_id is not none, rate.starts_on))?.percent
+}
+
+spec fn applies(rate: Terms, section: Str, day: Date) -> Bool {
+  rate.section == section
+    and not day < rate.starts_on
+    and not (rate.ends_on is some(end) and end < day)
+}
+
+spec fn outranks(rate: Terms, other: Terms) -> Bool {
+  (is_own, is_other_own) = (rate.customer_id is not none, other.customer_id is not none)
+  if is_own == is_other_own { rate.starts_on > other.starts_on } else { is_own }
 }
 
 // The general rates and one customer's own.
