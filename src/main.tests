@@ -15,13 +15,13 @@ import server/two_worlds
 
 with scenarios
 
-const admin_token: Str = "the admin's token for tests"
+pub const admin_token: Str = "the admin's token for tests"
 
 // The test database accepts any client, so its password is empty.
 with Keys, KeyChecks =
   FakeKeys.with_keys([("DATABASE_URL", "".bytes), ("ADMIN_TOKEN", admin_token.bytes)])
 
-fn with_server(scene: fn()) { test_db.run(main, database.Migrations.steps, scene) }
+pub fn with_server(scene: fn()) { test_db.run(main, database.Migrations.steps, scene) }
 
 fn with_token(name: Str, token: Str) -> TestClient {
   as_user(name).with_header("authorization", "Bearer {token}")
@@ -39,9 +39,9 @@ fn hire(name: Str, role: Str) -> Person {
 }
 
 // A customer, with the accountant who keeps its books.
-data Customer { id: Int, accountant: TestClient }
+pub data Customer { id: Int, accountant: TestClient }
 
-fn add_customer(
+pub fn add_customer(
   accountant: TestClient,
   tan: Str = "MUMA12345B",
   manager_id: Int? = none,
@@ -52,32 +52,32 @@ fn add_customer(
 }
 
 // Adds an accountant, and the rates of 10% for 194J and 2% for 194C.
-fn open_office() -> TestClient {
+pub fn open_office() -> TestClient {
   asha = hire("asha", "accountant").client
   _ = asha.post("/rates", `{"section":"194J","percent":10,"starts_on":"2020-04-01"}`)
   _ = asha.post("/rates", `{"section":"194C","percent":2,"starts_on":"2020-04-01"}`)
   asha
 }
 
-fn with_customer(scene: fn(Customer)) { with_server(() => scene(add_customer(open_office()))) }
+pub fn with_customer(scene: fn(Customer)) { with_server(() => scene(add_customer(open_office()))) }
 
 // These take a path below the customer's. A body has ' for ", so that it's easy to interpolate.
-fn Customer.get(self, path: Str) -> Reply { @accountant.get("/customers/{@id}{path}") }
+pub fn Customer.get(self, path: Str) -> Reply { @accountant.get("/customers/{@id}{path}") }
 
-fn Customer.delete(self, path: Str) -> Reply { @accountant.delete("/customers/{@id}{path}") }
+pub fn Customer.delete(self, path: Str) -> Reply { @accountant.delete("/customers/{@id}{path}") }
 
-fn Customer.post(self, path: Str, body: Str) -> Reply {
+pub fn Customer.post(self, path: Str, body: Str) -> Reply {
   @accountant.post("/customers/{@id}{path}", body.replace("'", `"`))
 }
 
 // Returns the id of what a request has added.
-fn added(reply: Reply) -> Int {
+pub fn added(reply: Reply) -> Int {
   expect reply.status() == 201
   reply.int_at("id")
 }
 
 // Enters an invoice for a fee under 194J, with 18% GST, and returns its id.
-fn Customer.bill(self, number: Str, on: Str, fee: Int = 100_000) -> Int {
+pub fn Customer.bill(self, number: Str, on: Str, fee: Int = 100_000) -> Int {
   line = "\{'description':'Fees','section':'194J','amount':{fee},'gst':{fee * 18 / 100}}"
   added(@post("/invoices", "\{'number':'{number}','issued_on':'{on}','lines':[{line}]}"))
 }
@@ -87,21 +87,21 @@ fn Customer.try_to_pay(self, reference: Str, on: Str, invoice: Str, cash: Int) -
   @post("/receipts", "\{'reference':'{reference}','received_on':'{on}','payments':[{payment}]}")
 }
 
-fn Customer.pay(self, reference: Str, on: Str, invoice: Str, cash: Int) {
+pub fn Customer.pay(self, reference: Str, on: Str, invoice: Str, cash: Int) {
   _ = added(@try_to_pay(reference, on, invoice, cash))
 }
 
 // Enters an advance for a fee under 194J, with no GST, from which 10% was withheld.
-fn Customer.pay_ahead(self, reference: Str, on: Str, fee: Int) -> Int {
+pub fn Customer.pay_ahead(self, reference: Str, on: Str, fee: Int) -> Int {
   advance = "\{'section':'194J','amount':{fee},'cash':{fee * 9 / 10}}"
   added(@post("/receipts", "\{'reference':'{reference}','received_on':'{on}','advance':{advance}}"))
 }
 
-fn Customer.use_advance(self, reference: Str, invoice: Int, amount: Int) -> Reply {
+pub fn Customer.use_advance(self, reference: Str, invoice: Int, amount: Int) -> Reply {
   @post("/invoices/{invoice}/advances", "\{'reference':'{reference}','amount':{amount}}")
 }
 
-fn Customer.file(self, quarter: Int, lines: Str, year: Str = "2026-27") -> Reply {
+pub fn Customer.file(self, quarter: Int, lines: Str, year: Str = "2026-27") -> Reply {
   @post("/statements", "\{'year':'{year}','quarter':{quarter},'lines':[{lines}]}")
 }
 

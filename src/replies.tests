@@ -1,0 +1,69 @@
+// Reads a customer's books back through the API. Ids are left out, since they follow the order of
+// entry.
+import json { Json }
+import server/scenarios { Reply }
+import ./main { Customer }
+import ./values { Rupees }
+
+pub data Paid is Json { reference: Text, cash: Rupees, withheld: Rupees }
+
+pub data Invoice is Json {
+  cash: Rupees,
+  withheld: Rupees,
+  credits: Rupees,
+  open: Rupees,
+  tax_to_come: Rupees,
+  advances: List<Paid>,
+  payments: List<Paid>,
+}
+
+pub data Deduction is Json {
+  reference: Text,
+  invoice: Text?,
+  year: Text,
+  withheld: Rupees,
+  documented: Rupees,
+  unsupported: Rupees,
+  status: Text,
+}
+
+pub data Support is Json { reference: Text, invoice: Text?, amount: Rupees, basis: Text }
+pub data Line is Json { tax: Rupees, supports: List<Support>, unmatched: Rupees }
+pub data Statement is Json { revision: Int, is_current: Bool, lines: List<Line> }
+
+pub data Totals is Json {
+  withheld: Rupees,
+  documented: Rupees,
+  documented_in_other_years: Rupees,
+  unsupported: Rupees,
+  reported: Rupees,
+  unmatched: Rupees,
+}
+
+pub fn decoded<T: Json + Owned>(reply: Reply, at: Str) -> T { json.decode<T>(reply.json_at(at)) }
+
+pub fn invoice(customer: Customer, id: Int) -> Invoice {
+  json.decode<Invoice>(customer.get("/invoices/{id}").body)
+}
+
+pub fn statement(customer: Customer, id: Int) -> Statement {
+  json.decode<Statement>(customer.get("/statements/{id}").body)
+}
+
+// The API lists one day's deductions by their ids, so this sorts them.
+pub fn deductions(customer: Customer) -> List<Deduction> {
+  decoded<List<Deduction>>(customer.get("/deductions"), "items")
+    .sorted_by(each => (each.reference[..], each.invoice else ""))
+}
+
+// Returns none if the year doesn't list the customer.
+pub fn totals(customer: Customer, year: Str) -> Totals? {
+  reply = customer.accountant.get("/years/{year}")
+  for at in 0..reply.int_at("items.size") {
+    if reply.int_at("items.{at}.customer_id") == customer.id {
+      return decoded<Totals>(reply, "items.{at}")
+    }
+  }
+
+  none
+}
