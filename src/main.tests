@@ -440,6 +440,18 @@ test "a line that names the final bill also supports its advance, from an earlie
   })
 }
 
+test "a line supports an advance through any of the invoices that use it" {
+  with_customer(acme => {
+    _ = acme.pay_ahead("ADV", "2026-04-10", 50_000)
+    for number in ["A", "B"] {
+      _ = added(acme.use_advance("ADV", acme.bill(number, "2026-08-01", 25_000), 25_000))
+    }
+
+    statement = acme.file(2, "\{'tax':5000,'invoices':['{each("A", "B")}']}")
+    expect acme.supported_by(added(statement)) == ["ADV"]
+  })
+}
+
 test "tax that's reported before the invoice is paid waits for that payment" {
   with_customer(acme => {
     _ = acme.bill("OLD", "2026-04-05")
@@ -1018,104 +1030,5 @@ test "but for gaps in ids, a manager's replies don't depend on other managers' c
     note = `{'number':'C','issued_on':'2026-04-05','line':1,'amount':2000}`
     _ = added(hers.post("/invoices/{id}/credit-notes", note))
     hers.pay("R-NEXT", "2026-07-10", "A", 50_000)
-  })
-}
-
-// ## A plain model
-
-type Number = a | b
-type Tenths = Int where 1 <= it <= 12  // of an invoice's fee
-type QuarterNumber = Int where 1 <= it <= 3
-
-type Action =
-  | pay(Number, Tenths, QuarterNumber)
-  | take_back_payment
-  | use_advance(Number, Tenths)
-  | file(QuarterNumber, Tenths)
-
-type Actions = List<Action> where it.size <= 10
-
-data ModelPayment { receipt: Int, number: Number, cash: Int }
-
-// Two invoices for 1,000 and 180 of GST, and an advance of 900 and 100 of tax, all in quarter 1.
-type Model {
-  payments: List<ModelPayment> = [],
-  prepaid: Map<Number, Int> = Map(),
-  statements: Map<Int, (Int, Int)> = Map(),  // each quarter's id and tax
-}
-
-fn Model.paid(self, number: Number) -> Int {
-  (@prepaid.get(number) else 0)
-    + @payments.filter(each => each.number == number).sum(each => each.cash)
-}
-
-fn Model.withheld_by_payments(self, number: Number) -> Int {
-  if not @payments.any(each => each.number == number) { return 0 }
-  min(100 - (@prepaid.get(number) else 0) / 10, 1180 - @paid(number))
-}
-
-fn Model.balance(self, number: Number) -> Text {
-  (ahead, later) = ((@prepaid.get(number) else 0) / 10, @withheld_by_payments(number))
-  "{@paid(number) - ahead} {ahead + later} 0 {1180 - @paid(number) - later}"
-}
-
-fn Model.act(edit self, acme: Customer, invoice_ids: [Int], step: Int, action: Action) {
-  match action {
-    :pay(number, tenths, quarter) => {
-      (cash, on) = (tenths * 100, "2026-{(quarter * 3 + 2).zero_pad(2)}-10")
-      reply = acme.try_to_pay("R{step}", on, number.name, cash)
-      if @paid(number) + cash > 1180 {
-        expect reply.status() == 409
-        return
-      }
-
-      @payments.push(ModelPayment { receipt: added(reply), number, cash })
-    }
-    :take_back_payment => if not @payments.is_empty() {
-      expect acme.delete("/receipts/{@payments.remove(0).receipt}").status() == 204
-    }
-    :use_advance(number, tenths) => {
-      amount = tenths * 100
-      fits = @prepaid.values().sum() + amount <= 1000 and @paid(number) + amount <= 1180
-      is_allowed = fits and not @prepaid.has(number)
-      expect acme.use_advance("ADV", invoice_ids[Int(number)], amount).status()
-        == if is_allowed { 201 } else { 409 }
-      if is_allowed { @prepaid[number] = amount }
-    }
-    :file(quarter, tenths) => {
-      line = "\{'tax':{tenths * 20}}"
-      reply = if @statements.get(quarter) is some((id, _)) {
-        acme.revise(id, quarter, line)
-      } else {
-        acme.file(quarter, line)
-      }
-
-      @statements[quarter] = (added(reply), tenths * 20)
-    }
-  }
-}
-
-test "the server agrees with a plain model of the books" (actions: Actions) {
-  set_time_limit(5m)
-  with_customer(acme => {
-    _ = acme.pay_ahead("ADV", "2026-04-01", 1000)
-    ids = Number.all.map(number => acme.bill(number.name, "2026-04-05", 1000))
-    var model = Model {}
-    for step, action in actions {
-      model.act(acme, ids, step, action)
-      expect ids.map(id => acme.balance(id)) == Number.all.map(number => model.balance(number))
-
-      year = acme.accountant.get("/years")
-      withheld = 100 + Number.all.sum(number => model.withheld_by_payments(number))
-      reported = model.statements.values().sum(statement => statement.1)
-      expect amounts(year, ["withheld", "reported"], "items.0.") == "{withheld} {reported}"
-
-      // Until both invoices have a payment, some of what's reported may be waiting for one.
-      if Number.all.all(number => model.payments.any(each => each.number == number)) {
-        documented = min(withheld, reported)
-        expect totals(year, 0)
-          == "{withheld} {documented} 0 {withheld - documented} {reported} {reported - documented}"
-      }
-    }
   })
 }

@@ -1,0 +1,408 @@
+// Takes generated actions on the server and on a plain model of the books, which is written from
+// NOTES.md and uses none of the server's rules.
+import json
+import keys { FakeKeys }
+import server/scenarios { Reply }
+import ./main { Customer, added, admin_token, with_customer }
+import ./replies { Deduction, Invoice, Paid, Totals }
+import ./values { Rupees }
+
+with scenarios
+
+with Keys, KeyChecks =
+  FakeKeys.with_keys([("DATABASE_URL", "".bytes), ("ADMIN_TOKEN", admin_token.bytes)])
+
+// Invoices a and b are each for 1,000 and 180 of GST, at 10%. An advance of 900 and 100 of tax is
+// received in quarter 1, which is also a's.
+type Number = a | b
+type Name = a | b | advance | unknown
+type Tenths = Int where 1 <= it <= 12  // of an invoice's fee, or of its tax
+type Stated = Int where 0 <= it <= 12
+type Quarter = Int where 1 <= it <= 6  // 5 and 6 are in 2027-28
+
+data Line { fifths: Tenths, names: List<Name> }  // of an invoice's tax
+type Lines = List<Line> where it.size <= 3
+
+type Action =
+  | pay(Number, Tenths, Quarter, Stated?)
+  | take_back_payment
+  | credit(Number, Tenths, Quarter, is_day_after: Bool)
+  | take_back_credit
+  | use_advance(Number, Tenths)
+  | release_advance(Number)
+  | file(Quarter, Lines)
+
+type Actions = List<Action> where it.size <= 16
+
+fn year_of(quarter: Quarter) -> Text {
+  if quarter <= 4 { "2026-27" } else { "2027-28" }
+}
+
+// A day in the quarter's second month. These sort as their text does.
+fn day_in(quarter: Quarter, day: Int = 10) -> Text {
+  months = quarter * 3 + 1
+  "{2026 + months / 12}-{(months % 12 + 1).zero_pad(2)}-{day}"
+}
+
+data Payment { id: Int, reference: Text, quarter: Quarter, cash: Rupees, stated: Rupees? }
+data Credit { id: Int, on: Text, tenths: Int }
+data Prepaid { id: Int, cash: Rupees, withheld: Rupees }
+data Filed { id: Int, lines: Lines }
+
+type Bill {
+  id: Int,
+  number: Number,
+  quarter: Quarter,
+  payments: List<Payment> = [],  // by their days, and then their references
+  credits: List<Credit> = [],
+  prepaid: Prepaid? = none,
+}
+
+type Model { bills: List<Bill>, statements: Map<Int, Filed> = Map() }
+
+// ## Invoices
+
+const nothing: Rupees = 0
+
+fn Bill.ahead(self) -> Rupees { @prepaid?.withheld else 0 }
+fn Bill.cash(self) -> Rupees { (@prepaid?.cash else 0) + @payments.sum(each => each.cash) }
+fn Bill.shortfall(self) -> Rupees { 1180 - @cash() - @ahead() }
+
+fn Bill.tenths_credited(self, by: Str = "9999") -> Int {
+  @credits.filter(credit => credit.on <= by).sum(credit => credit.tenths)
+}
+
+fn Bill.tax_left(self, tenths_credited: Int) -> Rupees {
+  max(Rupees(100 - 10 * tenths_credited) - @ahead(), nothing)
+}
+
+fn Bill.withheld_by_payment(self) -> List<Rupees> {
+  var shares = List<Rupees>()
+  for payment in @payments {
+    shares.push(min(payment.stated else 0, min(@tax_left(0), @shortfall()) - shares.sum()))
+  }
+
+  if @payments.find_where(payment => payment.stated is none) is some(first) {
+    due = @tax_left(@tenths_credited(by: day_in(@payments[first].quarter)))
+    last_day = day_in(@payments[@payments.size - 1].quarter)
+    kept_back = @shortfall() - Rupees(118 * @tenths_credited(by: last_day))
+    shares[first] = max(min(due, kept_back) - shares.sum(), nothing)
+  }
+
+  shares
+}
+
+fn Bill.invoice(self) -> Invoice {
+  (shares, credits) = (@withheld_by_payment(), Rupees(118 * @tenths_credited()))
+  open = @shortfall() - shares.sum() - credits
+  Invoice {
+    cash: @cash(),
+    withheld: @ahead() + shares.sum(),
+    credits,
+    open,
+    tax_to_come: max(min(@tax_left(@tenths_credited()) - shares.sum(), open), nothing),
+    advances: if @prepaid is some(part) {
+      [Paid { reference: "ADV", cash: part.cash, withheld: part.withheld }]
+    } else {
+      []
+    },
+    payments: List.filled_by(shares.size, at => Paid {
+      reference: @payments[at].reference,
+      cash: @payments[at].cash,
+      withheld: shares[at],
+    }),
+  }
+}
+
+// ## Actions
+
+fn Bill.pay(
+  edit self,
+  acme: Customer,
+  reference: Str,
+  tenths: Int,
+  quarter: Quarter,
+  stated: Stated?,
+) {
+  (cash, tax) = (Rupees(100 * tenths), stated.map(tenths_of_tax => Rupees(10 * tenths_of_tax)))
+  advice = if tax is some(amount) { "{amount}" } else { "null" }
+  payment = "\{'invoice':'{@number.name}','cash':{cash},'stated':{advice}}"
+  body = "\{'reference':'{reference}','received_on':'{day_in(quarter)}','payments':[{payment}]}"
+  reply = acme.post("/receipts", body)
+  if cash > @shortfall() { return expect_conflict(reply) }
+
+  @payments.push(Payment { id: added(reply), reference, quarter, cash, stated: tax })
+  @payments.sort_by(each => (each.quarter, each.reference[..]))
+}
+
+fn Bill.credit(edit self, acme: Customer, number: Str, tenths: Int, on: Str) {
+  body =
+    "\{'number':'{number}','issued_on':'{on}','line':1,'amount':{100 * tenths},'gst':{18 * tenths}}"
+  reply = acme.post("/invoices/{@id}/credit-notes", body)
+  if @tenths_credited() + tenths > 10 { return expect_conflict(reply) }
+
+  @credits.push(Credit { id: reply.int_at("credit_notes.{@credits.size}.id"), on, tenths })
+}
+
+fn Model.use_advance(edit self, acme: Customer, number: Number, amount: Int) {
+  cash_left = 900 - @bills.sum(bill => bill.prepaid?.cash else 0)
+  tax_left = 100 - @bills.sum(bill => bill.ahead())
+  edit bill = @bills[Int(number)]
+  reply = acme.use_advance("ADV", bill.id, amount)
+  if bill.prepaid is not none or Rupees(amount) > min(cash_left + tax_left, bill.shortfall()) {
+    return expect_conflict(reply)
+  }
+
+  whole = (cash_left + tax_left).units
+  share = Rupees.units((2 * tax_left.units * amount * 100 + whole) / (2 * whole))
+  cash = min(Rupees(amount) - min(share, bill.tax_left(bill.tenths_credited())), cash_left)
+  bill.prepaid = Prepaid {
+    id: reply.int_at("advances.0.id"),
+    cash,
+    withheld: Rupees(amount) - cash,
+  }
+}
+
+fn Line.tax(self) -> Rupees { Rupees(20 * @fifths) }
+
+fn Line.body(self) -> Text {
+  invoices = @names.filter(name => name != :advance).map(name => "'{name.name}'").join(",")
+  advances = if @names.has(:advance) { "'ADV'" } else { "" }
+  "\{'tax':{@tax()},'invoices':[{invoices}],'advances':[{advances}]}"
+}
+
+data Reopened is json.Json { reference: Text, amount: Rupees }
+
+fn Model.file(edit self, acme: Customer, quarter: Quarter, lines: Lines) {
+  (before, predecessor) =
+    (replies.deductions(acme), @statements.get(quarter).map(filed => filed.id))
+  period = "'year':'{year_of(quarter)}','quarter':{(quarter - 1) % 4 + 1}"
+  replaces = if predecessor is some(id) { "{id}" } else { "null" }
+  body = "\{{period},'replaces':{replaces},'lines':[{lines.map(line => line.body()).join(",")}]}"
+  reply = acme.post("/statements", body)
+  @statements[quarter] = Filed { id: added(reply), lines }
+
+  var lost = List<Reopened>()
+  for at, now in replies.deductions(acme) {
+    amount = before[at].documented - now.documented
+    if amount > 0 { lost.push(Reopened { reference: now.reference, amount }) }
+  }
+
+  expect replies.decoded<List<Reopened>>(reply, "reopened").sorted_by(each => each.reference[..])
+    == lost
+  if predecessor is some(id) {
+    replaced = replies.statement(acme, id)
+    expect not replaced.is_current and replaced.lines.all(line => line.supports.is_empty())
+  }
+}
+
+fn expect_conflict(reply: Reply) { expect reply.status() == 409 }
+
+fn Model.act(edit self, acme: Customer, step: Int, action: Action) {
+  match action {
+    :pay(number, tenths, quarter, stated) =>
+      @bills[Int(number)].pay(acme, "R{step}", tenths, quarter, stated)
+    :credit(number, tenths, quarter, is_day_after) => @bills[Int(number)].credit(
+      acme,
+      "C{step}",
+      tenths,
+      day_in(quarter, if is_day_after { 11 } else { 10 }),
+    )
+    :use_advance(number, tenths) => @use_advance(acme, number, 100 * tenths)
+    :file(quarter, lines) => @file(acme, quarter, lines)
+    :take_back_payment => {
+      oldest = @bills.flat_map(bill => bill.payments.map(each => each.id)).min() else return
+      expect acme.delete("/receipts/{oldest}").status() == 204
+      for edit bill in @bills { bill.payments.retain(each => each.id != oldest) }
+    }
+    :take_back_credit => {
+      edit bill = @bills.first_where(each => not each.credits.is_empty()) else return
+      expect acme.delete("/invoices/{bill.id}/credit-notes/{bill.credits.remove(0).id}").status()
+        == 204
+    }
+    :release_advance(number) => {
+      edit bill = @bills[Int(number)]
+      part = bill.prepaid.take() else return
+      expect acme.delete("/invoices/{bill.id}/advances/{part.id}").status() == 204
+    }
+  }
+}
+
+// ## Matching
+// Which line supports which deduction is an inference, so the model takes the server's choice. It
+// checks that the choice is allowed and supports as much as it could, and works out the reports.
+
+data Withheld {
+  reference: Text,
+  invoice: Text?,
+  tax: Rupees,
+  names: List<Name>,
+  from: Quarter,
+  received: Quarter,
+}
+
+fn Bill.name(self) -> Name {
+  if @number == :a { :a } else { :b }
+}
+
+fn Model.withheld(self) -> List<Withheld> {
+  users = @bills.filter(bill => bill.prepaid is not none).map(bill => bill.name())
+  var all: List<Withheld> = [
+    Withheld {
+      reference: "ADV",
+      invoice: none,
+      tax: 100,
+      names: users + [Name.advance],
+      from: 1,
+      received: 1,
+    },
+  ]
+  for bill in @bills {
+    for at, tax in bill.withheld_by_payment() {
+      Payment { reference, quarter, .. } = bill.payments[at]
+      if tax == 0 { continue }
+      all.push(Withheld {
+        reference,
+        invoice: bill.number.name,
+        tax,
+        names: [bill.name()],
+        from: min(bill.quarter, quarter),
+        received: quarter,
+      })
+    }
+  }
+
+  all.sorted_by(each => each.reference[..])
+}
+
+data Reported { quarter: Quarter, line: Line, supports: List<replies.Support> }
+
+fn Reported.allows(self, names: [Name], from: Quarter) -> Bool {
+  if @line.names.is_empty() { from <= @quarter } else { names.any(name => @line.names.has(name)) }
+}
+
+fn Model.reported(self, acme: Customer) -> List<Reported> {
+  var all = List<Reported>()
+  for quarter, filed in @statements {
+    statement = replies.statement(acme, filed.id)
+    expect statement.is_current and statement.lines.size == filed.lines.size
+    for at, shown in statement.lines {
+      expect shown.tax == filed.lines[at].tax() and shown.unmatched >= 0
+      expect shown.supports.sum(each => each.amount) + shown.unmatched == shown.tax
+      all.push(Reported { quarter, line: filed.lines[at], supports: shown.supports })
+    }
+  }
+
+  all
+}
+
+fn documented(lines: [Reported], deduction: Withheld) -> Rupees {
+  lines
+    .flat_map(each => each.supports)
+    .filter(each => each.reference == deduction.reference)
+    .sum(each => each.amount)
+}
+
+// Some deductions may get all that they withheld, and the rest no more than the lines that allow
+// them report. The lowest such limit can always be met (max-flow min-cut).
+fn most_for(lines: [Reported], deductions: [Withheld]) -> Rupees {
+  var most = deductions.sum(each => each.tax)
+  for bits in 0..(1 << deductions.size) {
+    rest = List
+      .filled_by(deductions.size, at => at)
+      .filter(at => ((bits >> at) & 1) == 1)
+      .map(at => deductions[at])
+    allowing = lines.filter(line => rest.any(each => line.allows(each.names, each.from)))
+    full = deductions.sum(each => each.tax) - rest.sum(each => each.tax)
+    most = min(most, full + allowing.sum(each => each.line.tax()))
+  }
+
+  most
+}
+
+// The lines support all that they could, but for what may be waiting for tax that's still to come.
+fn Model.expect_full_use(self, lines: [Reported], deductions: [Withheld]) {
+  for line in lines {
+    for support in line.supports {
+      expect deductions.any(
+        each => each.reference == support.reference and line.allows(each.names, each.from)
+      )
+      expect (support.basis == "named") == not line.line.names.is_empty()
+    }
+  }
+
+  awaited = @bills.filter(bill => lines.any(line => line.allows([bill.name()], bill.quarter)))
+  to_come = awaited.sum(bill => bill.invoice().tax_to_come)
+  most = most_for(lines, deductions)
+  expect most - to_come <= deductions.sum(each => documented(lines, each)) <= most
+}
+
+fn Model.deduction(self, withheld: Withheld, lines: [Reported]) -> Deduction {
+  supported = documented(lines, withheld)
+  expect supported <= withheld.tax
+  Deduction {
+    reference: withheld.reference,
+    invoice: withheld.invoice,
+    year: year_of(withheld.received),
+    withheld: withheld.tax,
+    documented: supported,
+    unsupported: withheld.tax - supported,
+    status: if supported == withheld.tax {
+      "documented"
+    } else if @statements.has(withheld.received) {
+      "unreported"
+    } else {
+      "no_statement"
+    },
+  }
+}
+
+fn totals(year: Str, all_lines: [Reported], all_withheld: [Withheld]) -> Totals? {
+  lines = all_lines.filter(line => year_of(line.quarter) == year)
+  deductions = all_withheld.filter(each => year_of(each.received) == year)
+  if lines.is_empty() and deductions.is_empty() { return none }
+
+  (withheld, reported) = (deductions.sum(each => each.tax), lines.sum(each => each.line.tax()))
+  supported = deductions.sum(each => documented(all_lines, each))
+  Totals {
+    withheld,
+    documented: supported,
+    documented_in_other_years: supported - deductions.sum(each => documented(lines, each)),
+    unsupported: withheld - supported,
+    reported,
+    unmatched: reported - all_withheld.sum(each => documented(lines, each)),
+  }
+}
+
+fn Model.expect_same_books(self, acme: Customer) {
+  for bill in @bills { expect replies.invoice(acme, bill.id) == bill.invoice() }
+
+  // Lines with names go first, and the others take what they leave.
+  (lines, withheld) = (@reported(acme), @withheld())
+  named = lines.filter(each => not each.line.names.is_empty())
+  @expect_full_use(named, withheld)
+  left = withheld.map(each => Withheld { ..copy each, tax: each.tax - documented(named, each) })
+  @expect_full_use(lines.filter(each => each.line.names.is_empty()), left)
+
+  expect replies.deductions(acme) == withheld.map(each => @deduction(each, lines))
+  years = ["2026-27", "2027-28"].filter_map(year => totals(year, lines, withheld))
+  expect replies.decoded<List<Totals>>(acme.accountant.get("/years"), "items") == years
+}
+
+test "the server agrees with a plain model of the books" (quarter_of_b: Quarter, actions: Actions) {
+  set_time_limit(5m)
+  with_customer(acme => {
+    _ = acme.pay_ahead("ADV", "2026-04-01", 1000)
+    var model = Model {
+      bills: [
+        Bill { id: acme.bill("a", day_in(1), 1000), number: :a, quarter: 1 },
+        Bill { id: acme.bill("b", day_in(quarter_of_b), 1000), number: :b, quarter: quarter_of_b },
+      ],
+    }
+
+    for step, action in actions {
+      model.act(acme, step, action)
+      model.expect_same_books(acme)
+    }
+  })
+}
