@@ -6,8 +6,9 @@ import ./values { Rupees }
 
 pub data Edge { from: Int, to: Int, capacity: Rupees, carried: Rupees }
 
-// A step back along an edge takes away from what it carries.
-data Step { edge: Int, is_back: Bool }
+// A step back along an edge takes away from what it carries. It repeats where it ends, since most
+// steps are ruled out by that, with no need to load the edge.
+data Step { edge: Int, is_back: Bool, end: Int }
 
 pub type Network { pub readonly edges: List<Edge>, leaving: List<List<Step>> }
   claim every edge in @edges { 0 <= edge.carried <= edge.capacity }
@@ -66,21 +67,14 @@ pub fn Network.connect(edit self, edge: Edge) {
   require 0 <= edge.carried <= edge.capacity
   claim @edges == old @edges + [edge]
 
-  @leaving[edge.from].push(Step { edge: @edges.size, is_back: false })
-  @leaving[edge.to].push(Step { edge: @edges.size, is_back: true })
+  @leaving[edge.from].push(Step { edge: @edges.size, is_back: false, end: edge.to })
+  @leaving[edge.to].push(Step { edge: @edges.size, is_back: true, end: edge.from })
   @edges.push(edge)
 }
 
-fn Step.reversed(self) -> Step { Step { edge: @edge, is_back: not @is_back } }
-
-fn Network.end(self, step: Step) -> Int {
-  edge = @edges[step.edge]
-  if step.is_back { edge.from } else { edge.to }
-}
-
-fn Network.room(self, step: Step) -> Rupees {
-  edge = @edges[step.edge]
-  if step.is_back { edge.carried } else { edge.capacity - edge.carried }
+fn Network.room(self, edge: Int, is_back: Bool) -> Rupees {
+  Edge { capacity, carried, .. } = @edges[edge]
+  if is_back { carried } else { capacity - carried }
 }
 
 // Only changes an edge in order to bring more to the sink, and takes the shortest ways first.
@@ -127,8 +121,8 @@ fn Network.distances(self, source: Int, sink: Int) -> List<Int> {
 
       invariant are_explored(@edges, @leaving[node][..done], distances)
 
-      neighbor = @end(step)
-      if distances[neighbor] == out_of_reach and @room(step.reversed()) > 0 {
+      neighbor = step.end
+      if distances[neighbor] == out_of_reach and @room(step.edge, not step.is_back) > 0 {
         distances[neighbor] = distances[node] + 1
         waiting.push_back(neighbor)
       }
@@ -146,12 +140,12 @@ fn Network.fill_shortest_paths(edit self, source: Int, sink: Int, take distances
   loop {
     invariant is_path(@edges, path, source) and goes_down(@edges, path, source, distances)
 
-    node = if path.last() is some(step) { @end(step) } else { source }
+    node = if path.last() is some(step) { step.end } else { source }
     if node == sink {
       @fill(path, proof_only(source))
       path.clear()
     } else if @leaving[node].get(ruled_out[node]) is some(step) {
-      is_onward = @room(step) > 0 and distances[@end(step)] == distances[node] - 1
+      is_onward = distances[step.end] == distances[node] - 1 and @room(step.edge, step.is_back) > 0
       if is_onward { path.push(step) } else { ruled_out[node] += 1 }
     } else {
       distances[node] = out_of_reach  // It's a dead end.
@@ -168,7 +162,8 @@ fn Network.fill(edit self, path: [Step], source: ProofOnly<Int>) {
 
   claim is_rerouted(old @edges, @edges, source, node_after(old @edges, path, path.size, source))
 
-  amount = path.map(step => @room(step)).min() else panic("the source isn't the sink")
+  amount =
+    path.map(step => @room(step.edge, step.is_back)).min() else panic("the source isn't the sink")
   for done, step in path {
     invariant is_same_network(old @edges, @edges)
     invariant every edge in @edges { 0 <= edge.carried <= edge.capacity }

@@ -14,7 +14,9 @@ spec fn end_of(edges: [Edge], step: Step) -> Int {
 // Each node lists all of the steps that start at it, and no others.
 spec fn lists_steps(leaving: [List<Step>], edges: [Edge]) -> Bool {
   every node, steps in leaving {
-    every step in steps { start_of(edges, step) == node }
+    every step in steps {
+      start_of(edges, step) == node and end_of(edges, step) == step.end
+    }
   }
     and every at, edge in edges {
       0 <= edge.from < leaving.size
@@ -40,7 +42,9 @@ spec fn node_after(edges: [Edge], path: [Step], steps: Int, source: Int) -> Int 
 // Each step starts where the one before it ended.
 spec fn is_path(edges: [Edge], path: [Step], source: Int) -> Bool {
   every at, step in path {
-    0 <= step.edge < edges.size and start_of(edges, step) == node_after(edges, path, at, source)
+    0 <= step.edge < edges.size
+      and step.end == end_of(edges, step)
+      and start_of(edges, step) == node_after(edges, path, at, source)
   }
 }
 
