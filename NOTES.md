@@ -37,6 +37,7 @@
 - Every change matches the customer's books again, so a later document can move a line that names nothing to another deduction.
 - When a new build changes the rules of matching, it matches the affected customers' books again before it serves. If that fails for a customer, it's logged, and left for their next change or the next start.
 - A statement may name documents that haven't been entered yet. That line stays unmatched until they are.
+- Ids follow the order of entry, and so does the order in which one day's deductions are listed.
 - Statements are never deleted. To withdraw one, revise it with no lines.
 - Invoice numbers, credit note numbers and receipt references are each unique within a customer, and are compared exactly. So a write that's sent twice gets 409, and there are no idempotency keys.
 - An invoice can be deleted once it has no payments, advances or credit notes, and a receipt once no invoice uses its advance. Nothing keeps a deleted document.

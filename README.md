@@ -63,14 +63,33 @@ A line that names invoices or advances supports only those, and advances that th
 Any other line takes what they leave. It goes first to deductions that are on time in its quarter, which is any from the invoice's to the receipt's. Next it waits for tax that's still to come on unpaid invoices, and shows that as unmatched. Only then does it count as a late report of an earlier deduction. Deductions that add up to exactly the line are preferred (`exact`), even if some are late, and otherwise they're filled in order (`oldest_first`). Both are inferences, so name the invoices when you know them.
 
 ## What's proved, and what's tested
-Proved of the calculations, for every call that returns:
+The proofs cover the calls that return, so they don't rule out a request that panics or runs out of time. They can't see what SQL does, so they stop at the rows that are loaded and the values that are sent to be saved.
+
+Proved of an invoice, given its documents with the payments in order:
 - Cash, withholding, credits and the open balance add up exactly to the invoice.
-- An invoice's tax is each amount times its rate, to the nearest rupee.
+- Of the rates that were loaded, the one that's picked is in force that day, and is the customer's own or else the latest to start. An invoice's tax is each amount times its rate, to the nearest rupee.
 - What payments withhold, with what's still to come, is at most the tax that the invoice's advances left over. Cash and withholding never exceed the invoice.
-- If there's no credit note and some payment has no `stated` tax, all of the shortfall up to that limit is withholding.
-- A part of an advance comes to exactly the amount asked for, and takes no more cash or tax than is left.
+- Each payment withholds exactly what NOTES.md says, with or without credit notes and stated tax, and the rest of the tax is still to come, up to the open balance.
+- If no credit note is dated after a payment, and some payment states no tax, a customer who keeps back only the credit notes and the tax on what's left owes nothing. One who keeps back more, and states no tax, owes exactly the difference.
+- A part of an advance comes to exactly the amount asked for, and takes no more cash or tax than is left. It takes its share of the tax to the nearest paisa, or less only if that covers the tax that's due. It takes more than is due only once the cash has run out.
+
+Proved of matching, given the lines and the deductions:
 - No line supports more than it reports, and no deduction is supported for more than was withheld.
+- A line with names supports only what they allow. Any other line never supports a deduction whose invoice and receipt are both from later quarters.
+- No other way of sharing out the lines with names accounts for more tax. If some way covers all that they name, counting tax that's still to come, none of that is unsupported.
+- No deduction is left unsupported while a line that may support it has tax to spare, unless that line may be waiting for tax that's still to come.
+
+Proved of requests:
+- Each of the ten routes that change a customer's documents succeeds only if it has matched the books again, and written nothing since. A new route has to claim that too.
+- A statement is matched after its predecessor has been retired. The supports to save are worked out from the lines that are then loaded, and from no earlier support, so a deduction that none of those may support has none. The rows picked to delete and to add are just the difference, and `reopened` is just what the readings before and after differ by. That only current statements' lines are loaded is tested, and the database refuses a support from any other.
+- Nothing is written unless the caller's role was checked to be an accountant's. That covers new routes too, and leaves out migrations, the matching at the start, and a request that takes the table of accounts, which needs the admin.
 
 Checked by the database at each commit: an invoice adds up and agrees with its documents, no advance, line or deduction is used beyond its amount, and a replaced statement supports nothing.
 
-Only tested: finding the rate, how credit notes and stated tax change what's withheld, which deductions a line is matched to, that lines with names support only those and as much as they can, that the order of entry doesn't matter, that a revision reopens them, loading and saving, the reports, and who may do what. The tests include simultaneous requests, crashes, a plain model, drawn lines against the most that their names allow, and the largest requests on the built program.
+Only tested:
+- Which of the allowed deductions a line goes to: lumps, on time before late, and the first choice of lines with names. So is that lines without names together support as much as they could.
+- That the order of entry doesn't matter. Drawn books, with ties in dates and amounts, are entered in two orders.
+- Loading, saving and the reports. A plain model with credit notes, stated tax, lines with names and two years is compared with the server after each generated action.
+- Signing in, and who may read what. A manager's replies are compared byte for byte with and without another manager's customer's books, except that gaps in ids are hidden first (see NOTES.md).
+- That the service starts, and matches the other customers, when the matching at the start fails for one.
+- Simultaneous requests, crashes, and the largest requests on the built program.
