@@ -79,10 +79,12 @@ Proved of matching, given the lines and the deductions:
 - No other way of sharing out the lines with names accounts for more tax. If some way covers all that they name, counting tax that's still to come, none of that is unsupported.
 - No deduction is left unsupported while a line that may support it has tax to spare, unless that line may be waiting for tax that's still to come.
 
+The second and the last of those are also proved from the loaded rows to the supports that are to be saved. For the other two, that conversion is only tested.
+
 Proved of requests:
 - Each of the ten routes that change a customer's documents succeeds only if it has matched the books again, and written nothing since. A new route has to claim that too.
-- A statement is matched after its predecessor has been retired. The supports to save are worked out from the lines that are then loaded, and from no earlier support, so a deduction that none of those may support has none. The rows picked to delete and to add are just the difference, and `reopened` is just what the readings before and after differ by. That only current statements' lines are loaded is tested, and the database refuses a support from any other.
-- Nothing is written unless the caller's role was checked to be an accountant's. That covers new routes too, and leaves out migrations, the matching at the start, and a request that takes the table of accounts, which needs the admin.
+- A statement is matched after its predecessor has been retired. The supports to save are worked out from the lines that are then loaded, and from no earlier support, so a deduction that none of those may support has none. The rows picked to delete and to add are just the difference, and `reopened` lists just what was lost between a reading before that and one after. The SQL that retires the predecessor, loads only current lines and saves the rows is only tested, though the database refuses a support from a replaced statement.
+- Nothing is written unless the caller's role was checked to be an accountant's. That covers new routes too, and leaves out migrations, the matching at the start, and a request that takes the table of accounts. That only the admin can do that is tested.
 
 Checked by the database at each commit: an invoice adds up and agrees with its documents, no advance, line or deduction is used beyond its amount, and a replaced statement supports nothing.
 

@@ -67,6 +67,11 @@ pub fn load(edit tx: Tx, books: Books) -> RateTable {
 
 // A section with no rate is refused, since taking it for 0% would turn its tax into underpayment.
 pub fn RateTable.percent(self, section: Str?, day: Date) -> Percent {
+  claim fails == (section is some(name) and in_force(@rates, name, day) is none)
+  claim if succeeds {
+    if section is some(name) { in_force(@rates, name, day) == some(result) } else { result == 0 }
+  }
+
   named = section else return 0
   in_force(@rates, named, day)
     else fail error.conflict("A section has no rate on that date.", code: "no_rate")

@@ -124,6 +124,8 @@ data Stored is Row { id: Int, support: Support }
 
 // Writes only what has changed, which is seldom more than the latest quarter's.
 fn save(edit tx: Tx, books: Books, wanted: [Support]) {
+  claim if succeeds { changes(_, wanted) returned _ }
+
   (stale, missing) = changes(tx.all<Stored>("select * from {books.supports()}"), wanted)
   tx.execute("delete from {books.supports()} where id = any({stale})")
   _ = tx.insert_all(books.supports(), missing)
