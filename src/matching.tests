@@ -70,6 +70,21 @@ test "a lump shows which of its invoices was left out" {
   expect unsupported([line(1, 200, names)], deductions) == [100, 0, 400]
 }
 
+test "a lump shows that one large deduction was left out, or that it was the only one reported" {
+  small = List.filled_by(20, at => paid("S{at}", Rupees(1000 + at * at * at)))
+  (large, rest) = (paid("LARGE", 200_000), small.sum(deduction => deduction.amount))
+  names: List<Text> = if each(false, true) {
+    List.filled_by(20, at => "S{at}") + ["LARGE"]
+  } else {
+    []
+  }
+
+  expect unsupported([line(1, rest, names)], [large] + small)
+    == [Rupees(200_000)] + List.filled(20, Rupees(0))
+  expect unsupported([line(1, 200_000, names)], small + [large])
+    == small.map(deduction => Rupees(deduction.amount)) + [Rupees(0)]
+}
+
 test "a line that fits nothing doesn't take what another fits exactly" {
   deductions = [paid("A", 100), paid("B", 200)]
   expect unsupported([line(1, 150), line(1, 100)], deductions) == [0, 50]
