@@ -1,3 +1,5 @@
+import random
+
 expect find([100, 200, 400], 500) == [0, 2]
 expect find([100, 200, 400], each(250, 701)) is none
 expect find([100, 100, 100], 100) == [0]
@@ -28,4 +30,28 @@ test "among many amounts, the two that were left out are found" {
 
 test "one amount is taken to be left out, and not two that come to the same" {
   expect find([300, 5000, 100, 200], 5300) == [1, 2, 3]
+}
+
+// Their sizes run from paise to crores, so that one or two can outweigh all the others.
+fn draw_amounts(edit rng: random.Rng) -> List<Rupees> {
+  digits = 1 + rng.below(6)
+  var amounts = List.filled_by(rng.below(60), _ => Rupees.units(rng.below(10.pow(digits))))
+  for _ in 0..2 {
+    amounts.push(Rupees.units(rng.below(10.pow(1 + rng.below(10)))))
+  }
+
+  amounts
+}
+
+test "among any amounts, a lump of one or two is found, and so is one of all the others" (
+  seed: Int,
+) {
+  var rng = random.new(seed)
+  var amounts = draw_amounts(edit rng)
+  few = amounts.last_items(1 + rng.below(2)).sum()
+  rng.shuffle(edit amounts)
+  for target in [few, amounts.sum() - few] {
+    found = find(amounts, target) else panic("the lump was missed")
+    expect found.sum(at => amounts[at]) == target and Set.of(found).size == found.size
+  }
 }
