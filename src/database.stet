@@ -256,5 +256,9 @@ pub Migrations is db.Schema {
           where cardinality(invoices) + cardinality(advances) > 0
         """,
     ).ignorable(),
+    db.step(
+      "rematch_large_lumps",
+      "insert into to_rematch select distinct customer_id from statement_line on conflict do nothing",
+    ).ignorable(),
   ]
 }

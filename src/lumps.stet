@@ -9,28 +9,41 @@ const most_steps = 4096
 pub fn find(amounts: [Rupees], target: Rupees) -> List<Int>? {
   left_out = amounts.sum() - target
   if left_out < 0 { return none }
-  if target <= left_out { return search(amounts, target) }
 
-  from_the_end = Set.of(try search(amounts.reversed(), left_out))
+  // The side with less money usually has fewer parts, so it gets the steps.
+  if target <= left_out {
+    search(amounts, target, most_steps) else leave_out(amounts, left_out, 0)
+  } else {
+    leave_out(amounts, left_out, most_steps) else search(amounts, target, 0)
+  }
+}
+
+// Returns the positions of the amounts that remain once the latest that add up to `left_out` go.
+fn leave_out(amounts: [Rupees], left_out: Rupees, steps: Int) -> List<Int>? {
+  from_the_end = Set.of(try search(amounts.reversed(), left_out, steps))
   List.filled_by(amounts.size, at => at).filter(at => not from_the_end.has(amounts.size - 1 - at))
 }
 
-fn search(amounts: [Rupees], target: Rupees) -> List<Int>? {
+// It takes no steps to find one amount or two.
+fn search(amounts: [Rupees], target: Rupees, take steps_left: Int) -> List<Int>? {
   if target == 0 { return [] }
 
   // Among many amounts, several often add up to the target by chance. One is the likelier answer.
   if amounts.find(target) is some(at) { return [at] }
 
+  // This is much quicker than trying the pairs.
+  if steps_left == 0 and amounts.all(amount => amount * 2 < target) { return none }
+
   // Each sum that has been reached, and the position of the amount that completed it.
-  var sums = List<Rupees>(), completed_by = Map<Rupees, Int>(), steps = 0
+  var sums = List<Rupees>(), completed_by = Map<Rupees, Int>()
   for at, amount in amounts {
     if amount <= 0 or amount >= target { continue }
     if completed_by.has(target - amount) {
       return parts_of(target - amount, amounts, completed_by) + [at]
     }
 
-    extended = min(sums.size, most_steps - steps)
-    steps += extended
+    extended = min(sums.size, steps_left)
+    steps_left -= extended
     for sum in [amount] + sums[..extended].map(earlier => earlier + amount) {
       if sum < target and not completed_by.has(sum) {
         completed_by[sum] = at

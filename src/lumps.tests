@@ -19,7 +19,7 @@ test "among a few amounts, a lump is found whenever there is one" (few: Few, cho
 
 test "the last choice among 13 amounts is still reached" {
   amounts = List.filled_by(13, at => Rupees(1 << at))
-  expect search(amounts, 8191) == List.filled_by(13, at => at)
+  expect search(amounts, 8191, most_steps) == List.filled_by(13, at => at)
 }
 
 test "among many amounts, the two that were left out are found" {

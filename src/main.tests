@@ -747,6 +747,33 @@ test "overlapping lines that an earlier build saved are shared out at the start"
   })
 }
 
+// Invoice 0 withheld 1,00,000, and the 20 after it 1,001 to 1,020. A line reports just those 20,
+// but it was taken for a part of the first.
+const lump_that_was_missed: Sql = """
+  do $$ begin
+  insert into customer (name, tan) values ('Acme', 'MUMA12345B');
+  insert into invoice (customer_id, number, issued_on, total, tax, cash, withheld, open, tax_to_come)
+    select 1, n, '2026-04-05', tax * 10, tax, tax * 9, tax, 0, 0
+    from (select n, case n when 0 then 100000 else 1000 + n end as tax from generate_series(0, 20) n) taxes;
+  insert into invoice_line select 1, id, 1, 'Fees', '194J', 10, total, 0 from invoice;
+  insert into receipt (customer_id, reference, received_on, year, quarter)
+    values (1, 'R', '2026-05-05', '2026-27', 1);
+  insert into payment (customer_id, receipt_id, invoice_id, cash, withheld)
+    select 1, 1, id, cash, withheld from invoice order by id;
+  insert into statement (customer_id, year, quarter) values (1, '2026-27', 1);
+  insert into statement_line values (1, 1, 1, 20210, array[]::text[], array[]::text[]);
+  insert into support (customer_id, statement_id, line, payment_id, amount, basis)
+    values (1, 1, 1, 1, 20210, 'oldest_first');
+  end $$
+  """
+
+test "a lump that an earlier build missed is found at the start" {
+  test_db.run(main, database.Migrations.steps[..18], inserts: [lump_that_was_missed], () => {
+    acme = Customer { id: 1, accountant: hire("asha", "accountant").client }
+    expect acme.unsupported() == ["R 100000 unreported"]
+  })
+}
+
 // Three customers each withheld 1,000 and reported it by name, but the support is missing.
 const three_to_rematch: Sql = """
   do $$ begin
