@@ -375,6 +375,35 @@ test "an advance that's spread over two invoices covers the tax of both" {
   })
 }
 
+test "an advance covers the tax of two invoices even if the smaller part is used first" {
+  with_customer(acme => {
+    _ = acme.pay_ahead("ADV", "2026-04-10", 100_000)
+    (first, second) = (acme.bill("A", "2026-08-01", 50_000), acme.bill("B", "2026-09-01", 50_000))
+    _ = added(acme.use_advance("ADV", second, 41_000))
+    _ = added(acme.use_advance("ADV", first, 59_000))
+    expect amounts(acme.get("/invoices/{second}"), ["tax_to_come"]) == "0"
+
+    acme.pay("R", "2026-09-10", "B", 9000)
+    expect acme.balance(first) == "54000 5000 0 0" and acme.balance(second) == "45000 5000 0 9000"
+  })
+}
+
+test "an advance's tax isn't expected again once a wrong rate has been corrected" {
+  with_customer(acme => {
+    _ = acme.pay_ahead("ADV", "2026-04-10", 100_000)
+    wrong =
+      acme.accountant.post("/rates", `{"section":"194J","percent":2,"starts_on":"2026-08-01"}`)
+    first = acme.bill("A", "2026-08-01", 50_000)
+    _ = added(acme.use_advance("ADV", first, 50_000))
+    expect acme.accountant.delete("/rates/{added(wrong)}").status() == 204
+    second = acme.bill("B", "2026-09-01", 50_000)
+    _ = added(acme.use_advance("ADV", second, 50_000))
+
+    expect amounts(acme.post("/invoices/{first}/refresh-rates", ""), ["tax_to_come"]) == "0"
+    for id in [first, second] { expect acme.balance(id) == "45000 5000 0 9000" }
+  })
+}
+
 test "two invoices can't use the same advance at once" {
   with_customer(acme => {
     _ = acme.pay_ahead("ADV", "2026-04-10", 50_000)
