@@ -6,11 +6,11 @@ import time { Date }
 import server/db { Page, Tx }
 import server/http { Created }
 import server/owned
+import server/row
 import server/verbs { Verbs }
 import ./access { Books, Keeper, Reader }
 import ./invoices { Invoice }
 import ./ledger
-import ./settlement { Prepaid }
 import ./values { Amount, Code, Rupees }
 
 pub fn add_routes(edit router: http.Router<Text>) {
@@ -64,13 +64,19 @@ fn use_advance(keeper: Keeper, edit tx: Tx, id: Int, new: NewUse) -> Created<Inv
       code: "unknown_advance",
     )
 
-  unused = Prepaid { cash: advance.unused_cash, withheld: advance.unused_withheld }
-  part = unused.draw(new.amount, ledger.bill(edit tx, books, id).tax_due())
-    else fail error.conflict("That's more than is left of the advance.", code: "advance_used_up")
+  if new.amount > advance.unused_cash + advance.unused_withheld {
+    fail error.conflict("That's more than is left of the advance.", code: "advance_used_up")
+  }
 
+  last_credit_note = row.required(tx.one<Int>("""
+    select coalesce(max(id), 0) from {books.credit_notes()} where invoice_id = {id}
+    """))
+
+  // It's all cash until the ledger splits it.
   added = tx.execute_and_count("""
-    insert into {books.advance_uses()} (customer_id, invoice_id, advance_id, cash, withheld)
-    values ({books.customer_id}, {id}, {advance.id}, {part.cash}, {part.withheld})
+    insert into {books.advance_uses()}
+      (customer_id, invoice_id, advance_id, cash, withheld, last_credit_note)
+    values ({books.customer_id}, {id}, {advance.id}, {new.amount}, 0, {last_credit_note})
     on conflict (invoice_id, advance_id) do nothing
     """)
   if added == 0 {

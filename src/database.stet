@@ -260,5 +260,24 @@ pub Migrations is db.Schema {
       "rematch_large_lumps",
       "insert into to_rematch select distinct customer_id from statement_line on conflict do nothing",
     ).ignorable(),
+
+    // A use records the last credit note that its invoice had. For older uses that isn't known, so
+    // it's the last one that leaves room for the tax that the invoice's advances hold.
+    db.step(
+      "add_last_credit_note",
+      """
+        alter table advance_use add column last_credit_note bigint not null default 0;
+        update advance_use set last_credit_note = coalesce((
+          select max(note.id) from credit_note note
+          where note.customer_id = advance_use.customer_id and note.invoice_id = advance_use.invoice_id
+            and (select sum(withheld) from advance_use part where part.invoice_id = note.invoice_id)
+              <= (select round(sum(percent * (amount - coalesce((
+                    select sum(earlier.amount) from credit_note earlier
+                    where earlier.customer_id = note.customer_id and earlier.invoice_id = note.invoice_id
+                      and earlier.line = invoice_line.line and earlier.id <= note.id), 0))) / 100)
+                  from invoice_line
+                  where customer_id = note.customer_id and invoice_id = note.invoice_id)), 0)
+        """,
+    ).ignorable(),
   ]
 }

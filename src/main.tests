@@ -404,6 +404,21 @@ test "an advance's tax isn't expected again once a wrong rate has been corrected
   })
 }
 
+test "a credit note lowers an invoice's part of an advance's tax only if it was entered first" {
+  with_customer(acme => {
+    _ = acme.pay_ahead("ADV", "2026-04-10", 100_000)
+    (first, second) = (acme.bill("A", "2026-08-01", 50_000), acme.bill("B", "2026-09-01"))
+    note = `{'number':'C1','issued_on':'2026-10-01','line':1,'amount':10000}`
+    is_credited_first = each(false, true)
+    if is_credited_first { _ = added(acme.post("/invoices/{first}/credit-notes", note)) }
+    for id in [first, second] { _ = added(acme.use_advance("ADV", id, 45_000)) }
+    if not is_credited_first { _ = added(acme.post("/invoices/{first}/credit-notes", note)) }
+
+    expect [first, second].map(id => amounts(acme.get("/invoices/{id}"), ["withheld"])).join(" ")
+      == if is_credited_first { "4000 4909.09" } else { "4500 4500" }
+  })
+}
+
 test "two invoices can't use the same advance at once" {
   with_customer(acme => {
     _ = acme.pay_ahead("ADV", "2026-04-10", 50_000)

@@ -45,8 +45,8 @@ fn day_in(quarter: Quarter, day: Int = 10) -> Text {
 }
 
 data Payment { id: Int, reference: Text, quarter: Quarter, cash: Rupees, stated: Rupees? }
-data Credit { id: Int, on: Text, tenths: Int }
-data Prepaid { id: Int, cash: Rupees, withheld: Rupees }
+data Credit { id: Int, step: Int, on: Text, tenths: Int }
+data Prepaid { id: Int, step: Int, amount: Rupees, withheld: Rupees = 0 }
 data Filed { id: Int, lines: Lines }
 
 type Bill {
@@ -64,8 +64,9 @@ type Model { bills: List<Bill>, statements: Map<Int, Filed> = Map() }
 
 const nothing: Rupees = 0
 
+fn Prepaid.cash(self) -> Rupees { @amount - @withheld }
 fn Bill.ahead(self) -> Rupees { @prepaid?.withheld else 0 }
-fn Bill.cash(self) -> Rupees { (@prepaid?.cash else 0) + @payments.sum(each => each.cash) }
+fn Bill.cash(self) -> Rupees { (@prepaid?.cash() else 0) + @payments.sum(each => each.cash) }
 fn Bill.shortfall(self) -> Rupees { 1180 - @cash() - @ahead() }
 
 fn Bill.tenths_credited(self, by: Str = "9999") -> Int {
@@ -102,7 +103,7 @@ fn Bill.invoice(self) -> Invoice {
     open,
     tax_to_come: max(min(@tax_left(@tenths_credited()) - shares.sum(), open), nothing),
     advances: if @prepaid is some(part) {
-      [Paid { reference: "ADV", cash: part.cash, withheld: part.withheld }]
+      [Paid { reference: "ADV", cash: part.cash(), withheld: part.withheld }]
     } else {
       []
     },
@@ -135,31 +136,42 @@ fn Bill.pay(
   @payments.sort_by(each => (each.quarter, each.reference[..]))
 }
 
-fn Bill.credit(edit self, acme: Customer, number: Str, tenths: Int, on: Str) {
+fn Bill.credit(edit self, acme: Customer, step: Int, tenths: Int, on: Str) {
   body =
-    "\{'number':'{number}','issued_on':'{on}','line':1,'amount':{100 * tenths},'gst':{18 * tenths}}"
+    "\{'number':'C{step}','issued_on':'{on}','line':1,'amount':{100 * tenths},'gst':{18 * tenths}}"
   reply = acme.post("/invoices/{@id}/credit-notes", body)
   if @tenths_credited() + tenths > 10 { return expect_conflict(reply) }
 
-  @credits.push(Credit { id: reply.int_at("credit_notes.{@credits.size}.id"), on, tenths })
+  @credits.push(Credit { id: reply.int_at("credit_notes.{@credits.size}.id"), step, on, tenths })
 }
 
-fn Model.use_advance(edit self, acme: Customer, number: Number, amount: Int) {
-  cash_left = 900 - @bills.sum(bill => bill.prepaid?.cash else 0)
-  tax_left = 100 - @bills.sum(bill => bill.ahead())
+fn Model.use_advance(edit self, acme: Customer, step: Int, number: Number, amount: Int) {
+  left = 1000 - @bills.sum(bill => bill.prepaid?.amount else 0)
   edit bill = @bills[Int(number)]
   reply = acme.use_advance("ADV", bill.id, amount)
-  if bill.prepaid is not none or Rupees(amount) > min(cash_left + tax_left, bill.shortfall()) {
+  if bill.prepaid is not none or Rupees(amount) > min(left, bill.shortfall()) {
     return expect_conflict(reply)
   }
 
-  whole = (cash_left + tax_left).units
-  share = Rupees.units((2 * tax_left.units * amount * 100 + whole) / (2 * whole))
-  cash = min(Rupees(amount) - min(share, bill.tax_left(bill.tenths_credited())), cash_left)
-  bill.prepaid = Prepaid {
-    id: reply.int_at("advances.0.id"),
-    cash,
-    withheld: Rupees(amount) - cash,
+  bill.prepaid = Prepaid { id: reply.int_at("advances.0.id"), step, amount: Rupees(amount) }
+}
+
+// The tax that's left by the credit notes that were entered before its part of the advance.
+fn Bill.tax_for_advance(self) -> Rupees {
+  used_at = @prepaid?.step else 0
+  Rupees(100 - 10 * @credits.filter(credit => credit.step < used_at).sum(credit => credit.tenths))
+}
+
+fn Model.split_advance(edit self) {
+  var cash_left = Rupees(900), tax_left = Rupees(100)
+  for at in [0, 1].sorted_by(each => @bills[each].prepaid?.step else 0) {
+    due = @bills[at].tax_for_advance()
+    edit part = @bills[at].prepaid else continue
+    whole = (cash_left + tax_left).units
+    share = Rupees.units((2 * tax_left.units * part.amount.units + whole) / (2 * whole))
+    part.withheld = part.amount - min(part.amount - min(share, due), cash_left)
+    cash_left -= part.cash()
+    tax_left -= part.withheld
   }
 }
 
@@ -204,11 +216,11 @@ fn Model.act(edit self, acme: Customer, step: Int, action: Action) {
       @bills[Int(number)].pay(acme, "R{step}", tenths, quarter, stated)
     :credit(number, tenths, quarter, is_day_after) => @bills[Int(number)].credit(
       acme,
-      "C{step}",
+      step,
       tenths,
       day_in(quarter, if is_day_after { 11 } else { 10 }),
     )
-    :use_advance(number, tenths) => @use_advance(acme, number, 100 * tenths)
+    :use_advance(number, tenths) => @use_advance(acme, step, number, 100 * tenths)
     :file(quarter, lines) => @file(acme, quarter, lines)
     :take_back_payment => {
       oldest = @bills.flat_map(bill => bill.payments.map(each => each.id)).min() else return
@@ -402,6 +414,7 @@ test "the server agrees with a plain model of the books" (quarter_of_b: Quarter,
 
     for step, action in actions {
       model.act(acme, step, action)
+      model.split_advance()
       model.expect_same_books(acme)
     }
   })

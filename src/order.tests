@@ -39,8 +39,8 @@ fn draw_books(edit rng: Rng) -> List<Document> {
   books
 }
 
-// An advance's split stays as it was made. So its use keeps its place after the credit note and the
-// other use, but the advance's receipt doesn't.
+// Advances are split in the order of their uses and credit notes. So a use keeps its place after
+// the credit note and the other use, but the advance's receipt doesn't.
 fn add_credit_and_advances(edit books: List<Document>, edit rng: Rng) {
   var previous = books.size
   note = "\{'number':'C1','issued_on':'{one_of(edit rng, days)}','line':1,'amount':500}"
