@@ -4,7 +4,7 @@ import sql { Row }
 import server/db { Db, Tx }
 import ./access { Books }
 import ./settlement { Bill, Charge, Credit, Overpaid, Payment, Prepaid }
-import ./splits { Use }
+import ./splits { Part, Use }
 import ./support
 import ./values { Amount, Rupees }
 
@@ -50,18 +50,19 @@ fn split_advances(edit tx: Tx, books: Books) -> List<Int> {
   )
 
   var changed = List<Int>()
-  for at, Prepaid { cash, withheld } in parts {
+  for at, Part { use, withheld } in parts {
     if withheld == rows[at].withheld { continue }
     changed.push(rows[at].invoice_id)
     tx.must_change("""
-      update {books.advance_uses()} set cash = {cash}, withheld = {withheld} where id = {rows[at].id}
+      update {books.advance_uses()} set cash = {use.amount - withheld}, withheld = {withheld}
+      where id = {rows[at].id}
       """)
   }
 
   changed
 }
 
-fn positions(ids: [Int]) -> Map<Int, Int> {
+fn positions(ids: [Int]) -> Map<Int, Size> {
   Map.of_pairs(List.filled_by(ids.size, at => (ids[at], at)))
 }
 

@@ -404,6 +404,23 @@ test "an advance's tax isn't expected again once a wrong rate has been corrected
   })
 }
 
+// A has no tax, but is left with 500 of X's. B has all that it's due, so it takes that in place of
+// Y's, which goes to C.
+test "an advance's tax is passed on through an invoice that uses two advances" {
+  with_customer(acme => {
+    for reference in ["X", "Y"] { _ = acme.pay_ahead(reference, "2026-04-10", 10_000) }
+    lines = `[{'description':'Stamp duty','amount':5000}]`
+    a = added(acme.post("/invoices", "\{'number':'A','issued_on':'2026-08-01','lines':{lines}}"))
+    (b, c) = (acme.bill("B", "2026-08-01", 10_000), acme.bill("C", "2026-08-01", 10_000))
+    for (reference, id) in [("X", b), ("Y", b), ("Y", c), ("X", a)] {
+      _ = added(acme.use_advance(reference, id, 5000))
+    }
+
+    expect [a, b, c].map(id => acme.balance(id))
+      == ["5000 0 0 0", "9000 1000 0 1800", "4000 1000 0 6800"]
+  })
+}
+
 test "a credit note lowers an invoice's part of an advance's tax only if it was entered first" {
   with_customer(acme => {
     _ = acme.pay_ahead("ADV", "2026-04-10", 100_000)

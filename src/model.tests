@@ -173,6 +173,14 @@ fn Model.split_advance(edit self) {
     cash_left -= part.cash()
     tax_left -= part.withheld
   }
+
+  for (giver, taker) in [(0, 1), (1, 0)] {
+    excess = @bills[giver].ahead() - @bills[giver].tax_for_advance()
+    room = @bills[taker].tax_for_advance() - @bills[taker].ahead()
+    passed = max(min(min(excess, room), @bills[taker].prepaid?.cash() else 0), nothing)
+    if edit @bills[giver].prepaid is some(part) { part.withheld -= passed }
+    if edit @bills[taker].prepaid is some(part) { part.withheld += passed }
+  }
 }
 
 fn Line.tax(self) -> Rupees { Rupees(20 * @fifths) }
