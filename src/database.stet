@@ -279,5 +279,9 @@ pub Migrations is db.Schema {
                   where customer_id = note.customer_id and invoice_id = note.invoice_id)), 0)
         """,
     ).ignorable(),
+    db.step(
+      "rematch_advances",
+      "insert into to_rematch select distinct customer_id from advance_use on conflict do nothing",
+    ).ignorable(),
   ]
 }

@@ -1,6 +1,7 @@
 // Keeps balances and matches in step with the documents.
 import error
 import sql { Row }
+import tasks
 import server/db { Db, Tx }
 import ./access { Books }
 import ./settlement { Bill, Charge, Credit, Overpaid, Payment, Prepaid }
@@ -20,6 +21,25 @@ pub fn bring_up_to_date(edit tx: Tx, books: Books, invoice_ids: [Int]) {
   for id in touched { settle_invoice(edit tx, books, id) }
   support.rematch(edit tx, books)
 }
+
+// Brings up to date the books that a migration has listed, which would otherwise wait for their
+// next change. A customer for whom that fails stays listed for the next start.
+pub fn rematch_listed() {
+  for id in db.snapshot(tx => access.customers_to_rematch(edit tx)) {
+    attempt_for(id, () => db.transaction(tx => {
+      if access.take_to_rematch(edit tx, id) is some(books) { bring_up_to_date(edit tx, books, []) }
+    }))
+  }
+}
+
+// This runs outside any request, where a panic would otherwise keep the service from starting.
+fn attempt_for(customer_id: Int, work: concurrent fn() fails error.Error) {
+  tasks.isolated(() => work()) catch e {
+    Log.line("couldn't match customer {customer_id}'s books again: {e}")
+  }
+}
+
+// ## Advances
 
 data UseRow is Row { id: Int, advance_id: Int, invoice_id: Int, amount: Amount, withheld: Amount }
 data AdvanceRow is Row { id: Int, whole: Prepaid }
@@ -86,6 +106,8 @@ fn taxes_for_advances(edit tx: Tx, books: Books, invoice_ids: [Int]) -> List<Rup
   for row in credits { bills[row.invoice_id].credits.push(row.credit) }
   invoice_ids.map(id => bills[id].tax_due())
 }
+
+// ## Invoices
 
 // Reads all that an invoice's balance depends on.
 fn bill(edit tx: Tx, books: Books, invoice_id: Int) -> Bill {

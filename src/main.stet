@@ -15,15 +15,15 @@ import ./customers
 import ./database
 import ./deductions
 import ./invoices
+import ./ledger
 import ./rates
 import ./receipts
 import ./statements
-import ./support
 import ./years
 
 // Nothing is written but by an accountant, by a route for accounts, or by the matching at the
 // start.
-claim before Db.write inside db.change, support.rematch_listed {
+claim before Db.write inside db.change, ledger.rematch_listed {
   access.Keeper.admit returned _
     or access.Accountant.admit returned _
     or access.accounts called
@@ -70,7 +70,7 @@ fn main() {
 
   var opened = db.open_from_settings(db.all_read_committed())
   opened.migrate<database.Migrations>()
-  with Db = opened { support.rematch_listed() }
+  with Db = opened { ledger.rematch_listed() }
 
   cores.each(config.core_count(port), _ => {
     with Db = opened {

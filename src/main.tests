@@ -835,6 +835,39 @@ test "a lump that an earlier build missed is found at the start" {
   })
 }
 
+// Each invoice is for 500 and 90 of GST, and each advance withheld 100 of 1,000. Advance 1 left
+// invoice 1 expecting the 9 that it wasted on invoice 2. Invoices 3 and 4 each have a credit note
+// for 100, which came before the one's advance and after the other's.
+const split_by_earlier_rules: Sql = """
+  do $$ begin
+  insert into customer (name, tan) values ('Acme', 'MUMA12345B');
+  insert into invoice
+      (customer_id, number, issued_on, total, tax, cash, withheld, credits, open, tax_to_come)
+    values (1, '1', '2026-04-05', 590, 50, 369, 41, 0, 180, 9),
+      (1, '2', '2026-04-05', 590, 50, 531, 59, 0, 0, 0),
+      (1, '3', '2026-04-05', 590, 50, 410, 40, 100, 40, 0),
+      (1, '4', '2026-04-05', 590, 50, 405, 45, 100, 40, 0);
+  insert into invoice_line select 1, id, 1, 'Fees', '194J', 10, 500, 90 from invoice;
+  insert into credit_note (customer_id, invoice_id, line, number, issued_on, amount, gst)
+    select 1, id, 1, id, '2026-04-05', 100, 0 from invoice where id > 2;
+  insert into receipt (customer_id, reference, received_on, year, quarter)
+    select 1, n, '2026-04-01', '2026-27', 1 from generate_series(1, 3) n;
+  insert into payment (customer_id, receipt_id, cash, withheld)
+    select 1, id, 900, 100 from receipt order by id;
+  insert into advance_use (customer_id, invoice_id, advance_id, cash, withheld)
+    select 1, id, greatest(id - 1, 1), cash, withheld from invoice order by id;
+  end $$
+  """
+
+test "tax that an earlier build wasted is passed on at the start, and other splits stay" {
+  test_db.run(main, database.Migrations.steps[..19], inserts: [split_by_earlier_rules], () => {
+    acme = Customer { id: 1, accountant: hire("asha", "accountant").client }
+    expect [1, 2, 3, 4].map(id => acme.balance(id))
+      == ["360 50 0 180", "540 50 0 0", "410 40 100 40", "405 45 100 40"]
+    expect amounts(acme.get("/invoices/1"), ["tax_to_come"]) == "0"
+  })
+}
+
 // Three customers each withheld 1,000 and reported it by name, but the support is missing.
 const three_to_rematch: Sql = """
   do $$ begin

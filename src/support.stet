@@ -1,8 +1,6 @@
 // Keeps a record of which statement lines support which deductions. It's worked out afresh from all
 // of a customer's books after each change, so it never depends on the order of entry.
-import error
 import sql { Row }
-import tasks
 import time { Date }
 import server/db { Tx }
 import ./access { Books }
@@ -101,23 +99,6 @@ fn supports_for(
   }
 
   supports
-}
-
-// Matches the books that a migration has listed, which would otherwise wait for their next change.
-// A customer for whom that fails stays listed for the next start.
-pub fn rematch_listed() {
-  for id in db.snapshot(tx => access.customers_to_rematch(edit tx)) {
-    attempt_for(id, () => db.transaction(tx => {
-      if access.take_to_rematch(edit tx, id) is some(books) { rematch(edit tx, books) }
-    }))
-  }
-}
-
-// This runs outside any request, where a panic would otherwise keep the service from starting.
-fn attempt_for(customer_id: Int, work: concurrent fn() fails error.Error) {
-  tasks.isolated(() => work()) catch e {
-    Log.line("couldn't match customer {customer_id}'s books again: {e}")
-  }
 }
 
 data Stored is Row { id: Int, support: Support }
