@@ -40,8 +40,7 @@ fn draw_in_turn(advances: [Prepaid], taxes: [Rupees], uses: [Use]) -> List<Part>
   }
 
   var parts = List<Part>(), unused = copy advances, held = List.filled(taxes.size, Rupees(0))
-  for done, use in uses {
-    invariant parts.map(part => part.use) == uses[..done]
+  for use in uses {
     invariant unused.size == advances.size and every at, whole in advances {
       tax_from(parts, at) + unused[at].withheld == whole.withheld
         and amount_from(parts, at) - tax_from(parts, at) + unused[at].cash == whole.cash

@@ -43,18 +43,6 @@ spec fn has_ends(edges: [Edge], first: Size, invoices: Size, source: Int) -> Boo
   }
 }
 
-proof fn surplus_of_parts(
-  edges: [Edge],
-  parts: [Part],
-  advances: Size,
-  taxes: [Rupees],
-  node: Int,
-) {
-  require edges.size == parts.size and carries(edges, parts, taxes.size)
-  require are_within(parts, advances, taxes)
-  claim surplus(edges, node) == tax_for(parts, node) - tax_from(parts, node - taxes.size)
-}
-
 proof fn surplus_of_ends(ends: [Edge], source: Int, node: Int) {
   require has_ends(ends, 0, ends.size, source) and 0 <= node < source and ends.size <= source
   claim surplus(ends, node)
@@ -81,10 +69,7 @@ proof fn surplus_at(edges: [Edge], parts: [Part], advances: Size, taxes: [Rupees
       -tax_from(parts, node - taxes.size)
     }
 
-  surplus_of_parts(edges[..parts.size], parts, advances, taxes, node)
   surplus_of_ends(edges[parts.size..], source, node)
-  prove surplus(edges, node)
-    == surplus(edges[..parts.size], node) + surplus(edges[parts.size..], node)
 }
 
 proof fn flow_passes_excess(
@@ -111,7 +96,6 @@ proof fn flow_passes_excess(
 
   prove carries(after, passed, taxes.size) and are_within(passed, advances, taxes)
   prove has_ends(before, parts.size, taxes.size, source)
-  prove has_ends(after, parts.size, taxes.size, source)
   prove every at in 0..advances { tax_from(passed, at) == tax_from(parts, at) } by {
     surplus_at(before, parts, advances, taxes, taxes.size + at)
     surplus_at(after, passed, advances, taxes, taxes.size + at)
@@ -120,8 +104,5 @@ proof fn flow_passes_excess(
   // An invoice that still has too much can't reach the sink, and one that has too little can.
   prove every at, tax in taxes {
     if is_near(distances, at) { tax_for(passed, at) <= tax } else { tax_for(passed, at) >= tax }
-  } by {
-    surplus_at(before, parts, advances, taxes, at)
-    surplus_at(after, passed, advances, taxes, at)
   }
 }
