@@ -8,3 +8,6 @@ limits src/main.stet
   // One file says which rows a statement can reach. Plain SQL can reach any (stet doc POSTGRES).
   only src/access may use server/tables
   nobody may use db.unchecked
+
+  // These check no role, and main's claim lets off whatever lists the customers.
+  only src/ledger may use src/access.customers_to_rematch, src/access.take_to_rematch
