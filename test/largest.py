@@ -140,6 +140,40 @@ def run_overlapping_names(token):
         replaces = statement["id"]
 
 
+def run_shared_advance(token):
+    """Sets one advance against 1,000 invoices, and makes changes that split it again for them all."""
+    customer = call(token, "POST", "/customers", {"name": "Chola", "tan": "CHEC12345D"})
+    base = f"/customers/{customer['id']}"
+
+    def post(path, **body):
+        return call(token, "POST", base + path, body)
+
+    def bill(number, **line):
+        lines = [{"description": "Fees", **line}]
+        return post("/invoices", number=number, issued_on="2026-04-05", lines=lines)["id"]
+
+    def use(invoice, amount):
+        return post(f"/invoices/{invoice}/advances", reference="ADV", amount=amount)
+
+    def taxes_to_come():
+        return {each["tax_to_come"] for each in call(token, "GET", base + "/invoices")["items"]}
+
+    advance = {"section": "194J", "amount": 1000 * INVOICES, "cash": 900 * INVOICES}
+    post("/receipts", reference="ADV", received_on="2026-04-01", advance=advance)
+    ids = [bill(f"INV-{n}", section="194J", amount=1000) for n in range(INVOICES)]
+    timed("1,000 parts of an advance", lambda: [use(invoice, 500) for invoice in ids])
+    assert taxes_to_come() == {50}
+
+    # This invoice has no tax, so the others take all that's left of the advance's.
+    untaxed = bill("DUTY", amount=500 * INVOICES)
+    paid = timed("the rest, whose tax is passed on", lambda: use(untaxed, 500 * INVOICES))
+    assert paid["withheld"] == 0 and taxes_to_come() == {0}
+
+    path = f"{base}/invoices/{untaxed}/advances/{paid['advances'][0]['id']}"
+    timed("that part taken back", lambda: call(token, "DELETE", path))
+    assert taxes_to_come() == {50}
+
+
 with open("server.log", "w") as log:
     settings = {**os.environ, "ADMIN_TOKEN": ADMIN}
     server = subprocess.Popen([os.environ["PROGRAM"]], env=settings, stderr=log)
@@ -148,6 +182,7 @@ with open("server.log", "w") as log:
         accountant = open_office()
         run(accountant)
         run_overlapping_names(accountant)
+        run_shared_advance(accountant)
     finally:
         server.terminate()
         server.wait()
