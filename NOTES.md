@@ -1,13 +1,17 @@
 # Notes
 
 ## Open questions
+- **Should a line without names support withheld tax before it looks for a lump that includes unpaid invoices?** It doesn't, and such lumps turn up by chance. Of 60 drawn customers with ten paid and four unpaid invoices, whose one line was a rupee short, ten were shown with 7,000 to 25,000 unreported. Supporting withheld tax first would show one rupee. But when a customer does report an unpaid invoice in place of a paid one, it would hide the gap until that invoice is paid.
 - **Should a line with names support withheld tax before it waits for tax that's still to come?** It doesn't always, since both count as accounted for. Say that A withheld 100, unpaid B has 400 to come, and one line of 400 names both. It fits B exactly and waits for it, so A is unsupported. Rule 7 takes that line to fall short of the 500 that it names.
 - **May a manager tell how many documents other managers' customers have?** They can today. All customers' invoices, receipts, deductions, credit notes and statements take their ids from the same counters, so the gaps in a manager's own ids count the rest. They don't show whose those are, or any amount. Hiding that would change the ids that clients are given.
+- **Should a credit note lower the tax of money that came before it?** It doesn't, unless another payment follows it. A customer disputes 11,800 of an invoice of 1,18,000, withholds 9,000 on the rest, and gets the credit note after paying. Unless the receipt states that 9,000, they're taken to have withheld 10,000, so they're chased for 1,000 and owed 1,000. Likewise an invoice keeps the tax that it had from an advance, and the next invoice may expect that much more. Counting every credit note would mend those, but would erase real tax where the customer paid without knowing of it.
+- **Should a corrected rate reach an advance?** It doesn't, since an advance's section and amount aren't saved. If the table said 2% and the customer withheld 10%, the other 8% is expected on the final bill, until the receipt is taken off its invoices, deleted and entered again.
+- **How large can one customer's books get?** Every change matches all of their years again, and is refused with 500 if that takes over 10 s of CPU or 256 MiB. Each statement of 1,000 lines that have no names and fit nothing exactly adds about 0.15 s to every later change. Three statements of 2,000 lines that all name an invoice with 600 payments pass the limit on memory. Changes that queue for such a customer also hold up other callers. Closing old years would bound that, but a late report could then no longer reach them.
 
 ## Rules that must always hold
 1. Cash, withholding, credits and the open balance add up exactly to each invoice.
 2. An underpayment is never passed off as tax: a payment withholds no more than our rates allow, and no more than the customer kept back.
-3. Tax withheld on an advance is never expected again on the final bill, and no part of an advance is used twice.
+3. Tax withheld on an advance is never expected again on the final bill, and no part of an advance is used twice. Nor is it wasted on one invoice while another that could take it is still due tax.
 4. No reported rupee supports two deductions, and no deduction is documented for more than was withheld.
 5. A revised statement replaces its predecessor, reopening any deduction that it no longer supports.
 6. Only accountants change the books, and an account manager sees only their own customers.
@@ -23,11 +27,15 @@
 - What a customer withholds beyond the table is an underpayment and stays open, even if a statement reports it. To accept it, give the customer a rate of their own and refresh the invoice's rates.
 - A shortfall that's smaller than the tax counts as withholding, unless the payment states otherwise. If it's later paid in cash, it stops counting.
 - A credit note lowers the tax if it's dated no later than the first payment that states none. Stated tax is believed up to the invoice's tax before credit notes.
+- Credit notes dated up to an invoice's last payment come off its shortfall before any of that is taken for tax that no payment states. So a later payment can lower what an earlier one withheld.
 - Credit notes can't exceed their line's amount or its GST.
 - A credit note on an invoice that's already paid takes the open balance below zero, which means that the customer is owed money. Refunds aren't recorded.
 - Cash and advances can't exceed an invoice's total. Enter the excess of an overpayment as an advance.
 - An advance counts toward an invoice only once an accountant has set it against that invoice, which may be before or after the final payment. An invoice uses each advance at most once.
-- A part of an advance takes its share of the advance's tax, but no more than the invoice is due while the advance's cash lasts. That split stays as it was made.
+- A part of an advance takes its share of the advance's tax, but no more than the invoice is due while the advance's cash lasts. Parts are drawn in the order in which they were set against invoices.
+- Tax that an invoice isn't due goes to other invoices that share the advance and are due some, in exchange for their cash, and on through any other advances that they use.
+- Every change splits the advances again, so a refreshed rate, a deleted credit note or a part that's taken back can change other invoices' cash and tax. A credit note counts for that only if it was entered before an advance was last set against its invoice.
+- An advance that's short by more than its tax leaves no underpayment of its own. That shows on the invoices that it was meant for.
 - A deduction belongs to the financial year (April to March) in which the money was received, even if a statement of another year reports it.
 - Tax is documented whichever section the customer files it under, so statements are entered without sections.
 - An advance is on time only in its receipt's quarter.
@@ -35,10 +43,11 @@
 - A line that names nothing never supports a deduction whose invoice and receipt are both from later quarters.
 - The search for a lump tries every choice among 13 deductions. Among more, it's only sure to find one or two, or all but one or two.
 - Every change matches the customer's books again, so a later document can move a line that names nothing to another deduction.
-- When a new build changes the rules of matching, it matches the affected customers' books again before it serves. If that fails for a customer, it's logged, and left for their next change or the next start.
+- When a new build changes the rules of matching or of splitting advances, it brings the affected customers' books up to date before it serves. If that fails for a customer, it's logged, and left for their next change or the next start.
 - A statement may name documents that haven't been entered yet. That line stays unmatched until they are.
 - Ids follow the order of entry, and so does the order in which one day's deductions are listed.
 - Statements are never deleted. To withdraw one, revise it with no lines.
 - Invoice numbers, credit note numbers and receipt references are each unique within a customer, and are compared exactly. So a write that's sent twice gets 409, and there are no idempotency keys.
 - An invoice can be deleted once it has no payments, advances or credit notes, and a receipt once no invoice uses its advance. Nothing keeps a deleted document.
+- A request that's already under way can still finish after its token is revoked.
 - A request has at most 1 MiB, an invoice 1,000 lines, a receipt 1,000 payments and a statement 2,000 lines. An amount, an invoice or a statement is at most ten thousand crore rupees.

@@ -60,7 +60,7 @@ These are below `/customers/:id`:
 ## How statements are matched
 A line that names invoices or advances supports only those, and advances that those invoices use, in any quarter (basis `named`). Such lines are shared out together, across all of the customer's current statements, so that they account for as much tax as their names allow. Tax that waits for a named invoice's payment counts as accounted for, and shows as unmatched until then. Where the lines really fall short, which of their deductions stays unsupported is an inference.
 
-Any other line takes what they leave. It goes first to deductions that are on time in its quarter, which is any from the invoice's to the receipt's. Next it waits for tax that's still to come on unpaid invoices, and shows that as unmatched. Only then does it count as a late report of an earlier deduction. Deductions that add up to exactly the line are preferred (`exact`), even if some are late, and otherwise they're filled in order (`oldest_first`). Both are inferences, so name the invoices when you know them.
+Any other line takes what they leave. It goes first to deductions that are on time in its quarter, which is any from the invoice's to the receipt's. Next it waits for tax that's still to come on unpaid invoices, and shows that as unmatched. Only then does it count as a late report of an earlier deduction. Deductions that add up to exactly the line are preferred (`exact`), even if some are late or still to come, and otherwise they're filled in order (`oldest_first`). Both are inferences, so name the invoices when you know them.
 
 ## What's proved, and what's tested
 The proofs cover the calls that return, so they don't rule out a request that panics or runs out of time. They can't see what SQL does, so they stop at the rows that are loaded and the values that are sent to be saved.
@@ -71,7 +71,11 @@ Proved of an invoice, given its documents with the payments in order:
 - What payments withhold, with what's still to come, is at most the tax that the invoice's advances left over. Cash and withholding never exceed the invoice.
 - Each payment withholds exactly what NOTES.md says, with or without credit notes and stated tax, and the rest of the tax is still to come, up to the open balance.
 - If no credit note is dated after a payment, and some payment states no tax, a customer who keeps back only the credit notes and the tax on what's left owes nothing. One who keeps back more, and states no tax, owes exactly the difference.
-- A part of an advance comes to exactly the amount asked for, and takes no more cash or tax than is left. It takes its share of the tax to the nearest paisa, or less only if that covers the tax that's due. It takes more than is due only once the cash has run out.
+
+Proved of advances, given their uses and each invoice's tax:
+- Each part comes to exactly the amount asked for, and no advance gives more cash or tax than it has.
+- No advance gives tax to an invoice that has more than it's due while it gives cash to one that has less.
+- When a part is first drawn, it takes its share of the tax that's left to the nearest paisa, or less only if that covers the tax that's due. It takes more than is due only once the cash has run out. That the final split differs from that only by passing on an excess is only tested.
 
 Proved of matching, given the lines and the deductions:
 - No line supports more than it reports, and no deduction is supported for more than was withheld.
@@ -82,7 +86,7 @@ Proved of matching, given the lines and the deductions:
 The second and the last of those are also proved from the loaded rows to the supports that are to be saved. For the other two, that conversion is only tested.
 
 Proved of requests:
-- Each of the ten routes that change a customer's documents succeeds only if it has matched the books again, and written nothing since. A new route has to claim that too.
+- Each of the ten routes that change a customer's documents succeeds only if it has matched the books again, and written nothing since. A new route has to claim that too. That it settled the right invoices first is only tested.
 - A statement is matched after its predecessor has been retired. The supports to save are worked out from the lines that are then loaded, and from no earlier support, so a deduction that none of those may support has none. The rows picked to delete and to add are just the difference, and `reopened` lists just what was lost between a reading before that and one after. The SQL that retires the predecessor, loads only current lines and saves the rows is only tested, though the database refuses a support from a replaced statement.
 - Nothing is written unless the caller's role was checked to be an accountant's. That covers new routes too, and leaves out migrations, the matching at the start, and a request that takes the table of accounts. That only the admin can do that is tested.
 
@@ -90,6 +94,7 @@ Checked by the database at each commit: an invoice adds up and agrees with its d
 
 Only tested:
 - Which of the allowed deductions a line goes to: lumps, on time before late, and the first choice of lines with names. So is that lines without names together support as much as they could.
+- That an advance's excess tax is passed on through a chain of advances, and that corrected books are split as if they had been right from the start. Both are tried on drawn books.
 - That the order of entry doesn't matter. Drawn books, with ties in dates and amounts, are entered in two orders.
 - Loading, saving and the reports. A plain model with credit notes, stated tax, lines with names and two years is compared with the server after each generated action.
 - Signing in, and who may read what. A manager's replies are compared byte for byte with and without another manager's customer's books, except that gaps in ids are hidden first (see NOTES.md).

@@ -247,7 +247,7 @@ pub Migrations is db.Schema {
         """,
     ),
 
-    // When the rules of matching change, list here the customers whose supports may be out of date.
+    // When the rules of matching or splitting change, list the customers who may be out of date.
     db.step(
       "rematch_named_lines",
       """
