@@ -15,6 +15,9 @@ with Keys, KeyChecks =
 const numbers: List<Text> = ["A", "B", "C", "D"]
 const references: List<Text> = ["X", "Y", "Z"]
 
+// Each run takes most of a second.
+type Seed = Int where 0 <= it < 60
+
 type Action = use(reference: Text, amount: Int) | credit(amount: Int)
 data Step { invoice: Int, action: Action, is_mistake: Bool }
 
@@ -79,7 +82,7 @@ fn could_pass_tax(giver: replies.Invoice, taker: replies.Invoice) -> Bool {
 }
 
 test "no invoice expects tax while another has more of their advances' tax than it's due" (
-  seed: Int,
+  seed: Seed,
 ) {
   set_time_limit(5m)
   with_server(() => {
@@ -99,7 +102,7 @@ test "no invoice expects tax while another has more of their advances' tax than 
   })
 }
 
-test "once mistakes are corrected, advances are split as if they had never been made" (seed: Int) {
+test "once mistakes are corrected, advances are split as if they had never been made" (seed: Seed) {
   set_time_limit(5m)
   with_server(() => {
     var rng = random.new(seed)

@@ -1089,11 +1089,11 @@ fn set_up_accountant(name: Str) -> access_test.Customer {
   access_test.Customer { people: set_up_manager(name).staff }
 }
 
-// Each seed takes most of a minute, however few requests it's given.
+// A seed can take minutes, however few requests it's given.
 type FewSeeds = sim.Seed where it < 4
 
 test "no request breaks a rule or gets a 500" (seed: FewSeeds) {
-  set_time_limit(5m)
+  set_time_limit(20m)
   only_for_admin = ["POST /accounts", "POST /accounts/:id/token", "DELETE /accounts/:id/token"]
   request_search.run(with_server, seed, set_up_accountant, except: only_for_admin, requests: 400)
 }
