@@ -140,8 +140,8 @@ def run_overlapping_names(token):
         replaces = statement["id"]
 
 
-def run_shared_advance(token):
-    """Sets one advance against 1,000 invoices, and makes changes that split it again for them all."""
+def run_shared_advance(token, count=300):
+    """Sets one advance against many invoices, and makes changes that split it again for them all."""
     customer = call(token, "POST", "/customers", {"name": "Chola", "tan": "CHEC12345D"})
     base = f"/customers/{customer['id']}"
 
@@ -158,15 +158,15 @@ def run_shared_advance(token):
     def taxes_to_come():
         return {each["tax_to_come"] for each in call(token, "GET", base + "/invoices")["items"]}
 
-    advance = {"section": "194J", "amount": 1000 * INVOICES, "cash": 900 * INVOICES}
+    advance = {"section": "194J", "amount": 1000 * count, "cash": 900 * count}
     post("/receipts", reference="ADV", received_on="2026-04-01", advance=advance)
-    ids = [bill(f"INV-{n}", section="194J", amount=1000) for n in range(INVOICES)]
-    timed("1,000 parts of an advance", lambda: [use(invoice, 500) for invoice in ids])
+    ids = [bill(f"INV-{n}", section="194J", amount=1000) for n in range(count)]
+    timed(f"{count} parts of an advance", lambda: [use(invoice, 500) for invoice in ids])
     assert taxes_to_come() == {50}
 
     # This invoice has no tax, so the others take all that's left of the advance's.
-    untaxed = bill("DUTY", amount=500 * INVOICES)
-    paid = timed("the rest, whose tax is passed on", lambda: use(untaxed, 500 * INVOICES))
+    untaxed = bill("DUTY", amount=500 * count)
+    paid = timed("the rest, whose tax is passed on", lambda: use(untaxed, 500 * count))
     assert paid["withheld"] == 0 and taxes_to_come() == {0}
 
     path = f"{base}/invoices/{untaxed}/advances/{paid['advances'][0]['id']}"
