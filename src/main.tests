@@ -12,6 +12,7 @@ import server/scenarios {
 }
 import server/test_db
 import server/two_worlds
+import ./values { Rupees }
 
 with scenarios
 
@@ -78,16 +79,16 @@ pub fn added(reply: Reply) -> Int {
 
 // Enters an invoice for a fee under 194J, with 18% GST, and returns its id.
 pub fn Customer.bill(self, number: Str, on: Str, fee: Int = 100_000) -> Int {
-  line = "\{'description':'Fees','section':'194J','amount':{fee},'gst':{fee * 18 / 100}}"
+  line = "\{'description':'Fees','section':'194J','amount':{fee},'gst':{Rupees.units(fee * 18)}}"
   added(@post("/invoices", "\{'number':'{number}','issued_on':'{on}','lines':[{line}]}"))
 }
 
-fn Customer.try_to_pay(self, reference: Str, on: Str, invoice: Str, cash: Int) -> Reply {
+fn Customer.try_to_pay(self, reference: Str, on: Str, invoice: Str, cash: Rupees) -> Reply {
   payment = "\{'invoice':'{invoice}','cash':{cash}}"
   @post("/receipts", "\{'reference':'{reference}','received_on':'{on}','payments':[{payment}]}")
 }
 
-pub fn Customer.pay(self, reference: Str, on: Str, invoice: Str, cash: Int) {
+pub fn Customer.pay(self, reference: Str, on: Str, invoice: Str, cash: Rupees) {
   _ = added(@try_to_pay(reference, on, invoice, cash))
 }
 
@@ -465,7 +466,7 @@ test "a customer has one statement for each quarter" {
 fn Customer.pay_three(self) {
   for (number, fee) in [("A", 10_000), ("B", 20_000), ("C", 40_000)] {
     _ = @bill(number, "2026-04-05", fee)
-    @pay("R-{number}", "2026-05-10", number, fee * 108 / 100)
+    @pay("R-{number}", "2026-05-10", number, Rupees.units(fee * 108))
   }
 }
 
@@ -680,7 +681,7 @@ fn Customer.pay_in_halves(self, is_last_first: Bool = false) {
     ("R-C", "2026-08-05", "C", 43_200),
   ]
   if is_last_first { receipts.reverse() }
-  for (reference, on, invoice, cash) in receipts { @pay(reference, on, invoice, cash) }
+  for (reference, on, invoice, cash) in receipts { @pay(reference, on, invoice, Rupees(cash)) }
 }
 
 const a_with_b: Str = `{'tax':8000,'invoices':['A','B']}`
@@ -757,7 +758,7 @@ test "overlapping lines share an invoice that's under two sections" {
     ] {
       body = "\{'number':'{number}','issued_on':'2026-04-0{day}','lines':[{lines}]}"
       _ = added(acme.post("/invoices", body))
-      acme.pay("R-{number}", "2026-05-0{day}", number, cash)
+      acme.pay("R-{number}", "2026-05-0{day}", number, Rupees(cash))
     }
 
     _ = added(acme.file(1, `{'tax':8000,'invoices':['A','B']},{'tax':6000,'invoices':['A','C']}`))
@@ -940,6 +941,70 @@ test "a customer whose matching fails at the start stays listed, and holds up no
     kill()
     start_serving()
     expect asha.get("/unsupported").int_at("items.size") == 0 and still_listed().is_empty()
+  })
+}
+
+// ## Waiting for tax that's still to come
+
+// A and B withheld 5,000 and 7,000. C and D are unpaid, with 4,321 and 2,678 to come, so with A's
+// they happen to make 11,999. Returns the statement that reports that.
+fn Customer.report_a_rupee_short(self) -> Int {
+  _ = @bill("A", "2026-04-05", 50_000)
+  _ = @bill("B", "2026-04-20", 70_000)
+  _ = @bill("C", "2026-06-10", 43_210)
+  _ = @bill("D", "2026-06-20", 26_780)
+  @pay("R-A", "2026-05-05", "A", 54_000)
+  @pay("R-B", "2026-05-20", "B", 75_600)
+  added(@file(1, `{'tax':11999}`))
+}
+
+fn Customer.unmatched(self, statement: Int, line: Int = 0) -> Text {
+  amounts(@get("/statements/{statement}"), ["unmatched"], "lines.{line}.")
+}
+
+test "a line that's a rupee short leaves one rupee unreported, whatever is unpaid" {
+  with_customer(acme => {
+    id = acme.report_a_rupee_short()
+    expect acme.unsupported() == ["R-B 1 unreported"]
+    expect acme.shares(id) == ["A 5000 oldest_first", "B 6999 oldest_first"]
+    expect acme.unmatched(id) == "0"
+  })
+}
+
+test "a line waits if it's exactly one invoice's tax to come, or leaves nothing unsupported" {
+  with_customer(acme => {
+    two = added(acme.revise(acme.report_a_rupee_short(), 1, `{'tax':5000},{'tax':4321}`))
+    expect acme.shares(two) == ["A 5000 exact"] and acme.unmatched(two, line: 1) == "4321"
+    expect acme.unsupported() == ["R-B 7000 unreported"]
+
+    one = added(acme.revise(two, 1, `{'tax':18999}`))
+    expect acme.shares(one) == ["A 5000 exact", "B 7000 exact"] and acme.unmatched(one) == "6999"
+    expect acme.unsupported().is_empty()
+  })
+}
+
+test "a lump that has unpaid invoices in place of a paid one shows the gap once they're paid" {
+  with_customer(acme => {
+    id = acme.report_a_rupee_short()
+    acme.pay("R-C", "2026-07-10", "C", 46_666.80)
+    acme.pay("R-D", "2026-07-20", "D", 28_922.40)
+    expect acme.shares(id) == ["A 5000 exact", "C 4321 exact", "D 2678 exact"]
+    expect acme.unsupported() == ["R-B 7000 unreported"]
+  })
+}
+
+test "a lump waits for an unpaid invoice before it's taken for a late report" {
+  with_customer(acme => {
+    for (number, month) in [("A", 4), ("B", 7), ("C", 8), ("D", 9)] {
+      _ = acme.bill(number, "2026-0{month}-05")
+      if number != "D" {
+        acme.pay("R-{number}", "2026-0{month + 1}-05", number, 108_000)
+      }
+    }
+
+    _ = added(acme.file(1, ""))
+    expect acme.unmatched(added(acme.file(2, `{'tax':30000}`))) == "10000"
+    expect acme.unsupported() == ["R-A 10000 unreported"]
   })
 }
 
