@@ -52,6 +52,16 @@ spec fn is_exhausted(tally: Tally, at: Int, line: Line, deductions: [Deduction])
   }
 }
 
+pub spec fn is_on_time(deduction: Deduction, quarter: Int) -> Bool {
+  deduction.last is some(last) and deduction.first <= quarter <= last
+}
+
+spec fn is_quarter_supported(tally: Tally, quarter: Int, deductions: [Deduction]) -> Bool {
+  every at, deduction in deductions {
+    not is_on_time(deduction, quarter) or tally.unsupported.get(at) == some(Rupees(0))
+  }
+}
+
 // One of the ways in which the lines with names could be shared out.
 spec fn is_sharing(shares: [Match], lines: [Line], deductions: [Deduction]) -> Bool {
   every share in shares {
@@ -114,6 +124,16 @@ pub fn match_up(lines: [Line], deductions: [Deduction]) -> Tally {
 
   // A line has tax left over only if there's nothing more that it may support.
   claim every at, line in lines { is_exhausted(result, at, line, deductions) }
+
+  // A line without names waits only once its quarter's own deductions are supported, unless it's
+  // exactly the tax that it waits for.
+  claim every each in result.matches {
+    spec (line, deduction) = (lines[each.line], deductions[each.deduction])
+    not is_nameless(line)
+      or deduction.last is not none
+      or deduction.amount == line.tax
+      or is_quarter_supported(result, line.quarter, deductions)
+  }
 
   var tally = match_named(lines, deductions)
   proof fullest_leaves_no_gap(tally, lines, deductions)

@@ -274,3 +274,45 @@ test "a customer who reports every rupee by name is never chased" (seed: Int) {
   tally = match_up(lines, deductions)
   expect tally.unsupported.sum() == 0 and tally.unmatched.sum() == 0
 }
+
+// ## Waiting for tax that's still to come
+
+// One line's tax that supports nothing, as its statement shows it.
+fn shown_unmatched(tally: Tally, line: Int, deductions: [Deduction]) -> Rupees {
+  tally.reported[line]
+    - tally.matches
+      .filter(each => each.line == line and deductions[each.deduction].last is not none)
+      .sum(each => each.amount)
+}
+
+test "a line without names waits while its quarter is short only if it's one invoice's tax" (
+  seed: Int,
+) {
+  with_drawn_books(seed, (drawn, deductions) => {
+    lines =
+      drawn[..drawn.size / 2] + drawn[drawn.size / 2..].map(each => line(each.quarter, each.tax))
+    tally = match_up(lines, deductions)
+    expect Set.of(tally.matches.map(each => (each.line, each.deduction))).size == tally.matches.size
+
+    for at, Line { quarter, tax, invoices, advances } in lines {
+      if invoices.size + advances.size > 0 or shown_unmatched(tally, at, deductions) == 0 {
+        continue
+      }
+
+      if deductions.any(each => each.last is none and each.amount == tax) { continue }
+      for position, Deduction { first, last, .. } in deductions {
+        if last is some(end) and first <= quarter <= end { expect tally.unsupported[position] == 0 }
+      }
+    }
+  })
+}
+
+test "a customer who reports a rupee too little is chased for a rupee" (seed: Int) {
+  var rng = random.new(seed)
+  own = List.filled_by(1 + rng.below(12), at => paid("P{at}", Rupees(1 + rng.below(2000))))
+  tax = own.sum(each => each.amount) - 1
+  to_come = List
+    .filled_by(rng.below(6), at => unpaid("U{at}", Rupees(1 + rng.below(2000)), first: 1))
+    .filter(each => each.amount != tax)
+  expect unsupported([line(1, tax)], own + to_come)[..own.size].sum() == 1
+}

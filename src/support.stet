@@ -62,6 +62,17 @@ fn supports_for(
     }
   }
 
+  // Nobody is chased for a deduction that's on time while its quarter's line without names has tax
+  // unmatched, unless that line is exactly one unpaid invoice's tax to come.
+  claim every line in lines {
+    every row in paid {
+      not (is_nameless(line) and is_on_time_in(line.quarter, row))
+        or total(result, support => support.payment_id == row.id) >= row.withheld
+        or total(result, support => is_from(support, line)) >= line.tax
+        or any invoice in unpaid { may_wait_for(line, invoice) and invoice.tax_to_come == line.tax }
+    }
+  }
+
   reported = lines.map(row => row.to_line())
   deductions = paid.map(row => row.deduction()) + unpaid.map(row => row.deduction())
   tally = matching.match_up(reported, deductions)
@@ -224,10 +235,23 @@ spec fn is_by_end_of(day: Date, quarter: Quarter) -> Bool {
   day.year * 12 + day.month <= quarter.year.starts_in * 12 + 3 + quarter.quarter * 3
 }
 
+spec fn has_begun_by(quarter: Quarter, row: PaidRow) -> Bool {
+  is_by_end_of(row.received_on, quarter)
+    or (row.issued_on is some(day) and is_by_end_of(day, quarter))
+}
+
+// The quarter is from the invoice's to the receipt's.
+spec fn is_on_time_in(quarter: Quarter, row: PaidRow) -> Bool {
+  has_begun_by(quarter, row)
+    and row.received_on.year * 12 + row.received_on.month
+      > quarter.year.starts_in * 12 + quarter.quarter * 3
+}
+
+spec fn is_nameless(line: LineRow) -> Bool { line.invoices.is_empty() and line.advances.is_empty() }
+
 spec fn allows(line: LineRow, row: PaidRow) -> Bool {
-  if line.invoices.is_empty() and line.advances.is_empty() {
-    is_by_end_of(row.received_on, line.quarter)
-      or (row.issued_on is some(day) and is_by_end_of(day, line.quarter))
+  if is_nameless(line) {
+    has_begun_by(line.quarter, row)
   } else if row.invoice is some(number) {
     line.invoices.has(number)
   } else {
@@ -236,7 +260,7 @@ spec fn allows(line: LineRow, row: PaidRow) -> Bool {
 }
 
 spec fn may_wait_for(line: LineRow, invoice: UnpaidRow) -> Bool {
-  if line.invoices.is_empty() and line.advances.is_empty() {
+  if is_nameless(line) {
     is_by_end_of(invoice.issued_on, line.quarter)
   } else {
     line.invoices.has(invoice.number)
