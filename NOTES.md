@@ -1,7 +1,6 @@
 # Notes
 
 ## Open questions
-- **Should a line without names support withheld tax before it looks for a lump that includes unpaid invoices?** It doesn't, and such lumps turn up by chance. Of 60 drawn customers with ten paid and four unpaid invoices, whose one line was a rupee short, ten were shown with 7,000 to 25,000 unreported. Supporting withheld tax first would show one rupee. But when a customer does report an unpaid invoice in place of a paid one, it would hide the gap until that invoice is paid.
 - **Should a line with names support withheld tax before it waits for tax that's still to come?** It doesn't always, since both count as accounted for. Say that A withheld 100, unpaid B has 400 to come, and one line of 400 names both. It fits B exactly and waits for it, so A is unsupported. Rule 7 takes that line to fall short of the 500 that it names.
 - **May a manager tell how many documents other managers' customers have?** They can today. All customers' invoices, receipts, deductions, credit notes and statements take their ids from the same counters, so the gaps in a manager's own ids count the rest. They don't show whose those are, or any amount. Hiding that would change the ids that clients are given.
 - **Should a credit note lower the tax of money that came before it?** It doesn't, unless another payment follows it. A customer disputes 11,800 of an invoice of 1,18,000, withholds 9,000 on the rest, and gets the credit note after paying. Unless the receipt states that 9,000, they're taken to have withheld 10,000, so they're chased for 1,000 and owed 1,000. Likewise an invoice keeps the tax that it had from an advance, and the next invoice may expect that much more. Counting every credit note would mend those, but would erase real tax where the customer paid without knowing of it.
@@ -18,6 +17,7 @@
 7. Lines with names together account for as much tax as their names allow. So if they can be shared out to cover every deduction that they name, counting tax that's still to come, none of those is unsupported.
 8. A line with names supports only what they allow.
 9. The answer doesn't depend on the order in which statements and receipts were entered.
+10. No line without names has tax unmatched while a deduction that's on time in its quarter is unsupported, unless the line is exactly one unpaid invoice's tax to come.
 
 ## Other rules
 - One deployment serves one supplier.
@@ -41,6 +41,8 @@
 - An advance is on time only in its receipt's quarter.
 - A line with names first takes deductions that add up to it exactly, or else fills them in order, and lines with less of a choice go first. That choice is changed only to account for more, and never so that a deduction loses support. What's gained goes to withheld tax before tax that's still to come.
 - A line that names nothing never supports a deduction whose invoice and receipt are both from later quarters.
+- For rule 10, the line has to be all of that invoice's `tax_to_come`, and not just what other lines leave of it.
+- A lump may wait for unpaid invoices if its quarter's lines, between them, support all that's on time. If they wouldn't, each takes the first of these that fits: one unpaid invoice, a lump with all that's on time, and a lump with no unpaid invoice. Failing those, it's filled in order.
 - The search for a lump tries every choice among 13 deductions. Among more, it's only sure to find one or two, or all but one or two.
 - Every change matches the customer's books again, so a later document can move a line that names nothing to another deduction.
 - When a new build changes the rules of matching or of splitting advances, it brings the affected customers' books up to date before it serves. If that fails for a customer, it's logged, and left for their next change or the next start.

@@ -62,6 +62,8 @@ A line that names invoices or advances supports only those, and advances that th
 
 Any other line takes what they leave. It goes first to deductions that are on time in its quarter, which is any from the invoice's to the receipt's. Next it waits for tax that's still to come on unpaid invoices, and shows that as unmatched. Only then does it count as a late report of an earlier deduction. Deductions that add up to exactly the line are preferred (`exact`), even if some are late or still to come, and otherwise they're filled in order (`oldest_first`). Both are inferences, so name the invoices when you know them.
 
+Such a line doesn't wait while a deduction that's on time in its quarter is unsupported, unless it's exactly one unpaid invoice's tax to come. That has a limit: if a lump really has unpaid invoices in place of a paid one, the gap shows only once they're paid.
+
 ## What's proved, and what's tested
 The proofs cover the calls that return, so they don't rule out a request that panics or runs out of time. They can't see what SQL does, so they stop at the rows that are loaded and the values that are sent to be saved.
 
@@ -82,8 +84,9 @@ Proved of matching, given the lines and the deductions:
 - A line with names supports only what they allow. Any other line never supports a deduction whose invoice and receipt are both from later quarters.
 - No other way of sharing out the lines with names accounts for more tax. If some way covers all that they name, counting tax that's still to come, none of that is unsupported.
 - No deduction is left unsupported while a line that may support it has tax to spare, unless that line may be waiting for tax that's still to come.
+- A line without names has no tax unmatched while a deduction that's on time in its quarter is unsupported, unless it's exactly one unpaid invoice's tax to come. That such a line does wait is only tested.
 
-The second and the last of those are also proved from the loaded rows to the supports that are to be saved. For the other two, that conversion is only tested.
+The second and the last two of those are also proved from the loaded rows to the supports that are to be saved. For the other two, that conversion is only tested.
 
 Proved of requests:
 - Each of the ten routes that change a customer's documents succeeds only if it has matched the books again, and written nothing since. A new route has to claim that too. That it settled the right invoices first is only tested.
@@ -93,7 +96,7 @@ Proved of requests:
 Checked by the database at each commit: an invoice adds up and agrees with its documents, no advance, line or deduction is used beyond its amount, and a replaced statement supports nothing.
 
 Only tested:
-- Which of the allowed deductions a line goes to: lumps, on time before late, and the first choice of lines with names. So is that lines without names together support as much as they could.
+- Which of the allowed deductions a line goes to: lumps, on time before late, waiting before a late report, and the first choice of lines with names. So is that lines without names together support as much as they could.
 - That an advance's excess tax is passed on through a chain of advances, and that corrected books are split as if they had been right from the start. Both are tried on drawn books.
 - That the order of entry doesn't matter. Drawn books, with ties in dates and amounts, are entered in two orders.
 - Loading, saving and the reports. A plain model with credit notes, stated tax, lines with names and two years is compared with the server after each generated action.

@@ -283,5 +283,13 @@ pub Migrations is db.Schema {
       "rematch_advances",
       "insert into to_rematch select distinct customer_id from advance_use on conflict do nothing",
     ).ignorable(),
+    db.step(
+      "rematch_waiting_lines",
+      """
+        insert into to_rematch select distinct customer_id from statement_line
+          where cardinality(invoices) + cardinality(advances) = 0
+          on conflict do nothing
+        """,
+    ).ignorable(),
   ]
 }

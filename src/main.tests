@@ -1008,6 +1008,34 @@ test "a lump waits for an unpaid invoice before it's taken for a late report" {
   })
 }
 
+// The books of `report_a_rupee_short`, without GST, with the line waiting for C and D.
+const waited_too_soon: Sql = """
+  do $$ begin
+  insert into customer (name, tan) values ('Acme', 'MUMA12345B');
+  insert into invoice (customer_id, number, issued_on, total, tax, cash, withheld, open, tax_to_come)
+    values (1, 'A', '2026-04-05', 50000, 5000, 45000, 5000, 0, 0),
+      (1, 'B', '2026-04-20', 70000, 7000, 63000, 7000, 0, 0),
+      (1, 'C', '2026-06-10', 43210, 4321, 0, 0, 43210, 4321),
+      (1, 'D', '2026-06-20', 26780, 2678, 0, 0, 26780, 2678);
+  insert into invoice_line select 1, id, 1, 'Fees', '194J', 10, total, 0 from invoice;
+  insert into receipt (customer_id, reference, received_on, year, quarter)
+    values (1, 'R', '2026-05-20', '2026-27', 1);
+  insert into payment (customer_id, receipt_id, invoice_id, cash, withheld)
+    select 1, 1, id, cash, withheld from invoice where cash > 0 order by id;
+  insert into statement (customer_id, year, quarter) values (1, '2026-27', 1);
+  insert into statement_line values (1, 1, 1, 11999, array[]::text[], array[]::text[]);
+  insert into support (customer_id, statement_id, line, payment_id, amount, basis)
+    values (1, 1, 1, 1, 5000, 'exact');
+  end $$
+  """
+
+test "a line that an earlier build left waiting supports its quarter from the start" {
+  test_db.run(main, database.Migrations.steps[..21], inserts: [waited_too_soon], () => {
+    acme = Customer { id: 1, accountant: hire("asha", "accountant").client }
+    expect acme.unsupported() == ["R 1 unreported"]
+  })
+}
+
 // ## Corrections
 
 test "each document can be taken back, once nothing rests on it" {

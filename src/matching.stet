@@ -52,7 +52,7 @@ spec fn is_exhausted(tally: Tally, at: Int, line: Line, deductions: [Deduction])
   }
 }
 
-pub spec fn is_on_time(deduction: Deduction, quarter: Int) -> Bool {
+spec fn is_on_time(deduction: Deduction, quarter: Int) -> Bool {
   deduction.last is some(last) and deduction.first <= quarter <= last
 }
 
@@ -145,7 +145,9 @@ pub fn match_up(lines: [Line], deductions: [Deduction]) -> Tally {
     fullest_covers(tally.matches, other, lines, deductions)
   }
 
+  spec named = tally
   match_nameless(edit tally, lines, deductions)
+  proof named_stay(named, tally, lines, deductions)
   tally
 }
 
@@ -155,6 +157,10 @@ fn match_nameless(edit tally: Tally, lines: [Line], deductions: [Deduction]) {
   claim are_inferred(tally.added_since(old tally), lines, deductions)
   claim every at, line in lines {
     not is_nameless(line) or is_exhausted(tally, at, line, deductions)
+  }
+
+  claim every each in tally.added_since(old tally) {
+    may_wait(tally, each, lines[each.line].quarter, deductions)
   }
 
   var by_quarter = Map<Int, List<Int>>()
@@ -172,6 +178,10 @@ fn match_nameless(edit tally: Tally, lines: [Line], deductions: [Deduction]) {
         or is_exhausted(tally, at, line, deductions)
     }
 
+    invariant every each in tally.added_since(old tally) {
+      may_wait(tally, each, lines[each.line].quarter, deductions)
+    }
+
     match_quarter(edit tally, by_quarter[quarter], quarter, deductions)
   }
 }
@@ -179,7 +189,7 @@ fn match_nameless(edit tally: Tally, lines: [Line], deductions: [Deduction]) {
 // A line that names nothing goes first to its own quarter's deductions. Only what's left over is
 // taken for a late report, or one quarter's report would hide what the last one left out.
 fn match_quarter(edit tally: Tally, lines: [Int], quarter: Int, deductions: [Deduction]) {
-  proved require tally.withheld.size == deductions.size
+  proved require tally.withheld == deductions.map(deduction => deduction.amount)
   claim tally.follows(old tally)
   claim every each in tally.added_since(old tally) {
     lines.has(each.line) and deductions[each.deduction].first <= quarter and each.basis != :named
@@ -191,36 +201,122 @@ fn match_quarter(edit tally: Tally, lines: [Int], quarter: Int, deductions: [Ded
     }
   }
 
+  claim every each in tally.added_since(old tally) { may_wait(tally, each, quarter, deductions) }
+
   waiting = List.filled_by(deductions.size, at => at).filter(at => tally.unsupported[at] > 0)
   on_time = waiting.filter(at => deductions[at].timing(quarter) == :on_time)
-  all = on_time
-    + waiting.filter(at => deductions[at].timing(quarter) == :unpaid)
-    + waiting.filter(at => deductions[at].timing(quarter) == :late)
+  unpaid = waiting.filter(at => deductions[at].timing(quarter) == :unpaid)
+  late = waiting.filter(at => deductions[at].timing(quarter) == :late)
 
   // Every line has its turn at better evidence before any falls back on worse.
   for line in lines {
-    invariant has_inferred(old tally, tally, lines, all)
+    invariant has_inferred(old tally, tally, lines, on_time)
 
     support_equal(edit tally, line, on_time)
   }
 
-  for line in lines {
-    invariant has_inferred(old tally, tally, lines, all)
+  support_lumps(edit tally, lines, on_time)
+  spec before = tally
+  support_beyond_quarter(edit tally, lines, on_time, unpaid, late)
+  prove every at in on_time + late { deductions[at].last is not none }
+  prove every each in before.added_since(old tally) { deductions[each.deduction].last is not none }
+  prove tally.added_since(old tally) == before.added_since(old tally) + tally.added_since(before)
+  prove every at, deduction in deductions {
+    not is_on_time(deduction, quarter) or on_time.has(at) or tally.unsupported[at] == 0
+  }
 
-    support_lump(edit tally, line, on_time, :exact)
+  prove if every at in on_time { tally.unsupported.get(at) == some(Rupees(0)) } {
+    is_quarter_supported(tally, quarter, deductions)
+  }
+}
+
+// ## Ways to spend what's left of a quarter's lines
+
+// Unpaid invoices often make up a lump by chance, so one may wait for them only if all that's on
+// time ends up supported. That can depend on any of the lines, so the lumps are tried out first.
+fn support_beyond_quarter(
+  edit tally: Tally,
+  lines: [Int],
+  on_time: [Int],
+  unpaid: [Int],
+  late: [Int],
+) {
+  claim has_inferred(old tally, tally, lines, on_time + unpaid + late)
+  claim every line in lines { is_spent(tally, line, on_time + unpaid + late) }
+  claim is_in_turn(old tally, tally, on_time, on_time + late)
+
+  var tried = copy tally
+  support_lumps(edit tried, lines, on_time + unpaid + late)
+  support_oldest_first(edit tried, lines, on_time, unpaid + late)
+
+  to_come = Set.of(unpaid)
+  waits_for_lump = tried.matches[tally.matches.size..].any(
+    each => to_come.has(each.deduction)
+      and tried.withheld[each.deduction] != tried.reported[each.line]
+  )
+  if waits_for_lump and on_time.any(at => tried.unsupported[at] > 0) {
+    support_lumps_in_turn(edit tally, lines, on_time, unpaid, late)
+    support_oldest_first(edit tally, lines, on_time, unpaid + late)
+  } else {
+    tally = tried
+  }
+}
+
+fn support_lumps(edit tally: Tally, lines: [Int], candidates: [Int]) {
+  claim has_inferred(old tally, tally, lines, candidates)
+
+  for line in lines {
+    invariant has_inferred(old tally, tally, lines, candidates)
+
+    support_lump(edit tally, line, candidates, :exact)
+  }
+}
+
+// A lump here is one invoice's tax to come, or has all that's on time, or has nothing to wait for.
+fn support_lumps_in_turn(
+  edit tally: Tally,
+  lines: [Int],
+  on_time: [Int],
+  unpaid: [Int],
+  late: [Int],
+) {
+  claim has_inferred(old tally, tally, lines, on_time + unpaid + late)
+  claim is_in_turn(old tally, tally, on_time, on_time + late)
+
+  for line in lines {
+    invariant has_inferred(old tally, tally, lines, on_time + unpaid + late)
+    invariant is_in_turn(old tally, tally, on_time, on_time + late)
+
+    support_equal(edit tally, line, unpaid.filter(at => tally.withheld[at] == tally.reported[line]))
   }
 
   for line in lines {
-    invariant has_inferred(old tally, tally, lines, all)
+    invariant has_inferred(old tally, tally, lines, on_time + unpaid + late)
+    invariant is_in_turn(old tally, tally, on_time, on_time + late)
 
-    support_lump(edit tally, line, all, :exact)
+    beyond = tally.unmatched[line] - on_time.sum(at => tally.unsupported[at])
+    if beyond >= 0
+        and lumps.find((unpaid + late).map(at => tally.unsupported[at]), beyond) is not none {
+      support_in_order(edit tally, line, on_time, :exact)
+      support_lump(edit tally, line, unpaid + late, :exact)
+    } else {
+      support_lump(edit tally, line, on_time + late, :exact)
+    }
   }
+}
+
+fn support_oldest_first(edit tally: Tally, lines: [Int], on_time: [Int], others: [Int]) {
+  claim has_inferred(old tally, tally, lines, on_time + others)
+  claim every line in lines { is_spent(tally, line, on_time + others) }
+  claim is_in_turn(old tally, tally, on_time, on_time)
 
   for done, line in lines {
-    invariant has_inferred(old tally, tally, lines, all)
-    invariant every each in lines[..done] { is_spent(tally, each, all) }
+    invariant has_inferred(old tally, tally, lines, on_time + others)
+    invariant every each in lines[..done] { is_spent(tally, each, on_time + others) }
+    invariant is_in_turn(old tally, tally, on_time, on_time)
 
-    support_in_order(edit tally, line, all, :oldest_first)
+    support_in_order(edit tally, line, on_time, :oldest_first)
+    support_in_order(edit tally, line, others, :oldest_first)
   }
 }
 

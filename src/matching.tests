@@ -277,6 +277,39 @@ test "a customer who reports every rupee by name is never chased" (seed: Int) {
 
 // ## Waiting for tax that's still to come
 
+test "a lump may wait if the quarter's other lines support its deductions" {
+  (late, own) = (paid("A", 70), paid("B", 100, first: 2, last: 2))
+  deductions = [late, own, unpaid("C", 400, first: 2), unpaid("D", 900, first: 2)]
+  expect unsupported([line(2, 470), line(2, 60), line(2, 40)], deductions) == [0, 0, 0, 900]
+  expect unsupported([line(2, 470), line(2, 60), line(2, 39)], deductions) == [70, 0, 0, 831]
+}
+
+test "a line that's one invoice's tax to come waits, even beside a lump that may not" {
+  deductions = [
+    paid("A", 500),
+    paid("B", 700),
+    unpaid("C", 430, first: 1),
+    unpaid("D", 269, first: 1),
+  ]
+  expect unsupported([line(1, 1199), line(1, 430)], deductions) == [0, 1, 0, 269]
+}
+
+test "a line that's only the rest of an invoice's tax to come doesn't wait for it" {
+  deductions = [paid("A", 500), unpaid("B", 400, first: 1)]
+  expect unsupported([line(1, 100, ["B"]), line(1, 300)], deductions) == [200, 300]
+}
+
+test "a lump that may not wait gives way to one that may, and then to one with a late report" {
+  own = [paid("B", 100, first: 2, last: 2), paid("C", 30, first: 2, last: 2)]
+  (late, ahead) = (paid("A", 70), unpaid("D", 70, first: 2))
+  expect unsupported([line(2, 170)], own + [ahead, late]) == [0, 30, 70, 0]
+
+  more = [unpaid("E", 15, first: 2), unpaid("F", 25, first: 2), unpaid("G", 900, first: 2)]
+  tally = match_up([line(2, 170)], own + [ahead, late] + more)
+  expect tally.unsupported == [0, 0, 70, 70, 0, 0, 900]
+  expect tally.matches.all(each => each.basis == :exact)
+}
+
 // One line's tax that supports nothing, as its statement shows it.
 fn shown_unmatched(tally: Tally, line: Int, deductions: [Deduction]) -> Rupees {
   tally.reported[line]

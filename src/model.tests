@@ -357,6 +357,17 @@ fn Model.expect_full_use(self, lines: [Reported], deductions: [Withheld]) {
   expect most - to_come <= deductions.sum(each => documented(lines, each)) <= most
 }
 
+// A line without names supports its own quarter first, unless it's one invoice's tax to come.
+fn Model.expect_no_early_waiting(self, lines: [Reported], deductions: [Withheld]) {
+  for Reported { quarter, line, supports } in lines {
+    if not line.names.is_empty() or supports.sum(each => each.amount) == line.tax() { continue }
+    if @bills.any(bill => bill.invoice().tax_to_come == line.tax()) { continue }
+    for own in deductions.filter(each => each.from <= quarter <= each.received) {
+      expect documented(lines, own) == own.tax
+    }
+  }
+}
+
 fn Model.deduction(self, withheld: Withheld, lines: [Reported]) -> Deduction {
   supported = documented(lines, withheld)
   expect supported <= withheld.tax
@@ -403,6 +414,7 @@ fn Model.expect_same_books(self, acme: Customer) {
   @expect_full_use(named, withheld)
   left = withheld.map(each => Withheld { ..copy each, tax: each.tax - documented(named, each) })
   @expect_full_use(lines.filter(each => each.line.names.is_empty()), left)
+  @expect_no_early_waiting(lines, withheld)
 
   expect replies.deductions(acme) == withheld.map(each => @deduction(each, lines))
   years = ["2026-27", "2027-28"].filter_map(year => totals(year, lines, withheld))

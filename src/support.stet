@@ -69,7 +69,9 @@ fn supports_for(
       not (is_nameless(line) and is_on_time_in(line.quarter, row))
         or total(result, support => support.payment_id == row.id) >= row.withheld
         or total(result, support => is_from(support, line)) >= line.tax
-        or any invoice in unpaid { may_wait_for(line, invoice) and invoice.tax_to_come == line.tax }
+        or any invoice in unpaid {
+          may_wait_for(line, invoice) and invoice.tax_to_come == line.tax
+        }
     }
   }
 

@@ -27,6 +27,14 @@ spec fn are_inferred(matches: [Match], lines: [Line], deductions: [Deduction]) -
   }
 }
 
+proof fn named_stay(before: Tally, after: Tally, lines: [Line], deductions: [Deduction]) {
+  require after.follows(before) and are_named(before.matches, lines, deductions)
+  require are_inferred(after.added_since(before), lines, deductions)
+  claim after.matches.filter(each => each.basis == :named) == before.matches
+
+  prove after.matches == before.matches + after.added_since(before)
+}
+
 // Each line that names nothing is listed under its quarter, and no other line is listed.
 spec fn groups_nameless(by_quarter: Map<Int, List<Int>>, lines: [Line]) -> Bool {
   every quarter, group in by_quarter {
@@ -58,6 +66,22 @@ spec fn has_inferred(before: Tally, after: Tally, lines: [Int], candidates: [Int
 spec fn is_spent(tally: Tally, line: Int, candidates: [Int]) -> Bool {
   tally.unmatched.get(line) == some(Rupees(0))
     or every at in candidates { tally.unsupported.get(at) == some(Rupees(0)) }
+}
+
+// The match is for tax that has been withheld, or else its line may wait.
+spec fn may_wait(tally: Tally, found: Match, quarter: Int, deductions: [Deduction]) -> Bool {
+  deductions[found.deduction].last is not none
+    or tally.withheld[found.deduction] == tally.reported[found.line]
+    or is_quarter_supported(tally, quarter, deductions)
+}
+
+// Until all that's on time is supported, each new match is for what's `paid` or for its line's very
+// amount.
+spec fn is_in_turn(before: Tally, after: Tally, on_time: [Int], paid: [Int]) -> Bool {
+  (every at in on_time { after.unsupported.get(at) == some(Rupees(0)) })
+    or every each in after.added_since(before) {
+      paid.has(each.deduction) or after.withheld[each.deduction] == after.reported[each.line]
+    }
 }
 
 // ## Finding what a line names
