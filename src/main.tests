@@ -331,6 +331,79 @@ test "credit notes lower the balance and the tax to come, but never exceed their
   })
 }
 
+// Enters a credit note with 18% GST, and returns its id.
+fn Customer.credit(self, invoice: Int, number: Str, on: Str, amount: Int = 10_000) -> Int {
+  charge = "'line':1,'amount':{amount},'gst':{Rupees.units(amount * 18)}"
+  body = "\{'number':'{number}','issued_on':'{on}',{charge}}"
+  reply = @post("/invoices/{invoice}/credit-notes", body)
+  reply.int_at("credit_notes.{reply.int_at("credit_notes.size") - 1}.id")
+}
+
+test "a customer who takes a credit note before it's issued withheld only the tax on the rest" {
+  with_customer(acme => {
+    id = acme.bill("A", "2026-04-05")
+    acme.pay("R1", "2026-05-05", "A", 97_200)
+    taken = acme.credit(id, "C1", "2026-05-20")
+    _ = added(acme.file(1, `{'tax':9000}`))
+    expect acme.balance(id) == "97200 9000 11800 0" and acme.unsupported().is_empty()
+
+    later = acme.credit(id, "C2", "2026-06-20", 1000)
+    expect acme.balance(id) == "97200 9000 12980 -1180"
+
+    for note in [taken, later] {
+      expect acme.delete("/invoices/{id}/credit-notes/{note}").status() == 204
+    }
+
+    expect acme.balance(id) == "97200 10000 0 10800"
+  })
+}
+
+test "a customer who ignores a credit note still withheld the whole tax" {
+  with_customer(acme => {
+    id = acme.bill("A", "2026-04-05")
+    if each(false, true) {
+      acme.pay("R1", "2026-05-05", "A", 100_000)
+      _ = acme.credit(id, "C1", "2026-05-20")
+      acme.pay("R2", "2026-06-05", "A", 8000)
+    } else {
+      _ = acme.credit(id, "C1", "2026-04-20")
+      acme.pay("R1", "2026-05-05", "A", 108_000)
+    }
+
+    expect acme.balance(id) == "108000 10000 11800 -11800"
+    expect acme.unsupported() == ["R1 10000 no_statement"]
+  })
+}
+
+test "an advance's tax counts toward the tax on what a credit note leaves" {
+  with_customer(acme => {
+    _ = acme.pay_ahead("ADV", "2026-04-01", 40_000)
+    id = acme.bill("A", "2026-04-05")
+    _ = added(acme.use_advance("ADV", id, 40_000))
+    acme.pay("R1", "2026-05-05", "A", 61_200)
+    _ = acme.credit(id, "C1", "2026-05-20")
+
+    expect acme.balance(id) == "97200 9000 11800 0"
+    expect amounts(acme.get("/invoices/{id}"), ["advances.0.withheld", "payments.0.withheld"])
+      == "4000 5000"
+  })
+}
+
+test "a later credit note leaves the tax alone if the shortfall doesn't fit, or the tax is stated" {
+  with_customer(acme => {
+    (paid, balance) = each(
+      ("'cash':96200", "96200 10000 11800 0"),
+      ("'cash':97000", "97000 10000 11800 -800"),
+      ("'cash':97200,'stated':10000", "97200 10000 11800 -1000"),
+    )
+    id = acme.bill("A", "2026-04-05")
+    body = "\{'reference':'R1','received_on':'2026-05-05','payments':[\{'invoice':'A',{paid}}]}"
+    _ = added(acme.post("/receipts", body))
+    _ = acme.credit(id, "C1", "2026-05-20")
+    expect acme.balance(id) == balance
+  })
+}
+
 // ## Advances
 
 test "tax is withheld from an advance by the same rules as from an invoice" {
