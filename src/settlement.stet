@@ -182,6 +182,17 @@ pub fn settle(bill: Bill) -> Settlement {
       and (stated_by(bill.payments) > 0 or result.balance.open >= underpaid)
   }
 
+  // Where the shortfall is some credit notes and the tax on what they leave, just that tax was
+  // withheld, and the customer is owed the notes that they didn't take.
+  claim if succeeds {
+    every day: Date? {
+      if is_explained_by(bill, day) {
+        result.balance.withheld == tax_less(bill, taken_by(bill, day))
+          and result.balance.open == worth(taken_by(bill, day)) - credited
+      }
+    }
+  }
+
   total = total_of(bill.charges)
   cash = bill.advances.sum(advance => advance.cash) + bill.payments.sum(payment => payment.cash)
   shortfall = total - cash - bill.withheld_ahead()
@@ -253,13 +264,20 @@ fn Bill.share_out(self, shortfall: Rupees) -> List<Rupees> {
 // ## What the claims mean
 // These use none of the code above, so that a slip there can't change both.
 
-// The tax on the invoice less these credit notes, to the nearest rupee, that its advances left
-// over.
-spec fn tax_left(bill: Bill, credits: [Credit]) -> Rupees {
+// The tax on the invoice less these credit notes, to the nearest rupee.
+spec fn tax_less(bill: Bill, credits: [Credit]) -> Rupees {
   exact = bill.charges.sum(charge => charge.amount.units * charge.percent.units)
     - credits.sum(credit => credit.charge.amount.units * credit.charge.percent.units)
-  tax = Rupees.units((exact + 50_000_000).floor_div(100_000_000) * 100)
-  max(tax - bill.advances.sum(advance => advance.withheld), Rupees(0))
+  Rupees.units((exact + 50_000_000).floor_div(100_000_000) * 100)
+}
+
+// What the invoice's advances left over of that.
+spec fn tax_left(bill: Bill, credits: [Credit]) -> Rupees {
+  max(tax_less(bill, credits) - bill.advances.sum(advance => advance.withheld), Rupees(0))
+}
+
+spec fn worth(credits: [Credit]) -> Rupees {
+  credits.sum(credit => credit.charge.amount + credit.charge.gst)
 }
 
 spec fn stated_by(payments: [Payment]) -> Rupees { payments.sum(each => each.stated else 0) }
@@ -272,6 +290,34 @@ spec fn is_credited_first(bill: Bill) -> Bool {
   every payment in bill.payments {
     every credit in bill.credits { credit.issued_on <= payment.received_on }
   }
+}
+
+// With no day, the customer took none of the credit notes.
+spec fn taken_by(bill: Bill, day: Date?) -> [Credit] {
+  if day is some(last) { issued_by(bill, last) } else { [] }
+}
+
+// How much more the invoice is short of cash than these credit notes and the tax on what they
+// leave.
+spec fn short_beyond(bill: Bill, credits: [Credit]) -> Rupees {
+  bill.charges.sum(charge => charge.amount + charge.gst)
+    - bill.payments.sum(each => each.cash)
+    - bill.advances.sum(each => each.cash)
+    - worth(credits)
+    - tax_less(bill, credits)
+}
+
+// The credit note rule in NOTES.md applies, with the notes up to this day.
+spec fn is_explained_by(bill: Bill, day: Date?) -> Bool {
+  bill.payments.any(each => each.stated is none)
+    and short_beyond(bill, taken_by(bill, day)) == 0
+    and every later in bill.credits {
+      (day is some(last) and later.issued_on <= last)
+        or short_beyond(bill, issued_by(bill, later.issued_on)) != 0
+    }
+    and bill.advances.sum(each => each.withheld) + stated_by(bill.payments)
+      <= tax_less(bill, taken_by(bill, day))
+    and short_beyond(bill, bill.credits) <= 0
 }
 
 // What one payment withheld, if the invoice's cash and advances leave it short by `shortfall`.

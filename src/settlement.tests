@@ -1,3 +1,5 @@
+import random
+
 fn day(text: Str) -> Date { Date.parse(text) else panic("a test's date is well formed") }
 
 // A fee of 1,00,000 with 18% GST, from which 10,000 may be withheld.
@@ -79,6 +81,34 @@ test "a credit note that comes after the payment leaves its tax withheld" {
 test "after a credit note between instalments, the last one shows what was kept back" {
   expect after_credit([paid(50_000), paid(46_200, on: "2026-07-01")]) == ([10_000, 0], 0)
   expect after_credit([paid(50_000), paid(47_200, on: "2026-07-01")]) == ([9000, 0], 0)
+}
+
+fn draw_day(edit rng: random.Rng) -> Date { day("2026-05-0{1 + rng.below(5)}") }
+
+// The customer takes the notes up to a day, withholds the tax on the rest, and pays in instalments
+// on any days. An advance and a stated payment may each have a part of that tax.
+test "a customer who takes some credit notes and the tax on the rest is understood" (seed: Int) {
+  var rng = random.new(seed)
+  credits = List.filled_by(rng.below(6), _ => {
+    amount = 1 + rng.below(10_000)
+    charge = Charge { amount: Rupees(amount), gst: Rupees.units(18 * amount), percent: 10 }
+    Credit { issued_on: draw_day(edit rng), charge }
+  })
+
+  last_taken = draw_day(edit rng)
+  taken = credits.filter(credit => credit.issued_on <= last_taken).map(credit => credit.charge)
+  tax = tax_on([Charge { ..fee, amount: fee.amount - taken.sum(charge => charge.amount) }])
+
+  ahead = Prepaid { cash: 9000, withheld: Rupees(1000 * rng.below(3)) }
+  var payments: List<Payment> = [
+    Payment { received_on: draw_day(edit rng), cash: 5000, stated: Rupees(1000 * rng.below(3)) },
+    Payment { received_on: draw_day(edit rng), cash: 6000, stated: none },
+    Payment { received_on: draw_day(edit rng), cash: 98_000 - total_of(taken) - tax, stated: none },
+  ]
+  payments.sort_by(payment => payment.received_on)
+
+  balance = settle(Bill { charges: [fee], advances: [ahead], credits, payments }).balance
+  expect balance.withheld == tax and balance.open == total_of(taken) - balance.credits
 }
 
 test "tax that was withheld on an advance isn't expected again" {
