@@ -3,7 +3,6 @@
 ## Open questions
 - **Should a line with names support withheld tax before it waits for tax that's still to come?** It doesn't always, since both count as accounted for. Say that A withheld 100, unpaid B has 400 to come, and one line of 400 names both. It fits B exactly and waits for it, so A is unsupported. Rule 7 takes that line to fall short of the 500 that it names.
 - **May a manager tell how many documents other managers' customers have?** They can today. All customers' invoices, receipts, deductions, credit notes and statements take their ids from the same counters, so the gaps in a manager's own ids count the rest. They don't show whose those are, or any amount. Hiding that would change the ids that clients are given.
-- **Should a credit note lower the tax of money that came before it?** It doesn't, unless another payment follows it. A customer disputes 11,800 of an invoice of 1,18,000, withholds 9,000 on the rest, and gets the credit note after paying. Unless the receipt states that 9,000, they're taken to have withheld 10,000, so they're chased for 1,000 and owed 1,000. Likewise an invoice keeps the tax that it had from an advance, and the next invoice may expect that much more. Counting every credit note would mend those, but would erase real tax where the customer paid without knowing of it.
 - **Should a corrected rate reach an advance?** It doesn't, since an advance's section and amount aren't saved. If the table said 2% and the customer withheld 10%, the other 8% is expected on the final bill, until the receipt is taken off its invoices, deleted and entered again.
 - **How large can one customer's books get?** Every change matches all of their years again, and is refused with 500 if that takes over 10 s of CPU or 256 MiB. Each statement of 1,000 lines that have no names and fit nothing exactly adds about 0.15 s to every later change. Three statements of 2,000 lines that all name an invoice with 600 payments pass the limit on memory. Changes that queue for such a customer also hold up other callers. Closing old years would bound that, but a late report could then no longer reach them.
 
@@ -18,6 +17,7 @@
 8. A line with names supports only what they allow.
 9. The answer doesn't depend on the order in which statements and receipts were entered.
 10. No line without names has tax unmatched while a deduction that's on time in its quarter is unsupported, unless the line is exactly one unpaid invoice's tax to come.
+11. Where the credit note rule below fits, the invoice's withholding is exactly that tax, and its open balance is minus the notes that the customer didn't take.
 
 ## Other rules
 - One deployment serves one supplier.
@@ -26,8 +26,10 @@
 - Unless the receipt says what was withheld, the first payment is taken to withhold the invoice's whole tax, as far as the invoice is short. It isn't spread over instalments.
 - What a customer withholds beyond the table is an underpayment and stays open, even if a statement reports it. To accept it, give the customer a rate of their own and refresh the invoice's rates.
 - A shortfall that's smaller than the tax counts as withholding, unless the payment states otherwise. If it's later paid in cash, it stops counting.
-- A credit note lowers the tax if it's dated no later than the first payment that states none. Stated tax is believed up to the invoice's tax before credit notes.
-- Credit notes dated up to an invoice's last payment come off its shortfall before any of that is taken for tax that no payment states. So a later payment can lower what an earlier one withheld.
+- Stated tax is believed up to the invoice's tax before credit notes.
+- The credit note rule is for an invoice with a payment that states no tax. Say that its total less all of its cash is exactly the credit notes up to some date (perhaps none), plus the tax on the invoice less those notes. Then that tax was withheld, whatever the payments' dates. If several dates fit, the latest counts. Advances' tax and stated tax count toward it, and the first payment that states none withheld the rest.
+- That rule doesn't fit if advances and stated tax already exceed that tax, or if the cash is short by more than all of the notes plus the tax on what they leave.
+- Where it doesn't fit, a credit note lowers the tax if it's dated no later than the first payment that states none. And notes dated up to the last payment come off the shortfall before any of that is taken for tax that no payment states, so a later payment can lower what an earlier one withheld.
 - Credit notes can't exceed their line's amount or its GST.
 - A credit note on an invoice that's already paid takes the open balance below zero, which means that the customer is owed money. Refunds aren't recorded.
 - Cash and advances can't exceed an invoice's total. Enter the excess of an overpayment as an advance.

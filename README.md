@@ -57,6 +57,9 @@ These are below `/customers/:id`:
 | `GET /statements`, `GET /statements/:id` | What each line `supports`, and on what `basis` |
 | `GET /deductions` | Each one's `documented` and `unsupported` parts. Its `status` is `documented`, `unreported`, or `no_statement` if its receipt's quarter has none yet. It takes `year` and `only_unsupported` |
 
+## Credit notes and tax
+A customer may take a credit note before it's issued, or ignore one. So if an invoice's cash is short by exactly the credit notes up to some date, plus the tax on what they leave, that tax is taken to have been withheld, whatever the payments' dates. Any notes that the customer didn't take leave `open` below zero. That fit is an inference, and `stated` overrules it: it isn't used where every payment states its tax, and it never lowers what's stated.
+
 ## How statements are matched
 A line that names invoices or advances supports only those, and advances that those invoices use, in any quarter (basis `named`). Such lines are shared out together, across all of the customer's current statements, so that they account for as much tax as their names allow. Tax that waits for a named invoice's payment counts as accounted for, and shows as unmatched until then. Where the lines really fall short, which of their deductions stays unsupported is an inference.
 
@@ -72,6 +75,7 @@ Proved of an invoice, given its documents with the payments in order:
 - Of the rates that were loaded, the one that's picked is in force that day, and is the customer's own or else the latest to start. An invoice's tax is each amount times its rate, to the nearest rupee.
 - What payments withhold, with what's still to come, is at most the tax that the invoice's advances left over. Cash and withholding never exceed the invoice.
 - Each payment withholds exactly what NOTES.md says, with or without credit notes and stated tax, and the rest of the tax is still to come, up to the open balance.
+- Where the credit note rule in NOTES.md fits, the withholding is exactly that tax, and the open balance is minus the notes that weren't taken.
 - If no credit note is dated after a payment, and some payment states no tax, a customer who keeps back only the credit notes and the tax on what's left owes nothing. One who keeps back more, and states no tax, owes exactly the difference.
 
 Proved of advances, given their uses and each invoice's tax:

@@ -77,6 +77,15 @@ fn Bill.tax_left(self, tenths_credited: Int) -> Rupees {
   max(Rupees(100 - 10 * tenths_credited) - @ahead(), nothing)
 }
 
+// The tax on the invoice less the credit notes up to the latest day that explains its cash.
+fn Bill.tax_that_fits(self) -> Rupees? {
+  short = 1180 - @cash()
+  if short > Rupees(100 + 108 * @tenths_credited()) { return none }
+  days = [Text("")] + @credits.map(credit => credit.on).sorted()
+  day = try days.last_where(on => short == Rupees(100 + 108 * @tenths_credited(by: on)))
+  Rupees(100 - 10 * @tenths_credited(by: day))
+}
+
 fn Bill.withheld_by_payment(self) -> List<Rupees> {
   var shares = List<Rupees>()
   for payment in @payments {
@@ -87,7 +96,12 @@ fn Bill.withheld_by_payment(self) -> List<Rupees> {
     due = @tax_left(@tenths_credited(by: day_in(@payments[first].quarter)))
     last_day = day_in(@payments[@payments.size - 1].quarter)
     kept_back = @shortfall() - Rupees(118 * @tenths_credited(by: last_day))
-    shares[first] = max(min(due, kept_back) - shares.sum(), nothing)
+    counted = @ahead() + @payments.sum(payment => payment.stated else 0)
+    shares[first] = if @tax_that_fits() is some(tax) and counted <= tax {
+      tax - counted
+    } else {
+      max(min(due, kept_back) - shares.sum(), nothing)
+    }
   }
 
   shares

@@ -2,6 +2,8 @@
 //
 // An invoice is always settled afresh from all of its documents, so the answer doesn't depend on
 // the order in which they were entered.
+part proofs/settlement
+
 import sql { Row }
 import time { Date }
 import ./values { Amount, Percent, Rupees }
@@ -54,7 +56,7 @@ fn exact_tax(charges: [Charge]) -> i128 {
 
 // Tax is rounded once for the whole invoice, to the nearest rupee.
 fn to_nearest_rupee(exact: i128) -> Rupees {
-  Rupees(Int((exact + exact_units_per_rupee / 2) / exact_units_per_rupee))
+  Rupees(Int((exact + exact_units_per_rupee / 2).floor_div(exact_units_per_rupee)))
 }
 
 pub fn tax_on(charges: [Charge]) -> Rupees {
@@ -119,6 +121,56 @@ fn Bill.credited_by(self, day: Date) -> List<Charge> {
   @credits.filter(credit => credit.issued_on <= day).map(credit => credit.charge)
 }
 
+// If the cash is short by exactly the credit notes up to some day, and the tax on what they leave,
+// returns that tax. The latest such day counts, and it may be before all of the notes.
+fn Bill.tax_that_fits(self, short_of_cash: Rupees) -> Rupees? {
+  proved require short_of_cash == cash_shortfall(self)
+  claim (result is not none) == any day: Date? { is_latest_fit(self, day) }
+  claim if short_of_cash == kept_with(self, @credits) { result == some(tax_less(self, @credits)) }
+  claim every day: Date? {
+    if is_latest_fit(self, day) { result == some(tax_less(self, taken_by(self, day))) }
+  }
+
+  claim if result is some(tax) {
+    short_of_cash - worth(@credits) <= tax <= min(tax_less(self, []), short_of_cash)
+  }
+
+  notes = @credits.sorted_by(credit => credit.issued_on)
+  var exact = exact_tax(@charges), credited = nothing
+  var fit: Rupees? = if to_nearest_rupee(exact) == short_of_cash { short_of_cash } else { none }
+  spec var fit_day: Date? = none
+  for at, note in notes {
+    invariant exact == exact_less(self, notes[..at]) and credited == worth(notes[..at])
+    invariant (fit is not none) == fits(self, fit_day)
+    invariant if fit is some(tax) { tax == tax_less(self, taken_by(self, fit_day)) }
+    invariant fit is not none or fit_day is none
+    invariant if at == notes.size and short_of_cash == credited + tax_less(self, notes[..at]) {
+      fit == some(short_of_cash - credited)
+    }
+
+    invariant every i in 0..at {
+      (at < notes.size and notes[i].issued_on == notes[at].issued_on)
+        or is_by(notes[i], fit_day)
+        or not fits(self, notes[i].issued_on)
+    }
+
+    exact -= exact_tax([note.charge])
+    credited += total_of([note.charge])
+    if at + 1 < notes.size and notes[at + 1].issued_on == note.issued_on { continue }
+
+    proof first_are_issued_by(self, notes, at + 1, note.issued_on)
+    if credited + to_nearest_rupee(exact) == short_of_cash {
+      fit = short_of_cash - credited
+      spec fit_day = note.issued_on
+    }
+  }
+
+  // Rounding can let fewer notes fit a customer who has underpaid even with them all.
+  if short_of_cash > credited + to_nearest_rupee(exact) { return none }
+  prove if fit is not none { is_latest_fit(self, fit_day) }
+  fit
+}
+
 pub fn settle(bill: Bill) -> Settlement {
   spec invoiced = bill.charges.sum(charge => charge.amount + charge.gst)
   spec received = bill.payments.sum(each => each.cash) + bill.advances.sum(each => each.cash)
@@ -155,10 +207,12 @@ pub fn settle(bill: Bill) -> Settlement {
       == min(max(tax_on(bill.charges) - ahead, nothing), invoiced - received - ahead)
   }
 
-  // Whatever the documents, each payment withholds just what the rules in NOTES.md say.
+  // Whatever the documents, each payment withholds just what the rules in NOTES.md say. The last
+  // claim settles the one that takes the rest of a fit.
   claim if succeeds {
     every at in 0..bill.payments.size {
-      result.withheld_by_payment[at] == share_of(bill, at, invoiced - received - ahead)
+      takes_rest_of_fit(bill, at)
+        or result.withheld_by_payment[at] == share_of(bill, at, invoiced - received - ahead)
     }
   }
 
@@ -179,7 +233,9 @@ pub fn settle(bill: Bill) -> Settlement {
   spec underpaid = invoiced - received - ahead - credited - tax_left(bill, bill.credits)
   claim if succeeds and bill.payments.any(each => each.stated is none) and is_credited_first(bill) {
     result.balance.open <= max(underpaid, nothing)
-      and (stated_by(bill.payments) > 0 or result.balance.open >= underpaid)
+      and (stated_by(bill.payments) > 0
+        or result.balance.open >= underpaid
+        or (underpaid < 0 and is_explained(bill)))
   }
 
   // Where the shortfall is some credit notes and the tax on what they leave, just that tax was
@@ -213,9 +269,10 @@ pub fn settle(bill: Bill) -> Settlement {
 
 // Says how much each payment withheld. Those that state it are believed, whatever the credit notes,
 // since a customer may deduct on booking the invoice. The first that doesn't state it is taken to
-// have withheld whatever else is due.
+// have withheld the rest of the tax that fits the cash, or else whatever was due on its day.
 fn Bill.share_out(self, shortfall: Rupees) -> List<Rupees> {
   require shortfall >= 0
+  proved require shortfall == cash_shortfall(self) - @advances.sum(each => each.withheld)
   spec most = min(max(tax_on(@charges) - @withheld_ahead(), nothing), shortfall)
   claim result.size == @payments.size and result.all(share => share >= 0)
   claim result.sum() <= most
@@ -223,15 +280,32 @@ fn Bill.share_out(self, shortfall: Rupees) -> List<Rupees> {
     result.sum() == most
   }
 
-  claim every at in 0..@payments.size { result[at] == share_of(self, at, shortfall) }
+  claim every at in 0..@payments.size {
+    takes_rest_of_fit(self, at) or result[at] == share_of(self, at, shortfall)
+  }
+
+  claim every day: Date? {
+    if is_explained_by(self, day) {
+      @advances.sum(each => each.withheld) + result.sum() == tax_less(self, taken_by(self, day))
+    }
+  }
+
   claim if @payments.all(each => each.stated is not none) {
     result.sum() == min(stated_by(@payments), most)
   }
 
-  claim if @payments.any(each => each.stated is none) and is_credited_first(self) {
+  claim if @payments.any(each => each.stated is none)
+      and is_credited_first(self)
+      and not is_explained(self) {
     spec credited = @credits.sum(credit => credit.charge.amount + credit.charge.gst)
     result.sum()
       == max(min(tax_left(self, @credits), shortfall - credited), min(stated_by(@payments), most))
+  }
+
+  claim if is_explained(self) {
+    spec kept = @advances.sum(each => each.withheld) + result.sum() + worth(@credits)
+    cash_shortfall(self) <= min(kept, kept_with(self, @credits))
+      and (cash_shortfall(self) < kept_with(self, @credits) or kept == cash_shortfall(self))
   }
 
   allowed = min(@tax_after([]), shortfall)
@@ -253,10 +327,29 @@ fn Bill.share_out(self, shortfall: Rupees) -> List<Rupees> {
   }
 
   first = @payments.find_where(payment => payment.stated is none) else return shares
+  prove every at in 0..@payments.size { at == first or shares[at] == share_of(self, at, shortfall) }
 
-  // A credit note can't undo tax that had been withheld before it was issued.
+  // An exact fit is better evidence than the payments' dates.
+  accounted_for = @withheld_ahead() + @payments.sum(payment => payment.stated else 0)
+  if @tax_that_fits(shortfall + @withheld_ahead()) is some(tax) and tax >= accounted_for {
+    prove takes_rest_of_fit(self, first)
+    shares[first] = tax - accounted_for
+    return shares
+  }
+
+  prove not is_explained(self)
+
+  // Otherwise a credit note can't undo tax that had been withheld before it was issued.
   due = @tax_after(@credited_by(@payments[first].received_on))
   kept_back = shortfall - total_of(@credited_by(@payments[@payments.size - 1].received_on))
+  prove due == tax_left(self, issued_by(self, @payments[first].received_on))
+  prove kept_back == shortfall - worth(issued_by(self, @payments[@payments.size - 1].received_on))
+  prove if is_credited_first(self) {
+    issued_by(self, @payments[first].received_on) == @credits
+      and issued_by(self, @payments[@payments.size - 1].received_on) == @credits
+  }
+
+  prove max(min(due, kept_back) - believed, nothing) == share_of(self, first, shortfall)
   shares[first] = max(min(due, kept_back) - believed, nothing)
   shares
 }
@@ -264,11 +357,14 @@ fn Bill.share_out(self, shortfall: Rupees) -> List<Rupees> {
 // ## What the claims mean
 // These use none of the code above, so that a slip there can't change both.
 
+spec fn exact_less(bill: Bill, credits: [Credit]) -> Int {
+  bill.charges.sum(charge => charge.amount.units * charge.percent.units)
+    - credits.sum(credit => credit.charge.amount.units * credit.charge.percent.units)
+}
+
 // The tax on the invoice less these credit notes, to the nearest rupee.
 spec fn tax_less(bill: Bill, credits: [Credit]) -> Rupees {
-  exact = bill.charges.sum(charge => charge.amount.units * charge.percent.units)
-    - credits.sum(credit => credit.charge.amount.units * credit.charge.percent.units)
-  Rupees.units((exact + 50_000_000).floor_div(100_000_000) * 100)
+  Rupees.units((exact_less(bill, credits) + 50_000_000).floor_div(100_000_000) * 100)
 }
 
 // What the invoice's advances left over of that.
@@ -297,30 +393,49 @@ spec fn taken_by(bill: Bill, day: Date?) -> [Credit] {
   if day is some(last) { issued_by(bill, last) } else { [] }
 }
 
-// How much more the invoice is short of cash than these credit notes and the tax on what they
-// leave.
-spec fn short_beyond(bill: Bill, credits: [Credit]) -> Rupees {
+spec fn cash_shortfall(bill: Bill) -> Rupees {
   bill.charges.sum(charge => charge.amount + charge.gst)
     - bill.payments.sum(each => each.cash)
     - bill.advances.sum(each => each.cash)
-    - worth(credits)
-    - tax_less(bill, credits)
 }
 
-// The credit note rule in NOTES.md applies, with the notes up to this day.
+// What a customer keeps back who takes these credit notes, and withholds the tax on the rest.
+spec fn kept_with(bill: Bill, credits: [Credit]) -> Rupees {
+  worth(credits) + tax_less(bill, credits)
+}
+
+// The day is a credit note's, or none, and the notes up to it explain the cash.
+spec fn fits(bill: Bill, day: Date?) -> Bool {
+  (day is none or any credit in bill.credits { day == some(credit.issued_on) })
+    and cash_shortfall(bill) == kept_with(bill, taken_by(bill, day))
+}
+
+spec fn is_by(credit: Credit, day: Date?) -> Bool { day is some(last) and credit.issued_on <= last }
+
+spec fn is_latest_fit(bill: Bill, day: Date?) -> Bool {
+  fits(bill, day)
+    and cash_shortfall(bill) <= kept_with(bill, bill.credits)
+    and every credit in bill.credits { is_by(credit, day) or not fits(bill, credit.issued_on) }
+}
+
+// Rule 11 in NOTES.md applies, with the notes up to this day.
 spec fn is_explained_by(bill: Bill, day: Date?) -> Bool {
   bill.payments.any(each => each.stated is none)
-    and short_beyond(bill, taken_by(bill, day)) == 0
-    and every later in bill.credits {
-      (day is some(last) and later.issued_on <= last)
-        or short_beyond(bill, issued_by(bill, later.issued_on)) != 0
-    }
+    and is_latest_fit(bill, day)
     and bill.advances.sum(each => each.withheld) + stated_by(bill.payments)
       <= tax_less(bill, taken_by(bill, day))
-    and short_beyond(bill, bill.credits) <= 0
 }
 
-// What one payment withheld, if the invoice's cash and advances leave it short by `shortfall`.
+spec fn is_explained(bill: Bill) -> Bool {
+  any day: Date? { is_explained_by(bill, day) }
+}
+
+spec fn takes_rest_of_fit(bill: Bill, at: Int) -> Bool {
+  is_explained(bill) and bill.payments.find_where(each => each.stated is none) == some(at)
+}
+
+// What any other payment withheld, if the invoice's cash and advances leave it short by
+// `shortfall`.
 spec fn share_of(bill: Bill, at: Int, shortfall: Rupees) -> Rupees {
   require 0 <= at < bill.payments.size
 

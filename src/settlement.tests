@@ -83,6 +83,45 @@ test "after a credit note between instalments, the last one shows what was kept 
   expect after_credit([paid(50_000), paid(47_200, on: "2026-07-01")]) == ([9000, 0], 0)
 }
 
+fn note(amount: Amount, gst: Amount, on: Str) -> Credit {
+  Credit { issued_on: day(on), charge: Charge { amount, gst, percent: 10 } }
+}
+
+test "one day's credit notes fit together or not at all, in whatever order they come" {
+  var credits: List<Credit> = [
+    note(5000, 900, "2026-06-01"),
+    note(5000, 900, "2026-06-01"),
+    note(1000, 180, "2026-07-01"),
+  ]
+  if each(false, true) { credits.reverse() }
+  bill = Bill { charges: [fee], credits }
+  expect withheld_and_open(Bill { ..copy bill, payments: [paid(97_200)] }) == ([9000], -1180)
+  expect withheld_and_open(Bill { ..bill, payments: [paid(102_600)] }) == ([10_000], -7580)
+}
+
+test "if the credit notes of several days fit, the latest day counts" {
+  charges: List<Charge> = [Charge { amount: 1005, gst: 0, percent: 10 }]
+  credits: List<Credit> = [note(1, 0, "2026-06-01")]
+  expect withheld_and_open(Bill { charges, credits, payments: [paid(904)] }) == ([100], 0)
+}
+
+test "a shortfall doesn't fit if it's more than all of the credit notes and the tax that's left" {
+  charges: List<Charge> = [Charge { amount: 1005, gst: 0, percent: 10 }]
+  credits: List<Credit> = [note(0.40, 0, "2026-05-01")]
+  expect withheld_and_open(Bill { charges, credits, payments: [paid(904)] }) == ([100], 0.60)
+}
+
+test "stated tax and an advance's count toward a fit, unless they exceed it" {
+  expect after_credit([paid(50_000), paid(47_200, stated: 4000)]) == ([5000, 4000], 0)
+  expect after_credit([paid(50_000), paid(47_200, stated: 9000)]) == ([0, 9000], 0)
+  expect after_credit([paid(50_000), paid(47_200, stated: 9500)]) == ([500, 9500], -1000)
+
+  advances: List<Prepaid> = [Prepaid { cash: 85_500, withheld: 9500 }]
+  credits: List<Credit> = [note(10_000, 1800, "2026-06-01")]
+  expect withheld_and_open(Bill { charges: [fee], advances, credits, payments: [paid(11_700)] })
+    == ([500], -1000)
+}
+
 fn draw_day(edit rng: random.Rng) -> Date { day("2026-05-0{1 + rng.below(5)}") }
 
 // The customer takes the notes up to a day, withholds the tax on the rest, and pays in instalments
