@@ -47,7 +47,7 @@
 - A lump may wait for unpaid invoices if its quarter's lines, between them, support all that's on time. If they wouldn't, each takes the first of these that fits: one unpaid invoice, a lump with all that's on time, and a lump with no unpaid invoice. Failing those, it's filled in order.
 - The search for a lump tries every choice among 13 deductions. Among more, it's only sure to find one or two, or all but one or two.
 - Every change matches the customer's books again, so a later document can move a line that names nothing to another deduction.
-- When a new build changes the rules of matching or of splitting advances, it brings the affected customers' books up to date before it serves. If that fails for a customer, it's logged, and left for their next change or the next start.
+- When a new build changes the rules of matching, of settling invoices or of splitting advances, it brings the affected customers' books up to date before it serves. If that fails for a customer, it's logged, and left for their next change or the next start.
 - A statement may name documents that haven't been entered yet. That line stays unmatched until they are.
 - Ids follow the order of entry, and so does the order in which one day's deductions are listed.
 - Statements are never deleted. To withdraw one, revise it with no lines.

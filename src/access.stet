@@ -211,7 +211,14 @@ pub fn Books.supports(self) -> Table<Supports> {
   Supports.rows().restrict_to("customer_id = {@customer_id}")
 }
 
-// ## Books that were matched by earlier rules
+// ## Books that were worked out by earlier rules
+
+pub type ToSettle {}
+ToSettle is tables.Shared { name = "to_settle" }
+
+pub fn Books.to_settle(self) -> Table<ToSettle> {
+  ToSettle.rows().restrict_to("customer_id = {@customer_id}")
+}
 
 pub type ToRematch {}
 ToRematch is tables.Shared { name = "to_rematch" }

@@ -291,5 +291,20 @@ pub Migrations is db.Schema {
           on conflict do nothing
         """,
     ).ignorable(),
+
+    // When the rules of settling change, list the invoices too.
+    db.step(
+      "settle_credited_invoices",
+      """
+        create table to_settle (
+          customer_id bigint not null,
+          invoice_id bigint not null,
+          primary key (customer_id, invoice_id),
+          foreign key (customer_id, invoice_id) references invoice (customer_id, id)
+            on delete cascade);
+        insert into to_settle select distinct customer_id, invoice_id from credit_note;
+        insert into to_rematch select distinct customer_id from to_settle on conflict do nothing
+        """,
+    ).ignorable(),
   ]
 }

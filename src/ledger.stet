@@ -15,8 +15,10 @@ pub spec fn is_up_to_date() -> Bool {
 }
 
 // Every change to a customer's documents ends with this, and names the invoices that it touched.
+// It also settles any that a migration has listed.
 pub fn bring_up_to_date(edit tx: Tx, books: Books, invoice_ids: [Int]) {
   var touched = Set.of(invoice_ids)
+  touched.extend(tx.execute_all<Int>("delete from {books.to_settle()} returning invoice_id"))
   touched.extend(split_advances(edit tx, books))
   for id in touched { settle_invoice(edit tx, books, id) }
   support.rematch(edit tx, books)

@@ -1109,6 +1109,58 @@ test "a line that an earlier build left waiting supports its quarter from the st
   })
 }
 
+// ## Invoices that an earlier build settled
+
+// Each invoice is for 1,00,000 and 18,000 of GST, and has a credit note for a tenth. The first
+// customer took theirs before it was issued, and was given 1,000 too much tax. The second ignored
+// theirs, and was given none.
+const settled_by_dates: Sql = """
+  do $$ begin
+  insert into customer (name, tan) values ('Acme', 'MUMA12345B'), ('Bharat', 'DELB54321C');
+  insert into invoice
+      (customer_id, number, issued_on, total, tax, cash, withheld, credits, open, tax_to_come)
+    values (1, 'A', '2026-04-05', 118000, 10000, 97200, 10000, 11800, -1000, 0),
+      (2, 'A', '2026-04-05', 118000, 10000, 108000, 0, 11800, -1800, 0);
+  insert into invoice_line select id, id, 1, 'Fees', '194J', 10, 100000, 18000 from invoice;
+  insert into credit_note (customer_id, invoice_id, line, number, issued_on, amount, gst)
+    values (1, 1, 1, 'C', '2026-05-20', 10000, 1800), (2, 2, 1, 'C', '2026-04-20', 10000, 1800);
+  insert into receipt (customer_id, reference, received_on, year, quarter)
+    select id, 'R', '2026-05-05', '2026-27', 1 from customer order by id;
+  insert into payment (customer_id, receipt_id, invoice_id, cash, withheld)
+    select id, id, id, cash, withheld from invoice order by id;
+  insert into statement (customer_id, year, quarter) values (1, '2026-27', 1);
+  insert into statement_line values (1, 1, 1, 9500, array['A'], array[]::text[]);
+  insert into support (customer_id, statement_id, line, payment_id, amount, basis)
+    values (1, 1, 1, 1, 9500, 'named');
+  end $$
+  """
+
+test "tax that an earlier build invented or erased is put right at the start" {
+  test_db.run(main, database.Migrations.steps[..22], inserts: [settled_by_dates], () => {
+    accountant = hire("asha", "accountant").client
+    (acme, bharat) = (Customer { id: 1, accountant }, Customer { id: 2, accountant })
+    expect acme.balance(1) == "97200 9000 11800 0" and acme.shares(1) == ["A 9000 named"]
+    expect bharat.balance(2) == "108000 10000 11800 -11800"
+    expect bharat.unsupported() == ["R 10000 no_statement"]
+    expect test_db.rows("select * from to_settle").is_empty()
+  })
+}
+
+test "an invoice that can't be settled at the start is settled by its customer's next change" {
+  inserts: List<Sql> = [
+    settled_by_dates,
+    "alter table payment add constraint trouble check (withheld <> 9000)",
+  ]
+  test_db.run(main, database.Migrations.steps[..22], inserts: inserts, () => {
+    acme = Customer { id: 1, accountant: open_office() }
+    expect acme.balance(1) == "97200 10000 11800 -1000"
+
+    execute("alter table payment drop constraint trouble")
+    _ = acme.bill("B", "2026-06-01")
+    expect acme.balance(1) == "97200 9000 11800 0"
+  })
+}
+
 // ## Corrections
 
 test "each document can be taken back, once nothing rests on it" {
