@@ -97,6 +97,11 @@ def run(token):
     [chased] = timed("who to chase", lambda: call(token, "GET", "/unsupported"))["items"]
     assert chased["unsupported"] == withheld - documented, chased
 
+    # Two unpaid invoices make up the first line, so all of the quarter's lumps are sought again.
+    bill("LAST", 2000)
+    statement = file("a lump that may not wait", statement["id"], [{"tax": 300}] + lines[1:])
+    assert statement["unmatched"] == 0, statement["unmatched"]
+
     path = f"{base}/receipts/{receipt['id']}"
     timed("the receipt taken back", lambda: call(token, "DELETE", path))
     assert call(token, "GET", "/unsupported")["items"] == []
@@ -174,6 +179,28 @@ def run_shared_advance(token, count=300):
     assert taxes_to_come() == {50}
 
 
+def run_credit_notes(token, count=100):
+    """Credits the largest invoice on many days, after a payment that took half of those notes."""
+    customer = call(token, "POST", "/customers", {"name": "Deccan", "tan": "HYDD12345E"})
+
+    def post(path, **body):
+        return call(token, "POST", f"/customers/{customer['id']}{path}", body)
+
+    def credit(n):
+        note = {"issued_on": f"{2200 - n}-04-05", "line": n + 1, "amount": 100_000_000}
+        return post(f"/invoices/{invoice['id']}/credit-notes", number=f"C{n}", **note)
+
+    lines = [{"description": "Fees", "section": "194J", "amount": 100_000_000}] * 1000
+    invoice = post("/invoices", number="MAX", issued_on="2026-04-05", lines=lines)
+    taken = 100_000_000 * count // 2
+    tax = (invoice["total"] - taken) // 10
+    payments = [{"invoice": "MAX", "cash": 9 * tax}]
+    post("/receipts", reference="R", received_on="2026-05-10", payments=payments)
+
+    credited = timed(f"{count} credit notes", lambda: [credit(n) for n in range(count)])[-1]
+    assert (credited["withheld"], credited["open"]) == (tax, -taken)
+
+
 with open("server.log", "w") as log:
     settings = {**os.environ, "ADMIN_TOKEN": ADMIN}
     server = subprocess.Popen([os.environ["PROGRAM"]], env=settings, stderr=log)
@@ -183,6 +210,7 @@ with open("server.log", "w") as log:
         run(accountant)
         run_overlapping_names(accountant)
         run_shared_advance(accountant)
+        run_credit_notes(accountant)
     finally:
         server.terminate()
         server.wait()
