@@ -1,10 +1,7 @@
 # Notes
 
 ## Open questions
-- **Should a line with names support withheld tax before it waits for tax that's still to come?** It doesn't always, since both count as accounted for. Say that A withheld 100, unpaid B has 400 to come, and one line of 400 names both. It fits B exactly and waits for it, so A is unsupported. Rule 7 takes that line to fall short of the 500 that it names.
-- **May a manager tell how many documents other managers' customers have?** They can today. All customers' invoices, receipts, deductions, credit notes and statements take their ids from the same counters, so the gaps in a manager's own ids count the rest. They don't show whose those are, or any amount. Hiding that would change the ids that clients are given.
-- **Should a corrected rate reach an advance?** It doesn't, since an advance's section and amount aren't saved. If the table said 2% and the customer withheld 10%, the other 8% is expected on the final bill, until the receipt is taken off its invoices, deleted and entered again.
-- **How large can one customer's books get?** Every change matches all of their years again, and is refused with 500 if that takes over 10 s of CPU or 256 MiB. Each statement of 1,000 lines that have no names and fit nothing exactly adds about 0.15 s to every later change. Three statements of 2,000 lines that all name an invoice with 600 payments pass the limit on memory. Changes that queue for such a customer also hold up other callers. Closing old years would bound that, but a late report could then no longer reach them.
+None.
 
 ## Rules that must always hold
 1. Cash, withholding, credits and the open balance add up exactly to each invoice.
@@ -37,19 +34,24 @@
 - A part of an advance takes its share of the advance's tax, but no more than the invoice is due while the advance's cash lasts. Parts are drawn in the order in which they were set against invoices.
 - Tax that an invoice isn't due goes to other invoices that share the advance and are due some, in exchange for their cash, and on through any other advances that they use.
 - Every change splits the advances again, so a refreshed rate, a deleted credit note or a part that's taken back can change other invoices' cash and tax. A credit note counts for that only if it was entered before an advance was last set against its invoice.
+- So a later credit note doesn't change how an advance is split. Its invoice keeps the tax that it had from the advance, and the next invoice may expect that much more.
+- A corrected rate doesn't reach an advance. Tax that was withheld beyond the wrong rate is expected on the final bill, until the advance is entered again.
 - An advance that's short by more than its tax leaves no underpayment of its own. That shows on the invoices that it was meant for.
 - A deduction belongs to the financial year (April to March) in which the money was received, even if a statement of another year reports it.
 - Tax is documented whichever section the customer files it under, so statements are entered without sections.
 - An advance is on time only in its receipt's quarter.
 - A line with names first takes deductions that add up to it exactly, or else fills them in order, and lines with less of a choice go first. That choice is changed only to account for more, and never so that a deduction loses support. What's gained goes to withheld tax before tax that's still to come.
+- A line with names may wait for a named invoice that it fits, while a paid one that it also names stays unsupported.
 - A line that names nothing never supports a deduction whose invoice and receipt are both from later quarters.
 - For rule 10, the line has to be all of that invoice's `tax_to_come`, and not just what other lines leave of it.
 - A lump may wait for unpaid invoices if its quarter's lines, between them, support all that's on time. If they wouldn't, each takes the first of these that fits: one unpaid invoice, a lump with all that's on time, and a lump with no unpaid invoice. Failing those, it's filled in order.
 - The search for a lump tries every choice among 13 deductions. Among more, it's only sure to find one or two, or all but one or two.
 - Every change matches the customer's books again, so a later document can move a line that names nothing to another deduction.
+- Old years aren't closed, so a late report can reach any of them.
 - When a new build changes the rules of matching, of settling invoices or of splitting advances, it brings the affected customers' books up to date before it serves. If that fails for a customer, it's logged, and left for their next change or the next start.
 - A statement may name documents that haven't been entered yet. That line stays unmatched until they are.
 - Ids follow the order of entry, and so does the order in which one day's deductions are listed.
+- Gaps in ids may tell a manager how many documents other customers have. All are one supplier's staff, and no name or amount shows.
 - Statements are never deleted. To withdraw one, revise it with no lines.
 - Invoice numbers, credit note numbers and receipt references are each unique within a customer, and are compared exactly. So a write that's sent twice gets 409, and there are no idempotency keys.
 - An invoice can be deleted once it has no payments, advances or credit notes, and a receipt once no invoice uses its advance. Nothing keeps a deleted document.

@@ -1,6 +1,6 @@
 # Tax Withheld by Customers
 
-An HTTP service on Postgres for a supplier whose Indian business customers deduct tax at source. Accountants enter rates, invoices, receipts and the customers' quarterly statements. The service separates withholding from underpayment, and matches each deduction to the statements. Account managers get the deductions that nothing supports, and the controller sees what's documented for each year. NOTES.md has the rules and the open questions.
+An HTTP service on Postgres for a supplier whose Indian business customers deduct tax at source. Accountants enter rates, invoices, receipts and the customers' quarterly statements. The service separates withholding from underpayment, and matches each deduction to the statements. Account managers get the deductions that nothing supports, and the controller sees what's documented for each year. NOTES.md has the rules.
 
 ## Running it
 `stet build` writes tmp/main. It takes ADMIN_TOKEN (at least 16 bytes) and DATABASE_URL (Postgres 14 or later), and optionally HOST, PORT and HOSTS. This runs it on a development database, at http://127.0.0.1:8080:
@@ -67,6 +67,26 @@ Any other line takes what they leave. It goes first to deductions that are on ti
 
 Such a line doesn't wait while a deduction that's on time in its quarter is unsupported, unless it's exactly one unpaid invoice's tax to come. That has a limit: if a lump really has unpaid invoices in place of a paid one, the gap shows only once they're paid.
 
+## Correcting an advance's rate
+A corrected rate doesn't reach an advance that's already entered. To enter it again:
+1. Correct the table of rates, and refresh the rates of any invoices that were wrong too.
+2. Note each invoice that uses the advance, and the amount, which is the `cash` and `withheld` under the invoice's `advances`. Take each part back, with `DELETE /invoices/:id/advances/:id`.
+3. Note any payments on the advance's receipt, since they go with it, and `DELETE /receipts/:id`.
+4. `POST /receipts` again, with those payments and the same `reference`, so that statements that name it still find it.
+5. Set it against the invoices again, in the same order. An `amount` counts tax as well as cash, so allow for the tax that has changed. Credit notes that were entered in the meantime now count in the split.
+
+## How large a customer's books can get
+Old years aren't closed, so every change matches all of that customer's years again. A change that needs over 10 s of CPU or 256 MiB gets 500, and saves nothing. There's no fixed count, since the cost depends on the statements. These were measured on four cores:
+
+| The customer's books | Each change |
+|-|-|
+| Ten years, with 8,000 paid invoices and an exact line for each | 0.1 s |
+| The same, if no line fits exactly | 0.6 s |
+| 1,000 deductions, and lines without names that fit nothing | 0.15 to 0.4 s for each 1,000 lines, which would reach the limit at 25,000 to 60,000 |
+| Three statements of 2,000 lines that all name one invoice with 600 payments | Refused, for memory |
+
+Changes that queue for a slow customer also hold up other callers. Only current statements count, so revising one with fewer lines lowers the cost.
+
 ## What's proved, and what's tested
 The proofs cover the calls that return, so they don't rule out a request that panics or runs out of time. They can't see what SQL does, so they stop at the rows that are loaded and the values that are sent to be saved.
 
@@ -105,5 +125,5 @@ Only tested:
 - That the order of entry doesn't matter. Drawn books, with ties in dates and amounts, are entered in two orders.
 - Loading, saving and the reports. A plain model with credit notes, stated tax, lines with names and two years is compared with the server after each generated action.
 - Signing in, and who may read what. A manager's replies are compared byte for byte with and without another manager's customer's books, except that gaps in ids are hidden first (see NOTES.md).
-- That the service starts, and matches the other customers, when the matching at the start fails for one.
+- That saved books follow a new build's rules from its start, and that the service starts, and matches the other customers, when that fails for one.
 - Simultaneous requests, crashes, and the largest requests on the built program.

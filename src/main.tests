@@ -1209,6 +1209,24 @@ test "a corrected rate reaches an invoice only when it's refreshed" {
   })
 }
 
+test "a corrected rate reaches an advance only when it's entered again" {
+  with_customer(acme => {
+    wrong =
+      acme.accountant.post("/rates", `{"section":"194J","percent":2,"starts_on":"2026-04-01"}`)
+    (receipt, id) = (acme.pay_ahead("ADV", "2026-04-01", 50_000), acme.bill("A", "2026-04-05"))
+    advance = acme.use_advance("ADV", id, 46_000).int_at("advances.0.id")
+    statement = added(acme.file(1, `{'tax':5000,'advances':['ADV']}`))
+    expect acme.accountant.delete("/rates/{added(wrong)}").status() == 204
+    expect amounts(acme.post("/invoices/{id}/refresh-rates", ""), ["tax_to_come"]) == "9000"
+
+    expect acme.delete("/invoices/{id}/advances/{advance}").status() == 204
+    expect acme.delete("/receipts/{receipt}").status() == 204
+    _ = acme.pay_ahead("ADV", "2026-04-01", 50_000)
+    expect amounts(acme.use_advance("ADV", id, 50_000), ["tax_to_come"]) == "5000"
+    expect acme.unmatched(statement) == "0"
+  })
+}
+
 // ## The database's own rules
 
 fn is_refused(statement: sql.Statement) -> Bool {
