@@ -265,11 +265,7 @@ fn support_beyond_quarter(
 fn support_lumps(edit tally: Tally, lines: [Int], candidates: [Int]) {
   claim has_inferred(old tally, tally, lines, candidates)
 
-  for line in lines {
-    invariant has_inferred(old tally, tally, lines, candidates)
-
-    support_lump(edit tally, line, candidates, :exact)
-  }
+  for line in lines { support_lump(edit tally, line, candidates, :exact) }
 }
 
 // A lump here is one invoice's tax to come, or has all that's on time, or has nothing to wait for.
@@ -284,14 +280,10 @@ fn support_lumps_in_turn(
   claim is_in_turn(old tally, tally, on_time, on_time + late)
 
   for line in lines {
-    invariant has_inferred(old tally, tally, lines, on_time + unpaid + late)
-    invariant is_in_turn(old tally, tally, on_time, on_time + late)
-
     support_equal(edit tally, line, unpaid.filter(at => tally.withheld[at] == tally.reported[line]))
   }
 
   for line in lines {
-    invariant has_inferred(old tally, tally, lines, on_time + unpaid + late)
     invariant is_in_turn(old tally, tally, on_time, on_time + late)
 
     beyond = tally.unmatched[line] - on_time.sum(at => tally.unsupported[at])
@@ -310,9 +302,7 @@ fn support_oldest_first(edit tally: Tally, lines: [Int], on_time: [Int], others:
   claim every line in lines { is_spent(tally, line, on_time + others) }
   claim is_in_turn(old tally, tally, on_time, on_time)
 
-  for done, line in lines {
-    invariant has_inferred(old tally, tally, lines, on_time + others)
-    invariant every each in lines[..done] { is_spent(tally, each, on_time + others) }
+  for line in lines {
     invariant is_in_turn(old tally, tally, on_time, on_time)
 
     support_in_order(edit tally, line, on_time, :oldest_first)

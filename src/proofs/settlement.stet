@@ -10,8 +10,5 @@ proof fn first_are_issued_by(bill: Bill, notes: [Credit], count: Int, day: Date)
   prove notes.filter(credit => credit.issued_on <= day) == notes[..count] by {
     filter_join(notes[..count], notes[count..], credit => credit.issued_on <= day)
     filter_all(notes[..count], credit => credit.issued_on <= day)
-    filter_none(notes[count..], credit => credit.issued_on <= day)
   }
-
-  permutation_filter(notes, bill.credits, credit => credit.issued_on <= day)
 }
