@@ -1,7 +1,7 @@
 # Notes
 
 ## Open questions
-None.
+- On `booking`, may a line reach 7 days ahead to an invoice that was paid on its own day? Its `deducted_on` is then both dates. For now it may, since that money took time to arrive too.
 
 ## Rules that must always hold
 1. Cash, withholding, credits and the open balance add up exactly to each invoice.
@@ -13,8 +13,10 @@ None.
 7. Lines with names together account for as much tax as their names allow. So if they can be shared out to cover every deduction that they name, counting tax that's still to come, none of those is unsupported.
 8. A line with names supports only what they allow.
 9. The answer doesn't depend on the order in which statements and receipts were entered.
-10. No line without names has tax unmatched while a deduction that's on time in its quarter is unsupported, unless the line is exactly one unpaid invoice's tax to come.
+10. No plain line (one with neither names nor a date) has tax unmatched while a deduction that's on time in its quarter is unsupported, unless the line is exactly one unpaid invoice's tax to come.
 11. Where the credit note rule below fits, the invoice's withholding is exactly that tax, and its open balance is minus the notes that the customer didn't take.
+12. A dated line (one with a date and no names) supports only deductions within its reach.
+13. Of what other lines leave, dated lines together account for as much tax as their reach allows, counting tax to come.
 
 ## Other rules
 - One deployment serves one supplier.
@@ -42,9 +44,16 @@ None.
 - An advance is on time only in its receipt's quarter.
 - A line with names first takes deductions that add up to it exactly, or else fills them in order, and lines with less of a choice go first. That choice is changed only to account for more, and never so that a deduction loses support. What's gained goes to withheld tax before tax that's still to come.
 - A line with names may wait for a named invoice that it fits, while a paid one that it also names stays unsupported.
-- A line that names nothing never supports a deduction whose invoice and receipt are both from later quarters.
+- A line's date can't be after its statement's quarter, even if the line has names. An earlier date is a late report.
+- A deduction's `deducted_on` is its receipt's date for a customer who deducts on `payment`, and for an advance. On `booking` it's the invoice's date, or the receipt's if that's earlier. Only dated lines go by it.
+- A dated line reaches what was deducted on its day or in the 120 days before. Where `deducted_on` is a receipt's date, it also reaches 7 days ahead. On `booking` it reaches tax to come by its invoice's date, and on `payment` it never waits.
+- Lines with names go first, and the others go quarter by quarter, with dated lines before plain ones. Dated lines take turns by date, and then by their place in the statement.
+- In its turn, a dated line takes the nearest deduction whose unsupported tax equals it, or else the exact lump whose farthest deduction is nearest. Those of the quarter that found neither then fill deductions, nearest first. Ties go to the earlier date, and then to the oldest, with tax to come last.
+- Between lumps with the same farthest deduction, the next farthest decides.
+- Dated lines' choices are changed only to account for more, and never so that a deduction loses support. What's gained goes to withheld tax before tax to come. The gain that moves the fewest lines comes first, and a line that's moved goes to the nearest deduction with room.
+- A plain line never supports a deduction whose invoice and receipt are both from later quarters.
 - For rule 10, the line has to be all of that invoice's `tax_to_come`, and not just what other lines leave of it.
-- A lump may wait for unpaid invoices if its quarter's lines, between them, support all that's on time. If they wouldn't, each takes the first of these that fits: one unpaid invoice, a lump with all that's on time, and a lump with no unpaid invoice. Failing those, it's filled in order.
+- A plain line's lump may wait for unpaid invoices if its quarter's lines, between them, support all that's on time. If they wouldn't, each takes the first of these that fits: one unpaid invoice, a lump with all that's on time, and a lump with no unpaid invoice. Failing those, it's filled in order.
 - The search for a lump tries every choice among 13 deductions. Among more, it's only sure to find one or two, or all but one or two.
 - Every change matches the customer's books again, so a later document can move a line that names nothing to another deduction.
 - Old years aren't closed, so a late report can reach any of them.
