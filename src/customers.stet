@@ -32,8 +32,25 @@ fn is_tan(text: Str) -> Bool {
 expect is_tan("MUMA12345B")
 expect not is_tan(each("", "MUMA12345", "MUM112345B", "MUMAB2345B", "MUMA123456", "MUMA12345BB"))
 
-data Details is Json, Row { name: Name, tan: Tan, manager_id: Int? = none }
-data Customer is Json, Row { id: Int, name: Text, tan: Text, manager_id: Int? }
+// Whether a customer deducts tax on booking an invoice or on paying it.
+pub type DeductsOn = booking | payment
+pub DeductsOn is Json
+pub DeductsOn is Row
+
+data Details is Json, Row {
+  name: Name,
+  tan: Tan,
+  manager_id: Int? = none,
+  deducts_on: DeductsOn = :booking,
+}
+
+data Customer is Json, Row {
+  id: Int,
+  name: Text,
+  tan: Text,
+  manager_id: Int?,
+  deducts_on: DeductsOn,
+}
 
 fn check_manager(edit tx: Tx, details: Details) {
   if details.manager_id is some(id) and not access.is_manager(edit tx, id) {
@@ -44,8 +61,8 @@ fn check_manager(edit tx: Tx, details: Details) {
 fn add_customer(accountant: Accountant, edit tx: Tx, new: Details) -> Created<Customer> {
   check_manager(edit tx, new)
   added = tx.execute_one<Customer>("""
-    insert into {accountant.customers()} (name, tan, manager_id)
-    values ({new.name}, {new.tan}, {new.manager_id})
+    insert into {accountant.customers()} (name, tan, manager_id, deducts_on)
+    values ({new.name}, {new.tan}, {new.manager_id}, {new.deducts_on})
     on conflict (tan) do nothing returning *
     """)
     else fail error.conflict("A customer already has that TAN.", code: "duplicate")
@@ -65,11 +82,12 @@ fn customer(edit tx: Tx, books: Books) -> Customer {
 
 fn change_customer(keeper: Keeper, edit tx: Tx, patch: http.Patch<Details>) -> Customer {
   books = keeper.books
-  current = row.required(tx.one<Details>("select name, tan, manager_id from {books.customer()}"))
+  current = row.required(tx.one<Details>("select * from {books.customer()}"))
   new = patch.applied_to(current)
   check_manager(edit tx, new)
   tx.must_change("""
-    update {books.customer()} set name = {new.name}, tan = {new.tan}, manager_id = {new.manager_id}
+    update {books.customer()}
+    set name = {new.name}, tan = {new.tan}, manager_id = {new.manager_id}, deducts_on = {new.deducts_on}
     where id = {books.customer_id}
     """)
   customer(edit tx, books)

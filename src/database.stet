@@ -306,5 +306,12 @@ pub Migrations is db.Schema {
         insert into to_rematch select distinct customer_id from to_settle on conflict do nothing
         """,
     ).ignorable(),
+    db.step(
+      "add_deducts_on",
+      """
+        alter table customer add column deducts_on text not null default 'booking'
+          check (deducts_on in ('booking', 'payment'))
+        """,
+    ).ignorable(),
   ]
 }

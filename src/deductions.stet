@@ -26,6 +26,7 @@ pub data Deduction is Json, Row {
   customer_id: Int,
   reference: Text,
   received_on: Date,
+  deducted_on: Date,
   year: FinancialYear,
   quarter: Int,
   invoice: Text?,
@@ -38,6 +39,8 @@ pub data Deduction is Json, Row {
 pub fn seen_by(colleague: Colleague) -> sql.Rows<Deduction> {
   """
     select payment.id, payment.customer_id, reference, received_on, year, quarter,
+      case deducts_on when 'payment' then received_on else least(issued_on, received_on) end
+        as deducted_on,
       number as invoice, payment.withheld, documented, payment.withheld - documented as unsupported,
       case
         when documented = payment.withheld then 'documented'
@@ -49,6 +52,7 @@ pub fn seen_by(colleague: Colleague) -> sql.Rows<Deduction> {
         else 'no_statement'
       end as status
     from {colleague.payments()}
+      join {colleague.customers()} on customer.id = payment.customer_id
       join {colleague.receipts()}
         on receipt.id = payment.receipt_id and receipt.customer_id = payment.customer_id
       left join {colleague.invoices()}

@@ -1161,6 +1161,62 @@ test "an invoice that can't be settled at the start is settled by its customer's
   })
 }
 
+// ## When a customer deducts
+
+pub fn Customer.patch(self, body: Str) -> Reply {
+  @accountant.patch("/customers/{@id}", body.replace("'", `"`))
+}
+
+pub fn Customer.deduct_on(self, event: Str) {
+  expect @patch("\{'deducts_on':'{event}'}").text_at("deducts_on") == event
+}
+
+// Each is a deduction's receipt, and the day on which it was deducted.
+fn Customer.deducted_on(self) -> List<Text> {
+  reply = @get("/deductions")
+  List.filled_by(
+    reply.int_at("items.size"),
+    at => "{reply.text_at("items.{at}.reference")} {reply.text_at("items.{at}.deducted_on")}",
+  )
+}
+
+test "a customer deducts on booking unless it's set, on adding them or later" {
+  with_customer(acme => {
+    expect acme.get("").text_at("deducts_on") == "booking"
+    acme.deduct_on("payment")
+    expect acme.patch(`{'name':'Bharat'}`).text_at("deducts_on") == "payment"
+    for bad in ["'monthly'", "null"] { expect acme.patch("\{'deducts_on':{bad}}").status() == 400 }
+
+    new = `{"name":"Chola","tan":"CHEC12345D","deducts_on":"payment"}`
+    expect acme.accountant.post("/customers", new.replace("payment", "monthly")).status() == 400
+    expect acme.accountant.post("/customers", new).text_at("deducts_on") == "payment"
+    expect acme.accountant.get("/customers").text_at("items.1.deducts_on") == "payment"
+  })
+}
+
+test "a deduction is dated by its receipt, or on booking by its invoice if that came first" {
+  with_customer(acme => {
+    (a, _) = (acme.bill("A", "2026-04-05"), acme.bill("B", "2026-08-05"))
+    acme.pay("R-B", "2026-07-01", "B", 108_000)
+    _ = acme.pay_ahead("ADV", "2026-07-02", 40_000)
+    _ = added(acme.use_advance("ADV", a, 40_000))
+    acme.pay("R-A", "2026-07-03", "A", 72_000)
+    expect acme.deducted_on() == ["R-B 2026-07-01", "ADV 2026-07-02", "R-A 2026-04-05"]
+    expect acme.get("/deductions").int_at("items.2.quarter") == 2
+
+    acme.deduct_on("payment")
+    expect acme.deducted_on() == ["R-B 2026-07-01", "ADV 2026-07-02", "R-A 2026-07-03"]
+  })
+}
+
+test "a customer that an earlier build saved deducts on booking" {
+  test_db.run(main, database.Migrations.steps[..23], inserts: [lump_that_was_missed], () => {
+    acme = Customer { id: 1, accountant: hire("asha", "accountant").client }
+    expect acme.get("").text_at("deducts_on") == "booking"
+    expect acme.deducted_on()[0] == "R 2026-04-05"
+  })
+}
+
 // ## Corrections
 
 test "each document can be taken back, once nothing rests on it" {
