@@ -313,5 +313,8 @@ pub Migrations is db.Schema {
           check (deducts_on in ('booking', 'payment'))
         """,
     ).ignorable(),
+
+    // An older build would match dated lines by their amounts alone, so this isn't ignorable.
+    db.step("add_line_dated", "alter table statement_line add column dated date"),
   ]
 }

@@ -1217,6 +1217,30 @@ test "a customer that an earlier build saved deducts on booking" {
   })
 }
 
+// ## Dated lines
+
+fn dated(tax: Int, on: Str) -> Text { "\{'tax':{tax},'dated':'{on}'}" }
+
+test "a line may have a date, up to the end of its statement's quarter" {
+  with_customer(acme => {
+    (quarter, last_day, next_day) =
+      each((1, "2026-06-30", "2026-07-01"), (4, "2027-03-31", "2027-04-01"))
+    for bad in [
+      dated(1, next_day),
+      dated(1, "2026-02-30"),
+      "\{'tax':1,'dated':'{next_day}','invoices':['A']}",
+    ] {
+      expect acme.file(quarter, "\{'tax':1},{bad}").status() == 400
+    }
+
+    id = added(acme.file(quarter, "{dated(1, last_day)},{dated(1, "2019-01-01")},\{'tax':1}"))
+    statement = acme.get("/statements/{id}")
+    expect statement.text_at("lines.0.dated") == last_day
+    expect statement.text_at("lines.1.dated") == "2019-01-01"
+    expect not statement.json_at("lines.2").contains("dated")
+  })
+}
+
 // ## Corrections
 
 test "each document can be taken back, once nothing rests on it" {

@@ -3,6 +3,7 @@ import error
 import format
 import json { Json }
 import sql { Row }
+import time { Date }
 import server/db { Page, Tx }
 import server/http { Created }
 import server/owned
@@ -10,10 +11,10 @@ import server/row
 import server/verbs { Verbs }
 import ./access { Books, Keeper, Reader }
 import ./ledger
-import ./quarters { FinancialYear }
+import ./quarters { FinancialYear, Quarter }
 import ./support
 import ./tally { Basis }
-import ./values { Amount, Code, Rupees }
+import ./values { Amount, Code, Day, Rupees }
 
 pub fn add_routes(edit router: http.Router<Text>) {
   router.change("POST /customers/:customer/statements", add_statement)
@@ -23,7 +24,13 @@ pub fn add_routes(edit router: http.Router<Text>) {
 
 // A line may name invoices by their numbers and advances by their receipts' references. They're
 // kept as they're written, since a statement may be entered before the documents that it names.
-data NewLine is Row { tax: Amount, invoices: List<Code> = [], advances: List<Code> = [] }
+data NewLine is Row {
+  tax: Amount,
+  dated: Day? = none,
+  invoices: List<Code> = [],
+  advances: List<Code> = [],
+}
+
 type NewLines = List<NewLine> where it.size <= 2000
 
 // A revision names the statement that it `replaces`, so that one which is sent twice, or by two
@@ -45,7 +52,13 @@ data Summary is Json, Row {
   is_current: Bool,
 }
 
-data Line is Json, Row { line: Int, tax: Rupees, invoices: List<Text>, advances: List<Text> }
+data Line is Json, Row {
+  line: Int,
+  tax: Rupees,
+  dated: Date?,
+  invoices: List<Text>,
+  advances: List<Text>,
+}
 
 // The deduction that a line supports. An advance has no invoice.
 data Support is Json, Row { reference: Text, invoice: Text?, amount: Rupees, basis: Basis }
@@ -91,6 +104,8 @@ fn add_statement(keeper: Keeper, edit tx: Tx, new: NewStatement) -> Created<Ente
     "The statement's total is too large.",
   )
 
+  check_dates(new)
+
   revision = retire_predecessor(edit tx, books, new)
   id = row.required(tx.execute_one<Int>("""
     insert into {books.statements()} (customer_id, year, quarter, revision)
@@ -110,6 +125,19 @@ fn add_statement(keeper: Keeper, edit tx: Tx, new: NewStatement) -> Created<Ente
   ledger.bring_up_to_date(edit tx, books, [])
   reopened = losses(before, documented(edit tx, books))
   Created(Entered { statement: format.Flat(view(edit tx, books, id)), reopened })
+}
+
+// A date before the quarter is fine, since that's a late report.
+fn check_dates(new: NewStatement) {
+  last = Quarter { year: new.year, quarter: new.quarter }.position()
+  for at, line in new.lines {
+    if line.dated is some(day) and quarters.containing(day).position() > last {
+      fail error.bad_request(
+        "Line {at + 1} is dated after the statement's quarter.",
+        code: "dated_after_quarter",
+      )
+    }
+  }
 }
 
 // Returns the new statement's revision, which is 0 for a quarter's first.
