@@ -18,6 +18,31 @@ pub fn find(amounts: [Rupees], target: Rupees) -> List<Int>? {
   }
 }
 
+// Finds a lump wherever `find` does, but prefers the one whose last amount is earliest. Unless one
+// amount is the target, that preference is exact among 13.
+pub fn find_earliest(amounts: [Rupees], target: Rupees) -> List<Int>? {
+  left_out = amounts.sum() - target
+  if left_out < 0 { return none }
+
+  steps = if left_out < target { most_steps } else { 0 }
+  found = search(amounts, target, most_steps) else leave_out(amounts, left_out, steps)
+  most_of_first(amounts[..found?.last() else amounts.size], target) else found
+}
+
+// A lump that's too large for `search` is often the first so many amounts, but for one or two.
+fn most_of_first(amounts: [Rupees], target: Rupees) -> List<Int>? {
+  var left_out = -target, steps_left = most_steps
+  for at, amount in amounts {
+    left_out += amount
+    if left_out < 0 { continue }
+    if leave_out(amounts[..=at], left_out, 0) is some(lump) { return lump }
+    steps_left -= at
+    if steps_left < 0 { break }
+  }
+
+  none
+}
+
 // Returns the positions of the amounts that remain once the latest that add up to `left_out` go.
 fn leave_out(amounts: [Rupees], left_out: Rupees, steps: Int) -> List<Int>? {
   from_the_end = Set.of(try search(amounts.reversed(), left_out, steps))

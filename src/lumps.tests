@@ -55,3 +55,48 @@ test "among any amounts, a lump of one or two is found, and so is one of all the
     expect found.sum(at => amounts[at]) == target and Set.of(found).size == found.size
   }
 }
+
+// ## The lump that ends earliest
+
+// Counting in binary tries the choices by their last amount, then by the one before it, and so on.
+fn earliest_of_all(amounts: [Rupees], target: Rupees) -> List<Int>? {
+  for choice in 0..(1 << amounts.size) {
+    lump = List.filled_by(amounts.size, at => at).filter(at => ((choice >> at) & 1) == 1)
+    if lump.sum(at => amounts[at]) == target { return lump }
+  }
+
+  none
+}
+
+test "among a few amounts, the lump that ends earliest is found" (seed: Int) {
+  var rng = random.new(seed)
+  largest = 2 + rng.below(300)
+  drawn = List.filled_by(1 + rng.below(13), _ => Rupees(1 + rng.below(largest)))
+  target = Rupees(1) + drawn.filter(_ => rng.below(4) > 0).sum()
+  amounts = drawn.filter(amount => amount != target)
+  expect find_earliest(amounts, target) == earliest_of_all(amounts, target)
+}
+
+test "a lump of most of the amounts still ends as early as it can" {
+  expect find_earliest([1, 10, 4, 5, 8], 19) == [1, 2, 3]
+}
+
+test "among many amounts, the first so many but for two are preferred to a later lump" {
+  first = List.filled_by(30, at => Rupees(10_000_000 + at * at * at * at * at))
+  target = first.sum() - first[3] - first[17]
+  later: List<Rupees> = if each(false, true) { [target - first[0]] } else { [] }
+  expect find_earliest(first + List.filled(200, Rupees(77_777_777.77)) + later, target)
+    == List.filled_by(30, at => at).filter(at => at != 3 and at != 17)
+}
+
+test "asking for the earliest lump never loses one" (seed: Int) {
+  var rng = random.new(seed)
+  var amounts = draw_amounts(edit rng)
+  few = amounts.last_items(1 + rng.below(4)).sum()
+  rng.shuffle(edit amounts)
+  for target in [few, amounts.sum() - few] {
+    if find(amounts, target) is none { continue }
+    found = find_earliest(amounts, target) else panic("the lump was missed")
+    expect found.sum(at => amounts[at]) == target and Set.of(found).size == found.size
+  }
+}
