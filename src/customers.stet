@@ -8,11 +8,17 @@ import server/owned
 import server/row
 import server/verbs { Verbs }
 import ./access { Accountant, Books, Colleague, Keeper, Reader }
+import ./ledger
+import ./values { DeductsOn }
 
 pub fn add_routes(edit router: http.Router<Text>) {
   router.change("POST /customers", add_customer)
   router.query("GET /customers", list_customers)
   router.query("GET /customers/:customer", show_customer)
+}
+
+// This can match the customer's books again, so it needs the same limits as their documents.
+pub fn add_change_route(edit router: http.Router<Text>) {
   router.change("PATCH /customers/:customer", change_customer)
 }
 
@@ -31,11 +37,6 @@ fn is_tan(text: Str) -> Bool {
 
 expect is_tan("MUMA12345B")
 expect not is_tan(each("", "MUMA12345", "MUM112345B", "MUMAB2345B", "MUMA123456", "MUMA12345BB"))
-
-// Whether a customer deducts tax on booking an invoice or on paying it.
-pub type DeductsOn = booking | payment
-pub DeductsOn is Json
-pub DeductsOn is Row
 
 data Details is Json, Row {
   name: Name,
@@ -81,8 +82,15 @@ fn customer(edit tx: Tx, books: Books) -> Customer {
 }
 
 fn change_customer(keeper: Keeper, edit tx: Tx, patch: http.Patch<Details>) -> Customer {
+  claim if succeeds {
+    ledger.is_up_to_date()
+      or (last details returned was
+        and last http.Patch<Details>.applied_to returned now
+        and was.deducts_on == now.deducts_on)
+  }
+
   books = keeper.books
-  current = row.required(tx.one<Details>("select * from {books.customer()}"))
+  current = details(edit tx, books)
   new = patch.applied_to(current)
   check_manager(edit tx, new)
   tx.must_change("""
@@ -90,5 +98,10 @@ fn change_customer(keeper: Keeper, edit tx: Tx, patch: http.Patch<Details>) -> C
     set name = {new.name}, tan = {new.tan}, manager_id = {new.manager_id}, deducts_on = {new.deducts_on}
     where id = {books.customer_id}
     """)
+  if new.deducts_on != current.deducts_on { ledger.bring_up_to_date(edit tx, books, []) }
   customer(edit tx, books)
+}
+
+fn details(edit tx: Tx, books: Books) -> Details {
+  row.required(tx.one<Details>("select * from {books.customer()}"))
 }

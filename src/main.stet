@@ -43,6 +43,7 @@ fn add_routes(edit router: http.Router<Text>) {
   // A change matches all of the customer's books again, and that takes a fifth of a second for each
   // statement of 2,000 lines that fit nothing.
   router.with(http.Options { cpu: 10s }, books => {
+    customers.add_change_route(edit books)
     invoices.add_routes(edit books)
     credit_notes.add_routes(edit books)
     receipts.add_routes(edit books)

@@ -1241,6 +1241,167 @@ test "a line may have a date, up to the end of its statement's quarter" {
   })
 }
 
+// Enters an invoice, and one receipt that pays it less the tax.
+fn Customer.bill_and_pay(self, number: Str, on: Str, paid_on: Str, fee: Int = 100_000) {
+  _ = @bill(number, on, fee)
+  @pay("R-{number}", paid_on, number, Rupees.units(fee * 108))
+}
+
+// Six months of a retainer are reported, but for May's. Returns the two statements.
+fn Customer.report_retainer(self, line: fn(Str) -> Text) -> (Int, Int) {
+  for month in 4..=9 {
+    @bill_and_pay("M{month - 3}", "2026-0{month}-25", "2026-{(month + 1).zero_pad(2)}-25")
+  }
+
+  first = added(@file(1, [4, 6].map(month => line("2026-0{month}-25")).join(",")))
+  (first, added(@file(2, [7, 8, 9].map(month => line("2026-0{month}-25")).join(","))))
+}
+
+fn Customer.expect_gap_in_may(self, first: Int, second: Int) {
+  expect @unsupported() == ["R-M2 10000 unreported"] and @deducted_on()[1] == "R-M2 2026-05-25"
+  expect [0, 1].flat_map(line => @shares(first, line)) == ["M1 10000 dated", "M3 10000 dated"]
+  expect [0, 1, 2].flat_map(line => @shares(second, line))
+    == ["M4 10000 dated", "M5 10000 dated", "M6 10000 dated"]
+}
+
+test "dates show which month of a retainer was left out" {
+  with_customer(acme => {
+    (first, second) = acme.report_retainer(on => dated(10_000, on))
+    acme.expect_gap_in_may(first, second)
+
+    undated = add_customer(acme.accountant, "DELB54321C")
+    _ = undated.report_retainer(_ => `{'tax':10000}`)
+    expect undated.unsupported() == ["R-M6 10000 no_statement"]
+  })
+}
+
+test "changing when a customer deducts matches their books again" {
+  with_customer(acme => {
+    (first, second) = acme.report_retainer(on => dated(10_000, on))
+    for change in [`{'deducts_on':'payment'}`, `{'name':'Bharat'}`] {
+      expect acme.patch(change).status() == 200
+      expect acme.unmatched(first) == "10000"
+      expect acme.unsupported() == ["R-M1 10000 unreported", "R-M6 10000 no_statement"]
+      expect acme.deducted_on()[0] == "R-M1 2026-05-25"
+    }
+
+    acme.deduct_on("booking")
+    acme.expect_gap_in_may(first, second)
+  })
+}
+
+test "a statement follows a change of when its customer deducts that arrives with it" {
+  with_customer(acme => {
+    acme.bill_and_pay("A", "2026-04-05", "2026-05-05")
+    first = each(0, 1)
+    statuses = tasks.map_index(2, i => if i == first {
+      acme.patch(`{'deducts_on':'payment'}`).status()
+    } else {
+      acme.file(1, dated(10_000, "2026-04-05")).status()
+    })
+
+    expect statuses.sorted() == [200, 201] and acme.unsupported() == ["R-A 10000 unreported"]
+  })
+}
+
+test "a dated line reaches 120 days back, and names outrank its date" {
+  with_customer(acme => {
+    acme.bill_and_pay("A", "2026-04-02", "2026-05-02")
+    var id = added(acme.file(2, dated(10_000, "2026-07-31")))
+    expect acme.shares(id) == ["A 10000 dated"]
+
+    too_late = acme.revise(id, 2, dated(10_000, "2026-08-01"))
+    expect amounts(too_late, ["unmatched", "reopened.0.amount"]) == "10000 10000"
+    expect too_late.text_at("reopened.0.invoice") == "A"
+
+    id = added(acme.revise(added(too_late), 2, dated(10_000, "2026-04-02")))
+    expect acme.shares(id) == ["A 10000 dated"]
+    id = added(acme.revise(id, 2, dated(10_000, "2026-04-01")))
+    expect acme.unmatched(id) == "10000"
+    id = added(acme.revise(id, 2, `{'tax':10000,'dated':'2026-08-01','invoices':['A']}`))
+    expect acme.shares(id) == ["A 10000 named"]
+
+    expect acme.revise(id, 2, dated(10_000, "2026-10-01")).status() == 400
+    statement = acme.get("/statements/{id}")
+    expect statement.json_at("is_current") == "true"
+    expect statement.text_at("lines.0.dated") == "2026-08-01"
+  })
+}
+
+test "a dated line reaches 7 days ahead to a receipt, even in the next quarter" {
+  with_customer(acme => {
+    acme.deduct_on(each("booking", "payment"))
+    match each("advance", "before its invoice", "on its invoice's day") {
+      "advance" => _ = acme.pay_ahead("ADV", "2026-07-02", 40_000)
+      "before its invoice" => acme.bill_and_pay("A", "2026-07-20", "2026-07-02", 40_000)
+      else => acme.bill_and_pay("A", "2026-07-02", "2026-07-02", 40_000)
+    }
+
+    id = added(acme.file(1, dated(4000, "2026-06-25")))
+    expect acme.unmatched(id) == "0" and acme.unsupported().is_empty()
+    expect acme.unmatched(added(acme.revise(id, 1, dated(4000, "2026-06-24")))) == "4000"
+  })
+}
+
+test "a dated line waits for tax to come only if its customer deducts on booking" {
+  with_customer(acme => {
+    acme.bill_and_pay("A", "2026-04-05", "2026-05-05")
+    _ = acme.bill("B", "2026-06-05")
+    id = added(acme.file(1, dated(10_000, "2026-06-08")))
+    expect acme.unmatched(id) == "10000" and acme.unsupported() == ["R-A 10000 unreported"]
+
+    acme.deduct_on("payment")
+    expect acme.shares(id) == ["A 10000 dated"]
+
+    acme.deduct_on("booking")
+    acme.pay("R-B", "2026-07-05", "B", 108_000)
+    expect acme.shares(id) == ["B 10000 dated"] and acme.unsupported() == ["R-A 10000 unreported"]
+  })
+}
+
+test "a dated line takes a lump that fits, or else fills the nearest deductions" {
+  with_customer(acme => {
+    for (number, on, fee) in [
+      ("A", "04-05", 20_000),
+      ("B", "05-05", 30_000),
+      ("C", "05-20", 20_000),
+      ("D", "06-10", 70_000),
+      ("E", "06-20", 70_000),
+    ] {
+      acme.bill_and_pay(number, "2026-{on}", "2026-06-30", fee)
+    }
+
+    id = added(acme.file(1, "{dated(13_999, "2026-06-30")},{dated(5000, "2026-05-31")}"))
+    expect acme.shares(id) == ["D 6999 dated", "E 7000 dated"]
+    expect acme.shares(id, line: 1) == ["B 3000 dated", "C 2000 dated"]
+    expect acme.unsupported() == ["R-A 2000 unreported", "R-D 1 unreported"]
+  })
+}
+
+test "an earlier quarter's plain line goes before a dated one" {
+  with_customer(acme => {
+    acme.bill_and_pay("A", "2026-06-20", "2026-07-31", 300_000)
+    acme.bill_and_pay("B", "2026-07-05", "2026-07-31", 100_000)
+    acme.bill_and_pay("C", "2026-07-20", "2026-07-31", 200_000)
+    second = added(acme.file(2, dated(30_000, "2026-07-31")))
+    expect acme.shares(second) == ["A 30000 dated"]
+
+    expect acme.shares(added(acme.file(1, `{'tax':30000}`))) == ["A 30000 exact"]
+    expect acme.shares(second) == ["B 10000 dated", "C 20000 dated"]
+  })
+}
+
+test "a dated line goes before its own quarter's plain one" {
+  with_customer(acme => {
+    acme.bill_and_pay("A", "2026-04-05", "2026-06-05")
+    acme.bill_and_pay("B", "2026-05-05", "2026-06-05")
+    id = added(acme.file(1, "\{'tax':4000},{dated(10_000, "2026-05-05")}"))
+    expect acme.shares(id) == ["A 4000 oldest_first"]
+    expect acme.shares(id, line: 1) == ["B 10000 dated"]
+    expect acme.unsupported() == ["R-A 6000 unreported"]
+  })
+}
+
 // ## Corrections
 
 test "each document can be taken back, once nothing rests on it" {
@@ -1343,7 +1504,7 @@ fn Customer.fill_books(self, name: Str) {
   note = "\{'number':'CN-{name}','issued_on':'2026-06-01','line':1,'amount':1000}"
   _ = added(@post("/invoices/{id}/credit-notes", note))
   @pay("REC-{name}", "2026-05-10", "INV-{name}", 50_000)
-  line = "\{'tax':500,'invoices':['INV-{name}']}"
+  line = "\{'tax':500,'invoices':['INV-{name}']},{dated(500, "2026-04-05")}"
   _ = added(@revise(added(@file(1, line)), 1, line))
 }
 

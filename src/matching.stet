@@ -1,8 +1,10 @@
 // Decides which of a customer's deductions each line of their statements supports.
-part named_lines, proofs/matching, proofs/named_lines
+part dated_lines, named_lines, proofs/dated_lines, proofs/matching, proofs/named_lines
 
+import time { DayNumber }
 import ./flow { Edge, Network, inflow, is_cut, is_near, outflow, surplus }
 import ./lumps
+import ./reach { Reach }
 import ./tally { Basis, Match, Tally, for_deduction, from_line }
 import ./values { Amount, Rupees }
 
@@ -13,11 +15,27 @@ pub type Source =
   // report mustn't then be taken for some other deduction's.
   | unpaid(invoice: Text)
 
-// Quarters here are positions. A customer deducts on booking an invoice or on paying it, so it's on
-// time in any quarter from `first` to `last`. Unpaid tax has no `last` yet.
-pub data Deduction { source: Source, amount: Amount, first: Int, last: Int? }
+pub data Deducted { day: DayNumber, is_on_receipt: Bool }
 
-pub data Line { quarter: Int, tax: Amount, invoices: List<Text> = [], advances: List<Text> = [] }
+// Quarters here are positions. A customer deducts on booking an invoice or on paying it, so it's on
+// time in any quarter from `first` to `last`. Unpaid tax has no `last` yet. Only dated lines go by
+// `deducted`, which is none if the customer won't deduct the tax until they pay.
+pub data Deduction {
+  source: Source,
+  amount: Amount,
+  first: Int,
+  last: Int?,
+  deducted: Deducted? = none,
+}
+
+// A line without names is a dated line if it has a date, and otherwise a plain one.
+pub data Line {
+  quarter: Int,
+  tax: Amount,
+  dated: DayNumber? = none,
+  invoices: List<Text> = [],
+  advances: List<Text> = [],
+}
 
 fn Line.has_names(self) -> Bool { not @invoices.is_empty() or not @advances.is_empty() }
 
@@ -33,6 +51,15 @@ fn Deduction.timing(self, quarter: Int) -> Timing {
 
 spec fn is_nameless(line: Line) -> Bool { line.invoices.size + line.advances.size == 0 }
 
+spec fn is_dated(line: Line) -> Bool { is_nameless(line) and line.dated is not none }
+
+spec fn is_plain(line: Line) -> Bool { is_nameless(line) and line.dated is none }
+
+spec fn is_in_reach(day: Int, deduction: Deduction) -> Bool {
+  deduction.deducted is some(deducted)
+    and (0 <= day - deducted.day <= 120 or (deducted.is_on_receipt and 0 < deducted.day - day <= 7))
+}
+
 spec fn is_named_in(line: Line, deduction: Deduction) -> Bool {
   match deduction.source {
     :payment(invoice) | :unpaid(invoice) => line.invoices.has(invoice)
@@ -42,7 +69,12 @@ spec fn is_named_in(line: Line, deduction: Deduction) -> Bool {
 }
 
 pub spec fn may_support(line: Line, deduction: Deduction) -> Bool {
-  if is_nameless(line) { deduction.first <= line.quarter } else { is_named_in(line, deduction) }
+  if not is_nameless(line) { return is_named_in(line, deduction) }
+  if line.dated is some(day) {
+    is_in_reach(day, deduction)
+  } else {
+    deduction.first <= line.quarter
+  }
 }
 
 // The line has nothing left, or else nothing that it may support is unsupported.
@@ -106,10 +138,12 @@ pub fn match_up(lines: [Line], deductions: [Deduction]) -> Tally {
   claim every at, line in lines { from_line(result.matches, at) <= line.tax }
   claim every at, deduction in deductions { for_deduction(result.matches, at) <= deduction.amount }
 
-  // A line with names supports only what they allow, and any other nothing from a later quarter.
+  // A line with names supports only what they allow, a dated line only what's within its reach, and
+  // a plain line nothing from a later quarter.
   claim every each in result.matches {
     may_support(lines[each.line], deductions[each.deduction])
       and (each.basis == :named) != is_nameless(lines[each.line])
+      and (each.basis == :dated) == is_dated(lines[each.line])
   }
 
   // Lines with names together account for as much tax as their names allow.
@@ -125,11 +159,11 @@ pub fn match_up(lines: [Line], deductions: [Deduction]) -> Tally {
   // A line has tax left over only if there's nothing more that it may support.
   claim every at, line in lines { is_exhausted(result, at, line, deductions) }
 
-  // A line without names waits only once its quarter's own deductions are supported, unless it's
+  // A plain line waits only once its quarter's own deductions are supported, unless it's
   // exactly the tax that it waits for.
   claim every each in result.matches {
     spec (line, deduction) = (lines[each.line], deductions[each.deduction])
-    not is_nameless(line)
+    not is_plain(line)
       or deduction.last is not none
       or deduction.amount == line.tax
       or is_quarter_supported(result, line.quarter, deductions)
@@ -146,21 +180,21 @@ pub fn match_up(lines: [Line], deductions: [Deduction]) -> Tally {
   }
 
   spec named = tally
-  match_nameless(edit tally, lines, deductions)
+  match_nameless(edit tally, lines, deductions, reach_of(lines, deductions))
   proof named_stay(named, tally, lines, deductions)
   tally
 }
 
-fn match_nameless(edit tally: Tally, lines: [Line], deductions: [Deduction]) {
-  proved require is_for(tally, lines, deductions)
+fn match_nameless(edit tally: Tally, lines: [Line], deductions: [Deduction], reach: Reach) {
+  proved require is_for(tally, lines, deductions) and lists_reach(reach, lines, deductions)
   claim tally.follows(old tally)
   claim are_inferred(tally.added_since(old tally), lines, deductions)
   claim every at, line in lines {
-    not is_nameless(line) or is_exhausted(tally, at, line, deductions)
+    not is_plain(line) or is_exhausted(tally, at, line, deductions)
   }
 
   claim every each in tally.added_since(old tally) {
-    may_wait(tally, each, lines[each.line].quarter, deductions)
+    each.basis == :dated or may_wait(tally, each, lines[each.line].quarter, deductions)
   }
 
   var by_quarter = Map<Int, List<Int>>()
@@ -173,26 +207,28 @@ fn match_nameless(edit tally: Tally, lines: [Line], deductions: [Deduction]) {
   quarters = by_quarter.keys().sorted()
   for done, quarter in quarters {
     invariant every at, line in lines {
-      not is_nameless(line)
+      not is_plain(line)
         or not quarters[..done].has(line.quarter)
         or is_exhausted(tally, at, line, deductions)
     }
 
     invariant every each in tally.added_since(old tally) {
-      may_wait(tally, each, lines[each.line].quarter, deductions)
+      each.basis == :dated or may_wait(tally, each, lines[each.line].quarter, deductions)
     }
 
-    match_quarter(edit tally, by_quarter[quarter], quarter, deductions)
+    group = by_quarter[quarter]
+    match_dated(edit tally, dated_in_turn(group, lines), reach)
+    match_quarter(edit tally, group.filter(at => lines[at].dated is none), quarter, deductions)
   }
 }
 
-// A line that names nothing goes first to its own quarter's deductions. Only what's left over is
-// taken for a late report, or one quarter's report would hide what the last one left out.
+// A plain line goes first to its own quarter's deductions. Only what's left over is taken for a
+// late report, or one quarter's report would hide what the last one left out.
 fn match_quarter(edit tally: Tally, lines: [Int], quarter: Int, deductions: [Deduction]) {
   proved require tally.withheld == deductions.map(deduction => deduction.amount)
   claim tally.follows(old tally)
   claim every each in tally.added_since(old tally) {
-    lines.has(each.line) and deductions[each.deduction].first <= quarter and each.basis != :named
+    lines.has(each.line) and deductions[each.deduction].first <= quarter and is_by_amount(each)
   }
 
   claim every line in lines {
@@ -212,7 +248,7 @@ fn match_quarter(edit tally: Tally, lines: [Int], quarter: Int, deductions: [Ded
   for line in lines {
     invariant has_inferred(old tally, tally, lines, on_time)
 
-    support_equal(edit tally, line, on_time)
+    support_equal(edit tally, line, on_time, :exact)
   }
 
   support_lumps(edit tally, lines, on_time)
@@ -280,7 +316,8 @@ fn support_lumps_in_turn(
   claim is_in_turn(old tally, tally, on_time, on_time + late)
 
   for line in lines {
-    support_equal(edit tally, line, unpaid.filter(at => tally.withheld[at] == tally.reported[line]))
+    whole = unpaid.filter(at => tally.withheld[at] == tally.reported[line])
+    support_equal(edit tally, line, whole, :exact)
   }
 
   for line in lines {
@@ -312,11 +349,11 @@ fn support_oldest_first(edit tally: Tally, lines: [Int], on_time: [Int], others:
 
 // ## Ways to spend what's left of a line
 
-fn support_equal(edit tally: Tally, line: Int, candidates: [Int]) {
-  claim has_added(old tally, tally, line, candidates, :exact)
+fn support_equal(edit tally: Tally, line: Int, candidates: [Int], basis: Basis) {
+  claim has_added(old tally, tally, line, candidates, basis)
 
   found = candidates.find_where(at => tally.unsupported[at] == tally.unmatched[line]) else return
-  tally.support(line, candidates[found], :exact)
+  tally.support(line, candidates[found], basis)
 }
 
 fn support_lump(edit tally: Tally, line: Int, candidates: [Int], basis: Basis) {

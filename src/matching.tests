@@ -327,7 +327,7 @@ test "a line without names waits while its quarter is short only if it's one inv
     tally = match_up(lines, deductions)
     expect Set.of(tally.matches.map(each => (each.line, each.deduction))).size == tally.matches.size
 
-    for at, Line { quarter, tax, invoices, advances } in lines {
+    for at, Line { quarter, tax, invoices, advances, .. } in lines {
       if invoices.size + advances.size > 0 or shown_unmatched(tally, at, deductions) == 0 {
         continue
       }
@@ -348,4 +348,42 @@ test "a customer who reports a rupee too little is chased for a rupee" (seed: In
     .filled_by(rng.below(6), at => unpaid("U{at}", Rupees(1 + rng.below(2000)), first: 1))
     .filter(each => each.amount != tax)
   expect unsupported([line(1, tax)], own + to_come)[..own.size].sum() == 1
+}
+
+// ## Dated lines
+
+fn booked(amount: Amount, day: DayNumber) -> Deduction {
+  Deduction { ..paid("A", amount), deducted: Deducted { day, is_on_receipt: false } }
+}
+
+fn received(amount: Amount, day: DayNumber) -> Deduction {
+  Deduction { ..paid("A", amount), deducted: Deducted { day, is_on_receipt: true } }
+}
+
+fn to_come(amount: Amount, day: DayNumber) -> Deduction {
+  Deduction { ..unpaid("A", amount, first: 1), deducted: Deducted { day, is_on_receipt: false } }
+}
+
+fn dated(tax: Amount, day: DayNumber, quarter: Int = 1) -> Line {
+  Line { quarter, tax, dated: day }
+}
+
+test "nearest is in days either way, and ties go to the earlier day and then to the oldest" {
+  lines = [dated(each(100, 60), 10)]
+  left = 100 - lines[0].tax
+  expect unsupported(lines, [received(100, 7), received(100, 12)]) == [100, left]
+  expect unsupported(lines, [received(100, 13), received(100, 7)]) == [100, left]
+  expect unsupported(lines, [booked(100, 7), booked(100, 7), to_come(100, 7)]) == [left, 100, 100]
+}
+
+test "a dated line prefers an equal deduction to a nearer lump, and a lump to what's nearest" {
+  expect unsupported([dated(100, 9)], [booked(100, 1), booked(60, 8), booked(40, 9)]) == [0, 60, 40]
+  expect unsupported([dated(100, 9)], [booked(60, 1), booked(40, 2), booked(90, 9)]) == [0, 0, 90]
+}
+
+test "an earlier dated line takes its lump before a later one takes its equal" {
+  deductions = [booked(60, 1), booked(40, 2), booked(500, 3)]
+  expect unsupported([dated(40, 9), dated(100, 8)], deductions) == [0, 0, 460]
+  expect match_up([dated(40, 9), dated(100, 8)], deductions).matches.map(each => each.line)
+    == [1, 1, 0]
 }

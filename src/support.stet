@@ -3,11 +3,12 @@
 import sql { Row }
 import time { Date }
 import server/db { Tx }
+import server/row { required }
 import ./access { Books }
-import ./matching { Deduction, Line, may_support }
+import ./matching { Deducted, Deduction, Line, may_support }
 import ./quarters { Quarter }
 import ./tally { Basis, for_deduction, from_line }
-import ./values { Amount, Rupees }
+import ./values { Amount, DeductsOn, Rupees }
 
 data Support is Row {
   customer_id: Int,
@@ -22,8 +23,10 @@ pub fn rematch(edit tx: Tx, books: Books) {
   // What's saved comes from the books as they're loaded now, and never from earlier supports.
   claim if succeeds { save returned _ }
   claim before save(_, _, wanted) { last supports_for returned found and found == wanted }
-  claim before supports_for(customer_id, lines, paid, unpaid) {
+  claim before supports_for(customer_id, deducts_on, lines, paid, unpaid) {
     customer_id == books.customer_id
+      and last load_deducts_on returned setting
+      and setting == deducts_on
       and last load_lines returned all_lines
       and all_lines == lines
       and last load_paid returned all_paid
@@ -32,13 +35,15 @@ pub fn rematch(edit tx: Tx, books: Books) {
       and all_unpaid == unpaid
   }
 
-  (lines, paid) = (load_lines(edit tx, books), load_paid(edit tx, books))
-  save(edit tx, books, supports_for(books.customer_id, lines, paid, load_unpaid(edit tx, books)))
+  (deducts_on, lines) = (load_deducts_on(edit tx, books), load_lines(edit tx, books))
+  (paid, unpaid) = (load_paid(edit tx, books), load_unpaid(edit tx, books))
+  save(edit tx, books, supports_for(books.customer_id, deducts_on, lines, paid, unpaid))
 }
 
 // `lines` are those of the current statements.
 fn supports_for(
   customer_id: Int,
+  deducts_on: DeductsOn,
   lines: [LineRow],
   paid: [PaidRow],
   unpaid: [UnpaidRow],
@@ -46,8 +51,9 @@ fn supports_for(
   // So a deduction that no current line may support has no support, whatever it had before.
   claim every support in result {
     support.customer_id == customer_id and any line in lines {
-      is_from(support, line)
-        and any row in paid { row.id == support.payment_id and allows(line, row) }
+      is_from(support, line) and any row in paid {
+        row.id == support.payment_id and allows(line, row, deducts_on)
+      }
     }
   }
 
@@ -55,28 +61,29 @@ fn supports_for(
   // line may be waiting for tax that's still to come.
   claim every line in lines {
     every row in paid {
-      not allows(line, row)
+      not allows(line, row, deducts_on)
         or total(result, support => support.payment_id == row.id) >= row.withheld
         or total(result, support => is_from(support, line)) >= line.tax
-        or any invoice in unpaid { may_wait_for(line, invoice) }
+        or any invoice in unpaid { may_wait_for(line, invoice, deducts_on) }
     }
   }
 
-  // Nobody is chased for a deduction that's on time while its quarter's line without names has tax
+  // Nobody is chased for a deduction that's on time while its quarter's plain line has tax
   // unmatched, unless that line is exactly one unpaid invoice's tax to come.
   claim every line in lines {
     every row in paid {
-      not (is_nameless(line) and is_on_time_in(line.quarter, row))
+      not (is_nameless(line) and line.dated is none and is_on_time_in(line.quarter, row))
         or total(result, support => support.payment_id == row.id) >= row.withheld
         or total(result, support => is_from(support, line)) >= line.tax
         or any invoice in unpaid {
-          may_wait_for(line, invoice) and invoice.tax_to_come == line.tax
+          may_wait_for(line, invoice, deducts_on) and invoice.tax_to_come == line.tax
         }
     }
   }
 
   reported = lines.map(row => row.to_line())
-  deductions = paid.map(row => row.deduction()) + unpaid.map(row => row.deduction())
+  deductions =
+    paid.map(row => row.deduction(deducts_on)) + unpaid.map(row => row.deduction(deducts_on))
   tally = matching.match_up(reported, deductions)
 
   // What was set aside for unpaid invoices supports nothing until they're paid.
@@ -91,7 +98,7 @@ fn supports_for(
 
   prove every at, line in lines {
     every position, row in paid {
-      allows(line, row) == may_support(reported[at], deductions[position])
+      allows(line, row, deducts_on) == may_support(reported[at], deductions[position])
     }
   }
 
@@ -100,7 +107,7 @@ fn supports_for(
   }
 
   prove every at, line in lines {
-    if every row in unpaid { not may_wait_for(line, row) } {
+    if every row in unpaid { not may_wait_for(line, row, deducts_on) } {
       every found in tally.matches { found.line != at or found.deduction < paid.size }
     }
   }
@@ -142,22 +149,33 @@ fn changes(stored: [Stored], wanted: [Support]) -> (List<Int>, List<Support>) {
   (stale, wanted.filter(support => not is_stored.has(support)))
 }
 
+fn load_deducts_on(edit tx: Tx, books: Books) -> DeductsOn {
+  required(tx.one<DeductsOn>("select deducts_on from {books.customer()}"))
+}
+
 data LineRow is Row {
   statement_id: Int,
   line: Int,
   quarter: Quarter,
   tax: Amount,
+  dated: Date?,
   invoices: List<Text>,
   advances: List<Text>,
 }
 
 fn LineRow.to_line(self) -> Line {
-  Line { quarter: @quarter.position(), tax: @tax, invoices: @invoices, advances: @advances }
+  Line {
+    quarter: @quarter.position(),
+    tax: @tax,
+    dated: @dated.map(day => day.day_number()),
+    invoices: @invoices,
+    advances: @advances,
+  }
 }
 
 fn load_lines(edit tx: Tx, books: Books) -> List<LineRow> {
   tx.all<LineRow>("""
-    select statement_id, line, year, quarter, tax, invoices, advances
+    select statement_id, line, year, quarter, tax, dated, invoices, advances
     from {books.statement_lines()} join {books.statements()} on statement.id = statement_id
     where is_current order by year, quarter, line
     """)
@@ -174,8 +192,14 @@ data PaidRow is Row {
   used_on: List<Text>,
 }
 
-fn PaidRow.deduction(self) -> Deduction {
+// deductions.seen_by shows the same day as `deducted_on`.
+fn PaidRow.deduction(self, deducts_on: DeductsOn) -> Deduction {
   earliest = min(@issued_on else @received_on, @received_on)
+  deducted_on = match deducts_on {
+    :booking => earliest
+    :payment => @received_on
+  }
+
   Deduction {
     source: if @invoice is some(number) {
       :payment(number)
@@ -185,6 +209,10 @@ fn PaidRow.deduction(self) -> Deduction {
     amount: @withheld,
     first: quarters.containing(earliest).position(),
     last: quarters.containing(@received_on).position(),
+    deducted: Deducted {
+      day: deducted_on.day_number(),
+      is_on_receipt: deducted_on == @received_on,
+    },
   }
 }
 
@@ -206,12 +234,16 @@ fn load_paid(edit tx: Tx, books: Books) -> List<PaidRow> {
 
 data UnpaidRow is Row { number: Text, issued_on: Date, tax_to_come: Amount }
 
-fn UnpaidRow.deduction(self) -> Deduction {
+fn UnpaidRow.deduction(self, deducts_on: DeductsOn) -> Deduction {
   Deduction {
     source: :unpaid(@number),
     amount: @tax_to_come,
     first: quarters.containing(@issued_on).position(),
     last: none,
+    deducted: match deducts_on {
+      :booking => Deducted { day: @issued_on.day_number(), is_on_receipt: false }
+      :payment => none
+    },
   }
 }
 
@@ -251,9 +283,23 @@ spec fn is_on_time_in(quarter: Quarter, row: PaidRow) -> Bool {
 
 spec fn is_nameless(line: LineRow) -> Bool { line.invoices.is_empty() and line.advances.is_empty() }
 
-spec fn allows(line: LineRow, row: PaidRow) -> Bool {
+spec fn days_between(from: Date, to: Date) -> Int { to.day_number() - from.day_number() }
+
+spec fn reaches(day: Date, row: PaidRow, deducts_on: DeductsOn) -> Bool {
+  if deducts_on == :booking and row.issued_on is some(issued_on) and issued_on < row.received_on {
+    0 <= days_between(issued_on, day) <= 120
+  } else {
+    -7 <= days_between(row.received_on, day) <= 120
+  }
+}
+
+spec fn allows(line: LineRow, row: PaidRow, deducts_on: DeductsOn) -> Bool {
   if is_nameless(line) {
-    has_begun_by(line.quarter, row)
+    if line.dated is some(day) {
+      reaches(day, row, deducts_on)
+    } else {
+      has_begun_by(line.quarter, row)
+    }
   } else if row.invoice is some(number) {
     line.invoices.has(number)
   } else {
@@ -261,10 +307,12 @@ spec fn allows(line: LineRow, row: PaidRow) -> Bool {
   }
 }
 
-spec fn may_wait_for(line: LineRow, invoice: UnpaidRow) -> Bool {
-  if is_nameless(line) {
-    is_by_end_of(invoice.issued_on, line.quarter)
-  } else {
+spec fn may_wait_for(line: LineRow, invoice: UnpaidRow, deducts_on: DeductsOn) -> Bool {
+  if not is_nameless(line) {
     line.invoices.has(invoice.number)
+  } else if line.dated is some(day) {
+    deducts_on == :booking and 0 <= days_between(invoice.issued_on, day) <= 120
+  } else {
+    is_by_end_of(invoice.issued_on, line.quarter)
   }
 }

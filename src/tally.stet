@@ -5,7 +5,7 @@ import sql { Row }
 import ./values { Amount, Rupees }
 
 // Why a line was matched to a deduction.
-pub type Basis = named | exact | oldest_first
+pub type Basis = named | dated | exact | oldest_first
 pub Basis is Json
 pub Basis is Row
 

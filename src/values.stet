@@ -1,4 +1,6 @@
 // The values that documents are made of. Each range is tested where a request is read.
+import json { Json }
+import sql { Row }
 import time { Date }
 
 pub type Rupees = Decimal(2)
@@ -16,3 +18,8 @@ pub type Day = Date where 1001 <= it.year <= 9998, "must be in the years 1001 to
 pub type Code = Text
   where 1 <= it.char_count() <= 64 and it == it.trim(),
     "must have 1 to 64 characters, with no space at either end"
+
+// Whether a customer deducts tax on booking an invoice or on paying it.
+pub type DeductsOn = booking | payment
+pub DeductsOn is Json
+pub DeductsOn is Row

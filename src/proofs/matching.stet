@@ -23,7 +23,10 @@ spec fn are_named(matches: [Match], lines: [Line], deductions: [Deduction]) -> B
 
 spec fn are_inferred(matches: [Match], lines: [Line], deductions: [Deduction]) -> Bool {
   every each in matches {
-    is_allowed(each, lines, deductions) and is_nameless(lines[each.line]) and each.basis != :named
+    is_allowed(each, lines, deductions)
+      and is_nameless(lines[each.line])
+      and each.basis != :named
+      and (each.basis == :dated) == is_dated(lines[each.line])
   }
 }
 
@@ -56,10 +59,12 @@ spec fn has_added(before: Tally, after: Tally, line: Int, candidates: [Int], bas
   }
 }
 
-// Each new match is from one of these lines, for one of the candidates, and doesn't rest on a name.
+spec fn is_by_amount(found: Match) -> Bool { found.basis != :named and found.basis != :dated }
+
+// Each new match is from one of these lines, for one of the candidates, and rests on amounts alone.
 spec fn has_inferred(before: Tally, after: Tally, lines: [Int], candidates: [Int]) -> Bool {
   after.follows(before) and every each in after.added_since(before) {
-    lines.has(each.line) and candidates.has(each.deduction) and each.basis != :named
+    lines.has(each.line) and candidates.has(each.deduction) and is_by_amount(each)
   }
 }
 

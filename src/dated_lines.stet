@@ -1,0 +1,78 @@
+// Matches the lines that have a date and no names.
+part of matching
+
+const days_back = 120
+
+// A customer deducts when they send the money, and it takes time to arrive.
+const days_ahead = 7
+
+// Names outrank a date.
+fn Line.day(self) -> DayNumber? {
+  if @has_names() { none } else { @dated }
+}
+
+fn Deduction.is_reached_from(self, day: DayNumber) -> Bool {
+  deducted = @deducted else return false
+  ahead = if deducted.is_on_receipt { days_ahead } else { 0 }
+  day - days_back <= deducted.day <= day + ahead
+}
+
+// Each day's lines are a group, and the lines that don't go by a day are one that reaches nothing.
+fn reach_of(lines: [Line], deductions: [Deduction]) -> Reach {
+  claim lists_reach(result, lines, deductions)
+
+  var reach = Reach { group_of: [], deductions: [] }, groups = Map<DayNumber?, Int>()
+  for line in lines {
+    day = line.day()
+    if not groups.has(day) {
+      groups[day] = reach.deductions.size
+      reach.deductions.push(if day is some(from) { nearest_first(from, deductions) } else { [] })
+    }
+
+    reach.group_of.push(groups[day])
+  }
+
+  reach
+}
+
+// Ties go to the earlier day, and then keep their order.
+fn nearest_first(from: DayNumber, deductions: [Deduction]) -> List<Int> {
+  claim every at: Int {
+    result.has(at) == (0 <= at < deductions.size and is_in_reach(from, deductions[at]))
+  }
+
+  List
+    .filled_by(deductions.size, at => at)
+    .filter(at => deductions[at].is_reached_from(from))
+    .sorted_by(at => {
+      day = deductions[at].deducted?.day else panic("what's in reach has a day")
+      ((day - from).abs(), day)
+    })
+}
+
+// Returns the dated lines among these, in the order of their turns.
+fn dated_in_turn(among: [Int], lines: [Line]) -> List<Int> {
+  among
+    .filter(at => lines[at].day() is not none)
+    .sorted_by(at => (lines[at].quarter, lines[at].day() else 0))
+}
+
+// Every line has its turn at an exact fit before any fills what's nearest.
+fn match_dated(edit tally: Tally, lines: [Int], reach: Reach) {
+  claim has_reached(old tally, tally, reach)
+
+  for line in lines { support_nearest_fit(edit tally, line, reach.of(line)) }
+  for line in lines { support_in_order(edit tally, line, reach.of(line), :dated) }
+}
+
+fn support_nearest_fit(edit tally: Tally, line: Int, candidates: [Int]) {
+  claim has_added(old tally, tally, line, candidates, :dated)
+
+  support_equal(edit tally, line, candidates, :dated)
+  tax = tally.unmatched[line]
+  if tax == 0 { return }
+
+  smaller = candidates.filter(at => 0 < tally.unsupported[at] < tax)
+  lump = lumps.find_earliest(smaller.map(at => tally.unsupported[at]), tax) else return
+  support_in_order(edit tally, line, lump.map(found => smaller[found]), :dated)
+}
