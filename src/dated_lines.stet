@@ -76,3 +76,12 @@ fn support_nearest_fit(edit tally: Tally, line: Int, candidates: [Int]) {
   lump = lumps.find_earliest(smaller.map(at => tally.unsupported[at]), tax) else return
   support_in_order(edit tally, line, lump.map(found => smaller[found]), :dated)
 }
+
+// Moves dated lines wherever that lets them account for more. No deduction loses support by it.
+fn make_room_for_dated(edit tally: Tally, lines: [Line], deductions: [Deduction], reach: Reach) {
+  dated = dated_in_turn(List.filled_by(lines.size, at => at), lines)
+
+  // What's gained goes to tax that has been withheld before it waits for tax that's to come.
+  reach.make_room(edit tally, dated, deductions.map(deduction => deduction.last is not none))
+  reach.make_room(edit tally, dated, List.filled(deductions.size, true))
+}

@@ -1378,6 +1378,21 @@ test "a dated line takes a lump that fits, or else fills the nearest deductions"
   })
 }
 
+test "a dated line moves to make room for one that can't reach as far" {
+  with_customer(acme => {
+    acme.bill_and_pay("A", "2026-04-05", "2026-07-20")
+    acme.bill_and_pay("B", "2026-07-01", "2026-07-20")
+    july = dated(10_000, "2026-07-10")
+    original = added(acme.file(2, july))
+    expect acme.shares(original) == ["B 10000 dated"]
+
+    revised = acme.revise(original, 2, "{july},{dated(10_000, "2026-08-20")}")
+    expect acme.shares(added(revised)) == ["A 10000 dated"]
+    expect acme.shares(added(revised), line: 1) == ["B 10000 dated"]
+    expect revised.int_at("reopened.size") == 0
+  })
+}
+
 test "an earlier quarter's plain line goes before a dated one" {
   with_customer(acme => {
     acme.bill_and_pay("A", "2026-06-20", "2026-07-31", 300_000)

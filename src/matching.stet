@@ -180,8 +180,11 @@ pub fn match_up(lines: [Line], deductions: [Deduction]) -> Tally {
   }
 
   spec named = tally
-  match_nameless(edit tally, lines, deductions, reach_of(lines, deductions))
+  reach = reach_of(lines, deductions)
+  match_nameless(edit tally, lines, deductions, reach)
   proof named_stay(named, tally, lines, deductions)
+
+  make_room_for_dated(edit tally, lines, deductions, reach)
   tally
 }
 

@@ -387,3 +387,190 @@ test "an earlier dated line takes its lump before a later one takes its equal" {
   expect match_up([dated(40, 9), dated(100, 8)], deductions).matches.map(each => each.line)
     == [1, 1, 0]
 }
+
+test "dated lines make room through any number of others" {
+  lines = List.filled_by(300, at => dated(100, 100 * at + 100)) + [dated(100, 30_100)]
+  deductions = List.filled_by(301, at => booked(100, 100 * at))
+  expect match_up(lines, deductions).matches.all(each => each.line == each.deduction)
+  expect unsupported(lines, deductions).sum() == 0
+}
+
+test "a dated line that's moved goes to the nearest withheld tax, and then to tax that's to come" {
+  deductions = [booked(100, 0), booked(100, 10), to_come(100, 20), booked(300, 100)]
+  for (tax, left) in [(100, [100, 0, 100, 0]), (250, [0, 0, 50, 0])] {
+    expect unsupported([dated(300, 100), dated(Rupees(tax), 200)], deductions)
+      == left.map(each => Rupees(each))
+  }
+}
+
+test "a dated line doesn't move a line with names, or a plain one" {
+  deductions = [booked(100, 100), Deduction { ..booked(100, 0), source: :payment("B") }]
+  other = each(line(1, 100), line(1, 100, ["A", "B"]))
+  expect unsupported([other, dated(100, 200, quarter: 2)], deductions) == [0, 100]
+}
+
+// ## Any dated lines
+
+// Days are drawn so that there are many ties, and many gaps at the very ends of a line's reach.
+fn draw_day(edit rng: random.Rng) -> DayNumber { 60 * rng.below(5) + [0, 0, 1, 7, 8][rng.below(5)] }
+
+// Most lines are dated, and some of those have names too.
+fn with_dated_books(seed: Int, check: fn([Line], [Deduction])) {
+  var rng = random.new(seed)
+  for _ in 0..50 {
+    var lines = List.filled_by(rng.below(8), _ => draw_line(edit rng))
+    for edit each in lines {
+      if rng.below(6) > 0 { each = line(each.quarter, each.tax) }
+      if rng.below(6) > 0 { each.dated = draw_day(edit rng) }
+    }
+
+    var deductions = List.filled_by(rng.below(10), _ => draw_deduction(edit rng))
+    for edit each in deductions {
+      is_paid = each.last is not none
+      if is_paid or rng.below(4) > 0 {
+        each.deducted = Deducted {
+          day: draw_day(edit rng),
+          is_on_receipt: is_paid and rng.below(2) == 0,
+        }
+      }
+    }
+
+    check(lines, deductions)
+  }
+}
+
+// How many days before a dated line the tax was deducted, if that's within its reach.
+fn days_before(line: Line, deduction: Deduction) -> Int? {
+  if line.invoices.size + line.advances.size > 0 { return none }
+  (day, deducted) = (try line.dated, try deduction.deducted)
+  gap = day - deducted.day
+  if gap is 0..=120 or (deducted.is_on_receipt and gap is -7..=-1) { gap } else { none }
+}
+
+// As for names, the lowest limit that any group of lines sets can always be met.
+fn most_that_reach_allows(lines: [Line], deductions: [Deduction], left: [Rupees]) -> Rupees {
+  var most = lines.sum(each => each.tax)
+  for bits in 0..(1 << lines.size) {
+    group = List.filled_by(lines.size, at => at).filter(at => ((bits >> at) & 1) == 1)
+    reached = List
+      .filled_by(deductions.size, at => at)
+      .filter(position => group.any(at => days_before(lines[at], deductions[position]) is not none))
+    others = lines.sum(each => each.tax) - group.sum(at => lines[at].tax)
+    most = min(most, reached.sum(position => left[position]) + others)
+  }
+
+  most
+}
+
+fn given_to(matches: [Match], deduction: Int) -> Rupees {
+  matches.filter(each => each.deduction == deduction).sum(each => each.amount)
+}
+
+test "dated lines account for as much as their reach allows, and for nothing else" (seed: Int) {
+  with_dated_books(seed, (lines, deductions) => {
+    matches = match_up(lines, deductions).matches
+    expect Set.of(matches.map(each => (each.line, each.deduction))).size == matches.size
+    for each in matches {
+      expect (each.basis == :dated)
+        == (days_before(lines[each.line], deductions[each.deduction]) is not none)
+    }
+
+    others = matches.filter(each => each.basis != :dated)
+    left = List.filled_by(deductions.size, at => deductions[at].amount - given_to(others, at))
+    expect matches.filter(each => each.basis == :dated).sum(each => each.amount)
+      == most_that_reach_allows(lines, deductions, left)
+  })
+}
+
+// A slow model of a quarter's dated lines, which tries every lump.
+fn take_turns(edit tally: Tally, lines: [Line], deductions: [Deduction], quarter: Int) {
+  turns = List
+    .filled_by(lines.size, at => at)
+    .filter(at => lines[at].quarter == quarter)
+    .sorted_by(at => (lines[at].dated else 0, at))
+  for fills in [false, true] {
+    for at in turns {
+      nearest = List
+        .filled_by(deductions.size, position => position)
+        .filter_map(
+          position => days_before(lines[at], deductions[position])
+            .map(gap => (gap.abs(), -gap, position))
+        )
+        .sorted()
+        .map(each => each.2)
+        .filter(position => tally.unsupported[position] > 0)
+
+      // Counting in binary tries the lumps in the order of their farthest deductions.
+      choices = nearest.map(position => List.filled(1, position)) + List.filled_by(
+        1 << nearest.size,
+        bits => List
+          .filled_by(nearest.size, i => i)
+          .filter(i => ((bits >> i) & 1) == 1)
+          .map(i => nearest[i]),
+      )
+      fit = choices.first_where(
+        choice => choice.sum(position => tally.unsupported[position]) == lines[at].tax
+      )
+      taken = if fills { copy nearest } else { copy (fit else continue) }
+      for position in taken { tally.support(at, position, :dated) }
+    }
+  }
+}
+
+fn first_choices(lines: [Line], deductions: [Deduction]) -> Tally {
+  var tally = match_named(lines, deductions)
+  for quarter in 1..=4 {
+    take_turns(edit tally, lines, deductions, quarter)
+    plain =
+      List.filled_by(lines.size, at => at).filter(at => lines[at] == line(quarter, lines[at].tax))
+    match_quarter(edit tally, plain, quarter, deductions)
+  }
+
+  tally
+}
+
+test "dated lines' choices stand unless more can be accounted for, and no deduction loses" (
+  seed: Int,
+) {
+  with_dated_books(seed, (lines, deductions) => {
+    (chosen, tally) = (first_choices(lines, deductions), match_up(lines, deductions))
+    others = chosen.matches.filter(each => each.basis != :dated)
+    expect tally.matches.filter(each => each.basis != :dated) == others
+    for at, left in tally.unsupported { expect left <= chosen.unsupported[at] }
+    for at, left in tally.unmatched { expect left <= chosen.unmatched[at] }
+    if tally.unsupported.sum() == chosen.unsupported.sum() {
+      expect Set.of(tally.matches) == Set.of(chosen.matches)
+    }
+
+    // Withheld tax gains all that it could if tax to come gained nothing.
+    unpaid = List.filled_by(deductions.size, at => at).filter(at => deductions[at].last is none)
+    var left = List.filled_by(deductions.size, at => deductions[at].amount - given_to(others, at))
+    for at in unpaid { left[at] -= chosen.unsupported[at] }
+    expect tally.matches.filter(each => each.basis == :dated).sum(each => each.amount)
+        - unpaid.sum(at => chosen.unsupported[at] - tally.unsupported[at])
+      == most_that_reach_allows(lines, deductions, left)
+  })
+}
+
+// The customer splits each deduction among some lines, and dates each within 120 days after it.
+test "a customer who reports every rupee within reach is never chased" (seed: Int) {
+  var rng = random.new(seed)
+  var lines = List.filled_by(1 + rng.below(60), _ => dated(0, rng.below(1000), 1 + rng.below(4)))
+  var deductions = List<Deduction>()
+  for _ in 0..rng.below(120) {
+    day = (lines[rng.below(lines.size)].dated else 0) - rng.below(121)
+    var withheld = Rupees(0)
+    for edit reporting in lines {
+      if (reporting.dated else 0) - day is 0..=120 and rng.below(4) == 0 {
+        part = Rupees.units(1 + rng.below(3_000_000))
+        reporting.tax += part
+        withheld += part
+      }
+    }
+
+    deductions.push(booked(withheld, day))
+  }
+
+  tally = match_up(lines, deductions)
+  expect tally.unsupported.sum() == 0 and tally.unmatched.sum() == 0
+}

@@ -74,3 +74,36 @@ pub fn Tally.support_up_to(edit self, line: Int, deduction: Int, most: Rupees, b
   @unsupported[deduction] -= amount
   @matches.push(Match { line, deduction, amount, basis })
 }
+
+// Has the line take the place of another in as much of a match as it can, up to `most`. Every match
+// keeps its position and its deduction, so a line can end up with two for one deduction.
+pub fn Tally.take_over(edit self, line: Int, at: Int, most: Rupees) {
+  given = copy @matches[at]
+  amount = min(most, min(@unmatched[line], given.amount))
+  if amount <= 0 { return }
+  @unmatched[line] -= amount
+  @unmatched[given.line] += amount
+  if amount == given.amount {
+    @matches[at].line = line
+  } else {
+    @matches[at].amount -= amount
+    @matches.push(Match { ..given, line, amount })
+  }
+}
+
+// Leaves each dated line with one match for each of its deductions.
+pub fn Tally.merge_dated(edit self) {
+  var merged = List<Match>(), positions = Map<(Int, Int), Int>()
+  for each in @matches {
+    if each.basis != :dated {
+      merged.push(each)
+    } else if positions.get((each.line, each.deduction)) is some(at) {
+      merged[at].amount += each.amount
+    } else {
+      positions[(each.line, each.deduction)] = merged.size
+      merged.push(each)
+    }
+  }
+
+  @matches = merged
+}
