@@ -201,16 +201,19 @@ def run_credit_notes(token, count=100):
     assert (credited["withheld"], credited["open"]) == (tax, -taken)
 
 
-with open("server.log", "w") as log:
-    settings = {**os.environ, "ADMIN_TOKEN": ADMIN}
-    server = subprocess.Popen([os.environ["PROGRAM"]], env=settings, stderr=log)
-    try:
-        wait_until_up()
-        accountant = open_office()
-        run(accountant)
-        run_overlapping_names(accountant)
-        run_shared_advance(accountant)
-        run_credit_notes(accountant)
-    finally:
-        server.terminate()
-        server.wait()
+def serve(*scenes):
+    with open("server.log", "w") as log:
+        settings = {**os.environ, "ADMIN_TOKEN": ADMIN}
+        server = subprocess.Popen([os.environ["PROGRAM"]], env=settings, stderr=log)
+        try:
+            wait_until_up()
+            accountant = open_office()
+            for scene in scenes:
+                scene(accountant)
+        finally:
+            server.terminate()
+            server.wait()
+
+
+if __name__ == "__main__":
+    serve(run, run_overlapping_names, run_shared_advance, run_credit_notes)
