@@ -2,6 +2,7 @@
 // NOTES.md and uses none of the server's rules.
 import json
 import keys { FakeKeys }
+import time { Date }
 import server/scenarios { Reply }
 import ./main { Customer, added, admin_token, with_customer }
 import ./replies { Deduction, Invoice, Paid, Totals }
@@ -20,7 +21,17 @@ type Tenths = Int where 1 <= it <= 12  // of an invoice's fee, or of its tax
 type Stated = Int where 0 <= it <= 12
 type Quarter = Int where 1 <= it <= 6  // 5 and 6 are in 2027-28
 
-data Line { fifths: Tenths, names: List<Name> }  // of an invoice's tax
+// Documents are dated the 10th of a quarter's second month, and a line so many days after that.
+table Lag    | days: Int {
+  too_early  | -8
+  earliest   | -7
+  day_before | -1
+  same_day   | 0
+  latest     | 120
+  too_late   | 121
+}
+
+data Line { fifths: Tenths, names: List<Name>, lag: Lag? }  // of an invoice's tax
 type Lines = List<Line> where it.size <= 3
 
 type Action =
@@ -31,6 +42,7 @@ type Action =
   | use_advance(Number, Tenths)
   | release_advance(Number)
   | file(Quarter, Lines)
+  | change_deducts_on
 
 type Actions = List<Action> where it.size <= 16
 
@@ -43,6 +55,8 @@ fn day_in(quarter: Quarter, day: Int = 10) -> Text {
   months = quarter * 3 + 1
   "{2026 + months / 12}-{(months % 12 + 1).zero_pad(2)}-{day}"
 }
+
+fn date_in(quarter: Quarter) -> Date { Date.parse(day_in(quarter)) else panic("it's a date") }
 
 data Payment { id: Int, reference: Text, quarter: Quarter, cash: Rupees, stated: Rupees? }
 data Credit { id: Int, step: Int, on: Text, tenths: Int }
@@ -58,7 +72,7 @@ type Bill {
   prepaid: Prepaid? = none,
 }
 
-type Model { bills: List<Bill>, statements: Map<Int, Filed> = Map() }
+type Model { bills: List<Bill>, statements: Map<Int, Filed> = Map(), is_on_payment: Bool = false }
 
 // ## Invoices
 
@@ -199,10 +213,21 @@ fn Model.split_advance(edit self) {
 
 fn Line.tax(self) -> Rupees { Rupees(20 * @fifths) }
 
-fn Line.body(self) -> Text {
+// A long lag counts from the quarter before, so that the date isn't after the line's own.
+fn Line.dated(self, quarter: Quarter) -> Date? {
+  days = try @lag?.days
+  from = if days < 120 { date_in(quarter) } else { try date_in(quarter).plus_months(-3) }
+  from.plus_days(days)
+}
+
+fn Line.is_dated(self) -> Bool { @names.is_empty() and @lag is not none }
+fn Line.is_plain(self) -> Bool { @names.is_empty() and @lag is none }
+
+fn Line.body(self, quarter: Quarter) -> Text {
+  dated = if @dated(quarter) is some(day) { "'{day}'" } else { "null" }
   invoices = @names.filter(name => name != :advance).map(name => "'{name.name}'").join(",")
   advances = if @names.has(:advance) { "'ADV'" } else { "" }
-  "\{'tax':{@tax()},'invoices':[{invoices}],'advances':[{advances}]}"
+  "\{'tax':{@tax()},'dated':{dated},'invoices':[{invoices}],'advances':[{advances}]}"
 }
 
 data Reopened is json.Json { reference: Text, amount: Rupees }
@@ -212,7 +237,8 @@ fn Model.file(edit self, acme: Customer, quarter: Quarter, lines: Lines) {
     (replies.deductions(acme), @statements.get(quarter).map(filed => filed.id))
   period = "'year':'{year_of(quarter)}','quarter':{(quarter - 1) % 4 + 1}"
   replaces = if predecessor is some(id) { "{id}" } else { "null" }
-  body = "\{{period},'replaces':{replaces},'lines':[{lines.map(line => line.body()).join(",")}]}"
+  listed = lines.map(line => line.body(quarter)).join(",")
+  body = "\{{period},'replaces':{replaces},'lines':[{listed}]}"
   reply = acme.post("/statements", body)
   @statements[quarter] = Filed { id: added(reply), lines }
 
@@ -244,6 +270,10 @@ fn Model.act(edit self, acme: Customer, step: Int, action: Action) {
     )
     :use_advance(number, tenths) => @use_advance(acme, step, number, 100 * tenths)
     :file(quarter, lines) => @file(acme, quarter, lines)
+    :change_deducts_on => {
+      @is_on_payment = not @is_on_payment
+      acme.deduct_on(if @is_on_payment { "payment" } else { "booking" })
+    }
     :take_back_payment => {
       oldest = @bills.flat_map(bill => bill.payments.map(each => each.id)).min() else return
       expect acme.delete("/receipts/{oldest}").status() == 204
@@ -273,6 +303,22 @@ data Withheld {
   names: List<Name>,
   from: Quarter,
   received: Quarter,
+  deducted: Deducted,
+}
+
+data Deducted { on: Date, is_receipts_date: Bool }
+
+fn Model.deducted(self, bill: Bill, received: Quarter) -> Deducted {
+  is_receipts_date = @is_on_payment or received <= bill.quarter
+  Deducted { on: date_in(if is_receipts_date { received } else { bill.quarter }), is_receipts_date }
+}
+
+fn Model.to_be_deducted(self, bill: Bill) -> Deducted? {
+  if @is_on_payment {
+    none
+  } else {
+    Deducted { on: date_in(bill.quarter), is_receipts_date: false }
+  }
 }
 
 fn Bill.name(self) -> Name {
@@ -289,6 +335,7 @@ fn Model.withheld(self) -> List<Withheld> {
       names: users + [Name.advance],
       from: 1,
       received: 1,
+      deducted: Deducted { on: Date { year: 2026, month: 4, day: 1 }, is_receipts_date: true },
     },
   ]
   for bill in @bills {
@@ -302,6 +349,7 @@ fn Model.withheld(self) -> List<Withheld> {
         names: [bill.name()],
         from: min(bill.quarter, quarter),
         received: quarter,
+        deducted: @deducted(bill, quarter),
       })
     }
   }
@@ -311,8 +359,11 @@ fn Model.withheld(self) -> List<Withheld> {
 
 data Reported { quarter: Quarter, line: Line, supports: List<replies.Support> }
 
-fn Reported.allows(self, names: [Name], from: Quarter) -> Bool {
-  if @line.names.is_empty() { from <= @quarter } else { names.any(name => @line.names.has(name)) }
+fn Reported.allows(self, names: [Name], from: Quarter, deducted: Deducted?) -> Bool {
+  if not @line.names.is_empty() { return names.any(name => @line.names.has(name)) }
+  day = @line.dated(@quarter) else return from <= @quarter
+  Deducted { on, is_receipts_date } = deducted else return false
+  (if is_receipts_date { -7 } else { 0 }) <= day.day_number() - on.day_number() <= 120
 }
 
 fn Model.reported(self, acme: Customer) -> List<Reported> {
@@ -346,7 +397,8 @@ fn most_for(lines: [Reported], deductions: [Withheld]) -> Rupees {
       .filled_by(deductions.size, at => at)
       .filter(at => ((bits >> at) & 1) == 1)
       .map(at => deductions[at])
-    allowing = lines.filter(line => rest.any(each => line.allows(each.names, each.from)))
+    allowing =
+      lines.filter(line => rest.any(each => line.allows(each.names, each.from, each.deducted)))
     full = deductions.sum(each => each.tax) - rest.sum(each => each.tax)
     most = min(most, full + allowing.sum(each => each.line.tax()))
   }
@@ -359,22 +411,26 @@ fn Model.expect_full_use(self, lines: [Reported], deductions: [Withheld]) {
   for line in lines {
     for support in line.supports {
       expect deductions.any(
-        each => each.reference == support.reference and line.allows(each.names, each.from)
+        each => each.reference == support.reference
+          and line.allows(each.names, each.from, each.deducted)
       )
       expect (support.basis == "named") == not line.line.names.is_empty()
+      expect (support.basis == "dated") == line.line.is_dated()
     }
   }
 
-  awaited = @bills.filter(bill => lines.any(line => line.allows([bill.name()], bill.quarter)))
+  awaited = @bills.filter(
+    bill => lines.any(line => line.allows([bill.name()], bill.quarter, @to_be_deducted(bill)))
+  )
   to_come = awaited.sum(bill => bill.invoice().tax_to_come)
   most = most_for(lines, deductions)
   expect most - to_come <= deductions.sum(each => documented(lines, each)) <= most
 }
 
-// A line without names supports its own quarter first, unless it's one invoice's tax to come.
+// A plain line supports its own quarter first, unless it's one invoice's tax to come.
 fn Model.expect_no_early_waiting(self, lines: [Reported], deductions: [Withheld]) {
   for Reported { quarter, line, supports } in lines {
-    if not line.names.is_empty() or supports.sum(each => each.amount) == line.tax() { continue }
+    if not line.is_plain() or supports.sum(each => each.amount) == line.tax() { continue }
     if @bills.any(bill => bill.invoice().tax_to_come == line.tax()) { continue }
     for own in deductions.filter(each => each.from <= quarter <= each.received) {
       expect documented(lines, own) == own.tax
@@ -388,6 +444,7 @@ fn Model.deduction(self, withheld: Withheld, lines: [Reported]) -> Deduction {
   Deduction {
     reference: withheld.reference,
     invoice: withheld.invoice,
+    deducted_on: "{withheld.deducted.on}",
     year: year_of(withheld.received),
     withheld: withheld.tax,
     documented: supported,
@@ -419,15 +476,21 @@ fn totals(year: Str, all_lines: [Reported], all_withheld: [Withheld]) -> Totals?
   }
 }
 
+fn left_by(lines: [Reported], deductions: [Withheld]) -> List<Withheld> {
+  deductions.map(each => Withheld { ..copy each, tax: each.tax - documented(lines, each) })
+}
+
 fn Model.expect_same_books(self, acme: Customer) {
   for bill in @bills { expect replies.invoice(acme, bill.id) == bill.invoice() }
 
-  // Lines with names go first, and the others take what they leave.
+  // Lines with names go first. Plain lines and dated lines each use all that the others leave.
   (lines, withheld) = (@reported(acme), @withheld())
   named = lines.filter(each => not each.line.names.is_empty())
   @expect_full_use(named, withheld)
-  left = withheld.map(each => Withheld { ..copy each, tax: each.tax - documented(named, each) })
-  @expect_full_use(lines.filter(each => each.line.names.is_empty()), left)
+  (plain, dated) =
+    (lines.filter(each => each.line.is_plain()), lines.filter(each => each.line.is_dated()))
+  @expect_full_use(plain, left_by(named + dated, withheld))
+  @expect_full_use(dated, left_by(named + plain, withheld))
   @expect_no_early_waiting(lines, withheld)
 
   expect replies.deductions(acme) == withheld.map(each => @deduction(each, lines))

@@ -18,7 +18,13 @@ data Document { path: Text, body: Text, needs: List<Int> = [] }
 
 // There are few days and amounts, so that there are many ties.
 const days: List<Text> = ["2026-06-30", "2026-06-30", "2026-06-30", "2026-07-01", "2027-04-01"]
-const quarters: List<(Text, Int)> = [("2026-27", 1), ("2026-27", 2), ("2027-28", 1)]
+
+const quarters: List<(Text, Int, Text)> = [
+  ("2026-27", 1, "2026-06-30"),
+  ("2026-27", 2, "2026-09-30"),
+  ("2027-28", 1, "2027-06-30"),
+]
+
 const numbers: List<Text> = ["A", "B", "C", "D", "E"]
 
 fn one_of<T: Copy>(edit rng: Rng, choices: [T]) -> T { choices[rng.below(choices.size)] }
@@ -86,9 +92,9 @@ fn add_receipts(edit books: List<Document>, edit rng: Rng) {
 }
 
 fn add_statements(edit books: List<Document>, edit rng: Rng) {
-  for (year, quarter) in quarters {
+  for (year, quarter, last_day) in quarters {
     for revision in 0..one_of(edit rng, [0, 1, 1, 1, 2]) {
-      lines = List.filled_by(1 + rng.below(3), _ => draw_line(edit rng)).join(",")
+      lines = List.filled_by(1 + rng.below(3), _ => draw_line(edit rng, last_day)).join(",")
       replaces = if revision > 0 { "#" } else { "null" }
       books.push(Document {
         path: "/statements",
@@ -99,11 +105,12 @@ fn add_statements(edit books: List<Document>, edit rng: Rng) {
   }
 }
 
-fn draw_line(edit rng: Rng) -> Text {
+fn draw_line(edit rng: Rng, last_day: Str) -> Text {
   tax = one_of(edit rng, [50, 100, 100, 100, 200])
-  if rng.below(2) == 0 { return "\{'tax':{tax}}" }
+  dated = one_of(edit rng, ["null", "null", "'2026-06-24'", "'{last_day}'"])
+  if rng.below(2) == 0 { return "\{'tax':{tax},'dated':{dated}}" }
   (invoices, advances) = (draw_names(edit rng, numbers), draw_names(edit rng, ["X", "Y"]))
-  "\{'tax':{tax},'invoices':[{invoices}],'advances':[{advances}]}"
+  "\{'tax':{tax},'dated':{dated},'invoices':[{invoices}],'advances':[{advances}]}"
 }
 
 fn draw_names(edit rng: Rng, names: [Text]) -> Text {
@@ -127,10 +134,13 @@ fn enter(customer: Customer, books: [Document], choose: fn([Int]) -> Int) -> Map
   ids
 }
 
-fn expect_same_answers(books: [Document], choose: fn([Int]) -> Int) {
+// One customer's `deducts_on` is set before their books are entered, and the other's afterward.
+fn expect_same_answers(books: [Document], deducts_on: Str, choose: fn([Int]) -> Int) {
   asha = open_office()
   (acme, bharat) = (add_customer(asha), add_customer(asha, "DELB54321C"))
+  acme.deduct_on(deducts_on)
   (ours, theirs) = (enter(acme, books, ready => ready[0]), enter(bharat, books, choose))
+  bharat.deduct_on(deducts_on)
   for at, document in books {
     if document.path == "/invoices" {
       expect replies.invoice(acme, ours[at]) == replies.invoice(bharat, theirs[at])
@@ -153,7 +163,8 @@ test "books that are entered in another order give the same answers" (
   with_server(() => {
     var rng = random.new(seed)
     books = draw_books(edit rng)
-    expect_same_answers(books, ready => if is_backward {
+    deducts_on = one_of(edit rng, ["booking", "payment"])
+    expect_same_answers(books, deducts_on, ready => if is_backward {
       ready[ready.size - 1]
     } else {
       one_of(edit rng, ready)

@@ -20,6 +20,7 @@ pub data Invoice is Json {
 pub data Deduction is Json {
   reference: Text,
   invoice: Text?,
+  deducted_on: Text,
   year: Text,
   withheld: Rupees,
   documented: Rupees,
