@@ -22,7 +22,13 @@ fn reach_of(lines: [Line], deductions: [Deduction]) -> Reach {
   claim lists_reach(result, lines, deductions)
 
   var reach = Reach { group_of: [], deductions: [] }, groups = Map<DayNumber?, Int>()
-  for line in lines {
+  for done, line in lines {
+    invariant lists_reach(reach, lines[..done], deductions)
+    invariant every group in reach.group_of { 0 <= group < reach.deductions.size }
+    invariant every from, group in groups {
+      0 <= group < reach.deductions.size and lists_day(reach.deductions[group], from, deductions)
+    }
+
     day = line.day()
     if not groups.has(day) {
       groups[day] = reach.deductions.size
@@ -52,6 +58,10 @@ fn nearest_first(from: DayNumber, deductions: [Deduction]) -> List<Int> {
 
 // Returns the dated lines among these, in the order of their turns.
 fn dated_in_turn(among: [Int], lines: [Line]) -> List<Int> {
+  claim every at: Int {
+    result.has(at) == (among.has(at) and 0 <= at < lines.size and is_dated(lines[at]))
+  }
+
   among
     .filter(at => lines[at].day() is not none)
     .sorted_by(at => (lines[at].quarter, lines[at].day() else 0))
@@ -79,9 +89,19 @@ fn support_nearest_fit(edit tally: Tally, line: Int, candidates: [Int]) {
 
 // Moves dated lines wherever that lets them account for more. No deduction loses support by it.
 fn make_room_for_dated(edit tally: Tally, lines: [Line], deductions: [Deduction], reach: Reach) {
+  proved require is_for(tally, lines, deductions) and lists_reach(reach, lines, deductions)
+  proved require are_allowed(tally.matches, lines, deductions)
+  claim tally.rearranges(old tally) and are_allowed(tally.matches, lines, deductions)
+  claim has_fullest_dated(tally.matches, lines, deductions)
+  claim every at, line in lines {
+    not is_dated(line) or is_exhausted(tally, at, line, deductions)
+  }
+
   dated = dated_in_turn(List.filled_by(lines.size, at => at), lines)
 
   // What's gained goes to tax that has been withheld before it waits for tax that's to come.
-  reach.make_room(edit tally, dated, deductions.map(deduction => deduction.last is not none))
-  reach.make_room(edit tally, dated, List.filled(deductions.size, true))
+  _ = reach.make_room(edit tally, dated, deductions.map(deduction => deduction.last is not none))
+  distances = reach.make_room(edit tally, dated, List.filled(deductions.size, true))
+  prove is_blocked(tally, distances, lines, deductions)
+  proof blocked_is_fullest(tally, distances, lines, deductions)
 }

@@ -1,11 +1,11 @@
 // Decides which of a customer's deductions each line of their statements supports.
-part dated_lines, named_lines, proofs/dated_lines, proofs/matching, proofs/named_lines
+part dated_lines, named_lines, proofs/cuts, proofs/dated_lines, proofs/matching, proofs/named_lines
 
 import time { DayNumber }
 import ./flow { Edge, Network, inflow, is_cut, is_near, outflow, surplus }
 import ./lumps
-import ./reach { Reach }
-import ./tally { Basis, Match, Tally, for_deduction, from_line }
+import ./reach { Reach, is_reached }
+import ./tally { Basis, Match, Tally, for_deduction, from_line, not_dated, only_dated }
 import ./values { Amount, Rupees }
 
 pub type Source =
@@ -127,6 +127,33 @@ spec fn covers_all_named(shares: [Match], lines: [Line], deductions: [Deduction]
   }
 }
 
+// One of the ways in which the dated lines could be shared out among what `others` leave.
+spec fn is_dated_sharing(
+  shares: [Match],
+  others: [Match],
+  lines: [Line],
+  deductions: [Deduction],
+) -> Bool {
+  every share in shares {
+    share.amount >= 0
+      and 0 <= share.line < lines.size
+      and 0 <= share.deduction < deductions.size
+      and is_dated(lines[share.line])
+      and may_support(lines[share.line], deductions[share.deduction])
+  }
+    and every at, line in lines { from_line(shares, at) <= line.tax }
+    and every at, deduction in deductions {
+      for_deduction(shares, at) + for_deduction(others, at) <= deduction.amount
+    }
+}
+
+spec fn has_fullest_dated(matches: [Match], lines: [Line], deductions: [Deduction]) -> Bool {
+  every other: AnyShares {
+    not is_dated_sharing(other.shares, not_dated(matches), lines, deductions)
+      or other.shares.sum(each => each.amount) <= only_dated(matches).sum(each => each.amount)
+  }
+}
+
 // ## Matching
 
 // Where nothing else decides, deductions are supported in the order given, so put the oldest first.
@@ -156,6 +183,9 @@ pub fn match_up(lines: [Line], deductions: [Deduction]) -> Tally {
     }
   }
 
+  // Of what other lines leave, dated lines together account for as much tax as their reach allows.
+  claim has_fullest_dated(result.matches, lines, deductions)
+
   // A line has tax left over only if there's nothing more that it may support.
   claim every at, line in lines { is_exhausted(result, at, line, deductions) }
 
@@ -184,7 +214,9 @@ pub fn match_up(lines: [Line], deductions: [Deduction]) -> Tally {
   match_nameless(edit tally, lines, deductions, reach)
   proof named_stay(named, tally, lines, deductions)
 
+  spec chosen = tally
   make_room_for_dated(edit tally, lines, deductions, reach)
+  proof others_stay(chosen, tally, lines, deductions)
   tally
 }
 

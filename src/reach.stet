@@ -1,5 +1,8 @@
 // Which deductions each dated line reaches, and how lines make room for each other among those.
-import ./tally { Tally }
+part proofs/reach
+
+import ./tally { Match, Tally }
+import ./values { Rupees }
 
 // Thousands of lines can each reach thousands of deductions, which is too many pairs to list. So
 // lines with the same reach form a group, and its deductions are listed once, nearest first.
@@ -13,21 +16,46 @@ pub spec fn Reach.allows(self, line: Int, deduction: Int) -> Bool {
     and listed.has(deduction)
 }
 
+pub spec fn Reach.allows_dated(self, matches: [Match]) -> Bool {
+  every each in matches { each.basis != :dated or @allows(each.line, each.deduction) }
+}
+
 // ## Making room
 // A line with tax to spare takes over another's match, which leaves that line with tax to spare,
 // and so on until one reaches a deduction with room. This is Dinic's algorithm, as in flow.stet,
 // whose Network would need an edge for every pair of a line and a deduction.
 
 // Only changes dated matches, and only to support more of the deductions that `may_gain`. `lines`
-// are the dated ones, in the order in which they should gain.
-pub fn Reach.make_room(self, edit tally: Tally, lines: [Int], may_gain: [Bool]) {
+// are the dated ones, in the order in which they should gain. Returns the last distances to the
+// deductions, which show a proof that they can't gain any more.
+pub fn Reach.make_room(
+  self,
+  edit tally: Tally,
+  lines: [Int],
+  may_gain: [Bool],
+) -> ProofOnly<List<Int>> {
+  proved require @allows_dated(tally.matches) and may_gain.size == tally.withheld.size
+  claim tally.rearranges(old tally) and @allows_dated(tally.matches)
+  claim @is_closed(tally, lines, result)
+  claim every at, left in tally.unsupported {
+    not is_reached(result, at) or not may_gain[at] or left == 0
+  }
+
   loop {
+    invariant tally.rearranges(old tally) and @allows_dated(tally.matches)
+
     survey = @survey(tally, lines)
-    goal = survey.shortest_way(tally, may_gain) else return
+    goal = survey.shortest_way(tally, may_gain) else return proof_only(survey.to_deduction)
     var search = Search.new(survey, goal)
     for line in lines {
+      invariant tally.rearranges(old tally) and @allows_dated(tally.matches)
+      invariant are_dated_for(search.survey.matches_for, tally.matches)
+
       while tally.unmatched[line] > 0 {
-        move_along(edit tally, search.find_way(self, tally, line, may_gain) else break)
+        invariant tally.rearranges(old tally) and @allows_dated(tally.matches)
+        invariant are_dated_for(search.survey.matches_for, tally.matches)
+
+        @move_along(edit tally, search.find_way(self, tally, line, may_gain) else break)
       }
     }
 
@@ -45,11 +73,19 @@ data Survey {
 }
 
 fn Reach.survey(self, tally: Tally, lines: [Int]) -> Survey {
+  claim are_dated_for(result.matches_for, tally.matches)
+  claim result.to_deduction.size == tally.withheld.size
+  claim @is_closed(tally, lines, result.to_deduction)
+
   matches_for = dated_matches_for(tally)
   var to_group = List.filled(@deductions.size, out_of_reach)
   var to_deduction = List.filled(matches_for.size, out_of_reach)
   var waiting = Deque<Int>()
-  for line in lines {
+  for done, line in lines {
+    invariant @has_spare_lines(tally, lines[..done], to_group)
+    invariant are_distances(to_group, @deductions.size)
+    invariant every each: Int { waiting.items().has(each) == is_reached(to_group, each) }
+
     group = @group_of[line]
     if tally.unmatched[line] > 0 and to_group[group] == out_of_reach {
       to_group[group] = 0
@@ -58,10 +94,37 @@ fn Reach.survey(self, tally: Tally, lines: [Int]) -> Survey {
   }
 
   while waiting.pop_front() is some(group) {
-    for deduction in @deductions[group] {
+    invariant @has_spare_lines(tally, lines, to_group)
+    invariant are_distances(to_group, @deductions.size)
+      and are_distances(to_deduction, matches_for.size)
+    invariant every each in waiting.items() { is_reached(to_group, each) }
+    invariant every each, listed in @deductions {
+      not is_reached(to_group, each)
+        or waiting.items().has(each)
+        or are_reached(to_deduction, listed)
+    }
+
+    invariant @has_holders(tally.matches, to_deduction, to_group)
+
+    spec (earlier, queued, known) = (to_group, waiting.items(), to_deduction)
+    for done, deduction in @deductions[group] {
+      invariant are_distances(to_group, @deductions.size)
+        and are_distances(to_deduction, matches_for.size)
+      invariant has_queued(earlier, queued, to_group, waiting.items())
+      invariant has_grown(known, to_deduction)
+        and are_reached(to_deduction, @deductions[group][..done])
+      invariant @has_holders(tally.matches, to_deduction, to_group)
+
       if to_deduction[deduction] != out_of_reach { continue }
       to_deduction[deduction] = to_group[group]
-      for at in matches_for[deduction] {
+      spec before = to_group
+      for seen, at in matches_for[deduction] {
+        invariant are_distances(to_group, @deductions.size) and has_grown(before, to_group)
+        invariant has_queued(earlier, queued, to_group, waiting.items())
+        invariant every each in matches_for[deduction][..seen] {
+          @is_in(to_group, tally.matches[each].line)
+        }
+
         next = @group_of[tally.matches[at].line]
         if to_group[next] == out_of_reach {
           to_group[next] = to_group[group] + 1
@@ -75,8 +138,16 @@ fn Reach.survey(self, tally: Tally, lines: [Int]) -> Survey {
 }
 
 fn dated_matches_for(tally: Tally) -> List<List<Int>> {
+  claim result.size == tally.withheld.size and are_dated_for(result, tally.matches)
+  claim every at, each in tally.matches { each.basis != :dated or result[each.deduction].has(at) }
+
   var matches_for = List.filled(tally.withheld.size, List<Int>())
   for at, each in tally.matches {
+    invariant matches_for.size == tally.withheld.size and are_dated_for(matches_for, tally.matches)
+    invariant every position, earlier in tally.matches[..at] {
+      earlier.basis != :dated or matches_for[earlier.deduction].has(position)
+    }
+
     if each.basis == :dated { matches_for[each.deduction].push(at) }
   }
 
@@ -115,8 +186,16 @@ fn Search.new(take survey: Survey, goal: Int) -> Search {
 
 // A way can pass through every group, so this doesn't recurse.
 fn Search.find_way(edit self, reach: Reach, tally: Tally, first: Int, may_gain: [Bool]) -> Way? {
+  proved require are_dated_for(@survey.matches_for, tally.matches)
+  claim @survey == old @survey
+  claim if result is some(way) {
+    reach.allows_steps(way.steps, tally.matches) and reach.allows(way.last_line, way.deduction)
+  }
+
   var steps = List<Step>(), line = first
   loop {
+    invariant @survey == old @survey and reach.allows_steps(steps, tally.matches)
+
     group = reach.group_of[line]
     deduction = reach.deductions[group].get(@of_group[group]) else {
       dead_end = try steps.pop()
@@ -144,11 +223,22 @@ fn Search.find_way(edit self, reach: Reach, tally: Tally, first: Int, may_gain: 
   }
 }
 
-fn move_along(edit tally: Tally, way: Way) {
+fn Reach.move_along(self, edit tally: Tally, way: Way) {
+  proved require @allows_dated(tally.matches)
+  proved require @allows_steps(way.steps, tally.matches) and @allows(way.last_line, way.deduction)
+  claim tally.rearranges(old tally) and @allows_dated(tally.matches)
+  claim keeps_places(old tally.matches, tally.matches)
+
   first = way.steps.first()?.line else way.last_line
   var amount = min(tally.unmatched[first], tally.unsupported[way.deduction])
   for step in way.steps { amount = min(amount, tally.matches[step.at].amount) }
 
-  for step in way.steps { tally.take_over(step.line, step.at, amount) }
+  for step in way.steps {
+    invariant tally.rearranges(old tally) and @allows_dated(tally.matches)
+    invariant keeps_places(old tally.matches, tally.matches)
+
+    tally.take_over(step.line, step.at, amount)
+  }
+
   tally.support_up_to(way.last_line, way.deduction, amount, :dated)
 }

@@ -52,6 +52,22 @@ pub spec fn Tally.added_since(self, earlier: Tally) -> [Match] {
   @matches[min(earlier.matches.size, @matches.size)..]
 }
 
+pub spec fn only_dated(matches: [Match]) -> [Match] { matches.filter(each => each.basis == :dated) }
+
+pub spec fn not_dated(matches: [Match]) -> [Match] { matches.filter(each => each.basis != :dated) }
+
+// Only dated matches have changed since `earlier`, and no deduction has lost support.
+pub spec fn Tally.rearranges(self, earlier: Tally) -> Bool {
+  @reported == earlier.reported
+    and @withheld == earlier.withheld
+    and not_dated(@matches) == not_dated(earlier.matches)
+    and every deduction, left in @unsupported { left <= earlier.unsupported[deduction] }
+}
+
+pub spec fn is_same_pair(a: Match, b: Match) -> Bool {
+  a.line == b.line and a.deduction == b.deduction and a.basis == b.basis
+}
+
 pub fn Tally.new(reported: [Amount], withheld: [Amount]) -> Tally {
   Tally {
     reported,
@@ -78,6 +94,15 @@ pub fn Tally.support_up_to(edit self, line: Int, deduction: Int, most: Rupees, b
 // Has the line take the place of another in as much of a match as it can, up to `most`. Every match
 // keeps its position and its deduction, so a line can end up with two for one deduction.
 pub fn Tally.take_over(edit self, line: Int, at: Int, most: Rupees) {
+  claim if (old @matches)[at].basis == :dated { @rearranges(old self) }
+  claim @matches.size >= (old @matches).size and every position, each in @matches {
+    spec was = (old @matches)[if position < (old @matches).size { position } else { at }]
+    each.deduction == was.deduction
+      and each.basis == was.basis
+      and (each.line == was.line
+        or (each.line == line and (position == at or position >= (old @matches).size)))
+  }
+
   given = copy @matches[at]
   amount = min(most, min(@unmatched[line], given.amount))
   if amount <= 0 { return }
@@ -93,8 +118,30 @@ pub fn Tally.take_over(edit self, line: Int, at: Int, most: Rupees) {
 
 // Leaves each dated line with one match for each of its deductions.
 pub fn Tally.merge_dated(edit self) {
+  claim @rearranges(old self)
+  claim every each in @matches {
+    any earlier in old @matches { is_same_pair(each, earlier) }
+  }
+
   var merged = List<Match>(), positions = Map<(Int, Int), Int>()
-  for each in @matches {
+  for done, each in @matches {
+    invariant every pair, at in positions {
+      0 <= at < merged.size
+        and (merged[at].line, merged[at].deduction) == pair
+        and merged[at].basis == :dated
+    }
+
+    invariant every kept in merged {
+      kept.amount > 0 and any earlier in @matches { is_same_pair(kept, earlier) }
+    }
+
+    invariant every line: Int { from_line(merged, line) == from_line(@matches[..done], line) }
+    invariant every deduction: Int {
+      for_deduction(merged, deduction) == for_deduction(@matches[..done], deduction)
+    }
+
+    invariant not_dated(merged) == not_dated(@matches[..done])
+
     if each.basis != :dated {
       merged.push(each)
     } else if positions.get((each.line, each.deduction)) is some(at) {

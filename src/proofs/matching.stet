@@ -13,6 +13,14 @@ spec fn is_allowed(found: Match, lines: [Line], deductions: [Deduction]) -> Bool
     and may_support(lines[found.line], deductions[found.deduction])
 }
 
+spec fn are_allowed(matches: [Match], lines: [Line], deductions: [Deduction]) -> Bool {
+  every each in matches {
+    is_allowed(each, lines, deductions)
+      and (each.basis == :named) != is_nameless(lines[each.line])
+      and (each.basis == :dated) == is_dated(lines[each.line])
+  }
+}
+
 spec fn are_named(matches: [Match], lines: [Line], deductions: [Deduction]) -> Bool {
   every each in matches {
     is_allowed(each, lines, deductions)

@@ -190,7 +190,12 @@ proof fn cut_shows_fullest(
       other.shares.sum(each => each.amount) <= shares.sum(each => each.amount)
     }
   } by {
-    no_group_gains(other.shares, shares, distances, source, lines, deductions)
+    cut_is_fullest(
+      other.shares,
+      shares,
+      List.filled_by(deductions.size, at => is_near(distances, at)),
+      lines.size,
+    )
   }
 }
 
@@ -255,72 +260,6 @@ proof fn line_is_spent_near(
       and edges.find_where(edge => edge.from == node and is_near(distances, edge.to))
         is some(full) {
     prove edges[full].carried == lines[at].tax
-  }
-}
-
-// ## No other way does better
-// A share is grouped under its line if its deduction is near the sink, and otherwise under the
-// deduction. The flow has given each group all that it can have.
-
-spec fn group_of(share: Match, distances: [Int], first_line: Int) -> Int {
-  if is_near(distances, share.deduction) { first_line + share.line } else { share.deduction }
-}
-
-spec fn in_groups(
-  shares: [Match],
-  from: Int,
-  to: Int,
-  distances: [Int],
-  first_line: Int,
-) -> Rupees {
-  shares.sum(share => if from <= group_of(share, distances, first_line) < to {
-    share.amount
-  } else {
-    Rupees(0)
-  })
-}
-
-proof fn no_group_gains(
-  other: [Match],
-  shares: [Match],
-  distances: [Int],
-  groups: Int,
-  lines: [Line],
-  deductions: [Deduction],
-) {
-  spec first_line = deductions.size
-
-  require is_sharing(other, lines, deductions) and is_sharing(shares, lines, deductions)
-  require 0 <= groups <= first_line + lines.size
-  require every at, deduction in deductions {
-    is_near(distances, at) or for_deduction(shares, at) == deduction.amount
-  }
-
-  require every at, line in lines {
-    not names_any_near(line, deductions, distances) or is_spent_near(shares, at, line, distances)
-  }
-
-  claim in_groups(other, 0, groups, distances, first_line)
-    <= in_groups(shares, 0, groups, distances, first_line)
-
-  if groups > 0 {
-    last = groups - 1
-    no_group_gains(other, shares, distances, last, lines, deductions)
-    (theirs, ours) = (
-      in_groups(other, last, groups, distances, first_line),
-      in_groups(shares, last, groups, distances, first_line),
-    )
-    prove in_groups(other, 0, groups, distances, first_line)
-      == in_groups(other, 0, last, distances, first_line) + theirs
-    if last < first_line and not is_near(distances, last) {
-      // The flow has filled this deduction.
-      prove theirs == for_deduction(other, last) and ours == for_deduction(shares, last)
-    } else if last >= first_line
-        and names_any_near(lines[last - first_line], deductions, distances) {
-      // The flow has spent all of this line within the group.
-      prove theirs <= from_line(other, last - first_line)
-        and ours == from_line(shares, last - first_line)
-    }
   }
 }
 
