@@ -42,19 +42,11 @@ pub fn Reach.make_room(
   }
 
   loop {
-    invariant tally.rearranges(old tally) and @allows_dated(tally.matches)
-
     survey = @survey(tally, lines)
     goal = survey.shortest_way(tally, may_gain) else return proof_only(survey.to_deduction)
     var search = Search.new(survey, goal)
     for line in lines {
-      invariant tally.rearranges(old tally) and @allows_dated(tally.matches)
-      invariant are_dated_for(search.survey.matches_for, tally.matches)
-
       while tally.unmatched[line] > 0 {
-        invariant tally.rearranges(old tally) and @allows_dated(tally.matches)
-        invariant are_dated_for(search.survey.matches_for, tally.matches)
-
         @move_along(edit tally, search.find_way(self, tally, line, may_gain) else break)
       }
     }
@@ -83,8 +75,6 @@ fn Reach.survey(self, tally: Tally, lines: [Int]) -> Survey {
   var waiting = Deque<Int>()
   for done, line in lines {
     invariant @has_spare_lines(tally, lines[..done], to_group)
-    invariant are_distances(to_group, @deductions.size)
-    invariant every each: Int { waiting.items().has(each) == is_reached(to_group, each) }
 
     group = @group_of[line]
     if tally.unmatched[line] > 0 and to_group[group] == out_of_reach {
@@ -95,8 +85,6 @@ fn Reach.survey(self, tally: Tally, lines: [Int]) -> Survey {
 
   while waiting.pop_front() is some(group) {
     invariant @has_spare_lines(tally, lines, to_group)
-    invariant are_distances(to_group, @deductions.size)
-      and are_distances(to_deduction, matches_for.size)
     invariant every each in waiting.items() { is_reached(to_group, each) }
     invariant every each, listed in @deductions {
       not is_reached(to_group, each)
@@ -143,11 +131,6 @@ fn dated_matches_for(tally: Tally) -> List<List<Int>> {
 
   var matches_for = List.filled(tally.withheld.size, List<Int>())
   for at, each in tally.matches {
-    invariant matches_for.size == tally.withheld.size and are_dated_for(matches_for, tally.matches)
-    invariant every position, earlier in tally.matches[..at] {
-      earlier.basis != :dated or matches_for[earlier.deduction].has(position)
-    }
-
     if each.basis == :dated { matches_for[each.deduction].push(at) }
   }
 
@@ -233,12 +216,7 @@ fn Reach.move_along(self, edit tally: Tally, way: Way) {
   var amount = min(tally.unmatched[first], tally.unsupported[way.deduction])
   for step in way.steps { amount = min(amount, tally.matches[step.at].amount) }
 
-  for step in way.steps {
-    invariant tally.rearranges(old tally) and @allows_dated(tally.matches)
-    invariant keeps_places(old tally.matches, tally.matches)
-
-    tally.take_over(step.line, step.at, amount)
-  }
+  for step in way.steps { tally.take_over(step.line, step.at, amount) }
 
   tally.support_up_to(way.last_line, way.deduction, amount, :dated)
 }

@@ -91,6 +91,7 @@ proof fn others_stay(before: Tally, after: Tally, lines: [Line], deductions: [De
     is_dated(line) or after.unmatched[at] == before.unmatched[at]
   }
 
+  // On both sides, the named matches are among those that haven't changed.
   named_are_not_dated(before.matches)
   named_are_not_dated(after.matches)
   prove every at, line in lines {
@@ -107,7 +108,5 @@ proof fn named_are_not_dated(matches: [Match]) {
   if matches.last() is some(last) {
     rest = matches[..matches.size - 1]
     named_are_not_dated(rest)
-    prove matches == rest + [last]
-    prove not_dated(matches) == not_dated(rest) + not_dated([last])
   }
 }
