@@ -50,12 +50,12 @@
 - Lines with names go first, and the others go quarter by quarter, with dated lines before plain ones. Dated lines take turns by date, and then by their place in the statement.
 - In its turn, a dated line takes the nearest deduction whose unsupported tax equals it, or else the exact lump whose farthest deduction is nearest. Those of the quarter that found neither then fill deductions, nearest first. Ties go to the earlier date, and then to the oldest, with tax to come last.
 - Between lumps with the same farthest deduction, the next farthest decides.
-- Dated lines' choices are changed only to account for more, and never so that a deduction loses support. What's gained goes to withheld tax before tax to come. The gain that moves the fewest lines comes first, and a line that's moved goes to the nearest deduction with room.
+- Dated lines' choices are changed only to account for more, and never so that a deduction loses support. What's gained goes to withheld tax before tax to come. Among those, the gain that moves the fewest lines comes first, and then the deduction that's nearest to the line that gains it.
 - A plain line never supports a deduction whose invoice and receipt are both from later quarters.
 - For rule 10, the line has to be all of that invoice's `tax_to_come`, and not just what other lines leave of it.
 - A plain line's lump may wait for unpaid invoices if its quarter's lines, between them, support all that's on time. If they wouldn't, each takes the first of these that fits: one unpaid invoice, a lump with all that's on time, and a lump with no unpaid invoice. Failing those, it's filled in order.
-- The search for a lump tries every choice among 13 deductions. Among more, it's only sure to find one or two, or all but one or two.
-- Every change matches the customer's books again, so a later document can move a line that names nothing to another deduction.
+- The search for a lump tries every choice among 13 deductions. Among more, it's only sure to find one or two, or all but one or two. A dated line's lump is then the nearest of those that are found.
+- Every change matches the customer's books again, so a later document can move a line that names nothing, dated or not, to another deduction.
 - Old years aren't closed, so a late report can reach any of them.
 - When a new build changes the rules of matching, of settling invoices or of splitting advances, it brings the affected customers' books up to date before it serves. If that fails for a customer, it's logged, and left for their next change or the next start.
 - A statement may name documents that haven't been entered yet. That line stays unmatched until they are.

@@ -37,7 +37,7 @@ The admin only manages accounts. Everything else is changed by accountants alone
 | `POST`, `GET /accounts` | `name`, `role` (`accountant`, `manager` or `controller`) |
 | `POST`, `DELETE /accounts/:id/token` | Replaces or revokes the account's bearer token |
 | `POST`, `GET /rates`, `DELETE /rates/:id` | `section`, `percent`, `starts_on`, `ends_on?`, `customer_id?` |
-| `POST`, `GET /customers`, `GET`, `PATCH /customers/:id` | `name`, `tan`, `manager_id?` |
+| `POST`, `GET /customers`, `GET`, `PATCH /customers/:id` | `name`, `tan`, `manager_id?`, `deducts_on?` (`booking`, which is the default, or `payment`). Changing that matches their books again |
 | `GET /unsupported` | Each customer with unsupported deductions, and their total |
 | `GET /years`, `GET /years/2026-27` | Totals for each year, or for each customer in one. `withheld` is `documented` plus `unsupported`. `reported` is the year's current statements, and `unmatched` is the part of them that supports nothing |
 
@@ -53,9 +53,9 @@ These are below `/customers/:id`:
 | `POST /receipts` | `reference`, `received_on`, `payments?` of `invoice`, `cash`, `stated?`, and an `advance?` of `section?`, `amount`, `gst?`, `cash`, `stated?`. `stated` is the tax on the remittance advice |
 | `GET /receipts`, `GET`, `DELETE /receipts/:id` | What each payment withheld. The list takes `reference` |
 | `GET /advances` | What's unused of each advance |
-| `POST /statements` | `year`, `quarter`, `replaces?`, `lines` of `tax`, `invoices?` (numbers), `advances?` (references). The reply lists what it `reopened` |
+| `POST /statements` | `year`, `quarter`, `replaces?`, `lines` of `tax`, `dated?` (no later than the quarter's end), `invoices?` (numbers), `advances?` (references). The reply lists what it `reopened` |
 | `GET /statements`, `GET /statements/:id` | What each line `supports`, and on what `basis` |
-| `GET /deductions` | Each one's `documented` and `unsupported` parts. Its `status` is `documented`, `unreported`, or `no_statement` if its receipt's quarter has none yet. It takes `year` and `only_unsupported` |
+| `GET /deductions` | Each one's `deducted_on`, and its `documented` and `unsupported` parts. Its `status` is `documented`, `unreported`, or `no_statement` if its receipt's quarter has none yet. It takes `year` and `only_unsupported` |
 
 ## Credit notes and tax
 A customer may take a credit note before it's issued, or ignore one. So if an invoice's cash is short by exactly the credit notes up to some date, plus the tax on what they leave, that tax is taken to have been withheld, whatever the payments' dates. Any notes that the customer didn't take leave `open` below zero. That fit is an inference, and `stated` overrules it: it isn't used where every payment states its tax, and it never lowers what's stated.
@@ -63,9 +63,17 @@ A customer may take a credit note before it's issued, or ignore one. So if an in
 ## How statements are matched
 A line that names invoices or advances supports only those, and advances that those invoices use, in any quarter (basis `named`). Such lines are shared out together, across all of the customer's current statements, so that they account for as much tax as their names allow. Tax that waits for a named invoice's payment counts as accounted for, and shows as unmatched until then. Where the lines really fall short, which of their deductions stays unsupported is an inference.
 
-Any other line takes what they leave. It goes first to deductions that are on time in its quarter, which is any from the invoice's to the receipt's. Next it waits for tax that's still to come on unpaid invoices, and shows that as unmatched. Only then does it count as a late report of an earlier deduction. Deductions that add up to exactly the line are preferred (`exact`), even if some are late or still to come, and otherwise they're filled in order (`oldest_first`). Both are inferences, so name the invoices when you know them.
+Names outrank a date, which is then only shown. The other lines take what those leave, quarter by quarter, and within a quarter dated lines go first.
 
-Such a line doesn't wait while a deduction that's on time in its quarter is unsupported, unless it's exactly one unpaid invoice's tax to come. That has a limit: if a lump really has unpaid invoices in place of a paid one, the gap shows only once they're paid.
+A *dated* line has a date and no names (basis `dated`). It reaches what was deducted on its day or in the 120 days before, and 7 days ahead too where `deducted_on` is a receipt's date. That's the receipt's date for an advance, and for a customer who deducts on `payment`. On `booking` it's the invoice's, unless the receipt came first, and the line may also wait for an unpaid invoice's tax, which shows as unmatched until it's paid. The line takes the nearest deduction that equals it, or else the nearest lump that adds up to it, or else fills the nearest deductions. Dated lines are then moved only where that lets them account for more.
+
+A match by date is an inference, and has limits:
+- A customer who books late can leave the wrong one of two equal deductions unsupported.
+- A report that's out of reach stays unmatched. It needs names, or no date.
+
+A *plain* line has neither names nor a date, and ignores `deducts_on`. It goes first to deductions that are on time in its quarter, which is any from the invoice's to the receipt's. Next it waits for tax that's still to come on unpaid invoices, and shows that as unmatched. Only then does it count as a late report of an earlier deduction. Deductions that add up to exactly the line are preferred (`exact`), even if some are late or still to come, and otherwise they're filled in order (`oldest_first`). Both are inferences, so name the invoices when you know them.
+
+A plain line doesn't wait while a deduction that's on time in its quarter is unsupported, unless it's exactly one unpaid invoice's tax to come. That has a limit: if a lump really has unpaid invoices in place of a paid one, the gap shows only once they're paid.
 
 ## Correcting an advance's rate
 A corrected rate doesn't reach an advance that's already entered. To enter it again:
@@ -82,7 +90,8 @@ Old years aren't closed, so every change matches all of that customer's years ag
 |-|-|
 | Ten years, with 8,000 paid invoices and an exact line for each | 0.1 s |
 | The same, if no line fits exactly | 0.6 s |
-| 1,000 deductions, and lines without names that fit nothing | 0.15 to 0.4 s for each 1,000 lines, which would reach the limit at 25,000 to 60,000 |
+| One year, with 8,000 paid invoices and a dated line for each, of which none fits exactly | 0.7 to 1.7 s |
+| 1,000 deductions, and plain lines that fit nothing | 0.15 to 0.4 s for each 1,000 lines, which would reach the limit at 25,000 to 60,000 |
 | Three statements of 2,000 lines that all name one invoice with 600 payments | Refused, for memory |
 
 Changes that queue for a slow customer also hold up other callers. Only current statements count, so revising one with fewer lines lowers the cost.
@@ -105,25 +114,28 @@ Proved of advances, given their uses and each invoice's tax:
 
 Proved of matching, given the lines and the deductions:
 - No line supports more than it reports, and no deduction is supported for more than was withheld.
-- A line with names supports only what they allow. Any other line never supports a deduction whose invoice and receipt are both from later quarters.
+- A line with names supports only what they allow. A dated line supports only what's within its reach, and a plain line never supports a deduction whose invoice and receipt are both from later quarters.
 - No other way of sharing out the lines with names accounts for more tax. If some way covers all that they name, counting tax that's still to come, none of that is unsupported.
-- No deduction is left unsupported while a line that may support it has tax to spare, unless that line may be waiting for tax that's still to come.
-- A line without names has no tax unmatched while a deduction that's on time in its quarter is unsupported, unless it's exactly one unpaid invoice's tax to come. That such a line does wait is only tested.
+- Of what the other lines leave, no other way of sharing out the dated lines accounts for more tax, counting tax that's still to come. Moving them to get there takes support from no deduction, and moves no other line.
+- No deduction is left unsupported while a line that may support it has tax to spare, unless that line may be waiting for tax that's still to come. On `payment`, a dated line has no such excuse.
+- A plain line has no tax unmatched while a deduction that's on time in its quarter is unsupported, unless it's exactly one unpaid invoice's tax to come. That such a line does wait is only tested.
 
-The second and the last two of those are also proved from the loaded rows to the supports that are to be saved. For the other two, that conversion is only tested.
+The second and the last two of those are also proved from the loaded rows to the supports that are to be saved. For the other three, that conversion is only tested.
 
 Proved of requests:
-- Each of the ten routes that change a customer's documents succeeds only if it has matched the books again, and written nothing since. A new route has to claim that too. That it settled the right invoices first is only tested.
+- Each of the ten routes that change a customer's documents succeeds only if it has matched the books again, and written nothing since. So does a change of `deducts_on`. A new route has to claim that too. That it settled the right invoices first is only tested.
 - A statement is matched after its predecessor has been retired. The supports to save are worked out from the lines that are then loaded, and from no earlier support, so a deduction that none of those may support has none. The rows picked to delete and to add are just the difference, and `reopened` lists just what was lost between a reading before that and one after. The SQL that retires the predecessor, loads only current lines and saves the rows is only tested, though the database refuses a support from a replaced statement.
 - Nothing is written unless the caller's role was checked to be an accountant's. That covers new routes too, and leaves out migrations, the matching at the start, and a request that takes the table of accounts. That only the admin can do that is tested.
 
 Checked by the database at each commit: an invoice adds up and agrees with its documents, no advance, line or deduction is used beyond its amount, and a replaced statement supports nothing.
 
 Only tested:
-- Which of the allowed deductions a line goes to: lumps, on time before late, waiting before a late report, and the first choice of lines with names. So is that lines without names together support as much as they could.
+- Which of the allowed deductions a line goes to: lumps, on time before late, waiting before a late report, and the first choice of lines with names. So is that plain lines together support as much as they could.
+- Which deductions a dated line takes first, that it's moved only for a gain, and that withheld tax gains first. Drawn books are compared with a slow model that tries every lump.
+- That the `deducted_on` which is shown is the day that matching goes by, and that a date after the quarter is refused.
 - That an advance's excess tax is passed on through a chain of advances, and that corrected books are split as if they had been right from the start. Both are tried on drawn books.
 - That the order of entry doesn't matter. Drawn books, with ties in dates and amounts, are entered in two orders.
-- Loading, saving and the reports. A plain model with credit notes, stated tax, lines with names and two years is compared with the server after each generated action.
+- Loading, saving and the reports. A plain model with credit notes, stated tax, lines with names or dates, changes of `deducts_on` and two years is compared with the server after each generated action.
 - Signing in, and who may read what. A manager's replies are compared byte for byte with and without another manager's customer's books, except that gaps in ids are hidden first (see NOTES.md).
 - That saved books follow a new build's rules from its start, and that the service starts, and matches the other customers, when that fails for one.
-- Simultaneous requests, crashes, and the largest requests on the built program.
+- Simultaneous requests, crashes, and the largest requests on the built program. slow/dated_year.sh, which the gate doesn't run, enters 8,000 invoices with a dated line for each.

@@ -217,6 +217,5 @@ fn Reach.move_along(self, edit tally: Tally, way: Way) {
   for step in way.steps { amount = min(amount, tally.matches[step.at].amount) }
 
   for step in way.steps { tally.take_over(step.line, step.at, amount) }
-
   tally.support_up_to(way.last_line, way.deduction, amount, :dated)
 }
