@@ -90,7 +90,7 @@ Old years aren't closed, so every change matches all of that customer's years ag
 |-|-|
 | Ten years, with 8,000 paid invoices and an exact line for each | 0.1 s |
 | The same, if no line fits exactly | 0.6 s |
-| One year, with 8,000 paid invoices and a dated line for each, of which none fits exactly | 0.7 to 1.7 s |
+| One year, with 8,000 paid invoices and a dated line for each, of which none fits exactly | 0.5 to 2 s |
 | 1,000 deductions, and plain lines that fit nothing | 0.15 to 0.4 s for each 1,000 lines, which would reach the limit at 25,000 to 60,000 |
 | Three statements of 2,000 lines that all name one invoice with 600 payments | Refused, for memory |
 

@@ -158,14 +158,19 @@ fn retire_predecessor(edit tx: Tx, books: Books, new: NewStatement) -> Int {
   predecessor.revision + 1
 }
 
+// The limit makes Postgres look each payment up by its id. With a plain join, it can compare every
+// payment with every support, if its statistics haven't caught up with a large statement.
 fn documented(edit tx: Tx, books: Books) -> List<Documented> {
   tx.all<Documented>("""
-    select payment.id, reference, number as invoice, sum(amount) as amount
-    from {books.supports()}
-      join {books.payments()} on payment.id = support.payment_id
-      join {books.receipts()} on receipt.id = payment.receipt_id
-      left join {books.invoices()} on invoice.id = payment.invoice_id
-    group by payment.id, reference, number order by payment.id
+    select payment_id as id, reference, number as invoice, amount
+    from (select payment_id, sum(amount) as amount from {books.supports()} group by payment_id) supported
+      cross join lateral (
+        select reference, number
+        from {books.payments()}
+          join {books.receipts()} on receipt.id = payment.receipt_id
+          left join {books.invoices()} on invoice.id = payment.invoice_id
+        where payment.id = supported.payment_id limit 1) deduction
+    order by payment_id
     """)
 }
 
