@@ -1,7 +1,7 @@
 # Notes
 
 ## Open questions
-- On `booking`, may a line reach 7 days ahead to an invoice that was paid on its own day? Its `deducted_on` is then both dates. For now it may, since that money took time to arrive too.
+- With `by=invoice`, one advance's tax can count in several years. If only some of it is documented, or statements of several years document it, which year gets which support? For now a line goes first to the years of the invoices that it names, and the rest to the earliest year. Sharing it in proportion would change those years' `documented`, `documented_in_other_years` and `unsupported`.
 
 ## Rules that must always hold
 1. Cash, withholding, credits and the open balance add up exactly to each invoice.
@@ -17,6 +17,7 @@
 11. Where the credit note rule below fits, the invoice's withholding is exactly that tax, and its open balance is minus the notes that the customer didn't take.
 12. A dated line (one with a date and no names) supports only deductions within its reach.
 13. Of what other lines leave, dated lines together account for as much tax as their reach allows, counting tax to come.
+14. In every row of the years' totals, by receipt or by invoice, `withheld` is `documented` plus `unsupported`.
 
 ## Other rules
 - One deployment serves one supplier.
@@ -39,14 +40,17 @@
 - So a later credit note doesn't change how an advance is split. Its invoice keeps the tax that it had from the advance, and the next invoice may expect that much more.
 - A corrected rate doesn't reach an advance. Tax that was withheld beyond the wrong rate is expected on the final bill, until the advance is entered again.
 - An advance that's short by more than its tax leaves no underpayment of its own. That shows on the invoices that it was meant for.
-- A deduction belongs to the financial year (April to March) in which the money was received, even if a statement of another year reports it.
+- In the list of deductions and the totals by receipt, a deduction belongs to the financial year (April to March) in which the money was received, even if a statement of another year reports it.
+- In the totals by invoice, the tax that an invoice shows as `withheld` counts in the year of the invoice's date, whatever `deducts_on` is. Tax that's on no invoice stays in its receipt's year, and tax to come isn't counted. `documented` and `unsupported` go with the tax, and `reported` and `unmatched` stay with their statement.
+- Where an advance's tax counts in several years, a line that supports it goes first to the tax that the invoices it names have from it, earliest year first. If lines offer a year more than it has, earlier statements come first. All other support then fills the earliest year that has room, earlier statements first.
+- A year, or a customer in it, is listed only if some tax counts there or a current statement of that year has a line.
 - Tax is documented whichever section the customer files it under, so statements are entered without sections.
 - An advance is on time only in its receipt's quarter.
 - A line with names first takes deductions that add up to it exactly, or else fills them in order, and lines with less of a choice go first. That choice is changed only to account for more, and never so that a deduction loses support. What's gained goes to withheld tax before tax that's still to come.
 - A line with names may wait for a named invoice that it fits, while a paid one that it also names stays unsupported.
 - A line's date can't be after its statement's quarter, even if the line has names. An earlier date is a late report.
 - A deduction's `deducted_on` is its receipt's date for a customer who deducts on `payment`, and for an advance. On `booking` it's the invoice's date, or the receipt's if that's earlier. Only dated lines go by it.
-- A dated line reaches what was deducted on its day or in the 120 days before. Where `deducted_on` is a receipt's date, it also reaches 7 days ahead. On `booking` it reaches tax to come by its invoice's date, and on `payment` it never waits.
+- A dated line reaches what was deducted on its day or in the 120 days before. Where `deducted_on` is a receipt's date, it also reaches 7 days ahead, and on `booking` that includes an invoice that was paid on its own day. On `booking` it reaches tax to come by its invoice's date, and on `payment` it never waits.
 - Lines with names go first, and the others go quarter by quarter, with dated lines before plain ones. Dated lines take turns by date, and then by their place in the statement.
 - In its turn, a dated line takes the nearest deduction whose unsupported tax equals it, or else the exact lump whose farthest deduction is nearest. Those of the quarter that found neither then fill deductions, nearest first. Ties go to the earlier date, and then to the oldest, with tax to come last.
 - Between lumps with the same farthest deduction, the next farthest decides.
