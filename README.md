@@ -70,6 +70,7 @@ A *dated* line has a date and no names (basis `dated`). It reaches what was dedu
 A match by date is an inference, and has limits:
 - A customer who books late can leave the wrong one of two equal deductions unsupported.
 - A report that's out of reach stays unmatched. It needs names, or no date.
+- A dated line with tax to spare can move a chain of others, and so cover an omission far beyond its own reach. With a monthly retainer, one stray line in December covered a gap in May.
 
 A *plain* line has neither names nor a date, and ignores `deducts_on`. It goes first to deductions that are on time in its quarter, which is any from the invoice's to the receipt's. Next it waits for tax that's still to come on unpaid invoices, and shows that as unmatched. Only then does it count as a late report of an earlier deduction. Deductions that add up to exactly the line are preferred (`exact`), even if some are late or still to come, and otherwise they're filled in order (`oldest_first`). Both are inferences, so name the invoices when you know them.
 

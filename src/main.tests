@@ -1393,6 +1393,16 @@ test "a dated line moves to make room for one that can't reach as far" {
   })
 }
 
+test "a stray dated line in December can move others, and so cover a gap in May" {
+  with_customer(acme => {
+    (first, second) = acme.report_retainer(on => dated(10_000, on))
+    acme.expect_gap_in_may(first, second)
+
+    stray = added(acme.file(3, dated(10_000, "2026-12-20")))
+    expect acme.unmatched(stray) == "0" and acme.unsupported().is_empty()
+  })
+}
+
 test "an earlier quarter's plain line goes before a dated one" {
   with_customer(acme => {
     acme.bill_and_pay("A", "2026-06-20", "2026-07-31", 300_000)
