@@ -249,6 +249,7 @@ fn Colleague.visible<T: sql.Named>(self, take rows: Table<T>) -> sql.Rows<T> {
 pub fn Colleague.invoices(self) -> sql.Rows<Invoices> { @visible(Invoices.rows()) }
 pub fn Colleague.receipts(self) -> sql.Rows<Receipts> { @visible(Receipts.rows()) }
 pub fn Colleague.payments(self) -> sql.Rows<Payments> { @visible(Payments.rows()) }
+pub fn Colleague.advance_uses(self) -> sql.Rows<AdvanceUses> { @visible(AdvanceUses.rows()) }
 pub fn Colleague.statements(self) -> sql.Rows<Statements> { @visible(Statements.rows()) }
 pub fn Colleague.supports(self) -> sql.Rows<Supports> { @visible(Supports.rows()) }
 

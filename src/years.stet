@@ -15,7 +15,13 @@ pub fn add_routes(edit router: http.Router<Text>) {
   router.query("GET /years/:year", list_customers)
 }
 
-// The first four are about the year's receipts, and the last two about its current statements.
+// Which document's date says what year tax counts in.
+type By = receipt | invoice
+
+data View is http.Query { by: By = :receipt }
+
+// The first four are about the tax that counts in the year, and the last two about its current
+// statements.
 data Totals {
   withheld: Rupees,
   documented: Rupees,
@@ -27,20 +33,22 @@ data Totals {
 
 data Entry is Row { customer_id: Int, year: FinancialYear, totals: Totals }
 
-// Each deduction and each line is an entry, and each support takes its amount off both.
-fn entries(colleague: Colleague) -> sql.Rows<Entry> {
+// All tax and each line is an entry, and each support takes its amount off both.
+fn entries(colleague: Colleague, by: By) -> sql.Rows<Entry> {
+  (withheld, documented) = match by {
+    :receipt => (withheld_by_receipt(colleague), documented_by_receipt(colleague))
+    :invoice => (withheld_by_invoice(colleague), documented_by_invoice(colleague))
+  }
+
   """
-    select payment.customer_id, year, withheld, 0 as documented, 0 as documented_in_other_years,
-      withheld as unsupported, 0 as reported, 0 as unmatched
-    from {colleague.payments()} join {colleague.receipts()} on receipt.id = payment.receipt_id
-    where withheld > 0
+    select customer_id, year, amount as withheld, 0 as documented, 0 as documented_in_other_years,
+      amount as unsupported, 0 as reported, 0 as unmatched
+    from {withheld} withheld
+    where amount > 0
     union all
-    select support.customer_id, receipt.year, 0, amount,
-      case when statement.year = receipt.year then 0 else amount end, -amount, 0, 0
-    from {colleague.supports()}
-      join {colleague.payments()} on payment.id = support.payment_id
-      join {colleague.receipts()} on receipt.id = payment.receipt_id
-      join {colleague.statements()} on statement.id = support.statement_id
+    select customer_id, year, 0, amount,
+      case when reported_in = year then 0 else amount end, -amount, 0, 0
+    from {documented} documented
     union all
     select statement.customer_id, year, 0, 0, 0, 0, tax, tax
     from {colleague.statement_lines()} join {colleague.statements()} on statement.id = statement_id
@@ -59,8 +67,9 @@ const sums: Sql = """
 
 data Year is Json, Row { year: FinancialYear, totals: format.Flat<Totals> }
 
-fn list_years(finance: Finance, edit tx: Tx, paging: owned.Wanted<100>) -> Page<Year> {
-  rows: sql.Rows<Year> = "select year, {sums} from {entries(finance.colleague)} entry group by year"
+fn list_years(finance: Finance, edit tx: Tx, view: View, paging: owned.Wanted<100>) -> Page<Year> {
+  rows: sql.Rows<Year> =
+    "select year, {sums} from {entries(finance.colleague, view.by)} entry group by year"
   tx.page<Year>(rows, "year", paging.page())
 }
 
@@ -70,14 +79,108 @@ fn list_customers(
   finance: Finance,
   edit tx: Tx,
   year: FinancialYear,
+  view: View,
   paging: owned.Wanted<100>,
 ) -> Page<Customer> {
   colleague = finance.colleague
   rows: sql.Rows<Customer> = """
     select customer_id, name, tan, {sums}
-    from {entries(colleague)} entry join {colleague.customers()} on customer.id = customer_id
+    from {entries(colleague, view.by)} entry join {colleague.customers()} on customer.id = customer_id
     where year = {year} group by customer_id, name, tan
     """
 
   tx.page<Customer>(rows, "customer_id", paging.page())
+}
+
+// ## Which year tax counts in
+
+data Withheld is Row { customer_id: Int, year: FinancialYear, amount: Rupees }
+
+data Documented is Row {
+  customer_id: Int,
+  year: FinancialYear,
+  reported_in: FinancialYear,  // the statement's year
+  amount: Rupees,
+}
+
+fn withheld_by_receipt(colleague: Colleague) -> sql.Rows<Withheld> {
+  """
+    select payment.customer_id, year, withheld as amount
+    from {colleague.payments()} join {colleague.receipts()} on receipt.id = payment.receipt_id
+    """
+}
+
+fn documented_by_receipt(colleague: Colleague) -> sql.Rows<Documented> {
+  """
+    select support.customer_id, receipt.year, statement.year as reported_in, amount
+    from {colleague.supports()}
+      join {colleague.payments()} on payment.id = support.payment_id
+      join {colleague.receipts()} on receipt.id = payment.receipt_id
+      join {colleague.statements()} on statement.id = support.statement_id
+    """
+}
+
+// This is the year that quarters.containing gives, written as a FinancialYear is.
+const year_of_invoice: Sql = """
+  to_char(issued_on - interval '3 months', 'YYYY-') || to_char(issued_on + interval '9 months', 'YY')
+  """
+
+fn withheld_by_invoice(colleague: Colleague) -> sql.Rows<Withheld> {
+  """
+    select customer_id, {year_of_invoice} as year, withheld as amount from {colleague.invoices()}
+    union all
+    select customer_id, year, tax from {parts_of_advances(colleague)} part where number is null
+    """
+}
+
+// The tax that an invoice has from an advance. The part with no `number` is on no invoice.
+data Part is Row {
+  customer_id: Int,
+  advance_id: Int,
+  number: Text?,
+  year: FinancialYear,
+  tax: Rupees,
+}
+
+fn parts_of_advances(colleague: Colleague) -> sql.Rows<Part> {
+  """
+    select invoice.customer_id, advance_id, number, {year_of_invoice} as year,
+      advance_use.withheld as tax
+    from {colleague.advance_uses()} join {colleague.invoices()} on invoice.id = invoice_id
+    union all
+    select payment.customer_id, payment.id, null, year, payment.withheld - (
+      select coalesce(sum(advance_use.withheld), 0) from {colleague.advance_uses()}
+      where advance_use.advance_id = payment.id)
+    from {colleague.payments()} join {colleague.receipts()} on receipt.id = payment.receipt_id
+    where invoice_id is null
+    """
+}
+
+// An advance is supported as a whole, but its tax may count in several years. Its tax and its
+// support are each laid end to end, earliest year first, and a year gets the support that it
+// overlaps.
+fn documented_by_invoice(colleague: Colleague) -> sql.Rows<Documented> {
+  """
+    select support.customer_id, {year_of_invoice} as year, statement.year as reported_in, amount
+    from {colleague.supports()}
+      join {colleague.payments()} on payment.id = support.payment_id
+      join {colleague.invoices()} on invoice.id = payment.invoice_id
+      join {colleague.statements()} on statement.id = support.statement_id
+    union all
+    select payment.customer_id, year, reported_in, amount
+    from {colleague.payments()} cross join lateral (
+      with room as (
+        select year, sum(tax) as size, sum(sum(tax)) over (order by year) as up_to
+        from {parts_of_advances(colleague)} part where part.advance_id = payment.id group by year
+      ), given as (
+        select year as reported_in, sum(amount) as size, sum(sum(amount)) over (order by year) as up_to
+        from {colleague.supports()} join {colleague.statements()} on statement.id = statement_id
+        where support.payment_id = payment.id group by year
+      )
+      select year, reported_in,
+        least(room.up_to, given.up_to) - greatest(room.up_to - room.size, given.up_to - given.size)
+          as amount
+      from room cross join given) share
+    where invoice_id is null and amount > 0
+    """
 }
