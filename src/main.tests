@@ -898,6 +898,37 @@ test "an advance's support fills its earliest year first, and earlier statements
   })
 }
 
+test "a line that names one of an advance's invoices documents that invoice's year" {
+  with_customer(acme => {
+    acme.spread_advance()
+    id = added(acme.file(1, naming("B", 5000)))
+    expect acme.rows() == ["5000 0 0 5000 0 0", "5000 5000 0 0 5000 0"]
+    _ = added(acme.revise(id, 1, naming("A", 5000)))
+    expect acme.rows() == ["5000 5000 5000 0 0 0", "5000 0 0 5000 5000 0"]
+  })
+}
+
+test "what the named invoices' year has no room for documents the rest of their advance" {
+  with_customer(acme => {
+    acme.spread_advance()
+    id = added(acme.file(1, each(naming("B", 7000), "{naming("B", 3000)},{naming("B", 4000)}")))
+    expect acme.rows() == ["5000 2000 2000 3000 0 0", "5000 5000 0 0 7000 0"]
+
+    // The earlier statement's offer comes first, which leaves 1,000 of the later one for A.
+    _ = added(acme.revise(id, 1, naming("B", 4000)))
+    _ = added(acme.file(4, naming("B", 2000), year: "2025-26"))
+    expect acme.rows() == ["5000 1000 1000 4000 2000 0", "5000 5000 2000 0 4000 0"]
+  })
+}
+
+test "a line that names invoices of two years documents the earlier year first" {
+  with_customer(acme => {
+    acme.spread_advance()
+    _ = added(acme.file(1, `{'tax':6000,'invoices':['B','A','A']}`))
+    expect acme.rows() == ["5000 5000 5000 0 0 0", "5000 1000 0 4000 6000 0"]
+  })
+}
+
 // ## Lines whose names overlap
 
 // Lists what one of a statement's lines supports: each invoice, its amount and the basis.

@@ -133,6 +133,20 @@ fn withheld_by_invoice(colleague: Colleague) -> sql.Rows<Withheld> {
     """
 }
 
+fn documented_by_invoice(colleague: Colleague) -> sql.Rows<Documented> {
+  """
+    select support.customer_id, {year_of_invoice} as year, statement.year as reported_in, amount
+    from {colleague.supports()}
+      join {colleague.payments()} on payment.id = support.payment_id
+      join {colleague.invoices()} on invoice.id = payment.invoice_id
+      join {colleague.statements()} on statement.id = support.statement_id
+    union all
+    select customer_id, year, reported_in, amount from {shares_of_advances(colleague)} share
+    """
+}
+
+// ## Advances, whose tax may count in several years
+
 // The tax that an invoice has from an advance. The part with no `number` is on no invoice.
 data Part is Row {
   customer_id: Int,
@@ -156,31 +170,53 @@ fn parts_of_advances(colleague: Colleague) -> sql.Rows<Part> {
     """
 }
 
-// An advance is supported as a whole, but its tax may count in several years. Its tax and its
-// support are each laid end to end, earliest year first, and a year gets the support that it
-// overlaps.
-fn documented_by_invoice(colleague: Colleague) -> sql.Rows<Documented> {
+data Share is Row { documented: Documented }
+
+// An advance is supported as a whole, so this shares its support among the years of its tax:
+// - `offered`: each line offers a year the tax that the invoices it names have there, while it
+//   lasts.
+// - `named`: each year takes those offers, up to all of its tax.
+// - `room` and `rest`: what's left of the tax and of the support are each laid end to end, earliest
+//   year first, and a year gets the support that it overlaps.
+//
+// It goes one advance at a time, so that it stays linear even if Postgres's statistics are stale.
+fn shares_of_advances(colleague: Colleague) -> sql.Rows<Share> {
   """
-    select support.customer_id, {year_of_invoice} as year, statement.year as reported_in, amount
-    from {colleague.supports()}
-      join {colleague.payments()} on payment.id = support.payment_id
-      join {colleague.invoices()} on invoice.id = payment.invoice_id
-      join {colleague.statements()} on statement.id = support.statement_id
-    union all
     select payment.customer_id, year, reported_in, amount
     from {colleague.payments()} cross join lateral (
-      with room as (
-        select year, sum(tax) as size, sum(sum(tax)) over (order by year) as up_to
-        from {parts_of_advances(colleague)} part where part.advance_id = payment.id group by year
+      with part as (
+        select number, year, tax, sum(tax) over (partition by year) as tax_in_year
+        from {parts_of_advances(colleague)} part where part.advance_id = payment.id
       ), given as (
-        select year as reported_in, sum(amount) as size, sum(sum(amount)) over (order by year) as up_to
-        from {colleague.supports()} join {colleague.statements()} on statement.id = statement_id
-        where support.payment_id = payment.id group by year
-      )
-      select year, reported_in,
-        least(room.up_to, given.up_to) - greatest(room.up_to - room.size, given.up_to - given.size)
+        select support.id, year as reported_in, amount, invoices
+        from {colleague.supports()}
+          join {colleague.statement_lines()} using (customer_id, statement_id, line)
+          join {colleague.statements()} on statement.id = statement_id
+        where support.payment_id = payment.id
+      ), offered as (
+        select reported_in, year, tax_in_year, greatest(0,
+          sum(tax) + least(0, amount - sum(sum(tax)) over (partition by id order by year))) as amount
+        from given join part on number = any(invoices)
+        group by id, reported_in, amount, year, tax_in_year
+      ), named as (
+        select reported_in, year, greatest(0, sum(amount)
+          + least(0, tax_in_year - sum(sum(amount)) over (partition by year order by reported_in)))
           as amount
-      from room cross join given) share
+        from offered group by reported_in, year, tax_in_year
+      ), room as (
+        select year, sum(tax) as size, sum(sum(tax)) over (order by year) as up_to
+        from (select year, tax from part union all select year, -amount from named) entry
+        group by year
+      ), rest as (
+        select reported_in, sum(amount) as size, sum(sum(amount)) over (order by reported_in) as up_to
+        from (select reported_in, amount from given union all select reported_in, -amount from named) entry
+        group by reported_in
+      )
+      select year, reported_in, amount from named
+      union all
+      select year, reported_in,
+        least(room.up_to, rest.up_to) - greatest(room.up_to - room.size, rest.up_to - rest.size)
+      from room cross join rest) share
     where invoice_id is null and amount > 0
     """
 }
