@@ -7,6 +7,7 @@ import server/scenarios { Reply }
 import ./main { Customer, added, admin_token, with_customer }
 import ./replies { Deduction, Invoice, Paid, Totals }
 import ./values { Rupees }
+import ./years { Counted, FiledLine, totals_by_invoice }
 
 with scenarios
 
@@ -476,6 +477,29 @@ fn totals(year: Str, all_lines: [Reported], all_withheld: [Withheld]) -> Totals?
   }
 }
 
+fn Model.years_by_invoice(self, lines: [Reported]) -> List<Totals> {
+  unused = 100 - @bills.sum(bill => bill.ahead())
+  var counted: List<Counted> = [
+    Counted { reference: "ADV", paid: none, on: none, year: year_of(1), tax: unused },
+  ]
+  for bill in @bills {
+    (on, year) = (Text(bill.number.name), year_of(bill.quarter))
+    counted.push(Counted { reference: "ADV", paid: none, on, year, tax: bill.ahead() })
+    for at, tax in bill.withheld_by_payment() {
+      counted.push(Counted { reference: bill.payments[at].reference, paid: on, on, year, tax })
+    }
+  }
+
+  filed = lines.map(each => FiledLine {
+    year: year_of(each.quarter),
+    tax: each.line.tax(),
+    invoices: each.line.names.map(name => Text(name.name)),
+    supports: each.supports,
+  })
+
+  totals_by_invoice(["2026-27", "2027-28"], counted, filed)
+}
+
 fn left_by(lines: [Reported], deductions: [Withheld]) -> List<Withheld> {
   deductions.map(each => Withheld { ..copy each, tax: each.tax - documented(lines, each) })
 }
@@ -496,6 +520,7 @@ fn Model.expect_same_books(self, acme: Customer) {
   expect replies.deductions(acme) == withheld.map(each => @deduction(each, lines))
   years = ["2026-27", "2027-28"].filter_map(year => totals(year, lines, withheld))
   expect replies.decoded<List<Totals>>(acme.accountant.get("/years"), "items") == years
+  expect replies.years(acme, "invoice") == @years_by_invoice(lines)
 }
 
 test "the server agrees with a plain model of the books" (quarter_of_b: Quarter, actions: Actions) {

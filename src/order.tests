@@ -151,7 +151,9 @@ fn expect_same_answers(books: [Document], deducts_on: Str, choose: fn([Int]) -> 
 
   expect replies.deductions(acme) == replies.deductions(bharat)
   for year in ["2026-27", "2027-28"] {
-    expect replies.totals(acme, year) == replies.totals(bharat, year)
+    for by in ["receipt", "invoice"] {
+      expect replies.totals(acme, year, by) == replies.totals(bharat, year, by)
+    }
   }
 }
 

@@ -57,9 +57,14 @@ pub fn deductions(customer: Customer) -> List<Deduction> {
     .sorted_by(each => (each.reference[..], each.invoice else ""))
 }
 
+// These add up all customers.
+pub fn years(customer: Customer, by: Str) -> List<Totals> {
+  decoded<List<Totals>>(customer.accountant.get("/years?by={by}"), "items")
+}
+
 // Returns none if the year doesn't list the customer.
-pub fn totals(customer: Customer, year: Str) -> Totals? {
-  reply = customer.accountant.get("/years/{year}")
+pub fn totals(customer: Customer, year: Str, by: Str) -> Totals? {
+  reply = customer.accountant.get("/years/{year}?by={by}")
   for at in 0..reply.int_at("items.size") {
     if reply.int_at("items.{at}.customer_id") == customer.id {
       return decoded<Totals>(reply, "items.{at}")

@@ -1,0 +1,181 @@
+// A slow model of the totals by invoice, which is written from NOTES.md, and drawn books for it.
+import keys { FakeKeys }
+import random
+import server/scenarios
+import ./main { Customer, added, admin_token, with_customer }
+import ./replies
+
+with scenarios
+
+with Keys, KeyChecks =
+  FakeKeys.with_keys([("DATABASE_URL", "".bytes), ("ADMIN_TOKEN", admin_token.bytes)])
+
+// Some of a deduction's tax. The deduction goes by its receipt and the invoice that it paid, and
+// the tax is `on` that invoice, or on one that uses the advance.
+pub data Counted { reference: Text, paid: Text?, on: Text?, year: Text, tax: Rupees }
+
+pub data FiledLine {
+  year: Text,
+  tax: Rupees,
+  invoices: List<Text>,
+  supports: List<replies.Support>,
+}
+
+data Placed { deduction: (Text, Text?), year: Text, line: Int, amount: Rupees }
+
+// Hands out each support in turn: first by its line's names, and then wherever there's room.
+fn place(years: [Text], counted: [Counted], lines: [FiledLine]) -> List<Placed> {
+  var placed = List<Placed>()
+  for is_by_names in [true, false] {
+    for at in List.filled_by(lines.size, at => at).sorted_by(at => lines[at].year[..]) {
+      for support in lines[at].supports {
+        deduction = (support.reference, support.invoice)
+        var left = support.amount
+          - placed
+            .filter(was => was.deduction == deduction and was.line == at)
+            .sum(was => was.amount)
+        for year in years {
+          here =
+            counted.filter(part => (part.reference, part.paid) == deduction and part.year == year)
+          named = here.filter(part => part.on is some(number) and lines[at].invoices.has(number))
+          room = here.sum(part => part.tax)
+            - placed
+              .filter(was => was.deduction == deduction and was.year == year)
+              .sum(was => was.amount)
+          offer = min(left, if is_by_names { named.sum(part => part.tax) } else { room })
+          placed.push(Placed { deduction, year, line: at, amount: min(offer, room) })
+          left -= offer
+        }
+      }
+    }
+  }
+
+  placed
+}
+
+pub fn totals_by_invoice(
+  years: [Text],
+  counted: [Counted],
+  lines: [FiledLine],
+) -> List<replies.Totals> {
+  placed = place(years, counted, lines)
+  years.filter_map(year => {
+    withheld = counted.filter(part => part.year == year).sum(part => part.tax)
+    (own, here) = (lines.filter(line => line.year == year), placed.filter(was => was.year == year))
+    if withheld == 0 and own.is_empty() { return none }
+
+    (documented, reported) = (here.sum(was => was.amount), own.sum(line => line.tax))
+    replies.Totals {
+      withheld,
+      documented,
+      documented_in_other_years: here
+        .filter(was => lines[was.line].year != year)
+        .sum(was => was.amount),
+      unsupported: withheld - documented,
+      reported,
+      unmatched: reported - own.flat_map(line => line.supports).sum(support => support.amount),
+    }
+  })
+}
+
+// ## Drawn books, in which advances are spread over three years
+
+const three_years: List<Text> = ["2025-26", "2026-27", "2027-28"]
+const numbers: List<Text> = ["A", "B", "C", "D"]
+
+// The first or the last day of one of the years.
+fn draw_day(edit rng: random.Rng) -> (Text, Text) {
+  at = rng.below(three_years.size)
+  (if rng.below(2) == 0 { "{2025 + at}-04-01" } else { "{2026 + at}-03-31" }, three_years[at])
+}
+
+// Each advance has 400 of tax and each invoice 300. A part of 333 has a share that isn't whole.
+fn enter_drawn_bills(acme: Customer, edit rng: random.Rng) -> List<Counted> {
+  var counted = List<Counted>()
+  for reference in ["X", "Y"] {
+    (day, year) = draw_day(edit rng)
+    _ = acme.pay_ahead(reference, day, 4000)
+    counted.push(Counted { reference, paid: none, on: none, year, tax: 400 })
+  }
+
+  var bills = List<(Int, Text)>()
+  for number in numbers {
+    (day, year) = draw_day(edit rng)
+    id = acme.bill(number, day, 3000)
+    bills.push((id, year))
+    for reference in ["X", "Y"] {
+      amount = [0, 333, 1000, 1000][rng.below(4)]
+      if amount > 0 { _ = added(acme.use_advance(reference, id, amount)) }
+    }
+
+    if rng.below(2) == 0 { acme.pay("R-{number}", draw_day(edit rng).0, number, 1000) }
+  }
+
+  for at, (id, year) in bills {
+    (invoice, on) = (replies.invoice(acme, id), numbers[at])
+    for replies.Paid { reference, withheld, .. } in invoice.payments {
+      counted.push(Counted { reference, paid: on, on, year, tax: withheld })
+    }
+
+    for replies.Paid { reference, withheld, .. } in invoice.advances {
+      counted[if reference == "X" { 0 } else { 1 }].tax -= withheld
+      counted.push(Counted { reference, paid: none, on, year, tax: withheld })
+    }
+  }
+
+  counted
+}
+
+fn file_drawn_lines(acme: Customer, edit rng: random.Rng) -> List<FiledLine> {
+  var lines = List<FiledLine>(), ids = List<Int>()
+  for year in three_years.reversed() {
+    own = List.filled_by(rng.below(4), _ => FiledLine {
+      year,
+      tax: Rupees([30, 100, 100, 250][rng.below(4)]),
+      invoices: numbers.filter(_ => rng.below(3) == 0),
+      supports: [],
+    })
+
+    bodies = own.map(
+      line => "\{'tax':{line.tax},'invoices':[{line.invoices.map(number => "'{number}'").join(",")}]}"
+    )
+    ids.push(added(acme.file(4, bodies.join(","), year)))
+    lines.append(own)
+  }
+
+  for at, shown in ids.flat_map(id => replies.statement(acme, id).lines) {
+    lines[at].supports = shown.supports
+  }
+
+  lines
+}
+
+fn overall(rows: [replies.Totals]) -> List<Rupees> {
+  [
+    rows.sum(row => row.withheld),
+    rows.sum(row => row.documented),
+    rows.sum(row => row.reported),
+    rows.sum(row => row.unmatched),
+  ]
+}
+
+test "the years by invoice agree with a slow model, and no rupee is lost or counted twice" (
+  seed: Int,
+) {
+  set_time_limit(5m)
+  with_customer(acme => {
+    var rng = random.new(seed)
+    counted = enter_drawn_bills(acme, edit rng)
+    lines = file_drawn_lines(acme, edit rng)
+
+    (by_invoice, by_receipt) = (replies.years(acme, "invoice"), replies.years(acme, "receipt"))
+    expect by_invoice == totals_by_invoice(three_years, counted, lines)
+    expect three_years.filter_map(year => replies.totals(acme, year, "invoice")) == by_invoice
+
+    expect overall(by_invoice) == overall(by_receipt)
+    for row in by_invoice + by_receipt {
+      expect row.withheld == row.documented + row.unsupported
+      expect 0 <= row.documented_in_other_years <= row.documented <= row.withheld
+    }
+  })
+}
