@@ -173,20 +173,22 @@ fn parts_of_advances(colleague: Colleague) -> sql.Rows<Part> {
 data Share is Row { documented: Documented }
 
 // An advance is supported as a whole, so this shares its support among the years of its tax:
-// - `offered`: each line offers a year the tax that the invoices it names have there, while it
-//   lasts.
+// - `offered`: while it lasts, each line offers each year the tax that its named invoices have
+//   there.
 // - `named`: each year takes those offers, up to all of its tax.
 // - `room` and `rest`: what's left of the tax and of the support are each laid end to end, earliest
 //   year first, and a year gets the support that it overlaps.
 //
-// It goes one advance at a time, so that it stays linear even if Postgres's statistics are stale.
+// It goes one advance at a time, and looks names up in `by_number`. With joins, Postgres can
+// compare every support with every part.
 fn shares_of_advances(colleague: Colleague) -> sql.Rows<Share> {
   """
     select payment.customer_id, year, reported_in, amount
     from {colleague.payments()} cross join lateral (
-      with part as (
-        select number, year, tax, sum(tax) over (partition by year) as tax_in_year
-        from {parts_of_advances(colleague)} part where part.advance_id = payment.id
+      with held as (
+        select year, sum(tax) as tax,
+          jsonb_object_agg(number, tax) filter (where number is not null) as by_number
+        from {parts_of_advances(colleague)} part where part.advance_id = payment.id group by year
       ), given as (
         select support.id, year as reported_in, amount, invoices
         from {colleague.supports()}
@@ -194,22 +196,24 @@ fn shares_of_advances(colleague: Colleague) -> sql.Rows<Share> {
           join {colleague.statements()} on statement.id = statement_id
         where support.payment_id = payment.id
       ), offered as (
-        select reported_in, year, tax_in_year, greatest(0,
-          sum(tax) + least(0, amount - sum(sum(tax)) over (partition by id order by year))) as amount
-        from given join part on number = any(invoices)
-        group by id, reported_in, amount, year, tax_in_year
+        select reported_in, year, tax, greatest(0,
+          on_names + least(0, amount - sum(on_names) over (partition by id order by year))) as amount
+        from given cross join held cross join lateral (
+          select coalesce(sum((held.by_number ->> number)::numeric), 0) as on_names
+          from (select distinct unnest(given.invoices) as number) name) names
       ), named as (
-        select reported_in, year, greatest(0, sum(amount)
-          + least(0, tax_in_year - sum(sum(amount)) over (partition by year order by reported_in)))
+        select reported_in, year, greatest(0,
+          sum(amount) + least(0, tax - sum(sum(amount)) over (partition by year order by reported_in)))
           as amount
-        from offered group by reported_in, year, tax_in_year
+        from offered group by reported_in, year, tax
       ), room as (
         select year, sum(tax) as size, sum(sum(tax)) over (order by year) as up_to
-        from (select year, tax from part union all select year, -amount from named) entry
+        from (select year, tax from held union all select year, -amount from named) entry
         group by year
       ), rest as (
         select reported_in, sum(amount) as size, sum(sum(amount)) over (order by reported_in) as up_to
-        from (select reported_in, amount from given union all select reported_in, -amount from named) entry
+        from (select reported_in, amount from given
+          union all select reported_in, -amount from named) entry
         group by reported_in
       )
       select year, reported_in, amount from named

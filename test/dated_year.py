@@ -65,6 +65,8 @@ def run(token):
     def documented():
         [year] = call(token, "GET", "/years")["items"]
         assert year["withheld"] == withheld, year
+        by_invoice = timed("the years by invoice", lambda: call(token, "GET", "/years?by=invoice"))
+        assert by_invoice["items"] == [year], by_invoice
         return year["documented"]
 
     timed(f"{INVOICES} invoices and their receipts", enter_books)

@@ -179,6 +179,32 @@ def run_shared_advance(token, count=300):
     assert taxes_to_come() == {50}
 
 
+def run_advance_over_years(token, count=300):
+    """Spreads one advance over three years' invoices, and names the last year's in 2,000 lines."""
+    customer = call(token, "POST", "/customers", {"name": "Eicher", "tan": "PNEE12345F"})
+
+    def post(path, **body):
+        return call(token, "POST", f"/customers/{customer['id']}{path}", body)
+
+    advance = {"section": "194J", "amount": 1000 * count, "cash": 900 * count}
+    post("/receipts", reference="ADV", received_on="2030-04-01", advance=advance)
+    for n in range(count):
+        line = {"description": "Fees", "section": "194J", "amount": 1000}
+        invoice = post("/invoices", number=f"{n}", issued_on=f"{2030 + n % 3}-04-05", lines=[line])
+        post(f"/invoices/{invoice['id']}/advances", reference="ADV", amount=1000)
+
+    # They report 12,000, of which the last year has room for 10,000.
+    rng, last_year = random.Random(1), [f"{n}" for n in range(2, count, 3)]
+    lines = [{"tax": 6, "invoices": rng.sample(last_year, 60)} for _ in range(2000)]
+    post("/statements", year="2032-33", quarter=1, lines=lines)
+
+    years = timed("the years by invoice", lambda: call(token, "GET", "/years?by=invoice"))["items"]
+    assert [(year["withheld"], year["documented"]) for year in years[-3:]] == [
+        (10_000, 2000), (10_000, 0), (10_000, 10_000)], years
+    [row] = timed("one of them", lambda: call(token, "GET", "/years/2030-31?by=invoice"))["items"]
+    assert (row["documented_in_other_years"], row["unsupported"]) == (2000, 8000), row
+
+
 def run_credit_notes(token, count=100):
     """Credits the largest invoice on many days, after a payment that took half of those notes."""
     customer = call(token, "POST", "/customers", {"name": "Deccan", "tan": "HYDD12345E"})
@@ -216,4 +242,4 @@ def serve(*scenes):
 
 
 if __name__ == "__main__":
-    serve(run, run_overlapping_names, run_shared_advance, run_credit_notes)
+    serve(run, run_overlapping_names, run_shared_advance, run_advance_over_years, run_credit_notes)
