@@ -39,7 +39,7 @@ The admin only manages accounts. Everything else is changed by accountants alone
 | `POST`, `GET /rates`, `DELETE /rates/:id` | `section`, `percent`, `starts_on`, `ends_on?`, `customer_id?` |
 | `POST`, `GET /customers`, `GET`, `PATCH /customers/:id` | `name`, `tan`, `manager_id?`, `deducts_on?` (`booking`, which is the default, or `payment`). Changing that matches their books again |
 | `GET /unsupported` | Each customer with unsupported deductions, and their total |
-| `GET /years`, `GET /years/2026-27` | Totals for each year, or for each customer in one. `withheld` is `documented` plus `unsupported`. `reported` is the year's current statements, and `unmatched` is the part of them that supports nothing |
+| `GET /years`, `GET /years/2026-27` | Totals for each year, or for each customer in one. `withheld` is `documented` plus `unsupported`. `reported` is the year's current statements, and `unmatched` is the part of them that supports nothing. Both take `by`, which is `receipt` (the default) or `invoice` |
 
 These are below `/customers/:id`:
 
@@ -56,6 +56,15 @@ These are below `/customers/:id`:
 | `POST /statements` | `year`, `quarter`, `replaces?`, `lines` of `tax`, `dated?` (no later than the quarter's end), `invoices?` (numbers), `advances?` (references). The reply lists what it `reopened` |
 | `GET /statements`, `GET /statements/:id` | What each line `supports`, and on what `basis` |
 | `GET /deductions` | Each one's `deducted_on`, and its `documented` and `unsupported` parts. Its `status` is `documented`, `unreported`, or `no_statement` if its receipt's quarter has none yet. It takes `year` and `only_unsupported` |
+
+## Which year tax counts in
+**Use `by=invoice` for the return,** since the credit is claimed in the year in which the income is booked. The tax that an invoice shows as `withheld`, including what it has from advances, then counts in the year of the invoice's date. Tax that's on no invoice stays in its receipt's year, and tax to come isn't counted. So an old year's totals change when one of its bills is paid, or when its advance is set against a later bill.
+
+`by=receipt` counts tax in the year in which the money was received, as the list of deductions does.
+
+In both views, `documented` and `unsupported` go with the tax, and `documented_in_other_years` is the part of `documented` that any other year's statements give. `reported` and `unmatched` stay with their statement's year. `deducts_on` has no say in which year tax counts in.
+
+An advance is matched as a whole, so if its tax counts in several years, which of them a line documents is an inference. A line goes first to the years of the invoices that it names, and the rest goes to the earliest year that has room.
 
 ## Credit notes and tax
 A customer may take a credit note before it's issued, or ignore one. So if an invoice's cash is short by exactly the credit notes up to some date, plus the tax on what they leave, that tax is taken to have been withheld, whatever the payments' dates. Any notes that the customer didn't take leave `open` below zero. That fit is an inference, and `stated` overrules it: it isn't used where every payment states its tax, and it never lowers what's stated.
@@ -97,6 +106,8 @@ Old years aren't closed, so every change matches all of that customer's years ag
 
 Changes that queue for a slow customer also hold up other callers. Only current statements count, so revising one with fewer lines lowers the cost.
 
+The years' totals read all customers' books. With 200,000 invoices and 40,000 advances, a page takes up to 0.5 s by receipt, and 2 to 3 s by invoice.
+
 ## What's proved, and what's tested
 The proofs cover the calls that return, so they don't rule out a request that panics or runs out of time. They can't see what SQL does, so they stop at the rows that are loaded and the values that are sent to be saved.
 
@@ -137,6 +148,7 @@ Only tested:
 - That an advance's excess tax is passed on through a chain of advances, and that corrected books are split as if they had been right from the start. Both are tried on drawn books.
 - That the order of entry doesn't matter. Drawn books, with ties in dates and amounts, are entered in two orders.
 - Loading, saving and the reports. A plain model with credit notes, stated tax, lines with names or dates, changes of `deducts_on` and two years is compared with the server after each generated action.
+- The years' totals in both views, including that `withheld` is `documented` plus `unsupported`. Drawn books, with advances spread over three years, are compared by invoice with a slow model, and have to come to the same sums as by receipt.
 - Signing in, and who may read what. A manager's replies are compared byte for byte with and without another manager's customer's books, except that gaps in ids are hidden first (see NOTES.md).
 - That saved books follow a new build's rules from its start, and that the service starts, and matches the other customers, when that fails for one.
 - Simultaneous requests, crashes, and the largest requests on the built program. slow/dated_year.sh, which the gate doesn't run, enters 8,000 invoices with a dated line for each.
