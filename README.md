@@ -109,35 +109,38 @@ Changes that queue for a slow customer also hold up other callers. Only current 
 The years' totals read all customers' books. With 200,000 invoices and 40,000 advances, a page takes up to 0.5 s by receipt, and 2 to 3 s by invoice.
 
 ## What's proved, and what's tested
-The proofs cover the calls that return, so they don't rule out a request that panics or runs out of time. They can't see what SQL does, so they stop at the rows that are loaded and the values that are sent to be saved.
+The proofs cover the calls that return, so they don't rule out a request that panics or runs out of time. They can't see what SQL does. For invoices and advances they cover the calculation alone: giving it the right documents, and saving each answer with the right payment or invoice, is only tested.
 
 Proved of an invoice, given its documents with the payments in order:
 - Cash, withholding, credits and the open balance add up exactly to the invoice.
-- Of the rates that were loaded, the one that's picked is in force that day, and is the customer's own or else the latest to start. An invoice's tax is each amount times its rate, to the nearest rupee.
+- The rate that's picked for a day is in force on that day. The customer's own comes first, and then the latest to start. An invoice's tax is each amount times its rate, to the nearest rupee.
 - What payments withhold, with what's still to come, is at most the tax that the invoice's advances left over. Cash and withholding never exceed the invoice.
 - Each payment withholds exactly what NOTES.md says, with or without credit notes and stated tax, and the rest of the tax is still to come, up to the open balance.
 - Where the credit note rule in NOTES.md fits, the withholding is exactly that tax, and the open balance is minus the notes that weren't taken.
 - If no credit note is dated after a payment, and some payment states no tax, a customer who keeps back only the credit notes and the tax on what's left owes nothing. One who keeps back more, and states no tax, owes exactly the difference.
 
-Proved of advances, given their uses and each invoice's tax:
+Proved of advances, given the amounts that are set against invoices and the tax that each invoice is due:
 - Each part comes to exactly the amount asked for, and no advance gives more cash or tax than it has.
-- No advance gives tax to an invoice that has more than it's due while it gives cash to one that has less.
-- When a part is first drawn, it takes its share of the tax that's left to the nearest paisa, or less only if that covers the tax that's due. It takes more than is due only once the cash has run out. That the final split differs from that only by passing on an excess is only tested.
+- An advance never gives tax to an invoice that has too much while it gives cash to one that has too little.
+- A part takes its share of the advance's remaining tax, to the nearest paisa, but no more than its invoice is still due while the advance's cash lasts. Only the formula for one part is proved. That the saved parts follow it, apart from passing on an excess, is only tested. So the rule that an advance's tax is never expected again on the final bill rests partly on tests.
 
 Proved of matching, given the lines and the deductions:
 - No line supports more than it reports, and no deduction is supported for more than was withheld.
-- A line with names supports only what they allow. A dated line supports only what's within its reach, and a plain line never supports a deduction whose invoice and receipt are both from later quarters.
-- No other way of sharing out the lines with names accounts for more tax. If some way covers all that they name, counting tax that's still to come, none of that is unsupported.
-- Of what the other lines leave, no other way of sharing out the dated lines accounts for more tax, counting tax that's still to come. Moving them to get there takes support from no deduction, and moves no other line.
-- No deduction is left unsupported while a line that may support it has tax to spare, unless that line may be waiting for tax that's still to come. On `payment`, a dated line has no such excuse.
+- A line with names supports only the invoices and advances that it names, and advances that those invoices use. That means the whole of such an advance, including the part that's on other invoices.
+- A dated line supports only what's within its reach. A plain line never supports a deduction whose invoice and receipt are both from later quarters.
+- Lines with names account for as much tax as they can, counting tax that's still to come. If they can cover everything that they may support, none of it is unsupported.
+- Of what the other lines leave, dated lines account for as much tax as they can, counting tax that's still to come. Moving them to get there takes support from no deduction, and moves no other kind of line.
+- No deduction is left unsupported while a line that may support it has tax to spare, unless there's an unpaid invoice that the line may wait for. On `payment`, a dated line never waits.
 - A plain line has no tax unmatched while a deduction that's on time in its quarter is unsupported, unless it's exactly one unpaid invoice's tax to come. That such a line does wait is only tested.
 
-The second and the last two of those are also proved from the loaded rows to the supports that are to be saved. For the other three, that conversion is only tested.
+None of that says that a line goes to the deduction which the customer meant. Even a line for exactly one invoice's tax, which names that invoice, can leave its payment unsupported (see REVIEWS.md).
+
+The rules on what a line may support, and on tax that's left to spare or unmatched, are proved all the way from the rows that are loaded to the supports that are to be saved. For the rest, turning rows into lines and deductions, and the answer back into rows, is only tested.
 
 Proved of requests:
-- Each of the ten routes that change a customer's documents succeeds only if it has matched the books again, and written nothing since. So does a change of `deducts_on`. A new route has to claim that too. That it settled the right invoices first is only tested.
-- A statement is matched after its predecessor has been retired. The supports to save are worked out from the lines that are then loaded, and from no earlier support, so a deduction that none of those may support has none. The rows picked to delete and to add are just the difference, and `reopened` lists just what was lost between a reading before that and one after. The SQL that retires the predecessor, loads only current lines and saves the rows is only tested, though the database refuses a support from a replaced statement.
-- Nothing is written unless the caller's role was checked to be an accountant's. That covers new routes too, and leaves out migrations, the matching at the start, and a request that takes the table of accounts. That only the admin can do that is tested.
+- A change to a customer's documents, or to `deducts_on`, succeeds only if it ends by matching their books again. That's proved route by route, so a new route needs a claim of its own. That it first splits the advances and settles the right invoices is only tested.
+- Matching starts afresh from the lines that are loaded, so a deduction that none of them may support keeps no support. A revision is matched after the step that retires its predecessor, and `reopened` lists just the support that was lost. The SQL that retires the predecessor, loads only current lines, and reads and saves supports is only tested.
+- Only an accountant's request writes anything, and that covers new routes too. It leaves out migrations, the matching at the start, and requests that use the table of accounts. That only the admin can change accounts is only tested.
 
 Checked by the database at each commit: an invoice adds up and agrees with its documents, no advance, line or deduction is used beyond its amount, and a replaced statement supports nothing.
 
