@@ -106,7 +106,7 @@ pub fn Customer.file(self, quarter: Int, lines: Str, year: Str = "2026-27") -> R
   @post("/statements", "\{'year':'{year}','quarter':{quarter},'lines':[{lines}]}")
 }
 
-fn Customer.revise(self, replaces: Int, quarter: Int, lines: Str, year: Str = "2026-27") -> Reply {
+pub fn Customer.revise(self, replaces: Int, quarter: Int, lines: Str, year: Str = "2026-27") -> Reply {
   @post(
     "/statements",
     "\{'year':'{year}','quarter':{quarter},'replaces':{replaces},'lines':[{lines}]}",
@@ -604,7 +604,7 @@ test "tax that's reported before the invoice is paid waits for that payment" {
 // ## Unsupported deductions
 
 // Each is its receipt, the amount that's unsupported, and its status.
-fn Customer.unsupported(self) -> List<Text> {
+pub fn Customer.unsupported(self) -> List<Text> {
   reply = @get("/deductions?only_unsupported=true")
   List.filled_by(reply.int_at("items.size"), at => {
     amount = amounts(reply, ["unsupported"], "items.{at}.")
@@ -737,11 +737,11 @@ fn Customer.row(self, year: Str, query: Str = "by=invoice") -> Text {
   "no row"
 }
 
-fn Customer.rows(self, query: Str = "by=invoice") -> List<Text> {
+pub fn Customer.rows(self, query: Str = "by=invoice") -> List<Text> {
   [@row("2025-26", query), @row("2026-27", query)]
 }
 
-fn naming(invoice: Str, tax: Int) -> Text { "\{'tax':{tax},'invoices':['{invoice}']}" }
+pub fn naming(invoice: Str, tax: Int) -> Text { "\{'tax':{tax},'invoices':['{invoice}']}" }
 
 // Returns the statement.
 fn Customer.pay_march_bill_in_april(self) -> Int {
@@ -1235,7 +1235,7 @@ fn Customer.report_a_rupee_short(self) -> Int {
   added(@file(1, `{'tax':11999}`))
 }
 
-fn Customer.unmatched(self, statement: Int, line: Int = 0) -> Text {
+pub fn Customer.unmatched(self, statement: Int, line: Int = 0) -> Text {
   amounts(@get("/statements/{statement}"), ["unmatched"], "lines.{line}.")
 }
 

@@ -1,0 +1,89 @@
+// Which deductions a customer's lines go to, as the API shows it.
+import keys { FakeKeys }
+import server/scenarios
+import ./main { Customer, added, admin_token, naming, with_customer }
+import ./replies
+
+with scenarios
+
+with Keys, KeyChecks =
+  FakeKeys.with_keys([("DATABASE_URL", "".bytes), ("ADMIN_TOKEN", admin_token.bytes)])
+
+fn on_either_setting(scene: fn(Customer)) {
+  with_customer(acme => {
+    acme.deduct_on(each("booking", "payment"))
+    scene(acme)
+  })
+}
+
+// Lists the receipts that a statement's first line supports, each with its amount.
+fn Customer.supports(self, statement: Int) -> List<Text> {
+  replies.statement(self, statement).lines[0].supports
+    .map(each => "{each.reference} {each.amount.text().without_trailing_zeros()}")
+}
+
+// ## Instalments
+
+// Pays the part of an invoice from which this much is withheld. The reference is like "A 05-20".
+fn Customer.pay_part(self, invoice: Str, on: Str, tax: Int) {
+  payments = "[\{'invoice':'{invoice}','cash':{tax * 108 / 10},'stated':{tax}}]"
+  body = "\{'reference':'{invoice} {on}','received_on':'2026-{on}','payments':{payments}}"
+  _ = added(@post("/receipts", body))
+}
+
+test "a line that names an invoice supports its instalments, and doesn't wait for the rest" {
+  on_either_setting(acme => {
+    _ = acme.bill("A", "2026-04-05")
+    for on in ["05-05", "06-05"] { acme.pay_part("A", on, 2500) }
+    var id = added(acme.file(1, naming("A", 5000)))
+    expect acme.unsupported().is_empty() and acme.rows()[1] == "5000 5000 0 0 5000 0"
+
+    id = added(acme.revise(id, 1, naming("A", 4999)))
+    expect acme.unsupported() == ["A 06-05 1 unreported"]
+    _ = added(acme.revise(id, 1, naming("A", 10_000)))
+    expect acme.rows()[1] == "5000 5000 0 0 10000 5000"
+  })
+}
+
+test "later instalments leave a documented quarter as it is" {
+  on_either_setting(acme => {
+    _ = acme.bill("A", "2026-04-01", 120_000)
+    ids = [1, 2].map(quarter => added(acme.file(quarter, naming("A", 3000))))
+    for month in 4..=12 { acme.pay_part("A", "{month.zero_pad(2)}-10", 1000) }
+    autumn = [10, 11, 12].map(month => "A {month}-10 1000 no_statement")
+    expect acme.unsupported() == autumn and acme.rows()[1] == "9000 6000 0 3000 6000 0"
+
+    _ = added(acme.revise(ids[0], 1, ""))
+    expect acme.unsupported() == [4, 5, 6].map(month => "A 0{month}-10 1000 unreported") + autumn
+  })
+}
+
+test "a line takes its own quarter's instalments, and not a later payment that equals it" {
+  on_either_setting(acme => {
+    _ = acme.bill("A", "2026-01-05")
+    for (on, tax) in [("02-05", 2500), ("03-05", 2500), ("04-20", 5000)] {
+      acme.pay_part("A", on, tax)
+    }
+
+    id = added(acme.file(4, naming("A", 5000), year: "2025-26"))
+    expect acme.supports(id) == ["A 02-05 2500", "A 03-05 2500"]
+    expect acme.unsupported() == ["A 04-20 5000 no_statement"]
+
+    _ = added(acme.file(1, naming("A", 5000)))
+    expect acme.rows("by=receipt") == ["5000 5000 0 0 5000 0", "5000 5000 0 0 5000 0"]
+  })
+}
+
+test "a line that names two invoices takes the instalments of its quarter" {
+  with_customer(acme => {
+    for number in ["A", "B"] {
+      _ = acme.bill(number, "2026-04-05")
+      acme.pay_part(number, "05-05", 2500)
+    }
+
+    acme.pay_part("A", "07-05", 2500)
+    id = added(acme.file(1, `{'tax':5000,'invoices':['A','B']}`))
+    expect acme.supports(id) == ["A 05-05 2500", "B 05-05 2500"]
+    expect acme.unsupported() == ["A 07-05 2500 no_statement"]
+  })
+}
