@@ -1,0 +1,164 @@
+// Draws a customer's books as they're loaded, and checks which deductions their lines go to.
+import random { Rng }
+
+data Drawn {
+  deducts_on: DeductsOn,
+  lines: List<LineRow>,
+  paid: List<PaidRow>,
+  unpaid: List<UnpaidRow>,
+}
+
+// There are few names, days and amounts, so that lines overlap and often fit exactly.
+const numbers: List<Text> = ["A", "B", "C", "D"]
+const references: List<Text> = ["X", "Y"]
+
+// One of four quarters, of which the first ends a year.
+fn draw_quarter(edit rng: Rng) -> Quarter {
+  quarters.containing(Date { year: 2026, month: [1, 4, 7, 10][rng.below(4)], day: 1 })
+}
+
+fn draw_day(edit rng: Rng) -> Date {
+  month = [1, 3, 4, 5, 7, 9, 10][rng.below(7)]
+  Date { year: 2026, month, day: [1, 7, 8, 28][rng.below(4)] }
+}
+
+fn draw_tax(edit rng: Rng) -> Amount { Rupees(1 + rng.below(4)) }
+
+fn some_of(edit rng: Rng, names: [Text]) -> List<Text> { names.filter(_ => rng.below(3) == 0) }
+
+fn draw_line(edit rng: Rng, statement_id: Int) -> LineRow {
+  LineRow {
+    statement_id,
+    line: 1,
+    quarter: draw_quarter(edit rng),
+    tax: Rupees(1 + rng.below(8)),
+    dated: none,
+    invoices: some_of(edit rng, numbers),
+    advances: some_of(edit rng, references),
+  }
+}
+
+fn draw_books(edit rng: Rng) -> Drawn {
+  var paid = List<PaidRow>(), unpaid = List<UnpaidRow>()
+  for reference in references {
+    paid.push(PaidRow {
+      id: paid.size,
+      withheld: draw_tax(edit rng),
+      reference,
+      received_on: draw_day(edit rng),
+      invoice: none,
+      issued_on: none,
+      used_on: some_of(edit rng, numbers),
+    })
+  }
+
+  for number in numbers {
+    issued_on = draw_day(edit rng)
+    for _ in 0..rng.below(4) {
+      paid.push(PaidRow {
+        id: paid.size,
+        withheld: draw_tax(edit rng),
+        reference: "R{paid.size}",
+        received_on: draw_day(edit rng),
+        invoice: number,
+        issued_on,
+        used_on: [],
+      })
+    }
+
+    if rng.below(2) == 0 {
+      unpaid.push(UnpaidRow { number, issued_on, tax_to_come: draw_tax(edit rng) })
+    }
+  }
+
+  Drawn {
+    deducts_on: DeductsOn.all[rng.below(2)],
+    lines: List
+      .filled_by(1 + rng.below(6), at => draw_line(edit rng, at))
+      .sorted_by(line => line.quarter.position()),
+    paid: paid.sorted_by(row => row.received_on),
+    unpaid: unpaid.sorted_by(row => row.issued_on),
+  }
+}
+
+fn with_drawn_books(seed: Int, check: fn(Drawn)) {
+  var rng = random.new(seed)
+  for _ in 0..50 { check(draw_books(edit rng)) }
+}
+
+fn Drawn.supports(self) -> List<Support> { supports_for(1, @deducts_on, @lines, @paid, @unpaid) }
+
+fn LineRow.has_names(self) -> Bool { @invoices.size + @advances.size > 0 }
+
+fn LineRow.gives(self, supports: [Support], row: PaidRow) -> Rupees {
+  supports
+    .filter(each => each.statement_id == @statement_id and each.payment_id == row.id)
+    .sum(each => each.amount)
+}
+
+fn LineRow.unmatched(self, supports: [Support]) -> Rupees {
+  @tax - supports.filter(each => each.statement_id == @statement_id).sum(each => each.amount)
+}
+
+fn PaidRow.unsupported(self, supports: [Support]) -> Rupees {
+  @withheld - supports.filter(each => each.payment_id == @id).sum(each => each.amount)
+}
+
+fn PaidRow.quarter(self) -> Quarter { quarters.containing(@received_on) }
+
+// ## Instalments
+
+// A line's own quarter comes first, then earlier ones, and then later ones.
+fn LineRow.turn_of(self, row: PaidRow) -> Int {
+  [1, 0, 2][(row.quarter().position() - @quarter.position()).sign() + 1]
+}
+
+test "a line with names takes an invoice's payments in turn, and only then waits for its tax" (
+  seed: Int,
+) {
+  with_drawn_books(seed, books => {
+    supports = books.supports().filter(each => each.basis == :named)
+    open = books.paid.filter(row => row.invoice is not none and row.unsupported(supports) > 0)
+    for line in books.lines {
+      for passed in open.filter(row => line.invoices.has(row.invoice else "")) {
+        for row in books.paid.filter(row => row.invoice == passed.invoice) {
+          expect line.gives(supports, row) == 0 or line.turn_of(row) <= line.turn_of(passed)
+        }
+
+        // It has passed over a payment, so what's unmatched is waiting for some other invoice.
+        awaited = books.unpaid.filter(
+          bill => line.invoices.has(bill.number) and open.all(row => row.invoice != bill.number)
+        )
+        expect line.unmatched(supports) <= awaited.sum(bill => bill.tax_to_come)
+      }
+    }
+  })
+}
+
+// A line reports some of its quarter's receipts, and names their invoices or advances.
+test "what's reported by name in the quarter of its receipt documents just that quarter" (
+  seed: Int,
+) {
+  var rng = random.new(seed)
+  with_drawn_books(seed, drawn => {
+    reported = drawn.paid.filter(_ => rng.below(3) > 0)
+    var books = Drawn { ..copy drawn, lines: [] }
+    for statement_id, rows in reported.chunks_by(row => row.quarter()) {
+      books.lines.push(LineRow {
+        statement_id,
+        line: 1,
+        quarter: rows[0].quarter(),
+        tax: rows.sum(row => row.withheld),
+        dated: none,
+        invoices: rows.filter_map(row => row.invoice),
+        advances: rows.filter(row => row.invoice is none).map(row => row.reference),
+      })
+    }
+
+    supports = books.supports()
+    for line in books.lines {
+      own = books.paid.filter(row => row.quarter() == line.quarter)
+      expect own.sum(row => line.gives(supports, row)) == line.tax
+    }
+  })
+}
