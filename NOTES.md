@@ -18,6 +18,7 @@
 12. A dated line (one with a date and no names) supports only deductions within its reach.
 13. Of what other lines leave, dated lines together account for as much tax as their reach allows, counting tax to come.
 14. In every row of the years' totals, by receipt or by invoice, `withheld` is `documented` plus `unsupported`.
+15. No line with names waits for an invoice's tax while a payment of that invoice is unsupported.
 
 ## Other rules
 - One deployment serves one supplier.
@@ -46,8 +47,10 @@
 - A year, or a customer in it, is listed only if some tax counts there or a current statement of that year has a line.
 - Tax is documented whichever section the customer files it under, so statements are entered without sections.
 - An advance is on time only in its receipt's quarter.
-- A line with names first takes deductions that add up to it exactly, or else fills them in order, and lines with less of a choice go first. That choice is changed only to account for more, and never so that a deduction loses support. What's gained goes to withheld tax before tax that's still to come.
-- A line with names may wait for a named invoice that it fits, while a paid one that it also names stays unsupported.
+- A line with names first takes payments and named advances that were received in its quarter, if some add up to it exactly. Otherwise it takes other deductions that add up to it exactly, or else fills them in order: on time, not on time, tax to come, and advances that it reaches only through an invoice.
+- Any one invoice's tax is taken in turn, which outranks both an exact fit and that order: payments received in the line's quarter, earlier ones, later ones, and tax to come.
+- Among lines with names, those with less of a choice go first. A choice is changed only to account for more, and never so that a deduction loses support. What's gained goes to withheld tax before tax that's still to come.
+- A line with names may wait for a named invoice that it fits, while a payment of another invoice that it names stays unsupported.
 - A line's date can't be after its statement's quarter, even if the line has names. An earlier date is a late report.
 - A deduction's `deducted_on` is its receipt's date for a customer who deducts on `payment`, and for an advance. On `booking` it's the invoice's date, or the receipt's if that's earlier. Only dated lines go by it.
 - A dated line reaches what was deducted on its day or in the 120 days before. Where `deducted_on` is a receipt's date, it also reaches 7 days ahead, and on `booking` that includes an invoice that was paid on its own day. On `booking` it reaches tax to come by its invoice's date, and on `payment` it never waits.
@@ -58,7 +61,7 @@
 - A plain line never supports a deduction whose invoice and receipt are both from later quarters.
 - For rule 10, the line has to be all of that invoice's `tax_to_come`, and not just what other lines leave of it.
 - A plain line's lump may wait for unpaid invoices if its quarter's lines, between them, support all that's on time. If they wouldn't, each takes the first of these that fits: one unpaid invoice, a lump with all that's on time, and a lump with no unpaid invoice. Failing those, it's filled in order.
-- The search for a lump tries every choice among 13 deductions. Among more, it's only sure to find one or two, or all but one or two. A dated line's lump is then the nearest of those that are found.
+- The search for a lump tries every choice among 13 deductions. Among more, it's only sure to find one or two, or all but one or two. A dated line's lump is then the nearest of those that are found. And if a line names several invoices and the lump that's found is out of turn, only each invoice's first turn with tax unsupported is searched again.
 - Every change matches the customer's books again, so a later document can move a line that names nothing, dated or not, to another deduction.
 - Old years aren't closed, so a late report can reach any of them.
 - When a new build changes the rules of matching, of settling invoices or of splitting advances, it brings the affected customers' books up to date before it serves. If that fails for a customer, it's logged, and left for their next change or the next start.

@@ -1,14 +1,15 @@
 // Finds which amounts a customer has lumped together in one line.
 import ./values { Rupees }
 
-// The search is exponential, so it's bounded. This many steps try every choice among 13 amounts.
+// The search is exponential, so it's bounded. It tries every choice among this many amounts.
 // Among any more, it still finds a lump of one or two, or of all but one or two.
-const most_steps = 4096
+pub const most_tried_in_full = 13
+const most_steps = 1 << (most_tried_in_full - 1)
 
 // Returns the positions of some amounts that add up to `target`, and prefers earlier ones.
 pub fn find(amounts: [Rupees], target: Rupees) -> List<Int>? {
   left_out = amounts.sum() - target
-  if left_out < 0 { return none }
+  if target < 0 or left_out < 0 { return none }
 
   // The side with less money usually has fewer parts, so it gets the steps.
   if target <= left_out {

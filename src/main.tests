@@ -106,7 +106,13 @@ pub fn Customer.file(self, quarter: Int, lines: Str, year: Str = "2026-27") -> R
   @post("/statements", "\{'year':'{year}','quarter':{quarter},'lines':[{lines}]}")
 }
 
-pub fn Customer.revise(self, replaces: Int, quarter: Int, lines: Str, year: Str = "2026-27") -> Reply {
+pub fn Customer.revise(
+  self,
+  replaces: Int,
+  quarter: Int,
+  lines: Str,
+  year: Str = "2026-27",
+) -> Reply {
   @post(
     "/statements",
     "\{'year':'{year}','quarter':{quarter},'replaces':{replaces},'lines':[{lines}]}",

@@ -1,5 +1,6 @@
 // Decides which of a customer's deductions each line of their statements supports.
-part dated_lines, named_lines, proofs/cuts, proofs/dated_lines, proofs/matching, proofs/named_lines
+part dated_lines, first_choice, named_lines
+part proofs/cuts, proofs/dated_lines, proofs/matching, proofs/named_lines
 
 import time { DayNumber }
 import ./flow { Edge, Network, inflow, is_cut, is_near, outflow, surplus }

@@ -119,6 +119,26 @@ test "a line that fits a named invoice's tax to come waits for it, if the lines 
   expect unsupported([line(1, 400, ["A", "B"])], deductions) == [100, 0]
 }
 
+test "an exact fit that's out of turn gives way to one that isn't" {
+  part_paid = [paid("A", 300), unpaid("A", 500, first: 1)]
+  lines = [line(1, 500, ["A", "B"])]
+  expect unsupported(lines, part_paid + [unpaid("B", 500, first: 1)]) == [300, 500, 0]
+  expect unsupported(lines, [paid("B", 400)] + part_paid) == [0, 200, 500]
+
+  many = List.filled_by(20, at => paid("A", 1)) + [unpaid("A", 500, 1), unpaid("B", 500, 1)]
+  expect unsupported(lines, many)[20..] == [500, 0]
+
+  earlier = List.filled_by(20, at => paid("A", Rupees(100 + at)))
+  expect unsupported([line(2, 119, ["A"])], earlier + [paid("A", 7, last: 2)])
+    == earlier.map(each => if each.amount == 112 { 0 } else { Rupees(each.amount) }) + [Rupees(0)]
+}
+
+test "between invoices, a later payment that's on time still comes before an earlier one" {
+  deductions = [paid("A", 100), paid("B", 100, first: 2, last: 3)]
+  tax = each(Rupees(100), Rupees(60))
+  expect unsupported([line(2, tax, ["A", "B"])], deductions) == [100, 100 - tax]
+}
+
 test "a line without names takes what's left once the others have made room" {
   lines = [
     line(1, 100),
@@ -243,9 +263,8 @@ test "the first choice stands unless more can be accounted for, and no deduction
 ) {
   with_drawn_books(seed, (drawn, deductions) => {
     lines = drawn.filter(each => each.has_names())
-    empty = Tally(lines.map(each => each.tax), deductions.map(each => each.amount))
     (chosen, tally) =
-      (first_choice(named_lines(lines, deductions), empty), match_up(lines, deductions))
+      (first_choice(named_lines(lines, deductions), lines, deductions), match_up(lines, deductions))
     for at, left in tally.unsupported { expect left <= chosen.unsupported[at] }
     if tally.unsupported.sum() == chosen.unsupported.sum() {
       expect Set.of(tally.matches) == Set.of(chosen.matches)

@@ -7,7 +7,7 @@ fn match_named(lines: [Line], deductions: [Deduction]) -> Tally {
 
   var tally = Tally(lines.map(line => line.tax), deductions.map(deduction => deduction.amount))
   named = named_lines(lines, deductions)
-  shares = fullest_shares(named, lines, deductions, first_choice(named, tally))
+  shares = fullest_shares(named, lines, deductions, first_choice(named, lines, deductions))
   for done, share in shares {
     invariant is_for(tally, lines, deductions) and tally.matches == shares[..done]
 
@@ -75,23 +75,13 @@ fn named_lines(lines: [Line], deductions: [Deduction]) -> List<NamedLine> {
     invariant lists_names(named, lines[..at], deductions)
 
     if not line.has_names() { continue }
-    ranked = index.find(line).keys().sorted_by(each => (line.rank(deductions[each]), each))
+    ranked = line.likeliest_first(index.find(line).keys(), deductions)
     has_choice = line.tax < ranked.sum(each => deductions[each].amount)
     named.push(NamedLine { line: at, deductions: ranked, has_choice })
   }
 
   named.sort_by(each => (each.has_choice, each.deductions.size))
   named
-}
-
-// Each line in turn takes the likeliest of what's left. It may take what a later line needed.
-fn first_choice(named: [NamedLine], take tally: Tally) -> Tally {
-  for each in named {
-    support_lump(edit tally, each.line, each.deductions, :named)
-    support_in_order(edit tally, each.line, each.deductions, :named)
-  }
-
-  tally
 }
 
 // ## Making room
@@ -205,13 +195,4 @@ fn shares_in(edges: [Edge], first_line: Size, source: Int) -> List<Match> {
     amount: edge.carried,
     basis: :named,
   })
-}
-
-// An advance that's only reached through an invoice comes last, since it may have its own line.
-fn Line.rank(self, deduction: Deduction) -> Int {
-  match deduction.source {
-    :advance(reference, _) if not @advances.has(reference) => 3
-    :unpaid(_) => 2
-    :payment(_) | :advance(_, _) => if deduction.timing(@quarter) == :on_time { 0 } else { 1 }
-  }
 }

@@ -162,3 +162,37 @@ test "what's reported by name in the quarter of its receipt documents just that 
     }
   })
 }
+
+// Tries every choice among the payments and the tax to come of the line's invoices.
+fn Drawn.has_fit_in_turn(self, line: LineRow) -> Bool {
+  paid = @paid.filter_map(row => row.invoice.map(on => (on, line.turn_of(row), row.withheld)))
+  taxes = (paid + @unpaid.map(bill => (bill.number, 3, bill.tax_to_come))).filter(
+    each => line.invoices.has(each.0)
+  )
+  for bits in 0..(1 << taxes.size) {
+    (taken, left) = (picked(taxes, bits), picked(taxes, ~bits))
+    if taken.sum(each => each.2) == line.tax
+        and taken.all(each => left.all(other => other.0 != each.0 or other.1 >= each.1)) {
+      return true
+    }
+  }
+
+  false
+}
+
+fn picked<T: Copy>(items: [T], bits: Int) -> List<T> {
+  List.filled_by(items.size, at => at).filter(at => ((bits >> at) & 1) == 1).map(at => items[at])
+}
+
+test "a line with names splits no payment if some exact fit keeps to the turns" (seed: Int) {
+  with_drawn_books(seed, drawn => {
+    line = LineRow { ..copy drawn.lines[0], invoices: ["A", "B"], advances: [] }
+    paid = drawn.paid.filter(row => row.invoice is not none)
+    books = Drawn { ..copy drawn, lines: [line], paid }
+    if not books.has_fit_in_turn(line) { return }
+    supports = books.supports()
+    for row in paid {
+      expect [Rupees(0), row.withheld].has(line.gives(supports, row))
+    }
+  })
+}

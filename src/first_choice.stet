@@ -1,0 +1,147 @@
+// What each line with names takes, before any is moved to make room.
+part of matching
+
+// Each line in turn takes the likeliest of what's left. It may take what a later line needed.
+fn first_choice(named: [NamedLine], lines: [Line], deductions: [Deduction]) -> Tally {
+  var tally = Tally(lines.map(line => line.tax), deductions.map(deduction => deduction.amount))
+  for each in named {
+    line = lines[each.line]
+    offers = each.deductions
+      .filter(at => tally.unsupported[at] > 0)
+      .map(at => line.offer(at, deductions[at], tally.unsupported[at]))
+    for offer in choose(offers, line.tax) { tally.support(each.line, offer.deduction, :named) }
+  }
+
+  tally
+}
+
+// ## The order of a line's deductions
+
+// When tax was received, as against a line's quarter. One invoice's tax is taken in this order.
+type Turn = own_quarter | earlier | later | to_come
+
+fn Turn.is_before(self, other: Turn) -> Bool { Int(self) < Int(other) }
+
+fn Deduction.turn(self, quarter: Int) -> Turn {
+  last = @last else return :to_come
+  if last == quarter { :own_quarter } else if last < quarter { :earlier } else { :later }
+}
+
+fn Deduction.invoice(self) -> Str? {
+  match @source {
+    :payment(invoice) | :unpaid(invoice) => invoice[..]
+    :advance(_, _) => none
+  }
+}
+
+// An advance that's only reached through an invoice comes last, since it may have its own line.
+type Rank = on_time | not_on_time | unpaid | through_invoice
+
+fn Line.rank(self, deduction: Deduction) -> Rank {
+  match deduction.source {
+    :advance(reference, _) if not @advances.has(reference) => :through_invoice
+    :unpaid(_) => :unpaid
+    :payment(_) | :advance(_, _) => if deduction.timing(@quarter) == :on_time {
+      :on_time
+    } else {
+      :not_on_time
+    }
+  }
+}
+
+// Sorts by rank, except that an invoice's earlier payments move up to just before its later ones.
+fn Line.likeliest_first(self, found: [Int], deductions: [Deduction]) -> List<Int> {
+  claim every at: Int { result.has(at) == found.has(at) }
+
+  ranked = found.sorted_by(at => (Int(@rank(deductions[at])), at))
+  var first_later = Map<Str, Int>()
+  for place, at in ranked {
+    if deductions[at].turn(@quarter) == :later {
+      _ = first_later.get_or_insert(deductions[at].invoice() else continue, place)
+    }
+  }
+
+  if first_later.is_empty() { return ranked }
+  keys = List.filled_by(ranked.size, place => {
+    deduction = deductions[ranked[place]]
+    turn = deduction.turn(@quarter)
+    moved = if turn == :earlier and deduction.invoice() is some(invoice) {
+      first_later.get(invoice) else place
+    } else {
+      place
+    }
+
+    (min(moved, place), Int(turn), ranked[place])
+  })
+
+  keys.sorted().map(key => key.2)
+}
+
+// ## One line's choice
+
+// What a line could take of a deduction. An advance has no invoice.
+data Offer { deduction: Int, amount: Rupees, invoice: Str?, turn: Turn, rank: Rank }
+
+fn Line.offer(self, at: Int, deduction: Deduction, amount: Rupees) -> Offer {
+  Offer {
+    deduction: at,
+    amount,
+    invoice: deduction.invoice(),
+    turn: deduction.turn(@quarter),
+    rank: @rank(deduction),
+  }
+}
+
+// Returns the offers to take, in order, for as long as the tax lasts.
+fn choose(offers: [Offer], tax: Rupees) -> List<Offer> {
+  own = offers.filter(offer => offer.turn == :own_quarter and offer.rank != :through_invoice)
+  if exact_fit(own, tax) is some(lump) { return lump }
+  if own.size == offers.size { return own }
+  fit_in_turn(offers.sorted_by(offer => (Int(offer.rank), offer.deduction)), tax) else copy offers
+}
+
+fn exact_fit(offers: [Offer], tax: Rupees) -> List<Offer>? {
+  (try lumps.find(offers.map(offer => offer.amount), tax)).map(at => offers[at])
+}
+
+// Finds an exact fit that takes no invoice's tax out of turn.
+// allow(may-not-terminate): each call is given fewer offers.
+fn fit_in_turn(offers: [Offer], tax: Rupees) -> List<Offer>? {
+  lump = try exact_fit(offers, tax)
+  taken = Set.of(lump.map(offer => offer.deduction))
+  passed = first_turns(offers.filter(offer => not taken.has(offer.deduction)))
+  early = lump.first_where(offer => offer.comes_after(passed)) else return lump
+
+  // Each invoice can double the search below, so among many this tries only their first turns.
+  if offers.size > lumps.most_tried_in_full
+      and offers.any(offer => offer.invoice is not none and offer.invoice != early.invoice) {
+    firsts = first_turns(offers)
+    return exact_fit(offers.filter(offer => not offer.comes_after(firsts)), tax)
+  }
+
+  // The fit has none of that invoice's tax from this turn on, or else all of it from before.
+  without = offers.filter(offer => offer.invoice != early.invoice or offer.precedes(early))
+  if fit_in_turn(without, tax) is some(found) { return found }
+  needed = offers.filter(offer => offer.precedes(early))
+  rest = offers.filter(offer => not offer.precedes(early))
+  needed + try fit_in_turn(rest, tax - needed.sum(offer => offer.amount))
+}
+
+// Returns the first turn that each invoice has among the offers.
+fn first_turns(offers: [Offer]) -> Map<Str, Turn> {
+  var turns = Map<Str, Turn>()
+  for Offer { invoice, turn, .. } in offers {
+    edit first = turns.get_or_insert(invoice else continue, turn)
+    if turn.is_before(first) { first = turn }
+  }
+
+  turns
+}
+
+fn Offer.precedes(self, other: Offer) -> Bool {
+  @invoice == other.invoice and @turn.is_before(other.turn)
+}
+
+fn Offer.comes_after(self, turns: Map<Str, Turn>) -> Bool {
+  @invoice is some(invoice) and turns.get(invoice) is some(turn) and turn.is_before(@turn)
+}
