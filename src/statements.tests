@@ -87,3 +87,49 @@ test "a line that names two invoices takes the instalments of its quarter" {
     expect acme.unsupported() == ["A 07-05 2500 no_statement"]
   })
 }
+
+// ## Shared advances
+
+// A of March and B of April each have 5,000 from an advance of February, and 5,000 from a payment.
+fn Customer.share_advance(self) {
+  _ = @pay_ahead("ADV", "2026-02-01", 100_000)
+  for (number, on, paid_on) in [("A", "03-01", "03-20"), ("B", "04-10", "04-20")] {
+    _ = added(@use_advance("ADV", @bill(number, "2026-{on}"), 50_000))
+    @pay("R-{number}", "2026-{paid_on}", number, 63_000)
+  }
+}
+
+test "a line for one invoice documents none of another that shares its advance" {
+  with_customer(acme => {
+    acme.share_advance()
+    id = added(acme.file(1, naming("B", 10_000)))
+    expect acme.supports(id) == ["ADV 5000", "R-B 5000"]
+    expect acme.rows() == ["10000 0 0 10000 0 0", "10000 10000 0 0 10000 0"]
+
+    _ = added(acme.revise(id, 1, naming("B", 15_000)))
+    expect acme.rows() == ["10000 0 0 10000 0 0", "10000 10000 0 0 15000 5000"]
+    _ = added(acme.file(4, naming("A", 10_000), year: "2025-26"))
+    expect acme.rows() == ["10000 10000 0 0 10000 0", "10000 10000 0 0 15000 5000"]
+  })
+}
+
+test "a line that names a shared advance, or has no names, sees all of it" {
+  with_customer(acme => {
+    acme.share_advance()
+    whole = each(`{'tax':10000,'advances':['ADV']}`, `{'tax':10000}`)
+    id = added(acme.file(4, whole, year: "2025-26"))
+    expect acme.supports(id) == ["ADV 10000"]
+
+    _ = added(acme.revise(id, 4, `{'tax':5000,'advances':['ADV']}`, year: "2025-26"))
+    expect acme.rows() == ["10000 5000 0 5000 5000 0", "10000 0 0 10000 0 0"]
+  })
+}
+
+test "lines that name one invoice support its part of an advance only once" {
+  with_customer(acme => {
+    acme.share_advance()
+    id = added(acme.file(4, "{naming("B", 10_000)},{naming("B", 10_000)}", year: "2025-26"))
+    expect replies.statement(acme, id).lines.sum(line => line.unmatched) == 10_000
+    expect acme.unsupported() == ["ADV 5000 unreported", "R-A 5000 unreported"]
+  })
+}
