@@ -126,13 +126,24 @@ fn enter_drawn_bills(acme: Customer, edit rng: random.Rng) -> List<Counted> {
   counted
 }
 
-fn file_drawn_lines(acme: Customer, edit rng: random.Rng) -> List<FiledLine> {
+fn draw_names(edit rng: random.Rng, fewest: Int) -> List<Text> {
+  loop {
+    names = numbers.filter(_ => rng.below(3) == 0)
+    if names.size >= fewest { return names }
+  }
+}
+
+fn file_drawn_lines(
+  acme: Customer,
+  edit rng: random.Rng,
+  fewest_names: Int = 0,
+) -> List<FiledLine> {
   var lines = List<FiledLine>(), ids = List<Int>()
   for year in three_years.reversed() {
     own = List.filled_by(rng.below(4), _ => FiledLine {
       year,
       tax: Rupees([30, 100, 100, 250][rng.below(4)]),
-      invoices: numbers.filter(_ => rng.below(3) == 0),
+      invoices: draw_names(edit rng, fewest_names),
       supports: [],
     })
 
@@ -176,6 +187,43 @@ test "the years by invoice agree with a slow model, and no rupee is lost or coun
     for row in by_invoice + by_receipt {
       expect row.withheld == row.documented + row.unsupported
       expect 0 <= row.documented_in_other_years <= row.documented <= row.withheld
+    }
+  })
+}
+
+fn FiledLine.gives(self, reference: Str) -> Rupees {
+  @supports.filter(each => each.reference == reference).sum(each => each.amount)
+}
+
+fn Counted.is_on_any(self, invoices: [Text]) -> Bool {
+  @on is some(number) and invoices.has(number)
+}
+
+test "lines that name only invoices support only their tax, and document only their years" (
+  seed: Int,
+) {
+  set_time_limit(5m)
+  with_customer(acme => {
+    var rng = random.new(seed)
+    counted = enter_drawn_bills(acme, edit rng)
+    lines = file_drawn_lines(acme, edit rng, fewest_names: 1)
+
+    // Whichever invoices are picked, the lines that name no others give an advance only their tax.
+    for bits in 0..(1 << numbers.size) {
+      picked = numbers.filter(number => ((bits >> (numbers.find(number) else 0)) & 1) == 1)
+      within = lines.filter(line => line.invoices.all(number => picked.has(number)))
+      for reference in ["X", "Y"] {
+        parts = counted.filter(part => part.reference == reference and part.is_on_any(picked))
+        expect within.sum(line => line.gives(reference)) <= parts.sum(part => part.tax)
+      }
+    }
+
+    for year in three_years {
+      documented = replies.totals(acme, year, "invoice")?.documented else 0
+      here = counted.filter(part => part.year == year)
+      named = here.filter(part => lines.any(line => part.is_on_any(line.invoices)))
+      naming = lines.filter(line => here.any(part => part.is_on_any(line.invoices)))
+      expect documented <= min(named.sum(part => part.tax), naming.sum(line => line.tax))
     }
   })
 }
