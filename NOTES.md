@@ -1,7 +1,7 @@
 # Notes
 
 ## Open questions
-- With `by=invoice`, one advance's tax can count in several years. If only some of it is documented, or statements of several years document it, which year gets which support? For now a line goes first to the years of the invoices that it names, and the rest to the earliest year. Sharing it in proportion would change those years' `documented`, `documented_in_other_years` and `unsupported`.
+None.
 
 ## Rules that must always hold
 1. Cash, withholding, credits and the open balance add up exactly to each invoice.
@@ -19,6 +19,7 @@
 13. Of what other lines leave, dated lines together account for as much tax as their reach allows, counting tax to come.
 14. In every row of the years' totals, by receipt or by invoice, `withheld` is `documented` plus `unsupported`.
 15. No line with names waits for an invoice's tax while a payment of that invoice is unsupported.
+16. A line that names only invoices supports only those invoices' tax, and by invoice documents only their years.
 
 ## Other rules
 - One deployment serves one supplier.
@@ -43,7 +44,9 @@
 - An advance that's short by more than its tax leaves no underpayment of its own. That shows on the invoices that it was meant for.
 - In the list of deductions and the totals by receipt, a deduction belongs to the financial year (April to March) in which the money was received, even if a statement of another year reports it.
 - In the totals by invoice, the tax that an invoice shows as `withheld` counts in the year of the invoice's date, whatever `deducts_on` is. Tax that's on no invoice stays in its receipt's year, and tax to come isn't counted. `documented` and `unsupported` go with the tax, and `reported` and `unmatched` stay with their statement.
-- Where an advance's tax counts in several years, a line that supports it goes first to the tax that the invoices it names have from it, earliest year first. If lines offer a year more than it has, earlier statements come first. All other support then fills the earliest year that has room, earlier statements first.
+- An invoice's name reaches only the tax that this invoice has from an advance, and lines that reach that part by the invoice's name support it only once between them. A line that names the advance, or has no names, sees all of it.
+- A line that names several invoices of one advance sees their parts as one amount, and fills the earliest invoice's first. If it names the advance too, it gets the parts that lines with only invoices' names leave, earlier statements first.
+- By invoice, support for an advance counts in the years of the invoices by whose names it was reached. The rest fills the earliest year that has room, earlier statements first.
 - A year, or a customer in it, is listed only if some tax counts there or a current statement of that year has a line.
 - Tax is documented whichever section the customer files it under, so statements are entered without sections.
 - An advance is on time only in its receipt's quarter.

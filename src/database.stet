@@ -316,5 +316,26 @@ pub Migrations is db.Schema {
 
     // An older build would match dated lines by their amounts alone, so this isn't ignorable.
     db.step("add_line_dated", "alter table statement_line add column dated date"),
+
+    // A line that reaches an advance by an invoice's name has a support for that invoice's part.
+    db.step(
+      "add_support_use",
+      """
+        alter table advance_use add unique (customer_id, advance_id, id);
+        alter table support
+          add column use_id bigint,
+          add foreign key (customer_id, payment_id, use_id)
+            references advance_use (customer_id, advance_id, id) on delete cascade,
+          drop constraint support_customer_id_statement_id_line_payment_id_key;
+        create unique index on support
+          (customer_id, statement_id, line, payment_id, coalesce(use_id, 0));
+        create index on support (use_id)
+        """,
+    ),
+    db_rules.always(
+      "part_is_supported_once",
+      "advance_use",
+      "withheld >= (select coalesce(sum(amount), 0) from support where use_id = advance_use.id)",
+    ),
   ]
 }

@@ -1,18 +1,61 @@
 // What each line with names takes, before any is moved to make room.
 part of matching
 
-// Each line in turn takes the likeliest of what's left. It may take what a later line needed.
-fn first_choice(named: [NamedLine], lines: [Line], deductions: [Deduction]) -> Tally {
-  var tally = Tally(lines.map(line => line.tax), deductions.map(deduction => deduction.amount))
+// Each line in turn takes the likeliest of what's left. It may take what a later line needed. The
+// tally is of the portions, and not of the deductions.
+fn first_choice(
+  named: [NamedLine],
+  lines: [Line],
+  portions: [Portion],
+  deductions: [Deduction],
+) -> Tally {
+  var tally = Tally(lines.map(line => line.tax), portions.map(portion => portion.amount))
+  var unsupported = deductions.map(deduction => Rupees(deduction.amount))
+  var taken_whole = List<Taken>()
   for each in named {
     line = lines[each.line]
-    offers = each.deductions
-      .filter(at => tally.unsupported[at] > 0)
-      .map(at => line.offer(at, deductions[at], tally.unsupported[at]))
-    for offer in choose(offers, line.tax) { tally.support(each.line, offer.deduction, :named) }
+    groups = each.portions.chunks_by(at => portions[at].deduction)
+    var offers = List<Offer>()
+    for place, group in groups {
+      at = portions[group[0]].deduction
+      amount = min(unsupported[at], group.sum(portion => tally.unsupported[portion]))
+      if amount > 0 { offers.push(line.offer(place, at, deductions[at], amount)) }
+    }
+
+    var left = Rupees(line.tax)
+    for offer in choose(offers, line.tax) {
+      if left == 0 { break }
+      taken = Taken {
+        line: each.line,
+        portions: groups[offer.place],
+        amount: min(left, offer.amount),
+      }
+
+      left -= taken.amount
+      unsupported[offer.deduction] -= taken.amount
+      if offer.rank == :through_invoice {
+        taken.spread(edit tally)
+      } else {
+        taken_whole.push(taken)
+      }
+    }
   }
 
+  // A line that names an advance and its invoices gets only the parts that other lines didn't need.
+  for taken in taken_whole.sorted_by(each => each.line) { taken.spread(edit tally) }
   tally
+}
+
+// What a line takes of one deduction, and the portions of it that the line names.
+data Taken { line: Int, portions: List<Int>, amount: Rupees }
+
+fn Taken.spread(self, edit tally: Tally) {
+  var left = @amount
+  for portion in @portions {
+    amount = min(left, tally.unsupported[portion])
+    tally.support_up_to(@line, portion, amount, :named)
+    left -= amount
+  }
 }
 
 // ## The order of a line's deductions
@@ -50,40 +93,45 @@ fn Line.rank(self, deduction: Deduction) -> Rank {
 }
 
 // Sorts by rank, except that an invoice's earlier payments move up to just before its later ones.
-fn Line.likeliest_first(self, found: [Int], deductions: [Deduction]) -> List<Int> {
+// They're older, so they win the tie with the first of those.
+fn Line.likeliest_first(
+  self,
+  found: [Int],
+  portions: [Portion],
+  deductions: [Deduction],
+) -> List<Int> {
   claim every at: Int { result.has(at) == found.has(at) }
 
-  ranked = found.sorted_by(at => (Int(@rank(deductions[at])), at))
   var first_later = Map<Str, Int>()
-  for place, at in ranked {
-    if deductions[at].turn(@quarter) == :later {
-      _ = first_later.get_or_insert(deductions[at].invoice() else continue, place)
+  oldest_first = found.sorted()
+  for at in oldest_first {
+    deduction = deductions[portions[at].deduction]
+    if deduction.turn(@quarter) == :later and @rank(deduction) == :on_time {
+      _ = first_later.get_or_insert(deduction.invoice() else continue, at)
     }
   }
 
-  if first_later.is_empty() { return ranked }
-  keys = List.filled_by(ranked.size, place => {
-    deduction = deductions[ranked[place]]
-    turn = deduction.turn(@quarter)
-    moved = if turn == :earlier and deduction.invoice() is some(invoice) {
-      first_later.get(invoice) else place
+  oldest_first.sorted_by(at => {
+    deduction = deductions[portions[at].deduction]
+    if deduction.turn(@quarter) == :earlier
+        and deduction.invoice() is some(invoice)
+        and first_later.get(invoice) is some(later) {
+      (Int(Rank.on_time), later)
     } else {
-      place
+      (Int(@rank(deduction)), at)
     }
-
-    (min(moved, place), Int(turn), ranked[place])
   })
-
-  keys.sorted().map(key => key.2)
 }
 
 // ## One line's choice
 
-// What a line could take of a deduction. An advance has no invoice.
-data Offer { deduction: Int, amount: Rupees, invoice: Str?, turn: Turn, rank: Rank }
+// What a line could take of a deduction, which has this `place` in the line's order. An advance has
+// no invoice.
+data Offer { place: Int, deduction: Int, amount: Rupees, invoice: Str?, turn: Turn, rank: Rank }
 
-fn Line.offer(self, at: Int, deduction: Deduction, amount: Rupees) -> Offer {
+fn Line.offer(self, place: Int, at: Int, deduction: Deduction, amount: Rupees) -> Offer {
   Offer {
+    place,
     deduction: at,
     amount,
     invoice: deduction.invoice(),

@@ -56,10 +56,13 @@ pub spec fn is_cut(edges: [Edge], distances: [Int], source: Int, sink: Int) -> B
   }
 }
 
-pub fn Network.new(nodes: Int) -> Network {
+// With millions of edges, a list that had to grow would waste much of a request's memory.
+pub fn Network.new(nodes: Int, expected_edges: Int = 0) -> Network {
   claim result.edges.is_empty()
 
-  Network { edges: [], leaving: List.filled(nodes, []) }
+  var edges = List<Edge>()
+  edges.reserve_exact(expected_edges)
+  Network { edges, leaving: List.filled(nodes, []) }
 }
 
 // A node's edges are tried in the order in which they were added.

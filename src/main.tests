@@ -914,16 +914,29 @@ test "a line that names one of an advance's invoices documents that invoice's ye
   })
 }
 
-test "what the named invoices' year has no room for documents the rest of their advance" {
+test "what the named invoice's part has no room for documents nothing else of its advance" {
   with_customer(acme => {
     acme.spread_advance()
     id = added(acme.file(1, each(naming("B", 7000), "{naming("B", 3000)},{naming("B", 4000)}")))
-    expect acme.rows() == ["5000 2000 2000 3000 0 0", "5000 5000 0 0 7000 0"]
+    expect acme.rows() == ["5000 0 0 5000 0 0", "5000 5000 0 0 7000 2000"]
 
-    // The earlier statement's offer comes first, which leaves 1,000 of the later one for A.
+    // The earlier statement comes first, which leaves 1,000 of the later one unmatched.
     _ = added(acme.revise(id, 1, naming("B", 4000)))
     _ = added(acme.file(4, naming("B", 2000), year: "2025-26"))
-    expect acme.rows() == ["5000 1000 1000 4000 2000 0", "5000 5000 2000 0 4000 0"]
+    expect acme.rows() == ["5000 0 0 5000 2000 0", "5000 5000 2000 0 4000 1000"]
+  })
+}
+
+test "a line that names an advance and an invoice documents that invoice's year first" {
+  with_customer(acme => {
+    acme.spread_advance()
+    id = added(acme.file(4, `{'tax':7000,'invoices':['B'],'advances':['ADV']}`, year: "2025-26"))
+    expect acme.rows() == ["5000 2000 0 3000 7000 0", "5000 5000 5000 0 0 0"]
+    expect acme.supported_by(id) == ["ADV"]
+
+    // It leaves the part to a line that has only the invoice's name.
+    _ = added(acme.file(1, naming("B", 3000)))
+    expect acme.rows() == ["5000 5000 0 0 7000 0", "5000 5000 2000 0 3000 0"]
   })
 }
 
@@ -1726,6 +1739,15 @@ test "the database refuses a write that would break a rule" {
     expect is_refused("update support set amount = amount + 1")
     expect is_refused("update statement_line set tax = 4999")
     expect is_refused("update statement set is_current = false")
+  })
+}
+
+test "the database refuses to support an invoice's part of an advance twice" {
+  with_customer(acme => {
+    acme.spread_advance()
+    _ = added(acme.file(1, naming("B", 7000)))
+    expect not is_refused("update support set amount = amount - 1")
+    expect is_refused("update support set amount = amount + 2")
   })
 }
 

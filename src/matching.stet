@@ -6,12 +6,15 @@ import time { DayNumber }
 import ./flow { Edge, Network, inflow, is_cut, is_near, outflow, surplus }
 import ./lumps
 import ./reach { Reach, is_reached }
-import ./tally { Basis, Match, Tally, for_deduction, from_line, not_dated, only_dated }
+import ./tally { Basis, Match, Tally, for_deduction, from_line, not_dated, only_dated, only_named }
 import ./values { Amount, Rupees }
+
+// The tax that one invoice has from an advance.
+pub data Part { invoice: Text, tax: Amount }
 
 pub type Source =
   | payment(invoice: Text)
-  | advance(reference: Text, used_on: List<Text>)
+  | advance(reference: Text, parts: List<Part>)
   // Tax that's still to come on an invoice. A customer may report that before paying, and the
   // report mustn't then be taken for some other deduction's.
   | unpaid(invoice: Text)
@@ -61,16 +64,33 @@ spec fn is_in_reach(day: Int, deduction: Deduction) -> Bool {
     and (0 <= day - deducted.day <= 120 or (deducted.is_on_receipt and 0 < deducted.day - day <= 7))
 }
 
-spec fn is_named_in(line: Line, deduction: Deduction) -> Bool {
+spec fn parts_of(deduction: Deduction) -> [Part] {
+  if deduction.source is :advance(_, parts) { parts } else { [] }
+}
+
+// The line names all of the deduction, or else the invoice that has this part of it.
+spec fn is_named_in(line: Line, deduction: Deduction, part: Int?) -> Bool {
+  if part is some(at) {
+    return parts_of(deduction).get(at) is some(each) and line.invoices.has(each.invoice)
+  }
+
   match deduction.source {
     :payment(invoice) | :unpaid(invoice) => line.invoices.has(invoice)
-    :advance(reference, used_on) => line.advances.has(reference)
-      or any invoice in used_on { line.invoices.has(invoice) }
+    :advance(reference, _) => line.advances.has(reference)
   }
 }
 
+pub spec fn for_part(shares: [Match], deduction: Int, part: Int?) -> Rupees {
+  shares.sum(each => if each.deduction == deduction and each.part == part {
+    each.amount
+  } else {
+    Rupees(0)
+  })
+}
+
+// The line may support all of the deduction.
 pub spec fn may_support(line: Line, deduction: Deduction) -> Bool {
-  if not is_nameless(line) { return is_named_in(line, deduction) }
+  if not is_nameless(line) { return is_named_in(line, deduction, none) }
   if line.dated is some(day) {
     is_in_reach(day, deduction)
   } else {
@@ -82,6 +102,16 @@ pub spec fn may_support(line: Line, deduction: Deduction) -> Bool {
 spec fn is_exhausted(tally: Tally, at: Int, line: Line, deductions: [Deduction]) -> Bool {
   tally.unmatched.get(at) == some(Rupees(0)) or every position, deduction in deductions {
     not may_support(line, deduction) or tally.unsupported.get(position) == some(Rupees(0))
+  }
+}
+
+// The same goes for the parts of advances that the line's invoices have.
+spec fn has_exhausted_parts(tally: Tally, at: Int, line: Line, deductions: [Deduction]) -> Bool {
+  tally.unmatched.get(at) == some(Rupees(0)) or every position, deduction in deductions {
+    tally.unsupported.get(position) == some(Rupees(0)) or every part, each in parts_of(deduction) {
+      not line.invoices.has(each.invoice)
+        or for_part(only_named(tally.matches), position, part) == each.tax
+    }
   }
 }
 
@@ -101,10 +131,13 @@ spec fn is_sharing(shares: [Match], lines: [Line], deductions: [Deduction]) -> B
     share.amount >= 0
       and 0 <= share.line < lines.size
       and 0 <= share.deduction < deductions.size
-      and is_named_in(lines[share.line], deductions[share.deduction])
+      and is_named_in(lines[share.line], deductions[share.deduction], share.part)
   }
     and every at, line in lines { from_line(shares, at) <= line.tax }
-    and every at, deduction in deductions { for_deduction(shares, at) <= deduction.amount }
+    and every at, deduction in deductions {
+      for_deduction(shares, at) <= deduction.amount
+        and every part, each in parts_of(deduction) { for_part(shares, at, part) <= each.tax }
+    }
 }
 
 // No way of sharing them out accounts for more.
@@ -118,13 +151,17 @@ spec fn is_fullest(shares: [Match], lines: [Line], deductions: [Deduction]) -> B
 // A list of any size, so that a proof can always add one more.
 spec data AnyShares { shares: List<Match> }
 
-spec fn is_ever_named(lines: [Line], deduction: Deduction) -> Bool {
-  any line in lines { is_named_in(line, deduction) }
+spec fn is_ever_named(lines: [Line], deduction: Deduction, part: Int?) -> Bool {
+  any line in lines { is_named_in(line, deduction, part) }
 }
 
+// Each deduction is supported in full, or else just parts of it are named, and those are.
 spec fn covers_all_named(shares: [Match], lines: [Line], deductions: [Deduction]) -> Bool {
   is_sharing(shares, lines, deductions) and every at, deduction in deductions {
-    not is_ever_named(lines, deduction) or for_deduction(shares, at) == deduction.amount
+    for_deduction(shares, at) == deduction.amount
+      or (not is_ever_named(lines, deduction, none) and every part, each in parts_of(deduction) {
+        not is_ever_named(lines, deduction, part) or for_part(shares, at, part) == each.tax
+      })
   }
 }
 
@@ -169,19 +206,22 @@ pub fn match_up(lines: [Line], deductions: [Deduction]) -> Tally {
   // A line with names supports only what they allow, a dated line only what's within its reach, and
   // a plain line nothing from a later quarter.
   claim every each in result.matches {
-    may_support(lines[each.line], deductions[each.deduction])
+    (may_support(lines[each.line], deductions[each.deduction])
+        or is_named_in(lines[each.line], deductions[each.deduction], each.part))
       and (each.basis == :named) != is_nameless(lines[each.line])
       and (each.basis == :dated) == is_dated(lines[each.line])
   }
 
+  // Lines that reach an advance by an invoice's name support only that invoice's part, and only
+  // once.
+  claim is_sharing(only_named(result.matches), lines, deductions)
+
   // Lines with names together account for as much tax as their names allow.
-  claim is_fullest(result.matches.filter(each => each.basis == :named), lines, deductions)
+  claim is_fullest(only_named(result.matches), lines, deductions)
 
   // So if they can be shared out to cover all that they name, nobody is chased for any of it.
   claim if any other: List<Match> { covers_all_named(other, lines, deductions) } {
-    every at, deduction in deductions {
-      not is_ever_named(lines, deduction) or for_deduction(result.matches, at) == deduction.amount
-    }
+    covers_all_named(only_named(result.matches), lines, deductions)
   }
 
   // Of what other lines leave, dated lines together account for as much tax as their reach allows.
@@ -189,6 +229,7 @@ pub fn match_up(lines: [Line], deductions: [Deduction]) -> Tally {
 
   // A line has tax left over only if there's nothing more that it may support.
   claim every at, line in lines { is_exhausted(result, at, line, deductions) }
+  claim every at, line in lines { has_exhausted_parts(result, at, line, deductions) }
 
   // A plain line waits only once its quarter's own deductions are supported, unless it's
   // exactly the tax that it waits for.
@@ -218,6 +259,12 @@ pub fn match_up(lines: [Line], deductions: [Deduction]) -> Tally {
   spec chosen = tally
   make_room_for_dated(edit tally, lines, deductions, reach)
   proof others_stay(chosen, tally, lines, deductions)
+  prove only_named(tally.matches) == only_named(named.matches)
+  prove every at, line in lines {
+    is_nameless(line) or tally.unmatched[at] <= named.unmatched[at]
+  }
+
+  prove every at, left in tally.unsupported { left <= named.unsupported[at] }
   tally
 }
 

@@ -56,7 +56,13 @@ test "a line that names an invoice supports the instalment of its own quarter" {
 }
 
 test "an advance is supported by its own name, or last of all by its invoice's" {
-  advance = Deduction { source: :advance("ADV", ["A"]), amount: 50, first: 1, last: 1 }
+  advance = Deduction {
+    source: :advance("ADV", [Part { invoice: "A", tax: 50 }]),
+    amount: 50,
+    first: 1,
+    last: 1,
+  }
+
   deductions = [advance, paid("A", 50, first: 2, last: 2)]
   expect unsupported([Line { quarter: 2, tax: 50, advances: ["ADV"] }], deductions) == [0, 50]
   expect unsupported([line(2, 50, ["A"])], deductions) == [50, 0]
@@ -189,9 +195,10 @@ fn draw_deduction(edit rng: random.Rng) -> Deduction {
     0 => unpaid(number, amount, first)
     1 => {
       reference = references[rng.below(references.size)]
+      parts = some_of(edit rng, numbers).map(invoice => Part { invoice, tax: Rupees(rng.below(4)) })
       Deduction {
-        source: :advance(reference, some_of(edit rng, numbers)),
-        amount,
+        source: :advance(reference, parts),
+        amount: max(amount, parts.sum(part => part.tax)),
         first,
         last: first,
       }
@@ -219,26 +226,33 @@ fn with_drawn_books(seed: Int, check: fn([Line], [Deduction])) {
   }
 }
 
-fn is_named_by(line: Line, deduction: Deduction) -> Bool {
+// How much of the deduction the lines' names reach between them.
+fn named_by(lines: [Line], deduction: Deduction) -> Rupees {
+  invoices = lines.flat_map(each => each.invoices)
   match deduction.source {
-    :payment(invoice) | :unpaid(invoice) => line.invoices.has(invoice)
-    :advance(reference, used_on) =>
-      line.advances.has(reference) or used_on.any(invoice => line.invoices.has(invoice))
+    :payment(invoice) | :unpaid(invoice) => if invoices.has(invoice) { deduction.amount } else { 0 }
+    :advance(reference, _) if lines.any(each => each.advances.has(reference)) => deduction.amount
+    :advance(_, parts) => parts.filter(part => invoices.has(part.invoice)).sum(part => part.tax)
   }
 }
 
-// A group of lines can't account for more than the deductions that it names, nor the other lines
+// A group of lines can't account for more than the tax that it names, nor the other lines
 // for more than they report. The lowest such limit can always be met (max-flow min-cut).
 fn most_that_names_allow(lines: [Line], deductions: [Deduction]) -> Rupees {
   var most = lines.sum(each => each.tax)
   for bits in 0..(1 << lines.size) {
     group = List.filled_by(lines.size, at => at).filter(at => ((bits >> at) & 1) == 1)
-    named = deductions.filter(deduction => group.any(at => is_named_by(lines[at], deduction)))
+    named = deductions.sum(deduction => named_by(group.map(at => lines[at]), deduction))
     others = lines.sum(each => each.tax) - group.sum(at => lines[at].tax)
-    most = min(most, named.sum(each => each.amount) + others)
+    most = min(most, named + others)
   }
 
   most
+}
+
+// The database has one row for each of these.
+fn are_distinct(matches: [Match]) -> Bool {
+  Set.of(matches.map(each => (each.line, each.deduction, each.part))).size == matches.size
 }
 
 test "lines account for as much as their names allow, and for nothing else" (seed: Int) {
@@ -248,11 +262,10 @@ test "lines account for as much as their names allow, and for nothing else" (see
       by = lines[each.line]
       has_names = by.invoices.size + by.advances.size > 0
       expect has_names == (each.basis == :named)
-      expect has_names == is_named_by(by, deductions[each.deduction])
+      expect has_names == (each.amount <= named_by([by], deductions[each.deduction]))
     }
 
-    // The database has one row for each pair.
-    expect Set.of(matches.map(each => (each.line, each.deduction))).size == matches.size
+    expect are_distinct(matches)
     expect matches.filter(each => each.basis == :named).sum(each => each.amount)
       == most_that_names_allow(lines, deductions)
   })
@@ -263,11 +276,18 @@ test "the first choice stands unless more can be accounted for, and no deduction
 ) {
   with_drawn_books(seed, (drawn, deductions) => {
     lines = drawn.filter(each => each.has_names())
-    (chosen, tally) =
-      (first_choice(named_lines(lines, deductions), lines, deductions), match_up(lines, deductions))
-    for at, left in tally.unsupported { expect left <= chosen.unsupported[at] }
-    if tally.unsupported.sum() == chosen.unsupported.sum() {
-      expect Set.of(tally.matches) == Set.of(chosen.matches)
+    portions = portions_of(deductions)
+    named = named_lines(lines, portions, deductions)
+    chosen = first_choice(named, lines, portions, deductions).matches.map(each => Match {
+      ..each,
+      deduction: portions[each.deduction].deduction,
+      part: portions[each.deduction].part,
+    })
+
+    matches = match_up(lines, deductions).matches
+    for at in 0..deductions.size { expect given_to(matches, at) >= given_to(chosen, at) }
+    if matches.sum(each => each.amount) == chosen.sum(each => each.amount) {
+      expect Set.of(matches) == Set.of(chosen)
     }
   })
 }
@@ -344,7 +364,7 @@ test "a line without names waits while its quarter is short only if it's one inv
     lines =
       drawn[..drawn.size / 2] + drawn[drawn.size / 2..].map(each => line(each.quarter, each.tax))
     tally = match_up(lines, deductions)
-    expect Set.of(tally.matches.map(each => (each.line, each.deduction))).size == tally.matches.size
+    expect are_distinct(tally.matches)
 
     for at, Line { quarter, tax, invoices, advances, .. } in lines {
       if invoices.size + advances.size > 0 or shown_unmatched(tally, at, deductions) == 0 {
@@ -488,7 +508,7 @@ fn given_to(matches: [Match], deduction: Int) -> Rupees {
 test "dated lines account for as much as their reach allows, and for nothing else" (seed: Int) {
   with_dated_books(seed, (lines, deductions) => {
     matches = match_up(lines, deductions).matches
-    expect Set.of(matches.map(each => (each.line, each.deduction))).size == matches.size
+    expect are_distinct(matches)
     for each in matches {
       expect (each.basis == :dated)
         == (days_before(lines[each.line], deductions[each.deduction]) is not none)

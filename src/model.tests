@@ -358,7 +358,13 @@ fn Model.withheld(self) -> List<Withheld> {
   all.sorted_by(each => each.reference[..])
 }
 
-data Reported { quarter: Quarter, line: Line, supports: List<replies.Support> }
+data Reported {
+  statement: Int,
+  at: Int,
+  quarter: Quarter,
+  line: Line,
+  supports: List<replies.Support>,
+}
 
 fn Reported.allows(self, names: [Name], from: Quarter, deducted: Deducted?) -> Bool {
   if not @line.names.is_empty() { return names.any(name => @line.names.has(name)) }
@@ -375,7 +381,13 @@ fn Model.reported(self, acme: Customer) -> List<Reported> {
     for at, shown in statement.lines {
       expect shown.tax == filed.lines[at].tax() and shown.unmatched >= 0
       expect shown.supports.sum(each => each.amount) + shown.unmatched == shown.tax
-      all.push(Reported { quarter, line: filed.lines[at], supports: shown.supports })
+      all.push(Reported {
+        statement: filed.id,
+        at,
+        quarter,
+        line: filed.lines[at],
+        supports: shown.supports,
+      })
     }
   }
 
@@ -407,6 +419,24 @@ fn most_for(lines: [Reported], deductions: [Withheld]) -> Rupees {
   most
 }
 
+// An invoice's name reaches only its own part of the advance, which is the first deduction.
+fn Model.as_names_reach(self, deductions: [Withheld]) -> List<Withheld> {
+  advance = deductions[0]
+  parts = @bills.map(bill => Withheld {
+    ..copy advance,
+    tax: bill.ahead(),
+    names: [bill.name(), :advance],
+  })
+
+  unused = Withheld {
+    ..copy advance,
+    tax: advance.tax - parts.sum(each => each.tax),
+    names: [:advance],
+  }
+
+  (parts + [unused] + deductions[1..]).filter(each => each.tax > 0)
+}
+
 // The lines support all that they could, but for what may be waiting for tax that's still to come.
 fn Model.expect_full_use(self, lines: [Reported], deductions: [Withheld]) {
   for line in lines {
@@ -424,13 +454,14 @@ fn Model.expect_full_use(self, lines: [Reported], deductions: [Withheld]) {
     bill => lines.any(line => line.allows([bill.name()], bill.quarter, @to_be_deducted(bill)))
   )
   to_come = awaited.sum(bill => bill.invoice().tax_to_come)
-  most = most_for(lines, deductions)
+  has_names = lines.any(each => not each.line.names.is_empty())
+  most = most_for(lines, if has_names { @as_names_reach(deductions) } else { copy deductions })
   expect most - to_come <= deductions.sum(each => documented(lines, each)) <= most
 }
 
 // A plain line supports its own quarter first, unless it's one invoice's tax to come.
 fn Model.expect_no_early_waiting(self, lines: [Reported], deductions: [Withheld]) {
-  for Reported { quarter, line, supports } in lines {
+  for Reported { quarter, line, supports, .. } in lines {
     if not line.is_plain() or supports.sum(each => each.amount) == line.tax() { continue }
     if @bills.any(bill => bill.invoice().tax_to_come == line.tax()) { continue }
     for own in deductions.filter(each => each.from <= quarter <= each.received) {
@@ -491,6 +522,8 @@ fn Model.years_by_invoice(self, lines: [Reported]) -> List<Totals> {
   }
 
   filed = lines.map(each => FiledLine {
+    statement: each.statement,
+    line: each.at + 1,
     year: year_of(each.quarter),
     tax: each.line.tax(),
     invoices: each.line.names.map(name => Text(name.name)),

@@ -3,48 +3,73 @@ part of matching
 
 fn match_named(lines: [Line], deductions: [Deduction]) -> Tally {
   claim is_for(result, lines, deductions) and are_named(result.matches, lines, deductions)
+  claim is_sharing(result.matches, lines, deductions)
   claim is_fullest(result.matches, lines, deductions)
 
   var tally = Tally(lines.map(line => line.tax), deductions.map(deduction => deduction.amount))
-  named = named_lines(lines, deductions)
-  shares = fullest_shares(named, lines, deductions, first_choice(named, lines, deductions))
+  portions = portions_of(deductions)
+  named = named_lines(lines, portions, deductions)
+  chosen = first_choice(named, lines, portions, deductions)
+  shares = fullest_shares(named, lines, portions, deductions, chosen)
   for done, share in shares {
     invariant is_for(tally, lines, deductions) and tally.matches == shares[..done]
 
     proof next_share_fits(shares, done, lines, deductions)
-    tally.support_up_to(share.line, share.deduction, share.amount, :named)
+    tally.support_up_to(share.line, share.deduction, share.amount, :named, share.part)
   }
 
   tally
 }
 
-data NamedLine { line: Int, deductions: List<Int>, has_choice: Bool }
+// ## What names reach
 
-// The positions of the deductions that each name allows.
-data Index { of_invoice: Map<Text, List<Int>>, of_advance: Map<Text, List<Int>> }
+// What one name reaches: all of a deduction, or one invoice's part of an advance.
+data Portion { name: Text, is_advance: Bool, deduction: Int, part: Int?, amount: Amount }
 
-fn file_under(edit index: Map<Text, List<Int>>, names: [Text], position: Int) {
-  claim every name: Text {
-    every at: Int {
-      is_filed(index, name, at)
-        == (is_filed(old index, name, at) or (at == position and names.has(name)))
+// A deduction's portions are listed together, with any parts before the whole.
+fn portions_of(deductions: [Deduction]) -> List<Portion> {
+  claim lists_portions(result, deductions)
+
+  var portions = List<Portion>()
+  for at, Deduction { source, amount, .. } in deductions {
+    invariant lists_portions(portions, deductions[..at])
+
+    match source {
+      :payment(name) | :unpaid(name) =>
+        portions.push(Portion { name, is_advance: false, deduction: at, part: none, amount })
+      :advance(name, parts) => {
+        for part, Part { invoice, tax } in parts {
+          portions.push(Portion {
+            name: invoice,
+            is_advance: false,
+            deduction: at,
+            part,
+            amount: tax,
+          })
+        }
+
+        portions.push(Portion { name, is_advance: true, deduction: at, part: none, amount })
+      }
     }
   }
 
-  for name in names { index.get_or_insert(name, []).push(position) }
+  portions
 }
 
-fn Index.new(deductions: [Deduction]) -> Index {
-  claim result.covers(deductions)
+// The positions of the portions that each name reaches.
+data Index { of_invoice: Map<Text, List<Int>>, of_advance: Map<Text, List<Int>> }
+
+fn Index.new(portions: [Portion]) -> Index {
+  claim result.covers(portions)
 
   var index = Index { of_invoice: Map(), of_advance: Map() }
-  for at, deduction in deductions {
-    match deduction.source {
-      :payment(invoice) | :unpaid(invoice) => file_under(edit index.of_invoice, [invoice], at)
-      :advance(reference, used_on) => {
-        file_under(edit index.of_advance, [reference], at)
-        file_under(edit index.of_invoice, used_on, at)
-      }
+  for at, portion in portions {
+    invariant index.covers(portions[..at])
+
+    if portion.is_advance {
+      index.of_advance.get_or_insert(portion.name, []).push(at)
+    } else {
+      index.of_invoice.get_or_insert(portion.name, []).push(at)
     }
   }
 
@@ -64,97 +89,161 @@ fn Index.find(self, line: Line) -> Set<Int> {
   found
 }
 
+// `choices` counts the deductions that the portions belong to.
+data NamedLine { line: Int, portions: List<Int>, has_choice: Bool, choices: Int }
+
 // Lists what each such line may support, the likeliest first. Lines with less of a choice come
 // first, so that the others don't take the only deductions that they could support.
-fn named_lines(lines: [Line], deductions: [Deduction]) -> List<NamedLine> {
-  claim lists_names(result, lines, deductions)
+fn named_lines(lines: [Line], portions: [Portion], deductions: [Deduction]) -> List<NamedLine> {
+  claim lists_names(result, lines, portions)
 
-  index = Index(deductions)
+  index = Index(portions)
   var named = List<NamedLine>()
   for at, line in lines {
-    invariant lists_names(named, lines[..at], deductions)
+    invariant lists_names(named, lines[..at], portions)
 
     if not line.has_names() { continue }
-    ranked = line.likeliest_first(index.find(line).keys(), deductions)
-    has_choice = line.tax < ranked.sum(each => deductions[each].amount)
-    named.push(NamedLine { line: at, deductions: ranked, has_choice })
+    ranked = line.likeliest_first(index.find(line).keys(), portions, deductions)
+    reached = ranked
+      .chunks_by(each => portions[each].deduction)
+      .map(
+        group => min(
+          Rupees(deductions[portions[group[0]].deduction].amount),
+          group.sum(each => portions[each].amount),
+        )
+      )
+
+    has_choice = line.tax < reached.sum()
+    named.push(NamedLine { line: at, portions: ranked, has_choice, choices: reached.size })
   }
 
-  named.sort_by(each => (each.has_choice, each.deductions.size))
+  named.sort_by(each => (each.has_choice, each.choices))
   named
 }
 
 // ## Making room
-// Tax flows from the source to a line, to a deduction that it names, and to the sink. The nodes are
-// the deductions, then the lines, and then those two.
+// Tax flows from the source to a line, to a portion that it names, to that portion's deduction, and
+// to the sink. The nodes are the portions, the lines, the source, the sink, and the deductions.
 
 // Starts from `chosen`, and moves a line to another of its deductions wherever that makes room for
 // tax that's left over, through any number of lines. No deduction loses support by it.
 fn fullest_shares(
   named: [NamedLine],
   lines: [Line],
+  portions: [Portion],
   deductions: [Deduction],
   chosen: Tally,
 ) -> List<Match> {
-  proved require lists_names(named, lines, deductions)
+  proved require lists_portions(portions, deductions) and lists_names(named, lines, portions)
   claim is_sharing(result, lines, deductions) and is_fullest(result, lines, deductions)
   claim every share in result { share.amount > 0 and share.basis == :named }
 
-  source = deductions.size + lines.size
+  source = portions.size + lines.size
   sink = source + 1
-  var network = Network(sink + 1)
-  supported = connect_lines(edit network, named, lines, deductions, chosen)
+  nodes = sink + 1 + deductions.size
+  var network = Network(nodes, expected_edges: nodes + named.sum(each => each.portions.size))
+  by_portion = connect_lines(edit network, named, lines, portions, chosen)
+  prove every at in 0..deductions.size { surplus(network.edges, sink + 1 + at) == 0 }
+  supported = connect_portions(edit network, portions, by_portion, sink, deductions.size)
+  prove models(network.edges, lines, portions, deductions)
+  prove every edge in network.edges { edge.from <= source }
+  prove every node in 0..source { surplus(network.edges, node) == 0 }
+  prove every at, tax in supported { surplus(network.edges, sink + 1 + at) == tax }
 
   // What's left over goes to tax that has been withheld before it waits for tax that's to come.
   connect_deductions(edit network, deductions, supported, sink, is_unpaid: false)
+  prove models(network.edges, lines, portions, deductions)
   _ = network.maximize(source, sink)
+  prove models(network.edges, lines, portions, deductions)
+  prove every at, deduction in deductions {
+    if deduction.source is :unpaid(_) {
+      surplus(network.edges, sink + 1 + at) == supported[at]
+        and not joins(network.edges, sink + 1 + at, sink)
+    } else {
+      surplus(network.edges, sink + 1 + at) == 0 and joins(network.edges, sink + 1 + at, sink)
+    }
+  }
+
   connect_deductions(edit network, deductions, supported, sink, is_unpaid: true)
-  prove models(network.edges, lines, deductions)
+  prove models(network.edges, lines, portions, deductions)
+  prove every at in 0..deductions.size { joins(network.edges, sink + 1 + at, sink) }
+  prove every at in 0..deductions.size { surplus(network.edges, sink + 1 + at) == 0 }
   distances = network.maximize(source, sink)
 
-  proof cut_shows_fullest(network.edges, distances, lines, deductions)
-  shares_in(network.edges, deductions.size, source)
+  prove every at in 0..deductions.size { joins(network.edges, sink + 1 + at, sink) }
+  proof cut_shows_fullest(network.edges, distances, lines, portions, deductions)
+  shares_in(network.edges, portions, source)
 }
 
-// Returns how much the lines bring to each deduction.
+// Returns how much the lines bring to each portion.
 fn connect_lines(
   edit network: Network,
   named: [NamedLine],
   lines: [Line],
-  deductions: [Deduction],
+  portions: [Portion],
   chosen: Tally,
 ) -> List<Rupees> {
-  proved require network.edges.is_empty() and lists_names(named, lines, deductions)
-  claim models(network.edges, lines, deductions)
-  claim has_lines(network.edges, named, lines, deductions)
-  claim brings(network.edges, result, deductions) and is_level(network.edges, lines, deductions)
+  proved require network.edges.is_empty() and lists_names(named, lines, portions)
+  claim has_lines(network.edges, named, lines, portions)
+  claim brings(network.edges, result, portions) and is_level(network.edges, lines, portions)
 
-  source = deductions.size + lines.size
+  source = portions.size + lines.size
   amounts = Map.of(chosen.matches, each => ((each.line, each.deduction), each.amount))
-  var supported = List.filled(deductions.size, Rupees(0))
+  var supported = List.filled(portions.size, Rupees(0))
   for done, each in named {
-    invariant has_lines(network.edges, named[..done], lines, deductions)
-    invariant brings(network.edges, supported, deductions)
-      and is_level(network.edges, lines, deductions)
+    invariant has_lines(network.edges, named[..done], lines, portions)
+    invariant brings(network.edges, supported, portions)
+      and is_level(network.edges, lines, portions)
 
-    (node, capacity) = (deductions.size + each.line, lines[each.line].tax)
+    (node, capacity) = (portions.size + each.line, lines[each.line].tax)
     var spent = Rupees(0)
     spec before = network.edges
-    for linked, deduction in each.deductions {
-      invariant has_linked(before, network.edges, node, each.deductions[..linked], capacity)
-      invariant brings(network.edges, supported, deductions)
+    for linked, portion in each.portions {
+      invariant has_linked(before, network.edges, node, each.portions[..linked], capacity)
+      invariant brings(network.edges, supported, portions)
       invariant every at in 0..lines.size {
-        surplus(network.edges, deductions.size + at)
+        surplus(network.edges, portions.size + at)
           == if at == each.line { -spent } else { Rupees(0) }
       }
 
-      carried = amounts.get((each.line, deduction)) else 0
-      network.connect(Edge { from: node, to: deduction, capacity, carried })
+      carried = amounts.get((each.line, portion)) else 0
+      network.connect(Edge { from: node, to: portion, capacity, carried })
       spent += carried
-      supported[deduction] += carried
+      supported[portion] += carried
     }
 
     network.connect(Edge { from: source, to: node, capacity, carried: spent })
+  }
+
+  supported
+}
+
+// Returns how much the portions bring to each deduction.
+fn connect_portions(
+  edit network: Network,
+  portions: [Portion],
+  brought: [Rupees],
+  sink: Int,
+  deductions: Size,
+) -> List<Rupees> {
+  spec before = old network.edges
+  proved require sink >= portions.size and brought.size == portions.size
+  claim result.size == deductions
+  claim has_gathered(before, network.edges, portions, brought, result, sink)
+
+  var supported = List.filled(deductions, Rupees(0))
+  for at, Portion { deduction, amount, .. } in portions {
+    invariant supported.size == deductions
+    invariant has_gathered(before, network.edges, portions[..at], brought, supported, sink)
+
+    network.connect(Edge {
+      from: at,
+      to: sink + 1 + deduction,
+      capacity: amount,
+      carried: brought[at],
+    })
+
+    supported[deduction] += brought[at]
   }
 
   supported
@@ -168,7 +257,7 @@ fn connect_deductions(
   is_unpaid: Bool,
 ) {
   spec before = old network.edges
-  proved require sink >= deductions.size and supported.size == deductions.size
+  proved require sink >= 0 and supported.size == deductions.size
   claim has_connected(before, network.edges, deductions, supported, sink, is_unpaid)
 
   for at, deduction in deductions {
@@ -176,7 +265,7 @@ fn connect_deductions(
 
     if (deduction.source is :unpaid(_)) == is_unpaid {
       network.connect(Edge {
-        from: at,
+        from: sink + 1 + at,
         to: sink,
         capacity: deduction.amount,
         carried: supported[at],
@@ -185,14 +274,14 @@ fn connect_deductions(
   }
 }
 
-// The lines' nodes run from `first_line` up to the source.
-fn shares_in(edges: [Edge], first_line: Size, source: Int) -> List<Match> {
-  claim result == shares_of(edges, first_line, source)
+fn shares_in(edges: [Edge], portions: [Portion], source: Int) -> List<Match> {
+  claim result == shares_of(edges, portions, source)
 
-  edges.filter(edge => first_line <= edge.from < source and edge.carried > 0).map(edge => Match {
-    line: edge.from - first_line,
-    deduction: edge.to,
+  edges.filter(edge => portions.size <= edge.from < source and edge.carried > 0).map(edge => Match {
+    line: edge.from - portions.size,
+    deduction: portions[edge.to].deduction,
     amount: edge.carried,
     basis: :named,
+    part: portions[edge.to].part,
   })
 }

@@ -216,12 +216,13 @@ fn view(edit tx: Tx, books: Books, id: Int) -> Statement {
     .map(line => MatchedLine { line: format.Flat(line), supports: [], unmatched: line.tax })
 
   rows = tx.all<SupportRow>("""
-    select line, reference, number as invoice, amount, basis
+    select line, reference, number as invoice, sum(amount) as amount, basis
     from {books.supports()}
       join {books.payments()} on payment.id = support.payment_id
       join {books.receipts()} on receipt.id = payment.receipt_id
       left join {books.invoices()} on invoice.id = payment.invoice_id
-    where statement_id = {id} order by received_on, number, reference
+    where statement_id = {id} group by line, received_on, number, reference, basis
+    order by received_on, number, reference
     """)
   for SupportRow { line, support } in rows {
     edit matched = lines[line - 1]

@@ -1,13 +1,14 @@
 // Keeps a record of which statement lines support which deductions. It's worked out afresh from all
 // of a customer's books after each change, so it never depends on the order of entry.
+import json { Json }
 import sql { Row }
 import time { Date }
 import server/db { Tx }
 import server/row { required }
 import ./access { Books }
-import ./matching { Deducted, Deduction, Line, may_support }
+import ./matching { Deducted, Deduction, Line, Part, for_part, may_support }
 import ./quarters { Quarter }
-import ./tally { Basis, for_deduction, from_line }
+import ./tally { Basis, for_deduction, from_line, only_named }
 import ./values { Amount, DeductsOn, Rupees }
 
 data Support is Row {
@@ -15,6 +16,7 @@ data Support is Row {
   statement_id: Int,
   line: Int,
   payment_id: Int,
+  use_id: Int?,  // the part of an advance, if the line reached that by its invoice's name
   amount: Rupees,
   basis: Basis,
 }
@@ -52,7 +54,10 @@ fn supports_for(
   claim every support in result {
     support.customer_id == customer_id and any line in lines {
       is_from(support, line) and any row in paid {
-        row.id == support.payment_id and allows(line, row, deducts_on)
+        row.id == support.payment_id
+          and (allows(line, row, deducts_on) or any use in row.uses.value {
+            support.use_id == some(use.id) and line.invoices.has(use.invoice)
+          })
       }
     }
   }
@@ -61,7 +66,7 @@ fn supports_for(
   // line may be waiting for tax that's still to come.
   claim every line in lines {
     every row in paid {
-      not allows(line, row, deducts_on)
+      not (allows(line, row, deducts_on) or has_open_part(line, row, result))
         or total(result, support => support.payment_id == row.id) >= row.withheld
         or total(result, support => is_from(support, line)) >= line.tax
         or any invoice in unpaid { may_wait_for(line, invoice, deducts_on) }
@@ -92,6 +97,7 @@ fn supports_for(
     statement_id: lines[found.line].statement_id,
     line: lines[found.line].line,
     payment_id: paid[found.deduction].id,
+    use_id: found.part.map(at => paid[found.deduction].uses.value[at].id),
     amount: found.amount,
     basis: found.basis,
   })
@@ -115,6 +121,21 @@ fn supports_for(
   prove every at, line in lines {
     if every found in tally.matches { found.line != at or found.deduction < paid.size } {
       total(supports, support => is_from(support, line)) >= from_line(tally.matches, at)
+    }
+  }
+
+  prove every at, row in paid {
+    every part, use in row.uses.value {
+      total(supports, support => support.use_id == some(use.id))
+        >= for_part(only_named(tally.matches), at, part)
+    }
+  }
+
+  prove every at, line in lines {
+    every position, row in paid {
+      not has_open_part(line, row, supports)
+        or tally.unmatched[at] == 0
+        or tally.unsupported[position] == 0
     }
   }
 
@@ -181,6 +202,9 @@ fn load_lines(edit tx: Tx, books: Books) -> List<LineRow> {
     """)
 }
 
+// The tax that an invoice has from an advance.
+data Use is Json { id: Int, invoice: Text, tax: Amount }
+
 // A payment from which tax was withheld. An advance has no invoice.
 data PaidRow is Row {
   id: Int,
@@ -189,7 +213,7 @@ data PaidRow is Row {
   received_on: Date,
   invoice: Text?,
   issued_on: Date?,
-  used_on: List<Text>,
+  uses: json.AsText<List<Use>>,  // the earliest invoice first
 }
 
 // deductions.seen_by shows the same day as `deducted_on`.
@@ -204,7 +228,7 @@ fn PaidRow.deduction(self, deducts_on: DeductsOn) -> Deduction {
     source: if @invoice is some(number) {
       :payment(number)
     } else {
-      :advance(@reference, @used_on)
+      :advance(@reference, @uses.value.map(use => Part { invoice: use.invoice, tax: use.tax }))
     },
     amount: @withheld,
     first: quarters.containing(earliest).position(),
@@ -219,14 +243,17 @@ fn PaidRow.deduction(self, deducts_on: DeductsOn) -> Deduction {
 fn load_paid(edit tx: Tx, books: Books) -> List<PaidRow> {
   tx.all<PaidRow>("""
     select payment.id, payment.withheld, reference, received_on, number as invoice, issued_on,
-      coalesce(uses.numbers, '\{}') as used_on
+      coalesce(used.uses, '[]') as uses
     from {books.payments()}
       join {books.receipts()} on receipt.id = payment.receipt_id
       left join {books.invoices()} on invoice.id = payment.invoice_id
       left join (
-        select advance_id, array_agg(number) as numbers
+        select advance_id, jsonb_agg(
+          jsonb_build_object('id', advance_use.id, 'invoice', number, 'tax', advance_use.withheld)
+          order by issued_on, number) as uses
         from {books.advance_uses()} join {books.invoices()} on invoice.id = advance_use.invoice_id
-        group by advance_id) uses on uses.advance_id = payment.id
+        where advance_use.withheld > 0
+        group by advance_id) used on used.advance_id = payment.id
     where payment.withheld > 0
     order by received_on, issued_on, number, reference
     """)
@@ -293,6 +320,7 @@ spec fn reaches(day: Date, row: PaidRow, deducts_on: DeductsOn) -> Bool {
   }
 }
 
+// The line may support all of the deduction.
 spec fn allows(line: LineRow, row: PaidRow, deducts_on: DeductsOn) -> Bool {
   if is_nameless(line) {
     if line.dated is some(day) {
@@ -303,7 +331,15 @@ spec fn allows(line: LineRow, row: PaidRow, deducts_on: DeductsOn) -> Bool {
   } else if row.invoice is some(number) {
     line.invoices.has(number)
   } else {
-    line.advances.has(row.reference) or any number in row.used_on { line.invoices.has(number) }
+    line.advances.has(row.reference)
+  }
+}
+
+// An invoice that the line names has tax from this advance that its name could still support.
+spec fn has_open_part(line: LineRow, row: PaidRow, supports: [Support]) -> Bool {
+  row.invoice is none and any use in row.uses.value {
+    line.invoices.has(use.invoice)
+      and total(supports, support => support.use_id == some(use.id)) < use.tax
   }
 }
 

@@ -41,14 +41,17 @@ fn draw_line(edit rng: Rng, statement_id: Int) -> LineRow {
 fn draw_books(edit rng: Rng) -> Drawn {
   var paid = List<PaidRow>(), unpaid = List<UnpaidRow>()
   for reference in references {
+    uses = some_of(edit rng, numbers)
+      .map(invoice => Use { id: 100 * paid.size + invoice[0], invoice, tax: draw_tax(edit rng) })
+
     paid.push(PaidRow {
       id: paid.size,
-      withheld: draw_tax(edit rng),
+      withheld: max(draw_tax(edit rng), uses.sum(use => use.tax)),
       reference,
       received_on: draw_day(edit rng),
       invoice: none,
       issued_on: none,
-      used_on: some_of(edit rng, numbers),
+      uses: json.AsText(uses),
     })
   }
 
@@ -62,7 +65,7 @@ fn draw_books(edit rng: Rng) -> Drawn {
         received_on: draw_day(edit rng),
         invoice: number,
         issued_on,
-        used_on: [],
+        uses: json.AsText([]),
       })
     }
 

@@ -9,8 +9,9 @@ pub type Basis = named | dated | exact | oldest_first
 pub Basis is Json
 pub Basis is Row
 
-// `line` and `deduction` are positions in the lists that the Tally began with.
-pub data Match { line: Int, deduction: Int, amount: Rupees, basis: Basis }
+// `line` and `deduction` are positions in the lists that the Tally began with. If the line
+// reached an advance by an invoice's name, `part` is a position among that advance's parts.
+pub data Match { line: Int, deduction: Int, amount: Rupees, basis: Basis, part: Int? = none }
 
 pub type Tally {
   pub readonly reported: List<Amount>,     // by each line
@@ -52,6 +53,8 @@ pub spec fn Tally.added_since(self, earlier: Tally) -> [Match] {
   @matches[min(earlier.matches.size, @matches.size)..]
 }
 
+pub spec fn only_named(matches: [Match]) -> [Match] { matches.filter(each => each.basis == :named) }
+
 pub spec fn only_dated(matches: [Match]) -> [Match] { matches.filter(each => each.basis == :dated) }
 
 pub spec fn not_dated(matches: [Match]) -> [Match] { matches.filter(each => each.basis != :dated) }
@@ -83,12 +86,19 @@ pub fn Tally.support(edit self, line: Int, deduction: Int, basis: Basis) {
   @support_up_to(line, deduction, @unmatched[line], basis)
 }
 
-pub fn Tally.support_up_to(edit self, line: Int, deduction: Int, most: Rupees, basis: Basis) {
+pub fn Tally.support_up_to(
+  edit self,
+  line: Int,
+  deduction: Int,
+  most: Rupees,
+  basis: Basis,
+  part: Int? = none,
+) {
   amount = min(most, min(@unmatched[line], @unsupported[deduction]))
   if amount <= 0 { return }
   @unmatched[line] -= amount
   @unsupported[deduction] -= amount
-  @matches.push(Match { line, deduction, amount, basis })
+  @matches.push(Match { line, deduction, amount, basis, part })
 }
 
 // Has the line take the place of another in as much of a match as it can, up to `most`. Every match

@@ -172,49 +172,34 @@ fn parts_of_advances(colleague: Colleague) -> sql.Rows<Part> {
 
 data Share is Row { documented: Documented }
 
-// An advance is supported as a whole, so this shares its support among the years of its tax:
-// - `offered`: while it lasts, each line offers each year the tax that its named invoices have
-//   there.
-// - `named`: each year takes those offers, up to all of its tax.
+// Shares an advance's support among the years of its tax:
+// - `named`: what was reached by an invoice's name counts in that invoice's year.
 // - `room` and `rest`: what's left of the tax and of the support are each laid end to end, earliest
 //   year first, and a year gets the support that it overlaps.
 //
-// It goes one advance at a time, and looks names up in `by_number`. With joins, Postgres can
-// compare every support with every part.
+// It goes one advance at a time, and looks each support's part up by its id. With joins, Postgres
+// can compare every support with every part.
 fn shares_of_advances(colleague: Colleague) -> sql.Rows<Share> {
   """
     select payment.customer_id, year, reported_in, amount
     from {colleague.payments()} cross join lateral (
-      with held as (
-        select year, sum(tax) as tax,
-          jsonb_object_agg(number, tax) filter (where number is not null) as by_number
-        from {parts_of_advances(colleague)} part where part.advance_id = payment.id group by year
-      ), given as (
-        select support.id, year as reported_in, amount, invoices
-        from {colleague.supports()}
-          join {colleague.statement_lines()} using (customer_id, statement_id, line)
-          join {colleague.statements()} on statement.id = statement_id
+      with given as (
+        select statement.year as reported_in, amount, (
+          select {year_of_invoice}
+          from {colleague.advance_uses()} join {colleague.invoices()} on invoice.id = invoice_id
+          where advance_use.id = support.use_id) as year
+        from {colleague.supports()} join {colleague.statements()} on statement.id = statement_id
         where support.payment_id = payment.id
-      ), offered as (
-        select reported_in, year, tax, greatest(0,
-          on_names + least(0, amount - sum(on_names) over (partition by id order by year))) as amount
-        from given cross join held cross join lateral (
-          select coalesce(sum((held.by_number ->> number)::numeric), 0) as on_names
-          from (select distinct unnest(given.invoices) as number) name) names
       ), named as (
-        select reported_in, year, greatest(0,
-          sum(amount) + least(0, tax - sum(sum(amount)) over (partition by year order by reported_in)))
-          as amount
-        from offered group by reported_in, year, tax
+        select year, reported_in, amount from given where year is not null
       ), room as (
         select year, sum(tax) as size, sum(sum(tax)) over (order by year) as up_to
-        from (select year, tax from held union all select year, -amount from named) entry
+        from (select year, tax from {parts_of_advances(colleague)} part where part.advance_id = payment.id
+          union all select year, -amount from named) entry
         group by year
       ), rest as (
         select reported_in, sum(amount) as size, sum(sum(amount)) over (order by reported_in) as up_to
-        from (select reported_in, amount from given
-          union all select reported_in, -amount from named) entry
-        group by reported_in
+        from given where year is null group by reported_in
       )
       select year, reported_in, amount from named
       union all

@@ -2,6 +2,7 @@
 import keys { FakeKeys }
 import random
 import server/scenarios
+import server/test_db
 import ./main { Customer, added, admin_token, with_customer }
 import ./replies
 
@@ -15,37 +16,74 @@ with Keys, KeyChecks =
 pub data Counted { reference: Text, paid: Text?, on: Text?, year: Text, tax: Rupees }
 
 pub data FiledLine {
+  statement: Int,
+  line: Int,
   year: Text,
   tax: Rupees,
   invoices: List<Text>,
   supports: List<replies.Support>,
 }
 
+// Support that a line gives an advance by an invoice's name.
+data Reached { statement: Int, line: Int, reference: Text, invoice: Text, amount: Rupees }
+
+// Where a line has several names, that's the server's choice, and the API doesn't show it.
+fn reached_by_names() -> List<Reached> {
+  test_db.rows("""
+    select statement_id, line, reference, number, (amount * 100)::bigint
+    from support join advance_use on advance_use.id = use_id
+      join invoice on invoice.id = advance_use.invoice_id
+      join payment on payment.id = payment_id
+      join receipt on receipt.id = receipt_id
+    """)
+    .map(row => {
+      cells = row.map(cell => cell else panic("none is null"))
+      [statement, line, paise] = [0, 1, 4].map(at => cells[at].to_int() else panic("it's a number"))
+        else panic("there are three")
+      Reached {
+        statement,
+        line,
+        reference: cells[2],
+        invoice: cells[3],
+        amount: Rupees.units(paise),
+      }
+    })
+}
+
 data Placed { deduction: (Text, Text?), year: Text, line: Int, amount: Rupees }
 
-// Hands out each support in turn: first by its line's names, and then wherever there's room.
+fn place_by_names(counted: [Counted], lines: [FiledLine]) -> List<Placed> {
+  var placed = List<Placed>(), left = copy counted
+  for Reached { statement, line, reference, invoice, amount } in reached_by_names() {
+    at = lines.find_where(each => (each.statement, each.line) == (statement, line))
+      else panic("only current lines support anything")
+    edit part = left.first_where(each => each.reference == reference and each.on == invoice)
+      else panic("the invoice uses the advance")
+    part.tax -= amount
+    expect lines[at].invoices.has(invoice) and part.tax >= 0
+    placed.push(Placed { deduction: (reference, none), year: part.year, line: at, amount })
+  }
+
+  placed
+}
+
+// Hands out the rest of each support in turn, to the earliest year that has room.
 fn place(years: [Text], counted: [Counted], lines: [FiledLine]) -> List<Placed> {
-  var placed = List<Placed>()
-  for is_by_names in [true, false] {
-    for at in List.filled_by(lines.size, at => at).sorted_by(at => lines[at].year[..]) {
-      for support in lines[at].supports {
-        deduction = (support.reference, support.invoice)
-        var left = support.amount
+  var placed = place_by_names(counted, lines)
+  for at in List.filled_by(lines.size, at => at).sorted_by(at => lines[at].year[..]) {
+    for support in lines[at].supports {
+      deduction = (support.reference, support.invoice)
+      var left = support.amount
+        - placed.filter(was => was.deduction == deduction and was.line == at).sum(was => was.amount)
+      for year in years {
+        here =
+          counted.filter(part => (part.reference, part.paid) == deduction and part.year == year)
+        room = here.sum(part => part.tax)
           - placed
-            .filter(was => was.deduction == deduction and was.line == at)
+            .filter(was => was.deduction == deduction and was.year == year)
             .sum(was => was.amount)
-        for year in years {
-          here =
-            counted.filter(part => (part.reference, part.paid) == deduction and part.year == year)
-          named = here.filter(part => part.on is some(number) and lines[at].invoices.has(number))
-          room = here.sum(part => part.tax)
-            - placed
-              .filter(was => was.deduction == deduction and was.year == year)
-              .sum(was => was.amount)
-          offer = min(left, if is_by_names { named.sum(part => part.tax) } else { room })
-          placed.push(Placed { deduction, year, line: at, amount: min(offer, room) })
-          left -= offer
-        }
+        placed.push(Placed { deduction, year, line: at, amount: min(left, room) })
+        left -= min(left, room)
       }
     }
   }
@@ -138,24 +176,22 @@ fn file_drawn_lines(
   edit rng: random.Rng,
   fewest_names: Int = 0,
 ) -> List<FiledLine> {
-  var lines = List<FiledLine>(), ids = List<Int>()
+  var filed = List<(Int, Text, List<List<Text>>)>()
   for year in three_years.reversed() {
-    own = List.filled_by(rng.below(4), _ => FiledLine {
-      year,
-      tax: Rupees([30, 100, 100, 250][rng.below(4)]),
-      invoices: draw_names(edit rng, fewest_names),
-      supports: [],
+    names = List.filled_by(rng.below(4), _ => draw_names(edit rng, fewest_names))
+    bodies = names.map(invoices => {
+      tax = [30, 100, 100, 250][rng.below(4)]
+      "\{'tax':{tax},'invoices':[{invoices.map(number => "'{number}'").join(",")}]}"
     })
 
-    bodies = own.map(
-      line => "\{'tax':{line.tax},'invoices':[{line.invoices.map(number => "'{number}'").join(",")}]}"
-    )
-    ids.push(added(acme.file(4, bodies.join(","), year)))
-    lines.append(own)
+    filed.push((added(acme.file(4, bodies.join(","), year)), year, names))
   }
 
-  for at, shown in ids.flat_map(id => replies.statement(acme, id).lines) {
-    lines[at].supports = shown.supports
+  var lines = List<FiledLine>()
+  for (statement, year, names) in filed {
+    for at, replies.Line { tax, supports, .. } in replies.statement(acme, statement).lines {
+      lines.push(FiledLine { statement, line: at + 1, year, tax, invoices: names[at], supports })
+    }
   }
 
   lines

@@ -193,16 +193,25 @@ def run_advance_over_years(token, count=300):
         invoice = post("/invoices", number=f"{n}", issued_on=f"{2030 + n % 3}-04-05", lines=[line])
         post(f"/invoices/{invoice['id']}/advances", reference="ADV", amount=1000)
 
-    # They report 12,000, of which the last year has room for 10,000.
+    # They report 12,000, of which the invoices that they name have 10,000.
     rng, last_year = random.Random(1), [f"{n}" for n in range(2, count, 3)]
     lines = [{"tax": 6, "invoices": rng.sample(last_year, 60)} for _ in range(2000)]
     post("/statements", year="2032-33", quarter=1, lines=lines)
 
     years = timed("the years by invoice", lambda: call(token, "GET", "/years?by=invoice"))["items"]
     assert [(year["withheld"], year["documented"]) for year in years[-3:]] == [
-        (10_000, 2000), (10_000, 0), (10_000, 10_000)], years
+        (10_000, 0), (10_000, 0), (10_000, 10_000)], years
+    assert years[-1]["unmatched"] == 2000, years
     [row] = timed("one of them", lambda: call(token, "GET", "/years/2030-31?by=invoice"))["items"]
-    assert (row["documented_in_other_years"], row["unsupported"]) == (2000, 8000), row
+    assert (row["documented_in_other_years"], row["unsupported"]) == (0, 10_000), row
+
+    # These name the advance too, so what's left of them goes to the earliest year.
+    lines = [{"tax": 6, "invoices": [f"{n % count}"], "advances": ["ADV"]} for n in range(2000)]
+    body = {"year": "2030-31", "quarter": 1, "lines": lines}
+    statement = timed("2,000 lines that name the advance", lambda: post("/statements", **body))
+    assert statement["unmatched"] == 0, statement["unmatched"]
+    years = call(token, "GET", "/years?by=invoice")["items"]
+    assert [year["documented"] for year in years[-3:]] == [7998, 4002, 10_000], years
 
 
 def run_credit_notes(token, count=100):

@@ -70,13 +70,26 @@ proof fn blocked_is_fullest(
       other.shares.sum(each => each.amount) <= dated.sum(each => each.amount)
     }
   } by {
+    deductions_keep_totals(other.shares)
+    deductions_keep_totals(dated)
     cut_is_fullest(
-      other.shares,
-      dated,
+      by_deduction(other.shares),
+      by_deduction(dated),
       List.filled_by(deductions.size, at => not is_reached(distances, at)),
       lines.size,
     )
   }
+}
+
+spec fn by_deduction(shares: [Match]) -> [Limited] {
+  shares.map(share => Limited { line: share.line, limit: share.deduction, amount: share.amount })
+}
+
+proof fn deductions_keep_totals(shares: [Match]) {
+  spec limited = by_deduction(shares)
+  claim limited.sum(each => each.amount) == shares.sum(each => each.amount)
+  claim every at: Int { of_line(limited, at) == from_line(shares, at) }
+  claim every at: Int { of_limit(limited, at) == for_deduction(shares, at) }
 }
 
 // Making room leaves the other lines as they were.
@@ -84,8 +97,7 @@ proof fn others_stay(before: Tally, after: Tally, lines: [Line], deductions: [De
   require after.rearranges(before) and is_for(before, lines, deductions)
   require are_allowed(before.matches, lines, deductions)
     and are_allowed(after.matches, lines, deductions)
-  claim after.matches.filter(each => each.basis == :named)
-    == before.matches.filter(each => each.basis == :named)
+  claim only_named(after.matches) == only_named(before.matches)
   claim every each in after.matches { each.basis == :dated or before.matches.has(each) }
   claim every at, line in lines {
     is_dated(line) or after.unmatched[at] == before.unmatched[at]
@@ -102,8 +114,7 @@ proof fn others_stay(before: Tally, after: Tally, lines: [Line], deductions: [De
 }
 
 proof fn named_are_not_dated(matches: [Match]) {
-  claim not_dated(matches).filter(each => each.basis == :named)
-    == matches.filter(each => each.basis == :named)
+  claim only_named(not_dated(matches)) == only_named(matches)
 
   if matches.last() is some(last) {
     rest = matches[..matches.size - 1]

@@ -10,7 +10,8 @@ spec fn is_for(tally: Tally, lines: [Line], deductions: [Deduction]) -> Bool {
 spec fn is_allowed(found: Match, lines: [Line], deductions: [Deduction]) -> Bool {
   0 <= found.line < lines.size
     and 0 <= found.deduction < deductions.size
-    and may_support(lines[found.line], deductions[found.deduction])
+    and (may_support(lines[found.line], deductions[found.deduction])
+      or is_named_in(lines[found.line], deductions[found.deduction], found.part))
 }
 
 spec fn are_allowed(matches: [Match], lines: [Line], deductions: [Deduction]) -> Bool {
@@ -41,7 +42,8 @@ spec fn are_inferred(matches: [Match], lines: [Line], deductions: [Deduction]) -
 proof fn named_stay(before: Tally, after: Tally, lines: [Line], deductions: [Deduction]) {
   require after.follows(before) and are_named(before.matches, lines, deductions)
   require are_inferred(after.added_since(before), lines, deductions)
-  claim after.matches.filter(each => each.basis == :named) == before.matches
+  claim only_named(after.matches) == before.matches
+  claim only_named(before.matches) == before.matches
 
   prove after.matches == before.matches + after.added_since(before)
 }
@@ -99,16 +101,54 @@ spec fn is_in_turn(before: Tally, after: Tally, on_time: [Int], paid: [Int]) -> 
 
 // ## Finding what a line names
 
-// Each line with names is here once, with just the deductions that it names.
-spec fn lists_names(named: [NamedLine], lines: [Line], deductions: [Deduction]) -> Bool {
+spec fn describes(portion: Portion, deduction: Deduction) -> Bool {
+  if portion.part is some(at) {
+    return parts_of(deduction).get(at) is some(part)
+      and not portion.is_advance
+      and portion.name == part.invoice
+      and portion.amount == part.tax
+  }
+
+  portion.amount == deduction.amount and match deduction.source {
+    :payment(invoice) | :unpaid(invoice) => not portion.is_advance and portion.name == invoice
+    :advance(reference, _) => portion.is_advance and portion.name == reference
+  }
+}
+
+spec fn has_portion(portions: [Portion], deduction: Int, part: Int?) -> Bool {
+  any portion in portions { portion.deduction == deduction and portion.part == part }
+}
+
+// Each deduction, and each part of one, is here once.
+spec fn lists_portions(portions: [Portion], deductions: [Deduction]) -> Bool {
+  every portion in portions {
+    deductions.get(portion.deduction) is some(deduction) and describes(portion, deduction)
+  }
+    and every at, deduction in deductions {
+      has_portion(portions, at, none)
+        and every part in 0..parts_of(deduction).size { has_portion(portions, at, part) }
+    }
+    and every j, later in portions {
+      every i in 0..j {
+        portions[i].deduction != later.deduction or portions[i].part != later.part
+      }
+    }
+}
+
+spec fn names(line: Line, portion: Portion) -> Bool {
+  if portion.is_advance { line.advances.has(portion.name) } else { line.invoices.has(portion.name) }
+}
+
+// Each line with names is here once, with just the portions that it names.
+spec fn lists_names(named: [NamedLine], lines: [Line], portions: [Portion]) -> Bool {
   every each in named {
     0 <= each.line < lines.size
       and not is_nameless(lines[each.line])
-      and every at in each.deductions {
-        0 <= at < deductions.size and is_named_in(lines[each.line], deductions[at])
+      and every at in each.portions {
+        0 <= at < portions.size and names(lines[each.line], portions[at])
       }
-      and every at, deduction in deductions {
-        not is_named_in(lines[each.line], deduction) or each.deductions.has(at)
+      and every at, portion in portions {
+        not names(lines[each.line], portion) or each.portions.has(at)
       }
   }
     and every at, line in lines {
@@ -119,28 +159,17 @@ spec fn lists_names(named: [NamedLine], lines: [Line], deductions: [Deduction]) 
     }
 }
 
-spec fn Index.covers(self, deductions: [Deduction]) -> Bool {
+spec fn Index.covers(self, portions: [Portion]) -> Bool {
   every name: Text {
     every at: Int {
       is_filed(@of_invoice, name, at)
-          == (0 <= at < deductions.size and has_invoice(deductions[at].source, name))
+          == (portions.get(at) is some(portion) and not portion.is_advance and portion.name == name)
         and is_filed(@of_advance, name, at)
-          == (0 <= at < deductions.size and has_advance(deductions[at].source, name))
+          == (portions.get(at) is some(portion) and portion.is_advance and portion.name == name)
     }
   }
 }
 
 spec fn is_filed(index: Map<Text, List<Int>>, name: Text, at: Int) -> Bool {
   index.get(name) is some(positions) and positions.has(at)
-}
-
-spec fn has_invoice(source: Source, number: Text) -> Bool {
-  match source {
-    :payment(invoice) | :unpaid(invoice) => invoice == number
-    :advance(_, used_on) => used_on.has(number)
-  }
-}
-
-spec fn has_advance(source: Source, name: Text) -> Bool {
-  source is :advance(reference, _) and reference == name
 }
