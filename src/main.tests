@@ -1465,7 +1465,7 @@ test "a line may have a date, up to the end of its statement's quarter" {
 }
 
 // Enters an invoice, and one receipt that pays it less the tax.
-fn Customer.bill_and_pay(self, number: Str, on: Str, paid_on: Str, fee: Int = 100_000) {
+pub fn Customer.bill_and_pay(self, number: Str, on: Str, paid_on: Str, fee: Int = 100_000) {
   _ = @bill(number, on, fee)
   @pay("R-{number}", paid_on, number, Rupees.units(fee * 108))
 }

@@ -133,3 +133,47 @@ test "lines that name one invoice support its part of an advance only once" {
     expect acme.unsupported() == ["ADV 5000 unreported", "R-A 5000 unreported"]
   })
 }
+
+// ## Tax that's ahead of a line
+
+// An advance of February pays half of A, which is April's.
+fn Customer.pay_half_ahead(self) {
+  _ = @pay_ahead("ADV", "2026-02-01", 50_000)
+  _ = added(@use_advance("ADV", @bill("A", "2026-04-10"), 50_000))
+}
+
+test "a line that names a later invoice supports its advance, and not its payment" {
+  on_either_setting(acme => {
+    acme.pay_half_ahead()
+    short = added(acme.file(4, naming("A", 4999), year: "2025-26"))
+    expect acme.unsupported() == ["ADV 1 unreported"] and acme.unmatched(short) == "0"
+
+    acme.pay("R", "2026-05-10", "A", 63_000)
+    id = added(acme.revise(short, 4, naming("A", 5000), year: "2025-26"))
+    expect acme.supports(id) == ["ADV 5000"] and acme.unsupported() == ["R 5000 no_statement"]
+
+    _ = added(acme.file(1, naming("A", 5000)))
+    expect acme.rows("by=receipt") == ["5000 5000 0 0 5000 0", "5000 5000 0 0 5000 0"]
+  })
+}
+
+test "a line in its invoice's quarter waits, and leaves the advance to a plain line" {
+  with_customer(acme => {
+    acme.pay_half_ahead()
+    plain = added(acme.file(4, `{'tax':5000}`, year: "2025-26"))
+    named = added(acme.file(1, naming("A", 5000)))
+    expect acme.supports(plain) == ["ADV 5000"] and acme.unmatched(named) == "5000"
+  })
+}
+
+test "a line waits for a named invoice that it fits only if its customer deducts on booking" {
+  with_customer(acme => {
+    acme.bill_and_pay("C", "2026-04-05", "2026-05-05", 30_000)
+    _ = acme.bill("D", "2026-06-05", 70_000)
+    id = added(acme.file(1, `{'tax':7000,'invoices':['C','D']}`))
+    expect acme.unsupported() == ["R-C 3000 unreported"] and acme.unmatched(id) == "7000"
+
+    acme.deduct_on("payment")
+    expect acme.supports(id) == ["R-C 3000"] and acme.unmatched(id) == "4000"
+  })
+}
