@@ -199,3 +199,64 @@ test "a line with names splits no payment if some exact fit keeps to the turns" 
     }
   })
 }
+
+// ## Tax that's ahead of a line
+
+// How many days after the line's quarter this is.
+fn LineRow.days_until(self, day: Date) -> Int {
+  first_of_year = Date { year: @quarter.year.starts_in, month: 4, day: 1 }
+  first_of_next = first_of_year.plus_months(3 * @quarter.quarter) else panic("it's a date")
+  day.day_number() - first_of_next.day_number() + 1
+}
+
+fn Drawn.is_ahead(self, line: LineRow, row: PaidRow) -> Bool {
+  days = line.days_until(row.received_on)
+  issued_on = row.issued_on else return days > 0
+  (days > 0 and line.days_until(issued_on) > 0) or (@deducts_on == :payment and days > 7)
+}
+
+// The tax to come that isn't ahead of the line, on the invoices that it names or else on any.
+fn Drawn.to_come_by(self, line: LineRow) -> Rupees {
+  @unpaid
+    .filter(bill => @deducts_on == :booking and line.days_until(bill.issued_on) <= 0)
+    .filter(bill => not line.has_names() or line.invoices.has(bill.number))
+    .sum(bill => bill.tax_to_come)
+}
+
+// The line's names reach some of the deduction that's still unsupported.
+fn LineRow.could_give_more(self, supports: [Support], row: PaidRow) -> Bool {
+  if row.unsupported(supports) == 0 { return false }
+  if row.invoice is some(number) { return @invoices.has(number) }
+  @advances.has(row.reference) or row.uses.value.any(use => {
+    given = supports.filter(each => each.use_id == use.id).sum(each => each.amount)
+    @invoices.has(use.invoice) and given < use.tax
+  })
+}
+
+test "a line with names passes over no deduction for tax that's ahead of it" (seed: Int) {
+  with_drawn_books(seed, books => {
+    supports = books.supports().filter(each => each.basis == :named)
+    for line in books.lines {
+      ahead = books.paid.filter(row => books.is_ahead(line, row))
+      if books.paid.any(
+        row => not books.is_ahead(line, row) and line.could_give_more(supports, row)
+      ) {
+        expect ahead.all(row => line.gives(supports, row) == 0)
+        expect line.unmatched(supports) <= books.to_come_by(line)
+      }
+    }
+  })
+}
+
+test "a line with names that nothing moves waits for what's booked before it takes what's ahead" (
+  seed: Int,
+) {
+  with_drawn_books(seed, drawn => {
+    line = drawn.lines.first_where(each => each.has_names()) else return
+    books = Drawn { ..copy drawn, lines: [line] }
+    supports = books.supports()
+    if books.paid.any(row => books.is_ahead(line, row) and line.gives(supports, row) > 0) {
+      expect line.unmatched(supports) >= books.to_come_by(line)
+    }
+  })
+}
