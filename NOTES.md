@@ -51,9 +51,11 @@ None.
 - Tax is documented whichever section the customer files it under, so statements are entered without sections.
 - An advance is on time only in its receipt's quarter.
 - A line with names first takes payments and named advances that were received in its quarter, if some add up to it exactly. Otherwise it takes other deductions that add up to it exactly, or else fills them in order: on time, not on time, tax to come, and advances that it reaches only through an invoice.
+- Tax is *ahead* of a line if its invoice and receipt, where it has them, are from later quarters. An advance goes by its receipt alone. For a customer on `payment`, tax to come is ahead too, and so is a payment received more than 7 days after the line's quarter.
+- A line with names takes tax that's ahead only after all else that it may support, even if what's ahead fits exactly.
 - Any one invoice's tax is taken in turn, which outranks both an exact fit and that order: payments received in the line's quarter, earlier ones, later ones, and tax to come.
 - Among lines with names, those with less of a choice go first. A choice is changed only to account for more, and never so that a deduction loses support. What's gained goes to withheld tax before tax that's still to come.
-- A line with names may wait for a named invoice that it fits, while a payment of another invoice that it names stays unsupported.
+- A line with names may wait for a named invoice that it fits and that isn't ahead of it, while a payment of another invoice that it names stays unsupported.
 - A line's date can't be after its statement's quarter, even if the line has names. An earlier date is a late report.
 - A deduction's `deducted_on` is its receipt's date for a customer who deducts on `payment`, and for an advance. On `booking` it's the invoice's date, or the receipt's if that's earlier. Only dated lines go by it.
 - A dated line reaches what was deducted on its day or in the 120 days before. Where `deducted_on` is a receipt's date, it also reaches 7 days ahead, and on `booking` that includes an invoice that was paid on its own day. On `booking` it reaches tax to come by its invoice's date, and on `payment` it never waits.

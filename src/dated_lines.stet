@@ -4,7 +4,7 @@ part of matching
 const days_back = 120
 
 // A customer deducts when they send the money, and it takes time to arrive.
-const days_ahead = 7
+pub const days_in_transit = 7
 
 // Names outrank a date.
 fn Line.day(self) -> DayNumber? {
@@ -13,7 +13,7 @@ fn Line.day(self) -> DayNumber? {
 
 fn Deduction.is_reached_from(self, day: DayNumber) -> Bool {
   deducted = @deducted else return false
-  ahead = if deducted.is_on_receipt { days_ahead } else { 0 }
+  ahead = if deducted.is_on_receipt { days_in_transit } else { 0 }
   day - days_back <= deducted.day <= day + ahead
 }
 

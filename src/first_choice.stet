@@ -92,8 +92,8 @@ fn Line.rank(self, deduction: Deduction) -> Rank {
   }
 }
 
-// Sorts by rank, except that an invoice's earlier payments move up to just before its later ones.
-// They're older, so they win the tie with the first of those.
+// Sorts by rank, with tax that's ahead last. An invoice's earlier payments move up to the first of
+// its later ones, and win the tie since they're older.
 fn Line.likeliest_first(
   self,
   found: [Int],
@@ -106,7 +106,7 @@ fn Line.likeliest_first(
   oldest_first = found.sorted()
   for at in oldest_first {
     deduction = deductions[portions[at].deduction]
-    if deduction.turn(@quarter) == :later and @rank(deduction) == :on_time {
+    if deduction.turn(@quarter) == :later and not deduction.is_ahead_of(@quarter) {
       _ = first_later.get_or_insert(deduction.invoice() else continue, at)
     }
   }
@@ -116,9 +116,9 @@ fn Line.likeliest_first(
     if deduction.turn(@quarter) == :earlier
         and deduction.invoice() is some(invoice)
         and first_later.get(invoice) is some(later) {
-      (Int(Rank.on_time), later)
+      (false, Int(Rank.on_time), later)
     } else {
-      (Int(@rank(deduction)), at)
+      (deduction.is_ahead_of(@quarter), Int(@rank(deduction)), at)
     }
   })
 }
@@ -127,7 +127,15 @@ fn Line.likeliest_first(
 
 // What a line could take of a deduction, which has this `place` in the line's order. An advance has
 // no invoice.
-data Offer { place: Int, deduction: Int, amount: Rupees, invoice: Str?, turn: Turn, rank: Rank }
+data Offer {
+  place: Int,
+  deduction: Int,
+  amount: Rupees,
+  invoice: Str?,
+  turn: Turn,
+  rank: Rank,
+  is_ahead: Bool,
+}
 
 fn Line.offer(self, place: Int, at: Int, deduction: Deduction, amount: Rupees) -> Offer {
   Offer {
@@ -137,6 +145,7 @@ fn Line.offer(self, place: Int, at: Int, deduction: Deduction, amount: Rupees) -
     invoice: deduction.invoice(),
     turn: deduction.turn(@quarter),
     rank: @rank(deduction),
+    is_ahead: deduction.is_ahead_of(@quarter),
   }
 }
 
@@ -144,7 +153,17 @@ fn Line.offer(self, place: Int, at: Int, deduction: Deduction, amount: Rupees) -
 fn choose(offers: [Offer], tax: Rupees) -> List<Offer> {
   own = offers.filter(offer => offer.turn == :own_quarter and offer.rank != :through_invoice)
   if exact_fit(own, tax) is some(lump) { return lump }
-  if own.size == offers.size { return own }
+
+  due = offers.filter(offer => not offer.is_ahead)
+  beyond = tax - due.sum(offer => offer.amount)
+  if beyond >= 0 {
+    return due + fit_or_fill(offers.filter(offer => offer.is_ahead), beyond)
+  }
+
+  if due.size == own.size { own } else { fit_or_fill(due, tax) }
+}
+
+fn fit_or_fill(offers: [Offer], tax: Rupees) -> List<Offer> {
   fit_in_turn(offers.sorted_by(offer => (Int(offer.rank), offer.deduction)), tax) else copy offers
 }
 

@@ -21,16 +21,20 @@ pub type Source =
 
 pub data Deducted { day: DayNumber, is_on_receipt: Bool }
 
-// Quarters here are positions. A customer deducts on booking an invoice or on paying it, so it's on
-// time in any quarter from `first` to `last`. Unpaid tax has no `last` yet. Only dated lines go by
+// Quarters here are positions. A customer deducts on booking an invoice or on paying it, so tax is
+// reported in a quarter from `first` to `last`. Unpaid tax has no `last` yet. It's ahead of the
+// lines of any quarter before `due`, and of them all if that's none. Only dated lines go by
 // `deducted`, which is none if the customer won't deduct the tax until they pay.
 pub data Deduction {
   source: Source,
   amount: Amount,
   first: Int,
   last: Int?,
+  due: Int?,
   deducted: Deducted? = none,
 }
+
+fn Deduction.is_ahead_of(self, quarter: Int) -> Bool { quarter < (@due else return true) }
 
 // A line without names is a dated line if it has a date, and otherwise a plain one.
 pub data Line {

@@ -2,11 +2,11 @@ import random
 import ./values { Rupees }
 
 fn paid(invoice: Str, amount: Amount, first: Int = 1, last: Int = 1) -> Deduction {
-  Deduction { source: :payment(invoice), amount, first, last }
+  Deduction { source: :payment(invoice), amount, first, last, due: first }
 }
 
 fn unpaid(invoice: Str, amount: Amount, first: Int) -> Deduction {
-  Deduction { source: :unpaid(invoice), amount, first, last: none }
+  Deduction { source: :unpaid(invoice), amount, first, last: none, due: first }
 }
 
 fn line(quarter: Int, tax: Amount, invoices: List<Text> = []) -> Line {
@@ -61,6 +61,7 @@ test "an advance is supported by its own name, or last of all by its invoice's" 
     amount: 50,
     first: 1,
     last: 1,
+    due: 1,
   }
 
   deductions = [advance, paid("A", 50, first: 2, last: 2)]
@@ -145,6 +146,12 @@ test "between invoices, a later payment that's on time still comes before an ear
   expect unsupported([line(2, tax, ["A", "B"])], deductions) == [100, 100 - tax]
 }
 
+test "what's left of a line for tax that's ahead still takes an exact fit" {
+  ahead = [paid("B", 70, first: 2, last: 2), paid("C", 30, first: 2, last: 2)]
+  expect unsupported([line(1, 130, ["A", "B", "C"])], [paid("A", 100)] + ahead) == [0, 70, 0]
+  expect unsupported([line(1, 70, ["A", "B", "C"])], [paid("A", 100)] + ahead) == [30, 70, 30]
+}
+
 test "a line without names takes what's left once the others have made room" {
   lines = [
     line(1, 100),
@@ -201,6 +208,7 @@ fn draw_deduction(edit rng: random.Rng) -> Deduction {
         amount: max(amount, parts.sum(part => part.tax)),
         first,
         last: first,
+        due: first,
       }
     }
     else => paid(number, amount, first, first + rng.below(2))

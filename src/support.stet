@@ -224,6 +224,7 @@ fn PaidRow.deduction(self, deducts_on: DeductsOn) -> Deduction {
     :payment => @received_on
   }
 
+  first = quarters.containing(earliest).position()
   Deduction {
     source: if @invoice is some(number) {
       :payment(number)
@@ -231,13 +232,23 @@ fn PaidRow.deduction(self, deducts_on: DeductsOn) -> Deduction {
       :advance(@reference, @uses.value.map(use => Part { invoice: use.invoice, tax: use.tax }))
     },
     amount: @withheld,
-    first: quarters.containing(earliest).position(),
+    first,
     last: quarters.containing(@received_on).position(),
+    due: match deducts_on {
+      :booking => first
+      :payment => max(first, earliest_quarter_sent(@received_on))
+    },
     deducted: Deducted {
       day: deducted_on.day_number(),
       is_on_receipt: deducted_on == @received_on,
     },
   }
+}
+
+// Money that arrives in a quarter's first few days may have been sent in the quarter before.
+fn earliest_quarter_sent(received_on: Date) -> Int {
+  is_early = received_on.month % 3 == 1 and received_on.day <= matching.days_in_transit
+  quarters.containing(received_on).position() - if is_early { 1 } else { 0 }
 }
 
 fn load_paid(edit tx: Tx, books: Books) -> List<PaidRow> {
@@ -262,11 +273,16 @@ fn load_paid(edit tx: Tx, books: Books) -> List<PaidRow> {
 data UnpaidRow is Row { number: Text, issued_on: Date, tax_to_come: Amount }
 
 fn UnpaidRow.deduction(self, deducts_on: DeductsOn) -> Deduction {
+  first = quarters.containing(@issued_on).position()
   Deduction {
     source: :unpaid(@number),
     amount: @tax_to_come,
-    first: quarters.containing(@issued_on).position(),
+    first,
     last: none,
+    due: match deducts_on {
+      :booking => first
+      :payment => none
+    },
     deducted: match deducts_on {
       :booking => Deducted { day: @issued_on.day_number(), is_on_receipt: false }
       :payment => none

@@ -166,21 +166,38 @@ test "what's reported by name in the quarter of its receipt documents just that 
   })
 }
 
+data Tax { invoice: Text, turn: Int, is_ahead: Bool, amount: Rupees }
+
 // Tries every choice among the payments and the tax to come of the line's invoices.
 fn Drawn.has_fit_in_turn(self, line: LineRow) -> Bool {
-  paid = @paid.filter_map(row => row.invoice.map(on => (on, line.turn_of(row), row.withheld)))
-  taxes = (paid + @unpaid.map(bill => (bill.number, 3, bill.tax_to_come))).filter(
-    each => line.invoices.has(each.0)
-  )
+  paid = @paid.filter_map(row => row.invoice.map(invoice => Tax {
+    invoice,
+    turn: line.turn_of(row),
+    is_ahead: @is_ahead(line, row),
+    amount: row.withheld,
+  }))
+
+  to_come = @unpaid.map(bill => Tax {
+    invoice: bill.number,
+    turn: 3,
+    is_ahead: @is_unpaid_ahead(line, bill),
+    amount: bill.tax_to_come,
+  })
+
+  taxes = (paid + to_come).filter(each => line.invoices.has(each.invoice))
   for bits in 0..(1 << taxes.size) {
     (taken, left) = (picked(taxes, bits), picked(taxes, ~bits))
-    if taken.sum(each => each.2) == line.tax
-        and taken.all(each => left.all(other => other.0 != each.0 or other.1 >= each.1)) {
+    if taken.sum(each => each.amount) == line.tax
+        and taken.all(each => not left.any(other => other.goes_before(each))) {
       return true
     }
   }
 
   false
+}
+
+fn Tax.goes_before(self, other: Tax) -> Bool {
+  (@invoice == other.invoice and @turn < other.turn) or (other.is_ahead and not @is_ahead)
 }
 
 fn picked<T: Copy>(items: [T], bits: Int) -> List<T> {
@@ -215,10 +232,14 @@ fn Drawn.is_ahead(self, line: LineRow, row: PaidRow) -> Bool {
   (days > 0 and line.days_until(issued_on) > 0) or (@deducts_on == :payment and days > 7)
 }
 
+fn Drawn.is_unpaid_ahead(self, line: LineRow, bill: UnpaidRow) -> Bool {
+  @deducts_on == :payment or line.days_until(bill.issued_on) > 0
+}
+
 // The tax to come that isn't ahead of the line, on the invoices that it names or else on any.
 fn Drawn.to_come_by(self, line: LineRow) -> Rupees {
   @unpaid
-    .filter(bill => @deducts_on == :booking and line.days_until(bill.issued_on) <= 0)
+    .filter(bill => not @is_unpaid_ahead(line, bill))
     .filter(bill => not line.has_names() or line.invoices.has(bill.number))
     .sum(bill => bill.tax_to_come)
 }
