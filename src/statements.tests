@@ -177,3 +177,34 @@ test "a line waits for a named invoice that it fits only if its customer deducts
     expect acme.supports(id) == ["R-C 3000"] and acme.unmatched(id) == "4000"
   })
 }
+
+// A and B are paid in March, and C is March's too. Returns the statement, which has one plain line.
+fn Customer.report_march_in_a_lump(self, c_paid_on: Str) -> Int {
+  @deduct_on("payment")
+  @bill_and_pay("A", "2026-02-05", "2026-03-01", 30_000)
+  @bill_and_pay("B", "2026-02-15", "2026-03-10", 70_000)
+  @bill_and_pay("C", "2026-03-20", c_paid_on)
+  added(@file(4, `{'tax':10000}`, year: "2025-26"))
+}
+
+test "on payment, a plain line neither moves to later money nor waits for an unpaid invoice" {
+  with_customer(acme => {
+    old_year = acme.report_march_in_a_lump(c_paid_on: "2026-04-08")
+    expect acme.supports(old_year) == ["R-A 3000", "R-B 7000"]
+    expect acme.unsupported() == ["R-C 10000 no_statement"]
+
+    _ = acme.bill("D", "2026-06-20")
+    new_year = added(acme.file(1, `{'tax':10000}`))
+    expect acme.supports(new_year) == ["R-C 10000"] and acme.unsupported().is_empty()
+    expect acme.unmatched(old_year) == "0" and acme.unmatched(new_year) == "0"
+
+    acme.deduct_on("booking")
+    expect acme.supports(old_year) == ["R-C 10000"] and acme.unmatched(new_year) == "10000"
+  })
+}
+
+test "on payment, a plain line still reaches money that came within 7 days of its quarter" {
+  with_customer(acme => {
+    expect acme.supports(acme.report_march_in_a_lump(c_paid_on: "2026-04-07")) == ["R-C 10000"]
+  })
+}
