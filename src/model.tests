@@ -302,7 +302,7 @@ data Withheld {
   invoice: Text?,
   tax: Rupees,
   names: List<Name>,
-  from: Quarter,
+  from: Quarter,  // the first quarter that it isn't ahead of
   received: Quarter,
   deducted: Deducted,
 }
@@ -348,7 +348,7 @@ fn Model.withheld(self) -> List<Withheld> {
         invoice: bill.number.name,
         tax,
         names: [bill.name()],
-        from: min(bill.quarter, quarter),
+        from: if @is_on_payment { quarter } else { min(bill.quarter, quarter) },
         received: quarter,
         deducted: @deducted(bill, quarter),
       })
@@ -368,8 +368,8 @@ data Reported {
 
 fn Reported.allows(self, names: [Name], from: Quarter, deducted: Deducted?) -> Bool {
   if not @line.names.is_empty() { return names.any(name => @line.names.has(name)) }
-  day = @line.dated(@quarter) else return from <= @quarter
   Deducted { on, is_receipts_date } = deducted else return false
+  day = @line.dated(@quarter) else return from <= @quarter
   (if is_receipts_date { -7 } else { 0 }) <= day.day_number() - on.day_number() <= 120
 }
 
@@ -463,7 +463,10 @@ fn Model.expect_full_use(self, lines: [Reported], deductions: [Withheld]) {
 fn Model.expect_no_early_waiting(self, lines: [Reported], deductions: [Withheld]) {
   for Reported { quarter, line, supports, .. } in lines {
     if not line.is_plain() or supports.sum(each => each.amount) == line.tax() { continue }
-    if @bills.any(bill => bill.invoice().tax_to_come == line.tax()) { continue }
+    if not @is_on_payment and @bills.any(bill => bill.invoice().tax_to_come == line.tax()) {
+      continue
+    }
+
     for own in deductions.filter(each => each.from <= quarter <= each.received) {
       expect documented(lines, own) == own.tax
     }

@@ -77,7 +77,9 @@ fn supports_for(
   // unmatched, unless that line is exactly one unpaid invoice's tax to come.
   claim every line in lines {
     every row in paid {
-      not (is_nameless(line) and line.dated is none and is_on_time_in(line.quarter, row))
+      not (is_nameless(line)
+          and line.dated is none
+          and is_on_time_in(line.quarter, row, deducts_on))
         or total(result, support => support.payment_id == row.id) >= row.withheld
         or total(result, support => is_from(support, line)) >= line.tax
         or any invoice in unpaid {
@@ -312,14 +314,21 @@ spec fn is_by_end_of(day: Date, quarter: Quarter) -> Bool {
   day.year * 12 + day.month <= quarter.year.starts_in * 12 + 3 + quarter.quarter * 3
 }
 
-spec fn has_begun_by(quarter: Quarter, row: PaidRow) -> Bool {
-  is_by_end_of(row.received_on, quarter)
-    or (row.issued_on is some(day) and is_by_end_of(day, quarter))
+spec fn is_by_week_after(day: Date, quarter: Quarter) -> Bool {
+  months_after = day.year * 12 + day.month - (quarter.year.starts_in * 12 + 3 + quarter.quarter * 3)
+  months_after <= 0 or (months_after == 1 and day.day <= 7)
 }
 
-// The quarter is from the invoice's to the receipt's.
-spec fn is_on_time_in(quarter: Quarter, row: PaidRow) -> Bool {
-  has_begun_by(quarter, row)
+// An advance goes by its receipt alone.
+spec fn is_ahead_of(quarter: Quarter, row: PaidRow, deducts_on: DeductsOn) -> Bool {
+  has_begun = is_by_end_of(row.received_on, quarter)
+    or (row.issued_on is some(day) and is_by_end_of(day, quarter))
+  not has_begun or (deducts_on == :payment and not is_by_week_after(row.received_on, quarter))
+}
+
+// The tax isn't ahead of the quarter, and wasn't received before it.
+spec fn is_on_time_in(quarter: Quarter, row: PaidRow, deducts_on: DeductsOn) -> Bool {
+  not is_ahead_of(quarter, row, deducts_on)
     and row.received_on.year * 12 + row.received_on.month
       > quarter.year.starts_in * 12 + quarter.quarter * 3
 }
@@ -342,7 +351,7 @@ spec fn allows(line: LineRow, row: PaidRow, deducts_on: DeductsOn) -> Bool {
     if line.dated is some(day) {
       reaches(day, row, deducts_on)
     } else {
-      has_begun_by(line.quarter, row)
+      not is_ahead_of(line.quarter, row, deducts_on)
     }
   } else if row.invoice is some(number) {
     line.invoices.has(number)
@@ -365,6 +374,6 @@ spec fn may_wait_for(line: LineRow, invoice: UnpaidRow, deducts_on: DeductsOn) -
   } else if line.dated is some(day) {
     deducts_on == :booking and 0 <= days_between(invoice.issued_on, day) <= 120
   } else {
-    is_by_end_of(invoice.issued_on, line.quarter)
+    deducts_on == :booking and is_by_end_of(invoice.issued_on, line.quarter)
   }
 }
