@@ -20,6 +20,7 @@ None.
 14. In every row of the years' totals, by receipt or by invoice, `withheld` is `documented` plus `unsupported`.
 15. No line with names waits for an invoice's tax while a payment of that invoice is unsupported.
 16. A line that names only invoices supports only those invoices' tax, and by invoice documents only their years.
+17. A plain line supports nothing that's ahead of it.
 
 ## Other rules
 - One deployment serves one supplier.
@@ -50,7 +51,7 @@ None.
 - A year, or a customer in it, is listed only if some tax counts there or a current statement of that year has a line.
 - Tax is documented whichever section the customer files it under, so statements are entered without sections.
 - An advance is on time only in its receipt's quarter.
-- A line with names first takes payments and named advances that were received in its quarter, if some add up to it exactly. Otherwise it takes other deductions that add up to it exactly, or else fills them in order: on time, not on time, tax to come, and advances that it reaches only through an invoice.
+- A line with names first takes payments and named advances that were received in its quarter, if some add up to it exactly. Otherwise it takes other deductions that add up to it exactly, or else fills them in order: those whose quarters, from the invoice's to the receipt's, include the line's; other payments and named advances; tax to come; and advances that it reaches only through an invoice.
 - Tax is *ahead* of a line if its invoice and receipt, where it has them, are from later quarters. An advance goes by its receipt alone. For a customer on `payment`, tax to come is ahead too, and so is a payment received more than 7 days after the line's quarter.
 - A line with names takes tax that's ahead only after all else that it may support, even if what's ahead fits exactly.
 - Any one invoice's tax is taken in turn, which outranks both an exact fit and that order: payments received in the line's quarter, earlier ones, later ones, and tax to come.
@@ -63,7 +64,7 @@ None.
 - In its turn, a dated line takes the nearest deduction whose unsupported tax equals it, or else the exact lump whose farthest deduction is nearest. Those of the quarter that found neither then fill deductions, nearest first. Ties go to the earlier date, and then to the oldest, with tax to come last.
 - Between lumps with the same farthest deduction, the next farthest decides.
 - Dated lines' choices are changed only to account for more, and never so that a deduction loses support. What's gained goes to withheld tax before tax to come. Among those, the gain that moves the fewest lines comes first, and then the deduction that's nearest to the line that gains it.
-- A plain line never supports a deduction whose invoice and receipt are both from later quarters.
+- A plain line never waits for tax that's ahead of it, so on `payment` it never waits. For rule 10, such tax isn't on time.
 - For rule 10, the line has to be all of that invoice's `tax_to_come`, and not just what other lines leave of it.
 - A plain line's lump may wait for unpaid invoices if its quarter's lines, between them, support all that's on time. If they wouldn't, each takes the first of these that fits: one unpaid invoice, a lump with all that's on time, and a lump with no unpaid invoice. Failing those, it's filled in order.
 - The search for a lump tries every choice among 13 deductions. Among more, it's only sure to find one or two, or all but one or two. A dated line's lump is then the nearest of those that are found. And if a line names several invoices and the lump that's found is out of turn, only each invoice's first turn with tax unsupported is searched again.

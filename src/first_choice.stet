@@ -77,17 +77,17 @@ fn Deduction.invoice(self) -> Str? {
   }
 }
 
-// An advance that's only reached through an invoice comes last, since it may have its own line.
-type Rank = on_time | not_on_time | unpaid | through_invoice
+// A payment's quarters run from its invoice's to its receipt's. An advance that's only reached
+// through an invoice comes last, since it may have its own line.
+type Rank = in_its_quarters | outside_its_quarters | unpaid | through_invoice
 
 fn Line.rank(self, deduction: Deduction) -> Rank {
   match deduction.source {
     :advance(reference, _) if not @advances.has(reference) => :through_invoice
     :unpaid(_) => :unpaid
-    :payment(_) | :advance(_, _) => if deduction.timing(@quarter) == :on_time {
-      :on_time
-    } else {
-      :not_on_time
+    :payment(_) | :advance(_, _) => {
+      is_between = deduction.last is some(last) and deduction.first <= @quarter <= last
+      if is_between { :in_its_quarters } else { :outside_its_quarters }
     }
   }
 }
@@ -116,7 +116,7 @@ fn Line.likeliest_first(
     if deduction.turn(@quarter) == :earlier
         and deduction.invoice() is some(invoice)
         and first_later.get(invoice) is some(later) {
-      (false, Int(Rank.on_time), later)
+      (false, Int(Rank.in_its_quarters), later)
     } else {
       (deduction.is_ahead_of(@quarter), Int(@rank(deduction)), at)
     }

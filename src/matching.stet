@@ -47,10 +47,10 @@ pub data Line {
 
 fn Line.has_names(self) -> Bool { not @invoices.is_empty() or not @advances.is_empty() }
 
-type Timing = on_time | unpaid | late | too_early
+type Timing = on_time | unpaid | late | ahead
 
 fn Deduction.timing(self, quarter: Int) -> Timing {
-  if quarter < @first { return :too_early }
+  if @is_ahead_of(quarter) { return :ahead }
   last = @last else return :unpaid
   if quarter <= last { :on_time } else { :late }
 }
@@ -62,6 +62,10 @@ spec fn is_nameless(line: Line) -> Bool { line.invoices.size + line.advances.siz
 spec fn is_dated(line: Line) -> Bool { is_nameless(line) and line.dated is not none }
 
 spec fn is_plain(line: Line) -> Bool { is_nameless(line) and line.dated is none }
+
+spec fn is_due(deduction: Deduction, quarter: Int) -> Bool {
+  deduction.due is some(due) and due <= quarter
+}
 
 spec fn is_in_reach(day: Int, deduction: Deduction) -> Bool {
   deduction.deducted is some(deducted)
@@ -98,7 +102,7 @@ pub spec fn may_support(line: Line, deduction: Deduction) -> Bool {
   if line.dated is some(day) {
     is_in_reach(day, deduction)
   } else {
-    deduction.first <= line.quarter
+    is_due(deduction, line.quarter)
   }
 }
 
@@ -120,7 +124,7 @@ spec fn has_exhausted_parts(tally: Tally, at: Int, line: Line, deductions: [Dedu
 }
 
 spec fn is_on_time(deduction: Deduction, quarter: Int) -> Bool {
-  deduction.last is some(last) and deduction.first <= quarter <= last
+  is_due(deduction, quarter) and deduction.last is some(last) and quarter <= last
 }
 
 spec fn is_quarter_supported(tally: Tally, quarter: Int, deductions: [Deduction]) -> Bool {
@@ -208,7 +212,7 @@ pub fn match_up(lines: [Line], deductions: [Deduction]) -> Tally {
   claim every at, deduction in deductions { for_deduction(result.matches, at) <= deduction.amount }
 
   // A line with names supports only what they allow, a dated line only what's within its reach, and
-  // a plain line nothing from a later quarter.
+  // a plain line nothing that's ahead of it.
   claim every each in result.matches {
     (may_support(lines[each.line], deductions[each.deduction])
         or is_named_in(lines[each.line], deductions[each.deduction], each.part))
@@ -315,12 +319,12 @@ fn match_quarter(edit tally: Tally, lines: [Int], quarter: Int, deductions: [Ded
   proved require tally.withheld == deductions.map(deduction => deduction.amount)
   claim tally.follows(old tally)
   claim every each in tally.added_since(old tally) {
-    lines.has(each.line) and deductions[each.deduction].first <= quarter and is_by_amount(each)
+    lines.has(each.line) and is_due(deductions[each.deduction], quarter) and is_by_amount(each)
   }
 
   claim every line in lines {
     tally.unmatched.get(line) == some(Rupees(0)) or every at, deduction in deductions {
-      quarter < deduction.first or tally.unsupported[at] == 0
+      not is_due(deduction, quarter) or tally.unsupported[at] == 0
     }
   }
 
