@@ -208,3 +208,25 @@ test "on payment, a plain line still reaches money that came within 7 days of it
     expect acme.supports(acme.report_march_in_a_lump(c_paid_on: "2026-04-07")) == ["R-C 10000"]
   })
 }
+
+// ## A dated line's own day
+
+test "a dated line takes its own day's receipt before an equal deduction of another day" {
+  with_customer(acme => {
+    acme.deduct_on("payment")
+    _ = acme.bill("A", "2026-02-05", 30_000)
+    _ = acme.bill("B", "2026-02-15", 70_000)
+    payments = `[{'invoice':'A','cash':32400},{'invoice':'B','cash':75600}]`
+    _ = added(
+      acme.post("/receipts", "\{'reference':'R','received_on':'2026-03-28','payments':{payments}}")
+    )
+    acme.bill_and_pay("C", "2026-04-01", "2026-04-04")
+
+    id = added(acme.file(4, `{'tax':10000,'dated':'2026-03-28'}`, year: "2025-26"))
+    expect acme.supports(id) == ["R 3000", "R 7000"]
+    expect acme.rows() == ["10000 10000 0 0 10000 0", "10000 0 0 10000 0 0"]
+
+    next_day = added(acme.revise(id, 4, `{'tax':10000,'dated':'2026-03-29'}`, year: "2025-26"))
+    expect acme.supports(next_day) == ["R-C 10000"]
+  })
+}
