@@ -529,6 +529,18 @@ test "dated lines account for as much as their reach allows, and for nothing els
   })
 }
 
+// Single deductions come first. Counting in binary then gives the lumps in the order of their
+// farthest deductions.
+fn choices_among(nearest: [Int]) -> List<List<Int>> {
+  nearest.map(position => List.filled(1, position)) + List.filled_by(
+    1 << nearest.size,
+    bits => List
+      .filled_by(nearest.size, i => i)
+      .filter(i => ((bits >> i) & 1) == 1)
+      .map(i => nearest[i]),
+  )
+}
+
 // A slow model of a quarter's dated lines, which tries every lump.
 fn take_turns(edit tally: Tally, lines: [Line], deductions: [Deduction], quarter: Int) {
   turns = List
@@ -547,14 +559,8 @@ fn take_turns(edit tally: Tally, lines: [Line], deductions: [Deduction], quarter
         .map(each => each.2)
         .filter(position => tally.unsupported[position] > 0)
 
-      // Counting in binary tries the lumps in the order of their farthest deductions.
-      choices = nearest.map(position => List.filled(1, position)) + List.filled_by(
-        1 << nearest.size,
-        bits => List
-          .filled_by(nearest.size, i => i)
-          .filter(i => ((bits >> i) & 1) == 1)
-          .map(i => nearest[i]),
-      )
+      own_day = nearest.filter(position => days_before(lines[at], deductions[position]) == 0)
+      choices = choices_among(own_day) + choices_among(nearest)
       fit = choices.first_where(
         choice => choice.sum(position => tally.unsupported[position]) == lines[at].tax
       )

@@ -281,3 +281,40 @@ test "a line with names that nothing moves waits for what's booked before it tak
     }
   })
 }
+
+// ## A dated line's own day
+
+fn Drawn.deducted_on(self, row: PaidRow) -> Date {
+  if @deducts_on == :payment {
+    row.received_on
+  } else {
+    min(row.issued_on else row.received_on, row.received_on)
+  }
+}
+
+// Each line reports some of one day's deductions, and has that day as its date.
+test "what's reported with the day on which it was deducted documents just that day" (seed: Int) {
+  var rng = random.new(seed)
+  with_drawn_books(seed, drawn => {
+    reported = drawn.paid.filter(_ => rng.below(3) > 0).sorted_by(row => drawn.deducted_on(row))
+    var books = Drawn { ..copy drawn, lines: [], unpaid: [] }
+    for statement_id, rows in reported.chunks_by(row => drawn.deducted_on(row)) {
+      day = drawn.deducted_on(rows[0])
+      books.lines.push(LineRow {
+        statement_id,
+        line: 1,
+        quarter: quarters.containing(day),
+        tax: rows.sum(row => row.withheld),
+        dated: day,
+        invoices: [],
+        advances: [],
+      })
+    }
+
+    supports = books.supports()
+    for line in books.lines {
+      own = books.paid.filter(row => line.dated == books.deducted_on(row))
+      expect own.sum(row => line.gives(supports, row)) == line.tax
+    }
+  })
+}
