@@ -67,12 +67,25 @@ fn dated_in_turn(among: [Int], lines: [Line]) -> List<Int> {
     .sorted_by(at => (lines[at].quarter, lines[at].day() else 0))
 }
 
-// Every line has its turn at an exact fit before any fills what's nearest.
-fn match_dated(edit tally: Tally, lines: [Int], reach: Reach) {
+// Every line has its turn at an exact fit, on its own day if it can, before any fills what's
+// nearest.
+fn match_dated(
+  edit tally: Tally,
+  turns: [Int],
+  lines: [Line],
+  deductions: [Deduction],
+  reach: Reach,
+) {
   claim has_reached(old tally, tally, reach)
 
-  for line in lines { support_nearest_fit(edit tally, line, reach.of(line)) }
-  for line in lines { support_in_order(edit tally, line, reach.of(line), :dated) }
+  for line in turns {
+    nearest = reach.of(line)
+    own_day = nearest.partition_point(at => deductions[at].deducted?.day == lines[line].dated)
+    support_nearest_fit(edit tally, line, nearest[..own_day])
+    if own_day < nearest.size { support_nearest_fit(edit tally, line, nearest) }
+  }
+
+  for line in turns { support_in_order(edit tally, line, reach.of(line), :dated) }
 }
 
 fn support_nearest_fit(edit tally: Tally, line: Int, candidates: [Int]) {

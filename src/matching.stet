@@ -308,7 +308,7 @@ fn match_nameless(edit tally: Tally, lines: [Line], deductions: [Deduction], rea
     }
 
     group = by_quarter[quarter]
-    match_dated(edit tally, dated_in_turn(group, lines), reach)
+    match_dated(edit tally, dated_in_turn(group, lines), lines, deductions, reach)
     match_quarter(edit tally, group.filter(at => lines[at].dated is none), quarter, deductions)
   }
 }

@@ -423,6 +423,12 @@ test "nearest is in days either way, and ties go to the earlier day and then to 
   expect unsupported(lines, [booked(100, 7), booked(100, 7), to_come(100, 7)]) == [left, 100, 100]
 }
 
+test "on its own day, a dated line prefers an equal deduction to a lump, even of tax to come" {
+  own_day: List<Deduction> = [booked(60, 9), to_come(40, 9)]
+  expect unsupported([dated(100, 9)], [booked(100, 8)] + own_day) == [100, 0, 0]
+  expect unsupported([dated(100, 9)], own_day + [to_come(100, 9)]) == [60, 40, 0]
+}
+
 test "a dated line prefers an equal deduction to a nearer lump, and a lump to what's nearest" {
   expect unsupported([dated(100, 9)], [booked(100, 1), booked(60, 8), booked(40, 9)]) == [0, 60, 40]
   expect unsupported([dated(100, 9)], [booked(60, 1), booked(40, 2), booked(90, 9)]) == [0, 0, 90]
