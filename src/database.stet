@@ -337,5 +337,9 @@ pub Migrations is db.Schema {
       "advance_use",
       "withheld >= (select coalesce(sum(amount), 0) from support where use_id = advance_use.id)",
     ),
+    db.step(
+      "rematch_first_choices",
+      "insert into to_rematch select distinct customer_id from statement_line on conflict do nothing",
+    ).ignorable(),
   ]
 }

@@ -948,6 +948,34 @@ test "a line that names invoices of two years documents the earlier year first" 
   })
 }
 
+// The books of `spread_advance`, without GST. A line of 7,000 for B supports that much of the
+// advance.
+const supported_as_a_whole: Sql = """
+  do $$ begin
+  insert into customer (name, tan) values ('Acme', 'MUMA12345B');
+  insert into invoice (customer_id, number, issued_on, total, tax, cash, withheld, open, tax_to_come)
+    values (1, 'A', '2026-03-20', 50000, 5000, 45000, 5000, 0, 0),
+      (1, 'B', '2026-04-20', 50000, 5000, 45000, 5000, 0, 0);
+  insert into invoice_line select 1, id, 1, 'Fees', '194J', 10, total, 0 from invoice;
+  insert into receipt (customer_id, reference, received_on, year, quarter)
+    values (1, 'ADV', '2026-03-10', '2025-26', 4);
+  insert into payment (customer_id, receipt_id, cash, withheld) values (1, 1, 90000, 10000);
+  insert into advance_use (customer_id, invoice_id, advance_id, cash, withheld)
+    select 1, id, 1, 45000, 5000 from invoice order by id;
+  insert into statement (customer_id, year, quarter) values (1, '2026-27', 1);
+  insert into statement_line values (1, 1, 1, 7000, array['B'], array[]::text[]);
+  insert into support (customer_id, statement_id, line, payment_id, amount, basis)
+    values (1, 1, 1, 1, 7000, 'named');
+  end $$
+  """
+
+test "a line that an earlier build let reach all of an advance keeps to its part from the start" {
+  test_db.run(main, database.Migrations.steps[..25], inserts: [supported_as_a_whole], () => {
+    acme = Customer { id: 1, accountant: hire("asha", "accountant").client }
+    expect acme.rows() == ["5000 0 0 5000 0 0", "5000 5000 0 0 7000 2000"]
+  })
+}
+
 // ## Lines whose names overlap
 
 // Lists what one of a statement's lines supports: each invoice, its amount and the basis.
