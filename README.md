@@ -64,24 +64,29 @@ These are below `/customers/:id`:
 
 In both views, `documented` and `unsupported` go with the tax, and `documented_in_other_years` is the part of `documented` that any other year's statements give. `reported` and `unmatched` stay with their statement's year. `deducts_on` has no say in which year tax counts in.
 
-An advance is matched as a whole, so if its tax counts in several years, which of them a line documents is an inference. A line goes first to the years of the invoices that it names, and the rest goes to the earliest year that has room.
+One advance's tax can count in several years. Support that reached it by an invoice's name counts in that invoice's year. Which year the rest documents is an inference, and it goes to the earliest that has room.
 
 ## Credit notes and tax
 A customer may take a credit note before it's issued, or ignore one. So if an invoice's cash is short by exactly the credit notes up to some date, plus the tax on what they leave, that tax is taken to have been withheld, whatever the payments' dates. Any notes that the customer didn't take leave `open` below zero. That fit is an inference, and `stated` overrules it: it isn't used where every payment states its tax, and it never lowers what's stated.
 
 ## How statements are matched
-A line that names invoices or advances supports only those, and advances that those invoices use, in any quarter (basis `named`). Such lines are shared out together, across all of the customer's current statements, so that they account for as much tax as their names allow. Tax that waits for a named invoice's payment counts as accounted for, and shows as unmatched until then. Where the lines really fall short, which of their deductions stays unsupported is an inference.
+A line that names invoices or advances supports only those, in any quarter (basis `named`). An invoice's name also reaches the tax that this invoice has from an advance, but not the rest of that advance. Such lines are shared out together, across all of the customer's current statements, so that they account for as much tax as their names allow. Tax that waits for a named invoice's payment counts as accounted for, and shows as unmatched until then. Where the lines really fall short, which of their deductions stays unsupported is an inference.
+
+Such a line first takes payments and named advances that were received in its quarter, if some add up to it exactly. Otherwise it takes each invoice's tax in turn, even if something else fits exactly: payments received in its quarter, earlier ones, later ones, and tax to come. Tax that's ahead of it comes after all else. Lines are then moved only where that lets them account for more.
+
+Tax is *ahead* of a line if its invoice and receipt, where it has them, are from later quarters. An advance goes by its receipt alone. For a customer on `payment`, tax to come is ahead too, and so is a payment received more than 7 days after the line's quarter.
 
 Names outrank a date, which is then only shown. The other lines take what those leave, quarter by quarter, and within a quarter dated lines go first.
 
-A *dated* line has a date and no names (basis `dated`). It reaches what was deducted on its day or in the 120 days before, and 7 days ahead too where `deducted_on` is a receipt's date. That's the receipt's date for an advance, and for a customer who deducts on `payment`. On `booking` it's the invoice's, unless the receipt came first, and the line may also wait for an unpaid invoice's tax, which shows as unmatched until it's paid. The line takes the nearest deduction that equals it, or else the nearest lump that adds up to it, or else fills the nearest deductions. Dated lines are then moved only where that lets them account for more.
+A *dated* line has a date and no names (basis `dated`). It reaches what was deducted on its day or in the 120 days before, and 7 days ahead too where `deducted_on` is a receipt's date. That's the receipt's date for an advance, and for a customer who deducts on `payment`. On `booking` it's the invoice's, unless the receipt came first, and the line may also wait for an unpaid invoice's tax, which shows as unmatched until it's paid. The line first takes an exact fit among its own day's deductions, a single one before a lump. Otherwise it takes the nearest deduction that equals it, or else the nearest lump that adds up to it, or else fills the nearest deductions. Dated lines are then moved only where that lets them account for more.
 
 A match by date is an inference, and has limits:
 - A customer who books late can leave the wrong one of two equal deductions unsupported.
+- A lump from other days still loses to one equal deduction. A line dated 29 March, for two deductions of the 28th, goes to an equal one of 4 April.
 - A report that's out of reach stays unmatched. It needs names, or no date.
 - A dated line with tax to spare can move a chain of others, and so cover an omission far beyond its own reach. With a monthly retainer, one stray line in December covered a gap in May.
 
-A *plain* line has neither names nor a date, and ignores `deducts_on`. It goes first to deductions that are on time in its quarter, which is any from the invoice's to the receipt's. Next it waits for tax that's still to come on unpaid invoices, and shows that as unmatched. Only then does it count as a late report of an earlier deduction. Deductions that add up to exactly the line are preferred (`exact`), even if some are late or still to come, and otherwise they're filled in order (`oldest_first`). Both are inferences, so name the invoices when you know them.
+A *plain* line has neither names nor a date, and never supports or waits for tax that's ahead of it. It goes first to deductions that are on time, which are those that aren't ahead of it and weren't received before its quarter. Next, on `booking`, it waits for tax that's still to come on unpaid invoices, and shows that as unmatched. Only then does it count as a late report of an earlier deduction. Deductions that add up to exactly the line are preferred (`exact`), even if some are late or still to come, and otherwise they're filled in order (`oldest_first`). Both are inferences, so name the invoices when you know them.
 
 A plain line doesn't wait while a deduction that's on time in its quarter is unsupported, unless it's exactly one unpaid invoice's tax to come. That has a limit: if a lump really has unpaid invoices in place of a paid one, the gap shows only once they're paid.
 
@@ -126,32 +131,33 @@ Proved of advances, given the amounts that are set against invoices and the tax 
 
 Proved of matching, given the lines and the deductions:
 - No line supports more than it reports, and no deduction is supported for more than was withheld.
-- A line with names supports only the invoices and advances that it names, and advances that those invoices use. That means the whole of such an advance, including the part that's on other invoices.
-- A dated line supports only what's within its reach. A plain line never supports a deduction whose invoice and receipt are both from later quarters.
+- A line with names supports only the invoices and advances that it names, and those invoices' parts of advances. Lines that reach a part by its invoice's name support it only once between them.
+- A dated line supports only what's within its reach. A plain line supports nothing that's ahead of it.
 - Lines with names account for as much tax as they can, counting tax that's still to come. If they can cover everything that they may support, none of it is unsupported.
 - Of what the other lines leave, dated lines account for as much tax as they can, counting tax that's still to come. Moving them to get there takes support from no deduction, and moves no other kind of line.
-- No deduction is left unsupported while a line that may support it has tax to spare, unless there's an unpaid invoice that the line may wait for. On `payment`, a dated line never waits.
+- No deduction is left unsupported while a line that may support it has tax to spare, unless there's an unpaid invoice that the line may wait for. On `payment`, only a line with names can wait.
 - A plain line has no tax unmatched while a deduction that's on time in its quarter is unsupported, unless it's exactly one unpaid invoice's tax to come. That such a line does wait is only tested.
 
-None of that says that a line goes to the deduction which the customer meant. Even a line for exactly one invoice's tax, which names that invoice, can leave its payment unsupported (see REVIEWS.md).
+None of that says that a line goes to the deduction which the customer meant.
 
-The rules on what a line may support, and on tax that's left to spare or unmatched, are proved all the way from the rows that are loaded to the supports that are to be saved. For the rest, turning rows into lines and deductions, and the answer back into rows, is only tested.
+The rules on what a line may support, and on tax that's left to spare or unmatched, are proved all the way from the rows that are loaded to the supports that are to be saved. For the rest, including that a part is supported only once, turning rows into lines and deductions, and the answer back into rows, is only tested.
 
 Proved of requests:
 - A change to a customer's documents, or to `deducts_on`, succeeds only if it ends by matching their books again. That's proved route by route, so a new route needs a claim of its own. That it first splits the advances and settles the right invoices is only tested.
 - Matching starts afresh from the lines that are loaded, so a deduction that none of them may support keeps no support. A revision is matched after the step that retires its predecessor, and `reopened` lists just the support that was lost. The SQL that retires the predecessor, loads only current lines, and reads and saves supports is only tested.
 - Only an accountant's request writes anything, and that covers new routes too. It leaves out migrations, the matching at the start, and requests that use the table of accounts. That only the admin can change accounts is only tested.
 
-Checked by the database at each commit: an invoice adds up and agrees with its documents, no advance, line or deduction is used beyond its amount, and a replaced statement supports nothing.
+Checked by the database at each commit: an invoice adds up and agrees with its documents, no advance, part of an advance, line or deduction is used beyond its amount, and a replaced statement supports nothing.
 
 Only tested:
-- Which of the allowed deductions a line goes to: lumps, on time before late, waiting before a late report, and the first choice of lines with names. So is that plain lines together support as much as they could.
-- Which deductions a dated line takes first, that it's moved only for a gain, and that withheld tax gains first. Drawn books are compared with a slow model that tries every lump.
+- Which of the allowed deductions a plain line goes to: lumps, on time before late, and waiting before a late report. So is that plain lines together support as much as they could.
+- The first choice of lines with names: their own quarter first, each invoice's tax in turn, and tax that's ahead last. So is that none waits for an invoice's tax while a payment of that invoice is unsupported. These are tried on drawn books.
+- Which deductions a dated line takes first, including its own day's, that it's moved only for a gain, and that withheld tax gains first. Drawn books are compared with a slow model that tries every lump.
 - That the `deducted_on` which is shown is the day that matching goes by, and that a date after the quarter is refused.
 - That an advance's excess tax is passed on through a chain of advances, and that corrected books are split as if they had been right from the start. Both are tried on drawn books.
 - That the order of entry doesn't matter. Drawn books, with ties in dates and amounts, are entered in two orders.
 - Loading, saving and the reports. A plain model with credit notes, stated tax, lines with names or dates, changes of `deducts_on` and two years is compared with the server after each generated action.
-- The years' totals in both views, including that `withheld` is `documented` plus `unsupported`. Drawn books, with advances spread over three years, are compared by invoice with a slow model, and have to come to the same sums as by receipt.
+- The years' totals in both views, including that `withheld` is `documented` plus `unsupported`, and that a line which names only invoices documents only their years. Drawn books, with advances spread over three years, are compared by invoice with a slow model, and have to come to the same sums as by receipt.
 - Signing in, and who may read what. A manager's replies are compared byte for byte with and without another manager's customer's books, except that gaps in ids are hidden first (see NOTES.md).
 - That saved books follow a new build's rules from its start, and that the service starts, and matches the other customers, when that fails for one.
 - Simultaneous requests, crashes, and the largest requests on the built program. slow/dated_year.sh, which the gate doesn't run, enters 8,000 invoices with a dated line for each.
