@@ -146,31 +146,18 @@ fn fullest_shares(
   prove every at in 0..deductions.size { surplus(network.edges, sink + 1 + at) == 0 }
   supported = connect_portions(edit network, portions, by_portion, sink, deductions.size)
   prove models(network.edges, lines, portions, deductions)
-  prove every edge in network.edges { edge.from <= source }
-  prove every node in 0..source { surplus(network.edges, node) == 0 }
   prove every at, tax in supported { surplus(network.edges, sink + 1 + at) == tax }
 
   // What's left over goes to tax that has been withheld before it waits for tax that's to come.
   connect_deductions(edit network, deductions, supported, sink, is_unpaid: false)
-  prove models(network.edges, lines, portions, deductions)
   _ = network.maximize(source, sink)
   prove models(network.edges, lines, portions, deductions)
-  prove every at, deduction in deductions {
-    if deduction.source is :unpaid(_) {
-      surplus(network.edges, sink + 1 + at) == supported[at]
-        and not joins(network.edges, sink + 1 + at, sink)
-    } else {
-      surplus(network.edges, sink + 1 + at) == 0 and joins(network.edges, sink + 1 + at, sink)
-    }
-  }
 
   connect_deductions(edit network, deductions, supported, sink, is_unpaid: true)
   prove models(network.edges, lines, portions, deductions)
   prove every at in 0..deductions.size { joins(network.edges, sink + 1 + at, sink) }
-  prove every at in 0..deductions.size { surplus(network.edges, sink + 1 + at) == 0 }
   distances = network.maximize(source, sink)
 
-  prove every at in 0..deductions.size { joins(network.edges, sink + 1 + at, sink) }
   proof cut_shows_fullest(network.edges, distances, lines, portions, deductions)
   shares_in(network.edges, portions, source)
 }
@@ -233,7 +220,6 @@ fn connect_portions(
 
   var supported = List.filled(deductions, Rupees(0))
   for at, Portion { deduction, amount, .. } in portions {
-    invariant supported.size == deductions
     invariant has_gathered(before, network.edges, portions[..at], brought, supported, sink)
 
     network.connect(Edge {

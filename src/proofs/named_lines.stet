@@ -490,9 +490,6 @@ proof fn finds_portion(share: Match, lines: [Line], portions: [Portion], deducti
   require 0 <= share.line < lines.size and 0 <= share.deduction < deductions.size
   require is_named_in(lines[share.line], deductions[share.deduction], share.part)
   claim is_portion_for(portion_of(share, portions), share, lines, portions)
-
-  if share.part is some(part) { prove has_portion(portions, share.deduction, part) }
-  prove has_portion(portions, share.deduction, share.part)
 }
 
 spec fn names_any_near(line: Line, portions: [Portion], distances: [Int]) -> Bool {
@@ -581,7 +578,6 @@ proof fn fullest_leaves_no_gap(tally: Tally, lines: [Line], deductions: [Deducti
 
   claim every at, line in lines { has_exhausted_parts(tally, at, line, deductions) }
 
-  prove only_named(tally.matches) == tally.matches
   prove every line in 0..lines.size {
     every deduction in 0..deductions.size {
       if is_named_in(lines[line], deductions[deduction], none) {
@@ -659,7 +655,6 @@ proof fn fullest_covers(shares: [Match], other: [Match], lines: [Line], deductio
   }
 
   no_deduction_loses(shares, other, deductions.size)
-  prove every at in 0..deductions.size { for_deduction(shares, at) == for_deduction(other, at) }
   prove every at, deduction in deductions {
     for_deduction(other, at) == deduction.amount or every part in 0..parts_of(deduction).size {
       for_part(shares, at, part) == for_part(other, at, part)
@@ -687,12 +682,7 @@ proof fn covering_is_most(
     or for_deduction(other, at) == deductions[at].amount
     or every part in 0..count { for_part(shares, at, part) == for_part(other, at, part) }
 
-  if for_deduction(other, at) != deductions[at].amount {
-    prove every part in 0..count { for_part(shares, at, part) <= for_part(other, at, part) }
-    no_part_loses(shares, other, at, count)
-    prove for_first_parts(shares, at, count) == for_deduction(shares, at)
-    prove for_first_parts(other, at, count) == for_deduction(other, at)
-  }
+  if for_deduction(other, at) != deductions[at].amount { no_part_loses(shares, other, at, count) }
 }
 
 spec fn for_first(shares: [Match], count: Int) -> Rupees {
