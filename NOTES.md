@@ -1,8 +1,5 @@
 # Notes
 
-## Open questions
-- A dated line first takes an exact fit among the deductions of its own day. On `booking`, does that include the tax to come on that day's invoices, which has no `deducted_on` yet? For now it does, so that paying those invoices doesn't move the line. Leaving it out would let an equal deduction of another day be documented until they're paid.
-
 ## Rules that must always hold
 1. Cash, withholding, credits and the open balance add up exactly to each invoice.
 2. An underpayment is never passed off as tax: a payment withholds no more than our rates allow, and no more than the customer kept back.
@@ -11,7 +8,7 @@
 5. A revised statement replaces its predecessor, reopening any deduction that it no longer supports.
 6. Only accountants change the books, and an account manager sees only their own customers.
 7. Lines with names together account for as much tax as their names allow. So if they can be shared out to cover every deduction that they name, counting tax that's still to come, none of those is unsupported.
-8. A line with names supports only what they allow.
+8. A line with names supports only what they allow. So one that names only invoices supports only those invoices' tax, and by invoice documents only their years.
 9. The answer doesn't depend on the order in which statements and receipts were entered.
 10. No plain line (one with neither names nor a date) has tax unmatched while a deduction that's on time in its quarter is unsupported, unless the line is exactly one unpaid invoice's tax to come.
 11. Where the credit note rule below fits, the invoice's withholding is exactly that tax, and its open balance is minus the notes that the customer didn't take.
@@ -19,8 +16,7 @@
 13. Of what other lines leave, dated lines together account for as much tax as their reach allows, counting tax to come.
 14. In every row of the years' totals, by receipt or by invoice, `withheld` is `documented` plus `unsupported`.
 15. No line with names waits for an invoice's tax while a payment of that invoice is unsupported.
-16. A line that names only invoices supports only those invoices' tax, and by invoice documents only their years.
-17. A plain line supports nothing that's ahead of it.
+16. A plain line supports nothing that's ahead of it.
 
 ## Other rules
 - One deployment serves one supplier.
@@ -61,7 +57,7 @@
 - A deduction's `deducted_on` is its receipt's date for a customer who deducts on `payment`, and for an advance. On `booking` it's the invoice's date, or the receipt's if that's earlier. Only dated lines go by it.
 - A dated line reaches what was deducted on its day or in the 120 days before. Where `deducted_on` is a receipt's date, it also reaches 7 days ahead, and on `booking` that includes an invoice that was paid on its own day. On `booking` it reaches tax to come by its invoice's date, and on `payment` it never waits.
 - Lines with names go first, and the others go quarter by quarter, with dated lines before plain ones. Dated lines take turns by date, and then by their place in the statement.
-- In its turn, a dated line first takes an exact fit among the deductions of its own day, a single one before a lump. Otherwise it takes the nearest deduction whose unsupported tax equals it, or else the exact lump whose farthest deduction is nearest. Those of the quarter that found no fit then fill deductions, nearest first. Ties go to the earlier date, and then to the oldest, with tax to come last.
+- In its turn, a dated line first takes an exact fit among the deductions of its own day, a single one before a lump. On `booking`, those include the tax to come on that day's invoices. Otherwise it takes the nearest deduction whose unsupported tax equals it, or else the exact lump whose farthest deduction is nearest. Those of the quarter that found no fit then fill deductions, nearest first. Ties go to the earlier date, and then to the oldest, with tax to come last.
 - Between lumps with the same farthest deduction, the next farthest decides.
 - Dated lines' choices are changed only to account for more, and never so that a deduction loses support. What's gained goes to withheld tax before tax to come. Among those, the gain that moves the fewest lines comes first, and then the deduction that's nearest to the line that gains it.
 - A plain line never waits for tax that's ahead of it, so on `payment` it never waits. For rule 10, such tax isn't on time.
