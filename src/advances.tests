@@ -1,14 +1,10 @@
 // Sets drawn advances against drawn invoices, with mistakes that are then corrected.
-import keys { FakeKeys }
 import random { Rng }
-import server/scenarios
-import ./main { Customer, add_customer, added, admin_token, open_office, with_server }
+import ./harness { Customer, add_customer, added, open_office }
+import ./main { with_server }
 import ./replies
 
-with scenarios
-
-with Keys, KeyChecks =
-  FakeKeys.with_keys([("DATABASE_URL", "".bytes), ("ADMIN_TOKEN", admin_token.bytes)])
+with harness
 
 // Each invoice is for 1,000 and 180 of GST, at 10%. Each advance is for 1,000, and withheld 100.
 // It has no GST, so a part that pays some can hold more tax than its invoice is due.

@@ -1,6 +1,5 @@
 // These tests run the real server beside an empty database, on a simulated network and clock.
 import json
-import keys { FakeKeys }
 import sim
 import sql
 import tasks
@@ -12,121 +11,15 @@ import server/scenarios {
 }
 import server/test_db
 import server/two_worlds
+import ./harness {
+  Customer, Person, add_customer, added, admin, amounts, dated, execute, hire, mixed_invoice,
+  naming, open_office, totals, with_customer,
+}
 import ./values { Rupees }
 
-with scenarios
-
-pub const admin_token: Str = "the admin's token for tests"
-
-// The test database accepts any client, so its password is empty.
-with Keys, KeyChecks =
-  FakeKeys.with_keys([("DATABASE_URL", "".bytes), ("ADMIN_TOKEN", admin_token.bytes)])
+with harness
 
 pub fn with_server(scene: fn()) { test_db.run(main, database.Migrations.steps, scene) }
-
-fn with_token(name: Str, token: Str) -> TestClient {
-  as_user(name).with_header("authorization", "Bearer {token}")
-}
-
-fn admin() -> TestClient { with_token("admin", admin_token) }
-
-data Person { id: Int, client: TestClient }
-
-fn hire(name: Str, role: Str) -> Person {
-  body = json.object().put("name", name).put("role", role).finish()
-  id = admin().post("/accounts", body).int_at("id")
-  token = admin().post("/accounts/{id}/token", "").text_at("token")
-  Person { id, client: with_token(name, token) }
-}
-
-// A customer, with the accountant who keeps its books.
-pub data Customer { id: Int, accountant: TestClient }
-
-pub fn add_customer(
-  accountant: TestClient,
-  tan: Str = "MUMA12345B",
-  manager_id: Int? = none,
-) -> Customer {
-  var body = json.object().put("name", "Acme {tan}").put("tan", tan)
-  if manager_id is some(id) { body = body.put("manager_id", id) }
-  Customer { id: accountant.post("/customers", body.finish()).int_at("id"), accountant }
-}
-
-// Adds an accountant, and the rates of 10% for 194J and 2% for 194C.
-pub fn open_office() -> TestClient {
-  asha = hire("asha", "accountant").client
-  _ = asha.post("/rates", `{"section":"194J","percent":10,"starts_on":"2020-04-01"}`)
-  _ = asha.post("/rates", `{"section":"194C","percent":2,"starts_on":"2020-04-01"}`)
-  asha
-}
-
-pub fn with_customer(scene: fn(Customer)) { with_server(() => scene(add_customer(open_office()))) }
-
-// These take a path below the customer's. A body has ' for ", so that it's easy to interpolate.
-pub fn Customer.get(self, path: Str) -> Reply { @accountant.get("/customers/{@id}{path}") }
-
-pub fn Customer.delete(self, path: Str) -> Reply { @accountant.delete("/customers/{@id}{path}") }
-
-pub fn Customer.post(self, path: Str, body: Str) -> Reply {
-  @accountant.post("/customers/{@id}{path}", body.replace("'", `"`))
-}
-
-// Returns the id of what a request has added.
-pub fn added(reply: Reply) -> Int {
-  expect reply.status() == 201
-  reply.int_at("id")
-}
-
-// Enters an invoice for a fee under 194J, with 18% GST, and returns its id.
-pub fn Customer.bill(self, number: Str, on: Str, fee: Int = 100_000) -> Int {
-  line = "\{'description':'Fees','section':'194J','amount':{fee},'gst':{Rupees.units(fee * 18)}}"
-  added(@post("/invoices", "\{'number':'{number}','issued_on':'{on}','lines':[{line}]}"))
-}
-
-fn Customer.try_to_pay(self, reference: Str, on: Str, invoice: Str, cash: Rupees) -> Reply {
-  payment = "\{'invoice':'{invoice}','cash':{cash}}"
-  @post("/receipts", "\{'reference':'{reference}','received_on':'{on}','payments':[{payment}]}")
-}
-
-pub fn Customer.pay(self, reference: Str, on: Str, invoice: Str, cash: Rupees) {
-  _ = added(@try_to_pay(reference, on, invoice, cash))
-}
-
-// Enters an advance for a fee under 194J, with no GST, from which 10% was withheld.
-pub fn Customer.pay_ahead(self, reference: Str, on: Str, fee: Int) -> Int {
-  advance = "\{'section':'194J','amount':{fee},'cash':{fee * 9 / 10}}"
-  added(@post("/receipts", "\{'reference':'{reference}','received_on':'{on}','advance':{advance}}"))
-}
-
-pub fn Customer.use_advance(self, reference: Str, invoice: Int, amount: Int) -> Reply {
-  @post("/invoices/{invoice}/advances", "\{'reference':'{reference}','amount':{amount}}")
-}
-
-pub fn Customer.file(self, quarter: Int, lines: Str, year: Str = "2026-27") -> Reply {
-  @post("/statements", "\{'year':'{year}','quarter':{quarter},'lines':[{lines}]}")
-}
-
-pub fn Customer.revise(
-  self,
-  replaces: Int,
-  quarter: Int,
-  lines: Str,
-  year: Str = "2026-27",
-) -> Reply {
-  @post(
-    "/statements",
-    "\{'year':'{year}','quarter':{quarter},'replaces':{replaces},'lines':[{lines}]}",
-  )
-}
-
-// Returns some of a reply's amounts in rupees, with spaces between them.
-fn amounts(reply: Reply, names: [Str], under: Str = "") -> Text {
-  names.map(name => Text(reply.json_at("{under}{name}").trim_suffix(".00"))).join(" ")
-}
-
-fn Customer.balance(self, invoice: Int) -> Text {
-  amounts(@get("/invoices/{invoice}"), ["cash", "withheld", "credits", "open"])
-}
 
 // ## Accounts
 
@@ -209,13 +102,6 @@ test "accountants keep the table of rates, with one rate for a section from each
 }
 
 // ## Invoices
-
-const mixed_invoice: Str = """
-  \{'number':'A','issued_on':'2026-05-01','lines':[
-    \{'description':'Fees','section':'194J','amount':100000,'gst':18000},
-    \{'description':'Delivery','section':'194C','amount':5000.50,'gst':900},
-    \{'description':'Stamp duty','amount':300}]}
-  """
 
 test "an invoice expects tax on each line at its own rate, and is entered once" {
   with_customer(acme => {
@@ -335,14 +221,6 @@ test "credit notes lower the balance and the tax to come, but never exceed their
     acme.pay("R1", "2026-05-10", "A", 49_000)
     expect acme.balance(id) == "49000 4100 70800 300.50"
   })
-}
-
-// Enters a credit note with 18% GST, and returns its id.
-fn Customer.credit(self, invoice: Int, number: Str, on: Str, amount: Int = 10_000) -> Int {
-  charge = "'line':1,'amount':{amount},'gst':{Rupees.units(amount * 18)}"
-  body = "\{'number':'{number}','issued_on':'{on}',{charge}}"
-  reply = @post("/invoices/{invoice}/credit-notes", body)
-  reply.int_at("credit_notes.{reply.int_at("credit_notes.size") - 1}.id")
 }
 
 test "a customer who takes a credit note before it's issued withheld only the tax on the rest" {
@@ -541,23 +419,6 @@ test "a customer has one statement for each quarter" {
   })
 }
 
-// Invoices A, B and C are paid in the first quarter, less tax of 1,000, 2,000 and 4,000.
-fn Customer.pay_three(self) {
-  for (number, fee) in [("A", 10_000), ("B", 20_000), ("C", 40_000)] {
-    _ = @bill(number, "2026-04-05", fee)
-    @pay("R-{number}", "2026-05-10", number, Rupees.units(fee * 108))
-  }
-}
-
-// Lists the receipts that a statement's first line supports.
-fn Customer.supported_by(self, statement: Int) -> List<Text> {
-  reply = @get("/statements/{statement}")
-  List.filled_by(
-    reply.int_at("lines.0.supports.size"),
-    at => reply.text_at("lines.0.supports.{at}.reference"),
-  )
-}
-
 test "a lumped line is matched to its invoices, whichever is entered first" {
   with_customer(acme => {
     is_paid_first = each(false, true)
@@ -608,15 +469,6 @@ test "tax that's reported before the invoice is paid waits for that payment" {
 }
 
 // ## Unsupported deductions
-
-// Each is its receipt, the amount that's unsupported, and its status.
-pub fn Customer.unsupported(self) -> List<Text> {
-  reply = @get("/deductions?only_unsupported=true")
-  List.filled_by(reply.int_at("items.size"), at => {
-    amount = amounts(reply, ["unsupported"], "items.{at}.")
-    "{reply.text_at("items.{at}.reference")} {amount} {reply.text_at("items.{at}.status")}"
-  })
-}
 
 test "a deduction is unsupported until a statement reports it, even a later quarter's" {
   with_customer(acme => {
@@ -699,13 +551,6 @@ test "whatever fails, a revision takes effect entirely or not at all" {
 
 // ## Years
 
-fn totals(reply: Reply, item: Int) -> Text {
-  names = [
-    "withheld", "documented", "documented_in_other_years", "unsupported", "reported", "unmatched",
-  ]
-  amounts(reply, names, "items.{item}.")
-}
-
 test "the controller sees what's documented for each year, and for each customer in it" {
   with_customer(acme => {
     chitra = hire("chitra", "controller").client
@@ -732,22 +577,6 @@ test "the controller sees what's documented for each year, and for each customer
 }
 
 // ## Years by invoice
-
-// The customer's row in a year.
-fn Customer.row(self, year: Str, query: Str = "by=invoice") -> Text {
-  reply = @accountant.get("/years/{year}?{query}")
-  for at in 0..reply.int_at("items.size") {
-    if reply.int_at("items.{at}.customer_id") == @id { return totals(reply, at) }
-  }
-
-  "no row"
-}
-
-pub fn Customer.rows(self, query: Str = "by=invoice") -> List<Text> {
-  [@row("2025-26", query), @row("2026-27", query)]
-}
-
-pub fn naming(invoice: Str, tax: Int) -> Text { "\{'tax':{tax},'invoices':['{invoice}']}" }
 
 // Returns the statement.
 fn Customer.pay_march_bill_in_april(self) -> Int {
@@ -886,14 +715,6 @@ test "the tax of an advance that's on no invoice stays in its receipt's year" {
   })
 }
 
-// An advance of March has 10,000 of tax, which A of March and B of April share equally.
-fn Customer.spread_advance(self) {
-  _ = @pay_ahead("ADV", "2026-03-10", 100_000)
-  for (number, on) in [("B", "2026-04-20"), ("A", "2026-03-20")] {
-    _ = added(@use_advance("ADV", @bill(number, on, 50_000), 50_000))
-  }
-}
-
 test "an advance's support fills its earliest year first, and earlier statements go first" {
   with_customer(acme => {
     acme.spread_advance()
@@ -977,18 +798,6 @@ test "a line that an earlier build let reach all of an advance keeps to its part
 }
 
 // ## Lines whose names overlap
-
-// Lists what one of a statement's lines supports: each invoice, its amount and the basis.
-fn Customer.shares(self, statement: Int, line: Int = 0) -> List<Text> {
-  reply = @get("/statements/{statement}")
-  List.filled_by(reply.int_at("lines.{line}.supports.size"), at => {
-    under = "lines.{line}.supports.{at}."
-    amount = amounts(reply, ["amount"], under)
-    "{reply.text_at("{under}invoice")} {amount} {reply.text_at("{under}basis")}"
-  })
-}
-
-fn Customer.year(self) -> Text { totals(@accountant.get("/years/2026-27"), 0) }
 
 fn Customer.bill_for_halves(self) {
   _ = @bill("A", "2026-04-05", 100_000)
@@ -1210,12 +1019,6 @@ const three_to_rematch: Sql = """
   end $$
   """
 
-fn execute(statement: sql.Statement) {
-  with db.Pool = db.new_pool(), db.Db = test_db.of_scene() {
-    db.transaction(tx => tx.execute(statement))
-  }
-}
-
 // Each trouble is the second customer's alone.
 type Trouble = refused_write | refused_commit | unreadable_year | oversized_amount
 
@@ -1280,10 +1083,6 @@ fn Customer.report_a_rupee_short(self) -> Int {
   @pay("R-A", "2026-05-05", "A", 54_000)
   @pay("R-B", "2026-05-20", "B", 75_600)
   added(@file(1, `{'tax':11999}`))
-}
-
-pub fn Customer.unmatched(self, statement: Int, line: Int = 0) -> Text {
-  amounts(@get("/statements/{statement}"), ["unmatched"], "lines.{line}.")
 }
 
 test "a line that's a rupee short leaves one rupee unreported, whatever is unpaid" {
@@ -1414,23 +1213,6 @@ test "an invoice that can't be settled at the start is settled by its customer's
 
 // ## When a customer deducts
 
-pub fn Customer.patch(self, body: Str) -> Reply {
-  @accountant.patch("/customers/{@id}", body.replace("'", `"`))
-}
-
-pub fn Customer.deduct_on(self, event: Str) {
-  expect @patch("\{'deducts_on':'{event}'}").text_at("deducts_on") == event
-}
-
-// Each is a deduction's receipt, and the day on which it was deducted.
-fn Customer.deducted_on(self) -> List<Text> {
-  reply = @get("/deductions")
-  List.filled_by(
-    reply.int_at("items.size"),
-    at => "{reply.text_at("items.{at}.reference")} {reply.text_at("items.{at}.deducted_on")}",
-  )
-}
-
 test "a customer deducts on booking unless it's set, on adding them or later" {
   with_customer(acme => {
     expect acme.get("").text_at("deducts_on") == "booking"
@@ -1470,8 +1252,6 @@ test "a customer that an earlier build saved deducts on booking" {
 
 // ## Dated lines
 
-fn dated(tax: Int, on: Str) -> Text { "\{'tax':{tax},'dated':'{on}'}" }
-
 test "a line may have a date, up to the end of its statement's quarter" {
   with_customer(acme => {
     (quarter, last_day, next_day) =
@@ -1490,12 +1270,6 @@ test "a line may have a date, up to the end of its statement's quarter" {
     expect statement.text_at("lines.1.dated") == "2019-01-01"
     expect not statement.json_at("lines.2").contains("dated")
   })
-}
-
-// Enters an invoice, and one receipt that pays it less the tax.
-pub fn Customer.bill_and_pay(self, number: Str, on: Str, paid_on: Str, fee: Int = 100_000) {
-  _ = @bill(number, on, fee)
-  @pay("R-{number}", paid_on, number, Rupees.units(fee * 108))
 }
 
 // Six months of a retainer are reported, but for May's. Returns the two statements.

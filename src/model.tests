@@ -1,18 +1,14 @@
 // Takes generated actions on the server and on a plain model of the books, which is written from
 // NOTES.md and uses none of the server's rules.
 import json
-import keys { FakeKeys }
 import time { Date }
 import server/scenarios { Reply }
-import ./main { Customer, added, admin_token, with_customer }
+import ./harness { Customer, added, with_customer }
 import ./replies { Deduction, Invoice, Paid, Totals }
 import ./values { Rupees }
 import ./years { Counted, FiledLine, totals_by_invoice }
 
-with scenarios
-
-with Keys, KeyChecks =
-  FakeKeys.with_keys([("DATABASE_URL", "".bytes), ("ADMIN_TOKEN", admin_token.bytes)])
+with harness
 
 // Invoices a and b are each for 1,000 and 180 of GST, at 10%. An advance of 900 and 100 of tax is
 // received in quarter 1, which is also a's.

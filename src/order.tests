@@ -1,16 +1,10 @@
 // Enters the same drawn books for two customers, in different orders, and compares the answers.
-import keys { FakeKeys }
 import random { Rng }
-import server/scenarios
-import ./main {
-  Customer, add_customer, added, admin_token, open_office, with_customer, with_server,
-}
+import ./harness { Customer, add_customer, added, open_office, with_customer }
+import ./main { with_server }
 import ./replies
 
-with scenarios
-
-with Keys, KeyChecks =
-  FakeKeys.with_keys([("DATABASE_URL", "".bytes), ("ADMIN_TOKEN", admin_token.bytes)])
+with harness
 
 // A request, which has to follow the ones that it `needs`. In its path or body, # stands for the id
 // of the first of those.

@@ -2,7 +2,7 @@
 // entry.
 import json { Json }
 import server/scenarios { Reply }
-import ./main { Customer }
+import ./harness { Customer }
 import ./values { Rupees }
 
 pub data Paid is Json { reference: Text, cash: Rupees, withheld: Rupees }

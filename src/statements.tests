@@ -1,13 +1,8 @@
 // Which deductions a customer's lines go to, as the API shows it.
-import keys { FakeKeys }
-import server/scenarios
-import ./main { Customer, added, admin_token, naming, with_customer }
+import ./harness { Customer, added, naming, with_customer }
 import ./replies
 
-with scenarios
-
-with Keys, KeyChecks =
-  FakeKeys.with_keys([("DATABASE_URL", "".bytes), ("ADMIN_TOKEN", admin_token.bytes)])
+with harness
 
 fn on_either_setting(scene: fn(Customer)) {
   with_customer(acme => {

@@ -1,15 +1,10 @@
 // A slow model of the totals by invoice, which is written from NOTES.md, and drawn books for it.
-import keys { FakeKeys }
 import random
-import server/scenarios
 import server/test_db
-import ./main { Customer, added, admin_token, with_customer }
+import ./harness { Customer, added, with_customer }
 import ./replies
 
-with scenarios
-
-with Keys, KeyChecks =
-  FakeKeys.with_keys([("DATABASE_URL", "".bytes), ("ADMIN_TOKEN", admin_token.bytes)])
+with harness
 
 // Some of a deduction's tax. The deduction goes by its receipt and the invoice that it paid, and
 // the tax is `on` that invoice, or on one that uses the advance.
