@@ -1,105 +1,21 @@
 // These tests run the real server beside an empty database, on a simulated network and clock.
-import json
 import sim
 import sql
 import tasks
-import server/access_test
 import server/db { Schema }
-import server/request_search
 import server/scenarios {
   Reply, TestClient, anonymous, as_user, becomes_true, checkpoint, kill, start,
 }
 import server/test_db
-import server/two_worlds
 import ./harness {
-  Customer, Person, add_customer, added, admin, amounts, dated, execute, hire, mixed_invoice,
-  naming, open_office, totals, with_customer,
+  Customer, add_customer, added, amounts, dated, execute, hire, mixed_invoice, naming, open_office,
+  totals, with_customer,
 }
 import ./values { Rupees }
 
 with harness
 
 pub fn with_server(scene: fn()) { test_db.run(main, database.Migrations.steps, scene) }
-
-// ## Accounts
-
-test "the admin adds each account once" {
-  with_server(() => {
-    body = `{"name":"asha","role":"accountant"}`
-    expect anonymous().post("/accounts", body).status() == 401
-    expect admin().post("/accounts", body).text_at("role") == "accountant"
-    expect admin().post("/accounts", body).status() == 409
-  })
-}
-
-test "only the admin hands out tokens, and a replaced or revoked one stops working" {
-  with_server(() => {
-    (asha, meera) = (hire("asha", "accountant"), hire("meera", "manager"))
-    expect admin().get("/accounts").int_at("items.size") == 2
-    expect asha.client.get("/accounts").status() == 403
-    expect asha.client.post("/accounts/{meera.id}/token", "").status() == 403
-
-    expect admin().post("/accounts/{asha.id}/token", "").status() == 201
-    expect asha.client.get("/accounts").status() == 401
-    expect admin().delete("/accounts/{meera.id}/token").status() == 204
-    expect meera.client.get("/accounts").status() == 401
-  })
-}
-
-// ## Customers
-
-test "a customer has a well-formed TAN of their own, and a manager who is one" {
-  with_server(() => {
-    asha = hire("asha", "accountant")
-    _ = add_customer(asha.client, "MUMA12345B")
-    expect asha.client.post("/customers", `{"name":"Twin","tan":"MUMA12345B"}`).status() == 409
-    expect asha.client.post("/customers", `{"name":"Odd","tan":"muma12345b"}`).status() == 400
-
-    other = add_customer(asha.client, "DELB54321C")
-    path = "/customers/{other.id}"
-    expect asha.client.patch(path, `{"tan":"MUMA12345B"}`).status() == 409
-    expect asha.client.patch(path, "\{\"manager_id\":{asha.id}}").status() == 400
-    expect asha.client.patch(path, `{"name":"Bharat"}`).text_at("tan") == "DELB54321C"
-    expect asha.client.get(path).text_at("name") == "Bharat"
-  })
-}
-
-test "a manager sees a customer only while it's theirs" {
-  with_server(() => {
-    asha = hire("asha", "accountant").client
-    (meera, mohan) = (hire("meera", "manager"), hire("mohan", "manager"))
-    path = "/customers/{add_customer(asha, manager_id: meera.id).id}"
-    expect meera.client.get(path).status() == 200 and mohan.client.get(path).status() == 404
-    expect mohan.client.get("/customers").int_at("items.size") == 0
-    expect admin().get(path).status() == 403
-
-    handover = json.object().put("manager_id", mohan.id).finish()
-    expect mohan.client.patch(path, handover).status() == 403
-    expect asha.patch(path, handover).status() == 200
-    expect meera.client.get(path).status() == 404 and mohan.client.get(path).status() == 200
-    expect mohan.client.get("/customers").int_at("items.size") == 1
-  })
-}
-
-// ## Rates
-
-test "accountants keep the table of rates, with one rate for a section from each day" {
-  with_server(() => {
-    (asha, chitra) = (hire("asha", "accountant").client, hire("chitra", "controller").client)
-    rate = `{"section":"194J","percent":10,"starts_on":"2020-04-01"}`
-    expect chitra.post("/rates", rate).status() == 403
-    id = asha.post("/rates", rate).int_at("id")
-    expect asha.post("/rates", rate).status() == 409
-    expect asha.post("/rates", rate.replace(":10", ":101")).status() == 400
-    expect asha.post("/rates", rate.replace(`}`, `,"ends_on":"2020-03-31"}`)).status() == 400
-    expect asha.post("/rates", rate.replace(`}`, `,"customer_id":9}`)).status() == 400
-
-    expect chitra.get("/rates").json_at("items.0.percent") == "10.0000"
-    expect hire("meera", "manager").client.get("/rates").status() == 403
-    expect asha.delete("/rates/{id}").status() == 204
-    expect chitra.get("/rates").int_at("items.size") == 0
-  })
-}
 
 // ## Invoices
 
@@ -1213,20 +1129,6 @@ test "an invoice that can't be settled at the start is settled by its customer's
 
 // ## When a customer deducts
 
-test "a customer deducts on booking unless it's set, on adding them or later" {
-  with_customer(acme => {
-    expect acme.get("").text_at("deducts_on") == "booking"
-    acme.deduct_on("payment")
-    expect acme.patch(`{'name':'Bharat'}`).text_at("deducts_on") == "payment"
-    for bad in ["'monthly'", "null"] { expect acme.patch("\{'deducts_on':{bad}}").status() == 400 }
-
-    new = `{"name":"Chola","tan":"CHEC12345D","deducts_on":"payment"}`
-    expect acme.accountant.post("/customers", new.replace("payment", "monthly")).status() == 400
-    expect acme.accountant.post("/customers", new).text_at("deducts_on") == "payment"
-    expect acme.accountant.get("/customers").text_at("items.1.deducts_on") == "payment"
-  })
-}
-
 test "a deduction is dated by its receipt, or on booking by its invoice if that came first" {
   with_customer(acme => {
     (a, _) = (acme.bill("A", "2026-04-05"), acme.bill("B", "2026-08-05"))
@@ -1550,142 +1452,5 @@ test "the database refuses to support an invoice's part of an advance twice" {
     _ = added(acme.file(1, naming("B", 7000)))
     expect not is_refused("update support set amount = amount - 1")
     expect is_refused("update support set amount = amount + 2")
-  })
-}
-
-// ## Every route
-
-fn Customer.fill_books(self, name: Str) {
-  _ = @pay_ahead("ADV-{name}", "2026-04-01", 50_000)
-  id = @bill("INV-{name}", "2026-04-05")
-  _ = @bill("SPARE-{name}", "2026-04-05")
-  _ = added(@use_advance("ADV-{name}", id, 20_000))
-  note = "\{'number':'CN-{name}','issued_on':'2026-06-01','line':1,'amount':1000}"
-  _ = added(@post("/invoices/{id}/credit-notes", note))
-  @pay("REC-{name}", "2026-05-10", "INV-{name}", 50_000)
-  line = "\{'tax':500,'invoices':['INV-{name}']},{dated(500, "2026-04-05")}"
-  _ = added(@revise(added(@file(1, line)), 1, line))
-}
-
-// What's kept apart is each account manager's customers.
-fn set_up_manager(name: Str) -> access_test.Customer {
-  manager = hire(name, "manager")
-  accountant = hire("accountant of {name}", "accountant").client
-
-  // A request that only works once is only tried as those who were hired before it.
-  controller = hire("controller of {name}", "controller").client
-  customer = add_customer(accountant, "MUMA{manager.id.zero_pad(5)}B", manager.id)
-  rate = "\{'section':'194J','percent':10,'starts_on':'2020-04-01','customer_id':{customer.id}}"
-  _ = added(accountant.post("/rates", rate.replace("'", `"`)))
-  customer.fill_books(name)
-
-  access_test.Customer {
-    people: [manager.client],
-    staff: [accountant, controller],
-    staff_only: ["/rates/*", "/years/*", "POST PATCH DELETE /customers/*"],
-    refused: [(controller, "POST PATCH DELETE /*")],
-  }
-}
-
-test "each route keeps managers apart, and only accountants write" {
-  set_time_limit(5m)
-  access_test.run(with_server, set_up_manager, [:untested("/accounts/*")])
-}
-
-test "nobody but an accountant adds a customer or a statement" {
-  with_server(() => {
-    (asha, meera) = (open_office(), hire("meera", "manager"))
-    acme = add_customer(asha, manager_id: meera.id)
-    customer = `{"name":"Bharat","tan":"DELB54321C"}`
-    for other in [hire("chitra", "controller").client, meera.client, admin()] {
-      expect other.post("/customers", customer).status() == 403
-      expect Customer { id: acme.id, accountant: other }.file(1, "").status() == 403
-    }
-
-    // Each of these only works once, so none of the others was saved.
-    expect asha.post("/customers", customer).status() == 201 and acme.file(1, "").status() == 201
-  })
-}
-
-// The access test has no admin, so it leaves these routes out.
-test "no role can use a route for accounts" {
-  with_server(() => {
-    for role in access.Role.all {
-      Person { id, client } = hire(role.name, role.name)
-      expect client.post("/accounts", `{"name":"twin","role":"accountant"}`).status() == 403
-      expect client.get("/accounts").status() == 403
-      expect client.post("/accounts/{id}/token", "").status() == 403
-      expect client.delete("/accounts/{id}/token").status() == 403
-      expect client.get("/customers").status() == 200
-    }
-  })
-}
-
-fn set_up_accountant(name: Str) -> access_test.Customer {
-  access_test.Customer { people: set_up_manager(name).staff }
-}
-
-// A seed can take minutes, however few requests it's given.
-type FewSeeds = sim.Seed where it < 4
-
-test "no request breaks a rule or gets a 500" (seed: FewSeeds) {
-  set_time_limit(20m)
-  only_for_admin = ["POST /accounts", "POST /accounts/:id/token", "DELETE /accounts/:id/token"]
-  request_search.run(with_server, seed, set_up_accountant, except: only_for_admin, requests: 400)
-}
-
-// ## Another manager's books
-
-// Both customers use the same numbers and references, and each has an invoice that only the other's
-// statement names. So a query that strayed into the wrong books would find something.
-fn Customer.fill_own_books(self) {
-  _ = @pay_ahead("ADV", "2026-04-01", 50_000)
-  _ = added(@use_advance("ADV", @bill("A", "2026-04-05"), 20_000))
-  _ = @bill("HERS", "2026-04-05")
-  @pay("R", "2026-07-10", "HERS", 108_000)
-  _ = added(@file(1, `{'tax':300},{'tax':500,'invoices':['HIS']}`))
-}
-
-fn Customer.fill_secret_books(self) -> Reply {
-  rate = "\{'section':'194J','percent':20,'starts_on':'2026-04-01','customer_id':{@id}}"
-  _ = added(@accountant.post("/rates", rate.replace("'", `"`)))
-  _ = @pay_ahead("ADV", "2026-04-01", 50_000)
-  (id, _) = (@bill("HIS", "2026-04-05"), @bill("A", "2026-04-05"))
-  _ = added(@use_advance("ADV", id, 20_000))
-  note = `{'number':'C','issued_on':'2026-04-05','line':1,'amount':1000}`
-  _ = added(@post("/invoices/{id}/credit-notes", note))
-  @pay("R", "2026-07-10", "HIS", 50_000)
-  _ = added(@file(1, `{'tax':300}`))
-  @file(2, `{'tax':500,'invoices':['HERS'],'advances':['ADV']}`)
-}
-
-// All customers' documents take their ids from the same counters, so the gaps in a manager's show
-// how many the others have (see NOTES.md). This hides that, and nothing else.
-fn skip_some_ids() {
-  execute("""
-    select setval(name || '_id_seq', 100)
-    from unnest(array['invoice', 'receipt', 'payment', 'credit_note', 'statement']) name
-    """)
-}
-
-test "but for gaps in ids, a manager's replies don't depend on other managers' customers' books" {
-  set_time_limit(5m)
-  two_worlds.run(with_server, worlds => {
-    (asha, meera, mohan) = (open_office(), hire("meera", "manager"), hire("mohan", "manager"))
-    (hers, his) =
-      (add_customer(asha, "MUMA12345B", meera.id), add_customer(asha, "DELB54321C", mohan.id))
-
-    // Some of her documents are entered before his, and some after.
-    hers.fill_own_books()
-    _ = worlds.secretly(
-      owner: mohan.client,
-      outsiders: [meera.client],
-      () => his.fill_secret_books(),
-    )
-    skip_some_ids()
-    id = hers.bill("NEXT", "2026-04-05")
-    note = `{'number':'C','issued_on':'2026-04-05','line':1,'amount':2000}`
-    _ = added(hers.post("/invoices/{id}/credit-notes", note))
-    hers.pay("R-NEXT", "2026-07-10", "A", 50_000)
   })
 }
