@@ -1,10 +1,143 @@
-// Sets drawn advances against drawn invoices, with mistakes that are then corrected.
 import random { Rng }
-import ./harness { Customer, add_customer, added, open_office }
+import tasks
+import ./harness { Customer, add_customer, added, amounts, open_office, with_customer }
 import ./main { with_server }
 import ./replies
 
 with harness
+
+test "tax is withheld from an advance by the same rules as from an invoice" {
+  with_customer(acme => {
+    id = acme.pay_ahead("ADV", "2026-04-10", 50_000)
+    expect amounts(acme.get("/receipts/{id}"), ["cash", "withheld"], "advance.") == "45000 5000"
+
+    short = `{'reference':'SHORT','received_on':'2026-04-10',`
+      + `'advance':{'section':'194C','amount':1000,'gst':180,'cash':1100}}`
+    expect acme.post("/receipts", short.replace("1100", "1181")).status() == 400
+    expect amounts(acme.post("/receipts", short), ["withheld"], "advance.") == "20"
+    expect acme.post("/receipts", `{'reference':'R','received_on':'2026-04-10'}`).status() == 400
+  })
+}
+
+test "an advance's tax isn't expected again, even if the final payment was entered first" {
+  with_customer(acme => {
+    _ = acme.pay_ahead("ADV", "2026-04-10", 50_000)
+    id = acme.bill("A", "2026-08-01")
+    is_paid_first = each(false, true)
+    if is_paid_first { acme.pay("R1", "2026-08-10", "A", 63_000) }
+    _ = added(acme.use_advance("ADV", id, 50_000))
+    if not is_paid_first { acme.pay("R1", "2026-08-10", "A", 63_000) }
+
+    expect acme.balance(id) == "108000 10000 0 0"
+    expect amounts(acme.get("/invoices/{id}"), ["advances.0.withheld", "payments.0.withheld"])
+      == "5000 5000"
+  })
+}
+
+test "an advance that's spread over two invoices covers the tax of both" {
+  with_customer(acme => {
+    _ = acme.pay_ahead("ADV", "2026-04-10", 100_000)
+    (first, second) = (acme.bill("A", "2026-08-01", 50_000), acme.bill("B", "2026-09-01", 50_000))
+    expect acme.use_advance("ADV", first, 59_001).text_at("code") == "overpaid"
+    expect amounts(acme.use_advance("ADV", first, 59_000), ["tax_to_come", "open"]) == "0 0"
+    expect acme.use_advance("ADV", first, 1).text_at("code") == "duplicate"
+    expect amounts(acme.get("/advances"), ["unused_cash", "unused_withheld"], "items.0.")
+      == "36000 5000"
+
+    expect acme.use_advance("ADV", second, 41_001).text_at("code") == "advance_used_up"
+    expect amounts(acme.use_advance("ADV", second, 41_000), ["tax_to_come", "open"]) == "0 18000"
+  })
+}
+
+test "an advance covers the tax of two invoices even if the smaller part is used first" {
+  with_customer(acme => {
+    _ = acme.pay_ahead("ADV", "2026-04-10", 100_000)
+    (first, second) = (acme.bill("A", "2026-08-01", 50_000), acme.bill("B", "2026-09-01", 50_000))
+    _ = added(acme.use_advance("ADV", second, 41_000))
+    _ = added(acme.use_advance("ADV", first, 59_000))
+    expect amounts(acme.get("/invoices/{second}"), ["tax_to_come"]) == "0"
+
+    acme.pay("R", "2026-09-10", "B", 9000)
+    expect acme.balance(first) == "54000 5000 0 0" and acme.balance(second) == "45000 5000 0 9000"
+  })
+}
+
+test "an advance's tax isn't expected again once a wrong rate has been corrected" {
+  with_customer(acme => {
+    _ = acme.pay_ahead("ADV", "2026-04-10", 100_000)
+    wrong =
+      acme.accountant.post("/rates", `{"section":"194J","percent":2,"starts_on":"2026-08-01"}`)
+    first = acme.bill("A", "2026-08-01", 50_000)
+    _ = added(acme.use_advance("ADV", first, 50_000))
+    expect acme.accountant.delete("/rates/{added(wrong)}").status() == 204
+    second = acme.bill("B", "2026-09-01", 50_000)
+    _ = added(acme.use_advance("ADV", second, 50_000))
+
+    expect amounts(acme.post("/invoices/{first}/refresh-rates", ""), ["tax_to_come"]) == "0"
+    for id in [first, second] { expect acme.balance(id) == "45000 5000 0 9000" }
+  })
+}
+
+// A has no tax, but is left with 500 of X's. B has all that it's due, so it takes that in place of
+// Y's, which goes to C.
+test "an advance's tax is passed on through an invoice that uses two advances" {
+  with_customer(acme => {
+    for reference in ["X", "Y"] { _ = acme.pay_ahead(reference, "2026-04-10", 10_000) }
+    lines = `[{'description':'Stamp duty','amount':5000}]`
+    a = added(acme.post("/invoices", "\{'number':'A','issued_on':'2026-08-01','lines':{lines}}"))
+    (b, c) = (acme.bill("B", "2026-08-01", 10_000), acme.bill("C", "2026-08-01", 10_000))
+    for (reference, id) in [("X", b), ("Y", b), ("Y", c), ("X", a)] {
+      _ = added(acme.use_advance(reference, id, 5000))
+    }
+
+    expect [a, b, c].map(id => acme.balance(id))
+      == ["5000 0 0 0", "9000 1000 0 1800", "4000 1000 0 6800"]
+  })
+}
+
+test "a credit note lowers an invoice's part of an advance's tax only if it was entered first" {
+  with_customer(acme => {
+    _ = acme.pay_ahead("ADV", "2026-04-10", 100_000)
+    (first, second) = (acme.bill("A", "2026-08-01", 50_000), acme.bill("B", "2026-09-01"))
+    note = `{'number':'C1','issued_on':'2026-10-01','line':1,'amount':10000}`
+    is_credited_first = each(false, true)
+    if is_credited_first { _ = added(acme.post("/invoices/{first}/credit-notes", note)) }
+    for id in [first, second] { _ = added(acme.use_advance("ADV", id, 45_000)) }
+    if not is_credited_first { _ = added(acme.post("/invoices/{first}/credit-notes", note)) }
+
+    expect [first, second].map(id => amounts(acme.get("/invoices/{id}"), ["withheld"])).join(" ")
+      == if is_credited_first { "4000 4909.09" } else { "4500 4500" }
+  })
+}
+
+test "two invoices can't use the same advance at once" {
+  with_customer(acme => {
+    _ = acme.pay_ahead("ADV", "2026-04-10", 50_000)
+    ids = ["A", "B"].map(number => acme.bill(number, "2026-08-01"))
+    statuses = tasks.map_index(2, i => acme.use_advance("ADV", ids[i], 50_000).status())
+    expect statuses.sorted() == [201, 409]
+  })
+}
+
+test "a corrected rate reaches an advance only when it's entered again" {
+  with_customer(acme => {
+    wrong =
+      acme.accountant.post("/rates", `{"section":"194J","percent":2,"starts_on":"2026-04-01"}`)
+    (receipt, id) = (acme.pay_ahead("ADV", "2026-04-01", 50_000), acme.bill("A", "2026-04-05"))
+    advance = acme.use_advance("ADV", id, 46_000).int_at("advances.0.id")
+    statement = added(acme.file(1, `{'tax':5000,'advances':['ADV']}`))
+    expect acme.accountant.delete("/rates/{added(wrong)}").status() == 204
+    expect amounts(acme.post("/invoices/{id}/refresh-rates", ""), ["tax_to_come"]) == "9000"
+
+    expect acme.delete("/invoices/{id}/advances/{advance}").status() == 204
+    expect acme.delete("/receipts/{receipt}").status() == 204
+    _ = acme.pay_ahead("ADV", "2026-04-01", 50_000)
+    expect amounts(acme.use_advance("ADV", id, 50_000), ["tax_to_come"]) == "5000"
+    expect acme.unmatched(statement) == "0"
+  })
+}
+
+// ## Drawn advances and invoices, with mistakes that are then corrected
 
 // Each invoice is for 1,000 and 180 of GST, at 10%. Each advance is for 1,000, and withheld 100.
 // It has no GST, so a part that pays some can hold more tax than its invoice is due.

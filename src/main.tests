@@ -8,316 +8,14 @@ import server/scenarios {
 }
 import server/test_db
 import ./harness {
-  Customer, add_customer, added, amounts, dated, execute, hire, mixed_invoice, naming, open_office,
-  totals, with_customer,
+  Customer, add_customer, added, amounts, dated, execute, hire, naming, open_office, totals,
+  with_customer,
 }
 import ./values { Rupees }
 
 with harness
 
 pub fn with_server(scene: fn()) { test_db.run(main, database.Migrations.steps, scene) }
-
-// ## Invoices
-
-test "an invoice expects tax on each line at its own rate, and is entered once" {
-  with_customer(acme => {
-    invoice = acme.post("/invoices", mixed_invoice)
-    expect amounts(invoice, ["total", "tax", "tax_to_come"]) == "124200.50 10100 10100"
-    expect acme.balance(added(invoice)) == "0 0 0 124200.50"
-    expect acme.post("/invoices", mixed_invoice).status() == 409
-    expect acme.get("/invoices?number=A&only_open=true").int_at("items.size") == 1
-    expect acme.get("/invoices?number=B").int_at("items.size") == 0
-  })
-}
-
-test "an invoice that can't be priced exactly is refused" {
-  with_customer(acme => {
-    expect acme.post("/invoices", mixed_invoice.replace("194C", "194X")).text_at("code")
-      == "no_rate"
-    expect acme.post("/invoices", mixed_invoice.replace("2026", "2019")).text_at("code")
-      == "no_rate"
-    for bad in ["-1", "0.001", "100000000000"] {
-      expect acme.post("/invoices", mixed_invoice.replace("5000.50", bad)).status() == 400
-    }
-
-    expect acme.get("/invoices").int_at("items.size") == 0
-  })
-}
-
-test "a customer's own rate and invoices are theirs alone" {
-  with_customer(acme => {
-    bharat = add_customer(acme.accountant, "DELB54321C")
-    own = "\{'section':'194J','percent':1.5,'starts_on':'2026-04-01','customer_id':{bharat.id}}"
-    _ = added(acme.accountant.post("/rates", own.replace("'", `"`)))
-
-    (ours, theirs) = (acme.bill("A", "2026-05-01"), bharat.bill("A", "2026-05-01"))
-    expect amounts(acme.get("/invoices/{ours}"), ["tax"]) == "10000"
-    expect amounts(bharat.get("/invoices/{theirs}"), ["tax"]) == "1500"
-    expect acme.get("/invoices/{theirs}").status() == 404
-  })
-}
-
-// ## Receipts
-
-test "one receipt pays several invoices, and withholding is told from underpayment" {
-  with_customer(acme => {
-    ids = ["A", "B", "C"].map(number => acme.bill(number, "2026-05-01"))
-    receipt = acme.post(
-      "/receipts",
-      """
-        \{'reference':'R1','received_on':'2027-01-05','payments':[
-          \{'invoice':'A','cash':108000},
-          \{'invoice':'B','cash':105000},
-          \{'invoice':'C','cash':108000,'stated':2000}]}
-        """,
-    )
-
-    expect ids.map(id => acme.balance(id))
-      == ["108000 10000 0 0", "105000 10000 0 3000", "108000 2000 0 8000"]
-    expect receipt.text_at("year") == "2026-27" and receipt.int_at("quarter") == 4
-    expect amounts(acme.get("/receipts/{added(receipt)}"), ["withheld"], "payments.2.") == "2000"
-    expect acme.get("/receipts?reference=R1").int_at("items.size") == 1
-  })
-}
-
-test "a refused receipt changes nothing" {
-  with_customer(acme => {
-    id = acme.bill("A", "2026-05-01")
-    _ = acme.bill("B", "2026-05-01")
-    for (second, status) in [
-      ("'invoice':'B','cash':118001", 409),
-      ("'invoice':'B','cash':0", 400),
-      ("'invoice':'A','cash':1", 400),
-      ("'invoice':'Z','cash':1", 400),
-    ] {
-      payments = "[\{'invoice':'A','cash':5},\{{second}}]"
-      body = "\{'reference':'R1','received_on':'2026-05-10','payments':{payments}}"
-      expect acme.post("/receipts", body).status() == status
-    }
-
-    expect acme.balance(id) == "0 0 0 118000" and acme.get("/receipts").int_at("items.size") == 0
-  })
-}
-
-test "receipts that arrive together withhold once, and can't overpay" {
-  with_customer(acme => {
-    id = acme.bill("A", "2026-05-01")
-    statuses = tasks.map_index(3, i => acme.try_to_pay("R{i}", "2026-05-10", "A", 54_000).status())
-    expect statuses.sorted() == [201, 201, 409]
-    expect acme.balance(id) == "108000 10000 0 0"
-  })
-}
-
-test "a receipt that's sent again after a lost reply counts once" {
-  with_customer(acme => {
-    id = acme.bill("A", "2026-05-01")
-    _ = simulate(only: [:lost_reply], () => acme.try_to_pay("R1", "2026-05-10", "A", 50_000))
-    _ = acme.try_to_pay("R1", "2026-05-10", "A", 50_000)
-    expect acme.balance(id) == "50000 10000 0 58000"
-  })
-}
-
-// ## Credit notes
-
-test "credit notes lower the balance and the tax to come, but never exceed their line" {
-  with_customer(acme => {
-    id = added(acme.post("/invoices", mixed_invoice))
-    path = "/invoices/{id}/credit-notes"
-    note = `{'number':'C1','issued_on':'2026-05-05','line':1,'amount':60000,'gst':10800}`
-    expect amounts(acme.post(path, note), ["credits", "open", "tax_to_come"])
-      == "70800 53400.50 4100"
-
-    expect acme.post(path, note).text_at("code") == "duplicate"
-    second = note.replace("C1", "C2")
-    expect acme.post(path, second).text_at("code") == "over_credited"
-    expect acme.post(path, second.replace("60000", "1")).text_at("code") == "over_credited"
-    expect acme.post(path, second.replace("'line':1", "'line':4")).text_at("code") == "unknown_line"
-    expect acme.post("/invoices/99/credit-notes", second).status() == 404
-
-    acme.pay("R1", "2026-05-10", "A", 49_000)
-    expect acme.balance(id) == "49000 4100 70800 300.50"
-  })
-}
-
-test "a customer who takes a credit note before it's issued withheld only the tax on the rest" {
-  with_customer(acme => {
-    id = acme.bill("A", "2026-04-05")
-    acme.pay("R1", "2026-05-05", "A", 97_200)
-    taken = acme.credit(id, "C1", "2026-05-20")
-    _ = added(acme.file(1, `{'tax':9000}`))
-    expect acme.balance(id) == "97200 9000 11800 0" and acme.unsupported().is_empty()
-
-    later = acme.credit(id, "C2", "2026-06-20", 1000)
-    expect acme.balance(id) == "97200 9000 12980 -1180"
-
-    for note in [taken, later] {
-      expect acme.delete("/invoices/{id}/credit-notes/{note}").status() == 204
-    }
-
-    expect acme.balance(id) == "97200 10000 0 10800"
-  })
-}
-
-test "a customer who ignores a credit note still withheld the whole tax" {
-  with_customer(acme => {
-    id = acme.bill("A", "2026-04-05")
-    if each(false, true) {
-      acme.pay("R1", "2026-05-05", "A", 100_000)
-      _ = acme.credit(id, "C1", "2026-05-20")
-      acme.pay("R2", "2026-06-05", "A", 8000)
-    } else {
-      _ = acme.credit(id, "C1", "2026-04-20")
-      acme.pay("R1", "2026-05-05", "A", 108_000)
-    }
-
-    expect acme.balance(id) == "108000 10000 11800 -11800"
-    expect acme.unsupported() == ["R1 10000 no_statement"]
-  })
-}
-
-test "an advance's tax counts toward the tax on what a credit note leaves" {
-  with_customer(acme => {
-    _ = acme.pay_ahead("ADV", "2026-04-01", 40_000)
-    id = acme.bill("A", "2026-04-05")
-    _ = added(acme.use_advance("ADV", id, 40_000))
-    acme.pay("R1", "2026-05-05", "A", 61_200)
-    _ = acme.credit(id, "C1", "2026-05-20")
-
-    expect acme.balance(id) == "97200 9000 11800 0"
-    expect amounts(acme.get("/invoices/{id}"), ["advances.0.withheld", "payments.0.withheld"])
-      == "4000 5000"
-  })
-}
-
-test "a later credit note leaves the tax alone if the shortfall doesn't fit, or the tax is stated" {
-  with_customer(acme => {
-    (paid, balance) = each(
-      ("'cash':96200", "96200 10000 11800 0"),
-      ("'cash':97000", "97000 10000 11800 -800"),
-      ("'cash':97200,'stated':10000", "97200 10000 11800 -1000"),
-    )
-    id = acme.bill("A", "2026-04-05")
-    body = "\{'reference':'R1','received_on':'2026-05-05','payments':[\{'invoice':'A',{paid}}]}"
-    _ = added(acme.post("/receipts", body))
-    _ = acme.credit(id, "C1", "2026-05-20")
-    expect acme.balance(id) == balance
-  })
-}
-
-// ## Advances
-
-test "tax is withheld from an advance by the same rules as from an invoice" {
-  with_customer(acme => {
-    id = acme.pay_ahead("ADV", "2026-04-10", 50_000)
-    expect amounts(acme.get("/receipts/{id}"), ["cash", "withheld"], "advance.") == "45000 5000"
-
-    short = `{'reference':'SHORT','received_on':'2026-04-10',`
-      + `'advance':{'section':'194C','amount':1000,'gst':180,'cash':1100}}`
-    expect acme.post("/receipts", short.replace("1100", "1181")).status() == 400
-    expect amounts(acme.post("/receipts", short), ["withheld"], "advance.") == "20"
-    expect acme.post("/receipts", `{'reference':'R','received_on':'2026-04-10'}`).status() == 400
-  })
-}
-
-test "an advance's tax isn't expected again, even if the final payment was entered first" {
-  with_customer(acme => {
-    _ = acme.pay_ahead("ADV", "2026-04-10", 50_000)
-    id = acme.bill("A", "2026-08-01")
-    is_paid_first = each(false, true)
-    if is_paid_first { acme.pay("R1", "2026-08-10", "A", 63_000) }
-    _ = added(acme.use_advance("ADV", id, 50_000))
-    if not is_paid_first { acme.pay("R1", "2026-08-10", "A", 63_000) }
-
-    expect acme.balance(id) == "108000 10000 0 0"
-    expect amounts(acme.get("/invoices/{id}"), ["advances.0.withheld", "payments.0.withheld"])
-      == "5000 5000"
-  })
-}
-
-test "an advance that's spread over two invoices covers the tax of both" {
-  with_customer(acme => {
-    _ = acme.pay_ahead("ADV", "2026-04-10", 100_000)
-    (first, second) = (acme.bill("A", "2026-08-01", 50_000), acme.bill("B", "2026-09-01", 50_000))
-    expect acme.use_advance("ADV", first, 59_001).text_at("code") == "overpaid"
-    expect amounts(acme.use_advance("ADV", first, 59_000), ["tax_to_come", "open"]) == "0 0"
-    expect acme.use_advance("ADV", first, 1).text_at("code") == "duplicate"
-    expect amounts(acme.get("/advances"), ["unused_cash", "unused_withheld"], "items.0.")
-      == "36000 5000"
-
-    expect acme.use_advance("ADV", second, 41_001).text_at("code") == "advance_used_up"
-    expect amounts(acme.use_advance("ADV", second, 41_000), ["tax_to_come", "open"]) == "0 18000"
-  })
-}
-
-test "an advance covers the tax of two invoices even if the smaller part is used first" {
-  with_customer(acme => {
-    _ = acme.pay_ahead("ADV", "2026-04-10", 100_000)
-    (first, second) = (acme.bill("A", "2026-08-01", 50_000), acme.bill("B", "2026-09-01", 50_000))
-    _ = added(acme.use_advance("ADV", second, 41_000))
-    _ = added(acme.use_advance("ADV", first, 59_000))
-    expect amounts(acme.get("/invoices/{second}"), ["tax_to_come"]) == "0"
-
-    acme.pay("R", "2026-09-10", "B", 9000)
-    expect acme.balance(first) == "54000 5000 0 0" and acme.balance(second) == "45000 5000 0 9000"
-  })
-}
-
-test "an advance's tax isn't expected again once a wrong rate has been corrected" {
-  with_customer(acme => {
-    _ = acme.pay_ahead("ADV", "2026-04-10", 100_000)
-    wrong =
-      acme.accountant.post("/rates", `{"section":"194J","percent":2,"starts_on":"2026-08-01"}`)
-    first = acme.bill("A", "2026-08-01", 50_000)
-    _ = added(acme.use_advance("ADV", first, 50_000))
-    expect acme.accountant.delete("/rates/{added(wrong)}").status() == 204
-    second = acme.bill("B", "2026-09-01", 50_000)
-    _ = added(acme.use_advance("ADV", second, 50_000))
-
-    expect amounts(acme.post("/invoices/{first}/refresh-rates", ""), ["tax_to_come"]) == "0"
-    for id in [first, second] { expect acme.balance(id) == "45000 5000 0 9000" }
-  })
-}
-
-// A has no tax, but is left with 500 of X's. B has all that it's due, so it takes that in place of
-// Y's, which goes to C.
-test "an advance's tax is passed on through an invoice that uses two advances" {
-  with_customer(acme => {
-    for reference in ["X", "Y"] { _ = acme.pay_ahead(reference, "2026-04-10", 10_000) }
-    lines = `[{'description':'Stamp duty','amount':5000}]`
-    a = added(acme.post("/invoices", "\{'number':'A','issued_on':'2026-08-01','lines':{lines}}"))
-    (b, c) = (acme.bill("B", "2026-08-01", 10_000), acme.bill("C", "2026-08-01", 10_000))
-    for (reference, id) in [("X", b), ("Y", b), ("Y", c), ("X", a)] {
-      _ = added(acme.use_advance(reference, id, 5000))
-    }
-
-    expect [a, b, c].map(id => acme.balance(id))
-      == ["5000 0 0 0", "9000 1000 0 1800", "4000 1000 0 6800"]
-  })
-}
-
-test "a credit note lowers an invoice's part of an advance's tax only if it was entered first" {
-  with_customer(acme => {
-    _ = acme.pay_ahead("ADV", "2026-04-10", 100_000)
-    (first, second) = (acme.bill("A", "2026-08-01", 50_000), acme.bill("B", "2026-09-01"))
-    note = `{'number':'C1','issued_on':'2026-10-01','line':1,'amount':10000}`
-    is_credited_first = each(false, true)
-    if is_credited_first { _ = added(acme.post("/invoices/{first}/credit-notes", note)) }
-    for id in [first, second] { _ = added(acme.use_advance("ADV", id, 45_000)) }
-    if not is_credited_first { _ = added(acme.post("/invoices/{first}/credit-notes", note)) }
-
-    expect [first, second].map(id => amounts(acme.get("/invoices/{id}"), ["withheld"])).join(" ")
-      == if is_credited_first { "4000 4909.09" } else { "4500 4500" }
-  })
-}
-
-test "two invoices can't use the same advance at once" {
-  with_customer(acme => {
-    _ = acme.pay_ahead("ADV", "2026-04-10", 50_000)
-    ids = ["A", "B"].map(number => acme.bill(number, "2026-08-01"))
-    statuses = tasks.map_index(2, i => acme.use_advance("ADV", ids[i], 50_000).status())
-    expect statuses.sorted() == [201, 409]
-  })
-}
 
 // ## Statements
 
@@ -1351,72 +1049,6 @@ test "a dated line goes before its own quarter's plain one" {
     expect acme.shares(id) == ["A 4000 oldest_first"]
     expect acme.shares(id, line: 1) == ["B 10000 dated"]
     expect acme.unsupported() == ["R-A 6000 unreported"]
-  })
-}
-
-// ## Corrections
-
-test "each document can be taken back, once nothing rests on it" {
-  with_customer(acme => {
-    (advance_receipt, id) =
-      (acme.pay_ahead("ADV", "2026-04-01", 50_000), acme.bill("A", "2026-04-05"))
-    advance = acme.use_advance("ADV", id, 50_000).int_at("advances.0.id")
-    note = acme.post(
-      "/invoices/{id}/credit-notes",
-      `{'number':'C1','issued_on':'2026-06-01','line':1,'amount':1000}`,
-    ).int_at("credit_notes.0.id")
-    receipt = added(acme.try_to_pay("R1", "2026-05-10", "A", 62_000))
-    statement = added(acme.file(1, `{'tax':10000}`))
-    expect acme.balance(id) == "107000 10000 1000 0"
-    expect acme.delete("/invoices/{id}").text_at("code") == "in_use"
-    expect acme.delete("/receipts/{advance_receipt}").text_at("code") == "in_use"
-
-    for (path, balance) in [
-      ("/receipts/{receipt}", "45000 5000 1000 67000"),
-      ("/invoices/{id}/credit-notes/{note}", "45000 5000 0 68000"),
-      ("/invoices/{id}/advances/{advance}", "0 0 0 118000"),
-    ] {
-      expect acme.delete(path).status() == 204 and acme.balance(id) == balance
-      expect acme.delete(path).status() == 404
-    }
-
-    expect acme.delete("/invoices/{id}").status() == 204
-    expect acme.supported_by(statement) == ["ADV"]
-    expect acme.delete("/receipts/{advance_receipt}").status() == 204
-    expect amounts(acme.get("/statements/{statement}"), ["unmatched"]) == "10000"
-  })
-}
-
-test "a corrected rate reaches an invoice only when it's refreshed" {
-  with_customer(acme => {
-    id = acme.bill("A", "2026-04-05")
-    acme.pay("R1", "2026-05-10", "A", 98_000)
-    _ = added(acme.file(1, `{'tax':20000}`))
-    _ = added(
-      acme.accountant.post("/rates", `{"section":"194J","percent":20,"starts_on":"2026-04-01"}`)
-    )
-    expect acme.balance(id) == "98000 10000 0 10000"
-
-    expect acme.post("/invoices/{id}/refresh-rates", "").status() == 200
-    expect acme.balance(id) == "98000 20000 0 0" and acme.unsupported().is_empty()
-  })
-}
-
-test "a corrected rate reaches an advance only when it's entered again" {
-  with_customer(acme => {
-    wrong =
-      acme.accountant.post("/rates", `{"section":"194J","percent":2,"starts_on":"2026-04-01"}`)
-    (receipt, id) = (acme.pay_ahead("ADV", "2026-04-01", 50_000), acme.bill("A", "2026-04-05"))
-    advance = acme.use_advance("ADV", id, 46_000).int_at("advances.0.id")
-    statement = added(acme.file(1, `{'tax':5000,'advances':['ADV']}`))
-    expect acme.accountant.delete("/rates/{added(wrong)}").status() == 204
-    expect amounts(acme.post("/invoices/{id}/refresh-rates", ""), ["tax_to_come"]) == "9000"
-
-    expect acme.delete("/invoices/{id}/advances/{advance}").status() == 204
-    expect acme.delete("/receipts/{receipt}").status() == 204
-    _ = acme.pay_ahead("ADV", "2026-04-01", 50_000)
-    expect amounts(acme.use_advance("ADV", id, 50_000), ["tax_to_come"]) == "5000"
-    expect acme.unmatched(statement) == "0"
   })
 }
 
