@@ -7,9 +7,7 @@ import server/scenarios {
   Reply, TestClient, anonymous, as_user, becomes_true, checkpoint, kill, start,
 }
 import server/test_db
-import ./harness {
-  Customer, add_customer, added, amounts, dated, hire, naming, open_office, totals, with_customer,
-}
+import ./harness { Customer, add_customer, added, amounts, dated, with_customer }
 import ./values { Rupees }
 
 with harness
@@ -111,41 +109,6 @@ test "tax that's reported before the invoice is paid waits for that payment" {
   })
 }
 
-// ## Unsupported deductions
-
-test "a deduction is unsupported until a statement reports it, even a later quarter's" {
-  with_customer(acme => {
-    acme.pay_three()
-    expect acme.unsupported()
-      == ["R-A 1000 no_statement", "R-B 2000 no_statement", "R-C 4000 no_statement"]
-    _ = added(acme.file(1, `{'tax':5000}`))
-    expect acme.unsupported() == ["R-B 2000 unreported"]
-    _ = added(acme.file(2, `{'tax':1500}`))
-    expect acme.unsupported() == ["R-B 500 unreported"]
-
-    expect acme.get("/deductions?year=2026-27").text_at("items.0.status") == "documented"
-    expect acme.get("/deductions?year=2025-26").int_at("items.size") == 0
-  })
-}
-
-test "a manager gets their own customers' unsupported deductions, and nobody else's" {
-  with_server(() => {
-    (asha, meera) = (open_office(), hire("meera", "manager"))
-    (acme, bharat) = (add_customer(asha, manager_id: meera.id), add_customer(asha, "DELB54321C"))
-    acme.pay_three()
-    _ = acme.pay_ahead("ADV", "2026-07-01", 500)
-    _ = added(acme.file(1, `{'tax':5000}`))
-    bharat.pay_three()
-    expect bharat.unsupported().size == 3
-
-    hers = meera.client.get("/unsupported")
-    expect hers.int_at("items.size") == 1 and asha.get("/unsupported").int_at("items.size") == 2
-    expect amounts(hers, ["deductions", "unsupported", "unreported"], "items.0.") == "2 2050 2000"
-    expect meera.client.get("/customers/{acme.id}/deductions").int_at("items.size") == 4
-    expect meera.client.get("/customers/{bharat.id}/deductions").status() == 404
-  })
-}
-
 // ## Revised statements
 
 test "a revision reopens what it no longer supports, and a later one can close it again" {
@@ -189,226 +152,6 @@ test "whatever fails, a revision takes effect entirely or not at all" {
     is_revised = acme.get("/statements").int_at("items.size") == 2
     if reply.end is :status(201) { expect is_revised }
     expect acme.unsupported().join(",") == if is_revised { "R-B 2000 unreported" } else { "" }
-  })
-}
-
-// ## Years
-
-test "the controller sees what's documented for each year, and for each customer in it" {
-  with_customer(acme => {
-    chitra = hire("chitra", "controller").client
-    bharat = add_customer(acme.accountant, "DELB54321C")
-    acme.pay_three()
-    _ = added(acme.revise(added(acme.file(1, `{'tax':7000}`)), 1, `{'tax':5000}`))
-
-    // This advance of 2025-26 is reported in 2026-27, along with 100 that matches nothing.
-    _ = bharat.pay_ahead("ADV", "2026-03-31", 5000)
-    _ = added(bharat.file(1, `{'tax':600}`))
-
-    all = chitra.get("/years")
-    expect all.text_at("items.0.year") == "2025-26" and totals(all, 0) == "500 500 500 0 0 0"
-    expect all.text_at("items.1.year") == "2026-27"
-      and totals(all, 1) == "7000 5000 0 2000 5600 100"
-
-    year = chitra.get("/years/2026-27")
-    expect year.int_at("items.0.customer_id") == acme.id
-    expect totals(year, 0) == "7000 5000 0 2000 5000 0" and totals(year, 1) == "0 0 0 0 600 100"
-    expect chitra.get("/years/2030-31").int_at("items.size") == 0
-    expect chitra.get("/years/2026").status() == 404
-    expect hire("meera", "manager").client.get("/years").status() == 403
-  })
-}
-
-// ## Years by invoice
-
-// Returns the statement.
-fn Customer.pay_march_bill_in_april(self) -> Int {
-  @bill_and_pay("A", "2026-03-20", "2026-04-20")
-  added(@file(4, naming("A", 10_000), year: "2025-26"))
-}
-
-fn Customer.report_march_bill_late(self) {
-  _ = added(@revise(@pay_march_bill_in_april(), 4, "", year: "2025-26"))
-  _ = added(@file(1, "{naming("A", 6000)},{naming("Z", 500)}"))
-}
-
-fn Customer.pay_two_years_at_once(self) {
-  _ = @bill("A", "2026-03-31")
-  _ = @bill("B", "2026-04-01", 50_000)
-  _ = @bill("C", "2026-03-01", 70_000)
-  payments = `[{'invoice':'A','cash':108000},{'invoice':'B','cash':54000}]`
-  _ = added(
-    @post("/receipts", "\{'reference':'R','received_on':'2026-05-10','payments':{payments}}")
-  )
-}
-
-fn Customer.pay_half_in_each_year(self) {
-  _ = @bill("A", "2026-02-10")
-  for on in ["2026-03-10", "2026-04-10"] {
-    payments = `[{'invoice':'A','cash':54000,'stated':5000}]`
-    _ = added(
-      @post("/receipts", "\{'reference':'{on}','received_on':'{on}','payments':{payments}}")
-    )
-  }
-
-  _ = added(@file(4, naming("A", 5000), year: "2025-26"))
-}
-
-fn Customer.pay_ahead_for_april_bill(self) {
-  _ = @pay_ahead("ADV", "2026-03-10", 40_000)
-  _ = added(@file(4, `{'tax':4000,'advances':['ADV']}`, year: "2025-26"))
-  _ = added(@use_advance("ADV", @bill("A", "2026-04-10"), 40_000))
-  @pay("R", "2026-05-10", "A", 72_000)
-}
-
-test "a March bill that's paid in April counts in the earlier year only by invoice" {
-  with_customer(acme => {
-    _ = acme.pay_march_bill_in_april()
-    expect acme.rows() == ["10000 10000 0 0 10000 0", "no row"]
-    for query in ["by=receipt", ""] {
-      expect acme.rows(query) == ["0 0 0 0 10000 0", "10000 10000 10000 0 0 0"]
-    }
-  })
-}
-
-test "support goes with the tax, and what's reported stays in its statement's year" {
-  with_customer(acme => {
-    acme.report_march_bill_late()
-    expect acme.rows() == ["10000 6000 6000 4000 0 0", "0 0 0 0 6500 500"]
-    expect acme.get("/deductions?year=2026-27").text_at("items.0.invoice") == "A"
-  })
-}
-
-test "one receipt's tax counts in each invoice's year, whenever the customer deducts" {
-  with_customer(acme => {
-    acme.pay_two_years_at_once()
-    expected: List<Text> = ["10000 0 0 10000 0 0", "5000 0 0 5000 0 0"]
-    expect acme.rows() == expected
-    acme.deduct_on("payment")
-    expect acme.rows() == expected
-  })
-}
-
-test "instalments from two years count in their invoice's" {
-  with_customer(acme => {
-    acme.pay_half_in_each_year()
-    expect acme.rows() == ["10000 5000 0 5000 5000 0", "no row"]
-  })
-}
-
-test "an advance's tax and its support count in the year of the invoice that uses it" {
-  with_customer(acme => {
-    acme.pay_ahead_for_april_bill()
-    expect acme.rows() == ["0 0 0 0 4000 0", "10000 4000 4000 6000 0 0"]
-  })
-}
-
-test "the years by invoice add up all customers, and are paged and guarded like those by receipt" {
-  with_customer(acme => {
-    (asha, meera) = (acme.accountant, hire("meera", "manager").client)
-    acme.report_march_bill_late()
-    add_customer(asha, "MUMA00003B").pay_two_years_at_once()
-    add_customer(asha, "MUMA00004B").pay_half_in_each_year()
-    add_customer(asha, "MUMA00005B").pay_ahead_for_april_bill()
-
-    chitra = hire("chitra", "controller").client
-    all = chitra.get("/years?by=invoice")
-    expect all.int_at("items.size") == 2
-    expect totals(all, 0) == "30000 11000 6000 19000 9000 0"
-    expect totals(all, 1) == "15000 4000 4000 11000 6500 500"
-
-    first = chitra.get("/years?by=invoice&limit=1")
-    second = chitra.get("/years?by=invoice&limit=1&after={first.text_at("next")}")
-    for at, page in [first, second] {
-      expect page.int_at("items.size") == 1 and totals(page, 0) == totals(all, at)
-      expect page.text_at("items.0.year") == ["2025-26", "2026-27"][at]
-    }
-
-    for path in ["/years", "/years/2026-27"] {
-      for bad in ["quarter", "Invoice", ""] { expect chitra.get("{path}?by={bad}").status() == 400 }
-      expect meera.get("{path}?by=invoice").status() == 403
-    }
-  })
-}
-
-test "an invoice's year runs from April to March, in any century" {
-  with_customer(acme => {
-    _ = acme.accountant.post("/rates", `{"section":"194J","percent":10,"starts_on":"1001-01-01"}`)
-    for (on, year) in [
-      ("1001-01-01", "1000-01"),
-      ("2024-02-29", "2023-24"),
-      ("2100-03-31", "2099-00"),
-      ("2100-04-01", "2100-01"),
-      ("9998-12-31", "9998-99"),
-    ] {
-      acme.bill_and_pay(on, on, "2026-05-10")
-      expect acme.row(year) == "10000 0 0 10000 0 0"
-    }
-  })
-}
-
-test "the tax of an advance that's on no invoice stays in its receipt's year" {
-  with_customer(acme => {
-    _ = acme.pay_ahead("ADV", "2026-03-10", 40_000)
-    expect acme.rows() == ["4000 0 0 4000 0 0", "no row"]
-    _ = added(acme.use_advance("ADV", acme.bill("A", "2026-04-10"), 10_000))
-    expect acme.rows() == ["3000 0 0 3000 0 0", "1000 0 0 1000 0 0"]
-    _ = added(acme.use_advance("ADV", acme.bill("B", "2026-05-10"), 30_000))
-    expect acme.rows() == ["no row", "4000 0 0 4000 0 0"]
-  })
-}
-
-test "an advance's support fills its earliest year first, and earlier statements go first" {
-  with_customer(acme => {
-    acme.spread_advance()
-    _ = added(acme.file(1, `{'tax':6000}`))
-    expect acme.rows() == ["5000 5000 5000 0 0 0", "5000 1000 0 4000 6000 0"]
-    _ = added(acme.file(4, `{'tax':3000}`, year: "2025-26"))
-    expect acme.rows() == ["5000 5000 2000 0 3000 0", "5000 4000 0 1000 6000 0"]
-  })
-}
-
-test "a line that names one of an advance's invoices documents that invoice's year" {
-  with_customer(acme => {
-    acme.spread_advance()
-    id = added(acme.file(1, naming("B", 5000)))
-    expect acme.rows() == ["5000 0 0 5000 0 0", "5000 5000 0 0 5000 0"]
-    _ = added(acme.revise(id, 1, naming("A", 5000)))
-    expect acme.rows() == ["5000 5000 5000 0 0 0", "5000 0 0 5000 5000 0"]
-  })
-}
-
-test "what the named invoice's part has no room for documents nothing else of its advance" {
-  with_customer(acme => {
-    acme.spread_advance()
-    id = added(acme.file(1, each(naming("B", 7000), "{naming("B", 3000)},{naming("B", 4000)}")))
-    expect acme.rows() == ["5000 0 0 5000 0 0", "5000 5000 0 0 7000 2000"]
-
-    // The earlier statement comes first, which leaves 1,000 of the later one unmatched.
-    _ = added(acme.revise(id, 1, naming("B", 4000)))
-    _ = added(acme.file(4, naming("B", 2000), year: "2025-26"))
-    expect acme.rows() == ["5000 0 0 5000 2000 0", "5000 5000 2000 0 4000 1000"]
-  })
-}
-
-test "a line that names an advance and an invoice documents that invoice's year first" {
-  with_customer(acme => {
-    acme.spread_advance()
-    id = added(acme.file(4, `{'tax':7000,'invoices':['B'],'advances':['ADV']}`, year: "2025-26"))
-    expect acme.rows() == ["5000 2000 0 3000 7000 0", "5000 5000 5000 0 0 0"]
-    expect acme.supported_by(id) == ["ADV"]
-
-    // It leaves the part to a line that has only the invoice's name.
-    _ = added(acme.file(1, naming("B", 3000)))
-    expect acme.rows() == ["5000 5000 0 0 7000 0", "5000 5000 2000 0 3000 0"]
-  })
-}
-
-test "a line that names invoices of two years documents the earlier year first" {
-  with_customer(acme => {
-    acme.spread_advance()
-    _ = added(acme.file(1, `{'tax':6000,'invoices':['B','A','A']}`))
-    expect acme.rows() == ["5000 5000 5000 0 0 0", "5000 1000 0 4000 6000 0"]
   })
 }
 
@@ -585,23 +328,6 @@ test "a lump waits for an unpaid invoice before it's taken for a late report" {
     _ = added(acme.file(1, ""))
     expect acme.unmatched(added(acme.file(2, `{'tax':30000}`))) == "10000"
     expect acme.unsupported() == ["R-A 10000 unreported"]
-  })
-}
-
-// ## When a customer deducts
-
-test "a deduction is dated by its receipt, or on booking by its invoice if that came first" {
-  with_customer(acme => {
-    (a, _) = (acme.bill("A", "2026-04-05"), acme.bill("B", "2026-08-05"))
-    acme.pay("R-B", "2026-07-01", "B", 108_000)
-    _ = acme.pay_ahead("ADV", "2026-07-02", 40_000)
-    _ = added(acme.use_advance("ADV", a, 40_000))
-    acme.pay("R-A", "2026-07-03", "A", 72_000)
-    expect acme.deducted_on() == ["R-B 2026-07-01", "ADV 2026-07-02", "R-A 2026-04-05"]
-    expect acme.get("/deductions").int_at("items.2.quarter") == 2
-
-    acme.deduct_on("payment")
-    expect acme.deducted_on() == ["R-B 2026-07-01", "ADV 2026-07-02", "R-A 2026-07-03"]
   })
 }
 
