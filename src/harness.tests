@@ -6,6 +6,7 @@ import server/db
 import server/scenarios { Reply, TestClient, as_user }
 import server/test_db
 import ./main { with_server }
+import ./replies
 import ./values { Rupees }
 
 // ## People and customers
@@ -194,6 +195,12 @@ pub fn Customer.shares(self, statement: Int, line: Int = 0) -> List<Text> {
     amount = amounts(reply, ["amount"], under)
     "{reply.text_at("{under}invoice")} {amount} {reply.text_at("{under}basis")}"
   })
+}
+
+// Lists the receipts that a statement's first line supports, each with its amount.
+pub fn Customer.supports(self, statement: Int) -> List<Text> {
+  replies.statement(self, statement).lines[0].supports
+    .map(each => "{each.reference} {each.amount.text().without_trailing_zeros()}")
 }
 
 pub fn Customer.unmatched(self, statement: Int, line: Int = 0) -> Text {
