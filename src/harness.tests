@@ -178,29 +178,9 @@ pub fn Customer.balance(self, invoice: Int) -> Text {
   amounts(@get("/invoices/{invoice}"), ["cash", "withheld", "credits", "open"])
 }
 
-// Lists the receipts that a statement's first line supports.
-pub fn Customer.supported_by(self, statement: Int) -> List<Text> {
-  reply = @get("/statements/{statement}")
-  List.filled_by(
-    reply.int_at("lines.0.supports.size"),
-    at => reply.text_at("lines.0.supports.{at}.reference"),
-  )
-}
-
-// Lists what one of a statement's lines supports: each invoice, its amount and the basis.
-pub fn Customer.shares(self, statement: Int, line: Int = 0) -> List<Text> {
-  reply = @get("/statements/{statement}")
-  List.filled_by(reply.int_at("lines.{line}.supports.size"), at => {
-    under = "lines.{line}.supports.{at}."
-    amount = amounts(reply, ["amount"], under)
-    "{reply.text_at("{under}invoice")} {amount} {reply.text_at("{under}basis")}"
-  })
-}
-
-// Lists the receipts that a statement's first line supports, each with its amount.
-pub fn Customer.supports(self, statement: Int) -> List<Text> {
-  replies.statement(self, statement).lines[0].supports
-    .map(each => "{each.reference} {each.amount.text().without_trailing_zeros()}")
+// What one of a statement's lines supports, as in "R1 for A: 5000 exact" or "ADV: 5000 named".
+pub fn Customer.supports(self, statement: Int, line: Int = 0) -> List<Text> {
+  replies.statement(self, statement).lines[line].supports.map(support => support.text())
 }
 
 pub fn Customer.unmatched(self, statement: Int, line: Int = 0) -> Text {
@@ -225,25 +205,11 @@ pub fn Customer.deducted_on(self) -> List<Text> {
   )
 }
 
-pub fn totals(reply: Reply, item: Int) -> Text {
-  names = [
-    "withheld", "documented", "documented_in_other_years", "unsupported", "reported", "unmatched",
-  ]
-  amounts(reply, names, "items.{item}.")
+// The customer's totals in a year.
+pub fn Customer.row(self, year: Str, by: Str? = "invoice") -> Text {
+  replies.totals(self, year, by)?.text() else "no row"
 }
 
-// The customer's row in a year.
-pub fn Customer.row(self, year: Str, query: Str = "by=invoice") -> Text {
-  reply = @accountant.get("/years/{year}?{query}")
-  for at in 0..reply.int_at("items.size") {
-    if reply.int_at("items.{at}.customer_id") == @id { return totals(reply, at) }
-  }
-
-  "no row"
+pub fn Customer.rows(self, by: Str? = "invoice") -> List<Text> {
+  [@row("2025-26", by), @row("2026-27", by)]
 }
-
-pub fn Customer.rows(self, query: Str = "by=invoice") -> List<Text> {
-  [@row("2025-26", query), @row("2026-27", query)]
-}
-
-pub fn Customer.year(self) -> Text { totals(@accountant.get("/years/2026-27"), 0) }

@@ -80,7 +80,7 @@ test "each document can be taken back, once nothing rests on it" {
     }
 
     expect acme.delete("/invoices/{id}").status() == 204
-    expect acme.supported_by(statement) == ["ADV"]
+    expect acme.supports(statement) == ["ADV: 5000 oldest_first"]
     expect acme.delete("/receipts/{advance_receipt}").status() == 204
     expect amounts(acme.get("/statements/{statement}"), ["unmatched"]) == "10000"
   })

@@ -551,7 +551,7 @@ fn Model.expect_same_books(self, acme: Customer) {
 
   expect replies.deductions(acme) == withheld.map(each => @deduction(each, lines))
   years = ["2026-27", "2027-28"].filter_map(year => totals(year, lines, withheld))
-  expect replies.decoded<List<Totals>>(acme.accountant.get("/years"), "items") == years
+  expect replies.totals_in(acme.accountant.get("/years")) == years
   expect replies.years(acme, "invoice") == @years_by_invoice(lines)
 }
 

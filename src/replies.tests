@@ -41,6 +41,19 @@ pub data Totals is Json {
   unmatched: Rupees,
 }
 
+fn in_short(amount: Rupees) -> Text { amount.text().without_trailing_zeros() }
+
+pub fn Support.text(self) -> Text {
+  paid = if @invoice is some(number) { "{@reference} for {number}" } else { @reference }
+  "{paid}: {in_short(@amount)} {@basis}"
+}
+
+pub fn Totals.text(self) -> Text {
+  [@withheld, @documented, @documented_in_other_years, @unsupported, @reported, @unmatched]
+    .map(amount => in_short(amount))
+    .join(" ")
+}
+
 pub fn decoded<T: Json + Owned>(reply: Reply, at: Str) -> T { json.decode<T>(reply.json_at(at)) }
 
 pub fn invoice(customer: Customer, id: Int) -> Invoice {
@@ -57,18 +70,19 @@ pub fn deductions(customer: Customer) -> List<Deduction> {
     .sorted_by(each => (each.reference[..], each.invoice else ""))
 }
 
+pub fn totals_in(page: Reply) -> List<Totals> { decoded<List<Totals>>(page, "items") }
+
 // These add up all customers.
 pub fn years(customer: Customer, by: Str) -> List<Totals> {
-  decoded<List<Totals>>(customer.accountant.get("/years?by={by}"), "items")
+  totals_in(customer.accountant.get("/years?by={by}"))
 }
 
 // Returns none if the year doesn't list the customer.
-pub fn totals(customer: Customer, year: Str, by: Str) -> Totals? {
-  reply = customer.accountant.get("/years/{year}?by={by}")
-  for at in 0..reply.int_at("items.size") {
-    if reply.int_at("items.{at}.customer_id") == customer.id {
-      return decoded<Totals>(reply, "items.{at}")
-    }
+pub fn totals(customer: Customer, year: Str, by: Str?) -> Totals? {
+  query = if by is some(view) { "?by={view}" } else { "" }
+  page = customer.accountant.get("/years/{year}{query}")
+  for at, row in totals_in(page) {
+    if page.int_at("items.{at}.customer_id") == customer.id { return row }
   }
 
   none

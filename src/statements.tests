@@ -51,7 +51,7 @@ test "a revision reopens what it no longer supports, and a later one can close i
     expect revised.int_at("revision") == 1 and revised.int_at("reopened.size") == 2
     expect amounts(revised, ["0.amount", "1.amount"], "reopened.") == "2000 500"
     expect acme.get("/statements/{original}").json_at("is_current") == "false"
-    expect acme.supported_by(original).is_empty()
+    expect acme.supports(original).is_empty()
 
     emptied = added(acme.revise(added(revised), 1, ""))
     expect acme.unsupported().size == 3

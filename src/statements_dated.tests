@@ -18,9 +18,10 @@ fn Customer.report_retainer(self, line: fn(Str) -> Text) -> (Int, Int) {
 
 fn Customer.expect_gap_in_may(self, first: Int, second: Int) {
   expect @unsupported() == ["R-M2 10000 unreported"] and @deducted_on()[1] == "R-M2 2026-05-25"
-  expect [0, 1].flat_map(line => @shares(first, line)) == ["M1 10000 dated", "M3 10000 dated"]
-  expect [0, 1, 2].flat_map(line => @shares(second, line))
-    == ["M4 10000 dated", "M5 10000 dated", "M6 10000 dated"]
+  expect [0, 1].flat_map(line => @supports(first, line))
+    == ["R-M1 for M1: 10000 dated", "R-M3 for M3: 10000 dated"]
+  expect [0, 1, 2].flat_map(line => @supports(second, line))
+    == ["R-M4 for M4: 10000 dated", "R-M5 for M5: 10000 dated", "R-M6 for M6: 10000 dated"]
 }
 
 test "dates show which month of a retainer was left out" {
@@ -69,18 +70,18 @@ test "a dated line reaches 120 days back, and names outrank its date" {
   with_customer(acme => {
     acme.bill_and_pay("A", "2026-04-02", "2026-05-02")
     var id = added(acme.file(2, dated(10_000, "2026-07-31")))
-    expect acme.shares(id) == ["A 10000 dated"]
+    expect acme.supports(id) == ["R-A for A: 10000 dated"]
 
     too_late = acme.revise(id, 2, dated(10_000, "2026-08-01"))
     expect amounts(too_late, ["unmatched", "reopened.0.amount"]) == "10000 10000"
     expect too_late.text_at("reopened.0.invoice") == "A"
 
     id = added(acme.revise(added(too_late), 2, dated(10_000, "2026-04-02")))
-    expect acme.shares(id) == ["A 10000 dated"]
+    expect acme.supports(id) == ["R-A for A: 10000 dated"]
     id = added(acme.revise(id, 2, dated(10_000, "2026-04-01")))
     expect acme.unmatched(id) == "10000"
     id = added(acme.revise(id, 2, `{'tax':10000,'dated':'2026-08-01','invoices':['A']}`))
-    expect acme.shares(id) == ["A 10000 named"]
+    expect acme.supports(id) == ["R-A for A: 10000 named"]
 
     expect acme.revise(id, 2, dated(10_000, "2026-10-01")).status() == 400
     statement = acme.get("/statements/{id}")
@@ -112,11 +113,12 @@ test "a dated line waits for tax to come only if its customer deducts on booking
     expect acme.unmatched(id) == "10000" and acme.unsupported() == ["R-A 10000 unreported"]
 
     acme.deduct_on("payment")
-    expect acme.shares(id) == ["A 10000 dated"]
+    expect acme.supports(id) == ["R-A for A: 10000 dated"]
 
     acme.deduct_on("booking")
     acme.pay("R-B", "2026-07-05", "B", 108_000)
-    expect acme.shares(id) == ["B 10000 dated"] and acme.unsupported() == ["R-A 10000 unreported"]
+    expect acme.supports(id) == ["R-B for B: 10000 dated"]
+      and acme.unsupported() == ["R-A 10000 unreported"]
   })
 }
 
@@ -134,11 +136,11 @@ test "a dated line takes its own day's receipt before an equal deduction of anot
     acme.bill_and_pay("C", "2026-04-01", "2026-04-04")
 
     id = added(acme.file(4, `{'tax':10000,'dated':'2026-03-28'}`, year: "2025-26"))
-    expect acme.supports(id) == ["R 3000", "R 7000"]
+    expect acme.supports(id) == ["R for A: 3000 dated", "R for B: 7000 dated"]
     expect acme.rows() == ["10000 10000 0 0 10000 0", "10000 0 0 10000 0 0"]
 
     next_day = added(acme.revise(id, 4, `{'tax':10000,'dated':'2026-03-29'}`, year: "2025-26"))
-    expect acme.supports(next_day) == ["R-C 10000"]
+    expect acme.supports(next_day) == ["R-C for C: 10000 dated"]
   })
 }
 
@@ -155,8 +157,8 @@ test "a dated line takes a lump that fits, or else fills the nearest deductions"
     }
 
     id = added(acme.file(1, "{dated(13_999, "2026-06-30")},{dated(5000, "2026-05-31")}"))
-    expect acme.shares(id) == ["D 6999 dated", "E 7000 dated"]
-    expect acme.shares(id, line: 1) == ["B 3000 dated", "C 2000 dated"]
+    expect acme.supports(id) == ["R-D for D: 6999 dated", "R-E for E: 7000 dated"]
+    expect acme.supports(id, line: 1) == ["R-B for B: 3000 dated", "R-C for C: 2000 dated"]
     expect acme.unsupported() == ["R-A 2000 unreported", "R-D 1 unreported"]
   })
 }
@@ -169,11 +171,11 @@ test "a dated line moves to make room for one that can't reach as far" {
     acme.bill_and_pay("B", "2026-07-01", "2026-07-20")
     july = dated(10_000, "2026-07-10")
     original = added(acme.file(2, july))
-    expect acme.shares(original) == ["B 10000 dated"]
+    expect acme.supports(original) == ["R-B for B: 10000 dated"]
 
     revised = acme.revise(original, 2, "{july},{dated(10_000, "2026-08-20")}")
-    expect acme.shares(added(revised)) == ["A 10000 dated"]
-    expect acme.shares(added(revised), line: 1) == ["B 10000 dated"]
+    expect acme.supports(added(revised)) == ["R-A for A: 10000 dated"]
+    expect acme.supports(added(revised), line: 1) == ["R-B for B: 10000 dated"]
     expect revised.int_at("reopened.size") == 0
   })
 }
@@ -194,10 +196,10 @@ test "an earlier quarter's plain line goes before a dated one" {
     acme.bill_and_pay("B", "2026-07-05", "2026-07-31", 100_000)
     acme.bill_and_pay("C", "2026-07-20", "2026-07-31", 200_000)
     second = added(acme.file(2, dated(30_000, "2026-07-31")))
-    expect acme.shares(second) == ["A 30000 dated"]
+    expect acme.supports(second) == ["R-A for A: 30000 dated"]
 
-    expect acme.shares(added(acme.file(1, `{'tax':30000}`))) == ["A 30000 exact"]
-    expect acme.shares(second) == ["B 10000 dated", "C 20000 dated"]
+    expect acme.supports(added(acme.file(1, `{'tax':30000}`))) == ["R-A for A: 30000 exact"]
+    expect acme.supports(second) == ["R-B for B: 10000 dated", "R-C for C: 20000 dated"]
   })
 }
 
@@ -206,8 +208,8 @@ test "a dated line goes before its own quarter's plain one" {
     acme.bill_and_pay("A", "2026-04-05", "2026-06-05")
     acme.bill_and_pay("B", "2026-05-05", "2026-06-05")
     id = added(acme.file(1, "\{'tax':4000},{dated(10_000, "2026-05-05")}"))
-    expect acme.shares(id) == ["A 4000 oldest_first"]
-    expect acme.shares(id, line: 1) == ["B 10000 dated"]
+    expect acme.supports(id) == ["R-A for A: 4000 oldest_first"]
+    expect acme.supports(id, line: 1) == ["R-B for B: 10000 dated"]
     expect acme.unsupported() == ["R-A 6000 unreported"]
   })
 }

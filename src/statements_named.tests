@@ -56,11 +56,11 @@ test "a line takes its own quarter's instalments, and not a later payment that e
     }
 
     id = added(acme.file(4, naming("A", 5000), year: "2025-26"))
-    expect acme.supports(id) == ["A 02-05 2500", "A 03-05 2500"]
+    expect acme.supports(id) == ["A 02-05 for A: 2500 named", "A 03-05 for A: 2500 named"]
     expect acme.unsupported() == ["A 04-20 5000 no_statement"]
 
     _ = added(acme.file(1, naming("A", 5000)))
-    expect acme.rows("by=receipt") == ["5000 5000 0 0 5000 0", "5000 5000 0 0 5000 0"]
+    expect acme.rows(by: "receipt") == ["5000 5000 0 0 5000 0", "5000 5000 0 0 5000 0"]
   })
 }
 
@@ -73,7 +73,7 @@ test "a line that names two invoices takes the instalments of its quarter" {
 
     acme.pay_part("A", "07-05", 2500)
     id = added(acme.file(1, `{'tax':5000,'invoices':['A','B']}`))
-    expect acme.supports(id) == ["A 05-05 2500", "B 05-05 2500"]
+    expect acme.supports(id) == ["A 05-05 for A: 2500 named", "B 05-05 for B: 2500 named"]
     expect acme.unsupported() == ["A 07-05 2500 no_statement"]
   })
 }
@@ -86,7 +86,7 @@ test "a line that names the final bill also supports its advance, from an earlie
     _ = added(acme.use_advance("ADV", acme.bill("A", "2026-08-01"), 50_000))
     acme.pay("R1", "2026-08-10", "A", 63_000)
     statement = acme.file(2, `{'tax':10500,'invoices':['A']}`)
-    expect acme.supported_by(added(statement)) == ["ADV", "R1"]
+    expect acme.supports(added(statement)) == ["ADV: 5000 named", "R1 for A: 5000 named"]
     expect amounts(statement, ["unmatched"]) == "500"
   })
 }
@@ -99,7 +99,7 @@ test "a line supports an advance through any of the invoices that use it" {
     }
 
     statement = acme.file(2, "\{'tax':5000,'invoices':['{each("A", "B")}']}")
-    expect acme.supported_by(added(statement)) == ["ADV"]
+    expect acme.supports(added(statement)) == ["ADV: 2500 named"]
   })
 }
 
@@ -116,7 +116,7 @@ test "a line for one invoice documents none of another that shares its advance" 
   with_customer(acme => {
     acme.share_advance()
     id = added(acme.file(1, naming("B", 10_000)))
-    expect acme.supports(id) == ["ADV 5000", "R-B 5000"]
+    expect acme.supports(id) == ["ADV: 5000 named", "R-B for B: 5000 named"]
     expect acme.rows() == ["10000 0 0 10000 0 0", "10000 10000 0 0 10000 0"]
 
     _ = added(acme.revise(id, 1, naming("B", 15_000)))
@@ -129,9 +129,9 @@ test "a line for one invoice documents none of another that shares its advance" 
 test "a line that names a shared advance, or has no names, sees all of it" {
   with_customer(acme => {
     acme.share_advance()
-    whole = each(`{'tax':10000,'advances':['ADV']}`, `{'tax':10000}`)
+    (whole, basis) = each((`{'tax':10000,'advances':['ADV']}`, "named"), (`{'tax':10000}`, "exact"))
     id = added(acme.file(4, whole, year: "2025-26"))
-    expect acme.supports(id) == ["ADV 10000"]
+    expect acme.supports(id) == ["ADV: 10000 {basis}"]
 
     _ = added(acme.revise(id, 4, `{'tax':5000,'advances':['ADV']}`, year: "2025-26"))
     expect acme.rows() == ["10000 5000 0 5000 5000 0", "10000 0 0 10000 0 0"]
@@ -163,10 +163,11 @@ test "a line that names a later invoice supports its advance, and not its paymen
 
     acme.pay("R", "2026-05-10", "A", 63_000)
     id = added(acme.revise(short, 4, naming("A", 5000), year: "2025-26"))
-    expect acme.supports(id) == ["ADV 5000"] and acme.unsupported() == ["R 5000 no_statement"]
+    expect acme.supports(id) == ["ADV: 5000 named"]
+      and acme.unsupported() == ["R 5000 no_statement"]
 
     _ = added(acme.file(1, naming("A", 5000)))
-    expect acme.rows("by=receipt") == ["5000 5000 0 0 5000 0", "5000 5000 0 0 5000 0"]
+    expect acme.rows(by: "receipt") == ["5000 5000 0 0 5000 0", "5000 5000 0 0 5000 0"]
   })
 }
 
@@ -175,7 +176,7 @@ test "a line in its invoice's quarter waits, and leaves the advance to a plain l
     acme.pay_half_ahead()
     plain = added(acme.file(4, `{'tax':5000}`, year: "2025-26"))
     named = added(acme.file(1, naming("A", 5000)))
-    expect acme.supports(plain) == ["ADV 5000"] and acme.unmatched(named) == "5000"
+    expect acme.supports(plain) == ["ADV: 5000 exact"] and acme.unmatched(named) == "5000"
   })
 }
 
@@ -187,7 +188,7 @@ test "a line waits for a named invoice that it fits only if its customer deducts
     expect acme.unsupported() == ["R-C 3000 unreported"] and acme.unmatched(id) == "7000"
 
     acme.deduct_on("payment")
-    expect acme.supports(id) == ["R-C 3000"] and acme.unmatched(id) == "4000"
+    expect acme.supports(id) == ["R-C for C: 3000 named"] and acme.unmatched(id) == "4000"
   })
 }
 
@@ -215,10 +216,10 @@ const a_with_b: Str = `{'tax':8000,'invoices':['A','B']}`
 const a_with_c: Str = `{'tax':9000,'invoices':['A','C']}`
 
 fn Customer.expect_halves_documented(self, first: Int, second: Int) {
-  expect @year() == "17000 17000 0 0 17000 0"
+  expect @row("2026-27", by: "receipt") == "17000 17000 0 0 17000 0"
   expect @accountant.get("/unsupported").int_at("items.size") == 0
-  expect @shares(first) == ["A 5000 named", "B 3000 named"]
-  expect @shares(second) == ["A 5000 named", "C 4000 named"]
+  expect @supports(first) == ["R-A1 for A: 5000 named", "R-B for B: 3000 named"]
+  expect @supports(second) == ["R-A1 for A: 5000 named", "R-C for C: 4000 named"]
   for id in [first, second] {
     expect amounts(@get("/statements/{id}"), ["unmatched"]) == "0"
   }
@@ -268,7 +269,7 @@ test "what overlapping lines have left over doesn't support an invoice that neit
     _ = added(acme.file(1, a_with_b))
     _ = added(acme.file(2, `{'tax':11000,'invoices':['A','C']}`))
     expect acme.unsupported() == ["R-D 2000 unreported"]
-    expect acme.year() == "19000 17000 0 2000 19000 2000"
+    expect acme.row("2026-27", by: "receipt") == "19000 17000 0 2000 19000 2000"
   })
 }
 
@@ -289,7 +290,7 @@ test "overlapping lines share an invoice that's under two sections" {
     }
 
     _ = added(acme.file(1, `{'tax':8000,'invoices':['A','B']},{'tax':6000,'invoices':['A','C']}`))
-    expect acme.year() == "14000 14000 0 0 14000 0"
+    expect acme.row("2026-27", by: "receipt") == "14000 14000 0 0 14000 0"
   })
 }
 
@@ -302,7 +303,7 @@ test "a line gives up an exact fit that overlapping lines need" {
 
     lines = ["B", "C", "C"].map(other => "\{'tax':1000,'invoices':['A','{other}']}")
     id = added(acme.file(1, lines.join(",")))
-    expect acme.year() == "3000 3000 0 0 3000 0"
-    expect acme.shares(id) == ["B 1000 named"]
+    expect acme.row("2026-27", by: "receipt") == "3000 3000 0 0 3000 0"
+    expect acme.supports(id) == ["R-B for B: 1000 named"]
   })
 }

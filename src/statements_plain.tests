@@ -10,7 +10,7 @@ test "a lumped line is matched to its invoices, whichever is entered first" {
     id = added(acme.file(1, `{'tax':5000}`))
     if not is_paid_first { acme.pay_three() }
 
-    expect acme.supported_by(id) == ["R-A", "R-C"]
+    expect acme.supports(id) == ["R-A for A: 1000 exact", "R-C for C: 4000 exact"]
     expect amounts(acme.get("/statements/{id}"), ["unmatched"]) == "0"
   })
 }
@@ -22,12 +22,12 @@ test "tax that's reported before the invoice is paid waits for that payment" {
     _ = acme.bill("OLD", "2026-04-05")
     acme.pay("R-OLD", "2026-05-10", "OLD", 108_000)
     id = added(acme.file(2, `{'tax':10000}`))
-    expect acme.supported_by(id) == ["R-OLD"]
+    expect acme.supports(id) == ["R-OLD for OLD: 10000 exact"]
 
     _ = acme.bill("NEW", "2026-09-25")
-    expect acme.supported_by(id).is_empty()
+    expect acme.supports(id).is_empty()
     acme.pay("R-NEW", "2026-10-20", "NEW", 108_000)
-    expect acme.supported_by(id) == ["R-NEW"]
+    expect acme.supports(id) == ["R-NEW for NEW: 10000 exact"]
   })
 }
 
@@ -47,7 +47,7 @@ test "a line that's a rupee short leaves one rupee unreported, whatever is unpai
   with_customer(acme => {
     id = acme.report_a_rupee_short()
     expect acme.unsupported() == ["R-B 1 unreported"]
-    expect acme.shares(id) == ["A 5000 oldest_first", "B 6999 oldest_first"]
+    expect acme.supports(id) == ["R-A for A: 5000 oldest_first", "R-B for B: 6999 oldest_first"]
     expect acme.unmatched(id) == "0"
   })
 }
@@ -55,11 +55,13 @@ test "a line that's a rupee short leaves one rupee unreported, whatever is unpai
 test "a line waits if it's exactly one invoice's tax to come, or leaves nothing unsupported" {
   with_customer(acme => {
     two = added(acme.revise(acme.report_a_rupee_short(), 1, `{'tax':5000},{'tax':4321}`))
-    expect acme.shares(two) == ["A 5000 exact"] and acme.unmatched(two, line: 1) == "4321"
+    expect acme.supports(two) == ["R-A for A: 5000 exact"]
+      and acme.unmatched(two, line: 1) == "4321"
     expect acme.unsupported() == ["R-B 7000 unreported"]
 
     one = added(acme.revise(two, 1, `{'tax':18999}`))
-    expect acme.shares(one) == ["A 5000 exact", "B 7000 exact"] and acme.unmatched(one) == "6999"
+    expect acme.supports(one) == ["R-A for A: 5000 exact", "R-B for B: 7000 exact"]
+      and acme.unmatched(one) == "6999"
     expect acme.unsupported().is_empty()
   })
 }
@@ -69,7 +71,8 @@ test "a lump that has unpaid invoices in place of a paid one shows the gap once 
     id = acme.report_a_rupee_short()
     acme.pay("R-C", "2026-07-10", "C", 46_666.80)
     acme.pay("R-D", "2026-07-20", "D", 28_922.40)
-    expect acme.shares(id) == ["A 5000 exact", "C 4321 exact", "D 2678 exact"]
+    expect acme.supports(id)
+      == ["R-A for A: 5000 exact", "R-C for C: 4321 exact", "R-D for D: 2678 exact"]
     expect acme.unsupported() == ["R-B 7000 unreported"]
   })
 }
@@ -103,21 +106,23 @@ fn Customer.report_march_in_a_lump(self, c_paid_on: Str) -> Int {
 test "on payment, a plain line neither moves to later money nor waits for an unpaid invoice" {
   with_customer(acme => {
     old_year = acme.report_march_in_a_lump(c_paid_on: "2026-04-08")
-    expect acme.supports(old_year) == ["R-A 3000", "R-B 7000"]
+    expect acme.supports(old_year) == ["R-A for A: 3000 exact", "R-B for B: 7000 exact"]
     expect acme.unsupported() == ["R-C 10000 no_statement"]
 
     _ = acme.bill("D", "2026-06-20")
     new_year = added(acme.file(1, `{'tax':10000}`))
-    expect acme.supports(new_year) == ["R-C 10000"] and acme.unsupported().is_empty()
+    expect acme.supports(new_year) == ["R-C for C: 10000 exact"] and acme.unsupported().is_empty()
     expect acme.unmatched(old_year) == "0" and acme.unmatched(new_year) == "0"
 
     acme.deduct_on("booking")
-    expect acme.supports(old_year) == ["R-C 10000"] and acme.unmatched(new_year) == "10000"
+    expect acme.supports(old_year) == ["R-C for C: 10000 exact"]
+      and acme.unmatched(new_year) == "10000"
   })
 }
 
 test "on payment, a plain line still reaches money that came within 7 days of its quarter" {
   with_customer(acme => {
-    expect acme.supports(acme.report_march_in_a_lump(c_paid_on: "2026-04-07")) == ["R-C 10000"]
+    expect acme.supports(acme.report_march_in_a_lump(c_paid_on: "2026-04-07"))
+      == ["R-C for C: 10000 exact"]
   })
 }

@@ -33,7 +33,8 @@ const matched_by_earlier_rules: Sql = """
 test "overlapping lines that an earlier build saved are shared out at the start" {
   with_books_saved_before(:rematch_named_lines, [matched_by_earlier_rules], () => {
     acme = Customer { id: 1, accountant: hire("asha", "accountant").client }
-    expect acme.year() == "3000 3000 0 0 3000 0" and acme.shares(1) == ["B 1000 named"]
+    expect acme.row("2026-27", by: "receipt") == "3000 3000 0 0 3000 0"
+      and acme.supports(1) == ["R for B: 1000 named"]
     expect test_db.rows("select * from to_rematch").is_empty()
   })
 }
@@ -192,7 +193,7 @@ test "tax that an earlier build invented or erased is put right at the start" {
   with_books_saved_before(:settle_credited_invoices, [settled_by_dates], () => {
     accountant = hire("asha", "accountant").client
     (acme, bharat) = (Customer { id: 1, accountant }, Customer { id: 2, accountant })
-    expect acme.balance(1) == "97200 9000 11800 0" and acme.shares(1) == ["A 9000 named"]
+    expect acme.balance(1) == "97200 9000 11800 0" and acme.supports(1) == ["R for A: 9000 named"]
     expect bharat.balance(2) == "108000 10000 11800 -11800"
     expect bharat.unsupported() == ["R 10000 no_statement"]
     expect test_db.rows("select * from to_settle").is_empty()

@@ -1,9 +1,12 @@
 import random
+import server/scenarios { Reply }
 import server/test_db
-import ./harness { Customer, add_customer, added, hire, naming, totals, with_customer }
+import ./harness { Customer, add_customer, added, hire, naming, with_customer }
 import ./replies
 
 with harness
+
+fn rows_in(page: Reply) -> List<Text> { replies.totals_in(page).map(row => row.text()) }
 
 // ## By receipt
 
@@ -19,13 +22,13 @@ test "the controller sees what's documented for each year, and for each customer
     _ = added(bharat.file(1, `{'tax':600}`))
 
     all = chitra.get("/years")
-    expect all.text_at("items.0.year") == "2025-26" and totals(all, 0) == "500 500 500 0 0 0"
+    expect all.text_at("items.0.year") == "2025-26" and rows_in(all)[0] == "500 500 500 0 0 0"
     expect all.text_at("items.1.year") == "2026-27"
-      and totals(all, 1) == "7000 5000 0 2000 5600 100"
+      and rows_in(all)[1] == "7000 5000 0 2000 5600 100"
 
     year = chitra.get("/years/2026-27")
     expect year.int_at("items.0.customer_id") == acme.id
-    expect totals(year, 0) == "7000 5000 0 2000 5000 0" and totals(year, 1) == "0 0 0 0 600 100"
+    expect rows_in(year)[0] == "7000 5000 0 2000 5000 0" and rows_in(year)[1] == "0 0 0 0 600 100"
     expect chitra.get("/years/2030-31").int_at("items.size") == 0
     expect chitra.get("/years/2026").status() == 404
     expect hire("meera", "manager").client.get("/years").status() == 403
@@ -78,8 +81,8 @@ test "a March bill that's paid in April counts in the earlier year only by invoi
   with_customer(acme => {
     _ = acme.pay_march_bill_in_april()
     expect acme.rows() == ["10000 10000 0 0 10000 0", "no row"]
-    for query in ["by=receipt", ""] {
-      expect acme.rows(query) == ["0 0 0 0 10000 0", "10000 10000 10000 0 0 0"]
+    for by in [some("receipt"[..]), none] {
+      expect acme.rows(by) == ["0 0 0 0 10000 0", "10000 10000 10000 0 0 0"]
     }
   })
 }
@@ -127,13 +130,13 @@ test "the years by invoice add up all customers, and are paged and guarded like 
     chitra = hire("chitra", "controller").client
     all = chitra.get("/years?by=invoice")
     expect all.int_at("items.size") == 2
-    expect totals(all, 0) == "30000 11000 6000 19000 9000 0"
-    expect totals(all, 1) == "15000 4000 4000 11000 6500 500"
+    expect rows_in(all)[0] == "30000 11000 6000 19000 9000 0"
+    expect rows_in(all)[1] == "15000 4000 4000 11000 6500 500"
 
     first = chitra.get("/years?by=invoice&limit=1")
     second = chitra.get("/years?by=invoice&limit=1&after={first.text_at("next")}")
     for at, page in [first, second] {
-      expect page.int_at("items.size") == 1 and totals(page, 0) == totals(all, at)
+      expect page.int_at("items.size") == 1 and rows_in(page)[0] == rows_in(all)[at]
       expect page.text_at("items.0.year") == ["2025-26", "2026-27"][at]
     }
 
@@ -209,7 +212,7 @@ test "a line that names an advance and an invoice documents that invoice's year 
     acme.spread_advance()
     id = added(acme.file(4, `{'tax':7000,'invoices':['B'],'advances':['ADV']}`, year: "2025-26"))
     expect acme.rows() == ["5000 2000 0 3000 7000 0", "5000 5000 5000 0 0 0"]
-    expect acme.supported_by(id) == ["ADV"]
+    expect acme.supports(id) == ["ADV: 7000 named"]
 
     // It leaves the part to a line that has only the invoice's name.
     _ = added(acme.file(1, naming("B", 3000)))
