@@ -3,6 +3,7 @@ import tasks
 import ./harness { Customer, add_customer, added, amounts, open_office, with_customer }
 import ./main { with_server }
 import ./replies
+import ./values { Rate }
 
 with harness
 
@@ -99,11 +100,10 @@ test "a credit note lowers an invoice's part of an advance's tax only if it was 
   with_customer(acme => {
     _ = acme.pay_ahead("ADV", "2026-04-10", 100_000)
     (first, second) = (acme.bill("A", "2026-08-01", 50_000), acme.bill("B", "2026-09-01"))
-    note = `{'number':'C1','issued_on':'2026-10-01','line':1,'amount':10000}`
     is_credited_first = each(false, true)
-    if is_credited_first { _ = added(acme.post("/invoices/{first}/credit-notes", note)) }
+    if is_credited_first { _ = acme.credit(first, "C1", "2026-10-01", has_gst: false) }
     for id in [first, second] { _ = added(acme.use_advance("ADV", id, 45_000)) }
-    if not is_credited_first { _ = added(acme.post("/invoices/{first}/credit-notes", note)) }
+    if not is_credited_first { _ = acme.credit(first, "C1", "2026-10-01", has_gst: false) }
 
     expect [first, second].map(id => amounts(acme.get("/invoices/{id}"), ["withheld"])).join(" ")
       == if is_credited_first { "4000 4909.09" } else { "4500 4500" }
@@ -174,9 +174,7 @@ fn draw_steps(edit rng: Rng) -> List<Step> {
 // Returns the invoices' ids. The first is billed at `percent`, and the table then says 10 again.
 fn open_books(customer: Customer, percent: Int) -> List<Int> {
   for reference in references { _ = customer.pay_ahead(reference, "2026-04-01", 1000) }
-  terms =
-    "'section':'194J','percent':{percent},'starts_on':'2026-04-01','customer_id':{customer.id}"
-  rate = added(customer.accountant.post("/rates", "\{{terms}}".replace("'", `"`)))
+  rate = customer.set_rate(Rate(percent), from: "2026-04-01")
   first = customer.bill(numbers[0], "2026-05-01", 1000)
   expect customer.accountant.delete("/rates/{rate}").status() == 204
   [first] + numbers[1..].map(number => customer.bill(number, "2026-05-01", 1000))
@@ -186,17 +184,20 @@ fn open_books(customer: Customer, percent: Int) -> List<Int> {
 fn enter(customer: Customer, ids: [Int], steps: [Step]) -> List<Text> {
   var mistakes = List<Text>()
   for at, Step { invoice, action, is_mistake } in steps {
-    (kind, body) = match action {
-      :use(reference, amount) => ("advances", "\{'reference':'{reference}','amount':{amount}}")
-      :credit(amount) =>
-        ("credit-notes", "\{'number':'C{at}','issued_on':'2026-05-01','line':1,'amount':{amount}}")
+    id = ids[invoice]
+    path = match action {
+      :use(reference, amount) => {
+        reply = customer.use_advance(reference, id, amount)
+        expect reply.status() == 201
+        "advances/{reply.int_at("advances.{reply.int_at("advances.size") - 1}.id")}"
+      }
+      :credit(amount) => {
+        note = customer.credit(id, "C{at}", "2026-05-01", amount, has_gst: false)
+        "credit-notes/{note}"
+      }
     }
 
-    path = "/invoices/{ids[invoice]}/{kind}"
-    (reply, list) = (customer.post(path, body), kind.replace("-", "_"))
-    expect reply.status() == 201
-    id = reply.int_at("{list}.{reply.int_at("{list}.size") - 1}.id")
-    if is_mistake { mistakes.push("{path}/{id}") }
+    if is_mistake { mistakes.push("/invoices/{id}/{path}") }
   }
 
   mistakes

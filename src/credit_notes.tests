@@ -1,3 +1,4 @@
+import ./bodies { credit_note, payment }
 import ./harness { added, amounts, mixed_invoice, with_customer }
 
 with harness
@@ -6,15 +7,17 @@ test "credit notes lower the balance and the tax to come, but never exceed their
   with_customer(acme => {
     id = added(acme.post("/invoices", mixed_invoice))
     path = "/invoices/{id}/credit-notes"
-    note = `{'number':'C1','issued_on':'2026-05-05','line':1,'amount':60000,'gst':10800}`
+    note = credit_note("C1", "2026-05-05", 60_000, gst: 10_800)
     expect amounts(acme.post(path, note), ["credits", "open", "tax_to_come"])
       == "70800 53400.50 4100"
 
     expect acme.post(path, note).text_at("code") == "duplicate"
-    second = note.replace("C1", "C2")
+    second = credit_note("C2", "2026-05-05", 60_000, gst: 10_800)
     expect acme.post(path, second).text_at("code") == "over_credited"
-    expect acme.post(path, second.replace("60000", "1")).text_at("code") == "over_credited"
-    expect acme.post(path, second.replace("'line':1", "'line':4")).text_at("code") == "unknown_line"
+    too_much_gst = credit_note("C2", "2026-05-05", 1, gst: 10_800)
+    expect acme.post(path, too_much_gst).text_at("code") == "over_credited"
+    no_such_line = credit_note("C2", "2026-05-05", 60_000, gst: 10_800, line: 4)
+    expect acme.post(path, no_such_line).text_at("code") == "unknown_line"
     expect acme.post("/invoices/99/credit-notes", second).status() == 404
 
     acme.pay("R1", "2026-05-10", "A", 49_000)
@@ -75,13 +78,12 @@ test "an advance's tax counts toward the tax on what a credit note leaves" {
 test "a later credit note leaves the tax alone if the shortfall doesn't fit, or the tax is stated" {
   with_customer(acme => {
     (paid, balance) = each(
-      ("'cash':96200", "96200 10000 11800 0"),
-      ("'cash':97000", "97000 10000 11800 -800"),
-      ("'cash':97200,'stated':10000", "97200 10000 11800 -1000"),
+      (payment("A", 96_200), "96200 10000 11800 0"),
+      (payment("A", 97_000), "97000 10000 11800 -800"),
+      (payment("A", 97_200, stated: 10_000), "97200 10000 11800 -1000"),
     )
     id = acme.bill("A", "2026-04-05")
-    body = "\{'reference':'R1','received_on':'2026-05-05','payments':[\{'invoice':'A',{paid}}]}"
-    _ = added(acme.post("/receipts", body))
+    _ = added(acme.receive("R1", "2026-05-05", [paid]))
     _ = acme.credit(id, "C1", "2026-05-20")
     expect acme.balance(id) == balance
   })

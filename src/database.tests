@@ -1,6 +1,7 @@
 // The database's own rules, which stop a bug from being saved.
 import sql
-import ./harness { added, execute, naming, with_customer }
+import ./bodies { naming }
+import ./harness { added, execute, with_customer }
 
 with harness
 

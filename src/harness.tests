@@ -5,9 +5,10 @@ import sql
 import server/db
 import server/scenarios { Reply, TestClient, as_user }
 import server/test_db
+import ./bodies { payment }
 import ./main { with_server }
 import ./replies
-import ./values { Rupees }
+import ./values { Percent, Rupees }
 
 // ## People and customers
 
@@ -88,21 +89,40 @@ pub fn Customer.bill(self, number: Str, on: Str, fee: Int = 100_000) -> Int {
   added(@post("/invoices", "\{'number':'{number}','issued_on':'{on}','lines':[{line}]}"))
 }
 
-// Enters a credit note with 18% GST, and returns its id.
-pub fn Customer.credit(self, invoice: Int, number: Str, on: Str, amount: Int = 10_000) -> Int {
-  charge = "'line':1,'amount':{amount},'gst':{Rupees.units(amount * 18)}"
-  body = "\{'number':'{number}','issued_on':'{on}',{charge}}"
-  reply = @post("/invoices/{invoice}/credit-notes", body)
+// Gives the customer their own rate for 194J, and returns its id.
+pub fn Customer.set_rate(self, percent: Percent, from: Str) -> Int {
+  body = "\{'section':'194J','percent':{percent},'starts_on':'{from}','customer_id':{@id}}"
+  added(@accountant.post("/rates", body.replace("'", `"`)))
+}
+
+// Enters a credit note on the invoice's first line, with 18% GST or none, and returns its id.
+pub fn Customer.credit(
+  self,
+  invoice: Int,
+  number: Str,
+  on: Str,
+  amount: Int = 10_000,
+  has_gst: Bool = true,
+) -> Int {
+  gst: Rupees? = if has_gst { Rupees.units(amount * 18) } else { none }
+  reply = @post("/invoices/{invoice}/credit-notes", bodies.credit_note(number, on, amount, gst))
+  expect reply.status() == 201
   reply.int_at("credit_notes.{reply.int_at("credit_notes.size") - 1}.id")
 }
 
-pub fn Customer.try_to_pay(self, reference: Str, on: Str, invoice: Str, cash: Rupees) -> Reply {
-  payment = "\{'invoice':'{invoice}','cash':{cash}}"
-  @post("/receipts", "\{'reference':'{reference}','received_on':'{on}','payments':[{payment}]}")
+pub fn Customer.receive(self, reference: Str, on: Str, payments: [Text]) -> Reply {
+  @post("/receipts", bodies.receipt(reference, on, payments))
 }
 
-pub fn Customer.pay(self, reference: Str, on: Str, invoice: Str, cash: Rupees) {
-  _ = added(@try_to_pay(reference, on, invoice, cash))
+pub fn Customer.pay(
+  self,
+  reference: Str,
+  on: Str,
+  invoice: Str,
+  cash: Rupees,
+  stated: Rupees? = none,
+) {
+  _ = added(@receive(reference, on, [payment(invoice, cash, stated)]))
 }
 
 // Enters an invoice, and one receipt that pays it less the tax.
@@ -111,19 +131,13 @@ pub fn Customer.bill_and_pay(self, number: Str, on: Str, paid_on: Str, fee: Int 
   @pay("R-{number}", paid_on, number, Rupees.units(fee * 108))
 }
 
-// Enters an advance for a fee under 194J, with no GST, from which 10% was withheld.
 pub fn Customer.pay_ahead(self, reference: Str, on: Str, fee: Int) -> Int {
-  advance = "\{'section':'194J','amount':{fee},'cash':{fee * 9 / 10}}"
-  added(@post("/receipts", "\{'reference':'{reference}','received_on':'{on}','advance':{advance}}"))
+  added(@post("/receipts", bodies.advance(reference, on, fee)))
 }
 
 pub fn Customer.use_advance(self, reference: Str, invoice: Int, amount: Int) -> Reply {
   @post("/invoices/{invoice}/advances", "\{'reference':'{reference}','amount':{amount}}")
 }
-
-pub fn naming(invoice: Str, tax: Int) -> Text { "\{'tax':{tax},'invoices':['{invoice}']}" }
-
-pub fn dated(tax: Int, on: Str) -> Text { "\{'tax':{tax},'dated':'{on}'}" }
 
 pub fn Customer.file(self, quarter: Int, lines: Str, year: Str = "2026-27") -> Reply {
   @post("/statements", "\{'year':'{year}','quarter':{quarter},'lines':[{lines}]}")

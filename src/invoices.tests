@@ -1,3 +1,4 @@
+import ./bodies { payment }
 import ./harness { add_customer, added, amounts, mixed_invoice, with_customer }
 
 with harness
@@ -30,8 +31,7 @@ test "an invoice that can't be priced exactly is refused" {
 test "a customer's own rate and invoices are theirs alone" {
   with_customer(acme => {
     bharat = add_customer(acme.accountant, "DELB54321C")
-    own = "\{'section':'194J','percent':1.5,'starts_on':'2026-04-01','customer_id':{bharat.id}}"
-    _ = added(acme.accountant.post("/rates", own.replace("'", `"`)))
+    _ = bharat.set_rate(1.5, from: "2026-04-01")
 
     (ours, theirs) = (acme.bill("A", "2026-05-01"), bharat.bill("A", "2026-05-01"))
     expect amounts(acme.get("/invoices/{ours}"), ["tax"]) == "10000"
@@ -60,11 +60,8 @@ test "each document can be taken back, once nothing rests on it" {
     (advance_receipt, id) =
       (acme.pay_ahead("ADV", "2026-04-01", 50_000), acme.bill("A", "2026-04-05"))
     advance = acme.use_advance("ADV", id, 50_000).int_at("advances.0.id")
-    note = acme.post(
-      "/invoices/{id}/credit-notes",
-      `{'number':'C1','issued_on':'2026-06-01','line':1,'amount':1000}`,
-    ).int_at("credit_notes.0.id")
-    receipt = added(acme.try_to_pay("R1", "2026-05-10", "A", 62_000))
+    note = acme.credit(id, "C1", "2026-06-01", 1000, has_gst: false)
+    receipt = added(acme.receive("R1", "2026-05-10", [payment("A", 62_000)]))
     statement = added(acme.file(1, `{'tax':10000}`))
     expect acme.balance(id) == "107000 10000 1000 0"
     expect acme.delete("/invoices/{id}").text_at("code") == "in_use"

@@ -3,6 +3,7 @@
 import json
 import time { Date }
 import server/scenarios { Reply }
+import ./bodies { credit_note }
 import ./harness { Customer, added, with_customer }
 import ./replies { Deduction, Invoice, Paid, Totals }
 import ./values { Rupees }
@@ -151,10 +152,7 @@ fn Bill.pay(
   stated: Stated?,
 ) {
   (cash, tax) = (Rupees(100 * tenths), stated.map(tenths_of_tax => Rupees(10 * tenths_of_tax)))
-  advice = if tax is some(amount) { "{amount}" } else { "null" }
-  payment = "\{'invoice':'{@number.name}','cash':{cash},'stated':{advice}}"
-  body = "\{'reference':'{reference}','received_on':'{day_in(quarter)}','payments':[{payment}]}"
-  reply = acme.post("/receipts", body)
+  reply = acme.receive(reference, day_in(quarter), [bodies.payment(@number.name, cash, tax)])
   if cash > @shortfall() { return expect_conflict(reply) }
 
   @payments.push(Payment { id: added(reply), reference, quarter, cash, stated: tax })
@@ -162,8 +160,7 @@ fn Bill.pay(
 }
 
 fn Bill.credit(edit self, acme: Customer, step: Int, tenths: Int, on: Str) {
-  body =
-    "\{'number':'C{step}','issued_on':'{on}','line':1,'amount':{100 * tenths},'gst':{18 * tenths}}"
+  body = credit_note("C{step}", on, 100 * tenths, gst: Rupees(18 * tenths))
   reply = acme.post("/invoices/{@id}/credit-notes", body)
   if @tenths_credited() + tenths > 10 { return expect_conflict(reply) }
 

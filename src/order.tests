@@ -1,8 +1,10 @@
 // Enters the same drawn books for two customers, in different orders, and compares the answers.
 import random { Rng }
+import ./bodies { credit_note, payment }
 import ./harness { Customer, add_customer, added, open_office, with_customer }
 import ./main { with_server }
 import ./replies
+import ./values { Rupees }
 
 with harness
 
@@ -20,6 +22,7 @@ const quarters: List<(Text, Int, Text)> = [
 ]
 
 const numbers: List<Text> = ["A", "B", "C", "D", "E"]
+const stated_taxes: List<Rupees?> = [none, none, none, 0, 50, 100]
 
 fn one_of<T: Copy>(edit rng: Rng, choices: [T]) -> T { choices[rng.below(choices.size)] }
 
@@ -43,7 +46,7 @@ fn draw_books(edit rng: Rng) -> List<Document> {
 // the credit note and the other use, but the advance's receipt doesn't.
 fn add_credit_and_advances(edit books: List<Document>, edit rng: Rng) {
   var previous = books.size
-  note = "\{'number':'C1','issued_on':'{one_of(edit rng, days)}','line':1,'amount':500}"
+  note = credit_note("C1", one_of(edit rng, days), 500)
   books.push(Document {
     path: "/invoices/#/credit-notes",
     body: note,
@@ -51,10 +54,11 @@ fn add_credit_and_advances(edit books: List<Document>, edit rng: Rng) {
   })
 
   for reference in ["X", "Y"] {
-    on = one_of(edit rng, days)
-    advance = "\{'section':'194J','amount':1000,'cash':900}"
-    body = "\{'reference':'{reference}','received_on':'{on}','advance':{advance}}"
-    books.push(Document { path: "/receipts", body })
+    books.push(Document {
+      path: "/receipts",
+      body: bodies.advance(reference, one_of(edit rng, days), 1000),
+    })
+
     books.push(Document {
       path: "/invoices/#/advances",
       body: "\{'reference':'{reference}','amount':100}",
@@ -75,12 +79,11 @@ fn add_receipts(edit books: List<Document>, edit rng: Rng) {
     var payments = List<Text>()
     for at in paid {
       times_paid[at] += 1
-      stated = one_of(edit rng, ["null", "null", "null", "0", "50", "100"])
-      payments.push("\{'invoice':'{numbers[at]}','cash':250,'stated':{stated}}")
+      stated = one_of(edit rng, stated_taxes)
+      payments.push(payment(numbers[at], 250, stated))
     }
 
-    on = one_of(edit rng, days)
-    body = "\{'reference':'R{receipt}','received_on':'{on}','payments':[{payments.join(",")}]}"
+    body = bodies.receipt("R{receipt}", one_of(edit rng, days), payments)
     books.push(Document { path: "/receipts", body, needs: paid })
   }
 }

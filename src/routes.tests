@@ -5,8 +5,9 @@ import server/access_test
 import server/request_search
 import server/scenarios { Reply }
 import server/two_worlds
+import ./bodies { dated }
 import ./access
-import ./harness { Customer, Person, add_customer, added, admin, dated, execute, hire, open_office }
+import ./harness { Customer, Person, add_customer, added, admin, execute, hire, open_office }
 import ./main { with_server }
 
 with harness
@@ -18,8 +19,7 @@ fn Customer.fill_books(self, name: Str) {
   id = @bill("INV-{name}", "2026-04-05")
   _ = @bill("SPARE-{name}", "2026-04-05")
   _ = added(@use_advance("ADV-{name}", id, 20_000))
-  note = "\{'number':'CN-{name}','issued_on':'2026-06-01','line':1,'amount':1000}"
-  _ = added(@post("/invoices/{id}/credit-notes", note))
+  _ = @credit(id, "CN-{name}", "2026-06-01", 1000, has_gst: false)
   @pay("REC-{name}", "2026-05-10", "INV-{name}", 50_000)
   line = "\{'tax':500,'invoices':['INV-{name}']},{dated(500, "2026-04-05")}"
   _ = added(@revise(added(@file(1, line)), 1, line))
@@ -33,8 +33,7 @@ fn set_up_manager(name: Str) -> access_test.Customer {
   // A request that only works once is only tried as those who were hired before it.
   controller = hire("controller of {name}", "controller").client
   customer = add_customer(accountant, "MUMA{manager.id.zero_pad(5)}B", manager.id)
-  rate = "\{'section':'194J','percent':10,'starts_on':'2020-04-01','customer_id':{customer.id}}"
-  _ = added(accountant.post("/rates", rate.replace("'", `"`)))
+  _ = customer.set_rate(10, from: "2020-04-01")
   customer.fill_books(name)
 
   access_test.Customer {
@@ -105,13 +104,11 @@ fn Customer.fill_own_books(self) {
 }
 
 fn Customer.fill_secret_books(self) -> Reply {
-  rate = "\{'section':'194J','percent':20,'starts_on':'2026-04-01','customer_id':{@id}}"
-  _ = added(@accountant.post("/rates", rate.replace("'", `"`)))
+  _ = @set_rate(20, from: "2026-04-01")
   _ = @pay_ahead("ADV", "2026-04-01", 50_000)
   (id, _) = (@bill("HIS", "2026-04-05"), @bill("A", "2026-04-05"))
   _ = added(@use_advance("ADV", id, 20_000))
-  note = `{'number':'C','issued_on':'2026-04-05','line':1,'amount':1000}`
-  _ = added(@post("/invoices/{id}/credit-notes", note))
+  _ = @credit(id, "C", "2026-04-05", 1000, has_gst: false)
   @pay("R", "2026-07-10", "HIS", 50_000)
   _ = added(@file(1, `{'tax':300}`))
   @file(2, `{'tax':500,'invoices':['HERS'],'advances':['ADV']}`)
@@ -142,8 +139,7 @@ test "but for gaps in ids, a manager's replies don't depend on other managers' c
     )
     skip_some_ids()
     id = hers.bill("NEXT", "2026-04-05")
-    note = `{'number':'C','issued_on':'2026-04-05','line':1,'amount':2000}`
-    _ = added(hers.post("/invoices/{id}/credit-notes", note))
+    _ = hers.credit(id, "C", "2026-04-05", 2000, has_gst: false)
     hers.pay("R-NEXT", "2026-07-10", "A", 50_000)
   })
 }

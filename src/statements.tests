@@ -1,6 +1,7 @@
 // Entering and revising statements. The files statements_*.tests show what their lines support.
 import tasks
-import ./harness { added, amounts, dated, with_customer }
+import ./bodies { dated }
+import ./harness { added, amounts, with_customer }
 
 with harness
 

@@ -1,6 +1,7 @@
 // Which deductions lines with a date and no names go to, as the API shows it.
 import tasks
-import ./harness { Customer, add_customer, added, amounts, dated, with_customer }
+import ./bodies { dated, payment }
+import ./harness { Customer, add_customer, added, amounts, with_customer }
 
 with harness
 
@@ -129,10 +130,7 @@ test "a dated line takes its own day's receipt before an equal deduction of anot
     acme.deduct_on("payment")
     _ = acme.bill("A", "2026-02-05", 30_000)
     _ = acme.bill("B", "2026-02-15", 70_000)
-    payments = `[{'invoice':'A','cash':32400},{'invoice':'B','cash':75600}]`
-    _ = added(
-      acme.post("/receipts", "\{'reference':'R','received_on':'2026-03-28','payments':{payments}}")
-    )
+    _ = added(acme.receive("R", "2026-03-28", [payment("A", 32_400), payment("B", 75_600)]))
     acme.bill_and_pay("C", "2026-04-01", "2026-04-04")
 
     id = added(acme.file(4, `{'tax':10000,'dated':'2026-03-28'}`, year: "2025-26"))

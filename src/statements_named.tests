@@ -1,5 +1,6 @@
 // Which deductions lines with names go to, as the API shows it.
-import ./harness { Customer, added, amounts, naming, with_customer }
+import ./bodies { naming }
+import ./harness { Customer, added, amounts, with_customer }
 import ./replies
 import ./values { Rupees }
 
@@ -16,9 +17,7 @@ fn on_either_setting(scene: fn(Customer)) {
 
 // Pays the part of an invoice from which this much is withheld. The reference is like "A 05-20".
 fn Customer.pay_part(self, invoice: Str, on: Str, tax: Int) {
-  payments = "[\{'invoice':'{invoice}','cash':{tax * 108 / 10},'stated':{tax}}]"
-  body = "\{'reference':'{invoice} {on}','received_on':'2026-{on}','payments':{payments}}"
-  _ = added(@post("/receipts", body))
+  @pay("{invoice} {on}", "2026-{on}", invoice, Rupees(tax * 108 / 10), stated: Rupees(tax))
 }
 
 test "a line that names an invoice supports its instalments, and doesn't wait for the rest" {

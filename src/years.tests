@@ -1,7 +1,8 @@
 import random
 import server/scenarios { Reply }
 import server/test_db
-import ./harness { Customer, add_customer, added, hire, naming, with_customer }
+import ./bodies { naming, payment }
+import ./harness { Customer, add_customer, added, hire, with_customer }
 import ./replies
 
 with harness
@@ -52,20 +53,12 @@ fn Customer.pay_two_years_at_once(self) {
   _ = @bill("A", "2026-03-31")
   _ = @bill("B", "2026-04-01", 50_000)
   _ = @bill("C", "2026-03-01", 70_000)
-  payments = `[{'invoice':'A','cash':108000},{'invoice':'B','cash':54000}]`
-  _ = added(
-    @post("/receipts", "\{'reference':'R','received_on':'2026-05-10','payments':{payments}}")
-  )
+  _ = added(@receive("R", "2026-05-10", [payment("A", 108_000), payment("B", 54_000)]))
 }
 
 fn Customer.pay_half_in_each_year(self) {
   _ = @bill("A", "2026-02-10")
-  for on in ["2026-03-10", "2026-04-10"] {
-    payments = `[{'invoice':'A','cash':54000,'stated':5000}]`
-    _ = added(
-      @post("/receipts", "\{'reference':'{on}','received_on':'{on}','payments':{payments}}")
-    )
-  }
+  for on in ["2026-03-10", "2026-04-10"] { @pay(on, on, "A", 54_000, stated: 5000) }
 
   _ = added(@file(4, naming("A", 5000), year: "2025-26"))
 }
