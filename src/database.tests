@@ -31,7 +31,7 @@ test "the database refuses a write that would break a rule" {
 
 test "the database refuses to support an invoice's part of an advance twice" {
   with_customer(acme => {
-    acme.spread_advance()
+    acme.share_advance()
     _ = added(acme.file(1, naming("B", 7000)))
     expect not is_refused("update support set amount = amount - 1")
     expect is_refused("update support set amount = amount + 2")

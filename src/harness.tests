@@ -173,11 +173,12 @@ pub fn Customer.pay_three(self) {
   }
 }
 
-// An advance of March has 10,000 of tax, which A of March and B of April share equally.
-pub fn Customer.spread_advance(self) {
-  _ = @pay_ahead("ADV", "2026-03-10", 100_000)
-  for (number, on) in [("B", "2026-04-20"), ("A", "2026-03-20")] {
-    _ = added(@use_advance("ADV", @bill(number, on, 50_000), 50_000))
+// An advance of February has 10,000 of tax, which A of March and B of April share equally. Each is
+// for this fee. B is entered first, so that their ids aren't in the order of their dates.
+pub fn Customer.share_advance(self, fee: Int = 50_000) {
+  _ = @pay_ahead("ADV", "2026-02-01", 100_000)
+  for (number, on) in [("B", "2026-04-10"), ("A", "2026-03-01")] {
+    _ = added(@use_advance("ADV", @bill(number, on, fee), 50_000))
   }
 }
 

@@ -1,4 +1,5 @@
 import random
+import ./draws { picked, some_of }
 import ./values { Rupees }
 
 fn paid(invoice: Str, amount: Amount, first: Int = 1, last: Int = 1) -> Deduction {
@@ -191,10 +192,6 @@ test "as much is supported as could be" (reported: List<Drawn>, withheld: List<D
 const numbers: List<Text> = ["A", "B", "C", "D", "E"]
 const references: List<Text> = ["X", "Y"]
 
-fn some_of(edit rng: random.Rng, names: [Text]) -> List<Text> {
-  names.filter(_ => rng.below(3) == 0)
-}
-
 fn draw_deduction(edit rng: random.Rng) -> Deduction {
   (number, amount) = (numbers[rng.below(numbers.size)], Rupees(1 + rng.below(6)))
   first = 1 + rng.below(3)
@@ -249,9 +246,9 @@ fn named_by(lines: [Line], deduction: Deduction) -> Rupees {
 fn most_that_names_allow(lines: [Line], deductions: [Deduction]) -> Rupees {
   var most = lines.sum(each => each.tax)
   for bits in 0..(1 << lines.size) {
-    group = List.filled_by(lines.size, at => at).filter(at => ((bits >> at) & 1) == 1)
-    named = deductions.sum(deduction => named_by(group.map(at => lines[at]), deduction))
-    others = lines.sum(each => each.tax) - group.sum(at => lines[at].tax)
+    group = picked(lines, bits)
+    named = deductions.sum(deduction => named_by(group, deduction))
+    others = picked(lines, ~bits).sum(each => each.tax)
     most = min(most, named + others)
   }
 
@@ -504,11 +501,11 @@ fn days_before(line: Line, deduction: Deduction) -> Int? {
 fn most_that_reach_allows(lines: [Line], deductions: [Deduction], left: [Rupees]) -> Rupees {
   var most = lines.sum(each => each.tax)
   for bits in 0..(1 << lines.size) {
-    group = List.filled_by(lines.size, at => at).filter(at => ((bits >> at) & 1) == 1)
+    group = picked(lines, bits)
     reached = List
       .filled_by(deductions.size, at => at)
-      .filter(position => group.any(at => days_before(lines[at], deductions[position]) is not none))
-    others = lines.sum(each => each.tax) - group.sum(at => lines[at].tax)
+      .filter(at => group.any(each => days_before(each, deductions[at]) is not none))
+    others = picked(lines, ~bits).sum(each => each.tax)
     most = min(most, reached.sum(position => left[position]) + others)
   }
 
@@ -538,13 +535,8 @@ test "dated lines account for as much as their reach allows, and for nothing els
 // Single deductions come first. Counting in binary then gives the lumps in the order of their
 // farthest deductions.
 fn choices_among(nearest: [Int]) -> List<List<Int>> {
-  nearest.map(position => List.filled(1, position)) + List.filled_by(
-    1 << nearest.size,
-    bits => List
-      .filled_by(nearest.size, i => i)
-      .filter(i => ((bits >> i) & 1) == 1)
-      .map(i => nearest[i]),
-  )
+  nearest.map(position => List.filled(1, position))
+    + List.filled_by(1 << nearest.size, bits => picked(nearest, bits))
 }
 
 // A slow model of a quarter's dated lines, which tries every lump.

@@ -4,6 +4,7 @@ import json
 import time { Date }
 import server/scenarios { Reply }
 import ./bodies { credit_note }
+import ./draws { picked }
 import ./harness { Customer, added, with_customer }
 import ./replies { Deduction, Invoice, Paid, Totals }
 import ./values { Rupees }
@@ -399,10 +400,7 @@ fn documented(lines: [Reported], deduction: Withheld) -> Rupees {
 fn most_for(lines: [Reported], deductions: [Withheld]) -> Rupees {
   var most = deductions.sum(each => each.tax)
   for bits in 0..(1 << deductions.size) {
-    rest = List
-      .filled_by(deductions.size, at => at)
-      .filter(at => ((bits >> at) & 1) == 1)
-      .map(at => deductions[at])
+    rest = picked(deductions, bits)
     allowing =
       lines.filter(line => rest.any(each => line.allows(each.names, each.from, each.deducted)))
     full = deductions.sum(each => each.tax) - rest.sum(each => each.tax)

@@ -1,6 +1,7 @@
 // Enters the same drawn books for two customers, in different orders, and compares the answers.
 import random { Rng }
 import ./bodies { credit_note, payment }
+import ./draws { one_of }
 import ./harness { Customer, add_customer, added, open_office, with_customer }
 import ./main { with_server }
 import ./replies
@@ -23,8 +24,6 @@ const quarters: List<(Text, Int, Text)> = [
 
 const numbers: List<Text> = ["A", "B", "C", "D", "E"]
 const stated_taxes: List<Rupees?> = [none, none, none, 0, 50, 100]
-
-fn one_of<T: Copy>(edit rng: Rng, choices: [T]) -> T { choices[rng.below(choices.size)] }
 
 // The invoices come first, so each is at its position in `numbers`.
 fn draw_books(edit rng: Rng) -> List<Document> {

@@ -102,18 +102,16 @@ test "a line supports an advance through any of the invoices that use it" {
   })
 }
 
-// A of March and B of April each have 5,000 from an advance of February, and 5,000 from a payment.
-fn Customer.share_advance(self) {
-  _ = @pay_ahead("ADV", "2026-02-01", 100_000)
-  for (number, on, paid_on) in [("A", "03-01", "03-20"), ("B", "04-10", "04-20")] {
-    _ = added(@use_advance("ADV", @bill(number, "2026-{on}"), 50_000))
-    @pay("R-{number}", "2026-{paid_on}", number, 63_000)
-  }
+// A and B each have 5,000 from the advance, and 5,000 from a payment in their own month.
+fn Customer.share_advance_and_pay_rest(self) {
+  @share_advance(fee: 100_000)
+  @pay("R-A", "2026-03-20", "A", 63_000)
+  @pay("R-B", "2026-04-20", "B", 63_000)
 }
 
 test "a line for one invoice documents none of another that shares its advance" {
   with_customer(acme => {
-    acme.share_advance()
+    acme.share_advance_and_pay_rest()
     id = added(acme.file(1, naming("B", 10_000)))
     expect acme.supports(id) == ["ADV: 5000 named", "R-B for B: 5000 named"]
     expect acme.rows() == ["10000 0 0 10000 0 0", "10000 10000 0 0 10000 0"]
@@ -127,7 +125,7 @@ test "a line for one invoice documents none of another that shares its advance" 
 
 test "a line that names a shared advance, or has no names, sees all of it" {
   with_customer(acme => {
-    acme.share_advance()
+    acme.share_advance_and_pay_rest()
     (whole, basis) = each((`{'tax':10000,'advances':['ADV']}`, "named"), (`{'tax':10000}`, "exact"))
     id = added(acme.file(4, whole, year: "2025-26"))
     expect acme.supports(id) == ["ADV: 10000 {basis}"]
@@ -139,7 +137,7 @@ test "a line that names a shared advance, or has no names, sees all of it" {
 
 test "lines that name one invoice support its part of an advance only once" {
   with_customer(acme => {
-    acme.share_advance()
+    acme.share_advance_and_pay_rest()
     id = added(acme.file(4, "{naming("B", 10_000)},{naming("B", 10_000)}", year: "2025-26"))
     expect replies.statement(acme, id).lines.sum(line => line.unmatched) == 10_000
     expect acme.unsupported() == ["ADV 5000 unreported", "R-A 5000 unreported"]

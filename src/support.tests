@@ -1,5 +1,6 @@
 // Draws a customer's books as they're loaded, and checks which deductions their lines go to.
 import random { Rng }
+import ./draws { picked, some_of }
 
 data Drawn {
   deducts_on: DeductsOn,
@@ -23,8 +24,6 @@ fn draw_day(edit rng: Rng) -> Date {
 }
 
 fn draw_tax(edit rng: Rng) -> Amount { Rupees(1 + rng.below(4)) }
-
-fn some_of(edit rng: Rng, names: [Text]) -> List<Text> { names.filter(_ => rng.below(3) == 0) }
 
 fn draw_line(edit rng: Rng, statement_id: Int) -> LineRow {
   LineRow {
@@ -198,10 +197,6 @@ fn Drawn.has_fit_in_turn(self, line: LineRow) -> Bool {
 
 fn Tax.goes_before(self, other: Tax) -> Bool {
   (@invoice == other.invoice and @turn < other.turn) or (other.is_ahead and not @is_ahead)
-}
-
-fn picked<T: Copy>(items: [T], bits: Int) -> List<T> {
-  List.filled_by(items.size, at => at).filter(at => ((bits >> at) & 1) == 1).map(at => items[at])
 }
 
 test "a line with names splits no payment if some exact fit keeps to the turns" (seed: Int) {

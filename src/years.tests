@@ -2,6 +2,7 @@ import random
 import server/scenarios { Reply }
 import server/test_db
 import ./bodies { naming, payment }
+import ./draws { picked, some_of }
 import ./harness { Customer, add_customer, added, hire, with_customer }
 import ./replies
 
@@ -169,7 +170,7 @@ test "the tax of an advance that's on no invoice stays in its receipt's year" {
 
 test "an advance's support fills its earliest year first, and earlier statements go first" {
   with_customer(acme => {
-    acme.spread_advance()
+    acme.share_advance()
     _ = added(acme.file(1, `{'tax':6000}`))
     expect acme.rows() == ["5000 5000 5000 0 0 0", "5000 1000 0 4000 6000 0"]
     _ = added(acme.file(4, `{'tax':3000}`, year: "2025-26"))
@@ -179,7 +180,7 @@ test "an advance's support fills its earliest year first, and earlier statements
 
 test "a line that names one of an advance's invoices documents that invoice's year" {
   with_customer(acme => {
-    acme.spread_advance()
+    acme.share_advance()
     id = added(acme.file(1, naming("B", 5000)))
     expect acme.rows() == ["5000 0 0 5000 0 0", "5000 5000 0 0 5000 0"]
     _ = added(acme.revise(id, 1, naming("A", 5000)))
@@ -189,7 +190,7 @@ test "a line that names one of an advance's invoices documents that invoice's ye
 
 test "what the named invoice's part has no room for documents nothing else of its advance" {
   with_customer(acme => {
-    acme.spread_advance()
+    acme.share_advance()
     id = added(acme.file(1, each(naming("B", 7000), "{naming("B", 3000)},{naming("B", 4000)}")))
     expect acme.rows() == ["5000 0 0 5000 0 0", "5000 5000 0 0 7000 2000"]
 
@@ -202,7 +203,7 @@ test "what the named invoice's part has no room for documents nothing else of it
 
 test "a line that names an advance and an invoice documents that invoice's year first" {
   with_customer(acme => {
-    acme.spread_advance()
+    acme.share_advance()
     id = added(acme.file(4, `{'tax':7000,'invoices':['B'],'advances':['ADV']}`, year: "2025-26"))
     expect acme.rows() == ["5000 2000 0 3000 7000 0", "5000 5000 5000 0 0 0"]
     expect acme.supports(id) == ["ADV: 7000 named"]
@@ -215,7 +216,7 @@ test "a line that names an advance and an invoice documents that invoice's year 
 
 test "a line that names invoices of two years documents the earlier year first" {
   with_customer(acme => {
-    acme.spread_advance()
+    acme.share_advance()
     _ = added(acme.file(1, `{'tax':6000,'invoices':['B','A','A']}`))
     expect acme.rows() == ["5000 5000 5000 0 0 0", "5000 1000 0 4000 6000 0"]
   })
@@ -378,7 +379,7 @@ fn enter_drawn_bills(acme: Customer, edit rng: random.Rng) -> List<Counted> {
 
 fn draw_names(edit rng: random.Rng, fewest: Int) -> List<Text> {
   loop {
-    names = numbers.filter(_ => rng.below(3) == 0)
+    names = some_of(edit rng, numbers)
     if names.size >= fewest { return names }
   }
 }
@@ -458,10 +459,10 @@ test "lines that name only invoices support only their tax, and document only th
 
     // Whichever invoices are picked, the lines that name no others give an advance only their tax.
     for bits in 0..(1 << numbers.size) {
-      picked = numbers.filter(number => ((bits >> (numbers.find(number) else 0)) & 1) == 1)
-      within = lines.filter(line => line.invoices.all(number => picked.has(number)))
+      chosen = picked(numbers, bits)
+      within = lines.filter(line => line.invoices.all(number => chosen.has(number)))
       for reference in ["X", "Y"] {
-        parts = counted.filter(part => part.reference == reference and part.is_on_any(picked))
+        parts = counted.filter(part => part.reference == reference and part.is_on_any(chosen))
         expect within.sum(line => line.gives(reference)) <= parts.sum(part => part.tax)
       }
     }
