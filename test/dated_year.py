@@ -9,7 +9,7 @@ import random
 import sys
 
 sys.dont_write_bytecode = True
-from largest import call, serve, timed
+from service import Customer, call, serve, timed
 
 DEDUCTIONS = 8000
 INVOICES = int(sys.argv[1]) if sys.argv[1:] else 400
@@ -29,18 +29,14 @@ def day_of(n):
 
 
 def run(token):
-    customer = call(token, "POST", "/customers", {"name": "Acme", "tan": "MUMA12345B"})
-    base = f"/customers/{customer['id']}"
+    customer = Customer(token, "Acme", "MUMA12345B")
     taxes = random.Random(1).sample(range(1000, 50_000), DEDUCTIONS)
     withheld = sum(taxes)
     current = [None] * 4
 
-    def post(path, **body):
-        return call(token, "POST", base + path, body)
-
     def bill(number, day, tax):
         line = {"description": "Fees", "section": "194J", "amount": tax * 10}
-        post("/invoices", number=number, issued_on=date(day), lines=[line])
+        customer.post("/invoices", number=number, issued_on=date(day), lines=[line])
 
     def enter_books():
         for first in range(0, DEDUCTIONS, PARTS):
@@ -53,14 +49,15 @@ def run(token):
                     {"invoice": f"INV-{n // PARTS}", "cash": taxes[n] * 9, "stated": taxes[n]}
                     for n in range(first, 2000 * (quarter + 1), max(PARTS, 2))
                 ]
-                received_on = date(FIRST_DAYS[quarter + 1] - 1)
-                post("/receipts", reference=f"R{first}", received_on=received_on, payments=payments)
+                on = date(FIRST_DAYS[quarter + 1] - 1)
+                customer.post("/receipts", reference=f"R{first}", received_on=on, payments=payments)
 
     def file(what, line):
         for at in range(4):
             lines = [line(n) for n in range(2000 * at, 2000 * (at + 1))]
             body = {"year": "2026-27", "quarter": at + 1, "replaces": current[at], "lines": lines}
-            current[at] = timed(f"{what}, quarter {at + 1}", lambda: post("/statements", **body))["id"]
+            statement = customer.timed_post(f"{what}, quarter {at + 1}", "/statements", **body)
+            current[at] = statement["id"]
 
     def documented():
         [year] = call(token, "GET", "/years")["items"]
@@ -72,7 +69,7 @@ def run(token):
     timed(f"{INVOICES} invoices and their receipts", enter_books)
 
     file("exact lines", lambda n: {"tax": taxes[n] * (n != 500), "dated": date(day_of(n))})
-    [missing] = call(token, "GET", base + "/deductions?only_unsupported=true")["items"]
+    [missing] = customer.get("/deductions?only_unsupported=true")["items"]
     assert (missing["unsupported"], missing["status"]) == (taxes[500], "unreported"), missing
 
     # No lump of whole rupees comes to these, so every search runs to its limit.
@@ -88,7 +85,7 @@ def run(token):
     assert documented() == withheld
 
     for event in ["payment", "booking"]:
-        timed(f"a change to {event}", lambda: call(token, "PATCH", base, {"deducts_on": event}))
+        timed(f"a change to {event}", lambda: customer.patch(deducts_on=event))
     assert documented() == withheld
     timed("one more invoice after that", lambda: bill("NEXT", 364, 100))
     timed("who to chase", lambda: call(token, "GET", "/unsupported"))
