@@ -1,4 +1,4 @@
-import ./bodies { credit_note, payment }
+import ./bodies { credit_note, naming, payment }
 import ./harness { added, amounts, mixed_invoice, with_customer }
 
 with harness
@@ -58,6 +58,21 @@ test "a customer who ignores a credit note still withheld the whole tax" {
 
     expect acme.balance(id) == "108000 10000 11800 -11800"
     expect acme.unsupported() == ["R1 10000 no_statement"]
+  })
+}
+
+test "a payment that's a rupee off the credit note rule shows no tax, until it states it" {
+  with_customer(acme => {
+    id = acme.bill("A", "2026-04-05")
+    _ = acme.credit(id, "C1", "2026-04-20")
+    receipt = added(acme.receive("R", "2026-05-05", [payment("A", 107_999)]))
+    statement = added(acme.file(1, naming("A", 10_000)))
+    expect acme.balance(id) == "107999 0 11800 -1799" and acme.unmatched(statement) == "10000"
+
+    expect acme.delete("/receipts/{receipt}").status() == 204
+    acme.pay("R", "2026-05-05", "A", 107_999, stated: 10_000)
+    expect acme.balance(id) == "107999 10000 11800 -11799"
+    expect acme.supports(statement) == ["R for A: 10000 named"]
   })
 }
 

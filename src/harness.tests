@@ -83,10 +83,14 @@ pub fn Customer.deduct_on(self, event: Str) {
   expect @patch("\{'deducts_on':'{event}'}").text_at("deducts_on") == event
 }
 
-// Enters an invoice for a fee under 194J, with 18% GST, and returns its id.
-pub fn Customer.bill(self, number: Str, on: Str, fee: Int = 100_000) -> Int {
+// The invoice is for a fee under 194J, with 18% GST.
+pub fn Customer.try_to_bill(self, number: Str, on: Str, fee: Int = 100_000) -> Reply {
   line = "\{'description':'Fees','section':'194J','amount':{fee},'gst':{Rupees.units(fee * 18)}}"
-  added(@post("/invoices", "\{'number':'{number}','issued_on':'{on}','lines':[{line}]}"))
+  @post("/invoices", "\{'number':'{number}','issued_on':'{on}','lines':[{line}]}")
+}
+
+pub fn Customer.bill(self, number: Str, on: Str, fee: Int = 100_000) -> Int {
+  added(@try_to_bill(number, on, fee))
 }
 
 // Gives the customer their own rate for 194J, and returns its id.

@@ -1,4 +1,4 @@
-import ./bodies { payment }
+import ./bodies { naming, payment }
 import ./harness { add_customer, added, amounts, mixed_invoice, with_customer }
 
 with harness
@@ -52,6 +52,19 @@ test "a corrected rate reaches an invoice only when it's refreshed" {
 
     expect acme.post("/invoices/{id}/refresh-rates", "").status() == 200
     expect acme.balance(id) == "98000 20000 0 0" and acme.unsupported().is_empty()
+  })
+}
+
+test "tax that's withheld on the GST stays open, until the customer has a rate that covers it" {
+  with_customer(acme => {
+    id = acme.bill("A", "2026-04-05")
+    acme.pay("R", "2026-05-05", "A", 106_200, stated: 11_800)
+    statement = added(acme.file(1, naming("A", 11_800)))
+    expect acme.balance(id) == "106200 10000 0 1800" and acme.unmatched(statement) == "1800"
+
+    _ = acme.set_rate(11.8, from: "2026-04-01")
+    expect acme.post("/invoices/{id}/refresh-rates", "").status() == 200
+    expect acme.balance(id) == "106200 11800 0 0" and acme.unmatched(statement) == "0"
   })
 }
 

@@ -142,6 +142,21 @@ test "a dated line takes its own day's receipt before an equal deduction of anot
   })
 }
 
+test "on booking, a dated line's own day includes the tax to come on that day's invoices" {
+  with_customer(acme => {
+    acme.bill_and_pay("C", "2026-05-04", "2026-06-01")
+    acme.bill_and_pay("A", "2026-05-05", "2026-06-01", 60_000)
+    _ = acme.bill("B", "2026-05-05", 40_000)
+    id = added(acme.file(1, dated(10_000, "2026-05-05")))
+    expect acme.supports(id) == ["R-A for A: 6000 dated"] and acme.unmatched(id) == "4000"
+    expect acme.unsupported() == ["R-C 10000 unreported"]
+
+    acme.pay("R-B", "2026-07-10", "B", 43_200)
+    expect acme.supports(id) == ["R-A for A: 6000 dated", "R-B for B: 4000 dated"]
+    expect acme.unsupported() == ["R-C 10000 unreported"]
+  })
+}
+
 test "a dated line takes a lump that fits, or else fills the nearest deductions" {
   with_customer(acme => {
     for (number, on, fee) in [

@@ -13,6 +13,21 @@ fn on_either_setting(scene: fn(Customer)) {
   })
 }
 
+test "a name is compared exactly, and means one invoice in all years" {
+  with_customer(acme => {
+    acme.bill_and_pay("A", "2026-04-05", "2026-05-05")
+    id = added(acme.file(1, naming("a", 10_000)))
+    expect acme.unmatched(id) == "10000" and acme.unsupported() == ["R-A 10000 unreported"]
+
+    again = acme.try_to_bill("A", "2027-04-05")
+    expect again.status() == 409 and again.text_at("code") == "duplicate"
+
+    acme.bill_and_pay("a", "2026-04-06", "2026-05-06")
+    expect acme.supports(id) == ["R-a for a: 10000 named"]
+    expect acme.unsupported() == ["R-A 10000 unreported"]
+  })
+}
+
 // ## Instalments
 
 // Pays the part of an invoice from which this much is withheld. The reference is like "A 05-20".
@@ -99,6 +114,23 @@ test "a line supports an advance through any of the invoices that use it" {
 
     statement = acme.file(2, "\{'tax':5000,'invoices':['{each("A", "B")}']}")
     expect acme.supports(added(statement)) == ["ADV: 2500 named"]
+  })
+}
+
+test "an invoice's name reaches as much of an advance as is set against it now" {
+  with_customer(acme => {
+    _ = acme.pay_ahead("ADV", "2026-04-01", 50_000)
+    invoice = acme.bill("A", "2026-04-10")
+    advance = acme.use_advance("ADV", invoice, 50_000).int_at("advances.0.id")
+    id = added(acme.file(1, naming("A", 10_000)))
+    expect acme.supports(id) == ["ADV: 5000 named"] and acme.unmatched(id) == "5000"
+
+    expect acme.delete("/invoices/{invoice}/advances/{advance}").status() == 204
+    expect acme.supports(id).is_empty() and acme.unsupported() == ["ADV 5000 unreported"]
+
+    _ = added(acme.use_advance("ADV", invoice, 20_000))
+    expect acme.supports(id) == ["ADV: 2000 named"] and acme.unmatched(id) == "8000"
+    expect acme.unsupported() == ["ADV 3000 unreported"]
   })
 }
 
