@@ -3,9 +3,6 @@ part of matching
 
 const days_back = 120
 
-// A customer deducts when they send the money, and it takes time to arrive.
-pub const days_in_transit = 7
-
 // Names outrank a date.
 fn Line.day(self) -> DayNumber? {
   if @has_names() { none } else { @dated }

@@ -574,7 +574,7 @@ fn first_choices(lines: [Line], deductions: [Deduction]) -> Tally {
     take_turns(edit tally, lines, deductions, quarter)
     plain =
       List.filled_by(lines.size, at => at).filter(at => lines[at] == line(quarter, lines[at].tax))
-    match_quarter(edit tally, plain, quarter, deductions)
+    match_plain(edit tally, plain, quarter, deductions)
   }
 
   tally
