@@ -110,7 +110,7 @@ fn make_room_for_dated(edit tally: Tally, lines: [Line], deductions: [Deduction]
   dated = dated_in_turn(List.filled_by(lines.size, at => at), lines)
 
   // What's gained goes to tax that has been withheld before it waits for tax that's to come.
-  _ = reach.make_room(edit tally, dated, deductions.map(deduction => deduction.last is not none))
+  _ = reach.make_room(edit tally, dated, deductions.map(deduction => not deduction.is_to_come()))
   distances = reach.make_room(edit tally, dated, List.filled(deductions.size, true))
   prove is_blocked(tally, distances, lines, deductions)
   proof blocked_is_fullest(tally, distances, lines, deductions)

@@ -66,29 +66,31 @@ type Turn = own_quarter | earlier | later | to_come
 fn Turn.is_before(self, other: Turn) -> Bool { Int(self) < Int(other) }
 
 fn Deduction.turn(self, quarter: Int) -> Turn {
-  last = @last else return :to_come
+  last = @received_in else return :to_come
   if last == quarter { :own_quarter } else if last < quarter { :earlier } else { :later }
 }
 
 fn Deduction.invoice(self) -> Str? {
   match @source {
-    :payment(invoice) | :unpaid(invoice) => invoice[..]
+    :invoice(invoice) => invoice[..]
     :advance(_, _) => none
   }
 }
 
 // A payment's quarters run from its invoice's to its receipt's. An advance that's only reached
 // through an invoice comes last, since it may have its own line.
-type Rank = in_its_quarters | outside_its_quarters | unpaid | through_invoice
+type Rank = in_its_quarters | outside_its_quarters | to_come | through_invoice
 
 fn Line.rank(self, deduction: Deduction) -> Rank {
-  match deduction.source {
-    :advance(reference, _) if not @advances.has(reference) => :through_invoice
-    :unpaid(_) => :unpaid
-    :payment(_) | :advance(_, _) => {
-      is_between = deduction.last is some(last) and deduction.first <= @quarter <= last
-      if is_between { :in_its_quarters } else { :outside_its_quarters }
-    }
+  if deduction.source is :advance(reference, _) and not @advances.has(reference) {
+    return :through_invoice
+  }
+
+  received_in = deduction.received_in else return :to_come
+  if deduction.booked_in <= @quarter <= received_in {
+    :in_its_quarters
+  } else {
+    :outside_its_quarters
   }
 }
 
@@ -154,13 +156,13 @@ fn choose(offers: [Offer], tax: Rupees) -> List<Offer> {
   own = offers.filter(offer => offer.turn == :own_quarter and offer.rank != :through_invoice)
   if exact_fit(own, tax) is some(lump) { return lump }
 
-  due = offers.filter(offer => not offer.is_ahead)
-  beyond = tax - due.sum(offer => offer.amount)
+  not_ahead = offers.filter(offer => not offer.is_ahead)
+  beyond = tax - not_ahead.sum(offer => offer.amount)
   if beyond >= 0 {
-    return due + fit_or_fill(offers.filter(offer => offer.is_ahead), beyond)
+    return not_ahead + fit_or_fill(offers.filter(offer => offer.is_ahead), beyond)
   }
 
-  if due.size == own.size { own } else { fit_or_fill(due, tax) }
+  if not_ahead.size == own.size { own } else { fit_or_fill(not_ahead, tax) }
 }
 
 fn fit_or_fill(offers: [Offer], tax: Rupees) -> List<Offer> {

@@ -4,27 +4,29 @@ part of matching
 // The tax that one invoice has from an advance.
 pub data Part { invoice: Text, tax: Amount }
 
-pub type Source =
-  | payment(invoice: Text)
-  | advance(reference: Text, parts: List<Part>)
-  // Tax that's still to come on an invoice. A customer may report that before paying, and the
-  // report mustn't then be taken for some other deduction's.
-  | unpaid(invoice: Text)
+// What tax is withheld on: an invoice, or an advance of which invoices may have parts.
+pub type Source = invoice(number: Text) | advance(reference: Text, parts: List<Part>)
 
 pub data Deducted { day: DayNumber, is_on_receipt: Bool }
 
-// Quarters here are positions. A customer deducts on booking an invoice or on paying it, so tax is
-// reported in a quarter from `first` to `last`. Unpaid tax has no `last` yet. It's ahead of the
-// lines of any quarter before `due`, and of them all if that's none. Only dated lines go by
-// `deducted`, which is none if the customer won't deduct the tax until they pay.
+// The tax that a payment or an advance withheld, or else an invoice's tax to come. A customer may
+// report that before paying, and the report mustn't then be taken for some other deduction's.
+//
+// Quarters here are positions, as Quarter.position gives them.
 pub data Deduction {
   source: Source,
   amount: Amount,
-  first: Int,
-  last: Int?,
-  due: Int?,
+  // The quarter of its invoice or of its receipt, whichever is earlier.
+  booked_in: Int,
+  // The quarter of its receipt. Tax to come has none.
+  received_in: Int?,
+  // The first quarter that it isn't ahead of. With none, it's ahead of them all.
+  ahead_until: Int?,
+  // The day that dated lines go by. It's none if the customer won't deduct the tax until they pay.
   deducted: Deducted? = none,
 }
+
+fn Deduction.is_to_come(self) -> Bool { @received_in is none }
 
 // A line without names is a dated line if it has a date, and otherwise a plain one.
 pub data Line {

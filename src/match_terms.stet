@@ -7,8 +7,8 @@ spec fn is_dated(line: Line) -> Bool { is_nameless(line) and line.dated is not n
 
 spec fn is_plain(line: Line) -> Bool { is_nameless(line) and line.dated is none }
 
-spec fn is_due(deduction: Deduction, quarter: Int) -> Bool {
-  deduction.due is some(due) and due <= quarter
+spec fn is_ahead(deduction: Deduction, quarter: Int) -> Bool {
+  not (deduction.ahead_until is some(until) and until <= quarter)
 }
 
 spec fn is_in_reach(day: Int, deduction: Deduction) -> Bool {
@@ -27,7 +27,7 @@ spec fn is_named_in(line: Line, deduction: Deduction, part: Int?) -> Bool {
   }
 
   match deduction.source {
-    :payment(invoice) | :unpaid(invoice) => line.invoices.has(invoice)
+    :invoice(invoice) => line.invoices.has(invoice)
     :advance(reference, _) => line.advances.has(reference)
   }
 }
@@ -46,7 +46,7 @@ pub spec fn may_support(line: Line, deduction: Deduction) -> Bool {
   if line.dated is some(day) {
     is_in_reach(day, deduction)
   } else {
-    is_due(deduction, line.quarter)
+    not is_ahead(deduction, line.quarter)
   }
 }
 
@@ -68,7 +68,9 @@ spec fn has_exhausted_parts(tally: Tally, at: Int, line: Line, deductions: [Dedu
 }
 
 spec fn is_on_time(deduction: Deduction, quarter: Int) -> Bool {
-  is_due(deduction, quarter) and deduction.last is some(last) and quarter <= last
+  not is_ahead(deduction, quarter)
+    and deduction.received_in is some(received)
+    and quarter <= received
 }
 
 spec fn is_quarter_supported(tally: Tally, quarter: Int, deductions: [Deduction]) -> Bool {

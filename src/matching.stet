@@ -53,7 +53,7 @@ pub fn match_up(lines: [Line], deductions: [Deduction]) -> Tally {
   claim every each in result.matches {
     spec (line, deduction) = (lines[each.line], deductions[each.deduction])
     not is_plain(line)
-      or deduction.last is not none
+      or deduction.received_in is not none
       or deduction.amount == line.tax
       or is_quarter_supported(result, line.quarter, deductions)
   }

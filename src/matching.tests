@@ -2,12 +2,17 @@ import random
 import ./draws { picked, some_of }
 import ./values { Rupees }
 
-fn paid(invoice: Str, amount: Amount, first: Int = 1, last: Int = 1) -> Deduction {
-  Deduction { source: :payment(invoice), amount, first, last, due: first }
+fn paid(invoice: Str, amount: Amount, booked_in: Int = 1, received_in: Int = 1) -> Deduction {
+  Deduction { source: :invoice(invoice), amount, booked_in, received_in, ahead_until: booked_in }
 }
 
-fn unpaid(invoice: Str, amount: Amount, first: Int) -> Deduction {
-  Deduction { source: :unpaid(invoice), amount, first, last: none, due: first }
+fn to_come(invoice: Str, amount: Amount, booked_in: Int = 1) -> Deduction {
+  Deduction { ..paid(invoice, amount, booked_in), received_in: none }
+}
+
+// Its tax is booked and received in one quarter.
+fn paid_in(quarter: Int, invoice: Str, amount: Amount) -> Deduction {
+  paid(invoice, amount, quarter, quarter)
 }
 
 fn line(quarter: Int, tax: Amount, invoices: List<Text> = []) -> Line {
@@ -26,19 +31,19 @@ test "one line supports several deductions, and several lines one" {
 }
 
 test "a deduction is reported from its invoice's quarter on, and never before" {
-  deduction = paid("A", 100, first: 2, last: 3)
+  deduction = paid("A", 100, booked_in: 2, received_in: 3)
   expect unsupported([line(each(2, 3, 4, 9), 100)], [deduction]) == [0]
   expect unsupported([line(1, 100)], [deduction]) == [100]
 }
 
 test "the next quarter's report doesn't hide a deduction that was left out" {
-  next = each(paid("B", 100, first: 2, last: 2), unpaid("B", 100, first: 2))
+  next = each(paid_in(2, "B", 100), to_come("B", 100, booked_in: 2))
   expect unsupported([line(2, 100)], [paid("A", 100), next]) == [100, 0]
   expect unsupported([line(2, 200)], [paid("A", 100), next]) == [0, 0]
 }
 
 test "a line with names supports only those, whatever its quarter" {
-  deductions = [paid("A", 100), paid("B", 100, first: 3, last: 3)]
+  deductions = [paid("A", 100), paid_in(3, "B", 100)]
   expect unsupported([line(1, 500, ["B"])], deductions) == [100, 0]
   expect unsupported([line(1, 500, ["Z"])], deductions) == [100, 100]
   expect unsupported([line(1, 100), line(2, 100, ["A"])], [paid("A", 100), paid("B", 100)])
@@ -52,7 +57,7 @@ test "a line that has a choice leaves the others theirs" {
 }
 
 test "a line that names an invoice supports the instalment of its own quarter" {
-  instalments = [paid("A", 50), paid("A", 50, last: 2)]
+  instalments = [paid("A", 50), paid("A", 50, received_in: 2)]
   expect unsupported([line(2, 50, ["A"])], instalments) == [50, 0]
 }
 
@@ -60,12 +65,12 @@ test "an advance is supported by its own name, or last of all by its invoice's" 
   advance = Deduction {
     source: :advance("ADV", [Part { invoice: "A", tax: 50 }]),
     amount: 50,
-    first: 1,
-    last: 1,
-    due: 1,
+    booked_in: 1,
+    received_in: 1,
+    ahead_until: 1,
   }
 
-  deductions = [advance, paid("A", 50, first: 2, last: 2)]
+  deductions = [advance, paid_in(2, "A", 50)]
   expect unsupported([Line { quarter: 2, tax: 50, advances: ["ADV"] }], deductions) == [0, 50]
   expect unsupported([line(2, 50, ["A"])], deductions) == [50, 0]
   expect unsupported([line(2, 100, ["A"])], deductions) == [0, 0]
@@ -99,10 +104,9 @@ test "a line that fits nothing doesn't take what another fits exactly" {
 }
 
 test "a lump may hold a late report, and tax on an invoice that's still unpaid" {
-  (late, own, ahead) =
-    (paid("A", 70), paid("B", 100, first: 2, last: 2), unpaid("C", 400, first: 2))
-  expect unsupported([line(2, 170)], [late, own, ahead]) == [0, 0, 400]
-  expect unsupported([line(2, 400)], [late, own, ahead]) == [70, 100, 0]
+  (late, own, awaited) = (paid("A", 70), paid_in(2, "B", 100), to_come("C", 400, booked_in: 2))
+  expect unsupported([line(2, 170)], [late, own, awaited]) == [0, 0, 400]
+  expect unsupported([line(2, 400)], [late, own, awaited]) == [70, 100, 0]
 }
 
 test "room is made through any number of lines" {
@@ -116,39 +120,39 @@ test "room is made through any number of lines" {
 }
 
 test "room is made for tax that has been withheld, and then for tax that's to come" {
-  deductions = [paid("A", 100), paid("B", 100), paid("C", 100), unpaid("D", 100, first: 1)]
+  deductions = [paid("A", 100), paid("B", 100), paid("C", 100), to_come("D", 100)]
   lines = [line(1, 100, ["A", "D"]), line(1, 100, ["B", "C"]), line(1, 100, ["A", "B"])]
   expect unsupported(lines, deductions) == [0, 0, 0, 100]
   expect unsupported(lines + [line(1, 100, ["A", "B"])], deductions) == [0, 0, 0, 0]
 }
 
 test "a line that fits a named invoice's tax to come waits for it, if the lines fall short" {
-  deductions = [paid("A", 100), unpaid("B", 400, first: 1)]
+  deductions = [paid("A", 100), to_come("B", 400)]
   expect unsupported([line(1, 400, ["A", "B"])], deductions) == [100, 0]
 }
 
 test "an exact fit that's out of turn gives way to one that isn't" {
-  part_paid = [paid("A", 300), unpaid("A", 500, first: 1)]
+  part_paid = [paid("A", 300), to_come("A", 500)]
   lines = [line(1, 500, ["A", "B"])]
-  expect unsupported(lines, part_paid + [unpaid("B", 500, first: 1)]) == [300, 500, 0]
+  expect unsupported(lines, part_paid + [to_come("B", 500)]) == [300, 500, 0]
   expect unsupported(lines, [paid("B", 400)] + part_paid) == [0, 200, 500]
 
-  many = List.filled_by(20, at => paid("A", 1)) + [unpaid("A", 500, 1), unpaid("B", 500, 1)]
+  many = List.filled_by(20, at => paid("A", 1)) + [to_come("A", 500), to_come("B", 500)]
   expect unsupported(lines, many)[20..] == [500, 0]
 
   earlier = List.filled_by(20, at => paid("A", Rupees(100 + at)))
-  expect unsupported([line(2, 119, ["A"])], earlier + [paid("A", 7, last: 2)])
+  expect unsupported([line(2, 119, ["A"])], earlier + [paid("A", 7, received_in: 2)])
     == earlier.map(each => if each.amount == 112 { 0 } else { Rupees(each.amount) }) + [Rupees(0)]
 }
 
 test "between invoices, a later payment that's on time still comes before an earlier one" {
-  deductions = [paid("A", 100), paid("B", 100, first: 2, last: 3)]
+  deductions = [paid("A", 100), paid("B", 100, booked_in: 2, received_in: 3)]
   tax = each(Rupees(100), Rupees(60))
   expect unsupported([line(2, tax, ["A", "B"])], deductions) == [100, 100 - tax]
 }
 
 test "what's left of a line for tax that's ahead still takes an exact fit" {
-  ahead = [paid("B", 70, first: 2, last: 2), paid("C", 30, first: 2, last: 2)]
+  ahead = [paid_in(2, "B", 70), paid_in(2, "C", 30)]
   expect unsupported([line(1, 130, ["A", "B", "C"])], [paid("A", 100)] + ahead) == [0, 70, 0]
   expect unsupported([line(1, 70, ["A", "B", "C"])], [paid("A", 100)] + ahead) == [30, 70, 30]
 }
@@ -183,7 +187,7 @@ test "as much is supported as could be" (reported: List<Drawn>, withheld: List<D
   deductions = withheld.map(each => paid("A", Rupees(each.rupees), each.quarter, each.quarter + 1))
   tally = match_up(lines, deductions)
   expect tally.unsupported.sum() == Rupees(carried)
-  expect tally.matches.all(each => lines[each.line].quarter >= deductions[each.deduction].first)
+  expect tally.matches.all(each => lines[each.line].quarter >= deductions[each.deduction].booked_in)
 }
 
 // ## Any lines with names
@@ -194,21 +198,21 @@ const references: List<Text> = ["X", "Y"]
 
 fn draw_deduction(edit rng: random.Rng) -> Deduction {
   (number, amount) = (numbers[rng.below(numbers.size)], Rupees(1 + rng.below(6)))
-  first = 1 + rng.below(3)
+  booked_in = 1 + rng.below(3)
   match rng.below(6) {
-    0 => unpaid(number, amount, first)
+    0 => to_come(number, amount, booked_in)
     1 => {
       reference = references[rng.below(references.size)]
       parts = some_of(edit rng, numbers).map(invoice => Part { invoice, tax: Rupees(rng.below(4)) })
       Deduction {
         source: :advance(reference, parts),
         amount: max(amount, parts.sum(part => part.tax)),
-        first,
-        last: first,
-        due: first,
+        booked_in,
+        received_in: booked_in,
+        ahead_until: booked_in,
       }
     }
-    else => paid(number, amount, first, first + rng.below(2))
+    else => paid(number, amount, booked_in, booked_in + rng.below(2))
   }
 }
 
@@ -235,7 +239,7 @@ fn with_drawn_books(seed: Int, check: fn([Line], [Deduction])) {
 fn named_by(lines: [Line], deduction: Deduction) -> Rupees {
   invoices = lines.flat_map(each => each.invoices)
   match deduction.source {
-    :payment(invoice) | :unpaid(invoice) => if invoices.has(invoice) { deduction.amount } else { 0 }
+    :invoice(invoice) => if invoices.has(invoice) { deduction.amount } else { 0 }
     :advance(reference, _) if lines.any(each => each.advances.has(reference)) => deduction.amount
     :advance(_, parts) => parts.filter(part => invoices.has(part.invoice)).sum(part => part.tax)
   }
@@ -312,7 +316,7 @@ test "a customer who reports every rupee by name is never chased" (seed: Int) {
       withheld += part
     }
 
-    deductions.push(paid("{number}", withheld, last: 1 + rng.below(4)))
+    deductions.push(paid("{number}", withheld, received_in: 1 + rng.below(4)))
   }
 
   tally = match_up(lines, deductions)
@@ -322,34 +326,33 @@ test "a customer who reports every rupee by name is never chased" (seed: Int) {
 // ## Waiting for tax that's still to come
 
 test "a lump may wait if the quarter's other lines support its deductions" {
-  (late, own) = (paid("A", 70), paid("B", 100, first: 2, last: 2))
-  deductions = [late, own, unpaid("C", 400, first: 2), unpaid("D", 900, first: 2)]
+  (late, own) = (paid("A", 70), paid_in(2, "B", 100))
+  deductions = [late, own, to_come("C", 400, booked_in: 2), to_come("D", 900, booked_in: 2)]
   expect unsupported([line(2, 470), line(2, 60), line(2, 40)], deductions) == [0, 0, 0, 900]
   expect unsupported([line(2, 470), line(2, 60), line(2, 39)], deductions) == [70, 0, 0, 831]
 }
 
 test "a line that's one invoice's tax to come waits, even beside a lump that may not" {
-  deductions = [
-    paid("A", 500),
-    paid("B", 700),
-    unpaid("C", 430, first: 1),
-    unpaid("D", 269, first: 1),
-  ]
+  deductions = [paid("A", 500), paid("B", 700), to_come("C", 430), to_come("D", 269)]
   expect unsupported([line(1, 1199), line(1, 430)], deductions) == [0, 1, 0, 269]
 }
 
 test "a line that's only the rest of an invoice's tax to come doesn't wait for it" {
-  deductions = [paid("A", 500), unpaid("B", 400, first: 1)]
+  deductions = [paid("A", 500), to_come("B", 400)]
   expect unsupported([line(1, 100, ["B"]), line(1, 300)], deductions) == [200, 300]
 }
 
 test "a lump that may not wait gives way to one that may, and then to one with a late report" {
-  own = [paid("B", 100, first: 2, last: 2), paid("C", 30, first: 2, last: 2)]
-  (late, ahead) = (paid("A", 70), unpaid("D", 70, first: 2))
-  expect unsupported([line(2, 170)], own + [ahead, late]) == [0, 30, 70, 0]
+  own = [paid_in(2, "B", 100), paid_in(2, "C", 30)]
+  (late, awaited) = (paid("A", 70), to_come("D", 70, booked_in: 2))
+  expect unsupported([line(2, 170)], own + [awaited, late]) == [0, 30, 70, 0]
 
-  more = [unpaid("E", 15, first: 2), unpaid("F", 25, first: 2), unpaid("G", 900, first: 2)]
-  tally = match_up([line(2, 170)], own + [ahead, late] + more)
+  more = [
+    to_come("E", 15, booked_in: 2),
+    to_come("F", 25, booked_in: 2),
+    to_come("G", 900, booked_in: 2),
+  ]
+  tally = match_up([line(2, 170)], own + [awaited, late] + more)
   expect tally.unsupported == [0, 0, 70, 70, 0, 0, 900]
   expect tally.matches.all(each => each.basis == :exact)
 }
@@ -358,7 +361,7 @@ test "a lump that may not wait gives way to one that may, and then to one with a
 fn shown_unmatched(tally: Tally, line: Int, deductions: [Deduction]) -> Rupees {
   tally.reported[line]
     - tally.matches
-      .filter(each => each.line == line and deductions[each.deduction].last is not none)
+      .filter(each => each.line == line and deductions[each.deduction].received_in is not none)
       .sum(each => each.amount)
 }
 
@@ -376,9 +379,11 @@ test "a line without names waits while its quarter is short only if it's one inv
         continue
       }
 
-      if deductions.any(each => each.last is none and each.amount == tax) { continue }
-      for position, Deduction { first, last, .. } in deductions {
-        if last is some(end) and first <= quarter <= end { expect tally.unsupported[position] == 0 }
+      if deductions.any(each => each.received_in is none and each.amount == tax) { continue }
+      for position, Deduction { booked_in, received_in, .. } in deductions {
+        if received_in is some(last) and booked_in <= quarter <= last {
+          expect tally.unsupported[position] == 0
+        }
       }
     }
   })
@@ -388,10 +393,10 @@ test "a customer who reports a rupee too little is chased for a rupee" (seed: In
   var rng = random.new(seed)
   own = List.filled_by(1 + rng.below(12), at => paid("P{at}", Rupees(1 + rng.below(2000))))
   tax = own.sum(each => each.amount) - 1
-  to_come = List
-    .filled_by(rng.below(6), at => unpaid("U{at}", Rupees(1 + rng.below(2000)), first: 1))
+  awaited = List
+    .filled_by(rng.below(6), at => to_come("U{at}", Rupees(1 + rng.below(2000))))
     .filter(each => each.amount != tax)
-  expect unsupported([line(1, tax)], own + to_come)[..own.size].sum() == 1
+  expect unsupported([line(1, tax)], own + awaited)[..own.size].sum() == 1
 }
 
 // ## Dated lines
@@ -404,8 +409,8 @@ fn received(amount: Amount, day: DayNumber) -> Deduction {
   Deduction { ..paid("A", amount), deducted: Deducted { day, is_on_receipt: true } }
 }
 
-fn to_come(amount: Amount, day: DayNumber) -> Deduction {
-  Deduction { ..unpaid("A", amount, first: 1), deducted: Deducted { day, is_on_receipt: false } }
+fn booked_to_come(amount: Amount, day: DayNumber) -> Deduction {
+  Deduction { ..to_come("A", amount), deducted: Deducted { day, is_on_receipt: false } }
 }
 
 fn dated(tax: Amount, day: DayNumber, quarter: Int = 1) -> Line {
@@ -417,13 +422,14 @@ test "nearest is in days either way, and ties go to the earlier day and then to 
   left = 100 - lines[0].tax
   expect unsupported(lines, [received(100, 7), received(100, 12)]) == [100, left]
   expect unsupported(lines, [received(100, 13), received(100, 7)]) == [100, left]
-  expect unsupported(lines, [booked(100, 7), booked(100, 7), to_come(100, 7)]) == [left, 100, 100]
+  expect unsupported(lines, [booked(100, 7), booked(100, 7), booked_to_come(100, 7)])
+    == [left, 100, 100]
 }
 
 test "on its own day, a dated line prefers an equal deduction to a lump, even of tax to come" {
-  own_day: List<Deduction> = [booked(60, 9), to_come(40, 9)]
+  own_day: List<Deduction> = [booked(60, 9), booked_to_come(40, 9)]
   expect unsupported([dated(100, 9)], [booked(100, 8)] + own_day) == [100, 0, 0]
-  expect unsupported([dated(100, 9)], own_day + [to_come(100, 9)]) == [60, 40, 0]
+  expect unsupported([dated(100, 9)], own_day + [booked_to_come(100, 9)]) == [60, 40, 0]
 }
 
 test "a dated line prefers an equal deduction to a nearer lump, and a lump to what's nearest" {
@@ -446,7 +452,7 @@ test "dated lines make room through any number of others" {
 }
 
 test "a dated line that's moved goes to the nearest withheld tax, and then to tax that's to come" {
-  deductions = [booked(100, 0), booked(100, 10), to_come(100, 20), booked(300, 100)]
+  deductions = [booked(100, 0), booked(100, 10), booked_to_come(100, 20), booked(300, 100)]
   for (tax, left) in [(100, [100, 0, 100, 0]), (250, [0, 0, 50, 0])] {
     expect unsupported([dated(300, 100), dated(Rupees(tax), 200)], deductions)
       == left.map(each => Rupees(each))
@@ -454,7 +460,7 @@ test "a dated line that's moved goes to the nearest withheld tax, and then to ta
 }
 
 test "a dated line doesn't move a line with names, or a plain one" {
-  deductions = [booked(100, 100), Deduction { ..booked(100, 0), source: :payment("B") }]
+  deductions = [booked(100, 100), Deduction { ..booked(100, 0), source: :invoice("B") }]
   other = each(line(1, 100), line(1, 100, ["A", "B"]))
   expect unsupported([other, dated(100, 200, quarter: 2)], deductions) == [0, 100]
 }
@@ -476,7 +482,7 @@ fn with_dated_books(seed: Int, check: fn([Line], [Deduction])) {
 
     var deductions = List.filled_by(rng.below(10), _ => draw_deduction(edit rng))
     for edit each in deductions {
-      is_paid = each.last is not none
+      is_paid = each.received_in is not none
       if is_paid or rng.below(4) > 0 {
         each.deducted = Deducted {
           day: draw_day(edit rng),
@@ -594,11 +600,12 @@ test "dated lines' choices stand unless more can be accounted for, and no deduct
     }
 
     // Withheld tax gains all that it could if tax to come gained nothing.
-    unpaid = List.filled_by(deductions.size, at => at).filter(at => deductions[at].last is none)
+    awaited =
+      List.filled_by(deductions.size, at => at).filter(at => deductions[at].received_in is none)
     var left = List.filled_by(deductions.size, at => deductions[at].amount - given_to(others, at))
-    for at in unpaid { left[at] -= chosen.unsupported[at] }
+    for at in awaited { left[at] -= chosen.unsupported[at] }
     expect tally.matches.filter(each => each.basis == :dated).sum(each => each.amount)
-        - unpaid.sum(at => chosen.unsupported[at] - tally.unsupported[at])
+        - awaited.sum(at => chosen.unsupported[at] - tally.unsupported[at])
       == most_that_reach_allows(lines, deductions, left)
   })
 }

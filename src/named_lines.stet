@@ -35,7 +35,7 @@ fn portions_of(deductions: [Deduction]) -> List<Portion> {
     invariant lists_portions(portions, deductions[..at])
 
     match source {
-      :payment(name) | :unpaid(name) =>
+      :invoice(name) =>
         portions.push(Portion { name, is_advance: false, deduction: at, part: none, amount })
       :advance(name, parts) => {
         for part, Part { invoice, tax } in parts {
@@ -149,11 +149,11 @@ fn fullest_shares(
   prove every at, tax in supported { surplus(network.edges, sink + 1 + at) == tax }
 
   // What's left over goes to tax that has been withheld before it waits for tax that's to come.
-  connect_deductions(edit network, deductions, supported, sink, is_unpaid: false)
+  connect_deductions(edit network, deductions, supported, sink, is_to_come: false)
   _ = network.maximize(source, sink)
   prove models(network.edges, lines, portions, deductions)
 
-  connect_deductions(edit network, deductions, supported, sink, is_unpaid: true)
+  connect_deductions(edit network, deductions, supported, sink, is_to_come: true)
   prove models(network.edges, lines, portions, deductions)
   prove every at in 0..deductions.size { joins(network.edges, sink + 1 + at, sink) }
   distances = network.maximize(source, sink)
@@ -240,16 +240,16 @@ fn connect_deductions(
   deductions: [Deduction],
   supported: [Rupees],
   sink: Int,
-  is_unpaid: Bool,
+  is_to_come: Bool,
 ) {
   spec before = old network.edges
   proved require sink >= 0 and supported.size == deductions.size
-  claim has_connected(before, network.edges, deductions, supported, sink, is_unpaid)
+  claim has_connected(before, network.edges, deductions, supported, sink, is_to_come)
 
   for at, deduction in deductions {
-    invariant has_connected(before, network.edges, deductions[..at], supported, sink, is_unpaid)
+    invariant has_connected(before, network.edges, deductions[..at], supported, sink, is_to_come)
 
-    if (deduction.source is :unpaid(_)) == is_unpaid {
+    if deduction.is_to_come() == is_to_come {
       network.connect(Edge {
         from: sink + 1 + at,
         to: sink,

@@ -7,12 +7,14 @@ fn match_plain(edit tally: Tally, lines: [Int], quarter: Int, deductions: [Deduc
   proved require tally.withheld == deductions.map(deduction => deduction.amount)
   claim tally.follows(old tally)
   claim every each in tally.added_since(old tally) {
-    lines.has(each.line) and is_due(deductions[each.deduction], quarter) and is_by_amount(each)
+    lines.has(each.line)
+      and not is_ahead(deductions[each.deduction], quarter)
+      and is_by_amount(each)
   }
 
   claim every line in lines {
     tally.unmatched.get(line) == some(Rupees(0)) or every at, deduction in deductions {
-      not is_due(deduction, quarter) or tally.unsupported[at] == 0
+      is_ahead(deduction, quarter) or tally.unsupported[at] == 0
     }
   }
 
@@ -20,7 +22,7 @@ fn match_plain(edit tally: Tally, lines: [Int], quarter: Int, deductions: [Deduc
 
   unsupported = List.filled_by(deductions.size, at => at).filter(at => tally.unsupported[at] > 0)
   on_time = unsupported.filter(at => deductions[at].timing(quarter) == :on_time)
-  unpaid = unsupported.filter(at => deductions[at].timing(quarter) == :unpaid)
+  to_come = unsupported.filter(at => deductions[at].timing(quarter) == :to_come)
   late = unsupported.filter(at => deductions[at].timing(quarter) == :late)
 
   // Every line has its turn at better evidence before any falls back on worse.
@@ -32,9 +34,12 @@ fn match_plain(edit tally: Tally, lines: [Int], quarter: Int, deductions: [Deduc
 
   support_lumps(edit tally, lines, on_time)
   spec before = tally
-  support_beyond_quarter(edit tally, lines, on_time, unpaid, late)
-  prove every at in on_time + late { deductions[at].last is not none }
-  prove every each in before.added_since(old tally) { deductions[each.deduction].last is not none }
+  support_beyond_quarter(edit tally, lines, on_time, to_come, late)
+  prove every at in on_time + late { deductions[at].received_in is not none }
+  prove every each in before.added_since(old tally) {
+    deductions[each.deduction].received_in is not none
+  }
+
   prove tally.added_since(old tally) == before.added_since(old tally) + tally.added_since(before)
   prove every at, deduction in deductions {
     not is_on_time(deduction, quarter) or on_time.has(at) or tally.unsupported[at] == 0
@@ -53,25 +58,25 @@ fn support_beyond_quarter(
   edit tally: Tally,
   lines: [Int],
   on_time: [Int],
-  unpaid: [Int],
+  to_come: [Int],
   late: [Int],
 ) {
-  claim has_inferred(old tally, tally, lines, on_time + unpaid + late)
-  claim every line in lines { is_spent(tally, line, on_time + unpaid + late) }
+  claim has_inferred(old tally, tally, lines, on_time + to_come + late)
+  claim every line in lines { is_spent(tally, line, on_time + to_come + late) }
   claim is_in_turn(old tally, tally, on_time, on_time + late)
 
   var tried = copy tally
-  support_lumps(edit tried, lines, on_time + unpaid + late)
-  support_oldest_first(edit tried, lines, on_time, unpaid + late)
+  support_lumps(edit tried, lines, on_time + to_come + late)
+  support_oldest_first(edit tried, lines, on_time, to_come + late)
 
-  to_come = Set.of(unpaid)
+  awaited = Set.of(to_come)
   waits_for_lump = tried.matches[tally.matches.size..].any(
-    each => to_come.has(each.deduction)
+    each => awaited.has(each.deduction)
       and tried.withheld[each.deduction] != tried.reported[each.line]
   )
   if waits_for_lump and on_time.any(at => tried.unsupported[at] > 0) {
-    support_lumps_in_turn(edit tally, lines, on_time, unpaid, late)
-    support_oldest_first(edit tally, lines, on_time, unpaid + late)
+    support_lumps_in_turn(edit tally, lines, on_time, to_come, late)
+    support_oldest_first(edit tally, lines, on_time, to_come + late)
   } else {
     tally = tried
   }
@@ -101,14 +106,14 @@ fn support_lumps_in_turn(
   edit tally: Tally,
   lines: [Int],
   on_time: [Int],
-  unpaid: [Int],
+  to_come: [Int],
   late: [Int],
 ) {
-  claim has_inferred(old tally, tally, lines, on_time + unpaid + late)
+  claim has_inferred(old tally, tally, lines, on_time + to_come + late)
   claim is_in_turn(old tally, tally, on_time, on_time + late)
 
   for line in lines {
-    whole = unpaid.filter(at => tally.withheld[at] == tally.reported[line])
+    whole = to_come.filter(at => tally.withheld[at] == tally.reported[line])
     support_equal(edit tally, line, whole, :exact)
   }
 
@@ -117,9 +122,9 @@ fn support_lumps_in_turn(
 
     beyond = tally.unmatched[line] - on_time.sum(at => tally.unsupported[at])
     if beyond >= 0
-        and lumps.find((unpaid + late).map(at => tally.unsupported[at]), beyond) is not none {
+        and lumps.find((to_come + late).map(at => tally.unsupported[at]), beyond) is not none {
       support_in_order(edit tally, line, on_time, :exact)
-      support_lump(edit tally, line, unpaid + late, :exact)
+      support_lump(edit tally, line, to_come + late, :exact)
     } else {
       support_lump(edit tally, line, on_time + late, :exact)
     }

@@ -25,7 +25,7 @@ pub fn rematch(edit tx: Tx, books: Books) {
   // What's saved comes from the books as they're loaded now, and never from earlier supports.
   claim if succeeds { save returned _ }
   claim before save(_, _, wanted) { last supports_for returned found and found == wanted }
-  claim before supports_for(customer_id, deducts_on, lines, paid, unpaid) {
+  claim before supports_for(customer_id, deducts_on, lines, paid, to_come) {
     customer_id == books.customer_id
       and last load_deducts_on returned setting
       and setting == deducts_on
@@ -33,13 +33,13 @@ pub fn rematch(edit tx: Tx, books: Books) {
       and all_lines == lines
       and last load_paid returned all_paid
       and all_paid == paid
-      and last load_unpaid returned all_unpaid
-      and all_unpaid == unpaid
+      and last load_to_come returned all_to_come
+      and all_to_come == to_come
   }
 
   (deducts_on, lines) = (load_deducts_on(edit tx, books), load_lines(edit tx, books))
-  (paid, unpaid) = (load_paid(edit tx, books), load_unpaid(edit tx, books))
-  save(edit tx, books, supports_for(books.customer_id, deducts_on, lines, paid, unpaid))
+  (paid, to_come) = (load_paid(edit tx, books), load_to_come(edit tx, books))
+  save(edit tx, books, supports_for(books.customer_id, deducts_on, lines, paid, to_come))
 }
 
 // `lines` are those of the current statements.
@@ -48,7 +48,7 @@ fn supports_for(
   deducts_on: DeductsOn,
   lines: [LineRow],
   paid: [PaidRow],
-  unpaid: [UnpaidRow],
+  to_come: [ToComeRow],
 ) -> List<Support> {
   // So a deduction that no current line may support has no support, whatever it had before.
   claim every support in result {
@@ -69,7 +69,7 @@ fn supports_for(
       not (allows(line, row, deducts_on) or has_open_part(line, row, result))
         or total(result, support => support.payment_id == row.id) >= row.withheld
         or total(result, support => is_from(support, line)) >= line.tax
-        or any invoice in unpaid { may_wait_for(line, invoice, deducts_on) }
+        or any invoice in to_come { may_wait_for(line, invoice, deducts_on) }
     }
   }
 
@@ -82,7 +82,7 @@ fn supports_for(
           and is_on_time_in(line.quarter, row, deducts_on))
         or total(result, support => support.payment_id == row.id) >= row.withheld
         or total(result, support => is_from(support, line)) >= line.tax
-        or any invoice in unpaid {
+        or any invoice in to_come {
           may_wait_for(line, invoice, deducts_on) and invoice.tax_to_come == line.tax
         }
     }
@@ -90,7 +90,7 @@ fn supports_for(
 
   reported = lines.map(row => row.to_line())
   deductions =
-    paid.map(row => row.deduction(deducts_on)) + unpaid.map(row => row.deduction(deducts_on))
+    paid.map(row => row.deduction(deducts_on)) + to_come.map(row => row.deduction(deducts_on))
   tally = matching.match_up(reported, deductions)
 
   // What was set aside for unpaid invoices supports nothing until they're paid.
@@ -115,7 +115,7 @@ fn supports_for(
   }
 
   prove every at, line in lines {
-    if every row in unpaid { not may_wait_for(line, row, deducts_on) } {
+    if every row in to_come { not may_wait_for(line, row, deducts_on) } {
       every found in tally.matches { found.line != at or found.deduction < paid.size }
     }
   }
@@ -226,19 +226,19 @@ fn PaidRow.deduction(self, deducts_on: DeductsOn) -> Deduction {
     :payment => @received_on
   }
 
-  first = quarters.containing(earliest).position()
+  booked_in = quarters.containing(earliest).position()
   Deduction {
     source: if @invoice is some(number) {
-      :payment(number)
+      :invoice(number)
     } else {
       :advance(@reference, @uses.value.map(use => Part { invoice: use.invoice, tax: use.tax }))
     },
     amount: @withheld,
-    first,
-    last: quarters.containing(@received_on).position(),
-    due: match deducts_on {
-      :booking => first
-      :payment => max(first, earliest_quarter_sent(@received_on))
+    booked_in,
+    received_in: quarters.containing(@received_on).position(),
+    ahead_until: match deducts_on {
+      :booking => booked_in
+      :payment => max(booked_in, earliest_quarter_sent(@received_on))
     },
     deducted: Deducted {
       day: deducted_on.day_number(),
@@ -272,17 +272,18 @@ fn load_paid(edit tx: Tx, books: Books) -> List<PaidRow> {
     """)
 }
 
-data UnpaidRow is Row { number: Text, issued_on: Date, tax_to_come: Amount }
+// An invoice from which tax is still to be withheld.
+data ToComeRow is Row { number: Text, issued_on: Date, tax_to_come: Amount }
 
-fn UnpaidRow.deduction(self, deducts_on: DeductsOn) -> Deduction {
-  first = quarters.containing(@issued_on).position()
+fn ToComeRow.deduction(self, deducts_on: DeductsOn) -> Deduction {
+  booked_in = quarters.containing(@issued_on).position()
   Deduction {
-    source: :unpaid(@number),
+    source: :invoice(@number),
     amount: @tax_to_come,
-    first,
-    last: none,
-    due: match deducts_on {
-      :booking => first
+    booked_in,
+    received_in: none,
+    ahead_until: match deducts_on {
+      :booking => booked_in
       :payment => none
     },
     deducted: match deducts_on {
@@ -292,8 +293,8 @@ fn UnpaidRow.deduction(self, deducts_on: DeductsOn) -> Deduction {
   }
 }
 
-fn load_unpaid(edit tx: Tx, books: Books) -> List<UnpaidRow> {
-  tx.all<UnpaidRow>("""
+fn load_to_come(edit tx: Tx, books: Books) -> List<ToComeRow> {
+  tx.all<ToComeRow>("""
     select number, issued_on, tax_to_come from {books.invoices()}
     where tax_to_come > 0 order by issued_on, number
     """)
@@ -368,7 +369,7 @@ spec fn has_open_part(line: LineRow, row: PaidRow, supports: [Support]) -> Bool 
   }
 }
 
-spec fn may_wait_for(line: LineRow, invoice: UnpaidRow, deducts_on: DeductsOn) -> Bool {
+spec fn may_wait_for(line: LineRow, invoice: ToComeRow, deducts_on: DeductsOn) -> Bool {
   if not is_nameless(line) {
     line.invoices.has(invoice.number)
   } else if line.dated is some(day) {

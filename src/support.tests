@@ -6,7 +6,7 @@ data Drawn {
   deducts_on: DeductsOn,
   lines: List<LineRow>,
   paid: List<PaidRow>,
-  unpaid: List<UnpaidRow>,
+  to_come: List<ToComeRow>,
 }
 
 // There are few names, days and amounts, so that lines overlap and often fit exactly.
@@ -38,7 +38,7 @@ fn draw_line(edit rng: Rng, statement_id: Int) -> LineRow {
 }
 
 fn draw_books(edit rng: Rng) -> Drawn {
-  var paid = List<PaidRow>(), unpaid = List<UnpaidRow>()
+  var paid = List<PaidRow>(), to_come = List<ToComeRow>()
   for reference in references {
     uses = some_of(edit rng, numbers)
       .map(invoice => Use { id: 100 * paid.size + invoice[0], invoice, tax: draw_tax(edit rng) })
@@ -69,7 +69,7 @@ fn draw_books(edit rng: Rng) -> Drawn {
     }
 
     if rng.below(2) == 0 {
-      unpaid.push(UnpaidRow { number, issued_on, tax_to_come: draw_tax(edit rng) })
+      to_come.push(ToComeRow { number, issued_on, tax_to_come: draw_tax(edit rng) })
     }
   }
 
@@ -79,7 +79,7 @@ fn draw_books(edit rng: Rng) -> Drawn {
       .filled_by(1 + rng.below(6), at => draw_line(edit rng, at))
       .sorted_by(line => line.quarter.position()),
     paid: paid.sorted_by(row => row.received_on),
-    unpaid: unpaid.sorted_by(row => row.issued_on),
+    to_come: to_come.sorted_by(row => row.issued_on),
   }
 }
 
@@ -88,7 +88,7 @@ fn with_drawn_books(seed: Int, check: fn(Drawn)) {
   for _ in 0..50 { check(draw_books(edit rng)) }
 }
 
-fn Drawn.supports(self) -> List<Support> { supports_for(1, @deducts_on, @lines, @paid, @unpaid) }
+fn Drawn.supports(self) -> List<Support> { supports_for(1, @deducts_on, @lines, @paid, @to_come) }
 
 fn LineRow.has_names(self) -> Bool { @invoices.size + @advances.size > 0 }
 
@@ -128,7 +128,7 @@ test "a line with names takes an invoice's payments in turn, and only then waits
         }
 
         // It has passed over a payment, so what's unmatched is waiting for some other invoice.
-        awaited = books.unpaid.filter(
+        awaited = books.to_come.filter(
           bill => line.invoices.has(bill.number) and open.all(row => row.invoice != bill.number)
         )
         expect line.unmatched(supports) <= awaited.sum(bill => bill.tax_to_come)
@@ -176,10 +176,10 @@ fn Drawn.has_fit_in_turn(self, line: LineRow) -> Bool {
     amount: row.withheld,
   }))
 
-  to_come = @unpaid.map(bill => Tax {
+  to_come = @to_come.map(bill => Tax {
     invoice: bill.number,
     turn: 3,
-    is_ahead: @is_unpaid_ahead(line, bill),
+    is_ahead: @is_to_come_ahead(line, bill),
     amount: bill.tax_to_come,
   })
 
@@ -227,14 +227,14 @@ fn Drawn.is_ahead(self, line: LineRow, row: PaidRow) -> Bool {
   (days > 0 and line.days_until(issued_on) > 0) or (@deducts_on == :payment and days > 7)
 }
 
-fn Drawn.is_unpaid_ahead(self, line: LineRow, bill: UnpaidRow) -> Bool {
+fn Drawn.is_to_come_ahead(self, line: LineRow, bill: ToComeRow) -> Bool {
   @deducts_on == :payment or line.days_until(bill.issued_on) > 0
 }
 
 // The tax to come that isn't ahead of the line, on the invoices that it names or else on any.
 fn Drawn.to_come_by(self, line: LineRow) -> Rupees {
-  @unpaid
-    .filter(bill => not @is_unpaid_ahead(line, bill))
+  @to_come
+    .filter(bill => not @is_to_come_ahead(line, bill))
     .filter(bill => not line.has_names() or line.invoices.has(bill.number))
     .sum(bill => bill.tax_to_come)
 }
@@ -292,7 +292,7 @@ test "what's reported with the day on which it was deducted documents just that 
   var rng = random.new(seed)
   with_drawn_books(seed, drawn => {
     reported = drawn.paid.filter(_ => rng.below(3) > 0).sorted_by(row => drawn.deducted_on(row))
-    var books = Drawn { ..copy drawn, lines: [], unpaid: [] }
+    var books = Drawn { ..copy drawn, lines: [], to_come: [] }
     for statement_id, rows in reported.chunks_by(row => drawn.deducted_on(row)) {
       day = drawn.deducted_on(rows[0])
       books.lines.push(LineRow {

@@ -85,7 +85,7 @@ spec fn is_spent(tally: Tally, line: Int, candidates: [Int]) -> Bool {
 
 // The match is for tax that has been withheld, or else its line may wait.
 spec fn may_wait(tally: Tally, found: Match, quarter: Int, deductions: [Deduction]) -> Bool {
-  deductions[found.deduction].last is not none
+  deductions[found.deduction].received_in is not none
     or tally.withheld[found.deduction] == tally.reported[found.line]
     or is_quarter_supported(tally, quarter, deductions)
 }
@@ -110,7 +110,7 @@ spec fn describes(portion: Portion, deduction: Deduction) -> Bool {
   }
 
   portion.amount == deduction.amount and match deduction.source {
-    :payment(invoice) | :unpaid(invoice) => not portion.is_advance and portion.name == invoice
+    :invoice(invoice) => not portion.is_advance and portion.name == invoice
     :advance(reference, _) => portion.is_advance and portion.name == reference
   }
 }

@@ -137,23 +137,23 @@ spec fn has_connected(
   deductions: [Deduction],
   supported: [Rupees],
   sink: Int,
-  is_unpaid: Bool,
+  is_to_come: Bool,
 ) -> Bool {
   before.is_prefix_of(after)
     and every j in before.size..after.size {
       after[j].to == sink
         and deductions.get(after[j].from - sink - 1) is some(deduction)
         and after[j].capacity == deduction.amount
-        and (deduction.source is :unpaid(_)) == is_unpaid
+        and (deduction.received_in is none) == is_to_come
         and every i in before.size..j { after[i].from < after[j].from }
     }
     and every at, deduction in deductions {
-      (deduction.source is :unpaid(_)) != is_unpaid or joins(after, sink + 1 + at, sink)
+      (deduction.received_in is none) != is_to_come or joins(after, sink + 1 + at, sink)
     }
     and every node: Int {
       at = node - sink - 1
       is_new =
-        deductions.get(at) is some(deduction) and (deduction.source is :unpaid(_)) == is_unpaid
+        deductions.get(at) is some(deduction) and (deduction.received_in is none) == is_to_come
       node == sink
         or surplus(after, node)
           == surplus(before, node) - if is_new { supported.get(at) else 0 } else { Rupees(0) }
