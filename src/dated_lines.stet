@@ -53,8 +53,8 @@ fn nearest_first(from: DayNumber, deductions: [Deduction]) -> List<Int> {
     })
 }
 
-// Returns the dated lines among these, in the order of their turns.
-fn dated_in_turn(among: [Int], lines: [Line]) -> List<Int> {
+// Returns the dated lines among these, by quarter and then by date.
+fn dated_earliest_first(among: [Int], lines: [Line]) -> List<Int> {
   claim every at: Int {
     result.has(at) == (among.has(at) and 0 <= at < lines.size and is_dated(lines[at]))
   }
@@ -64,25 +64,24 @@ fn dated_in_turn(among: [Int], lines: [Line]) -> List<Int> {
     .sorted_by(at => (lines[at].quarter, lines[at].day() else 0))
 }
 
-// Every line has its turn at an exact fit, on its own day if it can, before any fills what's
-// nearest.
+// Every line tries for an exact fit, on its own day if it can, before any fills what's nearest.
 fn match_dated(
   edit tally: Tally,
-  turns: [Int],
+  dated: [Int],
   lines: [Line],
   deductions: [Deduction],
   reach: Reach,
 ) {
   claim has_reached(old tally, tally, reach)
 
-  for line in turns {
+  for line in dated {
     nearest = reach.of(line)
     own_day = nearest.partition_point(at => deductions[at].deducted?.day == lines[line].dated)
     support_nearest_fit(edit tally, line, nearest[..own_day])
     if own_day < nearest.size { support_nearest_fit(edit tally, line, nearest) }
   }
 
-  for line in turns { support_in_order(edit tally, line, reach.of(line), :dated) }
+  for line in dated { support_in_order(edit tally, line, reach.of(line), :dated) }
 }
 
 fn support_nearest_fit(edit tally: Tally, line: Int, candidates: [Int]) {
@@ -107,7 +106,7 @@ fn make_room_for_dated(edit tally: Tally, lines: [Line], deductions: [Deduction]
     not is_dated(line) or is_exhausted(tally, at, line, deductions)
   }
 
-  dated = dated_in_turn(List.filled_by(lines.size, at => at), lines)
+  dated = dated_earliest_first(List.filled_by(lines.size, at => at), lines)
 
   // What's gained goes to tax that has been withheld before it waits for tax that's to come.
   _ = reach.make_room(edit tally, dated, deductions.map(deduction => not deduction.is_to_come()))

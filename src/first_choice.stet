@@ -1,8 +1,8 @@
 // What each line with names takes, before any is moved to make room.
 part of matching
 
-// Each line in turn takes the likeliest of what's left. It may take what a later line needed. The
-// tally is of the portions, and not of the deductions.
+// One line after another takes the likeliest of what's left. It may take what a later line needed.
+// The tally is of the portions, and not of the deductions.
 fn first_choice(
   named: [NamedLine],
   lines: [Line],

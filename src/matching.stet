@@ -117,7 +117,7 @@ fn match_nameless(edit tally: Tally, lines: [Line], deductions: [Deduction], rea
     }
 
     group = by_quarter[quarter]
-    match_dated(edit tally, dated_in_turn(group, lines), lines, deductions, reach)
+    match_dated(edit tally, dated_earliest_first(group, lines), lines, deductions, reach)
     match_plain(edit tally, group.filter(at => lines[at].dated is none), quarter, deductions)
   }
 }

@@ -546,13 +546,13 @@ fn choices_among(nearest: [Int]) -> List<List<Int>> {
 }
 
 // A slow model of a quarter's dated lines, which tries every lump.
-fn take_turns(edit tally: Tally, lines: [Line], deductions: [Deduction], quarter: Int) {
-  turns = List
+fn match_dated_slowly(edit tally: Tally, lines: [Line], deductions: [Deduction], quarter: Int) {
+  earliest_first = List
     .filled_by(lines.size, at => at)
     .filter(at => lines[at].quarter == quarter)
     .sorted_by(at => (lines[at].dated else 0, at))
   for fills in [false, true] {
-    for at in turns {
+    for at in earliest_first {
       nearest = List
         .filled_by(deductions.size, position => position)
         .filter_map(
@@ -577,7 +577,7 @@ fn take_turns(edit tally: Tally, lines: [Line], deductions: [Deduction], quarter
 fn first_choices(lines: [Line], deductions: [Deduction]) -> Tally {
   var tally = match_named(lines, deductions)
   for quarter in 1..=4 {
-    take_turns(edit tally, lines, deductions, quarter)
+    match_dated_slowly(edit tally, lines, deductions, quarter)
     plain =
       List.filled_by(lines.size, at => at).filter(at => lines[at] == line(quarter, lines[at].tax))
     match_plain(edit tally, plain, quarter, deductions)

@@ -25,7 +25,7 @@ fn match_plain(edit tally: Tally, lines: [Int], quarter: Int, deductions: [Deduc
   to_come = unsupported.filter(at => deductions[at].timing(quarter) == :to_come)
   late = unsupported.filter(at => deductions[at].timing(quarter) == :late)
 
-  // Every line has its turn at better evidence before any falls back on worse.
+  // Every line tries the better evidence before any falls back on worse.
   for line in lines {
     invariant has_inferred(old tally, tally, lines, on_time)
 
@@ -63,7 +63,7 @@ fn support_beyond_quarter(
 ) {
   claim has_inferred(old tally, tally, lines, on_time + to_come + late)
   claim every line in lines { is_spent(tally, line, on_time + to_come + late) }
-  claim is_in_turn(old tally, tally, on_time, on_time + late)
+  claim puts_on_time_first(old tally, tally, on_time, on_time + late)
 
   var tried = copy tally
   support_lumps(edit tried, lines, on_time + to_come + late)
@@ -75,7 +75,7 @@ fn support_beyond_quarter(
       and tried.withheld[each.deduction] != tried.reported[each.line]
   )
   if waits_for_lump and on_time.any(at => tried.unsupported[at] > 0) {
-    support_lumps_in_turn(edit tally, lines, on_time, to_come, late)
+    support_lumps_on_time_first(edit tally, lines, on_time, to_come, late)
     support_oldest_first(edit tally, lines, on_time, to_come + late)
   } else {
     tally = tried
@@ -102,7 +102,7 @@ fn support_lump(edit tally: Tally, line: Int, candidates: [Int], basis: Basis) {
 }
 
 // A lump here is one invoice's tax to come, or has all that's on time, or has nothing to wait for.
-fn support_lumps_in_turn(
+fn support_lumps_on_time_first(
   edit tally: Tally,
   lines: [Int],
   on_time: [Int],
@@ -110,7 +110,7 @@ fn support_lumps_in_turn(
   late: [Int],
 ) {
   claim has_inferred(old tally, tally, lines, on_time + to_come + late)
-  claim is_in_turn(old tally, tally, on_time, on_time + late)
+  claim puts_on_time_first(old tally, tally, on_time, on_time + late)
 
   for line in lines {
     whole = to_come.filter(at => tally.withheld[at] == tally.reported[line])
@@ -118,7 +118,7 @@ fn support_lumps_in_turn(
   }
 
   for line in lines {
-    invariant is_in_turn(old tally, tally, on_time, on_time + late)
+    invariant puts_on_time_first(old tally, tally, on_time, on_time + late)
 
     beyond = tally.unmatched[line] - on_time.sum(at => tally.unsupported[at])
     if beyond >= 0
@@ -134,10 +134,10 @@ fn support_lumps_in_turn(
 fn support_oldest_first(edit tally: Tally, lines: [Int], on_time: [Int], others: [Int]) {
   claim has_inferred(old tally, tally, lines, on_time + others)
   claim every line in lines { is_spent(tally, line, on_time + others) }
-  claim is_in_turn(old tally, tally, on_time, on_time)
+  claim puts_on_time_first(old tally, tally, on_time, on_time)
 
   for line in lines {
-    invariant is_in_turn(old tally, tally, on_time, on_time)
+    invariant puts_on_time_first(old tally, tally, on_time, on_time)
 
     support_in_order(edit tally, line, on_time, :oldest_first)
     support_in_order(edit tally, line, others, :oldest_first)

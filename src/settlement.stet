@@ -439,7 +439,7 @@ spec fn takes_rest_of_fit(bill: Bill, at: Int) -> Bool {
 spec fn share_of(bill: Bill, at: Int, shortfall: Rupees) -> Rupees {
   require 0 <= at < bill.payments.size
 
-  // Stated tax is believed in turn, up to the tax before credit notes.
+  // Stated tax is believed in order, up to the tax before credit notes.
   (payment, earlier) = (bill.payments[at], bill.payments[..at])
   limit = min(tax_left(bill, []), shortfall)
   if payment.stated is some(stated) {

@@ -28,10 +28,10 @@ pub fn split(advances: [Prepaid], taxes: [Rupees], uses: [Use]) -> List<Part> {
   // No invoice is left to expect tax that an advance of its own has wasted on another invoice.
   claim wastes_nothing(result, taxes)
 
-  pass_on_excess(draw_in_turn(advances, taxes, uses), advances.size, taxes)
+  pass_on_excess(draw_in_order(advances, taxes, uses), advances.size, taxes)
 }
 
-fn draw_in_turn(advances: [Prepaid], taxes: [Rupees], uses: [Use]) -> List<Part> {
+fn draw_in_order(advances: [Prepaid], taxes: [Rupees], uses: [Use]) -> List<Part> {
   claim result.map(part => part.use) == uses
   claim every part in result { 0 <= part.withheld <= part.use.amount }
   claim every at, whole in advances {

@@ -280,7 +280,7 @@ fn place_by_names(counted: [Counted], lines: [FiledLine]) -> List<Placed> {
   placed
 }
 
-// Hands out the rest of each support in turn, to the earliest year that has room.
+// Hands out the rest of each support in order, to the earliest year that has room.
 fn place(years: [Text], counted: [Counted], lines: [FiledLine]) -> List<Placed> {
   var placed = place_by_names(counted, lines)
   for at in List.filled_by(lines.size, at => at).sorted_by(at => lines[at].year[..]) {

@@ -92,7 +92,7 @@ spec fn may_wait(tally: Tally, found: Match, quarter: Int, deductions: [Deductio
 
 // Until all that's on time is supported, each new match is for what's `paid` or for its line's very
 // amount.
-spec fn is_in_turn(before: Tally, after: Tally, on_time: [Int], paid: [Int]) -> Bool {
+spec fn puts_on_time_first(before: Tally, after: Tally, on_time: [Int], paid: [Int]) -> Bool {
   (every at in on_time { after.unsupported.get(at) == some(Rupees(0)) })
     or every each in after.added_since(before) {
       paid.has(each.deduction) or after.withheld[each.deduction] == after.reported[each.line]
