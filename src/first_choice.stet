@@ -33,11 +33,7 @@ fn first_choice(
 
       left -= taken.amount
       unsupported[offer.deduction] -= taken.amount
-      if offer.rank == :through_invoice {
-        taken.spread(edit tally)
-      } else {
-        taken_whole.push(taken)
-      }
+      if offer.is_through_invoice { taken.spread(edit tally) } else { taken_whole.push(taken) }
     }
   }
 
@@ -60,16 +56,6 @@ fn Taken.spread(self, edit tally: Tally) {
 
 // ## The order of a line's deductions
 
-// When tax was received, as against a line's quarter. One invoice's tax is taken in this order.
-type Turn = own_quarter | earlier | later | to_come
-
-fn Turn.is_before(self, other: Turn) -> Bool { Int(self) < Int(other) }
-
-fn Deduction.turn(self, quarter: Int) -> Turn {
-  last = @received_in else return :to_come
-  if last == quarter { :own_quarter } else if last < quarter { :earlier } else { :later }
-}
-
 fn Deduction.invoice(self) -> Str? {
   match @source {
     :invoice(invoice) => invoice[..]
@@ -77,21 +63,21 @@ fn Deduction.invoice(self) -> Str? {
   }
 }
 
-// A payment's quarters run from its invoice's to its receipt's. An advance that's only reached
-// through an invoice comes last, since it may have its own line.
-type Rank = in_its_quarters | outside_its_quarters | to_come | through_invoice
+// Between invoices, a line prefers the lowest rank. An advance that it reaches only through an
+// invoice comes after the rest, since that may have a line of its own.
+table rank(timing: Timing, is_through_invoice: Bool) -> Int {
+  :own_quarter or :later                         | false    => 1
+  :earlier                                       | false    => 2
+  :to_come                                       | false    => 3
+  :own_quarter or :later or :earlier or :to_come | true     => 4
+  :ahead_booked                                  | false    => 5
+  :ahead_unbooked                                | false    => 6
+  :ahead_to_come                                 | false    => 7
+  :ahead_booked or :ahead_unbooked or :ahead_to_come | true => 8
+}
 
-fn Line.rank(self, deduction: Deduction) -> Rank {
-  if deduction.source is :advance(reference, _) and not @advances.has(reference) {
-    return :through_invoice
-  }
-
-  received_in = deduction.received_in else return :to_come
-  if deduction.booked_in <= @quarter <= received_in {
-    :in_its_quarters
-  } else {
-    :outside_its_quarters
-  }
+fn Line.is_through_invoice(self, deduction: Deduction) -> Bool {
+  deduction.source is :advance(reference, _) and not @advances.has(reference)
 }
 
 // Sorts by rank, with tax that's ahead last. An invoice's earlier payments move up to the first of
@@ -108,19 +94,19 @@ fn Line.likeliest_first(
   oldest_first = found.sorted()
   for at in oldest_first {
     deduction = deductions[portions[at].deduction]
-    if deduction.turn(@quarter) == :later and not deduction.is_ahead_of(@quarter) {
+    if deduction.timing(@quarter) == :later {
       _ = first_later.get_or_insert(deduction.invoice() else continue, at)
     }
   }
 
   oldest_first.sorted_by(at => {
     deduction = deductions[portions[at].deduction]
-    if deduction.turn(@quarter) == :earlier
+    if deduction.timing(@quarter) == :earlier
         and deduction.invoice() is some(invoice)
         and first_later.get(invoice) is some(later) {
-      (false, Int(Rank.in_its_quarters), later)
+      (rank(:later, false), later)
     } else {
-      (deduction.is_ahead_of(@quarter), Int(@rank(deduction)), at)
+      (rank(deduction.timing(@quarter), @is_through_invoice(deduction)), at)
     }
   })
 }
@@ -134,9 +120,8 @@ data Offer {
   deduction: Int,
   amount: Rupees,
   invoice: Str?,
-  turn: Turn,
-  rank: Rank,
-  is_ahead: Bool,
+  timing: Timing,
+  is_through_invoice: Bool,
 }
 
 fn Line.offer(self, place: Int, at: Int, deduction: Deduction, amount: Rupees) -> Offer {
@@ -145,28 +130,30 @@ fn Line.offer(self, place: Int, at: Int, deduction: Deduction, amount: Rupees) -
     deduction: at,
     amount,
     invoice: deduction.invoice(),
-    turn: deduction.turn(@quarter),
-    rank: @rank(deduction),
-    is_ahead: deduction.is_ahead_of(@quarter),
+    timing: deduction.timing(@quarter),
+    is_through_invoice: @is_through_invoice(deduction),
   }
 }
 
 // Returns the offers to take, in order, for as long as the tax lasts.
 fn choose(offers: [Offer], tax: Rupees) -> List<Offer> {
-  own = offers.filter(offer => offer.turn == :own_quarter and offer.rank != :through_invoice)
+  own = offers.filter(offer => offer.timing == :own_quarter and not offer.is_through_invoice)
   if exact_fit(own, tax) is some(lump) { return lump }
 
-  not_ahead = offers.filter(offer => not offer.is_ahead)
+  not_ahead = offers.filter(offer => not offer.timing.is_ahead)
   beyond = tax - not_ahead.sum(offer => offer.amount)
   if beyond >= 0 {
-    return not_ahead + fit_or_fill(offers.filter(offer => offer.is_ahead), beyond)
+    return not_ahead + fit_or_fill(offers.filter(offer => offer.timing.is_ahead), beyond)
   }
 
   if not_ahead.size == own.size { own } else { fit_or_fill(not_ahead, tax) }
 }
 
 fn fit_or_fill(offers: [Offer], tax: Rupees) -> List<Offer> {
-  fit_in_turn(offers.sorted_by(offer => (Int(offer.rank), offer.deduction)), tax) else copy offers
+  fit_in_turn(
+    offers.sorted_by(offer => (rank(offer.timing, offer.is_through_invoice), offer.deduction)),
+    tax,
+  ) else copy offers
 }
 
 fn exact_fit(offers: [Offer], tax: Rupees) -> List<Offer>? {
@@ -197,20 +184,20 @@ fn fit_in_turn(offers: [Offer], tax: Rupees) -> List<Offer>? {
 }
 
 // Returns the first turn that each invoice has among the offers.
-fn first_turns(offers: [Offer]) -> Map<Str, Turn> {
-  var turns = Map<Str, Turn>()
-  for Offer { invoice, turn, .. } in offers {
-    edit first = turns.get_or_insert(invoice else continue, turn)
-    if turn.is_before(first) { first = turn }
+fn first_turns(offers: [Offer]) -> Map<Str, Timing> {
+  var turns = Map<Str, Timing>()
+  for Offer { invoice, timing, .. } in offers {
+    edit first = turns.get_or_insert(invoice else continue, timing)
+    if timing.is_before(first) { first = timing }
   }
 
   turns
 }
 
 fn Offer.precedes(self, other: Offer) -> Bool {
-  @invoice == other.invoice and @turn.is_before(other.turn)
+  @invoice == other.invoice and @timing.is_before(other.timing)
 }
 
-fn Offer.comes_after(self, turns: Map<Str, Turn>) -> Bool {
-  @invoice is some(invoice) and turns.get(invoice) is some(turn) and turn.is_before(@turn)
+fn Offer.comes_after(self, turns: Map<Str, Timing>) -> Bool {
+  @invoice is some(invoice) and turns.get(invoice) is some(turn) and turn.is_before(@timing)
 }

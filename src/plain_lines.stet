@@ -21,9 +21,9 @@ fn match_plain(edit tally: Tally, lines: [Int], quarter: Int, deductions: [Deduc
   claim every each in tally.added_since(old tally) { may_wait(tally, each, quarter, deductions) }
 
   unsupported = List.filled_by(deductions.size, at => at).filter(at => tally.unsupported[at] > 0)
-  on_time = unsupported.filter(at => deductions[at].timing(quarter) == :on_time)
+  on_time = unsupported.filter(at => deductions[at].timing(quarter).is_on_time())
   to_come = unsupported.filter(at => deductions[at].timing(quarter) == :to_come)
-  late = unsupported.filter(at => deductions[at].timing(quarter) == :late)
+  late = unsupported.filter(at => deductions[at].timing(quarter) == :earlier)
 
   // Every line tries the better evidence before any falls back on worse.
   for line in lines {
