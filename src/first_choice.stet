@@ -1,25 +1,25 @@
 // What each line with names takes, before any is moved to make room.
 part of matching
 
+// `line` and `portion` are positions.
+data Choice { line: Int, portion: Int, amount: Rupees }
+
 // One line after another takes the likeliest of what's left. It may take what a later line needed.
-// The tally is of the portions, and not of the deductions.
 fn first_choice(
   named: [NamedLine],
   lines: [Line],
   portions: [Portion],
   deductions: [Deduction],
-) -> Tally {
-  var tally = Tally(lines.map(line => line.tax), portions.map(portion => portion.amount))
-  var unsupported = deductions.map(deduction => Rupees(deduction.amount))
-  var taken_whole = List<Taken>()
+) -> List<Choice> {
+  var room = Room(portions, deductions)
+  var choices = List<Choice>(), put_off = List<Taken>()
   for each in named {
     line = lines[each.line]
-    groups = each.portions.chunks_by(at => portions[at].deduction)
+    groups = group_by_deduction(each.portions, portions)
     var offers = List<Offer>()
-    for place, group in groups {
-      at = portions[group[0]].deduction
-      amount = min(unsupported[at], group.sum(portion => tally.unsupported[portion]))
-      if amount > 0 { offers.push(line.offer(place, at, deductions[at], amount)) }
+    for group, among in groups {
+      (at, amount) = (portions[among[0]].deduction, room.reached_by(among, portions))
+      if amount > 0 { offers.push(line.offer(group, at, deductions[at], amount)) }
     }
 
     var left = Rupees(line.tax)
@@ -27,29 +27,57 @@ fn first_choice(
       if left == 0 { break }
       taken = Taken {
         line: each.line,
-        portions: groups[offer.place],
+        portions: groups[offer.group],
         amount: min(left, offer.amount),
       }
 
       left -= taken.amount
-      unsupported[offer.deduction] -= taken.amount
-      if offer.is_through_invoice { taken.spread(edit tally) } else { taken_whole.push(taken) }
+      room.in_deduction[offer.deduction] -= taken.amount
+      if offer.is_through_invoice {
+        taken.spread(edit room, edit choices)
+      } else {
+        put_off.push(taken)
+      }
     }
   }
 
   // A line that names an advance and its invoices gets only the parts that other lines didn't need.
-  for taken in taken_whole.sorted_by(each => each.line) { taken.spread(edit tally) }
-  tally
+  for taken in put_off.sorted_by(each => each.line) { taken.spread(edit room, edit choices) }
+  choices
+}
+
+// How much of each portion, and of each deduction, no line has taken yet.
+data Room { in_portion: List<Rupees>, in_deduction: List<Rupees> }
+
+fn Room.new(portions: [Portion], deductions: [Deduction]) -> Room {
+  Room {
+    in_portion: portions.map(portion => Rupees(portion.amount)),
+    in_deduction: deductions.map(deduction => Rupees(deduction.amount)),
+  }
+}
+
+// A line's portions come with each deduction's together.
+fn group_by_deduction(named: [Int], portions: [Portion]) -> List<[Int]> {
+  from named
+
+  named.chunks_by(at => portions[at].deduction)
+}
+
+// How much of a deduction a line could take, if it names this group of its portions.
+fn Room.reached_by(self, group: [Int], portions: [Portion]) -> Rupees {
+  min(@in_deduction[portions[group[0]].deduction], group.sum(at => @in_portion[at]))
 }
 
 // What a line takes of one deduction, and the portions of it that the line names.
 data Taken { line: Int, portions: List<Int>, amount: Rupees }
 
-fn Taken.spread(self, edit tally: Tally) {
+fn Taken.spread(self, edit room: Room, edit choices: List<Choice>) {
   var left = @amount
   for portion in @portions {
-    amount = min(left, tally.unsupported[portion])
-    tally.support_up_to(@line, portion, amount, :named)
+    amount = min(left, room.in_portion[portion])
+    if amount == 0 { continue }
+    choices.push(Choice { line: @line, portion, amount })
+    room.in_portion[portion] -= amount
     left -= amount
   }
 }
@@ -113,10 +141,10 @@ fn Line.likeliest_first(
 
 // ## One line's choice
 
-// What a line could take of a deduction, which has this `place` in the line's order. An advance has
-// no invoice.
+// What a line could take of a deduction, through its `group` of portions. An advance has no
+// invoice.
 data Offer {
-  place: Int,
+  group: Int,
   deduction: Int,
   amount: Rupees,
   invoice: Str?,
@@ -124,9 +152,9 @@ data Offer {
   is_through_invoice: Bool,
 }
 
-fn Line.offer(self, place: Int, at: Int, deduction: Deduction, amount: Rupees) -> Offer {
+fn Line.offer(self, group: Int, at: Int, deduction: Deduction, amount: Rupees) -> Offer {
   Offer {
-    place,
+    group,
     deduction: at,
     amount,
     invoice: deduction.invoice(),

@@ -287,10 +287,12 @@ test "the first choice stands unless more can be accounted for, and no deduction
     lines = drawn.filter(each => each.has_names())
     portions = portions_of(deductions)
     named = named_lines(lines, portions, deductions)
-    chosen = first_choice(named, lines, portions, deductions).matches.map(each => Match {
-      ..each,
-      deduction: portions[each.deduction].deduction,
-      part: portions[each.deduction].part,
+    chosen = first_choice(named, lines, portions, deductions).map(each => Match {
+      line: each.line,
+      deduction: portions[each.portion].deduction,
+      amount: each.amount,
+      basis: :named,
+      part: portions[each.portion].part,
     })
 
     matches = match_up(lines, deductions).matches

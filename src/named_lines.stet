@@ -97,24 +97,16 @@ data NamedLine { line: Int, portions: List<Int>, has_choice: Bool, choices: Int 
 fn named_lines(lines: [Line], portions: [Portion], deductions: [Deduction]) -> List<NamedLine> {
   claim lists_names(result, lines, portions)
 
-  index = Index(portions)
+  (index, room) = (Index(portions), Room(portions, deductions))
   var named = List<NamedLine>()
   for at, line in lines {
     invariant lists_names(named, lines[..at], portions)
 
     if not line.has_names() { continue }
     ranked = line.likeliest_first(index.find(line).keys(), portions, deductions)
-    reached = ranked
-      .chunks_by(each => portions[each].deduction)
-      .map(
-        group => min(
-          Rupees(deductions[portions[group[0]].deduction].amount),
-          group.sum(each => portions[each].amount),
-        )
-      )
-
-    has_choice = line.tax < reached.sum()
-    named.push(NamedLine { line: at, portions: ranked, has_choice, choices: reached.size })
+    groups = group_by_deduction(ranked, portions)
+    has_choice = line.tax < groups.sum(group => room.reached_by(group, portions))
+    named.push(NamedLine { line: at, portions: ranked, has_choice, choices: groups.size })
   }
 
   named.sort_by(each => (each.has_choice, each.choices))
@@ -132,7 +124,7 @@ fn fullest_shares(
   lines: [Line],
   portions: [Portion],
   deductions: [Deduction],
-  chosen: Tally,
+  chosen: [Choice],
 ) -> List<Match> {
   proved require lists_portions(portions, deductions) and lists_names(named, lines, portions)
   claim is_sharing(result, lines, deductions) and is_fullest(result, lines, deductions)
@@ -168,14 +160,14 @@ fn connect_lines(
   named: [NamedLine],
   lines: [Line],
   portions: [Portion],
-  chosen: Tally,
+  chosen: [Choice],
 ) -> List<Rupees> {
   proved require network.edges.is_empty() and lists_names(named, lines, portions)
   claim has_lines(network.edges, named, lines, portions)
   claim brings(network.edges, result, portions) and is_level(network.edges, lines, portions)
 
   source = portions.size + lines.size
-  amounts = Map.of(chosen.matches, each => ((each.line, each.deduction), each.amount))
+  amounts = Map.of(chosen, each => ((each.line, each.portion), each.amount))
   var supported = List.filled(portions.size, Rupees(0))
   for done, each in named {
     invariant has_lines(network.edges, named[..done], lines, portions)
