@@ -28,6 +28,14 @@ pub data Deduction {
 
 fn Deduction.is_to_come(self) -> Bool { @received_in is none }
 
+// An advance has none, whichever invoices use it.
+fn Deduction.invoice(self) -> Str? {
+  match @source {
+    :invoice(number) => number[..]
+    :advance(_, _) => none
+  }
+}
+
 // A line without names is a dated line if it has a date, and otherwise a plain one.
 pub data Line {
   quarter: Int,

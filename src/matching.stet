@@ -1,7 +1,7 @@
 // Decides which of a customer's deductions each line of their statements supports. This file has
 // the entry point and its claims, and each kind of line has a part of its own.
 part match_inputs, match_terms, timing, spending
-part named_lines, first_choice, dated_lines, plain_lines
+part named_lines, first_choice, named_order, dated_lines, plain_lines
 part proofs/cuts, proofs/dated_lines, proofs/matching, proofs/named_lines
 
 import time { DayNumber }

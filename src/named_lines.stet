@@ -92,7 +92,7 @@ fn Index.find(self, line: Line) -> Set<Int> {
 // `choices` counts the deductions that the portions belong to.
 data NamedLine { line: Int, portions: List<Int>, has_choice: Bool, choices: Int }
 
-// Lists what each such line may support, the likeliest first. Lines with less of a choice come
+// Lists what each such line may support, in its filling order. Lines with less of a choice come
 // first, so that the others don't take the only deductions that they could support.
 fn named_lines(lines: [Line], portions: [Portion], deductions: [Deduction]) -> List<NamedLine> {
   claim lists_names(result, lines, portions)
@@ -103,10 +103,10 @@ fn named_lines(lines: [Line], portions: [Portion], deductions: [Deduction]) -> L
     invariant lists_names(named, lines[..at], portions)
 
     if not line.has_names() { continue }
-    ranked = line.likeliest_first(index.find(line).keys(), portions, deductions)
-    groups = group_by_deduction(ranked, portions)
+    in_order = line.filling_order(index.find(line).keys(), portions, deductions)
+    groups = group_by_deduction(in_order, portions)
     has_choice = line.tax < groups.sum(group => room.reached_by(group, portions))
-    named.push(NamedLine { line: at, portions: ranked, has_choice, choices: groups.size })
+    named.push(NamedLine { line: at, portions: in_order, has_choice, choices: groups.size })
   }
 
   named.sort_by(each => (each.has_choice, each.choices))
