@@ -5,7 +5,7 @@ import tasks
 import server/db { Db, Tx }
 import ./access { Books }
 import ./settlement { Bill, Charge, Credit, Overpaid, Payment, Prepaid }
-import ./splits { Part, Use }
+import ./splits { Split, Use }
 import ./support
 import ./values { Amount, Rupees }
 
@@ -61,7 +61,7 @@ fn split_advances(edit tx: Tx, books: Books) -> List<Int> {
     """)
   invoice_ids = Set.of(rows.map(row => row.invoice_id)).keys()
   (advance_at, invoice_at) = (positions(advances.map(row => row.id)), positions(invoice_ids))
-  parts = splits.split(
+  wanted = splits.split(
     advances.map(row => row.whole),
     taxes_for_advances(edit tx, books, invoice_ids),
     rows.map(row => Use {
@@ -72,7 +72,7 @@ fn split_advances(edit tx: Tx, books: Books) -> List<Int> {
   )
 
   var changed = List<Int>()
-  for at, Part { use, withheld } in parts {
+  for at, Split { use, withheld } in wanted {
     if withheld == rows[at].withheld { continue }
     changed.push(rows[at].invoice_id)
     tx.must_change("""

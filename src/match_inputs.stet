@@ -1,8 +1,9 @@
 // The deductions and the lines that are to be matched.
 part of matching
 
-// The tax that one invoice has from an advance.
-pub data Part { invoice: Text, tax: Amount }
+// The tax that one invoice has from an advance, by the row of advance_use that has this id.
+pub data Part { use_id: Int, invoice: Text, tax: Amount }
+pub Part is Json
 
 // What tax is withheld on: an invoice, or an advance of which invoices may have parts.
 pub type Source = invoice(number: Text) | advance(reference: Text, parts: List<Part>)

@@ -4,6 +4,7 @@ part match_inputs, match_terms, timing, spending
 part named_lines, first_choice, named_order, dated_lines, plain_lines
 part proofs/cuts, proofs/dated_lines, proofs/matching, proofs/named_lines
 
+import json { Json }
 import time { DayNumber }
 import ./flow { Edge, Network, inflow, is_cut, is_near, outflow, surplus }
 import ./lumps

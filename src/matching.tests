@@ -63,7 +63,7 @@ test "a line that names an invoice supports the instalment of its own quarter" {
 
 test "an advance is supported by its own name, or last of all by its invoice's" {
   advance = Deduction {
-    source: :advance("ADV", [Part { invoice: "A", tax: 50 }]),
+    source: :advance("ADV", [Part { use_id: 0, invoice: "A", tax: 50 }]),
     amount: 50,
     booked_in: 1,
     received_in: 1,
@@ -203,7 +203,8 @@ fn draw_deduction(edit rng: random.Rng) -> Deduction {
     0 => to_come(number, amount, booked_in)
     1 => {
       reference = references[rng.below(references.size)]
-      parts = some_of(edit rng, numbers).map(invoice => Part { invoice, tax: Rupees(rng.below(4)) })
+      parts = some_of(edit rng, numbers)
+        .map(invoice => Part { use_id: 0, invoice, tax: Rupees(rng.below(4)) })
       Deduction {
         source: :advance(reference, parts),
         amount: max(amount, parts.sum(part => part.tax)),

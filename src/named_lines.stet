@@ -23,8 +23,10 @@ fn match_named(lines: [Line], deductions: [Deduction]) -> Tally {
 
 // ## What names reach
 
+type Naming = by_invoice | by_advance
+
 // What one name reaches: all of a deduction, or one invoice's part of an advance.
-data Portion { name: Text, is_advance: Bool, deduction: Int, part: Int?, amount: Amount }
+data Portion { name: Text, naming: Naming, deduction: Int, part: Int?, amount: Amount }
 
 // A deduction's portions are listed together, with any parts before the whole.
 fn portions_of(deductions: [Deduction]) -> List<Portion> {
@@ -36,19 +38,19 @@ fn portions_of(deductions: [Deduction]) -> List<Portion> {
 
     match source {
       :invoice(name) =>
-        portions.push(Portion { name, is_advance: false, deduction: at, part: none, amount })
+        portions.push(Portion { name, naming: :by_invoice, deduction: at, part: none, amount })
       :advance(name, parts) => {
-        for part, Part { invoice, tax } in parts {
+        for part, Part { invoice, tax, .. } in parts {
           portions.push(Portion {
             name: invoice,
-            is_advance: false,
+            naming: :by_invoice,
             deduction: at,
             part,
             amount: tax,
           })
         }
 
-        portions.push(Portion { name, is_advance: true, deduction: at, part: none, amount })
+        portions.push(Portion { name, naming: :by_advance, deduction: at, part: none, amount })
       }
     }
   }
@@ -66,10 +68,9 @@ fn Index.new(portions: [Portion]) -> Index {
   for at, portion in portions {
     invariant index.covers(portions[..at])
 
-    if portion.is_advance {
-      index.of_advance.get_or_insert(portion.name, []).push(at)
-    } else {
-      index.of_invoice.get_or_insert(portion.name, []).push(at)
+    match portion.naming {
+      :by_invoice => index.of_invoice.get_or_insert(portion.name, []).push(at)
+      :by_advance => index.of_advance.get_or_insert(portion.name, []).push(at)
     }
   }
 

@@ -1,4 +1,4 @@
-// Splits the parts of a customer's advances into cash and tax.
+// Splits each use of a customer's advances into cash and tax.
 //
 // They're always split afresh, so a mistake that has been corrected leaves no trace in them.
 part proofs/splits
@@ -7,19 +7,19 @@ import ./flow { Edge, Network, inflow, is_cut, is_near, is_rerouted, outflow, su
 import ./settlement { Prepaid }
 import ./values { Amount, Rupees }
 
-// `advance` and `invoice` are positions.
+// An amount of an advance that's set against an invoice. `advance` and `invoice` are positions.
 pub data Use { advance: Size, invoice: Size, amount: Amount }
 
 // The rest of the use's amount is cash.
-pub data Part { use: Use, withheld: Rupees }
+pub data Split { use: Use, withheld: Rupees }
 
 // `taxes` has each invoice's tax, and `uses` the earliest first.
-pub fn split(advances: [Prepaid], taxes: [Rupees], uses: [Use]) -> List<Part> {
+pub fn split(advances: [Prepaid], taxes: [Rupees], uses: [Use]) -> List<Split> {
   require uses.all(use => use.advance < advances.size and use.invoice < taxes.size)
 
-  // Each use has its part, and no advance gives more cash or tax than it has.
-  claim result.map(part => part.use) == uses
-  claim every part in result { 0 <= part.withheld <= part.use.amount }
+  // Each use has its split, and no advance gives more cash or tax than it has.
+  claim result.map(split => split.use) == uses
+  claim every split in result { 0 <= split.withheld <= split.use.amount }
   claim every at, whole in advances {
     tax_from(result, at) <= whole.withheld
       and amount_from(result, at) - tax_from(result, at) <= whole.cash
@@ -31,19 +31,19 @@ pub fn split(advances: [Prepaid], taxes: [Rupees], uses: [Use]) -> List<Part> {
   pass_on_excess(draw_in_order(advances, taxes, uses), advances.size, taxes)
 }
 
-fn draw_in_order(advances: [Prepaid], taxes: [Rupees], uses: [Use]) -> List<Part> {
-  claim result.map(part => part.use) == uses
-  claim every part in result { 0 <= part.withheld <= part.use.amount }
+fn draw_in_order(advances: [Prepaid], taxes: [Rupees], uses: [Use]) -> List<Split> {
+  claim result.map(split => split.use) == uses
+  claim every split in result { 0 <= split.withheld <= split.use.amount }
   claim every at, whole in advances {
     tax_from(result, at) <= whole.withheld
       and amount_from(result, at) - tax_from(result, at) <= whole.cash
   }
 
-  var parts = List<Part>(), unused = copy advances, held = List.filled(taxes.size, Rupees(0))
+  var splits = List<Split>(), unused = copy advances, held = List.filled(taxes.size, Rupees(0))
   for use in uses {
     invariant unused.size == advances.size and every at, whole in advances {
-      tax_from(parts, at) + unused[at].withheld == whole.withheld
-        and amount_from(parts, at) - tax_from(parts, at) + unused[at].cash == whole.cash
+      tax_from(splits, at) + unused[at].withheld == whole.withheld
+        and amount_from(splits, at) - tax_from(splits, at) + unused[at].cash == whole.cash
     }
 
     edit left = unused[use.advance]
@@ -52,48 +52,48 @@ fn draw_in_order(advances: [Prepaid], taxes: [Rupees], uses: [Use]) -> List<Part
     left.cash -= drawn.cash
     left.withheld -= drawn.withheld
     held[use.invoice] += drawn.withheld
-    parts.push(Part { use, withheld: drawn.withheld })
+    splits.push(Split { use, withheld: drawn.withheld })
   }
 
-  parts
+  splits
 }
 
 // Once an advance's cash has run out, an invoice can be left with more tax than it's due. It swaps
 // that for the cash of invoices that are still due some, through any number of shared advances.
-fn pass_on_excess(parts: [Part], advances: Size, taxes: [Rupees]) -> List<Part> {
-  proved require are_within(parts, advances, taxes)
-  claim result.map(part => part.use) == parts.map(part => part.use)
-  claim every part in result { 0 <= part.withheld <= part.use.amount }
+fn pass_on_excess(splits: [Split], advances: Size, taxes: [Rupees]) -> List<Split> {
+  proved require are_within(splits, advances, taxes)
+  claim result.map(split => split.use) == splits.map(split => split.use)
+  claim every split in result { 0 <= split.withheld <= split.use.amount }
   claim every at in 0..advances {
-    tax_from(result, at) == tax_from(parts, at)
-      and amount_from(result, at) == amount_from(parts, at)
+    tax_from(result, at) == tax_from(splits, at)
+      and amount_from(result, at) == amount_from(splits, at)
   }
 
   claim wastes_nothing(result, taxes)
 
   source = taxes.size + advances
-  var network = connect(parts, taxes, source)
+  var network = connect(splits, taxes, source)
   spec before = network.edges
   distances = network.maximize(source, source + 1)
-  passed = List.filled_by(parts.size, at => Part {
-    use: parts[at].use,
+  passed = List.filled_by(splits.size, at => Split {
+    use: splits[at].use,
     withheld: network.edges[at].carried,
   })
 
-  proof flow_passes_excess(before, network.edges, distances, parts, passed, advances, taxes)
+  proof flow_passes_excess(before, network.edges, distances, splits, passed, advances, taxes)
   passed
 }
 
 // The excess flows from the source to its invoice, back to an advance, and on to an invoice with
 // room, which takes it to the sink. The nodes are the invoices, the advances, and those two.
-fn connect(parts: [Part], taxes: [Rupees], source: Int) -> Network {
-  claim network_of(result.edges, parts, taxes, source)
+fn connect(splits: [Split], taxes: [Rupees], source: Int) -> Network {
+  claim network_of(result.edges, splits, taxes, source)
 
   var network = Network(source + 2), held = List.filled(taxes.size, Rupees(0))
-  for done, Part { use, withheld } in parts {
-    invariant network.edges.size == done and carries(network.edges, parts[..done], taxes.size)
+  for done, Split { use, withheld } in splits {
+    invariant network.edges.size == done and carries(network.edges, splits[..done], taxes.size)
     invariant held.size == taxes.size
-      and every at, tax in held { tax == tax_for(parts[..done], at) }
+      and every at, tax in held { tax == tax_for(splits[..done], at) }
 
     from = taxes.size + use.advance
     network.connect(Edge { from, to: use.invoice, capacity: use.amount, carried: withheld })
@@ -101,10 +101,10 @@ fn connect(parts: [Part], taxes: [Rupees], source: Int) -> Network {
   }
 
   for invoice, tax in taxes {
-    invariant network.edges.size == parts.size + invoice
-      and carries(network.edges, parts, taxes.size)
+    invariant network.edges.size == splits.size + invoice
+      and carries(network.edges, splits, taxes.size)
     invariant every at in 0..invoice {
-      is_end(network.edges[parts.size + at], at, held[at] - taxes[at], source)
+      is_end(network.edges[splits.size + at], at, held[at] - taxes[at], source)
     }
 
     excess = held[invoice] - tax
@@ -117,32 +117,32 @@ fn connect(parts: [Part], taxes: [Rupees], source: Int) -> Network {
 
 // ## What the claims mean
 
-spec fn amount_from(parts: [Part], advance: Int) -> Rupees {
-  parts.sum(part => if part.use.advance == advance { part.use.amount } else { Rupees(0) })
+spec fn amount_from(splits: [Split], advance: Int) -> Rupees {
+  splits.sum(split => if split.use.advance == advance { split.use.amount } else { Rupees(0) })
 }
 
-spec fn tax_from(parts: [Part], advance: Int) -> Rupees {
-  parts.sum(part => if part.use.advance == advance { part.withheld } else { Rupees(0) })
+spec fn tax_from(splits: [Split], advance: Int) -> Rupees {
+  splits.sum(split => if split.use.advance == advance { split.withheld } else { Rupees(0) })
 }
 
-spec fn tax_for(parts: [Part], invoice: Int) -> Rupees {
-  parts.sum(part => if part.use.invoice == invoice { part.withheld } else { Rupees(0) })
+spec fn tax_for(splits: [Split], invoice: Int) -> Rupees {
+  splits.sum(split => if split.use.invoice == invoice { split.withheld } else { Rupees(0) })
 }
 
-// How much more tax the part's invoice holds than it's due.
-spec fn excess_at(part: Part, parts: [Part], taxes: [Rupees]) -> Rupees {
-  tax_for(parts, part.use.invoice) - (taxes.get(part.use.invoice) else 0)
+// How much more tax the split's invoice holds than it's due.
+spec fn excess_at(split: Split, splits: [Split], taxes: [Rupees]) -> Rupees {
+  tax_for(splits, split.use.invoice) - (taxes.get(split.use.invoice) else 0)
 }
 
 // No advance gives tax to an invoice that has too much, and cash to one that has too little.
-spec fn wastes_nothing(parts: [Part], taxes: [Rupees]) -> Bool {
-  every giver in parts {
-    every taker in parts {
+spec fn wastes_nothing(splits: [Split], taxes: [Rupees]) -> Bool {
+  every giver in splits {
+    every taker in splits {
       not (giver.use.advance == taker.use.advance
         and giver.withheld > 0
-        and excess_at(giver, parts, taxes) > 0
+        and excess_at(giver, splits, taxes) > 0
         and taker.withheld < taker.use.amount
-        and excess_at(taker, parts, taxes) < 0)
+        and excess_at(taker, splits, taxes) < 0)
     }
   }
 }

@@ -55,8 +55,8 @@ fn supports_for(
     support.customer_id == customer_id and any line in lines {
       is_from(support, line) and any row in paid {
         row.id == support.payment_id
-          and (allows(line, row, deducts_on) or any use in row.uses.value {
-            support.use_id == some(use.id) and line.invoices.has(use.invoice)
+          and (allows(line, row, deducts_on) or any part in row.parts.value {
+            support.use_id == some(part.use_id) and line.invoices.has(part.invoice)
           })
       }
     }
@@ -99,7 +99,7 @@ fn supports_for(
     statement_id: lines[found.line].statement_id,
     line: lines[found.line].line,
     payment_id: paid[found.deduction].id,
-    use_id: found.part.map(at => paid[found.deduction].uses.value[at].id),
+    use_id: found.part.map(at => paid[found.deduction].parts.value[at].use_id),
     amount: found.amount,
     basis: found.basis,
   })
@@ -127,9 +127,9 @@ fn supports_for(
   }
 
   prove every at, row in paid {
-    every part, use in row.uses.value {
-      total(supports, support => support.use_id == some(use.id))
-        >= for_part(only_named(tally.matches), at, part)
+    every position, part in row.parts.value {
+      total(supports, support => support.use_id == some(part.use_id))
+        >= for_part(only_named(tally.matches), at, position)
     }
   }
 
@@ -204,9 +204,6 @@ fn load_lines(edit tx: Tx, books: Books) -> List<LineRow> {
     """)
 }
 
-// The tax that an invoice has from an advance.
-data Use is Json { id: Int, invoice: Text, tax: Amount }
-
 // A payment from which tax was withheld. An advance has no invoice.
 data PaidRow is Row {
   id: Int,
@@ -215,7 +212,7 @@ data PaidRow is Row {
   received_on: Date,
   invoice: Text?,
   issued_on: Date?,
-  uses: json.AsText<List<Use>>,  // the earliest invoice first
+  parts: json.AsText<List<Part>>,  // the earliest invoice first
 }
 
 // deductions.seen_by shows the same day as `deducted_on`.
@@ -231,7 +228,7 @@ fn PaidRow.deduction(self, deducts_on: DeductsOn) -> Deduction {
     source: if @invoice is some(number) {
       :invoice(number)
     } else {
-      :advance(@reference, @uses.value.map(use => Part { invoice: use.invoice, tax: use.tax }))
+      :advance(@reference, @parts.value)
     },
     amount: @withheld,
     booked_in,
@@ -256,14 +253,14 @@ fn earliest_quarter_sent(received_on: Date) -> Int {
 fn load_paid(edit tx: Tx, books: Books) -> List<PaidRow> {
   tx.all<PaidRow>("""
     select payment.id, payment.withheld, reference, received_on, number as invoice, issued_on,
-      coalesce(used.uses, '[]') as uses
+      coalesce(used.parts, '[]') as parts
     from {books.payments()}
       join {books.receipts()} on receipt.id = payment.receipt_id
       left join {books.invoices()} on invoice.id = payment.invoice_id
       left join (
         select advance_id, jsonb_agg(
-          jsonb_build_object('id', advance_use.id, 'invoice', number, 'tax', advance_use.withheld)
-          order by issued_on, number) as uses
+          jsonb_build_object('use_id', advance_use.id, 'invoice', number, 'tax', advance_use.withheld)
+          order by issued_on, number) as parts
         from {books.advance_uses()} join {books.invoices()} on invoice.id = advance_use.invoice_id
         where advance_use.withheld > 0
         group by advance_id) used on used.advance_id = payment.id
@@ -363,9 +360,9 @@ spec fn allows(line: LineRow, row: PaidRow, deducts_on: DeductsOn) -> Bool {
 
 // An invoice that the line names has tax from this advance that its name could still support.
 spec fn has_open_part(line: LineRow, row: PaidRow, supports: [Support]) -> Bool {
-  row.invoice is none and any use in row.uses.value {
-    line.invoices.has(use.invoice)
-      and total(supports, support => support.use_id == some(use.id)) < use.tax
+  row.invoice is none and any part in row.parts.value {
+    line.invoices.has(part.invoice)
+      and total(supports, support => support.use_id == some(part.use_id)) < part.tax
   }
 }
 

@@ -40,17 +40,20 @@ fn draw_line(edit rng: Rng, statement_id: Int) -> LineRow {
 fn draw_books(edit rng: Rng) -> Drawn {
   var paid = List<PaidRow>(), to_come = List<ToComeRow>()
   for reference in references {
-    uses = some_of(edit rng, numbers)
-      .map(invoice => Use { id: 100 * paid.size + invoice[0], invoice, tax: draw_tax(edit rng) })
+    parts = some_of(edit rng, numbers).map(invoice => Part {
+      use_id: 100 * paid.size + invoice[0],
+      invoice,
+      tax: draw_tax(edit rng),
+    })
 
     paid.push(PaidRow {
       id: paid.size,
-      withheld: max(draw_tax(edit rng), uses.sum(use => use.tax)),
+      withheld: max(draw_tax(edit rng), parts.sum(part => part.tax)),
       reference,
       received_on: draw_day(edit rng),
       invoice: none,
       issued_on: none,
-      uses: json.AsText(uses),
+      parts: json.AsText(parts),
     })
   }
 
@@ -64,7 +67,7 @@ fn draw_books(edit rng: Rng) -> Drawn {
         received_on: draw_day(edit rng),
         invoice: number,
         issued_on,
-        uses: json.AsText([]),
+        parts: json.AsText([]),
       })
     }
 
@@ -243,9 +246,9 @@ fn Drawn.to_come_by(self, line: LineRow) -> Rupees {
 fn LineRow.could_give_more(self, supports: [Support], row: PaidRow) -> Bool {
   if row.unsupported(supports) == 0 { return false }
   if row.invoice is some(number) { return @invoices.has(number) }
-  @advances.has(row.reference) or row.uses.value.any(use => {
-    given = supports.filter(each => each.use_id == use.id).sum(each => each.amount)
-    @invoices.has(use.invoice) and given < use.tax
+  @advances.has(row.reference) or row.parts.value.any(part => {
+    given = supports.filter(each => each.use_id == part.use_id).sum(each => each.amount)
+    @invoices.has(part.invoice) and given < part.tax
   })
 }
 

@@ -129,7 +129,7 @@ fn withheld_by_invoice(colleague: Colleague) -> sql.Rows<Withheld> {
   """
     select customer_id, {year_of_invoice} as year, withheld as amount from {colleague.invoices()}
     union all
-    select customer_id, year, tax from {parts_of_advances(colleague)} part where number is null
+    select customer_id, year, tax from {tax_of_advances(colleague)} advance where not is_on_invoice
     """
 }
 
@@ -147,22 +147,23 @@ fn documented_by_invoice(colleague: Colleague) -> sql.Rows<Documented> {
 
 // ## Advances, whose tax may count in several years
 
-// The tax that an invoice has from an advance. The part with no `number` is on no invoice.
-data Part is Row {
+// Some of an advance's tax. What's on an invoice has that invoice's year, and the rest its
+// receipt's.
+data AdvanceTax is Row {
   customer_id: Int,
   advance_id: Int,
-  number: Text?,
+  is_on_invoice: Bool,
   year: FinancialYear,
   tax: Rupees,
 }
 
-fn parts_of_advances(colleague: Colleague) -> sql.Rows<Part> {
+fn tax_of_advances(colleague: Colleague) -> sql.Rows<AdvanceTax> {
   """
-    select invoice.customer_id, advance_id, number, {year_of_invoice} as year,
+    select invoice.customer_id, advance_id, true as is_on_invoice, {year_of_invoice} as year,
       advance_use.withheld as tax
     from {colleague.advance_uses()} join {colleague.invoices()} on invoice.id = invoice_id
     union all
-    select payment.customer_id, payment.id, null, year, payment.withheld - (
+    select payment.customer_id, payment.id, false, year, payment.withheld - (
       select coalesce(sum(advance_use.withheld), 0) from {colleague.advance_uses()}
       where advance_use.advance_id = payment.id)
     from {colleague.payments()} join {colleague.receipts()} on receipt.id = payment.receipt_id
@@ -194,7 +195,7 @@ fn shares_of_advances(colleague: Colleague) -> sql.Rows<Share> {
         select year, reported_in, amount from given where year is not null
       ), room as (
         select year, sum(tax) as size, sum(sum(tax)) over (order by year) as up_to
-        from (select year, tax from {parts_of_advances(colleague)} part where part.advance_id = payment.id
+        from (select year, tax from {tax_of_advances(colleague)} advance where advance.advance_id = payment.id
           union all select year, -amount from named) entry
         group by year
       ), rest as (

@@ -104,14 +104,14 @@ spec fn puts_on_time_first(before: Tally, after: Tally, on_time: [Int], paid: [I
 spec fn describes(portion: Portion, deduction: Deduction) -> Bool {
   if portion.part is some(at) {
     return parts_of(deduction).get(at) is some(part)
-      and not portion.is_advance
+      and portion.naming == :by_invoice
       and portion.name == part.invoice
       and portion.amount == part.tax
   }
 
   portion.amount == deduction.amount and match deduction.source {
-    :invoice(invoice) => not portion.is_advance and portion.name == invoice
-    :advance(reference, _) => portion.is_advance and portion.name == reference
+    :invoice(invoice) => portion.naming == :by_invoice and portion.name == invoice
+    :advance(reference, _) => portion.naming == :by_advance and portion.name == reference
   }
 }
 
@@ -136,7 +136,11 @@ spec fn lists_portions(portions: [Portion], deductions: [Deduction]) -> Bool {
 }
 
 spec fn names(line: Line, portion: Portion) -> Bool {
-  if portion.is_advance { line.advances.has(portion.name) } else { line.invoices.has(portion.name) }
+  if portion.naming == :by_advance {
+    line.advances.has(portion.name)
+  } else {
+    line.invoices.has(portion.name)
+  }
 }
 
 // Each line with names is here once, with just the portions that it names.
@@ -163,9 +167,13 @@ spec fn Index.covers(self, portions: [Portion]) -> Bool {
   every name: Text {
     every at: Int {
       is_filed(@of_invoice, name, at)
-          == (portions.get(at) is some(portion) and not portion.is_advance and portion.name == name)
+          == (portions.get(at) is some(portion)
+            and portion.naming == :by_invoice
+            and portion.name == name)
         and is_filed(@of_advance, name, at)
-          == (portions.get(at) is some(portion) and portion.is_advance and portion.name == name)
+          == (portions.get(at) is some(portion)
+            and portion.naming == :by_advance
+            and portion.name == name)
     }
   }
 }
