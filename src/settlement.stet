@@ -267,9 +267,9 @@ pub fn settle(bill: Bill) -> Settlement {
   }
 }
 
-// Says how much each payment withheld. Those that state it are believed, whatever the credit notes,
-// since a customer may deduct on booking the invoice. The first that doesn't state it is taken to
-// have withheld the rest of the tax that fits the cash, or else whatever was due on its day.
+// Says how much each payment withheld. Stated tax is believed, and the first payment that states
+// none withheld the rest: by the credit note rule if that fits, since an exact fit is the better
+// evidence, and otherwise by the dates.
 fn Bill.share_out(self, shortfall: Rupees) -> List<Rupees> {
   require shortfall >= 0
   proved require shortfall == cash_shortfall(self) - @advances.sum(each => each.withheld)
@@ -308,11 +308,29 @@ fn Bill.share_out(self, shortfall: Rupees) -> List<Rupees> {
       and (cash_shortfall(self) < kept_with(self, @credits) or kept == cash_shortfall(self))
   }
 
-  allowed = min(@tax_after([]), shortfall)
+  var shares = @believe_stated(shortfall)
+  first_unstated = @payments.find_where(payment => payment.stated is none) else return shares
+  shares[first_unstated] = @rest_by_credit_note_rule(shortfall)
+    else @rest_by_dates(first_unstated, shortfall, believed: shares.sum())
+  shares
+}
+
+// Gives each payment the tax that it states, up to the tax before credit notes, since a customer
+// may deduct on booking the invoice. A payment that states none has nothing yet.
+fn Bill.believe_stated(self, shortfall: Rupees) -> List<Rupees> {
+  require shortfall >= 0
+  claim result.size == @payments.size
+  claim result.sum() == min(stated_by(@payments), min(tax_left(self, []), shortfall))
+  claim every at, payment in @payments {
+    result[at] >= 0
+      and result[at] == if payment.stated is none { nothing } else { share_of(self, at, shortfall) }
+  }
+
+  most_believed = min(@tax_after([]), shortfall)
   var shares = List<Rupees>(), believed = nothing
   for at, payment in @payments {
-    invariant shares.size == at and shares.sum() == believed and 0 <= believed <= allowed
-    invariant believed == min(stated_by(@payments[..at]), allowed)
+    invariant shares.size == at and shares.sum() == believed and 0 <= believed <= most_believed
+    invariant believed == min(stated_by(@payments[..at]), most_believed)
     invariant every i in 0..at {
       @payments[i].stated is none or shares[i] == share_of(self, i, shortfall)
     }
@@ -321,37 +339,44 @@ fn Bill.share_out(self, shortfall: Rupees) -> List<Rupees> {
       shares[i] >= 0 and (@payments[i].stated is not none or shares[i] == 0)
     }
 
-    share = if payment.stated is some(stated) { min(stated, allowed - believed) } else { nothing }
+    share = if payment.stated is some(stated) {
+      min(stated, most_believed - believed)
+    } else {
+      nothing
+    }
+
     shares.push(share)
     believed += share
   }
 
-  first = @payments.find_where(payment => payment.stated is none) else return shares
-  prove every at in 0..@payments.size { at == first or shares[at] == share_of(self, at, shortfall) }
-
-  // An exact fit is better evidence than the payments' dates.
-  accounted_for = @withheld_ahead() + @payments.sum(payment => payment.stated else 0)
-  if @tax_that_fits(shortfall + @withheld_ahead()) is some(tax) and tax >= accounted_for {
-    prove takes_rest_of_fit(self, first)
-    shares[first] = tax - accounted_for
-    return shares
-  }
-
-  prove not is_explained(self)
-
-  // Otherwise a credit note can't undo tax that had been withheld before it was issued.
-  due = @tax_after(@credited_by(@payments[first].received_on))
-  kept_back = shortfall - total_of(@credited_by(@payments[@payments.size - 1].received_on))
-  prove due == tax_left(self, issued_by(self, @payments[first].received_on))
-  prove kept_back == shortfall - worth(issued_by(self, @payments[@payments.size - 1].received_on))
-  prove if is_credited_first(self) {
-    issued_by(self, @payments[first].received_on) == @credits
-      and issued_by(self, @payments[@payments.size - 1].received_on) == @credits
-  }
-
-  prove max(min(due, kept_back) - believed, nothing) == share_of(self, first, shortfall)
-  shares[first] = max(min(due, kept_back) - believed, nothing)
   shares
+}
+
+// Returns what's left of the tax that fits the cash, after the advances' tax and all that's stated.
+// The rule doesn't fit if those come to more.
+fn Bill.rest_by_credit_note_rule(self, shortfall: Rupees) -> Rupees? {
+  proved require shortfall == cash_shortfall(self) - @advances.sum(each => each.withheld)
+
+  tax = try @tax_that_fits(shortfall + @withheld_ahead())
+  rest = tax - @withheld_ahead() - @payments.sum(payment => payment.stated else 0)
+  if rest >= 0 { rest } else { none }
+}
+
+// Returns what's left of the tax that was due on the day of the payment at `first_unstated`, as far
+// as the last payment left the invoice short. So a credit note can't undo tax that had been
+// withheld before it was issued.
+fn Bill.rest_by_dates(self, first_unstated: Int, shortfall: Rupees, believed: Rupees) -> Rupees {
+  proved require @payments.find_where(payment => payment.stated is none) == some(first_unstated)
+  proved require believed == min(stated_by(@payments), min(tax_left(self, []), shortfall))
+  claim result == share_of(self, first_unstated, shortfall)
+
+  (first_day, last_day) =
+    (@payments[first_unstated].received_on, @payments[@payments.size - 1].received_on)
+  due = @tax_after(@credited_by(first_day))
+  kept_back = shortfall - total_of(@credited_by(last_day))
+  prove due == tax_left(self, issued_by(self, first_day))
+  prove kept_back == shortfall - worth(issued_by(self, last_day))
+  max(min(due, kept_back) - believed, nothing)
 }
 
 // ## What the claims mean
