@@ -46,10 +46,6 @@ fn Line.is_through_invoice(self, deduction: Deduction) -> Bool {
   deduction.source is :advance(reference, _) and not @advances.has(reference)
 }
 
-fn Line.place_of(self, at: Int, deduction: Deduction) -> Place {
-  Place { rank: rank(deduction.timing(@quarter), @is_through_invoice(deduction)), deduction: at }
-}
-
 // Puts the portions that a line names in the order of their places. Filling has to keep each
 // invoice's tax in turn too, so its earlier payments move up to just before its later ones.
 fn Line.filling_order(
@@ -61,23 +57,24 @@ fn Line.filling_order(
   claim every at: Int { result.has(at) == found.has(at) }
 
   oldest_first = found.sorted()
-  var first_later = Map<Str, Place>()
+  var first_later = Map<Str, Int>()
   for portion in oldest_first {
     at = portions[portion].deduction
     if deductions[at].timing(@quarter) == :later and deductions[at].invoice() is some(invoice) {
-      _ = first_later.get_or_insert(invoice, @place_of(at, deductions[at]))
+      _ = first_later.get_or_insert(invoice, at)
     }
   }
 
   // What has moved up shares that payment's place, and wins the tie since it's older.
   oldest_first.sorted_by(portion => {
     at = portions[portion].deduction
-    if deductions[at].timing(@quarter) == :earlier
+    timing = deductions[at].timing(@quarter)
+    if timing == :earlier
         and deductions[at].invoice() is some(invoice)
-        and first_later.get(invoice) is some(place) {
-      place
+        and first_later.get(invoice) is some(later) {
+      Place { rank: rank(:later, is_through_invoice: false), deduction: later }
     } else {
-      @place_of(at, deductions[at])
+      Place { rank: rank(timing, @is_through_invoice(deductions[at])), deduction: at }
     }
   })
 }
@@ -96,14 +93,9 @@ data Offer {
 }
 
 fn Line.offer(self, group: Int, at: Int, deduction: Deduction, amount: Rupees) -> Offer {
-  Offer {
-    group,
-    place: @place_of(at, deduction),
-    amount,
-    invoice: deduction.invoice(),
-    timing: deduction.timing(@quarter),
-    is_through_invoice: @is_through_invoice(deduction),
-  }
+  (timing, is_through_invoice) = (deduction.timing(@quarter), @is_through_invoice(deduction))
+  place = Place { rank: rank(timing, is_through_invoice), deduction: at }
+  Offer { group, place, amount, invoice: deduction.invoice(), timing, is_through_invoice }
 }
 
 // It's a payment, or an advance that the line names, and was received in the line's quarter.
