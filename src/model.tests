@@ -1,5 +1,5 @@
 // Takes generated actions on the server and on a plain model of the books, which is written from
-// NOTES.md and uses none of the server's rules.
+// README.md and NOTES.md, and uses none of the server's rules.
 import json
 import time { Date }
 import server/scenarios { Reply }
