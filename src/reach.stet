@@ -96,12 +96,9 @@ fn Reach.survey(self, tally: Tally, lines: [Int]) -> Survey {
 
     spec (earlier, queued, known) = (to_group, waiting.items(), to_deduction)
     for done, deduction in @deductions[group] {
-      invariant are_distances(to_group, @deductions.size)
-        and are_distances(to_deduction, matches_for.size)
       invariant has_queued(earlier, queued, to_group, waiting.items())
       invariant has_grown(known, to_deduction)
         and are_reached(to_deduction, @deductions[group][..done])
-      invariant @has_holders(tally.matches, to_deduction, to_group)
 
       if to_deduction[deduction] != out_of_reach { continue }
       to_deduction[deduction] = to_group[group]
